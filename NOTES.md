@@ -1,0 +1,57 @@
+# Notes
+
+## Open questions about the spec
+- **What if every rival pair includes the author, or someone who has left?** The spec's exception is
+  only for when no pair exists *anywhere*, so such a pair still counts, and the correction can't pass
+  until another pair forms. The page says so when the author is the reason.
+- **May a moderator turn down a correction that passes?** We read "accepts those that have and closes
+  the rest" as no. A moderator chooses when a vote closes, and the votes choose how.
+- **What if two corrections change the same bar?** Once one is accepted, the other is *overtaken*. It
+  can only be closed, whatever its votes, since it would undo a correction that its voters never saw.
+- **May a moderator vote, or close the vote on their own correction?** The spec doesn't forbid it, and
+  a site may have only one moderator, so yes. Each closed vote shows who closed it.
+- **Is there a quorum, or a least time for voting?** The spec has neither. While there are no rivals,
+  one vote for and none against is a majority.
+
+## Rules that must always hold
+Who may see and do what:
+- A visitor sees nothing but the forms for signing in and joining.
+- A contributor sees every passage, correction, comment and vote, with the voter's name. They add
+  passages, propose corrections, vote and comment, and only ever in their own name.
+- A moderator also closes votes, removes what shouldn't be there, and invites or disables
+  contributors. Only moderators see email addresses.
+- An admin is a moderator who also gives out roles.
+
+Votes:
+- Nobody votes on their own correction.
+- Each person has one vote on a correction. Only they can cast it, change it or take it back.
+- What people are voting on never changes under them.
+- Only a moderator closes a vote.
+- A closed vote never changes, and is never removed.
+
+Rivals:
+- Two people are rivals when they both took part in at least five closed votes, and took opposite
+  sides in more than half of those.
+- Every closed vote counts once toward that, however it ended. An open vote never counts, so a
+  correction can't create the rivals that it needs.
+
+Passing:
+- A correction needs more votes for it than against it. A tie isn't a majority.
+- It also needs two supporters who are rivals of each other, unless there are no rivals anywhere.
+- A correction is accepted only if it passes. One that passes, and hasn't been overtaken, is never
+  turned down.
+- A passage's tab changes only when a correction is accepted, and only in the bars that it corrects.
+
+## Other rules that a user would notice
+- A passage has 1 to 8 bars for a six-string guitar, with frets up to 24. Its tuning, capo, time and
+  number of bars are fixed when it's added.
+- Whoever added a passage, or a moderator, can edit its titles and tempo, and can remove it while it
+  has no corrections.
+- A correction has to change something, and can't repeat one that's still open.
+- Its author, or a moderator, can withdraw an open correction while it has no votes. Its comments go
+  with it.
+- A moderator's decision is refused if the count has changed since they saw it.
+- A closed vote keeps the rivals who backed it, with their record as it stood then.
+- Rivalry isn't permanent. A pair who go on to agree stop being rivals, and if they were the last
+  pair, a majority is enough again.
+- Comments can go on after a vote closes. Their author, or a moderator, can remove one.
