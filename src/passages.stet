@@ -1,0 +1,33 @@
+// The library of passages.
+import calls
+import fields
+import server/backend { Tx, User }
+import ../share/tab { Tab }
+import ./access
+import ./rows { Passage }
+import ./state { State }
+
+pub type Details = rows.Details
+
+pub data ListedPassage { key id: Text, song: Text, artist: Text, section: Text, tuning: Text }
+
+pub ListedPassage is fields.Fields
+
+export query list(user: User, db: State) -> List<ListedPassage> {
+  access.passages(db, user).map(((id, passage)) => ListedPassage {
+    id,
+    song: passage.details.song,
+    artist: passage.details.artist,
+    section: passage.details.section,
+    tuning: passage.tab.setup.tuning.label,
+  })
+}
+
+// Returns the new passage's id.
+export mutation add(user: User, edit db: State, edit tx: Tx, tab: Tab, details: Details) -> Text {
+  if tab.is_silent() { fail calls.invalid("Write at least one note in the tab.") }
+
+  id = tx.new_id()
+  db.passages.insert(id, Passage { details, tab, author_id: user.id, added_at: tx.now })
+  id
+}
