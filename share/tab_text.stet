@@ -1,0 +1,164 @@
+// Tabs as plain text, which is how guitarists pass them around.
+import ./tab { Bar, Fret, Meter, Note, Setup, Tab, Tuning, max_bars, string_count }
+
+// ## Notes
+
+pub fn write_note(note: Note) -> Text {
+  match note.technique {
+    :picked => "{note.fret}"
+    :hammer_on => "h{note.fret}"
+    :pull_off => "p{note.fret}"
+    :slide => "/{note.fret}"
+    :bend => "{note.fret}b"
+    :vibrato => "{note.fret}~"
+    :muted => "x"
+  }
+}
+
+// Reads one note, such as "7", "h9", "12b" or "x".
+pub fn read_note(text: Str) -> Note? {
+  typed = text.trim().lower_ascii().replace("\\", "/")
+  if typed == "x" { return Note { fret: 0, technique: :muted } }
+  if typed.strip_prefix("h") is some(fret) { return on_fret(fret, :hammer_on) }
+  if typed.strip_prefix("p") is some(fret) { return on_fret(fret, :pull_off) }
+  if typed.strip_prefix("/") is some(fret) { return on_fret(fret, :slide) }
+  if typed.strip_suffix("b") is some(fret) { return on_fret(fret, :bend) }
+  if typed.strip_suffix("~") is some(fret) { return on_fret(fret, :vibrato) }
+  on_fret(typed, :picked)
+}
+
+fn on_fret(number: Str, technique: tab.Technique) -> Note? {
+  require technique != :muted
+
+  Note { fret: try Fret.of(try number.parse_digits(10)), technique }
+}
+
+// ## Writing
+
+const pitch_names: [Str] = ["C", "C#", "D", "Eb", "E", "F", "F#", "G", "Ab", "A", "Bb", "B"]
+
+// The top string is in lower case, as in "e B G D A E".
+pub fn string_name(tuning: Tuning, string: Int) -> Text {
+  name = pitch_names[tuning.pitches[string].floor_mod(12)]
+  if string == 0 { name.lower_ascii() } else { Text(name) }
+}
+
+// Writes two bars to a row, with a blank line between the rows.
+pub fn write(tab: Tab) -> Text {
+  var rows = List<Text>()
+  for bars in tab.bars.chunks(2) {
+    lines = List.filled_by(string_count, string => write_line(tab.setup.tuning, bars, string))
+    rows.push(lines.join("\n"))
+  }
+
+  rows.join("\n\n")
+}
+
+fn write_line(tuning: Tuning, bars: [Bar], string: Int) -> Text {
+  parts = bars.map(bar => bar.steps.map(step => write_cell(step[string])).join(""))
+  "{string_name(tuning, string).pad_end(2)}|{parts.join("|")}|"
+}
+
+// The fret always begins in the second of four columns, so that a chord's numbers line up.
+fn write_cell(cell: Note?) -> Text {
+  note = cell else return "----"
+  lead = if note.technique is :hammer_on | :pull_off | :slide { "" } else { "-" }
+  "{lead}{write_note(note)}".pad_end(4, fill: '-')
+}
+
+// ## Reading
+
+// The reason is a sentence for the person who pasted the text.
+pub data Unreadable { reason: Text }
+
+// Reads rows of six lines, and skips any titles or chord names between them. Text has no exact
+// rhythm, so each note goes on the step that's nearest to its place in the bar.
+pub fn read(text: Str, setup: Setup) -> Tab {
+  lines = text.lines().filter(line => line.has('|') and line.has('-')).map(split_into_bars)
+  if lines.is_empty() or lines.size % string_count != 0 {
+    fail Unreadable { reason: "A tab needs six lines, one for each string, such as e|--3--5--|." }
+  }
+
+  var bars = List<Bar>()
+  for row in lines.chunks(string_count) {
+    if row.any(line => line.size != row[0].size) {
+      fail Unreadable { reason: "Each of the six lines needs the same number of bars." }
+    }
+
+    for i in 0..row[0].size {
+      bars.push(read_bar(row.map(line => copy line[i]), setup.meter, bars.size + 1))
+    }
+  }
+
+  if not (1 <= bars.size <= max_bars) {
+    fail Unreadable { reason: "That has {bars.size} bars, and a passage has 1 to {max_bars}." }
+  }
+
+  Tab { setup, bars }
+}
+
+// This drops the string's name, and a remark after the last bar such as "x2".
+fn split_into_bars(line: Str) -> List<Text> {
+  rest = line.cut('|').1 else ""
+  rest.split('|').list().filter(part => part.has('-')).map(part => Text(part.trim()))
+}
+
+// A note, and the column in which its fret begins.
+data Placed { note: Note, string: Int, column: Int }
+
+fn read_bar(lines: [Text], meter: Meter, number: Int) -> Bar {
+  var notes = List<Placed>()
+  for string, line in lines { notes.append(read_line(line, string)) }
+  columns = Set.of(notes.map(it => chord_column(it, notes))).keys().sorted()
+  step_count = meter.steps_per_bar()
+  if columns.size > step_count {
+    fail Unreadable { reason: "Bar {number} has more notes than fit in {meter.label}." }
+  }
+
+  width = lines.map(line => line.size).max() else 1
+  var bar = Bar.silent(meter), next_free = 0
+  for i, column in columns {
+    // A note moves aside if its own step is taken, or if the notes after it need the room.
+    step = min(max(column * step_count / width, next_free), step_count - (columns.size - i))
+    for placed in notes {
+      if chord_column(placed, notes) == column { bar.steps[step][placed.string] = placed.note }
+    }
+
+    next_free = step + 1
+  }
+
+  bar
+}
+
+// People line a 9 up with either digit of a 10 in the same chord.
+fn chord_column(placed: Placed, notes: [Placed]) -> Int {
+  is_under_second_digit = notes.any(it => it.note.fret >= 10 and it.column == placed.column - 1)
+  if is_under_second_digit { placed.column - 1 } else { placed.column }
+}
+
+const digits = ascii_set("0123456789")
+
+fn read_line(line: [u8], string: Int) -> List<Placed> {
+  var notes = List<Placed>(), column = 0
+  while column < line.size {
+    end = max(line.skip(column, digits), column + 1)
+    if line[column] is '0'..='9' | 'x' | 'X' {
+      notes.push(Placed { note: read_marked_note(line, column, end), string, column })
+    }
+
+    // In "7b9", the 9 is where the bend goes, and isn't a note.
+    column = if line[column] == 'b' { line.skip(end, digits) } else { end }
+  }
+
+  notes
+}
+
+// Reads the fret from `start` to `end`, with the mark before or after it if there is one.
+fn read_marked_note(line: [u8], start: Int, end: Int) -> Note {
+  fret = line[start..end].utf8_lossy()
+  plain = read_note(fret) else fail Unreadable { reason: "There's no fret {fret}." }
+  marked = [line[max(start - 1, 0)..end], line[start..min(end + 1, line.size)]].filter_map(
+    text => read_note(text.utf8_lossy())
+  )
+  marked.first_where(note => note.technique != :picked) else plain
+}

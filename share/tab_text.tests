@@ -1,0 +1,80 @@
+// Lists a bar's notes as "step:string:note", counting from 0.
+fn notes_in(bar: Bar) -> Text {
+  var found = List<Text>()
+  for at, step in bar.steps {
+    for string, cell in step {
+      if cell is some(note) { found.push("{at}:{string}:{write_note(note)}") }
+    }
+  }
+
+  found.join(" ")
+}
+
+// Reads a bar in which only the top two strings are played.
+fn read_two(top: Str, second: Str = "-") -> Text {
+  notes_in(read("e|{top}|\nB|{second}|\nG|-|\nD|-|\nA|-|\nE|-|", Setup {}).bars[0])
+}
+
+expect read_note(" H12 ") == Note { fret: 12, technique: :hammer_on }
+expect read_note("\\3") == Note { fret: 3, technique: :slide }
+expect read_note(each("", "25", "h", "-1", "+1", "h5b", "hx", "99999999999999999999")) is none
+
+expect List.filled_by(6, string => string_name(:dadgad, string)).join(" ") == "d A G D A D"
+expect string_name(:half_step_down, 5) == "Eb"
+
+test "a tab is written with its strings' names, and its chords lined up" {
+  var bar = Bar.silent(:three_four)
+  bar.steps[1][0] = Note { fret: 12, technique: :hammer_on }
+  bar.steps[1][5] = Note { fret: 10, technique: :bend }
+  lines = write(Tab { setup: Setup { tuning: :drop_d, meter: :three_four }, bars: [bar] })
+  expect lines.lines()[0] == "e |----h12-----------------|"
+  expect lines.lines()[5] == "D |-----10b----------------|"
+}
+
+test "what's written reads back the same" (
+  meter: Meter,
+  bar_count: u8,
+  notes: List<(u8, u8, Note)>,
+) {
+  var bars = List.filled(Int(bar_count) % max_bars + 1, Bar.silent(meter))
+  steps = meter.steps_per_bar()
+  for (at, string, note) in notes {
+    bars[Int(at) / steps % bars.size].steps[Int(at) % steps][Int(string) % string_count] = note
+  }
+
+  written = Tab { setup: Setup { meter }, bars }
+  expect read(write(written), written.setup) == written
+}
+
+test "notes keep their place in the bar, and crowded ones move aside" {
+  expect read_two("0-------3-----5-") == "0:0:0 4:0:3 7:0:5"
+  expect read_two("5h7p5---------------------------") == "0:0:5 1:0:h7 2:0:p5"
+  expect read_two("---------------------------5/7~-") == "6:0:5 7:0:/7"
+}
+
+test "a bend's target isn't a note, and a chord may line up on either digit" {
+  expect read_two("7b9-----x-------") == "0:0:7b 4:0:x"
+  expect read_two("10------12------", "-9------8-------") == "0:0:10 0:1:9 4:0:12 4:1:8"
+}
+
+test "titles, chord names and remarks are skipped" {
+  row = "e|0-|--| x2\r\nB|--|--|\r\nG|--|--|\r\nD|--|--|\r\nA|--|--|\r\nE|--|3-|\r\n"
+  expect read("[Intro]\n  Em  G\n{row}\n{row}", Setup {}).bars.map(notes_in)
+    == ["0:0:0", "0:5:3", "0:0:0", "0:5:3"]
+}
+
+test "text that isn't a tab is explained" {
+  expect read(each("", "e|--3--|"), Setup {}) fails e and e.reason.starts_with("A tab needs six")
+  expect read_two("-|-") fails e and e.reason.contains("the same number of bars")
+  expect read_two("-31-") fails e and e.reason == "There's no fret 31."
+  expect read_two("1-2-3-4-5-6-7-8-9") fails e
+    and e.reason == "Bar 1 has more notes than fit in 4/4 in eighths."
+  expect read("e|-|-|-|-|-|-|-|-|-|\n".repeat(6), Setup {}) fails e
+    and e.reason == "That has 9 bars, and a passage has 1 to 8."
+}
+
+test "no text makes the reader panic" (top: List<u8>, second: Text) {
+  marks = "--0129xhpb/~| ".bytes
+  line = top.map(byte => marks[Int(byte) % marks.size]).utf8_lossy()
+  _ = read_two(line, second) catch _ { return }
+}
