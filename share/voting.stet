@@ -1,0 +1,70 @@
+// The rule that the app is named for: who are rivals, and when a correction passes.
+
+pub const least_shared_votes = 5
+
+pub type Side = support | oppose
+
+// Each voter's side, by their id.
+pub type Votes = Map<Text, Side>
+
+// How two people have voted, over the closed votes that they both took part in.
+pub data Record { agreed: Size = 0, disagreed: Size = 0 }
+
+pub fn Record.shared(self) -> Int { Int(@agreed) + @disagreed }
+
+pub fn Record.is_rivalry(self) -> Bool {
+  // They disagreed on most of at least five shared votes.
+  claim result == (@agreed + @disagreed >= 5 and 2 * @disagreed > @agreed + @disagreed)
+
+  @shared() >= least_shared_votes and @disagreed > @agreed
+}
+
+// Two people's ids, and their record.
+pub data Pair { first: Text, second: Text, record: Record } where first < second
+
+pub fn Pair.has(self, person_id: Str) -> Bool { @first == person_id or @second == person_id }
+
+pub fn Pair.both_support(self, votes: Votes) -> Bool {
+  votes.get(@first) == :support and votes.get(@second) == :support
+}
+
+// How a correction stands. `bridge` is a pair of rivals who both support it, and `needs_bridge` is
+// false while there are no rivals anywhere.
+pub data Standing { supporters: Size, opponents: Size, bridge: Pair?, needs_bridge: Bool }
+
+pub fn Standing.has_majority(self) -> Bool { @supporters > @opponents }
+
+pub fn Standing.passes(self) -> Bool {
+  @has_majority() and (@bridge is not none or not @needs_bridge)
+}
+
+// `rivals` has to be every pair of rivals on the site. If several support the correction, the
+// bridge is the pair whose disagreements most outnumber their agreements.
+pub fn judge(votes: Votes, rivals: [Pair]) -> Standing {
+  spec in_favor = votes.count((_, side) => side == :support)
+  spec is_bridged = any pair in rivals {
+    votes.get(pair.first) == :support and votes.get(pair.second) == :support
+  }
+
+  claim result.passes() == (2 * in_favor > votes.size and (is_bridged or rivals.is_empty()))
+  claim result.supporters == in_favor and result.supporters + result.opponents == votes.size
+
+  // Nobody is named as backing a correction that they didn't vote for.
+  claim if result.bridge is some(pair) {
+    rivals.has(pair) and votes.get(pair.first) == :support and votes.get(pair.second) == :support
+  }
+
+  // Nothing gets into a tab that nobody voted for.
+  claim if result.passes() {
+    any _, side in votes { side == :support }
+  }
+
+  supporters = votes.count((_, side) => side == :support)
+  bridges = rivals.filter(pair => pair.both_support(votes))
+  Standing {
+    supporters,
+    opponents: votes.size - supporters,
+    bridge: bridges.max_by(pair => Int(pair.record.disagreed) - pair.record.agreed),
+    needs_bridge: not rivals.is_empty(),
+  }
+}
