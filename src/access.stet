@@ -1,8 +1,47 @@
 // Who may do what. Queries and mutations get their rows from these functions, and don't test the
-// user themselves.
+// user themselves. Anyone who has signed in may read everything here.
+import calls
 import server/backend { User }
-import ./rows { Passage }
+import ./roles { Role }
+import ./rows { Correction, Passage }
 import ./state { State }
 
-// Anyone who has signed in may read every passage. Each comes with its id.
+pub fn is_moderator(user: User) -> Bool { user.role >= Role.moderator.rank() }
+
+// ## Passages
+
+// Each comes with its id.
 pub fn passages(db: State, _reader: User) -> List<(Text, Passage)> { db.passages.all().to_list() }
+
+pub fn passage(db: State, _reader: User, id: Str) -> Passage {
+  db.passages.get(id)
+    else fail calls.not_found("That passage isn't here. It may have been removed.")
+}
+
+// ## Corrections
+
+pub type CorrectionAction = read | vote | withdraw
+
+// Returns why `user` may not do `action`, or none if they may. The page is sent these answers, so
+// it offers only what the server would allow.
+pub fn correction_refusal(user: User, saved: Correction, action: CorrectionAction) -> Str? {
+  is_author = saved.proposal.author_id == user.id
+  match action {
+    :vote if is_author => "You can't vote on your own correction."
+    :withdraw if not is_author and not is_moderator(user) => "That isn't your correction."
+    :withdraw if not saved.votes.is_empty() => "People have voted on this, so it has to stay."
+    else => none
+  }
+}
+
+pub fn correction(db: State, user: User, id: Str, action: CorrectionAction) -> Correction {
+  saved = db.corrections.get(id)
+    else fail calls.not_found("That correction isn't here. It may have been withdrawn.")
+  if correction_refusal(user, saved, action) is some(reason) { fail calls.forbidden(reason) }
+  saved
+}
+
+// The newest comes first, and each has its id.
+pub fn corrections_to(db: State, _reader: User, passage_id: Str) -> List<(Text, Correction)> {
+  db.corrections.all_with_key(it => it.passage, passage_id).reversed().to_list()
+}

@@ -2,6 +2,7 @@ import server/access_test { Customer }
 import server/scenarios { anonymous }
 import server/two_worlds
 import ./account { joined, signed_in }
+import ./corrections { cast, suggest }
 import ./main { play }
 import ./passages { add_passage }
 import ./people { invited }
@@ -14,6 +15,9 @@ test "each route keeps users apart" with scenarios {
     :shared("/_calls/account/join"),
     :shared("/_calls/reset/*"),
     :shared("/_calls/passages/list"),
+    :shared("/_calls/corrections/get"),
+    :shared("/_calls/corrections/propose"),
+    :shared("/_calls/corrections/vote"),
   ])
 }
 
@@ -30,7 +34,7 @@ test "only moderators can tell what a member's email address is" with scenarios 
       () => admin.post_call(Server.people.invite("Ann", "amy@example.com", :contributor)),
     )
 
-    _ = add_passage(bo)
+    _ = suggest(bo, add_passage(bo), [7, 2, 3])
   })
 }
 
@@ -47,7 +51,9 @@ fn set_up_users(name: Str) -> Customer {
   expect signed_out.post("/_calls/sign_out", "").status() == 204
   ((clerk, _), (leaver, leaver_id)) =
     (invited("clerk-{name}", :moderator), invited("left-{name}", :moderator))
-  _ = add_passage(user, "{name}'s song")
+  passage_id = add_passage(user, "{name}'s song")
+  _ = suggest(user, passage_id, [7, 2, 3], "{name}'s correction")
+  cast(user, suggest(clerk, passage_id, [8, 2, 3]), :support)
   Customer {
     people: [user],
     staff: [copy admin, copy clerk],  // They may see every user's data.

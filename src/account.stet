@@ -2,6 +2,7 @@
 import calls
 import server/backend { Password, Session, User }
 import ../share/joining { anyone_may_join }
+import ./access
 import ./account_mail
 import ./roles { Role }
 import ./rows
@@ -11,9 +12,14 @@ pub type UserName = rows.UserName
 
 pub fn name_of(db: State, user_id: Str) -> Text { db.names.get(user_id) else "" }
 
+// How someone is shown to others.
+pub data Contributor { key id: Text, name: Text }
+
+pub fn contributor(db: State, id: Str) -> Contributor { Contributor { id, name: name_of(db, id) } }
+
 export query my_name(user: User, db: State) -> Text { name_of(db, user.id) }
 
-export query is_moderator(user: User) -> Bool { user.role >= Role.moderator.rank() }
+export query is_moderator(user: User) -> Bool { access.is_moderator(user) }
 export query is_admin(user: User) -> Bool { user.role >= Role.admin.rank() }
 
 // The page calls this twice: the first call mails a code, and the second brings it. Without that, a

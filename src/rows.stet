@@ -1,5 +1,7 @@
 // The rows that the server saves. A form shows the message that follows each `where`.
+import ../share/revision { Revision }
 import ../share/tab { Tab }
+import ../share/voting { Votes }
 
 pub type UserName = Text
   where not it.is_blank() and it.char_count() <= 100, "Enter a name of up to 100 characters."
@@ -7,9 +9,25 @@ pub type UserName = Text
 pub type Title = Text
   where not it.is_blank() and it.char_count() <= 100, "Fill this in, with up to 100 characters."
 
+pub type Reason = Text where it.char_count() <= 2_000, "Keep this to 2,000 characters."
+
 pub type Tempo = Int where 30 <= it <= 240, "Choose a tempo from 30 to 240."
 
 // All of a passage that can be changed without a vote.
 pub data Details { song: Title, artist: Title, section: Title, tempo: Tempo }
 
 pub data Passage { details: Details, tab: Tab, author_id: Text, added_at: Moment }
+
+// What people vote on.
+pub data Proposal {
+  passage_id: Text,
+  revision: Revision,
+  title: Title,
+  reason: Reason,
+  author_id: Text,
+  proposed_at: Moment,
+}
+
+// Nobody votes on their own correction.
+pub data Correction { proposal: Proposal, votes: Votes = Map() }
+  where not votes.has(proposal.author_id)

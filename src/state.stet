@@ -4,17 +4,27 @@ import server/members
 import server/saved_state
 import server/store
 import ./roles { Role }
-import ./rows { Passage, UserName }
+import ./rows { Correction, Passage, UserName }
+import ./rules
 
 // Every contributor may see all of these rows, so none is private. Email addresses and passwords
 // are kept apart, with the accounts.
 pub type State {
   // By user id. Show these to others, and not email addresses.
   pub names: store.Table<Text, UserName> = store.Table(),
-  pub passages: store.Table<Text, Passage> = store.Table(),  // by id
+  pub passages: store.Table<Text, Passage> = store.Table(),
+  pub corrections: store.Table<Text, Correction, store.InMemory, CorrectionIndexes> = store.Table(),
 }
 
 pub State is store.Tables
+
+pub data CorrectionIndexes { passage: store.Index<Text> }
+
+pub CorrectionIndexes is store.Indexes<Text, Correction> {
+  fn add_keys(edit self, _id: Text, correction: Correction) {
+    @passage.add(correction.proposal.passage_id)
+  }
+}
 
 pub const database = saved_state.Database<State>.new()
 
@@ -37,7 +47,7 @@ pub State is saved_state.Stored {
   // nothing is saved.
   fn rules(before: State, after: State, edit tx: saved_state.Tx) {
     // A new table won't compile until it's listed here.
-    State { names, passages } = after
+    State { names, passages, corrections } = after
 
     only_own_name = names.all_changes(before.names, (member_id, _, _) => member_id == tx.user_id)
     tx.guard_rule(
@@ -47,5 +57,20 @@ pub State is saved_state.Stored {
 
     is_author = passages.all_new_values(before.passages, it => it.author_id, id => id == tx.user_id)
     tx.guard_rule("nobody adds a passage in someone else's name", is_author)
+
+    only_own_proposals = corrections.all_changes(before.corrections, (_, was, now) => {
+      rules.keeps_proposal(was, now, tx.user_id)
+    })
+
+    kept_proposals =
+      tx.keeps_rule("a correction is its author's, and is never reworded", only_own_proposals)
+    proved require kept_proposals
+
+    only_own_votes = corrections.all_changes(before.corrections, (_, was, now) => {
+      rules.keeps_others_votes(was, now, tx.user_id)
+    })
+
+    kept_votes = tx.keeps_rule("only a voter can cast or change their vote", only_own_votes)
+    proved require kept_votes
   }
 }
