@@ -68,3 +68,13 @@ pub fn judge(votes: Votes, rivals: [Pair]) -> Standing {
     needs_bridge: not rivals.is_empty(),
   }
 }
+
+// How a vote ends. A correction is overtaken if another has changed the same bar.
+pub type Outcome = accepted | rejected | overtaken
+
+pub fn outcome_of(standing: Standing, fits: Bool) -> Outcome {
+  claim (result == :accepted) == (fits and standing.passes())
+  claim (result == :overtaken) == (not fits)
+
+  if not fits { :overtaken } else if standing.passes() { :accepted } else { :rejected }
+}

@@ -20,13 +20,16 @@ pub fn passage(db: State, _reader: User, id: Str) -> Passage {
 
 // ## Corrections
 
-pub type CorrectionAction = read | vote | withdraw
+pub type CorrectionAction = read | vote | withdraw | close
 
 // Returns why `user` may not do `action`, or none if they may. The page is sent these answers, so
 // it offers only what the server would allow.
 pub fn correction_refusal(user: User, saved: Correction, action: CorrectionAction) -> Str? {
   is_author = saved.proposal.author_id == user.id
   match action {
+    :read => none
+    :close if not is_moderator(user) => "Only a moderator can close a vote."
+    _ if not saved.is_open() => "This vote has closed, and a closed vote never changes."
     :vote if is_author => "You can't vote on your own correction."
     :withdraw if not is_author and not is_moderator(user) => "That isn't your correction."
     :withdraw if not saved.votes.is_empty() => "People have voted on this, so it has to stay."

@@ -5,8 +5,10 @@ import ../share/revision { Revision }
 import ../share/voting { Side }
 import ./access
 import ./account { Contributor }
+import ./records
 import ./rows { Correction, Proposal }
 import ./state { State }
+import ./verdicts { Verdict }
 
 pub type Title = rows.Title
 pub type Reason = rows.Reason
@@ -17,6 +19,8 @@ pub data CorrectionPage {
   revision: Revision,
   supporters: List<Contributor>,
   opponents: List<Contributor>,
+  verdict: Verdict,
+  may_close: Bool,
   may_vote: Bool,
   may_withdraw: Bool,
 }
@@ -29,6 +33,8 @@ export query get(user: User, db: State, id: Text) -> CorrectionPage {
     revision: saved.proposal.revision,
     supporters: voters(db, saved, :support),
     opponents: voters(db, saved, :oppose),
+    verdict: verdicts.verdict_on(db, id, saved, records.rivals(db)),
+    may_close: access.correction_refusal(user, saved, :close) is none,
     may_vote: access.correction_refusal(user, saved, :vote) is none,
     may_withdraw: access.correction_refusal(user, saved, :withdraw) is none,
   }
@@ -72,7 +78,7 @@ export mutation propose(
 // Two copies of one correction would split its votes.
 fn check_is_new(db: State, user: User, passage_id: Str, revision: Revision) {
   for (_, other) in access.corrections_to(db, user, passage_id) {
-    if other.proposal.revision.moved_to(revision.before) == revision {
+    if other.is_open() and other.proposal.revision.moved_to(revision.before) == revision {
       fail calls.invalid("That change is already up for a vote, as “{other.proposal.title}”.")
     }
   }

@@ -1,7 +1,7 @@
 // The rows that the server saves. A form shows the message that follows each `where`.
 import ../share/revision { Revision }
 import ../share/tab { Tab }
-import ../share/voting { Votes }
+import ../share/voting { Outcome, Standing, Votes }
 
 pub type UserName = Text
   where not it.is_blank() and it.char_count() <= 100, "Enter a name of up to 100 characters."
@@ -16,7 +16,13 @@ pub type Tempo = Int where 30 <= it <= 240, "Choose a tempo from 30 to 240."
 // All of a passage that can be changed without a vote.
 pub data Details { song: Title, artist: Title, section: Title, tempo: Tempo }
 
-pub data Passage { details: Details, tab: Tab, author_id: Text, added_at: Moment }
+pub data Passage {
+  details: Details,
+  tab: Tab,
+  author_id: Text,
+  added_at: Moment,
+  last_accepted: Text? = none,  // the id of the correction that last changed the tab
+}
 
 // What people vote on.
 pub data Proposal {
@@ -28,6 +34,11 @@ pub data Proposal {
   proposed_at: Moment,
 }
 
+// The standing is saved, since rivalries go on changing and a closed vote doesn't.
+pub data Closing { outcome: Outcome, standing: Standing, moderator_id: Text, closed_at: Moment }
+
 // Nobody votes on their own correction.
-pub data Correction { proposal: Proposal, votes: Votes = Map() }
+pub data Correction { proposal: Proposal, votes: Votes = Map(), closing: Closing? = none }
   where not votes.has(proposal.author_id)
+
+pub fn Correction.is_open(self) -> Bool { @closing is none }

@@ -1,7 +1,9 @@
 // How one row may change, for `State.rules`. `was` is none for a row that's being added, and `now`
 // is none for one that's being removed.
 import ../share/voting { Votes }
-import ./rows { Correction }
+import ./records
+import ./rows { Correction, Passage }
+import ./state { State }
 
 pub fn keeps_proposal(was: Correction?, now: Correction?, user_id: Str) -> Bool {
   saved = now else return true
@@ -13,4 +15,40 @@ pub fn keeps_others_votes(was: Correction?, now: Correction?, user_id: Str) -> B
   (earlier, later) = (was?.votes else Votes(), now?.votes else Votes())
   earlier.all((id, side) => id == user_id or later.get(id) == side)
     and later.all((id, _) => id == user_id or earlier.has(id))
+}
+
+// The rivals are those from before the change, so a vote's own disagreements don't help it pass.
+pub fn closes_by_the_votes(before: State, was: Correction?, now: Correction?) -> Bool {
+  closed = now else return true
+  closing = closed.closing else return true
+  passage = before.passages.get(closed.proposal.passage_id) else return false
+  standing = voting.judge(closed.votes, records.rivals(before))
+  was?.votes == closed.votes
+    and closing.standing == standing
+    and closing.outcome == voting.outcome_of(standing, closed.proposal.revision.fits(passage.tab))
+}
+
+pub fn is_applied_if_accepted(before: State, after: State, now: Correction?) -> Bool {
+  closed = now else return true
+  if closed.closing?.outcome != :accepted { return true }
+  earlier = before.passages.get(closed.proposal.passage_id) else return false
+  later = after.passages.get(closed.proposal.passage_id) else return false
+  closed.proposal.revision.applied_to(earlier.tab) == later.tab
+}
+
+// `is_applied_if_accepted` says what the tab changes to.
+pub fn changes_tab_by_vote(
+  before: State,
+  after: State,
+  passage_id: Str,
+  was: Passage?,
+  now: Passage?,
+) -> Bool {
+  (some(earlier), some(later)) = (was, now) else return true
+  if later.tab == earlier.tab { return true }
+  id = later.last_accepted else return false
+  accepted = after.corrections.get(id) else return false
+  before.corrections.get(id)?.is_open() == true
+    and accepted.closing?.outcome == :accepted
+    and accepted.proposal.passage_id == passage_id
 }

@@ -3,6 +3,7 @@
 import server/members
 import server/saved_state
 import server/store
+import ../share/voting { Record }
 import ./roles { Role }
 import ./rows { Correction, Passage, UserName }
 import ./rules
@@ -14,6 +15,9 @@ pub type State {
   pub names: store.Table<Text, UserName> = store.Table(),
   pub passages: store.Table<Text, Passage> = store.Table(),
   pub corrections: store.Table<Text, Correction, store.InMemory, CorrectionIndexes> = store.Table(),
+
+  // Running totals of the closed votes, by two people's ids with the lesser first.
+  pub records: store.Table<(Text, Text), Record, store.InMemory, RecordIndexes> = store.Table(),
 }
 
 pub State is store.Tables
@@ -23,6 +27,17 @@ pub data CorrectionIndexes { passage: store.Index<Text> }
 pub CorrectionIndexes is store.Indexes<Text, Correction> {
   fn add_keys(edit self, _id: Text, correction: Correction) {
     @passage.add(correction.proposal.passage_id)
+  }
+}
+
+// The pairs who are rivals all have the key `rivalry`, and the rest have none.
+pub data RecordIndexes { rivals: store.Index<Int> }
+
+pub const rivalry = 1
+
+pub RecordIndexes is store.Indexes<(Text, Text), Record> {
+  fn add_keys(edit self, _ids: (Text, Text), record: Record) {
+    if record.is_rivalry() { @rivals.add(rivalry) }
   }
 }
 
@@ -47,7 +62,7 @@ pub State is saved_state.Stored {
   // nothing is saved.
   fn rules(before: State, after: State, edit tx: saved_state.Tx) {
     // A new table won't compile until it's listed here.
-    State { names, passages, corrections } = after
+    State { names, passages, corrections, records: _ } = after
 
     only_own_name = names.all_changes(before.names, (member_id, _, _) => member_id == tx.user_id)
     tx.guard_rule(
@@ -72,5 +87,38 @@ pub State is saved_state.Stored {
 
     kept_votes = tx.keeps_rule("only a voter can cast or change their vote", only_own_votes)
     proved require kept_votes
+
+    only_open_ones = corrections.all_old_rows(before.corrections, was => was.is_open())
+    kept_closed = tx.keeps_rule("a closed vote never changes", only_open_ones)
+    proved require kept_closed
+
+    by_moderator = corrections.all_new_values(
+      before.corrections,
+      it => it.closing?.moderator_id,
+      id => id is none or (id == tx.user_id and tx.role >= Role.moderator.rank()),
+    )
+    kept_moderator = tx.keeps_rule("only a moderator closes a vote", by_moderator)
+    proved require kept_moderator
+
+    by_the_votes = corrections.all_changes(before.corrections, (_, was, now) => {
+      rules.closes_by_the_votes(before, was, now)
+    })
+
+    kept_outcome = tx.keeps_rule("the votes decide how a vote closes", by_the_votes)
+    proved require kept_outcome
+
+    is_applied = corrections.all_changes(before.corrections, (_, _, now) => {
+      rules.is_applied_if_accepted(before, after, now)
+    })
+
+    kept_applied = tx.keeps_rule("an accepted correction goes into the tab", is_applied)
+    proved require kept_applied
+
+    only_by_vote = passages.all_changes(before.passages, (id, was, now) => {
+      rules.changes_tab_by_vote(before, after, id, was, now)
+    })
+
+    kept_tabs = tx.keeps_rule("a tab changes only by an accepted correction", only_by_vote)
+    proved require kept_tabs
   }
 }

@@ -2,9 +2,9 @@
 // would notice if a rule were weakened or removed.
 import ../share/revision { revision_of }
 import ../share/tab { riff }
-import ../share/voting { votes_of }
+import ../share/voting { Outcome, votes_of }
 import ./passages { details_of }
-import ./rows { Proposal }
+import ./rows { Closing, Proposal }
 
 fn passage_by(author_id: Str) -> Passage {
   Passage {
@@ -29,17 +29,43 @@ fn correction_by(author_id: Str, supporters: Str = "", opponents: Str = "") -> C
   Correction { proposal, votes: votes_of(supporters, opponents) }
 }
 
-// Returns whether the rules let `user_id` make this edit. The user "mod" is a moderator.
-fn is_allowed(user_id: Str, make_edit: fn(edit State)) -> Bool {
-  var before = State {}
-  before.passages.insert("tide", passage_by("ann"))
-  before.corrections.insert("liked", correction_by("ann", "ab", "c"))
-  before.corrections.insert("new", correction_by("ann"))
+fn sample_state() -> State {
+  var db = State {}
+  db.passages.insert("tide", passage_by("ann"))
+  db.corrections.insert("liked", correction_by("ann", "ab", "c"))
+  db.corrections.insert("new", correction_by("ann"))
+  db
+}
+
+// Returns the name of a rule that stops `user_id` from making this edit, or none if they may. The
+// user "mod" is a moderator.
+fn broken_rule(before: State, user_id: Str, make_edit: fn(edit State)) -> Text? {
   role: Role = if user_id == "mod" { :moderator } else { :contributor }
   var after = copy before, tx = saved_state.fake_tx(user_id, Moment.epoch(), role.rank())
   make_edit(edit after)
   saved_state.run_rules(before, after, edit tx)
-  tx.broken_rule is none
+  tx.broken_rule.map(rule => "{rule.text()}")
+}
+
+fn is_allowed(user_id: Str, make_edit: fn(edit State)) -> Bool {
+  broken_rule(sample_state(), user_id, make_edit) is none
+}
+
+// Closes a vote with any outcome, as if there were no rivals.
+fn force_close(edit db: State, id: Str, outcome: Outcome, moderator_id: Str = "mod") {
+  saved = db.corrections.get(id) else panic("it's in the sample")
+  standing = voting.judge(saved.votes, [])
+  closing = Closing { outcome, standing, moderator_id, closed_at: Moment.epoch() }
+  db.corrections.put(id, Correction { ..saved, closing })
+  if outcome == :accepted { force_tab(edit db, [7, 2], id) }
+}
+
+fn force_tab(edit db: State, frets: [Int], correction_id: Str) {
+  db.passages.put("tide", Passage {
+    ..passage_by("ann"),
+    tab: riff(frets),
+    last_accepted: Text(correction_id),
+  })
 }
 
 test "only a moderator can set someone else's name" {
@@ -70,4 +96,45 @@ test "only a voter can cast or change their vote" {
 
   expect not is_allowed("bo", db => db.corrections.put("more", correction_by("bo", "a")))
   expect not is_allowed(each("ann", "mod"), db => db.corrections.remove("liked"))
+}
+
+test "a closed vote never changes" {
+  var before = sample_state()
+  force_close(edit before, "new", :rejected)
+  rule = "a closed vote never changes"
+  expect broken_rule(before, "mod", db => db.corrections.remove("new")) == rule
+  expect broken_rule(before, "mod", db => db.corrections.put("new", correction_by("ann"))) == rule
+}
+
+test "only a moderator closes a vote, in their own name" {
+  expect is_allowed("mod", db => force_close(edit db, "liked", :accepted))
+  expect not is_allowed("bo", db => force_close(edit db, "liked", :accepted, each("bo", "mod")))
+  expect not is_allowed("mod", db => force_close(edit db, "liked", :accepted, "bo"))
+}
+
+test "the votes decide how a vote closes" {
+  expect is_allowed("mod", db => force_close(edit db, "new", :rejected))
+  expect not is_allowed("mod", db => force_close(edit db, "new", :accepted))
+  expect not is_allowed("mod", db => force_close(edit db, "liked", each(:rejected, :overtaken)))
+
+  var with_rivals = sample_state()
+  with_rivals.records.put(("a", "c"), Record { disagreed: 5 })
+  expect broken_rule(with_rivals, "mod", db => force_close(edit db, "liked", :accepted))
+    == "the votes decide how a vote closes"
+}
+
+test "an accepted correction goes into the tab just as it was proposed" {
+  expect not is_allowed("mod", db => {
+    force_close(edit db, "liked", :accepted)
+    force_tab(edit db, each([1, 2], [7, 9]), "liked")
+  })
+}
+
+test "a tab changes only by an accepted correction" {
+  expect not is_allowed(each("ann", "mod"), db => force_tab(edit db, [7, 2], "liked"))
+
+  var before = sample_state()
+  force_close(edit before, "liked", :accepted)
+  expect broken_rule(before, "mod", db => force_tab(edit db, [9, 2], "liked"))
+    == "a tab changes only by an accepted correction"
 }

@@ -1,0 +1,152 @@
+import tasks
+import server/scenarios { TestClient, anonymous, kill, start }
+import ../share/tab { riff }
+import ./account { joined, signed_in }
+import ./corrections { cast, suggest }
+import ./main { play }
+import ./passages { add_passage }
+
+with scenarios
+
+pub fn verdict(reader: TestClient, id: Str) -> Verdict {
+  reader.send(Server.corrections.get(id)).verdict
+}
+
+// Closes the vote as it stands, and returns how it ended.
+pub fn settle(moderator: TestClient, id: Str) -> Outcome {
+  moderator.send(Server.verdicts.close(Seen.of(verdict(moderator, id))))
+  verdict(moderator, id).outcome
+}
+
+// Has `author` propose a correction to a new passage, has the others vote, and returns its id.
+pub fn open_vote(
+  author: TestClient,
+  supporters: [TestClient],
+  opponents: [TestClient],
+  title: Str = "A fix",
+) -> Text {
+  id = suggest(author, add_passage(author), [7, 2, 3], title)
+  for voter in supporters { cast(voter, id, :support) }
+  for voter in opponents { cast(voter, id, :oppose) }
+  id
+}
+
+// Closes `times` votes in which the two take opposite sides.
+pub fn quarrel(moderator: TestClient, one: TestClient, other: TestClient, times: Int = 5) {
+  for _ in 0..times {
+    _ = settle(moderator, open_vote(moderator, [copy one], [copy other]))
+  }
+}
+
+test "a majority is enough until a fifth shared vote makes two people rivals" {
+  play(() => {
+    (admin, bo, cy, di) = (signed_in("admin"), joined("bo"), joined("cy"), joined("di"))
+    quarrel(admin, bo, cy, times: 4)
+    (fifth, waiting) = (open_vote(admin, [copy bo, copy di], [copy cy]), open_vote(admin, [di], []))
+    expect verdict(admin, waiting).outcome == :accepted
+    expect settle(admin, fifth) == :accepted
+
+    expect verdict(admin, waiting).outcome == :rejected
+    cast(bo, waiting, :support)
+    expect verdict(admin, waiting).outcome == :rejected
+    cast(cy, waiting, :support)
+    expect settle(admin, waiting) == :accepted
+    expect verdict(admin, fifth).outcome == :accepted
+  })
+}
+
+test "rivals who come to agree stop being rivals, even across a restart" {
+  play(() => {
+    (admin, bo, cy) = (signed_in("admin"), joined("bo"), joined("cy"))
+    quarrel(admin, bo, cy, times: 3)
+    for _ in 0..2 { _ = settle(admin, open_vote(admin, [], [copy bo, copy cy])) }
+    kill()
+    start([])
+    lonely = open_vote(admin, [copy bo], [])
+    expect verdict(admin, lonely).outcome == :rejected
+    expect settle(admin, open_vote(admin, [copy bo, cy], [])) == :accepted
+    expect verdict(admin, lonely).outcome == :accepted
+  })
+}
+
+test "accepting a correction overtakes those to the same bar, and no others" {
+  play(() => {
+    (admin, bo) = (signed_in("admin"), joined("bo"))
+    passage_id = add_passage(admin)
+    ids = [[7, 2, 3], [8, 2, 3], [1, 2, 9]].map(frets => suggest(admin, passage_id, frets))
+    for id in ids { cast(bo, id, :support) }
+    expect ids.map(id => settle(admin, id)) == [:accepted, :overtaken, :accepted]
+
+    expect suggest(bo, passage_id, [5, 2, 3]) fails e and e.message.contains("corrected since")
+    middle = suggest(bo, passage_id, [1, 5, 3])
+    expect bo.send(Server.corrections.get(middle)).revision.after == riff([7, 5, 9])
+  })
+}
+
+test "only a moderator closes a vote, and they can't choose how it ends" {
+  play(() => {
+    (admin, bo, cy) = (signed_in("admin"), joined("bo"), joined("cy"))
+    id = open_vote(bo, [cy], [])
+    seen = verdict(bo, id)
+    expect not bo.send(Server.corrections.get(id)).may_close
+    expect settle(bo, id) fails e and e.message == "Only a moderator can close a vote."
+    expect anonymous().send(Server.verdicts.close(Seen.of(seen))) fails e and e.kind is :signed_out
+
+    forged = Verdict { ..seen, outcome: :rejected }
+    expect admin.send(Server.verdicts.close(Seen.of(forged))) fails e
+      and e.code == "changed_elsewhere"
+    cast(admin, id, :oppose)
+    expect admin.send(Server.verdicts.close(Seen.of(seen))) fails e
+      and e.message == "The vote has changed since you saw it. Look again first."
+  })
+}
+
+test "a closed vote can't be voted on, closed again or withdrawn" {
+  play(() => {
+    (admin, bo) = (signed_in("admin"), joined("bo"))
+    id = open_vote(admin, [copy bo], [])
+    _ = settle(admin, id)
+    refusal = "This vote has closed, and a closed vote never changes."
+    expect cast(bo, id, :oppose) fails e and e.message == refusal
+    expect cast(bo, id, none) fails e and e.message == refusal
+    expect settle(admin, id) fails e and e.message == refusal
+    expect admin.send(Server.corrections.withdraw(id)) fails e and e.message == refusal
+  })
+}
+
+test "when a vote and its closing race, just one of them is saved" {
+  play(() => {
+    (admin, bo, cy) = (signed_in("admin"), joined("bo"), joined("cy"))
+    id = open_vote(admin, [bo], [])
+    close = Server.verdicts.close(Seen.of(verdict(admin, id)))
+    simulate(only: [], () => {
+      replies = tasks.map_index(3, i => {
+        if i == 0 {
+          cy.post_call(Server.corrections.vote(id, :oppose))
+        } else {
+          admin.post_call(close)
+        }
+      })
+
+      expect replies.count(reply => reply.status() == 200) == 1
+      was_first = replies[0].status() == 200
+      expect verdict(admin, id).outcome == if was_first { :rejected } else { :accepted }
+    })
+  })
+}
+
+test "a vote is counted once, even if the server crashes while closing it" {
+  play(() => {
+    (admin, bo, cy) = (signed_in("admin"), joined("bo"), joined("cy"))
+    quarrel(admin, bo, cy, times: 3)
+    close = Server.verdicts.close(Seen.of(verdict(admin, open_vote(admin, [copy bo], [copy cy]))))
+    same_call = admin.with_header("idempotency-key", "the-fourth")
+    _ = simulate(() => same_call.post_call(close))
+    same_call.send(close)
+
+    lonely = open_vote(admin, [copy bo], [])
+    expect verdict(admin, lonely).outcome == :accepted
+    quarrel(admin, bo, cy, times: 1)
+    expect verdict(admin, lonely).outcome == :rejected
+  })
+}
