@@ -4,6 +4,7 @@ import server/members
 import server/saved_state
 import server/store
 import ../share/voting { Record }
+import ./history
 import ./roles { Role }
 import ./rows { Correction, Passage, UserName }
 import ./rules
@@ -17,7 +18,7 @@ pub type State {
   pub corrections: store.Table<Text, Correction, store.InMemory, CorrectionIndexes> = store.Table(),
 
   // Running totals of the closed votes, by two people's ids with the lesser first.
-  pub records: store.Table<(Text, Text), Record, store.InMemory, RecordIndexes> = store.Table(),
+  pub records: Records = store.Table(),
 }
 
 pub State is store.Tables
@@ -29,6 +30,8 @@ pub CorrectionIndexes is store.Indexes<Text, Correction> {
     @passage.add(correction.proposal.passage_id)
   }
 }
+
+pub type Records = store.Table<(Text, Text), Record, store.InMemory, RecordIndexes>
 
 // The pairs who are rivals all have the key `rivalry`, and the rest have none.
 pub data RecordIndexes { rivals: store.Index<Int> }
@@ -120,5 +123,10 @@ pub State is saved_state.Stored {
 
     kept_tabs = tx.keeps_rule("a tab changes only by an accepted correction", only_by_vote)
     proved require kept_tabs
+
+    // The running totals are what the closed votes add up to. Only a test can skip a proof.
+    if not tx.skips_proof {
+      proved require if history.matches_records(before) { history.matches_records(after) }
+    }
   }
 }

@@ -41,7 +41,7 @@ export mutation close(user: User, edit db: State, edit tx: Tx, seen: Seen<Verdic
   }
 
   if verdict.outcome == :accepted { apply(edit db, id, saved) }
-  records.count_vote(edit db, saved.votes)
+  records.count_vote(edit db.records, saved.votes)
   db.corrections.put(id, Correction { ..saved, closing })
 }
 
