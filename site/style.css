@@ -6,7 +6,7 @@
 :root {
   --font-heading: "Iowan Old Style", "Palatino Linotype", Palatino, Georgia, "Liberation Serif", serif;
   --font-tab: ui-monospace, "SF Mono", Menlo, Consolas, "DejaVu Sans Mono", monospace;
-  --paper: light-dark(#fdf9f0, #211d19);
+  --paper: color-mix(in srgb, var(--warning-soft) 40%, var(--card));
   --radius: 0.6rem;
 }
 
@@ -22,3 +22,7 @@ h2 { font-size: 1.3rem }
 .sign-in-again > .row { order: -1 }
 .sign-in-again::backdrop { background: var(--background) }
 fieldset[name=code] { display: contents }
+
+/* A tab is always drawn on paper. */
+.paper { display: grid; gap: 0.6rem; padding: 1rem 1.25rem; border: 1px solid var(--border); border-radius: var(--radius); background: var(--paper) }
+@media (max-width: 40rem) { .paper { padding: 0.75rem } }

@@ -4,6 +4,7 @@ import fields
 import server/backend { Tx, User }
 import ../share/tab { Tab }
 import ./access
+import ./account { Contributor }
 import ./rows { Passage }
 import ./state { State }
 
@@ -21,6 +22,25 @@ export query list(user: User, db: State) -> List<ListedPassage> {
     section: passage.details.section,
     tuning: passage.tab.setup.tuning.label,
   })
+}
+
+pub data PassagePage {
+  key id: Text,
+  details: Details,
+  tab: Tab,
+  author: Contributor,
+  added_at: Moment,
+}
+
+export query get(user: User, db: State, id: Text) -> PassagePage {
+  saved = access.passage(db, user, id)
+  PassagePage {
+    id,
+    details: saved.details,
+    tab: saved.tab,
+    author: account.contributor(db, saved.author_id),
+    added_at: saved.added_at,
+  }
 }
 
 // Returns the new passage's id.

@@ -26,7 +26,7 @@ view LibraryScreen() at "/" in Shell {
     <DataTable table={@table} label="Passages">
       view cell(passage, field) {
         match field {
-          "song" => <b class="song">{passage.song}</b>
+          "song" => <a class="row-link song" href="/passages/{passage.id}">{passage.song}</a>
           else => "{@table.cell_text(passage, field)}"
         }
       }

@@ -1,0 +1,43 @@
+// One passage, as it stands now.
+import icons { Icon }
+import widgets/relative_time { RelativeTime }
+import widgets/toasts
+import ../../share/tab { Tab }
+import ../../share/tab_text
+import ../../src/passages
+import ./layout { Shell }
+import ./staff { SetupFacts, Staff }
+
+view PassageScreen(id: Text) at "/passages/{id}" in Shell {
+  live passage = await Server.passages.get(id)
+  live details = @passage.details
+
+  <title>"{@details.song}: {@details.section}"</title>
+  <header>
+    <hgroup>
+      <h1>"{@details.song}: {@details.section}"</h1>
+      <p>
+        "{@details.artist} · added by {@passage.author.name} "
+        <RelativeTime at={@passage.added_at} is_past={true}/>
+      </p>
+    </hgroup>
+  </header>
+  <div class="paper">
+    <div class="row">
+      <SetupFacts setup={@passage.tab.setup} tempo={@details.tempo}/>
+      <button class="ghost small end" on.click={await copy_as_text(@passage.tab)}>
+        <Icon name={icons.clipboard}/>
+        "Copy as text"
+      </button>
+    </div>
+    <Staff tab={@passage.tab} label="The tab"/>
+  </div>
+}
+
+fn copy_as_text(tab: Tab) {
+  if await Clipboard.write(tab_text.write(tab)) {
+    toasts.show("The tab is copied.", kind: :success)
+  } else {
+    toasts.show("Your browser didn't let the tab be copied.", kind: :error)
+  }
+}

@@ -1,0 +1,42 @@
+// Draws a tab as six lines.
+import ../../share/tab { Setup, Tab, string_count }
+import ../../share/tab_text
+
+// Whatever differs from `against` is marked. `first_bar` is for an excerpt, and counts from 0.
+pub view Staff(tab: Tab, label: Str, against: Tab? = none, first_bar: Int = 0, ...div) {
+  <Bars setup={tab.setup} count={tab.bars.size} first_bar={first_bar} role="img" aria-label={label} ...>
+    view cell(bar, step, string) {
+      note = tab.bars[bar].steps[step][string]
+      is_changed = against is some(other) and other.bars[bar].steps[step][string] != note
+      <span class="cell" class.changed={is_changed}>
+        if note is some(played) { <b>{tab_text.write_note(played)}</b> }
+      </span>
+    }
+  </Bars>
+}
+
+// The lines, with a `cell` for each bar, step and string. The editor puts its fields on these.
+pub view Bars(setup: Setup, count: Int, first_bar: Int = 0, cell: view(Int, Int, Int), ...div) {
+  <div class="staff" style.--steps="{setup.meter.steps_per_bar()}" style.--beats="{setup.meter.beats}" ...>
+    for bar in 0..count {
+      <div class="bar">
+        <small class="bar-number">"{first_bar + bar + 1}"</small>
+        for string in 0..string_count {
+          <div class="string">
+            <small class="string-name">{tab_text.string_name(setup.tuning, string)}</small>
+            for step in 0..setup.meter.steps_per_bar() { cell(bar, step, string) }
+          </div>
+        }
+      </div>
+    }
+  </div>
+}
+
+pub view SetupFacts(setup: Setup, tempo: Int) {
+  <ul class="setup">
+    <li>"{setup.tuning.label} tuning"</li>
+    if setup.capo > 0 { <li>"Capo {setup.capo}"</li> }
+    <li>{setup.meter.label}</li>
+    <li>"{tempo} bpm"</li>
+  </ul>
+}
