@@ -8,6 +8,7 @@
   --font-tab: ui-monospace, "SF Mono", Menlo, Consolas, "DejaVu Sans Mono", monospace;
   --paper: color-mix(in srgb, var(--warning-soft) 40%, var(--card));
   --radius: 0.6rem;
+  --string-height: 1.35rem;
 }
 
 h1 { font-size: clamp(1.6rem, 1.2rem + 1.4vw, 2.2rem); overflow-wrap: anywhere }
@@ -26,3 +27,5 @@ fieldset[name=code] { display: contents }
 /* A tab is always drawn on paper. */
 .paper { display: grid; gap: 0.6rem; padding: 1rem 1.25rem; border: 1px solid var(--border); border-radius: var(--radius); background: var(--paper) }
 @media (max-width: 40rem) { .paper { padding: 0.75rem } }
+
+.fields { display: grid; grid-template-columns: repeat(auto-fit, minmax(9.5rem, 1fr)); gap: 1rem; align-items: start }

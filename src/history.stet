@@ -44,6 +44,7 @@ spec fn are_rivals(db: State, a: Text, b: Text) -> Bool {
 // closed votes. While no such pair exists anywhere, a majority suffices.
 pub proof fn passes_as_specified(db: State, votes: Votes) {
   require matches_records(db)
+
   spec has_majority = 2 * votes.count((_, side) => side == :support) > votes.size
   spec has_rival_supporters = any a: Text {
     any b: Text {
@@ -55,5 +56,6 @@ pub proof fn passes_as_specified(db: State, votes: Votes) {
     every b: Text { not are_rivals(db, a, b) }
   }
 
-  claim voting.judge(votes, records.rivals(db)).passes() == (has_majority and (has_rival_supporters or has_no_rivals))
+  claim voting.judge(votes, records.rivals(db)).passes()
+    == (has_majority and (has_rival_supporters or has_no_rivals))
 }

@@ -1,5 +1,5 @@
 import test_tabs { BrowserTab, css }
-import server/scenarios { TestClient, anonymous }
+import server/scenarios { TestClient, anonymous, wait }
 import ../share/tab { Bar, Note, Setup, riff }
 import ../share/tab_text
 import ./account { joined }
@@ -47,6 +47,60 @@ test "the library lists everyone's passages by song" with scenarios, test_tabs {
     _ = add_passage(bo, "Low Tide")
     tab.reload()
     expect tab.texts(css("tbody .song")) == ["Low Tide", "Winter Road"]
+  })
+}
+
+fn fill_in_details(tab: BrowserTab) {
+  tab.type("Song", "Low Tide")
+  tab.type("Artist", "The Capos")
+  tab.type("Section", "Intro")
+}
+
+test "a contributor types a passage, and is told of a mistake in it" with scenarios, test_tabs {
+  play(() => {
+    tab = joined("ann").open_tab("/")
+    tab.click("Add a passage")
+    fill_in_details(tab)
+    tab.click("Add passage")
+    expect tab.is_visible("Write at least one note in the tab.")
+
+    tab.type("Time", "3/4")
+    tab.type("Capo", "Fret 3")
+    tab.type("Bar 1, step 6, string 1", "5")
+    tab.press("right")
+    tab.press("down")
+    expect tab.is_focused("Bar 2, step 1, string 2")
+    tab.type("Bar 2, step 1, string 2", "99")
+    tab.click("Add passage")
+    expect tab.is_visible("“99” in bar 2 isn't a note. Use a fret from 0 to 24.")
+
+    tab.type("Bar 2, step 1, string 2", "9b")
+    tab.click("Add passage")
+    expect drawn(tab, "The tab", bar: 1, string: 1) == "- - - - - 5"
+    expect drawn(tab, "The tab", bar: 2, string: 2) == "9b - - - - -"
+    expect tab.texts(css(".setup li")) == ["Standard tuning", "Capo 3", "3/4", "100 bpm"]
+  })
+}
+
+test "a contributor pastes a passage, and a lost reply doesn't add it twice"
+    with scenarios, test_tabs {
+  play(() => {
+    ann = joined("ann")
+    tab = ann.open_tab("/new-passage")
+    tab.click("Paste a tab")
+    tab.type("Tab as text", "Em G D")
+    tab.click("Use this tab")
+    expect tab.has_text(css("dialog"), "A tab needs six lines")
+    tab.type("Tab as text", tab_text.write(riff([4, 5, 6])))
+    tab.click("Use this tab")
+    expect tab.value("Bar 3, step 1, string 1") == "6"
+
+    fill_in_details(tab)
+    tab.set_network(:lost_reply(1))
+    tab.click("Add passage")
+    wait(45s)
+    expect drawn(tab, "The tab", bar: 3, string: 1) == "6 - - - - - - -"
+    expect ann.send(Server.passages.list()).size == 1
   })
 }
 

@@ -4,6 +4,7 @@ import site
 import ./layout { Layout }
 import ./account_screen
 import ./library_screen
+import ./new_passage_screen
 import ./passage_screen
 import ./people_screen
 import ./reset_screens

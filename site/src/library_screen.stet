@@ -1,4 +1,5 @@
 // Every passage on the site.
+import icons { Icon }
 import extra/data_table { DataTable }
 import ../../src/passages
 import ./layout { Shell }
@@ -19,6 +20,7 @@ view LibraryScreen() at "/" in Shell {
       <h1>"Passages"</h1>
       <p>"A few bars each, as the contributors have settled them so far."</p>
     </hgroup>
+    <a class="button primary" href="/new-passage"><Icon name={icons.plus}/>"Add a passage"</a>
   </header>
   if @listed.is_empty() {
     <p class="empty">"No passages yet. Add the few bars that nobody can agree on."</p>

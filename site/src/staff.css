@@ -1,6 +1,5 @@
 .staff {
   --line: color-mix(in srgb, var(--input) 65%, var(--paper));
-  --string-height: 1.35rem;
   isolation: isolate;
   display: grid;
   grid-template-columns: repeat(auto-fit, minmax(min(100%, var(--steps) * var(--step-width, 1.7rem)), 1fr));

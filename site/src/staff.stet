@@ -4,7 +4,14 @@ import ../../share/tab_text
 
 // Whatever differs from `against` is marked. `first_bar` is for an excerpt, and counts from 0.
 pub view Staff(tab: Tab, label: Str, against: Tab? = none, first_bar: Int = 0, ...div) {
-  <Bars setup={tab.setup} count={tab.bars.size} first_bar={first_bar} role="img" aria-label={label} ...>
+  <Bars
+    setup={tab.setup}
+    count={tab.bars.size}
+    first_bar={first_bar}
+    role="img"
+    aria-label={label}
+    ...
+  >
     view cell(bar, step, string) {
       note = tab.bars[bar].steps[step][string]
       is_changed = against is some(other) and other.bars[bar].steps[step][string] != note
@@ -17,7 +24,12 @@ pub view Staff(tab: Tab, label: Str, against: Tab? = none, first_bar: Int = 0, .
 
 // The lines, with a `cell` for each bar, step and string. The editor puts its fields on these.
 pub view Bars(setup: Setup, count: Int, first_bar: Int = 0, cell: view(Int, Int, Int), ...div) {
-  <div class="staff" style.--steps="{setup.meter.steps_per_bar()}" style.--beats="{setup.meter.beats}" ...>
+  <div
+    class="staff"
+    style.--steps="{setup.meter.steps_per_bar()}"
+    style.--beats="{setup.meter.beats}"
+    ...
+  >
     for bar in 0..count {
       <div class="bar">
         <small class="bar-number">"{first_bar + bar + 1}"</small>

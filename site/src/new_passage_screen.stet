@@ -1,0 +1,108 @@
+// Adding a passage, by typing its tab or pasting it.
+import calls
+import icons { Icon }
+import router
+import extra/code_view
+import widgets/dialog
+import ../../share/tab { Meter, Setup, Tuning, max_bars }
+import ../../share/tab_text
+import ../../src/passages { Details }
+import ./layout { Field, Shell }
+import ./sheet { Sheet }
+import ./tab_editor { TabEditor, finished_tab }
+
+view NewPassageScreen() at "/new-passage" in Shell {
+  var sheet = Sheet {}
+  var is_pasting = false
+
+  fn save(details: Details) {
+    id = await Server.passages.add(finished_tab(@sheet), details)
+    router.push("/passages/{id}")
+  }
+
+  <title>"Add a passage"</title>
+  <header>
+    <hgroup>
+      <h1>"Add a passage"</h1>
+      <p>"Write it as well as you can. From then on, only a vote can change the tab."</p>
+    </hgroup>
+    <button on.click={@is_pasting = true}><Icon name={icons.clipboard_paste}/>"Paste a tab"</button>
+  </header>
+  <SetupFields sheet={edit @sheet}/>
+  <div class="paper"><TabEditor sheet={edit @sheet}/></div>
+  <form on.submit={await save(form)}>
+    <div class="fields">
+      <Field label="Song" name="song" required/>
+      <Field label="Artist" name="artist" required/>
+      <Field label="Section" name="section" placeholder="Intro, or solo at 2:14" required/>
+      <Field label="Tempo (bpm)" name="tempo" type="number" value="100" required/>
+    </div>
+    <footer><button class="primary">"Add passage"</button></footer>
+  </form>
+  if @is_pasting {
+    <PasteDialog setup={@sheet.setup} on.read={@sheet = value} on.close={@is_pasting = false}/>
+  }
+}
+
+view SetupFields(edit sheet: Sheet) {
+  <div class="fields">
+    <label>
+      "Tuning"
+      <select value={edit @sheet.setup.tuning}>
+        for tuning in Tuning.all { <option value={tuning.name}>{tuning.label}</option> }
+      </select>
+    </label>
+    <label>
+      "Capo"
+      <select value={edit @sheet.setup.capo}>
+        <option value="0">"None"</option>
+        for fret in 1..=12 { <option value="{fret}">"Fret {fret}"</option> }
+      </select>
+    </label>
+    <label>
+      "Time"
+      <select value={edit @sheet.setup.meter}>
+        for meter in Meter.all { <option value={meter.name}>{meter.label}</option> }
+      </select>
+    </label>
+    <label>
+      "Length"
+      <select value={edit @sheet.bar_count}>
+        for count in 1..=max_bars {
+          <option value="{count}">{count.with_noun("bar", "bars")}</option>
+        }
+      </select>
+    </label>
+  </div>
+}
+
+view PasteDialog(setup: Setup, on.read: Sheet, on.close) {
+  var text = ""
+
+  fn read_tab() {
+    pasted = tab_text.read(@text, setup) catch problem { fail calls.invalid(problem.reason) }
+    on.read(Sheet.of_tab(pasted))
+    on.close()
+  }
+
+  <dialog.Dialog aria-label="Paste a tab" style.width="46rem" on.close={on.close()}>
+    <form on.submit={read_tab()}>
+      <h2>"Paste a tab"</h2>
+      <p class="muted">
+        "Six lines, with | between the bars. Text has no exact rhythm, so check the spacing afterward."
+      </p>
+      <div style.--code-min-height="10rem">
+        <code_view.CodeField
+          aria-label="Tab as text"
+          value={edit @text}
+          line_numbers={false}
+          autofocus
+        />
+      </div>
+      <footer>
+        <button class="primary">"Use this tab"</button>
+        <button type="button" on.click={on.close()}>"Cancel"</button>
+      </footer>
+    </form>
+  </dialog.Dialog>
+}

@@ -1,0 +1,28 @@
+.editor { --step-width: 2.1rem; --string-height: 1.75rem }
+
+input {
+  place-self: center;
+  width: 100%;
+  max-width: 2.2rem;
+  min-width: 0;
+  height: 1.5rem;
+  min-height: 0;
+  padding: 0;
+  border: 0;
+  border-radius: 0.35em;
+  box-shadow: none;
+  font: 600 1rem / 1 var(--font-tab);
+  text-align: center;
+
+  /* A dot on the string shows where a note can go. */
+  background: radial-gradient(circle, var(--line) 2px, transparent 2.5px);
+}
+
+input.filled { background: var(--paper) }
+input:hover, input:focus { background: var(--selected) }
+input.changed { outline: 1.5px dashed var(--success); outline-offset: -3px }
+input.changed.filled { outline: 0; background: var(--success); color: var(--paper) }
+input.filled[aria-invalid] { background: var(--destructive); color: var(--paper) }
+.editor input:focus { outline: 2px solid var(--ring); outline-offset: 1px }
+
+.legend { display: flex; flex-wrap: wrap; gap: 0.2rem 1rem; font-size: 0.85rem; color: var(--muted-foreground) }
