@@ -1,4 +1,5 @@
 // The rule that the app is named for: who are rivals, and when a correction passes.
+import json { Json }
 
 pub const least_shared_votes = 5
 
@@ -9,6 +10,9 @@ pub type Votes = Map<Text, Side>
 
 // How two people have voted, over the closed votes that they both took part in.
 pub data Record { agreed: Size = 0, disagreed: Size = 0 }
+
+// A record is saved, and all of it is for everyone to see.
+pub Record is Json
 
 pub fn Record.shared(self) -> Int { Int(@agreed) + @disagreed }
 
@@ -67,6 +71,17 @@ pub fn judge(votes: Votes, rivals: [Pair]) -> Standing {
     bridge: bridges.max_by(pair => Int(pair.record.disagreed) - pair.record.agreed),
     needs_bridge: not rivals.is_empty(),
   }
+}
+
+// Returns the ids of those whose support would make a bridge, as a rival of theirs has given it.
+pub fn could_bridge(votes: Votes, rivals: [Pair], author_id: Str) -> List<Text> {
+  var ids = Set<Text>()
+  for pair in rivals {
+    if votes.get(pair.first) == :support { ids.add(pair.second) }
+    if votes.get(pair.second) == :support { ids.add(pair.first) }
+  }
+
+  ids.keys().filter(id => id != author_id and votes.get(id) != :support)
 }
 
 // How a vote ends. A correction is overtaken if another has changed the same bar.

@@ -45,3 +45,9 @@ test "the bridge is the fiercest pair that supports the correction" {
   pairs = [rivals("a", "b"), rivals("a", "c", 1, 6), rivals("b", "c", 5, 7), rivals("a", "d", 0, 9)]
   expect judge(votes_of("abc", "d"), pairs).bridge == pairs[1]
 }
+
+test "a supporter's rivals could make a bridge, unless one is the author" {
+  pairs = [rivals("a", "b"), rivals("b", "c"), rivals("b", "d"), rivals("a", "e")]
+  expect could_bridge(votes_of("b", "a"), pairs, "d") == ["a", "c"]
+  expect could_bridge(votes_of("", "b"), pairs, "z").is_empty()
+}

@@ -29,3 +29,10 @@ fieldset[name=code] { display: contents }
 @media (max-width: 40rem) { .paper { padding: 0.75rem } }
 
 .fields { display: grid; grid-template-columns: repeat(auto-fit, minmax(9.5rem, 1fr)); gap: 1rem; align-items: start }
+
+/* These color the notes that a correction takes out, and those that it puts in. */
+.before { --change: var(--destructive) }
+.after { --change: var(--success) }
+
+/* This is for what someone has typed at length. */
+.written { white-space: pre-wrap; overflow-wrap: anywhere }

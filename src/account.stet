@@ -1,5 +1,6 @@
 // Joining, signing in, and a user's own account.
 import calls
+import unicode
 import server/backend { Password, Session, User }
 import ../share/joining { anyone_may_join }
 import ./access
@@ -16,6 +17,10 @@ pub fn name_of(db: State, user_id: Str) -> Text { db.names.get(user_id) else "" 
 pub data Contributor { key id: Text, name: Text }
 
 pub fn contributor(db: State, id: Str) -> Contributor { Contributor { id, name: name_of(db, id) } }
+
+pub fn by_name(db: State, ids: [Text]) -> List<Contributor> {
+  ids.map(id => contributor(db, id)).sorted_by(person => unicode.name_key(person.name))
+}
 
 export query my_name(user: User, db: State) -> Text { name_of(db, user.id) }
 

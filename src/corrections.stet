@@ -2,47 +2,60 @@
 import calls
 import server/backend { Tx, User }
 import ../share/revision { Revision }
+import ../share/tab { Tab }
 import ../share/voting { Side }
 import ./access
 import ./account { Contributor }
 import ./records
 import ./rows { Correction, Proposal }
 import ./state { State }
-import ./verdicts { Verdict }
+import ./summaries { Summary }
+import ./verdicts
 
 pub type Title = rows.Title
 pub type Reason = rows.Reason
 
 pub data CorrectionPage {
-  title: Text,
+  summary: Summary,
   reason: Text,
   revision: Revision,
+  tempo: Int,
   supporters: List<Contributor>,
   opponents: List<Contributor>,
-  verdict: Verdict,
+
+  // Whether there are rivals, but the author is one of every pair.
+  is_author_in_every_pair: Bool,
+  could_bridge: List<Contributor>,
   may_close: Bool,
-  may_vote: Bool,
   may_withdraw: Bool,
 }
 
 export query get(user: User, db: State, id: Text) -> CorrectionPage {
   saved = access.correction(db, user, id, :read)
+  passage = verdicts.passage_of(db, saved)
+  (rivals, author_id) = (records.rivals(db), saved.proposal.author_id)
   CorrectionPage {
-    title: saved.proposal.title,
+    summary: summaries.summarize(db, user, id, saved, rivals),
     reason: saved.proposal.reason,
-    revision: saved.proposal.revision,
+    revision: shown_revision(saved, passage.tab),
+    tempo: passage.details.tempo,
     supporters: voters(db, saved, :support),
     opponents: voters(db, saved, :oppose),
-    verdict: verdicts.verdict_on(db, id, saved, records.rivals(db)),
+    is_author_in_every_pair: not rivals.is_empty() and rivals.all(pair => pair.has(author_id)),
+    could_bridge: account.by_name(db, voting.could_bridge(saved.votes, rivals, author_id)),
     may_close: access.correction_refusal(user, saved, :close) is none,
-    may_vote: access.correction_refusal(user, saved, :vote) is none,
     may_withdraw: access.correction_refusal(user, saved, :withdraw) is none,
   }
 }
 
+// An open correction is shown against today's tab, so that its other bars are up to date.
+fn shown_revision(saved: Correction, current: Tab) -> Revision {
+  if saved.is_open() and saved.proposal.revision.moved_to(current) is some(moved) { return moved }
+  saved.proposal.revision
+}
+
 fn voters(db: State, saved: Correction, side: Side) -> List<Contributor> {
-  ids = saved.votes.keys().filter(id => saved.votes.get(id) == side)
-  ids.map(id => account.contributor(db, id)).sorted_by(voter => voter.name.lower_ascii())
+  account.by_name(db, saved.votes.keys().filter(id => saved.votes.get(id) == side))
 }
 
 // Returns the new correction's id. `edited` starts from the tab that its author saw, which may have

@@ -39,7 +39,7 @@ test "nobody votes on their own correction, even a moderator, and a visitor can'
   play(() => {
     for author in [joined("ann"), signed_in("admin")] {
       id = suggest(author, add_passage(author), [7, 2, 3])
-      expect not author.send(Server.corrections.get(id)).may_vote
+      expect not author.send(Server.corrections.get(id)).summary.may_vote
       expect cast(author, id, :support) fails e
         and e.message == "You can't vote on your own correction."
       expect cast(anonymous(), id, :support) fails e and e.kind is :signed_out

@@ -9,7 +9,7 @@ import ./passages { add_passage }
 with scenarios
 
 pub fn verdict(reader: TestClient, id: Str) -> Verdict {
-  reader.send(Server.corrections.get(id)).verdict
+  reader.send(Server.corrections.get(id)).summary.verdict
 }
 
 // Closes the vote as it stands, and returns how it ended.

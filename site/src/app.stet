@@ -3,6 +3,7 @@ import calls { CallError }
 import site
 import ./layout { Layout }
 import ./account_screen
+import ./correction_screen
 import ./library_screen
 import ./new_passage_screen
 import ./passage_screen

@@ -1,0 +1,56 @@
+// One correction: the two versions of the tab, and the vote between them.
+import widgets/relative_time { RelativeTime }
+import ../../src/corrections { CorrectionPage }
+import ./layout { Shell }
+import ./staff { SetupFacts, Staff }
+import ./standing { StatusBadge }
+import ./vote_panel { VotePanel }
+
+view CorrectionScreen(id: Text) at "/corrections/{id}" in Shell {
+  live page = await Server.corrections.get(id)
+  live summary = @page.summary
+
+  <title>{@summary.title}</title>
+  <header>
+    <hgroup>
+      <h1>{@summary.title}</h1>
+      <p>
+        <a href="/passages/{@summary.passage_id}">{@summary.passage_title}</a>
+        " · proposed by {@summary.author.name} "
+        <RelativeTime at={@summary.proposed_at} is_past={true}/>
+      </p>
+    </hgroup>
+    <StatusBadge summary={@summary}/>
+  </header>
+  if @summary.verdict.outcome == :overtaken {
+    <p class="alert warning">
+      "Another correction to the same bar was accepted first, so this one can't be, whatever its votes."
+    </p>
+  }
+  <div class="correction">
+    <div class="stack versions">
+      if not @page.reason.is_blank() { <blockquote class="written">{@page.reason}</blockquote> }
+      <Versions page={@page}/>
+    </div>
+    <div class="vote"><VotePanel page={@page}/></div>
+  </div>
+}
+
+view Versions(page: CorrectionPage) {
+  live is_current = page.summary.closed is none and page.summary.verdict.outcome != :overtaken
+  live revision = page.revision
+
+  <div class="paper before">
+    <div class="row">
+      <h2>
+        if @is_current { "As it stands" } else { "As it stood" }
+      </h2>
+    </div>
+    <Staff tab={@revision.before} against={@revision.after} label="Before"/>
+  </div>
+  <div class="paper after">
+    <div class="row"><h2>"As proposed"</h2></div>
+    <Staff tab={@revision.after} against={@revision.before} label="After"/>
+  </div>
+  <SetupFacts setup={@revision.after.setup} tempo={page.tempo}/>
+}

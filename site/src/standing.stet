@@ -1,0 +1,110 @@
+// How a correction stands, at a glance and in full.
+import icons { Icon }
+import ../../share/voting { Outcome, Record, Standing }
+import ../../src/corrections { CorrectionPage }
+import ../../src/summaries { Summary }
+
+// The first row that matches wins.
+table status(is_open: Bool, outcome: Outcome, has_majority: Bool) -> (Str, Literal) {
+  false | :accepted  | _     => ("Accepted", "success")
+  false | :rejected  | _     => ("Not accepted", "muted")
+  _     | :overtaken | _     => ("Overtaken", "muted")
+  true  | :accepted  | _     => ("Ready to accept", "success")
+  true  | :rejected  | true  => ("Needs rivals", "warning")
+  true  | :rejected  | false => ("Needs a majority", "hue-1")
+}
+
+pub view StatusBadge(summary: Summary) {
+  (label, tone) =
+    status(summary.closed is none, summary.verdict.outcome, summary.standing.has_majority())
+
+  <span class="badge status-badge {tone}">{label}</span>
+}
+
+pub view Tally(standing: Standing) {
+  <div class="tally">
+    <span class="count">"{standing.supporters} for, {standing.opponents} against"</span>
+    <div class="scale" aria-hidden="true">
+      if standing.supporters > 0 { <i class="for" style.flex-grow="{standing.supporters}"></i> }
+      if standing.opponents > 0 {
+        <i class="against" style.flex-grow="{standing.opponents}"></i>
+      }
+    </div>
+  </div>
+}
+
+pub fn record_text(record: Record) -> Text {
+  "disagreed on {record.disagreed} of {record.shared().with_noun("shared vote", "shared votes")}"
+}
+
+// The two things that a correction needs.
+pub view Conditions(page: CorrectionPage) {
+  live standing = page.summary.standing
+
+  <ul class="conditions">
+    <Condition title="A majority" is_met={@standing.has_majority()}>
+      <Tally standing={@standing}/>
+    </Condition>
+    <Condition
+      title="Two rivals in favor"
+      is_met={@standing.bridge is not none or not @standing.needs_bridge}
+    >
+      <p class="bridge">{bridge_text(page)}</p>
+    </Condition>
+  </ul>
+}
+
+view Condition(title: Str, is_met: Bool, children: view()) {
+  <li class.met={is_met}>
+    <Icon name={if is_met { icons.circle_check } else { icons.circle_dashed }}/>
+    <div>
+      <b>
+        {title} <span class="sr-only">
+          if is_met { " (met)" } else { " (not met)" }
+        </span>
+      </b>
+      children()
+    </div>
+  </li>
+}
+
+fn bridge_text(page: CorrectionPage) -> Text {
+  (is_open, is_needed) = (page.summary.closed is none, page.summary.standing.needs_bridge)
+  if page.summary.bridge is some(pair) {
+    names = "{pair.first.name} and {pair.second.name}"
+    if is_open {
+      return "{names} both back this, though they've {record_text(pair.record)}."
+    }
+
+    return "{names} both backed this, though they had {record_text(pair.record)}."
+  }
+
+  if not is_needed {
+    return if is_open {
+      "Not needed while the site has no rivals."
+    } else {
+      "Not needed, as the site had no rivals."
+    }
+  }
+
+  if not is_open { return "No two of its supporters were rivals." }
+  if page.is_author_in_every_pair {
+    return "Every pair of rivals includes the author, who can't vote. This has to wait for a new pair."
+  }
+
+  names = page.could_bridge.map(person => copy person.name)
+  if names.is_empty() { return "No two of its supporters are rivals yet." }
+  "Support from {any_of(names)} would make a pair."
+}
+
+fn any_of(names: [Text]) -> Text {
+  if names.size == 1 { return names[0] }
+  if names.size > 4 {
+    return "{names[..3].join(", ")} or one of {names.size - 3} others"
+  }
+
+  "{names[..names.size - 1].join(", ")} or {names[names.size - 1]}"
+}
+
+expect any_of(["Al", "Bo", "Cy"]) == "Al, Bo or Cy"
+expect any_of(["Al", "Bo", "Cy", "Di", "Ed"]) == "Al, Bo, Cy or one of 2 others"

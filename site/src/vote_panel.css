@@ -1,0 +1,12 @@
+aside { --gap: 1.1rem }
+
+.ballot { display: grid; grid-template-columns: 1fr 1fr; gap: 0.5rem }
+.ballot p { grid-column: 1 / -1; font-size: 0.8rem; text-align: center }
+.support[aria-pressed=true] { border-color: var(--success); background: var(--success-soft); color: var(--success) }
+.oppose[aria-pressed=true] { border-color: var(--destructive); background: var(--destructive-soft); color: var(--destructive) }
+
+.sides, .moderation { display: grid; gap: 0.6rem; padding-top: 1rem; border-top: 1px solid var(--border) }
+.sides { grid-template-columns: 1fr 1fr; font-size: 0.9rem }
+.sides h3 { font: 600 0.75rem var(--font-sans); letter-spacing: 0.06em; text-transform: uppercase; color: var(--muted-foreground) }
+.sides ul { margin: 0; padding: 0; list-style: none; overflow-wrap: anywhere }
+.sides li, .sides p { margin-top: 0.3rem }

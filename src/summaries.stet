@@ -1,0 +1,55 @@
+// What's shown of a correction wherever it appears.
+import server/backend { User }
+import ../share/voting { Pair, Record, Side, Standing }
+import ./access
+import ./account { Contributor }
+import ./rows { Correction }
+import ./state { State }
+import ./verdicts { Verdict }
+
+pub data NamedPair { first: Contributor, second: Contributor, record: Record }
+
+pub data Closed { moderator: Text, at: Moment }
+
+pub data Summary {
+  key id: Text,
+  title: Text,
+  passage_id: Text,
+  passage_title: Text,
+  author: Contributor,
+  proposed_at: Moment,
+  closed: Closed?,
+  verdict: Verdict,
+  standing: Standing,
+  bridge: NamedPair?,
+  my_side: Side?,
+  may_vote: Bool,
+}
+
+// The two are in the order of their names.
+pub fn named_pair(db: State, pair: Pair) -> NamedPair {
+  people = account.by_name(db, [pair.first, pair.second])
+  NamedPair { first: people[0], second: people[1], record: pair.record }
+}
+
+pub fn summarize(db: State, user: User, id: Str, saved: Correction, rivals: [Pair]) -> Summary {
+  details = verdicts.passage_of(db, saved).details
+  standing = verdicts.standing_of(saved, rivals)
+  Summary {
+    id,
+    title: saved.proposal.title,
+    passage_id: saved.proposal.passage_id,
+    passage_title: "{details.song}: {details.section}",
+    author: account.contributor(db, saved.proposal.author_id),
+    proposed_at: saved.proposal.proposed_at,
+    closed: saved.closing.map(closing => Closed {
+      moderator: account.name_of(db, closing.moderator_id),
+      at: closing.closed_at,
+    }),
+    verdict: verdicts.verdict_on(db, id, saved, rivals),
+    standing,
+    bridge: standing.bridge.map(pair => named_pair(db, pair)),
+    my_side: saved.votes.get(user.id),
+    may_vote: access.correction_refusal(user, saved, :vote) is none,
+  }
+}

@@ -1,0 +1,124 @@
+// These scenes read a correction's screen as each kind of person.
+import test_tabs { BrowserTab, css }
+import server/scenarios { becomes_true, wait }
+import ./account { joined, signed_in }
+import ./corrections { cast, suggest }
+import ./main { play }
+import ./passages { add_passage, drawn }
+import ./verdicts { open_vote, quarrel, settle, verdict }
+
+with scenarios, test_tabs
+
+// Returns the status, the count and what's said about rivals.
+fn standing_on(tab: BrowserTab) -> List<Text> { tab.texts(css(".status-badge, .count, .bridge")) }
+
+test "a voter compares the two versions, votes, and changes their mind" {
+  play(() => {
+    (ann, bo) = (joined("ann"), joined("bo"))
+    tab = bo.open_tab("/corrections/{suggest(ann, add_passage(ann), [1, 9, 3])}")
+    expect drawn(tab, "Before", bar: 2, string: 1) == "2 - - - - - - -"
+    expect tab.texts(css(".before .changed")) == ["2"]
+      and tab.texts(css(".after .changed")) == ["9"]
+    expect not tab.is_visible("Close without accepting")
+      and not tab.is_visible("Withdraw correction")
+
+    tab.click("Vote for")
+    expect standing_on(tab)
+      == ["Ready to accept", "1 for, 0 against", "Not needed while the site has no rivals."]
+    tab.click("Vote against")
+    expect standing_on(tab)[..2] == ["Needs a majority", "0 for, 1 against"]
+    expect tab.texts(css("[aria-label=Against] li")) == ["bo"]
+    expect tab.texts(css("[aria-pressed=true]")) == ["Vote against"]
+    tab.click("Take back my vote")
+    expect standing_on(tab)[1] == "0 for, 0 against"
+  })
+}
+
+test "the screen follows a correction as it wins over a pair of rivals" {
+  play(() => {
+    (admin, bo, cy) = (signed_in("admin"), joined("bo"), joined("cy"))
+    quarrel(admin, bo, cy)
+    id = open_vote(admin, [], [])
+    tab = admin.open_tab("/corrections/{id}")
+    expect not tab.is_visible("Vote for") and tab.has_text(css("aside"), "you can't vote on it")
+    expect standing_on(tab)[2] == "No two of its supporters are rivals yet."
+
+    cast(cy, id, :support)
+    wait(2s)
+    expect standing_on(tab)
+      == ["Needs rivals", "1 for, 0 against", "Support from bo would make a pair."]
+    expect tab.texts(css(".conditions b")) == ["A majority (met)", "Two rivals in favor (not met)"]
+
+    cast(bo, id, :support)
+    wait(2s)
+    expect standing_on(tab) == [
+      "Ready to accept",
+      "2 for, 0 against",
+      "bo and cy both back this, though they've disagreed on 5 of 5 shared votes.",
+    ]
+
+    tab.click("Accept correction")
+    tab.click("Close the vote")
+    expect standing_on(tab) == [
+      "Accepted",
+      "2 for, 0 against",
+      "bo and cy both backed this, though they had disagreed on 5 of 5 shared votes.",
+    ]
+
+    tab.click("Low Tide: Intro")
+    expect drawn(tab, "The tab", bar: 1, string: 1) == "7 - - - - - - -"
+  })
+}
+
+test "an author who is one of the only rivals is told why their correction is stuck" {
+  play(() => {
+    (admin, bo, cy) = (signed_in("admin"), joined("bo"), joined("cy"))
+    quarrel(admin, bo, cy)
+    tab = bo.open_tab("/corrections/{open_vote(bo, [admin, cy], [])}")
+    expect standing_on(tab)[0] == "Needs rivals"
+    expect standing_on(tab)[2].starts_with("Every pair of rivals includes the author")
+  })
+}
+
+test "a vote that comes in while a moderator is confirming stops the closing" {
+  play(() => {
+    (admin, bo, cy) = (signed_in("admin"), joined("bo"), joined("cy"))
+    id = open_vote(bo, [], [])
+    tab = admin.open_tab("/corrections/{id}")
+    tab.click("Close without accepting")
+    cast(cy, id, :support)
+    wait(2s)
+    tab.click("Close the vote")
+    expect tab.has_text(css("body"), "changed since")
+    expect standing_on(tab)[0] == "Ready to accept"
+  })
+}
+
+test "someone whose vote arrives after the closing is told so" {
+  play(() => {
+    (admin, bo) = (signed_in("admin"), joined("bo"))
+    id = open_vote(admin, [], [])
+    tab = bo.open_tab("/corrections/{id}")
+    tab.set_network(:late_request(2s))
+    tab.click("Vote for")
+    _ = settle(admin, id)
+    expect becomes_true(10s, () => tab.has_text(css("body"), "This vote has closed"))
+    expect becomes_true(10s, () => standing_on(tab)[..2] == ["Not accepted", "0 for, 0 against"])
+  })
+}
+
+test "an overtaken correction says so, and its author can withdraw it" {
+  play(() => {
+    (admin, bo) = (signed_in("admin"), joined("bo"))
+    passage_id = add_passage(admin)
+    (winner, loser) = (suggest(admin, passage_id, [7, 2, 3]), suggest(bo, passage_id, [8, 2, 3]))
+    cast(bo, winner, :support)
+    _ = settle(admin, winner)
+    tab = bo.open_tab("/corrections/{loser}")
+    expect standing_on(tab)[0] == "Overtaken" and tab.is_visible("As it stood")
+    tab.click("Withdraw correction")
+    tab.click("Withdraw")
+    expect tab.address() == "/passages/{passage_id}"
+    expect verdict(bo, loser) fails e and e.kind is :not_found
+  })
+}
