@@ -61,3 +61,14 @@ pub fn Revision.applied_to(self, current: Tab) -> Tab? {
 pub fn Revision.moved_to(self, current: Tab) -> Revision? {
   Revision { before: current, after: try @applied_to(current) }
 }
+
+// Returns the index of the first bar that this changes, and the change to just that bar.
+pub fn Revision.excerpt(self) -> (Int, Revision) {
+  for i, bar in @before.bars {
+    if not @changes_bar(i) { continue }
+    before = Tab { setup: @before.setup, bars: [bar] }
+    return (i, Revision { before, after: Tab { ..before, bars: [@after.bars[i]] } })
+  }
+
+  panic("a revision changes something")
+}

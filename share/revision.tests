@@ -24,3 +24,5 @@ test "a correction doesn't fit a tab of another length or tuning" {
   retuned.setup.tuning = :drop_d
   expect not revision.fits(retuned)
 }
+
+expect revision_of([1, 2, 3], [1, 8, 9]).excerpt() == (1, revision_of([2], [8]))

@@ -2,6 +2,7 @@
 // user themselves. Anyone who has signed in may read everything here.
 import calls
 import server/backend { User }
+import server/store
 import ./roles { Role }
 import ./rows { Correction, Passage }
 import ./state { State }
@@ -47,4 +48,16 @@ pub fn correction(db: State, user: User, id: Str, action: CorrectionAction) -> C
 // The newest comes first, and each has its id.
 pub fn corrections_to(db: State, _reader: User, passage_id: Str) -> List<(Text, Correction)> {
   db.corrections.all_with_key(it => it.passage, passage_id).reversed().to_list()
+}
+
+pub fn open_corrections(db: State, _reader: User) -> List<(Text, Correction)> {
+  db.corrections.all_by(it => it.open_since).reversed().to_list()
+}
+
+const page_size = 24
+
+// The latest to close comes first. The first page's cursor is "".
+pub fn closed_corrections(db: State, _reader: User, cursor: Str) -> store.Page<(Text, Correction)> {
+  latest_first = db.corrections.all_by(it => it.closed_at).reversed()
+  latest_first.page(cursor, page_size, (id, saved) => some((copy id, copy saved)))
 }

@@ -14,6 +14,7 @@ test "each route keeps users apart" with scenarios {
   access_test.run(play, set_up_users, [
     :shared("/_calls/account/join"),
     :shared("/_calls/reset/*"),
+    :shared("/_calls/board/*"),
     :shared("/_calls/passages/list"),
     :shared("/_calls/passages/get"),
     :shared("/_calls/corrections/get"),

@@ -27,7 +27,7 @@ test "a passage's screen draws each note in its place, and copies as text"
     written.setup = Setup { tuning: :drop_d, capo: 2 }
     written.bars[1].steps[6][4] = Note { fret: 12, technique: :hammer_on }
     _ = joined("ann").send(Server.passages.add(written, details_of("Low Tide")))
-    tab = joined("bo").open_tab("/")
+    tab = joined("bo").open_tab("/passages")
     tab.click("Low Tide")
     expect drawn(tab, "The tab", bar: 1, string: 1) == "1 - - - - - - -"
     expect drawn(tab, "The tab", bar: 2, string: 5) == "- - - - - - h12 -"
@@ -41,7 +41,7 @@ test "a passage's screen draws each note in its place, and copies as text"
 test "the library lists everyone's passages by song" with scenarios, test_tabs {
   play(() => {
     (ann, bo) = (joined("ann"), joined("bo"))
-    tab = bo.open_tab("/")
+    tab = bo.open_tab("/passages")
     expect tab.has_text(css("main"), "No passages yet")
     _ = add_passage(ann, "Winter Road")
     _ = add_passage(bo, "Low Tide")
@@ -58,7 +58,7 @@ fn fill_in_details(tab: BrowserTab) {
 
 test "a contributor types a passage, and is told of a mistake in it" with scenarios, test_tabs {
   play(() => {
-    tab = joined("ann").open_tab("/")
+    tab = joined("ann").open_tab("/passages")
     tab.click("Add a passage")
     fill_in_details(tab)
     tab.click("Add passage")

@@ -23,11 +23,19 @@ pub type State {
 
 pub State is store.Tables
 
-pub data CorrectionIndexes { passage: store.Index<Text> }
+pub data CorrectionIndexes {
+  passage: store.Index<Text>,
+  open_since: store.Index<Moment>,
+  closed_at: store.Index<Moment>,
+}
 
 pub CorrectionIndexes is store.Indexes<Text, Correction> {
   fn add_keys(edit self, _id: Text, correction: Correction) {
     @passage.add(correction.proposal.passage_id)
+    match correction.closing {
+      some(closing) => @closed_at.add(closing.closed_at)
+      none => @open_since.add(correction.proposal.proposed_at)
+    }
   }
 }
 

@@ -24,6 +24,7 @@ pub data Summary {
   bridge: NamedPair?,
   my_side: Side?,
   may_vote: Bool,
+  awaits_my_vote: Bool,
 }
 
 // The two are in the order of their names.
@@ -35,6 +36,8 @@ pub fn named_pair(db: State, pair: Pair) -> NamedPair {
 pub fn summarize(db: State, user: User, id: Str, saved: Correction, rivals: [Pair]) -> Summary {
   details = verdicts.passage_of(db, saved).details
   standing = verdicts.standing_of(saved, rivals)
+  verdict = verdicts.verdict_on(db, id, saved, rivals)
+  may_vote = access.correction_refusal(user, saved, :vote) is none
   Summary {
     id,
     title: saved.proposal.title,
@@ -46,10 +49,11 @@ pub fn summarize(db: State, user: User, id: Str, saved: Correction, rivals: [Pai
       moderator: account.name_of(db, closing.moderator_id),
       at: closing.closed_at,
     }),
-    verdict: verdicts.verdict_on(db, id, saved, rivals),
+    verdict,
     standing,
     bridge: standing.bridge.map(pair => named_pair(db, pair)),
     my_side: saved.votes.get(user.id),
-    may_vote: access.correction_refusal(user, saved, :vote) is none,
+    may_vote,
+    awaits_my_vote: may_vote and not saved.votes.has(user.id) and verdict.outcome != :overtaken,
   }
 }

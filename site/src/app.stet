@@ -3,6 +3,7 @@ import calls { CallError }
 import site
 import ./layout { Layout }
 import ./account_screen
+import ./board_screen
 import ./correction_screen
 import ./library_screen
 import ./new_passage_screen
@@ -22,7 +23,7 @@ view ErrorPage(error: CallError) at else in Layout {
   } else {
     <main class="flow narrow">
       <h1>{error.message}</h1>
-      <a href="/">"Go to the first page"</a>
+      <a href="/">"Go to the open votes"</a>
     </main>
   }
 }

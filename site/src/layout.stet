@@ -36,7 +36,11 @@ pub view Shell(children: view()) in Layout {
     <header>
       <a class="brand" href="/"><Icon name={icons.ear}/>"Rival Ears"</a>
       <nav>
-        <a href="/" aria-current={if @area == "" { "page" }}>
+        <a href="/" aria-current={if @area is "" | "corrections" { "page" }}>
+          <Icon name={icons.vote}/>
+          "Votes"
+        </a>
+        <a href="/passages" aria-current={if @area is "passages" | "new-passage" { "page" }}>
           <Icon name={icons.guitar}/>
           "Passages"
         </a>

@@ -4,7 +4,7 @@ import extra/data_table { DataTable }
 import ../../src/passages
 import ./layout { Shell }
 
-view LibraryScreen() at "/" in Shell {
+view LibraryScreen() at "/passages" in Shell {
   live listed = await Server.passages.list()
   live columns = [
     data_table.column("song", "Song"),

@@ -4,12 +4,15 @@ import widgets/relative_time { RelativeTime }
 import widgets/toasts
 import ../../share/tab { Tab }
 import ../../share/tab_text
+import ../../src/board
 import ../../src/passages
+import ./cards { Cards }
 import ./layout { Shell }
 import ./staff { SetupFacts, Staff }
 
 view PassageScreen(id: Text) at "/passages/{id}" in Shell {
   live passage = await Server.passages.get(id)
+  live cards = await Server.board.for_passage(id)
   live details = @passage.details
 
   <title>"{@details.song}: {@details.section}"</title>
@@ -32,6 +35,19 @@ view PassageScreen(id: Text) at "/passages/{id}" in Shell {
     </div>
     <Staff tab={@passage.tab} label="The tab"/>
   </div>
+  <h2>"Up for a vote"</h2>
+  <Cards
+    cards={@cards.filter(card => card.summary.closed is none)}
+    label="Open votes"
+    empty="Nobody disputes this passage at the moment."
+  />
+
+  closed = @cards.filter(card => card.summary.closed is not none)
+
+  if not closed.is_empty() {
+    <h2>"Settled"</h2>
+    <Cards cards={closed} label="Closed votes"/>
+  }
 }
 
 fn copy_as_text(tab: Tab) {

@@ -1,0 +1,67 @@
+import test_tabs { BrowserTab, css }
+import server/scenarios
+import ./account { joined, signed_in }
+import ./main { play }
+import ./sample { sample_site }
+import ./verdicts { open_vote, settle }
+
+with scenarios, test_tabs
+
+fn titles(tab: BrowserTab) -> List<Text> { tab.texts(css(".cards h3")) }
+
+fn choose(tab: BrowserTab, position: Int) { tab.click(css("[role=tab]:nth-child({position})")) }
+
+test "a new site has no votes, and says that a majority is enough" {
+  play(() => {
+    tab = joined("ann").open_tab("/")
+    expect tab.has_text(css(".rule"), "a correction only needs a majority")
+    expect tab.has_text(css(".empty"), "Nothing is in dispute.")
+  })
+}
+
+test "the board shows how each open correction stands, and which wait for this person" {
+  play(() => {
+    _ = sample_site()
+    tab = signed_in("Theo").open_tab("/")
+    expect tab.texts(css(".rule a")) == ["4 pairs of them"]
+    expect tab.texts(css("[role=tab] .badge")) == ["3", "0", "1"]
+    expect tab.texts(css(".status-badge"))
+      == ["Needs a majority", "Needs rivals", "Ready to accept"]
+    expect tab.texts(css(".count")) == ["1 for, 2 against", "3 for, 1 against", "3 for, 1 against"]
+    expect tab.texts(css(".remark")) == ["You voted against", "You voted against", "You voted for"]
+    expect tab.texts(css(".bar-number")) == ["2", "1", "4"]
+    choose(tab, 3)
+    expect titles(tab) == ["The melody note is on the B string"]
+
+    jonas = signed_in("Jonas").open_tab("/?show=waiting", browser: "phone")
+    expect titles(jonas) == ["There's an F# in the run"]
+    expect jonas.texts(css(".remark")) == ["A rival of yours backs this"]
+  })
+}
+
+test "a passage lists just its own corrections, with the open ones first" {
+  play(() => {
+    site = sample_site()
+    tab = site.admin.open_tab("/passages/{site.passage_ids[1]}")
+    expect tab.texts(css("[aria-label='Open votes'] h3")) == ["There's an F# in the run"]
+    expect tab.texts(css("[aria-label='Closed votes'] h3"))
+      == ["Slide into the chord", "No pull-off here, it's picked"]
+  })
+}
+
+test "closed votes come in pages, in the order that they closed" {
+  play(() => {
+    admin = signed_in("admin")
+    ids = List.filled_by(26, i => open_vote(admin, [], [], "Fix {i}"))
+    for id in ids.reversed() {
+      _ = settle(admin, id)
+      test_tabs.wait(1s)
+    }
+
+    tab = admin.open_tab("/")
+    choose(tab, 4)
+    expect titles(tab) == List.filled_by(24, i => Text("Fix {i}"))
+    tab.click("Older votes")
+    expect titles(tab) == ["Fix 24", "Fix 25"]
+  })
+}
