@@ -52,3 +52,8 @@ pub fn Bar.silent(meter: Meter) -> Bar {
 pub fn Bar.is_silent(self) -> Bool { @steps.all(step => step.all(note => note is none)) }
 
 pub fn Tab.is_silent(self) -> Bool { @bars.all(bar => bar.is_silent()) }
+
+// Returns the note's MIDI number. Frets count from the capo.
+pub fn Setup.pitch_of(self, string: Int, note: Note) -> Int {
+  @tuning.pitches[string] + @capo + note.fret
+}

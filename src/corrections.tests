@@ -1,9 +1,11 @@
 import tasks
-import server/scenarios { TestClient, anonymous }
+import test_tabs { css }
+import server/scenarios { TestClient, anonymous, wait }
 import ../share/revision { revision_of }
 import ./account { joined, signed_in }
 import ./main { play }
-import ./passages { add_passage }
+import ./passages { add_passage, drawn }
+import ./verdicts { settle }
 
 with scenarios
 
@@ -88,5 +90,52 @@ test "its author or a moderator can withdraw a correction, until someone votes" 
       remover.send(withdraw)
       expect cast(bo, id, :oppose) fails e and e.message.contains("may have been withdrawn")
     }
+  })
+}
+
+// ## Through the page
+
+test "a contributor edits a passage, and puts the change to a vote" with test_tabs {
+  play(() => {
+    tab = joined("bo").open_tab("/passages/{add_passage(joined("ann"))}")
+    tab.click("Propose a correction")
+    tab.type("In a few words", "It slides")
+    tab.type("Make your case", "Listen at 0:12.")
+    tab.click("Put it to a vote")
+    expect tab.is_visible("Change at least one note in the tab above.")
+
+    tab.type("Bar 2, step 1, string 1", "/4")
+    tab.type("Bar 3, step 1, string 1", "")
+    expect tab.count(css("input.changed")) == 2
+    tab.click("Put it to a vote")
+    expect tab.texts(css("h1, blockquote, summary"))
+      == ["It slides", "Listen at 0:12.", "2 changes"]
+    expect drawn(tab, "After", bar: 2, string: 1) == "/4 - - - - - - -"
+    expect drawn(tab, "After", bar: 3, string: 1) == "- - - - - - - -"
+  })
+}
+
+test "someone who is editing a bar as it's corrected is told, and can start over" with test_tabs {
+  play(() => {
+    (admin, bo) = (signed_in("admin"), joined("bo"))
+    passage_id = add_passage(admin)
+    tab = bo.open_tab("/passages/{passage_id}/correct")
+    tab.type("Bar 1, step 1, string 1", "8")
+    tab.type("In a few words", "Eight")
+
+    id = suggest(admin, passage_id, [7, 2, 3])
+    cast(bo, id, :support)
+    _ = settle(admin, id)
+    wait(2s)
+    expect tab.has_text(css(".alert"), "has been corrected since you began")
+    expect tab.value("Bar 1, step 1, string 1") == "8"
+    tab.click("Put it to a vote")
+    expect tab.is_visible("A bar that you changed has been corrected since you began.")
+
+    tab.click("Start over")
+    expect tab.value("Bar 1, step 1, string 1") == "7"
+    tab.type("Bar 1, step 1, string 1", "8")
+    tab.click("Put it to a vote")
+    expect tab.texts(css(".changed")) == ["7", "8"]
   })
 }

@@ -9,6 +9,7 @@ import ./library_screen
 import ./new_passage_screen
 import ./passage_screen
 import ./people_screen
+import ./propose_screen
 import ./reset_screens
 import ./welcome { Welcome }
 

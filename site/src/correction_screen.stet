@@ -1,6 +1,7 @@
 // One correction: the two versions of the tab, and the vote between them.
 import widgets/relative_time { RelativeTime }
 import ../../src/corrections { CorrectionPage }
+import ./differences { Differences }
 import ./layout { Shell }
 import ./staff { SetupFacts, Staff }
 import ./standing { StatusBadge }
@@ -53,4 +54,5 @@ view Versions(page: CorrectionPage) {
     <Staff tab={@revision.after} against={@revision.before} label="After"/>
   </div>
   <SetupFacts setup={@revision.after.setup} tempo={page.tempo}/>
+  <Differences revision={@revision}/>
 }

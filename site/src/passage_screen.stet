@@ -24,6 +24,9 @@ view PassageScreen(id: Text) at "/passages/{id}" in Shell {
         <RelativeTime at={@passage.added_at} is_past={true}/>
       </p>
     </hgroup>
+    <a class="button primary" href="/passages/{id}/correct">
+      <Icon name={icons.pencil}/>"Propose a correction"
+    </a>
   </header>
   <div class="paper">
     <div class="row">
