@@ -15,6 +15,7 @@ h1 { font-size: clamp(1.6rem, 1.2rem + 1.4vw, 2.2rem); overflow-wrap: anywhere }
 h2 { font-size: 1.3rem }
 .brand { font-family: var(--font-heading); font-size: 1.15rem }
 .short-form { max-width: 28rem }
+.wide-form { max-width: none }
 
 .sign-in { width: 100%; max-width: 24rem; margin-inline: auto }
 .signed-out { visibility: hidden }

@@ -9,6 +9,7 @@ import ./rows { Passage }
 import ./state { State }
 
 pub type Details = rows.Details
+pub type Tempo = rows.Tempo
 
 pub data ListedPassage { key id: Text, song: Text, artist: Text, section: Text, tuning: Text }
 

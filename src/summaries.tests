@@ -122,3 +122,21 @@ test "an overtaken correction says so, and its author can withdraw it" {
     expect verdict(bo, loser) fails e and e.kind is :not_found
   })
 }
+
+test "one version plays at a time, with a marker that keeps the tempo" {
+  play(() => {
+    ann = joined("ann")
+    tab = ann.open_tab("/corrections/{suggest(ann, add_passage(ann), [1, 9, 3])}")
+
+    // At 120 beats a minute, the second bar begins after two seconds.
+    tab.click("Play as it stands")
+    wait(2100ms)
+    expect tab.texts(css(".playing b")) == ["2"]
+    tab.click("Half speed")
+    tab.click("Play as proposed")
+    wait(4200ms)
+    expect tab.texts(css(".playing b")) == ["9"]
+    wait(10s)
+    expect tab.count(css(".playing")) == 0 and not tab.is_visible("Stop")
+  })
+}

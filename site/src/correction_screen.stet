@@ -1,8 +1,10 @@
 // One correction: the two versions of the tab, and the vote between them.
 import widgets/relative_time { RelativeTime }
+import ../../share/tab { Tab }
 import ../../src/corrections { CorrectionPage }
 import ./differences { Differences }
 import ./layout { Shell }
+import ./player { HalfSpeedSwitch, PlayButton }
 import ./staff { SetupFacts, Staff }
 import ./standing { StatusBadge }
 import ./vote_panel { VotePanel }
@@ -41,18 +43,37 @@ view Versions(page: CorrectionPage) {
   live is_current = page.summary.closed is none and page.summary.verdict.outcome != :overtaken
   live revision = page.revision
 
-  <div class="paper before">
-    <div class="row">
-      <h2>
-        if @is_current { "As it stands" } else { "As it stood" }
-      </h2>
-    </div>
-    <Staff tab={@revision.before} against={@revision.after} label="Before"/>
+  <Version
+    class="before"
+    heading={if @is_current { "As it stands" } else { "As it stood" }}
+    label="Before"
+    tab={@revision.before}
+    against={@revision.after}
+    tempo={page.tempo}
+  />
+  <Version
+    class="after"
+    heading="As proposed"
+    label="After"
+    tab={@revision.after}
+    against={@revision.before}
+    tempo={page.tempo}
+  />
+  <div class="row">
+    <SetupFacts setup={@revision.after.setup} tempo={page.tempo}/>
+    <div class="end"><HalfSpeedSwitch/></div>
   </div>
-  <div class="paper after">
-    <div class="row"><h2>"As proposed"</h2></div>
-    <Staff tab={@revision.after} against={@revision.before} label="After"/>
-  </div>
-  <SetupFacts setup={@revision.after.setup} tempo={page.tempo}/>
   <Differences revision={@revision}/>
+}
+
+view Version(heading: Str, label: Str, tab: Tab, against: Tab, tempo: Int, ...div) {
+  live button = "Play {heading.lower_ascii()}"
+
+  <div class="paper" ...>
+    <div class="row">
+      <PlayButton name={@button} tab={tab} tempo={tempo}/>
+      <h2>{heading}</h2>
+    </div>
+    <Staff tab={tab} against={against} label={label} playing={player.step_playing(@button)}/>
+  </div>
 }

@@ -6,13 +6,15 @@ import extra/code_view
 import widgets/dialog
 import ../../share/tab { Meter, Setup, Tuning, max_bars }
 import ../../share/tab_text
-import ../../src/passages { Details }
+import ../../src/passages { Details, Tempo }
 import ./layout { Field, Shell }
+import ./player { HalfSpeedSwitch, PlayButton }
 import ./sheet { Sheet }
 import ./tab_editor { TabEditor, finished_tab }
 
 view NewPassageScreen() at "/new-passage" in Shell {
   var sheet = Sheet {}
+  var tempo: Tempo = 100
   var is_pasting = false
 
   fn save(details: Details) {
@@ -29,13 +31,19 @@ view NewPassageScreen() at "/new-passage" in Shell {
     <button on.click={@is_pasting = true}><Icon name={icons.clipboard_paste}/>"Paste a tab"</button>
   </header>
   <SetupFields sheet={edit @sheet}/>
-  <div class="paper"><TabEditor sheet={edit @sheet}/></div>
-  <form on.submit={await save(form)}>
+  <div class="paper">
+    <div class="row">
+      <PlayButton name="Play" tab={@sheet.tab()} tempo={@tempo}/>
+      <HalfSpeedSwitch/>
+    </div>
+    <TabEditor sheet={edit @sheet}/>
+  </div>
+  <form class="wide-form" on.submit={await save(form)}>
     <div class="fields">
       <Field label="Song" name="song" required/>
       <Field label="Artist" name="artist" required/>
       <Field label="Section" name="section" placeholder="Intro, or solo at 2:14" required/>
-      <Field label="Tempo (bpm)" name="tempo" type="number" value="100" required/>
+      <Field label="Tempo (bpm)" name="tempo" type="number" value={edit @tempo} required/>
     </div>
     <footer><button class="primary">"Add passage"</button></footer>
   </form>

@@ -8,6 +8,7 @@ import ../../src/board
 import ../../src/passages
 import ./cards { Cards }
 import ./layout { Shell }
+import ./player { HalfSpeedSwitch, PlayButton }
 import ./staff { SetupFacts, Staff }
 
 view PassageScreen(id: Text) at "/passages/{id}" in Shell {
@@ -30,13 +31,15 @@ view PassageScreen(id: Text) at "/passages/{id}" in Shell {
   </header>
   <div class="paper">
     <div class="row">
-      <SetupFacts setup={@passage.tab.setup} tempo={@details.tempo}/>
+      <PlayButton name="Play" tab={@passage.tab} tempo={@details.tempo}/>
+      <HalfSpeedSwitch/>
       <button class="ghost small end" on.click={await copy_as_text(@passage.tab)}>
         <Icon name={icons.clipboard}/>
         "Copy as text"
       </button>
     </div>
-    <Staff tab={@passage.tab} label="The tab"/>
+    <Staff tab={@passage.tab} label="The tab" playing={player.step_playing("Play")}/>
+    <SetupFacts setup={@passage.tab.setup} tempo={@details.tempo}/>
   </div>
   <h2>"Up for a vote"</h2>
   <Cards

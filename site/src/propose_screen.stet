@@ -7,6 +7,7 @@ import ../../src/corrections { Reason, Title }
 import ../../src/passages
 import ./differences { Differences }
 import ./layout { Field, Shell }
+import ./player { HalfSpeedSwitch, PlayButton }
 import ./sheet { Sheet }
 import ./staff { SetupFacts }
 import ./tab_editor { TabEditor, finished_tab }
@@ -46,6 +47,8 @@ view ProposeScreen(id: Text) at "/passages/{id}/correct" in Shell {
   }
   <div class="paper">
     <div class="row">
+      <PlayButton name="Play" tab={@sheet.tab()} tempo={@passage.details.tempo}/>
+      <HalfSpeedSwitch/>
       <SetupFacts setup={@original.setup} tempo={@passage.details.tempo}/>
       <button class="ghost small end" on.click={start_over()}>"Start over"</button>
     </div>

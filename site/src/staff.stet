@@ -3,7 +3,15 @@ import ../../share/tab { Setup, Tab, string_count }
 import ../../share/tab_text
 
 // Whatever differs from `against` is marked. `first_bar` is for an excerpt, and counts from 0.
-pub view Staff(tab: Tab, label: Str, against: Tab? = none, first_bar: Int = 0, ...div) {
+// `playing` is the step that's sounding.
+pub view Staff(
+  tab: Tab,
+  label: Str,
+  against: Tab? = none,
+  first_bar: Int = 0,
+  playing: Int? = none,
+  ...div,
+) {
   <Bars
     setup={tab.setup}
     count={tab.bars.size}
@@ -15,7 +23,8 @@ pub view Staff(tab: Tab, label: Str, against: Tab? = none, first_bar: Int = 0, .
     view cell(bar, step, string) {
       note = tab.bars[bar].steps[step][string]
       is_changed = against is some(other) and other.bars[bar].steps[step][string] != note
-      <span class="cell" class.changed={is_changed}>
+      is_playing = playing == bar * tab.setup.meter.steps_per_bar() + step
+      <span class="cell" class.changed={is_changed} class.playing={is_playing}>
         if note is some(played) { <b>{tab_text.write_note(played)}</b> }
       </span>
     }
