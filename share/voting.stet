@@ -16,6 +16,9 @@ pub Record is Json
 
 pub fn Record.shared(self) -> Int { Int(@agreed) + @disagreed }
 
+// The larger this is, the fiercer the pair.
+pub fn Record.margin(self) -> Int { Int(@disagreed) - @agreed }
+
 pub fn Record.is_rivalry(self) -> Bool {
   // They disagreed on most of at least five shared votes.
   claim result == (@agreed + @disagreed >= 5 and 2 * @disagreed > @agreed + @disagreed)
@@ -68,7 +71,7 @@ pub fn judge(votes: Votes, rivals: [Pair]) -> Standing {
   Standing {
     supporters,
     opponents: votes.size - supporters,
-    bridge: bridges.max_by(pair => Int(pair.record.disagreed) - pair.record.agreed),
+    bridge: bridges.max_by(pair => pair.record.margin()),
     needs_bridge: not rivals.is_empty(),
   }
 }

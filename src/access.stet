@@ -3,6 +3,7 @@
 import calls
 import server/backend { User }
 import server/store
+import ../share/voting { Pair, Record }
 import ./roles { Role }
 import ./rows { Correction, Passage }
 import ./state { State }
@@ -60,4 +61,21 @@ const page_size = 24
 pub fn closed_corrections(db: State, _reader: User, cursor: Str) -> store.Page<(Text, Correction)> {
   latest_first = db.corrections.all_by(it => it.closed_at).reversed()
   latest_first.page(cursor, page_size, (id, saved) => some((copy id, copy saved)))
+}
+
+pub fn closed_votes_of(db: State, _reader: User, voter_id: Str) -> List<(Text, Correction)> {
+  db.corrections.all_with_key(it => it.closed_voter, voter_id).to_list()
+}
+
+// ## Pairs
+
+pub fn pairs(db: State, _reader: User) -> List<Pair> {
+  db.records.all().to_list().map((((first, second), record)) => Pair { first, second, record })
+}
+
+// The two ids may come in either order.
+pub fn record(db: State, _reader: User, one_id: Str, other_id: Str) -> Record {
+  db.records.get((one_id, other_id))
+    else db.records.get((other_id, one_id))
+    else fail calls.not_found("Those two haven't shared a closed vote.")
 }

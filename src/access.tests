@@ -15,6 +15,7 @@ test "each route keeps users apart" with scenarios {
     :shared("/_calls/account/join"),
     :shared("/_calls/reset/*"),
     :shared("/_calls/board/*"),
+    :shared("/_calls/rivals/*"),
     :shared("/_calls/passages/list"),
     :shared("/_calls/passages/get"),
     :shared("/_calls/corrections/get"),

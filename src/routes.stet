@@ -8,6 +8,7 @@ import ./corrections
 import ./passages
 import ./people
 import ./reset
+import ./rivals
 import ./state { database }
 import ./verdicts
 
@@ -26,6 +27,7 @@ pub fn add(edit router: backend.Router) {
   passages.add_routes(edit router)
   people.add_routes(edit router)
   reset.add_routes(edit router)
+  rivals.add_routes(edit router)
   verdicts.add_routes(edit router)
   backend.add_sign_out(edit router, database)
   router.background(() => account_mail.send_codes(database))

@@ -27,13 +27,17 @@ pub data CorrectionIndexes {
   passage: store.Index<Text>,
   open_since: store.Index<Moment>,
   closed_at: store.Index<Moment>,
+  closed_voter: store.Index<Text>,
 }
 
 pub CorrectionIndexes is store.Indexes<Text, Correction> {
   fn add_keys(edit self, _id: Text, correction: Correction) {
     @passage.add(correction.proposal.passage_id)
     match correction.closing {
-      some(closing) => @closed_at.add(closing.closed_at)
+      some(closing) => {
+        @closed_at.add(closing.closed_at)
+        for voter_id, _ in correction.votes { @closed_voter.add(voter_id) }
+      }
       none => @open_since.add(correction.proposal.proposed_at)
     }
   }

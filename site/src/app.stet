@@ -7,10 +7,12 @@ import ./board_screen
 import ./correction_screen
 import ./library_screen
 import ./new_passage_screen
+import ./pair_screen
 import ./passage_screen
 import ./people_screen
 import ./propose_screen
 import ./reset_screens
+import ./rivals_screen
 import ./welcome { Welcome }
 
 const config = site.Config {}

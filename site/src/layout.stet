@@ -44,6 +44,10 @@ pub view Shell(children: view()) in Layout {
           <Icon name={icons.guitar}/>
           "Passages"
         </a>
+        <a href="/rivals" aria-current={if @area == "rivals" { "page" }}>
+          <Icon name={icons.swords}/>
+          "Rivals"
+        </a>
         if @is_moderator {
           <a href="/people" aria-current={if @area == "people" { "page" }}>
             <Icon name={icons.users}/>

@@ -14,6 +14,8 @@ table status(is_open: Bool, outcome: Outcome, has_majority: Bool) -> (Str, Liter
   true  | :rejected  | false => ("Needs a majority", "hue-1")
 }
 
+pub fn closed_label(outcome: Outcome) -> Str { status(false, outcome, false).0 }
+
 pub view StatusBadge(summary: Summary) {
   (label, tone) =
     status(summary.closed is none, summary.verdict.outcome, summary.standing.has_majority())
@@ -37,6 +39,21 @@ pub fn record_text(record: Record) -> Text {
   "disagreed on {record.disagreed} of {record.shared().with_noun("shared vote", "shared votes")}"
 }
 
+// Says whether a pair are rivals, and if not, why not.
+pub view PairBadge(record: Record) {
+  missing = voting.least_shared_votes - record.shared()
+
+  if record.is_rivalry() {
+    <span class="badge primary pair-badge">"Rivals"</span>
+  } else if missing > 0 {
+    <span class="muted pair-badge">"{missing.with_noun("vote", "votes")} short of five"</span>
+  } else if record.margin() == 0 {
+    <span class="badge pair-badge">"Evenly split"</span>
+  } else {
+    <span class="badge hue-1 pair-badge">"Mostly agree"</span>
+  }
+}
+
 // The two things that a correction needs.
 pub view Conditions(page: CorrectionPage) {
   live standing = page.summary.standing
@@ -50,6 +67,9 @@ pub view Conditions(page: CorrectionPage) {
       is_met={@standing.bridge is not none or not @standing.needs_bridge}
     >
       <p class="bridge">{bridge_text(page)}</p>
+      if page.summary.bridge is some(pair) {
+        <small><a href="/rivals/{pair.first.id}/{pair.second.id}">"See their record"</a></small>
+      }
     </Condition>
   </ul>
 }

@@ -1,0 +1,106 @@
+// Who disagrees with whom, and the closed votes that show it.
+import fields
+import text_search
+import extra/data_table { Query, ServerPage }
+import server/backend { User }
+import ../share/voting { Outcome, Pair, Record, Side }
+import ./access
+import ./account { Contributor }
+import ./records
+import ./state { State }
+import ./summaries { NamedPair }
+import ./verdicts
+
+// `fiercest` is as many pairs as fit in a drawing.
+pub data Overview { my_id: Text, count: Int, fiercest: List<NamedPair>, mine: List<NamedPair> }
+
+const max_drawn_pairs = 12
+
+export query overview(user: User, db: State) -> Overview {
+  rivals = records.rivals(db).sorted_by(pair => -pair.record.margin())
+  drawn = rivals[..min(rivals.size, max_drawn_pairs)]
+  Overview {
+    my_id: user.id,
+    count: rivals.size,
+    fiercest: drawn.map(pair => summaries.named_pair(db, pair)),
+    mine: rivals.filter(pair => pair.has(user.id)).map(pair => summaries.named_pair(db, pair)),
+  }
+}
+
+pub data PairRow { first_id: Text, second_id: Text, names: Text, agreed: Size, disagreed: Size }
+
+pub PairRow is fields.Fields
+
+fn PairRow.record(self) -> Record { Record { agreed: @agreed, disagreed: @disagreed } }
+
+// Every pair who have shared a closed vote. Their number grows as the square of the voters', so the
+// page gets them a few at a time.
+export query pairs(user: User, db: State, query: Query) -> ServerPage<PairRow> {
+  words = query.search_words()
+  var found = access.pairs(db, user).map(pair => row_for(summaries.named_pair(db, pair)))
+  found.retain(row => words.all(word => text_search.contains(row.names, word)))
+  found.sort_by(row => text_search.fold(row.names))
+
+  order = query.order("standing")
+  match order.field {
+    "agreed" => found.sort_by(row => row.agreed)
+    "disagreed" => found.sort_by(row => row.disagreed)
+    "standing" => found.sort_by(row => (not row.record().is_rivalry(), -row.record().margin()))
+    else => {}
+  }
+
+  if order.is_descending { found.reverse() }
+  query.page_of(found)
+}
+
+fn row_for(pair: NamedPair) -> PairRow {
+  PairRow {
+    first_id: pair.first.id,
+    second_id: pair.second.id,
+    names: "{pair.first.name} and {pair.second.name}",
+    agreed: pair.record.agreed,
+    disagreed: pair.record.disagreed,
+  }
+}
+
+pub data SharedVote {
+  key id: Text,
+  title: Text,
+  song: Text,
+  closed_at: Moment,
+  outcome: Outcome,
+  first_side: Side,
+  second_side: Side,
+}
+
+pub SharedVote is fields.Fields
+
+pub data PairPage {
+  first: Contributor,
+  second: Contributor,
+  record: Record,
+  votes: List<SharedVote>,
+}
+
+export query pair(user: User, db: State, first_id: Text, second_id: Text) -> PairPage {
+  record = access.record(db, user, first_id, second_id)
+  votes = access.closed_votes_of(db, user, first_id).filter_map(((id, saved)) => {
+    closing = try saved.closing
+    some(SharedVote {
+      id,
+      title: saved.proposal.title,
+      song: verdicts.passage_of(db, saved).details.song,
+      closed_at: closing.closed_at,
+      outcome: closing.outcome,
+      first_side: try saved.votes.get(first_id),
+      second_side: try saved.votes.get(second_id),
+    })
+  })
+
+  PairPage {
+    first: account.contributor(db, first_id),
+    second: account.contributor(db, second_id),
+    record,
+    votes,
+  }
+}
