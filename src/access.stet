@@ -5,7 +5,7 @@ import server/backend { User }
 import server/store
 import ../share/voting { Pair, Record }
 import ./roles { Role }
-import ./rows { Correction, Passage }
+import ./rows { Comment, Correction, Passage }
 import ./state { State }
 
 pub fn is_moderator(user: User) -> Bool { user.role >= Role.moderator.rank() }
@@ -65,6 +65,24 @@ pub fn closed_corrections(db: State, _reader: User, cursor: Str) -> store.Page<(
 
 pub fn closed_votes_of(db: State, _reader: User, voter_id: Str) -> List<(Text, Correction)> {
   db.corrections.all_with_key(it => it.closed_voter, voter_id).to_list()
+}
+
+// ## Comments
+
+// The oldest comes first, and each has its key.
+pub fn comments_on(db: State, _reader: User, correction_id: Str) -> List<((Text, Text), Comment)> {
+  db.comments.all().under(correction_id).to_list()
+}
+
+pub fn may_remove_comment(user: User, saved: Comment) -> Bool {
+  saved.author_id == user.id or is_moderator(user)
+}
+
+pub fn comment_to_remove(db: State, user: User, correction_id: Str, id: Str) -> Comment {
+  saved =
+    db.comments.get((correction_id, id)) else fail calls.not_found("That comment has been removed.")
+  if not may_remove_comment(user, saved) { fail calls.forbidden("That isn't your comment.") }
+  saved
 }
 
 // ## Pairs

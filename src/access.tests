@@ -2,6 +2,7 @@ import server/access_test { Customer }
 import server/scenarios { anonymous }
 import server/two_worlds
 import ./account { joined, signed_in }
+import ./comments
 import ./corrections { cast, suggest }
 import ./main { play }
 import ./passages { add_passage }
@@ -16,6 +17,8 @@ test "each route keeps users apart" with scenarios {
     :shared("/_calls/reset/*"),
     :shared("/_calls/board/*"),
     :shared("/_calls/rivals/*"),
+    :shared("/_calls/comments/list"),
+    :shared("/_calls/comments/add"),
     :shared("/_calls/passages/list"),
     :shared("/_calls/passages/get"),
     :shared("/_calls/corrections/get"),
@@ -55,7 +58,8 @@ fn set_up_users(name: Str) -> Customer {
   ((clerk, _), (leaver, leaver_id)) =
     (invited("clerk-{name}", :moderator), invited("left-{name}", :moderator))
   passage_id = add_passage(user, "{name}'s song")
-  _ = suggest(user, passage_id, [7, 2, 3], "{name}'s correction")
+  correction_id = suggest(user, passage_id, [7, 2, 3], "{name}'s correction")
+  user.send(Server.comments.add(correction_id, "{name}'s comment"))
   cast(user, suggest(clerk, passage_id, [8, 2, 3]), :support)
   Customer {
     people: [user],

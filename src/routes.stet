@@ -4,6 +4,7 @@ import server/http
 import ./account
 import ./account_mail
 import ./board
+import ./comments
 import ./corrections
 import ./passages
 import ./people
@@ -23,6 +24,7 @@ pub fn config() -> http.Config {
 pub fn add(edit router: backend.Router) {
   account.add_routes(edit router)
   board.add_routes(edit router)
+  comments.add_routes(edit router)
   corrections.add_routes(edit router)
   passages.add_routes(edit router)
   people.add_routes(edit router)

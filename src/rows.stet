@@ -11,6 +11,9 @@ pub type Title = Text
 
 pub type Reason = Text where it.char_count() <= 2_000, "Keep this to 2,000 characters."
 
+pub type CommentText = Text
+  where not it.is_blank() and it.char_count() <= 2_000, "Write a comment of up to 2,000 characters."
+
 pub type Tempo = Int where 30 <= it <= 240, "Choose a tempo from 30 to 240."
 
 // All of a passage that can be changed without a vote.
@@ -42,3 +45,5 @@ pub data Correction { proposal: Proposal, votes: Votes = Map(), closing: Closing
   where not votes.has(proposal.author_id)
 
 pub fn Correction.is_open(self) -> Bool { @closing is none }
+
+pub data Comment { text: CommentText, author_id: Text, posted_at: Moment }

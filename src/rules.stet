@@ -2,7 +2,7 @@
 // is none for one that's being removed.
 import ../share/voting { Votes }
 import ./records
-import ./rows { Correction, Passage }
+import ./rows { Comment, Correction, Passage }
 import ./state { State }
 
 pub fn keeps_proposal(was: Correction?, now: Correction?, user_id: Str) -> Bool {
@@ -51,4 +51,14 @@ pub fn changes_tab_by_vote(
   before.corrections.get(id)?.is_open() == true
     and accepted.closing?.outcome == :accepted
     and accepted.proposal.passage_id == passage_id
+}
+
+pub fn keeps_others_comments(
+  was: Comment?,
+  now: Comment?,
+  user_id: Str,
+  may_remove_any: Bool,
+) -> Bool {
+  earlier = was else return now?.author_id == user_id
+  now is none and (earlier.author_id == user_id or may_remove_any)
 }

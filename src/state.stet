@@ -6,7 +6,7 @@ import server/store
 import ../share/voting { Record }
 import ./history
 import ./roles { Role }
-import ./rows { Correction, Passage, UserName }
+import ./rows { Comment, Correction, Passage, UserName }
 import ./rules
 
 // Every contributor may see all of these rows, so none is private. Email addresses and passwords
@@ -16,6 +16,7 @@ pub type State {
   pub names: store.Table<Text, UserName> = store.Table(),
   pub passages: store.Table<Text, Passage> = store.Table(),
   pub corrections: store.Table<Text, Correction, store.InMemory, CorrectionIndexes> = store.Table(),
+  pub comments: store.Table<(Text, Text), Comment> = store.Table(),  // under the correction's id
 
   // Running totals of the closed votes, by two people's ids with the lesser first.
   pub records: Records = store.Table(),
@@ -77,7 +78,7 @@ pub State is saved_state.Stored {
   // nothing is saved.
   fn rules(before: State, after: State, edit tx: saved_state.Tx) {
     // A new table won't compile until it's listed here.
-    State { names, passages, corrections, records: _ } = after
+    State { names, passages, corrections, comments, records: _ } = after
 
     only_own_name = names.all_changes(before.names, (member_id, _, _) => member_id == tx.user_id)
     tx.guard_rule(
@@ -135,6 +136,13 @@ pub State is saved_state.Stored {
 
     kept_tabs = tx.keeps_rule("a tab changes only by an accepted correction", only_by_vote)
     proved require kept_tabs
+
+    only_own_comments = comments.all_changes(before.comments, ((correction_id, _), was, now) => {
+      may_remove_any = tx.role >= Role.moderator.rank() or not corrections.has(correction_id)
+      rules.keeps_others_comments(was, now, tx.user_id, may_remove_any)
+    })
+
+    tx.guard_rule("a comment is its author's, and is never reworded", only_own_comments)
 
     // The running totals are what the closed votes add up to. Only a test can skip a proof.
     if not tx.skips_proof {

@@ -29,11 +29,16 @@ fn correction_by(author_id: Str, supporters: Str = "", opponents: Str = "") -> C
   Correction { proposal, votes: votes_of(supporters, opponents) }
 }
 
+fn comment_by(author_id: Str, text: Str = "I hear it too.") -> Comment {
+  Comment { text, author_id, posted_at: Moment.epoch() }
+}
+
 fn sample_state() -> State {
   var db = State {}
   db.passages.insert("tide", passage_by("ann"))
   db.corrections.insert("liked", correction_by("ann", "ab", "c"))
   db.corrections.insert("new", correction_by("ann"))
+  db.comments.insert(("new", "1"), comment_by("bo"))
   db
 }
 
@@ -137,4 +142,15 @@ test "a tab changes only by an accepted correction" {
   force_close(edit before, "liked", :accepted)
   expect broken_rule(before, "mod", db => force_tab(edit db, [9, 2], "liked"))
     == "a tab changes only by an accepted correction"
+}
+
+test "a comment is its author's, and is never reworded" {
+  expect is_allowed("cy", db => db.comments.put(("new", "2"), comment_by("cy")))
+  expect not is_allowed("mod", db => db.comments.put(("new", "2"), comment_by("cy")))
+  expect not is_allowed(
+    each("bo", "mod"),
+    db => db.comments.put(("new", "1"), comment_by("bo", "No.")),
+  )
+  expect is_allowed(each("bo", "mod"), db => db.comments.remove(("new", "1")))
+  expect not is_allowed("ann", db => db.comments.remove(("new", "1")))
 }

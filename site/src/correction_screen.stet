@@ -1,8 +1,10 @@
 // One correction: the two versions of the tab, and the vote between them.
 import widgets/relative_time { RelativeTime }
 import ../../share/tab { Tab }
+import ../../src/comments
 import ../../src/corrections { CorrectionPage }
 import ./differences { Differences }
+import ./discussion { Discussion }
 import ./layout { Shell }
 import ./player { HalfSpeedSwitch, PlayButton }
 import ./staff { SetupFacts, Staff }
@@ -11,6 +13,7 @@ import ./vote_panel { VotePanel }
 
 view CorrectionScreen(id: Text) at "/corrections/{id}" in Shell {
   live page = await Server.corrections.get(id)
+  live comments = await Server.comments.list(id)
   live summary = @page.summary
 
   <title>{@summary.title}</title>
@@ -36,6 +39,7 @@ view CorrectionScreen(id: Text) at "/corrections/{id}" in Shell {
       <Versions page={@page}/>
     </div>
     <div class="vote"><VotePanel page={@page}/></div>
+    <Discussion correction_id={id} comments={@comments}/>
   </div>
 }
 

@@ -1,10 +1,9 @@
 // Two people's record, with each closed vote that went into it.
 import locale
 import extra/data_table
-import ../../share/voting { Side }
 import ../../src/rivals
 import ./layout { Shell }
-import ./standing { PairBadge, record_text }
+import ./standing { PairBadge, SideBadge, record_text }
 
 view PairScreen(first_id: Text, second_id: Text) at "/rivals/{first_id}/{second_id}" in Shell {
   live pair = await Server.rivals.pair(first_id, second_id)
@@ -39,11 +38,4 @@ view PairScreen(first_id: Text, second_id: Text) at "/rivals/{first_id}/{second_
     }
   </data_table.Table>
   <data_table.Footer table={@table}/>
-}
-
-view SideBadge(side: Side) {
-  match side {
-    :support => <span class="badge success">"For"</span>
-    :oppose => <span class="badge danger">"Against"</span>
-  }
 }

@@ -1,6 +1,6 @@
 // How a correction stands, at a glance and in full.
 import icons { Icon }
-import ../../share/voting { Outcome, Record, Standing }
+import ../../share/voting { Outcome, Record, Side, Standing }
 import ../../src/corrections { CorrectionPage }
 import ../../src/summaries { Summary }
 
@@ -21,6 +21,13 @@ pub view StatusBadge(summary: Summary) {
     status(summary.closed is none, summary.verdict.outcome, summary.standing.has_majority())
 
   <span class="badge status-badge {tone}">{label}</span>
+}
+
+pub view SideBadge(side: Side) {
+  match side {
+    :support => <span class="badge success">"For"</span>
+    :oppose => <span class="badge danger">"Against"</span>
+  }
 }
 
 pub view Tally(standing: Standing) {
