@@ -15,17 +15,37 @@ pub fn is_moderator(user: User) -> Bool { user.role >= Role.moderator.rank() }
 // Each comes with its id.
 pub fn passages(db: State, _reader: User) -> List<(Text, Passage)> { db.passages.all().to_list() }
 
-pub fn passage(db: State, _reader: User, id: Str) -> Passage {
-  db.passages.get(id)
+pub type PassageAction = read | update | remove
+
+// Returns why `user` may not do `action`, or none if they may. The page is sent these answers, so
+// it offers only what the server would allow.
+pub fn passage_refusal(
+  db: State,
+  user: User,
+  id: Str,
+  saved: Passage,
+  action: PassageAction,
+) -> Str? {
+  match action {
+    :read => none
+    _ if saved.author_id != user.id and not is_moderator(user) => "That isn't your passage."
+    :remove if db.corrections.count_by(it => it.passage, id) > 0 =>
+      "This passage has corrections, so it has to stay."
+    else => none
+  }
+}
+
+pub fn passage(db: State, user: User, id: Str, action: PassageAction) -> Passage {
+  saved = db.passages.get(id)
     else fail calls.not_found("That passage isn't here. It may have been removed.")
+  if passage_refusal(db, user, id, saved, action) is some(reason) { fail calls.forbidden(reason) }
+  saved
 }
 
 // ## Corrections
 
 pub type CorrectionAction = read | vote | withdraw | close
 
-// Returns why `user` may not do `action`, or none if they may. The page is sent these answers, so
-// it offers only what the server would allow.
 pub fn correction_refusal(user: User, saved: Correction, action: CorrectionAction) -> Str? {
   is_author = saved.proposal.author_id == user.id
   match action {

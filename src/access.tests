@@ -1,3 +1,4 @@
+import calls { Seen }
 import server/access_test { Customer }
 import server/scenarios { anonymous }
 import server/two_worlds
@@ -5,7 +6,7 @@ import ./account { joined, signed_in }
 import ./comments
 import ./corrections { cast, suggest }
 import ./main { play }
-import ./passages { add_passage }
+import ./passages { add_passage, details_of }
 import ./people { invited }
 
 // This fails if a user can see or change what's another's, or use what's only for staff. It finds
@@ -57,6 +58,8 @@ fn set_up_users(name: Str) -> Customer {
   expect signed_out.post("/_calls/sign_out", "").status() == 204
   ((clerk, _), (leaver, leaver_id)) =
     (invited("clerk-{name}", :moderator), invited("left-{name}", :moderator))
+  spare = "{name}'s spare"
+  user.send(Server.passages.remove(add_passage(user, spare), Seen.of(details_of(spare))))
   passage_id = add_passage(user, "{name}'s song")
   correction_id = suggest(user, passage_id, [7, 2, 3], "{name}'s correction")
   user.send(Server.comments.add(correction_id, "{name}'s comment"))

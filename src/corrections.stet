@@ -69,7 +69,7 @@ export mutation propose(
   title: Title,
   reason: Reason,
 ) -> Text {
-  current = access.passage(db, user, passage_id).tab
+  current = access.passage(db, user, passage_id, :read).tab
   revision = edited.moved_to(current)
     else fail calls.invalid("A bar that you changed has been corrected since you began.")
   check_is_new(db, user, passage_id, revision)

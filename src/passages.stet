@@ -1,5 +1,5 @@
 // The library of passages.
-import calls
+import calls { Edit, Seen }
 import fields
 import server/backend { Tx, User }
 import ../share/tab { Tab }
@@ -11,7 +11,14 @@ import ./state { State }
 pub type Details = rows.Details
 pub type Tempo = rows.Tempo
 
-pub data ListedPassage { key id: Text, song: Text, artist: Text, section: Text, tuning: Text }
+pub data ListedPassage {
+  key id: Text,
+  song: Text,
+  artist: Text,
+  section: Text,
+  tuning: Text,
+  open_votes: Int,
+}
 
 pub ListedPassage is fields.Fields
 
@@ -22,6 +29,7 @@ export query list(user: User, db: State) -> List<ListedPassage> {
     artist: passage.details.artist,
     section: passage.details.section,
     tuning: passage.tab.setup.tuning.label,
+    open_votes: db.corrections.count_by(it => it.open_passage, id),
   })
 }
 
@@ -31,16 +39,20 @@ pub data PassagePage {
   tab: Tab,
   author: Contributor,
   added_at: Moment,
+  may_edit: Bool,
+  may_remove: Bool,
 }
 
 export query get(user: User, db: State, id: Text) -> PassagePage {
-  saved = access.passage(db, user, id)
+  saved = access.passage(db, user, id, :read)
   PassagePage {
     id,
     details: saved.details,
     tab: saved.tab,
     author: account.contributor(db, saved.author_id),
     added_at: saved.added_at,
+    may_edit: access.passage_refusal(db, user, id, saved, :update) is none,
+    may_remove: access.passage_refusal(db, user, id, saved, :remove) is none,
   }
 }
 
@@ -51,4 +63,16 @@ export mutation add(user: User, edit db: State, edit tx: Tx, tab: Tab, details: 
   id = tx.new_id()
   db.passages.insert(id, Passage { details, tab, author_id: user.id, added_at: tx.now })
   id
+}
+
+export mutation update(user: User, edit db: State, id: Text, change: Edit<Details>) -> Details {
+  saved = access.passage(db, user, id, :update)
+  details = change.over(saved.details)
+  db.passages.put(id, Passage { ..saved, details })
+  details
+}
+
+export mutation remove(user: User, edit db: State, id: Text, seen: Seen<Details>) {
+  seen.check_unchanged(access.passage(db, user, id, :remove).details)
+  db.passages.remove(id)
 }

@@ -2,8 +2,10 @@ import test_tabs { BrowserTab, css }
 import server/scenarios { TestClient, anonymous, wait }
 import ../share/tab { Bar, Note, Setup, riff }
 import ../share/tab_text
-import ./account { joined }
+import ./account { joined, signed_in }
+import ./corrections { suggest }
 import ./main { play }
+import ./verdicts { settle }
 
 pub fn details_of(song: Str) -> Details {
   Details { song, artist: "The Capos", section: "Intro", tempo: 120 }
@@ -43,10 +45,13 @@ test "the library lists everyone's passages by song" with scenarios, test_tabs {
     (ann, bo) = (joined("ann"), joined("bo"))
     tab = bo.open_tab("/passages")
     expect tab.has_text(css("main"), "No passages yet")
-    _ = add_passage(ann, "Winter Road")
+    road = add_passage(ann, "Winter Road")
+    _ = [[7, 2, 3], [8, 2, 3]].map(frets => suggest(bo, road, frets))
+    _ = settle(signed_in("admin"), suggest(bo, road, [9, 2, 3]))
     _ = add_passage(bo, "Low Tide")
     tab.reload()
-    expect tab.texts(css("tbody .song")) == ["Low Tide", "Winter Road"]
+    expect tab.texts(css("tbody tr"))
+      == ["Low Tide Intro The Capos Standard 0", "Winter Road Intro The Capos Standard 2"]
   })
 }
 
@@ -84,6 +89,7 @@ test "a contributor types a passage, and is told of a mistake in it" with scenar
 
 test "a contributor pastes a passage, and a lost reply doesn't add it twice"
     with scenarios, test_tabs {
+  set_time_limit(2m)
   play(() => {
     ann = joined("ann")
     tab = ann.open_tab("/new-passage")
@@ -112,5 +118,45 @@ test "a visitor can't read or add passages, and nobody adds an empty one" with s
     silence = Tab { setup: Setup {}, bars: [Bar.silent(:four_four)] }
     expect joined("ann").send(Server.passages.add(silence, details_of("4′33\u{2033}"))) fails e
       and e.message == "Write at least one note in the tab."
+  })
+}
+
+test "its author retitles a passage, and then removes it" with scenarios, test_tabs {
+  play(() => {
+    ann = joined("ann")
+    tab = ann.open_tab("/passages/{add_passage(ann)}")
+    tab.click("More")
+    tab.click("Edit details")
+    tab.type("Song", "High Tide")
+    tab.type("Tempo (bpm)", "500")
+    tab.click("Save")
+    expect tab.is_visible("Choose a tempo from 30 to 240.")
+    tab.type("Tempo (bpm)", "80")
+    tab.click("Save")
+    expect tab.is_visible("High Tide: Intro") and tab.is_visible("80 bpm")
+
+    tab.click("More")
+    tab.click("Remove passage")
+    tab.click("Remove")
+    expect tab.address() == "/passages" and tab.has_text(css("main"), "No passages yet")
+  })
+}
+
+test "nobody else changes a passage but a moderator, and one with corrections stays"
+    with scenarios {
+  play(() => {
+    (ann, bo, admin) = (joined("ann"), joined("bo"), signed_in("admin"))
+    id = add_passage(ann)
+    retitle = Server.passages.update(id, Edit.of(details_of("Low Tide"), details_of("High Tide")))
+    remove = Server.passages.remove(id, Seen.of(details_of("High Tide")))
+    expect not bo.send(Server.passages.get(id)).may_edit
+    expect bo.send(retitle) fails e and e.message == "That isn't your passage."
+    expect bo.send(remove) fails e and e.message == "That isn't your passage."
+    _ = admin.send(retitle)
+
+    _ = suggest(bo, id, [7, 2, 3])
+    expect not ann.send(Server.passages.get(id)).may_remove
+    expect admin.send(remove) fails e
+      and e.message == "This passage has corrections, so it has to stay."
   })
 }

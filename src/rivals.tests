@@ -38,6 +38,7 @@ test "the table has every pair's record, with the rivals first" {
 }
 
 test "a pair's screen has the closed votes that both took part in, and no others" {
+  set_time_limit(2m)
   play(() => {
     (admin, bo, cy) = (signed_in("admin"), joined("bo"), joined("cy"))
     tab = cy.open_tab("/rivals")

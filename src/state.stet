@@ -26,6 +26,7 @@ pub State is store.Tables
 
 pub data CorrectionIndexes {
   passage: store.Index<Text>,
+  open_passage: store.Index<Text>,
   open_since: store.Index<Moment>,
   closed_at: store.Index<Moment>,
   closed_voter: store.Index<Text>,
@@ -39,7 +40,10 @@ pub CorrectionIndexes is store.Indexes<Text, Correction> {
         @closed_at.add(closing.closed_at)
         for voter_id, _ in correction.votes { @closed_voter.add(voter_id) }
       }
-      none => @open_since.add(correction.proposal.proposed_at)
+      none => {
+        @open_passage.add(correction.proposal.passage_id)
+        @open_since.add(correction.proposal.proposed_at)
+      }
     }
   }
 }
@@ -88,6 +92,12 @@ pub State is saved_state.Stored {
 
     is_author = passages.all_new_values(before.passages, it => it.author_id, id => id == tx.user_id)
     tx.guard_rule("nobody adds a passage in someone else's name", is_author)
+
+    only_own_passages = passages.all_changes(before.passages, (_, was, _) => {
+      was is none or was?.author_id == tx.user_id or tx.role >= Role.moderator.rank()
+    })
+
+    tx.guard_rule("only its author or a moderator changes a passage", only_own_passages)
 
     only_own_proposals = corrections.all_changes(before.corrections, (_, was, now) => {
       rules.keeps_proposal(was, now, tx.user_id)
@@ -148,5 +158,31 @@ pub State is saved_state.Stored {
     if not tx.skips_proof {
       proved require if history.matches_records(before) { history.matches_records(after) }
     }
+  }
+
+  // A release also tests these on the rows that it starts with.
+  fn invariants(before: State, after: State, edit checks: saved_state.Checks) {
+    State { passages, corrections, comments, .. } = after
+
+    has_passage = corrections.all_new_values(
+      before.corrections,
+      it => it.proposal.passage_id,
+      id => passages.has(id),
+    )
+    keeps_passage = passages.all_changes(before.passages, (id, _, now) => {
+      now is not none or corrections.count_by(it => it.passage, id) == 0
+    })
+
+    checks.guard_rule("a correction's passage exists", has_passage and keeps_passage)
+
+    has_correction = comments.all_changes(before.comments, ((id, _), _, now) => {
+      now is none or corrections.has(id)
+    })
+
+    keeps_correction = corrections.all_changes(before.corrections, (id, _, now) => {
+      now is not none or comments.count_under(id) == 0
+    })
+
+    checks.guard_rule("a comment's correction exists", has_correction and keeps_correction)
   }
 }

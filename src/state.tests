@@ -154,3 +154,19 @@ test "a comment is its author's, and is never reworded" {
   expect is_allowed(each("bo", "mod"), db => db.comments.remove(("new", "1")))
   expect not is_allowed("ann", db => db.comments.remove(("new", "1")))
 }
+
+test "only its author or a moderator changes a passage" {
+  renamed = Passage { ..passage_by("ann"), details: details_of("High Tide") }
+  expect is_allowed(each("ann", "mod"), db => db.passages.put("tide", renamed))
+  expect not is_allowed("bo", db => db.passages.put("tide", renamed))
+}
+
+test "no correction is left without its passage, and no comment without its correction" {
+  expect not is_allowed("ann", db => db.passages.remove("tide"))
+  expect not is_allowed("ann", db => db.corrections.remove("new"))
+  expect not is_allowed("bo", db => db.comments.put(("nowhere", "1"), comment_by("bo")))
+
+  var stray = correction_by("bo")
+  stray.proposal.passage_id = "nowhere"
+  expect not is_allowed("bo", db => db.corrections.put("more", stray))
+}

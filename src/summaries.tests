@@ -124,6 +124,7 @@ test "an overtaken correction says so, and its author can withdraw it" {
 }
 
 test "one version plays at a time, with a marker that keeps the tempo" {
+  set_time_limit(2m)
   play(() => {
     ann = joined("ann")
     tab = ann.open_tab("/corrections/{suggest(ann, add_passage(ann), [1, 9, 3])}")

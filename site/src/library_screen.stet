@@ -11,6 +11,7 @@ view LibraryScreen() at "/passages" in Shell {
     data_table.column("section", "Section"),
     data_table.column("artist", "Artist"),
     data_table.column("tuning", "Tuning", filter: true),
+    data_table.column("open_votes", "Open votes", numeric: true, searchable: false),
   ]
   live table = data_table.table(@listed, it => it.id, @columns, default_sort: "song")
 
@@ -28,7 +29,7 @@ view LibraryScreen() at "/passages" in Shell {
     <DataTable table={@table} label="Passages">
       view cell(passage, field) {
         match field {
-          "song" => <a class="row-link song" href="/passages/{passage.id}">{passage.song}</a>
+          "song" => <a class="row-link" href="/passages/{passage.id}">{passage.song}</a>
           else => "{@table.cell_text(passage, field)}"
         }
       }

@@ -8,6 +8,7 @@ import ../../src/board
 import ../../src/passages
 import ./cards { Cards }
 import ./layout { Shell }
+import ./passage_menu { PassageMenu }
 import ./player { HalfSpeedSwitch, PlayButton }
 import ./staff { SetupFacts, Staff }
 
@@ -25,6 +26,7 @@ view PassageScreen(id: Text) at "/passages/{id}" in Shell {
         <RelativeTime at={@passage.added_at} is_past={true}/>
       </p>
     </hgroup>
+    if @passage.may_edit { <PassageMenu passage={@passage}/> }
     <a class="button primary" href="/passages/{id}/correct">
       <Icon name={icons.pencil}/>"Propose a correction"
     </a>
