@@ -1,5 +1,5 @@
 // Joining, signing in, and a user's own account.
-import calls
+import calls { Edit }
 import unicode
 import server/backend { Password, Session, User }
 import ../share/joining { anyone_may_join }
@@ -22,7 +22,18 @@ pub fn by_name(db: State, ids: [Text]) -> List<Contributor> {
   ids.map(id => contributor(db, id)).sorted_by(person => unicode.name_key(person.name))
 }
 
-export query my_name(user: User, db: State) -> Text { name_of(db, user.id) }
+fn own_name(db: State, user: User) -> UserName {
+  db.names.get(user.id) else panic("every account has a name")
+}
+
+export query my_name(user: User, db: State) -> UserName { own_name(db, user) }
+
+// The first admin begins as "Admin", and an invited person with a name that someone else chose.
+export mutation rename(user: User, edit db: State, change: Edit<UserName>) -> UserName {
+  name = change.over(own_name(db, user))
+  db.names.put(user.id, name)
+  name
+}
 
 export query is_moderator(user: User) -> Bool { access.is_moderator(user) }
 export query is_admin(user: User) -> Bool { user.role >= Role.admin.rank() }
