@@ -11,7 +11,8 @@
   --string-height: 1.35rem;
 }
 
-h1 { font-size: clamp(1.6rem, 1.2rem + 1.4vw, 2.2rem); overflow-wrap: anywhere }
+hgroup { overflow-wrap: anywhere }
+h1 { font-size: clamp(1.6rem, 1.2rem + 1.4vw, 2.2rem) }
 h2 { font-size: 1.3rem }
 .brand { font-family: var(--font-heading); font-size: 1.15rem }
 .short-form { max-width: 28rem }
@@ -26,7 +27,8 @@ h2 { font-size: 1.3rem }
 fieldset[name=code] { display: contents }
 
 /* A tab is always drawn on paper. */
-.paper { display: grid; gap: 0.6rem; padding: 1rem 1.25rem; border: 1px solid var(--border); border-radius: var(--radius); background: var(--paper) }
+.paper { display: grid; grid-template-columns: minmax(0, 1fr); gap: 0.6rem; padding: 1rem 1.25rem; border: 1px solid var(--border); border-radius: var(--radius); background: var(--paper) }
+.paper > .row { --gap: 0.9rem }
 @media (max-width: 40rem) { .paper { padding: 0.75rem } }
 
 .fields { display: grid; grid-template-columns: repeat(auto-fit, minmax(9.5rem, 1fr)); gap: 1rem; align-items: start }

@@ -1,7 +1,12 @@
+import calls { Edit }
 import test_tabs { BrowserTab, css }
 import server/scenarios
+import ../share/tab { Bar, Note, Setup, Step, Tab }
 import ./account { joined, signed_in }
+import ./comments
+import ./corrections
 import ./main { play }
+import ./passages { Details }
 import ./sample { sample_site }
 import ./verdicts { open_vote, settle }
 
@@ -64,4 +69,32 @@ test "closed votes come in pages, in the order that they closed" {
     tab.click("Older votes")
     expect titles(tab) == ["Fix 24", "Fix 25"]
   })
+}
+
+test "the screens fit a phone, even with the widest tab and the longest names" {
+  set_time_limit(2m)
+  play(() => {
+    (ann, long_name) = (joined("ann"), "W".repeat(100))
+    _ = ann.send(Server.account.rename(Edit.of("ann", long_name)))
+    before = widest_tab(12)
+    details = Details { song: long_name, artist: long_name, section: long_name, tempo: 240 }
+    passage_id = ann.send(Server.passages.add(before, details))
+    revision = Revision { before, after: widest_tab(24) }
+    id = ann.send(Server.corrections.propose(passage_id, revision, long_name, long_name))
+    ann.send(Server.comments.add(id, long_name))
+
+    tab = ann.open_tab("/")
+    tab.resize(390, 800)
+    passage = "/passages/{passage_id}"
+    for address in ["/", "/passages", passage, "{passage}/correct", "/corrections/{id}"] {
+      tab.visit(address)
+      expect tab.has_text(css("main"), long_name) and not tab.overflows_horizontally(css("html"))
+    }
+  })
+}
+
+fn widest_tab(fret: Int) -> Tab {
+  chord: Step = [Note { fret, technique: :hammer_on }; 6]
+  bars = List.filled(8, Bar { steps: List.filled(16, chord) })
+  Tab { setup: Setup { meter: :four_four_fine }, bars }
 }

@@ -9,6 +9,7 @@
 .card { position: relative; display: grid; grid-template-rows: 1fr; gap: 0.75rem; margin: 0; padding: 1rem; overflow-wrap: anywhere }
 .card:hover { border-color: var(--ring) }
 h3 { font-size: 1.15rem; line-height: 1.25 }
+.card h3 + small { display: block; margin-top: 0.2rem }
 h3 a { color: inherit; text-decoration: none }
 
 /* The title's link covers its whole card. */

@@ -6,7 +6,7 @@ import ../../share/tab_text
 pub view Differences(revision: Revision) {
   live lines = describe(revision)
 
-  <details class="differences">
+  <details>
     <summary>
       {@lines.size.with_noun("change", "changes")}
       if keeps_pitches(revision) { ": the same pitches, played another way" }

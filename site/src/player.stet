@@ -56,7 +56,7 @@ fn perform(tab: Tab, seconds_per_step: F64) {
 }
 
 pub view HalfSpeedSwitch() {
-  <label class="half-speed">
+  <label>
     <input type="checkbox" role="switch" checked={edit @is_half_speed}/>"Half speed"
   </label>
 }

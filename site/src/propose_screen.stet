@@ -49,9 +49,9 @@ view ProposeScreen(id: Text) at "/passages/{id}/correct" in Shell {
     <div class="row">
       <PlayButton name="Play" tab={@sheet.tab()} tempo={@passage.details.tempo}/>
       <HalfSpeedSwitch/>
-      <SetupFacts setup={@original.setup} tempo={@passage.details.tempo}/>
       <button class="ghost small end" on.click={start_over()}>"Start over"</button>
     </div>
+    <SetupFacts setup={@original.setup} tempo={@passage.details.tempo}/>
     <TabEditor sheet={edit @sheet} against={@original}/>
   </div>
   if revision_between(@original, @sheet.tab()) is some(revision) {

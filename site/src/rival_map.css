@@ -9,3 +9,5 @@ a:hover .string, a:focus .string { opacity: 1 }
 .peg { fill: var(--foreground); stroke: var(--paper); stroke-width: 3 }
 text { fill: var(--foreground); font-size: 16px; dominant-baseline: middle }
 .me .peg, .me text { fill: var(--primary-text); font-weight: 700 }
+
+@media (max-width: 40rem) { text { font-size: 21px } }

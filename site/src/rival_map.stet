@@ -58,5 +58,5 @@ fn seat_of(person: Contributor, people: [Contributor]) -> (F64, F64) {
 }
 
 fn shortened(name: Str) -> Text {
-  if name.size > 15 { "{name.first_bytes(14)}…" } else { Text(name) }
+  if name.size > 12 { "{name.first_bytes(11)}…" } else { Text(name) }
 }

@@ -101,7 +101,7 @@ view Rivalries(overview: Overview) {
             <Avatar name={rival.name}/>
             <div>
               <a href="/rivals/{overview.my_id}/{rival.id}">{rival.name}</a>
-              <small>"You {record_text(pair.record)}"</small>
+              <small style.white-space="normal">"You {record_text(pair.record)}"</small>
             </div>
           </li>
         }

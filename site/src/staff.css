@@ -42,12 +42,14 @@
   color: var(--muted-foreground);
 }
 
-.cell { display: grid; place-content: center }
-.cell b { padding: 0.12em; border-radius: 0.3em; background: var(--paper); font-weight: 500 }
+/* The numbers shrink where a bar of sixteenths leaves them little room. */
+.cell { container-type: inline-size; display: grid; place-content: center }
+.cell b { padding: 0.12em; font-size: min(1em, 62cqi); border-radius: 0.3em; background: var(--paper); font-weight: 500 }
 .playing { background: color-mix(in srgb, var(--ring) 25%, transparent) }
 .playing:not(.changed) b { background: none; font-weight: 700 }
 
 /* A dashed ring shows where the other version has a note. */
+.changed { position: relative; z-index: 1 }
 .changed b { background: var(--change); color: var(--paper); padding: 0.15em 0.3em; font-weight: 700 }
 .changed:empty::after {
   content: "";

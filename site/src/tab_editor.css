@@ -1,4 +1,11 @@
-.editor { --step-width: 2.1rem; --string-height: 1.75rem }
+/* A field needs room for a finger, so on a phone a wide bar scrolls sideways. */
+div.editor {
+  --string-height: 1.75rem;
+  grid-template-columns: repeat(auto-fit, minmax(calc(var(--steps) * 2rem), 1fr));
+  padding-inline-end: 1px;
+  padding-bottom: 2px;
+  overflow-x: auto;
+}
 
 input {
   place-self: center;
@@ -25,4 +32,4 @@ input.changed.filled { outline: 0; background: var(--success); color: var(--pape
 input.filled[aria-invalid] { background: var(--destructive); color: var(--paper) }
 .editor input:focus { outline: 2px solid var(--ring); outline-offset: 1px }
 
-.legend { display: flex; flex-wrap: wrap; gap: 0.2rem 1rem; font-size: 0.85rem; color: var(--muted-foreground) }
+.legend { max-width: none; display: flex; flex-wrap: wrap; gap: 0.2rem 1rem; font-size: 0.85rem; color: var(--muted-foreground) }

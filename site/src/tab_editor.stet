@@ -1,4 +1,5 @@
 // A tab to type into, with a field for each string at each step.
+import browser
 import calls
 import ../../share/tab { Tab }
 import ../../share/tab_text
@@ -10,6 +11,14 @@ pub view TabEditor(edit sheet: Sheet, against: Tab? = none) {
   // Only this cell takes a turn in the Tab key's order, so that one press leaves the grid.
   var current = Place { bar: 0, step: 0, string: 0 }
   live stop = @sheet.neighbor(@current, 0, 0)
+
+  // Selecting a cell's note lets the next key replace it.
+  fn enter(place: Place) {
+    @current = place
+    if document.element("#cell-{place.index()}").as<HTMLInputElement>() is some(field) {
+      field.select()
+    }
+  }
 
   fn move(steps: Int, strings: Int) {
     Window.focus("cell-{@sheet.neighbor(@current, steps, strings).index()}")
@@ -43,7 +52,7 @@ pub view TabEditor(edit sheet: Sheet, against: Tab? = none) {
         autocapitalize="off"
         spellcheck="false"
         value={edit @sheet.cells[index]}
-        on.focus={@current = place}
+        on.focus={enter(place)}
       />
     }
   </Bars>

@@ -2,8 +2,8 @@ aside { --gap: 1.1rem }
 
 .ballot { display: grid; grid-template-columns: 1fr 1fr; gap: 0.5rem }
 .ballot p { grid-column: 1 / -1; font-size: 0.8rem; text-align: center }
-.support[aria-pressed=true] { border-color: var(--success); background: var(--success-soft); color: var(--success) }
-.oppose[aria-pressed=true] { border-color: var(--destructive); background: var(--destructive-soft); color: var(--destructive) }
+.support[aria-pressed=true] { background: var(--success); color: var(--card) }
+.oppose[aria-pressed=true] { background: var(--destructive); color: var(--card) }
 
 .sides, .moderation { display: grid; gap: 0.6rem; padding-top: 1rem; border-top: 1px solid var(--border) }
 .sides { grid-template-columns: 1fr 1fr; font-size: 0.9rem }

@@ -11,5 +11,5 @@
 
 .mark { width: 3rem; height: 3rem; color: var(--primary-text) }
 h1 { font-size: clamp(2rem, 1.4rem + 2.4vw, 3rem); line-height: 1.1 }
-ol { display: grid; gap: 0.6rem; padding-inline-start: 1.4rem; font-size: 1.05rem }
+ol { display: grid; gap: 0.6rem; padding-inline-start: 1.9rem; font-size: 1.05rem }
 li::marker { color: var(--primary-text); font-family: var(--font-tab); font-weight: 700 }
