@@ -90,6 +90,10 @@ test "the screens fit a phone, even with the widest tab and the longest names" {
       tab.visit(address)
       expect tab.has_text(css("main"), long_name) and not tab.overflows_horizontally(css("html"))
     }
+
+    // Long names wrap, but a note stays on its own string.
+    note = css(".after .bar:first-child .string:first-of-type .cell:first-of-type b")
+    expect tab.bounding_box(note).height < 20
   })
 }
 

@@ -60,7 +60,7 @@ view RivalsScreen(
   </header>
   if @overview.count == 0 {
     <p class="empty">
-      "Nobody is anybody's rival yet. Until then, a majority is enough for a correction."
+      "Nobody is anybody's rival yet. For now, a majority is enough for a correction."
     </p>
   } else {
     <Rivalries overview={@overview}/>

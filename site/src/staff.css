@@ -6,6 +6,7 @@
   row-gap: 0.5rem;
   padding-inline-start: 1.5rem;
   direction: ltr;
+  white-space: nowrap;
   font: 0.9rem / 1 var(--font-tab);
 }
 
@@ -15,6 +16,8 @@
 .bar::before {
   content: "";
   position: absolute;
+  z-index: 1;
+  pointer-events: none;
   inset: calc(1rem + var(--string-height) / 2) -1px calc(var(--string-height) / 2) 0;
   border-inline: 1px solid var(--muted-foreground);
   background: linear-gradient(to left, color-mix(in srgb, var(--line) 35%, transparent) 1px, transparent 0)
@@ -45,11 +48,12 @@
 /* The numbers shrink where a bar of sixteenths leaves them little room. */
 .cell { container-type: inline-size; display: grid; place-content: center }
 .cell b { padding: 0.12em; font-size: min(1em, 62cqi); border-radius: 0.3em; background: var(--paper); font-weight: 500 }
+.cell b.long { padding-inline: 0.05em; font-size: min(1em, 52cqi) }
 .playing { background: color-mix(in srgb, var(--ring) 25%, transparent) }
 .playing:not(.changed) b { background: none; font-weight: 700 }
 
 /* A dashed ring shows where the other version has a note. */
-.changed { position: relative; z-index: 1 }
+.changed { position: relative; z-index: 2 }
 .changed b { background: var(--change); color: var(--paper); padding: 0.15em 0.3em; font-weight: 700 }
 .changed:empty::after {
   content: "";

@@ -25,7 +25,7 @@ pub view Staff(
       is_changed = against is some(other) and other.bars[bar].steps[step][string] != note
       is_playing = playing == bar * tab.setup.meter.steps_per_bar() + step
       <span class="cell" class.changed={is_changed} class.playing={is_playing}>
-        if note is some(played) { <b>{tab_text.write_note(played)}</b> }
+        if note.map(tab_text.write_note) is some(text) { <b class.long={text.size > 2}>{text}</b> }
       </span>
     }
   </Bars>
