@@ -139,5 +139,11 @@ test "one version plays at a time, with a marker that keeps the tempo" {
     expect tab.texts(css(".playing b")) == ["9"]
     wait(10s)
     expect tab.count(css(".playing")) == 0 and not tab.is_visible("Stop")
+
+    tab.click("Play as proposed")
+    expect tab.is_visible("Stop")
+    tab.click("Low Tide: Intro")
+    tab.back()
+    expect tab.is_visible("Play as proposed") and not tab.is_visible("Stop")
   })
 }

@@ -23,9 +23,15 @@ pub view PlayButton(name: Str, tab: Tab, tempo: Int) {
   task play_through {
     run while @is_playing
 
-    on_exit(() => if @playing == name { @playing = none })
     speed = if @is_half_speed { 0.5 } else { 1.0 }
     await perform(copy tab, score.seconds_per_step(tab, F64(tempo) * speed))
+    @playing = none
+  }
+
+  // Without this, a button of the same name on the next screen would start by itself.
+  task stop_on_leaving {
+    on_exit(() => if @playing == name { @playing = none })
+    loop { await sleep(24h) }
   }
 
   <button

@@ -7,7 +7,7 @@ import ../../share/tab_text
 pub view Staff(
   tab: Tab,
   label: Str,
-  against: Tab? = none,
+  against: read Tab? = none,
   first_bar: Int = 0,
   playing: Int? = none,
   ...div,

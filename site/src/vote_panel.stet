@@ -81,8 +81,8 @@ table closing_words(outcome: Outcome) -> (Str, Str) {
 }
 
 view CloseButton(verdict: Verdict) {
-  // The question gives the count, and the server refuses if that's no longer the count.
   fn close() {
+    // allow(unchecked-edit): The question gives the count, and the server refuses any other.
     seen = Seen.of(verdict)
     (label, effect) = closing_words(verdict.outcome)
     count = "{verdict.supporters} for and {verdict.opponents} against"
