@@ -1,0 +1,139 @@
+#!/usr/bin/env python3
+"""Runs the built server with many voters and the largest tabs, and recounts its rivals."""
+import itertools
+import json
+import os
+import random
+import re
+import subprocess
+import tempfile
+import time
+import urllib.error
+import urllib.request
+import uuid
+from concurrent.futures import ThreadPoolExecutor
+
+VOTERS = int(os.environ.get("VOTERS", 60))
+CLOSED_VOTES = 8
+OPEN_VOTES = 20
+PASSWORD = "a-long-test-password"
+URL = os.environ["URL"]
+
+
+class Client:
+    cookie = ""
+
+    def call(self, name, /, **arguments):
+        headers = {
+            "Content-Type": "application/json",
+            "Cookie": self.cookie,
+            "Idempotency-Key": str(uuid.uuid4()),
+            "Origin": URL,
+        }
+        body = json.dumps(arguments).encode()
+        request = urllib.request.Request(f"{URL}/_calls/{name}", body, headers)
+        try:
+            with urllib.request.urlopen(request, timeout=60) as reply:
+                self.cookie = reply.headers.get("Set-Cookie", self.cookie).split(";")[0]
+                return json.load(reply)
+        except urllib.error.HTTPError as refusal:
+            raise AssertionError(f"{name}: {refusal.code} {refusal.read()}") from None
+
+
+def wait_for(what, find):
+    for _ in range(600):
+        try:
+            if found := find():
+                return found
+        except OSError:
+            pass
+        time.sleep(0.05)
+    raise AssertionError(f"gave up waiting for {what}")
+
+
+def join(number, log_path):
+    client, email = Client(), f"voter{number}@example.com"
+    details = {"name": f"Voter {number}", "email": email, "password": PASSWORD}
+    client.call("account/join", **details, code=None)
+    mail = re.compile(re.escape(email) + r".*?\b(\w{4}-\w{4}-\w{4})\b", re.S)
+    code = wait_for("a code", lambda: mail.search(open(log_path).read())).group(1)
+    client.call("account/join", **details, code=code)
+    return client
+
+
+def largest_tab(fret):
+    chord = [{"fret": fret, "technique": "hammer_on"}] * 6
+    setup = {"tuning": "half_step_down", "capo": 12, "meter": "four_four_fine"}
+    return {"setup": setup, "bars": [{"steps": [chord] * 16}] * 8}
+
+
+def hold_vote(admin, voters, sides):
+    details = {"song": "Song", "artist": "Artist", "section": "Solo", "tempo": 240}
+    passage_id = admin.call("passages/add", tab=largest_tab(12), details=details)
+    edited = {"before": largest_tab(12), "after": largest_tab(24)}
+    words = {"title": "é" * 100, "reason": "é" * 2000}
+    id = admin.call("corrections/propose", passage_id=passage_id, edited=edited, **words)
+
+    def vote(voter, side):
+        voter.call("corrections/vote", id=id, side=side)
+
+    with ThreadPoolExecutor(8) as pool:
+        list(pool.map(vote, voters, sides))
+    return id
+
+
+def count_rivals(history):
+    count = 0
+    for a, b in itertools.combinations(range(VOTERS), 2):
+        differed = [sides[a] != sides[b] for sides in history if sides[a] and sides[b]]
+        count += len(differed) >= 5 and 2 * sum(differed) > len(differed)
+    return count
+
+
+def timed(client, name, **arguments):
+    started = time.monotonic()
+    result = client.call(name, **arguments)
+    print(f"{name}: {1000 * (time.monotonic() - started):.0f} ms")
+    return result
+
+
+def check(log_path):
+    wait_for("the server", lambda: urllib.request.urlopen(f"{URL}/healthz"))
+    admin = Client()
+    admin.call("account/sign_in", email="admin@example.com", password=PASSWORD)
+    with ThreadPoolExecutor(2) as pool:
+        voters = list(pool.map(lambda number: join(number, log_path), range(VOTERS)))
+
+    dice = random.Random(1)
+    ballots = [
+        dice.choices(["support", "oppose", None], [4, 4, 1], k=VOTERS)
+        for _ in range(CLOSED_VOTES + OPEN_VOTES)
+    ]
+    ids = [hold_vote(admin, voters, sides) for sides in ballots]
+    for id, sides in zip(ids[:CLOSED_VOTES], ballots):
+        verdict = admin.call("corrections/get", id=id)["summary"]["verdict"]
+        assert verdict["supporters"] == sides.count("support")
+        assert verdict["opponents"] == sides.count("oppose")
+        timed(admin, "verdicts/close", seen=verdict)
+
+    board = timed(voters[0], "board/open")
+    assert len(board["cards"]) == OPEN_VOTES
+    assert board["rivalry_count"] == count_rivals(ballots[:CLOSED_VOTES]) > 0
+    timed(voters[0], "corrections/get", id=ids[-1])
+    timed(voters[0], "rivals/overview")
+    timed(voters[0], "rivals/pairs", query={})
+
+
+with tempfile.TemporaryDirectory() as folder, open(f"{folder}/log", "w") as log:
+    settings = os.environ | {
+        "DATA": f"{folder}/data",
+        "SMTP": "log",
+        "ADMIN_EMAIL": "admin@example.com",
+        "ADMIN_PASSWORD": PASSWORD,
+    }
+    server = subprocess.Popen([os.environ["PROGRAM"]], env=settings, stdout=log, stderr=log)
+    try:
+        check(log.name)
+    finally:
+        server.terminate()
+        server.wait()
