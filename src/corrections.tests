@@ -106,6 +106,7 @@ test "a contributor edits a passage, and puts the change to a vote" with test_ta
 
     tab.type("Bar 2, step 1, string 1", "/4")
     tab.type("Bar 3, step 1, string 1", "")
+    tab.click("Rivals")  // The page asks before it leaves, and a test's tab says no.
     expect tab.count(css("input.changed")) == 2
     tab.click("Put it to a vote")
     expect tab.texts(css("h1, blockquote, summary"))

@@ -84,6 +84,9 @@ test "a contributor types a passage, and is told of a mistake in it" with scenar
     expect drawn(tab, "The tab", bar: 1, string: 1) == "- - - - - 5"
     expect drawn(tab, "The tab", bar: 2, string: 2) == "9b - - - - -"
     expect tab.texts(css(".setup li")) == ["Standard tuning", "Capo 3", "3/4", "100 bpm"]
+
+    tab.visit("/new-passage")
+    expect tab.count(css("input.filled")) == 0 and tab.value("Capo") == "0"
   })
 }
 

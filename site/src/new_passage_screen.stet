@@ -30,15 +30,15 @@ view NewPassageScreen() at "/new-passage" in Shell {
     </hgroup>
     <button on.click={@is_pasting = true}><Icon name={icons.clipboard_paste}/>"Paste a tab"</button>
   </header>
-  <SetupFields sheet={edit @sheet}/>
-  <div class="paper">
-    <div class="row">
-      <PlayButton name="Play" tab={@sheet.tab()} tempo={@tempo}/>
-      <HalfSpeedSwitch/>
-    </div>
-    <TabEditor sheet={edit @sheet}/>
-  </div>
   <form class="wide-form" on.submit={await save(form)}>
+    <SetupFields sheet={edit @sheet}/>
+    <div class="paper">
+      <div class="row">
+        <PlayButton name="Play" tab={@sheet.tab()} tempo={@tempo}/>
+        <HalfSpeedSwitch/>
+      </div>
+      <TabEditor sheet={edit @sheet}/>
+    </div>
     <div class="fields">
       <Field label="Song" name="song" required/>
       <Field label="Artist" name="artist" required/>

@@ -35,6 +35,7 @@ pub view PlayButton(name: Str, tab: Tab, tempo: Int) {
   }
 
   <button
+    type="button"
     class="small"
     aria-label={if @is_playing { "Stop" } else { name }}
     on.click={(@playing, @step) = (if @is_playing { none } else { Text(name) }, 0)}

@@ -45,19 +45,19 @@ view ProposeScreen(id: Text) at "/passages/{id}/correct" in Shell {
       "This passage has been corrected since you began. If that was in a bar that you've changed, start over."
     </p>
   }
-  <div class="paper">
-    <div class="row">
-      <PlayButton name="Play" tab={@sheet.tab()} tempo={@passage.details.tempo}/>
-      <HalfSpeedSwitch/>
-      <button class="ghost small end" on.click={start_over()}>"Start over"</button>
+  <form class="wide-form" on.submit={await propose(form)}>
+    <div class="paper">
+      <div class="row">
+        <PlayButton name="Play" tab={@sheet.tab()} tempo={@passage.details.tempo}/>
+        <HalfSpeedSwitch/>
+        <button type="button" class="ghost small end" on.click={start_over()}>"Start over"</button>
+      </div>
+      <SetupFacts setup={@original.setup} tempo={@passage.details.tempo}/>
+      <TabEditor sheet={edit @sheet} against={@original}/>
     </div>
-    <SetupFacts setup={@original.setup} tempo={@passage.details.tempo}/>
-    <TabEditor sheet={edit @sheet} against={@original}/>
-  </div>
-  if revision_between(@original, @sheet.tab()) is some(revision) {
-    <Differences revision={revision}/>
-  }
-  <form on.submit={await propose(form)}>
+    if revision_between(@original, @sheet.tab()) is some(revision) {
+      <Differences revision={revision}/>
+    }
     <Field label="In a few words" name="title" placeholder="The last note is an open B" required/>
     <div>
       <label>

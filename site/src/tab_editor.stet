@@ -1,6 +1,7 @@
 // A tab to type into, with a field for each string at each step.
 import browser
 import calls
+import router
 import ../../share/tab { Tab }
 import ../../share/tab_text
 import ./sheet { Place, Sheet, is_mistake }
@@ -11,6 +12,18 @@ pub view TabEditor(edit sheet: Sheet, against: Tab? = none) {
   // Only this cell takes a turn in the Tab key's order, so that one press leaves the grid.
   var current = Place { bar: 0, step: 0, string: 0 }
   live stop = @sheet.neighbor(@current, 0, 0)
+  live has_changes = if against is some(original) {
+    @sheet.tab() != original
+  } else {
+    not @sheet.tab().is_silent()
+  }
+
+  // The page can't put a tab's cells back after a reload, as it does an ordinary form's fields.
+  task protect_typing {
+    run while @has_changes
+
+    await router.ask_before_leaving("Leave without saving this tab?")
+  }
 
   // Selecting a cell's note lets the next key replace it.
   fn enter(place: Place) {
@@ -33,6 +46,7 @@ pub view TabEditor(edit sheet: Sheet, against: Tab? = none) {
     on.keydown.left.prevent={move(-1, 0)}
     on.keydown.right.prevent={move(1, 0)}
     on.keydown.space.prevent={move(1, 0)}
+    on.keydown.enter.prevent={move(1, 0)}
     on.keydown.up.prevent={move(0, -1)}
     on.keydown.down.prevent={move(0, 1)}
   >
