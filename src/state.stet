@@ -114,7 +114,7 @@ pub State is saved_state.Stored {
     kept_votes = tx.keeps_rule("only a voter can cast or change their vote", only_own_votes)
     proved require kept_votes
 
-    only_open_ones = corrections.all_old_rows(before.corrections, was => was.is_open())
+    only_open_ones = corrections.all_old_rows(before.corrections, was => was.closing is none)
     kept_closed = tx.keeps_rule("a closed vote never changes", only_open_ones)
     proved require kept_closed
 
