@@ -49,8 +49,13 @@ pub type CorrectionAction = read | vote | withdraw | close
 pub fn correction_refusal(user: User, saved: Correction, action: CorrectionAction) -> Str? {
   // Everyone but the author may vote while it's open, and any moderator may close it.
   spec is_open = saved.closing is none
-  claim if action is :vote { (result is none) == (is_open and saved.proposal.author_id != user.id) }
-  claim if action is :close { (result is none) == (is_open and user.role >= Role.moderator.rank()) }
+  claim if action is :vote {
+    (result is none) == (is_open and saved.proposal.author_id != user.id)
+  }
+
+  claim if action is :close {
+    (result is none) == (is_open and user.role >= Role.moderator.rank())
+  }
 
   is_author = saved.proposal.author_id == user.id
   match action {

@@ -35,6 +35,9 @@ test "the board shows how each open correction stands, and which wait for this p
     expect tab.texts(css(".count")) == ["1 for, 2 against", "3 for, 1 against", "3 for, 1 against"]
     expect tab.texts(css(".remark")) == ["You voted against", "You voted against", "You voted for"]
     expect tab.texts(css(".bar-number")) == ["2", "1", "4"]
+    expect tab.texts(css(".changed b")) == ["3", "2", "5"]
+    expect tab.attribute(css(".cards li:first-child .for"), "style") == "flex-grow: 1;"
+    expect tab.attribute(css(".cards li:first-child .against"), "style") == "flex-grow: 2;"
     choose(tab, 3)
     expect titles(tab) == ["The melody note is on the B string"]
 

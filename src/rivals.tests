@@ -34,6 +34,11 @@ test "the table has every pair's record, with the rivals first" {
       "Mara and Theo 6 1 Rivals",
       "Mara and Wes 0 3 2 votes short of five",
     ]
+
+    tab.visit("/rivals?search=mara&sort=-agreed")
+    expect tab.texts(css("tbody a"))[0] == "Ines and Mara"
+    tab.visit("/rivals?search=mara&sort=-disagreed")
+    expect tab.texts(css("tbody a"))[..2] == ["Mara and Theo", "Jonas and Mara"]
   })
 }
 

@@ -48,7 +48,8 @@ pub fn changes_tab_by_vote(
   if later.tab == earlier.tab { return true }
   id = later.last_accepted else return false
   accepted = after.corrections.get(id) else return false
-  before.corrections.get(id) is some(proposed) and proposed.closing is none
+  before.corrections.get(id) is some(proposed)
+    and proposed.closing is none
     and accepted.closing?.outcome == :accepted
     and accepted.proposal.passage_id == passage_id
 }

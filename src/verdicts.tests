@@ -83,6 +83,29 @@ test "accepting a correction overtakes those to the same bar, and no others" {
   })
 }
 
+test "an open correction is shown against today's tab, and an overtaken one asks for no votes" {
+  play(() => {
+    (admin, bo) = (signed_in("admin"), joined("bo"))
+    passage_id = add_passage(admin)
+    ids = [[7, 2, 3], [8, 2, 3], [1, 2, 9]].map(frets => suggest(admin, passage_id, frets))
+    cast(bo, ids[0], :support)
+    _ = settle(admin, ids[0])
+    pages = ids.map(id => bo.send(Server.corrections.get(id)))
+    expect pages.map(page => page.summary.awaits_my_vote) == [false, false, true]
+    expect pages[0].revision.before == riff([1, 2, 3])
+      and pages[2].revision.after == riff([7, 2, 9])
+  })
+}
+
+test "a change that wasn't accepted can be proposed again" {
+  play(() => {
+    admin = signed_in("admin")
+    passage_id = add_passage(admin)
+    expect settle(admin, suggest(admin, passage_id, [7, 2, 3])) == :rejected
+    _ = suggest(admin, passage_id, [7, 2, 3])
+  })
+}
+
 test "only a moderator closes a vote, and they can't choose how it ends" {
   play(() => {
     (admin, bo, cy) = (signed_in("admin"), joined("bo"), joined("cy"))

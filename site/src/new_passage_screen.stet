@@ -30,6 +30,8 @@ view NewPassageScreen() at "/new-passage" in Shell {
     </hgroup>
     <button on.click={@is_pasting = true}><Icon name={icons.clipboard_paste}/>"Paste a tab"</button>
   </header>
+
+  // allow(unchecked-edit): This only adds, and its tempo is a suggestion.
   <form class="wide-form" on.submit={await save(form)}>
     <SetupFields sheet={edit @sheet}/>
     <div class="paper">

@@ -45,6 +45,8 @@ view ProposeScreen(id: Text) at "/passages/{id}/correct" in Shell {
       "This passage has been corrected since you began. If that was in a bar that you've changed, start over."
     </p>
   }
+
+  // allow(unchecked-edit): This only adds, and the server checks the tab that it began from.
   <form class="wide-form" on.submit={await propose(form)}>
     <div class="paper">
       <div class="row">
