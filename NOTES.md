@@ -25,7 +25,7 @@ Who may see and do what:
 Votes:
 - Nobody votes on their own correction.
 - Each person has one vote on a correction. Only they can cast it, change it or take it back.
-- What people are voting on never changes under them.
+- A correction is never reworded, so a vote is always for what its voter saw.
 - Only a moderator closes a vote.
 - A closed vote never changes, and is never removed.
 
@@ -54,4 +54,7 @@ Passing:
 - A closed vote keeps the rivals who backed it, with their record as it stood then.
 - Rivalry isn't permanent. A pair who go on to agree stop being rivals, and if they were the last
   pair, a majority is enough again.
+- An overtaken correction can still be voted on, and is back in the running if its bars are put back.
+- The votes of someone who has been disabled still count.
+- Anyone can change their own name, which then shows on their past votes too. Names needn't be unique.
 - Comments can go on after a vote closes. Their author, or a moderator, can remove one.
