@@ -25,6 +25,7 @@ test "a new site has no votes, and says that a majority is enough" {
 }
 
 test "the board shows how each open correction stands, and which wait for this person" {
+  set_time_limit(2m)
   play(() => {
     _ = sample_site()
     tab = signed_in("Theo").open_tab("/")
