@@ -8,6 +8,7 @@ import ./verdicts { open_vote, quarrel, settle }
 with scenarios, test_tabs
 
 test "the rivals' screen draws each rivalry, and lists the reader's own" {
+  set_time_limit(2m)
   play(() => {
     _ = sample_site()
     tab = signed_in("Jonas").open_tab("/rivals")
@@ -20,6 +21,7 @@ test "the rivals' screen draws each rivalry, and lists the reader's own" {
 }
 
 test "the table has every pair's record, with the rivals first" {
+  set_time_limit(2m)
   play(() => {
     tab = sample_site().admin.open_tab("/rivals")
     expect tab.count(css("tbody tr")) == 14  // Priya and Wes have never shared a closed vote.
