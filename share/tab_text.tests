@@ -15,6 +15,23 @@ fn read_two(top: Str, second: Str = "-") -> Text {
   notes_in(read("e|{top}|\nB|{second}|\nG|-|\nD|-|\nA|-|\nE|-|", Setup {}).bars[0])
 }
 
+// Puts a name and then `margin` before each of six lines, or just the margin if there are no names.
+pub fn row_of(names: Str, margin: Str, lines: [Str]) -> Text {
+  words = names.words().list()
+  List.filled_by(lines.size, i => "{words.get(i) else ""}{margin}{lines[i]}\n").join("")
+}
+
+fn bars_in(text: Str) -> List<Text> { read(text, Setup {}).bars.map(notes_in) }
+
+pub const c_then_g: [Str] = [
+  "--0-----|--3-----|",
+  "--1-----|--0-----|",
+  "--0-----|--0-----|",
+  "--2-----|--0-----|",
+  "--3-----|--2-----|",
+  "--------|--3-----|",
+]
+
 expect read_note(" H12 ") == Note { fret: 12, technique: :hammer_on }
 expect read_note("\\3") == Note { fret: 3, technique: :slide }
 expect read_note(each("", "25", "h", "-1", "+1", "h5b", "hx", "99999999999999999999")) is none
@@ -61,6 +78,27 @@ test "titles, chord names and remarks are skipped" {
   row = "e|0-|--| x2\r\nB|--|--|\r\nG|--|--|\r\nD|--|--|\r\nA|--|--|\r\nE|--|3-|\r\n"
   expect read("[Intro]\n  Em  G\n{row}\n{row}", Setup {}).bars.map(notes_in)
     == ["0:0:0", "0:5:3", "0:0:0", "0:5:3"]
+}
+
+test "a line needn't have a | before its first bar" {
+  (names, margin) = each(("e B G D A E", ""), ("e B G D A E", ":"), ("", ""))
+  expect bars_in(row_of(names, margin, c_then_g))
+    == ["2:0:0 2:1:1 2:2:0 2:3:2 2:4:3", "2:0:3 2:1:0 2:2:0 2:3:0 2:4:2 2:5:3"]
+}
+
+test "a row with no | at all, and a bar with no dash in it, are bars too" {
+  first = row_of("e B G D A E", "|", ["--0-----|"; 6])
+  second = row_of("e B G D A E", "", [each("3-------", "|3~~~~~~~|"); 6])
+  expect read("{first}\n{second}", Setup {}).bars.map(bar => bar.steps[0][5]?.fret) == [none, 3]
+}
+
+test "rows that can't be read are refused, and aren't skipped or run together" {
+  first = row_of("e B G D A E", "|", ["--0-----|"; 6])
+  second = row_of("e B G D A E", "", [each("|––3–––––|", "│--3--│--5--│", ":--3--:--5--:"); 6])
+  expect bars_in("{first}\n{second}") fails e
+    and e.reason == "Draw the strings with - and the bar lines with |."
+  expect bars_in("{row_of("", "|", ["--0-----|"; 4])}\n".repeat(3)) fails e
+    and e.reason.starts_with("A tab needs six")
 }
 
 test "text that isn't a tab is explained" {

@@ -1,7 +1,7 @@
 import test_tabs { BrowserTab, css }
 import server/scenarios { TestClient, anonymous, wait }
 import ../share/tab { Bar, Note, Setup, riff }
-import ../share/tab_text
+import ../share/tab_text { c_then_g, row_of }
 import ./account { joined, signed_in }
 import ./corrections { suggest }
 import ./main { play }
@@ -110,6 +110,29 @@ test "a contributor pastes a passage, and a lost reply doesn't add it twice"
     wait(45s)
     expect drawn(tab, "The tab", bar: 3, string: 1) == "6 - - - - - - -"
     expect ann.send(Server.passages.list()).size == 1
+  })
+}
+
+fn paste(tab: BrowserTab, text: Str) {
+  tab.click("Paste a tab")
+  tab.type("Tab as text", text)
+  tab.click("Use this tab")
+}
+
+// Reads back a step of the editor from the top string down, as in "0 1 0 2 3 -".
+fn chord_at(tab: BrowserTab, bar: Int, step: Int) -> Text {
+  cells = List.filled_by(6, i => tab.value("Bar {bar}, step {step}, string {i + 1}"))
+  cells.map(cell => if cell.is_empty() { Text("-") } else { copy cell }).join(" ")
+}
+
+test "a pasted tab keeps a first bar that has no | before it" with scenarios, test_tabs {
+  set_time_limit(2m)
+  play(() => {
+    tab = joined("ann").open_tab("/new-passage")
+    paste(tab, row_of("e B G D A E", "", c_then_g))
+    expect chord_at(tab, bar: 1, step: 3) == "0 1 0 2 3 -"
+    expect chord_at(tab, bar: 2, step: 3) == "3 0 0 0 2 3"
+    expect tab.value("Length") == "2" and tab.count(css("input.filled")) == 11
   })
 }
 
