@@ -116,3 +116,90 @@ test "no text makes the reader panic" (top: List<u8>, second: Text) {
   line = top.map(byte => marks[Int(byte) % marks.size]).utf8_lossy()
   _ = read_two(line, second) catch _ { return }
 }
+
+// ## Tabs as people lay them out
+
+table Opening     | text: Str {
+  nothing         | ""
+  colon           | ":"
+  bar_line        | "|"
+  spaced_bar_line | " |"
+  repeat_sign     | "|:|"
+}
+
+table Closing     | text: Str {
+  nothing         | ""
+  bar_line        | "|"
+  double_bar_line | "||"
+  repeat_count    | "|x2"
+  remark          | "| 3 times, let ring"
+}
+
+table Heading | text: Str {
+  nothing     | ""
+  blank       | "\n"
+  title       | "Chorus - slower\n"
+  rule        | "\nBridge-------\n-------------\n\n"
+  chords      | "| Am | G7 |\n"
+  beats       | "\n|1 + 2 + 3 + 4 +|\n\n"
+  legend      | "b - bend\nh - hammer on\np - pull off\n/ - slide\nx - muted\n~ - vibrato\n"
+}
+
+type Digit = Int where 0 <= it <= 9
+type StepNumber = Int where 0 <= it < 8
+type Part = rest | once(StepNumber, Digit) | throughout(Digit)
+type Playing = strummed(Digit) | picked([Part; 6])
+
+data Layout { heading: Heading, is_named: Bool, opening: Opening, closing: Closing }
+data DrawnRow { layout: Layout, bars: List<Playing> } where 1 <= bars.size <= 2
+type DrawnRows = List<DrawnRow> where 1 <= it.size <= 4
+
+fn Playing.fret_at(self, step: Int, string: Int) -> Digit? {
+  part = match self {
+    :strummed(fret) => Part.throughout(fret)
+    :picked(parts) => parts[string]
+  }
+
+  match part {
+    :once(at, fret) if at == step => fret
+    :throughout(fret) => fret
+    else => none
+  }
+}
+
+// A column is a step, so there's no doubt where each note belongs.
+fn DrawnRow.text(self, names: Str) -> Text {
+  lines = List.filled_by(6, string => {
+    bars = @bars.map(bar => {
+      List.filled_by(8, step => bar.fret_at(step, string).map(fret => "{fret}") else "-").join("")
+    })
+
+    "{bars.join("|")}{@layout.closing.text}"
+  })
+
+  shown = if @layout.is_named { names } else { "" }
+  "{@layout.heading.text}{row_of(shown, @layout.opening.text, lines.map(line => line[..]))}"
+}
+
+test "every bar arrives, in order, however the rows are laid out" (rows: DrawnRows) {
+  played = rows.flat_map(row => copy row.bars)
+  bars = read(rows.map(row => row.text("e B G D A E")).join(""), Setup {}).bars
+  expect bars.size == played.size
+  for i, bar in bars {
+    for step in 0..8 {
+      for string in 0..6 {
+        expect bar.steps[step][string] == played[i].fret_at(step, string).map(fret => Note { fret })
+      }
+    }
+  }
+}
+
+test "a row that lacks a string is refused, however many rows do" (rows: DrawnRows, kept: u8) {
+  short_rows = rows.map(row => {
+    var named = copy row
+    named.layout = Layout { ..row.layout, heading: :nothing, opening: :bar_line }
+    named.text("e B G D A E").lines()[..Int(kept) % 4 + 2].join("\n")
+  })
+
+  expect read(short_rows.join("\n\n"), Setup {}) fails _
+}
