@@ -1,5 +1,6 @@
 // Tabs as plain text, which is how guitarists pass them around.
 import ./tab { Bar, Fret, Meter, Note, Setup, Tab, Tuning, max_bars, string_count }
+import ./tab_lines
 
 // ## Notes
 
@@ -74,19 +75,10 @@ pub data Unreadable { reason: Text }
 // Reads rows of six lines, and skips any titles or chord names between them. Text has no exact
 // rhythm, so each note goes on the step that's nearest to its place in the bar.
 pub fn read(text: Str, setup: Setup) -> Tab {
-  lines = text.lines().filter(line => line.has('|') and line.has('-')).map(split_into_bars)
-  if lines.is_empty() or lines.size % string_count != 0 {
-    fail Unreadable { reason: "A tab needs six lines, one for each string, such as e|--3--5--|." }
-  }
-
   var bars = List<Bar>()
-  for row in lines.chunks(string_count) {
-    if row.any(line => line.size != row[0].size) {
-      fail Unreadable { reason: "Each of the six lines needs the same number of bars." }
-    }
-
-    for i in 0..row[0].size {
-      bars.push(read_bar(row.map(line => copy line[i]), setup.meter, bars.size + 1))
+  for row in tab_lines.rows_in(text) {
+    for i in 0..row[0].bars.size {
+      bars.push(read_bar(row.map(line => copy line.bars[i]), setup.meter, bars.size + 1))
     }
   }
 
@@ -95,12 +87,6 @@ pub fn read(text: Str, setup: Setup) -> Tab {
   }
 
   Tab { setup, bars }
-}
-
-// This drops the string's name, and a remark after the last bar such as "x2".
-fn split_into_bars(line: Str) -> List<Text> {
-  rest = line.cut('|').1 else ""
-  rest.split('|').list().filter(part => part.has('-')).map(part => Text(part.trim()))
 }
 
 // A note, and the column in which its fret begins.

@@ -101,6 +101,32 @@ test "rows that can't be read are refused, and aren't skipped or run together" {
     and e.reason.starts_with("A tab needs six")
 }
 
+test "what's in the margin isn't a bar" {
+  names = each("e- B- G- D- A- E-", "D- A- F# D- A- D-", "E4 B3 G3 D3 A2 E2", "1 2 3 4 5 6", "Gtr1")
+  expect bars_in(row_of(names, "|", c_then_g)) == bars_in(row_of("", "|", c_then_g))
+}
+
+test "a remark after the last bar isn't a bar" {
+  remark = each("x2", "(4X)", "×2", "\t2", "\u{a0}2", " x2 |", "0:45", "2nd time")
+  row = row_of("e B G D A E", "|", c_then_g)
+  expect bars_in(row.replace_first("\n", "{remark}\n")) == bars_in(row)
+  expect bars_in(row.replace("\n", "{remark}\n")) == bars_in(row)
+}
+
+test "a first bar may begin with a note, and be as short as one chord" {
+  expect bars_in(row_of("ex B1 G0 Dh2 A3 E-", "|", ["----|"; 6]))
+    == ["0:0:x 0:1:1 0:2:0 0:4:3 4:3:h2", ""]
+  expect bars_in(row_of("3 0 0 0 2 3", "|", ["----|"; 6]))
+    == ["0:0:3 0:1:0 0:2:0 0:3:0 0:4:2 0:5:3", ""]
+}
+
+test "dividers, triplets and lists of chords aren't strings, and blank lines do no harm" {
+  row = row_of("e B G D A E", "|", c_then_g)
+  around = each("-----------\n", "   --3--\n", "E-A-D-G-B-e\n", "G 320003\n".repeat(6))
+  expect bars_in("{around}{row}{around}") == bars_in(row)
+  expect bars_in(row.replace("\n", "\n\n")) == bars_in(row)
+}
+
 test "text that isn't a tab is explained" {
   expect read(each("", "e|--3--|"), Setup {}) fails e and e.reason.starts_with("A tab needs six")
   expect read_two("-|-") fails e and e.reason.contains("the same number of bars")
@@ -147,34 +173,42 @@ table Heading | text: Str {
 
 type Digit = Int where 0 <= it <= 9
 type StepNumber = Int where 0 <= it < 8
-type Part = rest | once(StepNumber, Digit) | throughout(Digit)
-type Playing = strummed(Digit) | picked([Part; 6])
+type Part = rest | once(StepNumber, Digit) | held(Digit) | scratched
+type Playing = strummed(Part) | picked([Part; 6])
 
 data Layout { heading: Heading, is_named: Bool, opening: Opening, closing: Closing }
 data DrawnRow { layout: Layout, bars: List<Playing> } where 1 <= bars.size <= 2
 type DrawnRows = List<DrawnRow> where 1 <= it.size <= 4
 
-fn Playing.fret_at(self, step: Int, string: Int) -> Digit? {
-  part = match self {
-    :strummed(fret) => Part.throughout(fret)
+fn Playing.part(self, string: Int) -> Part {
+  match self {
+    :strummed(part) => part
     :picked(parts) => parts[string]
-  }
-
-  match part {
-    :once(at, fret) if at == step => fret
-    :throughout(fret) => fret
-    else => none
   }
 }
 
 // A column is a step, so there's no doubt where each note belongs.
+fn Part.text(self) -> Text {
+  match self {
+    :rest => "--------"
+    :once(step, fret) => "{"-".repeat(step)}{fret}".pad_end(8, fill: '-')
+    :held(fret) => "{fret}~~~~~~~"
+    :scratched => "xxxxxxxx"
+  }
+}
+
+fn Part.note_at(self, step: Int) -> Note? {
+  match self {
+    :once(at, fret) if at == step => Note { fret }
+    :held(fret) if step == 0 => Note { fret, technique: :vibrato }
+    :scratched => Note { fret: 0, technique: :muted }
+    else => none
+  }
+}
+
 fn DrawnRow.text(self, names: Str) -> Text {
   lines = List.filled_by(6, string => {
-    bars = @bars.map(bar => {
-      List.filled_by(8, step => bar.fret_at(step, string).map(fret => "{fret}") else "-").join("")
-    })
-
-    "{bars.join("|")}{@layout.closing.text}"
+    "{@bars.map(bar => bar.part(string).text()).join("|")}{@layout.closing.text}"
   })
 
   shown = if @layout.is_named { names } else { "" }
@@ -188,7 +222,7 @@ test "every bar arrives, in order, however the rows are laid out" (rows: DrawnRo
   for i, bar in bars {
     for step in 0..8 {
       for string in 0..6 {
-        expect bar.steps[step][string] == played[i].fret_at(step, string).map(fret => Note { fret })
+        expect bar.steps[step][string] == played[i].part(string).note_at(step)
       }
     }
   }

@@ -1,0 +1,137 @@
+// Finds the strings in pasted text, and cuts each into its name and its bars.
+import ./tab { string_count }
+import ./tab_text { Unreadable }
+
+// `drawing` is all that follows the name and its colon.
+pub data Line { name: Text?, drawing: Text, bars: List<Text> }
+
+// Returns rows of six lines, all of which have the same number of bars.
+pub fn rows_in(text: Str) -> List<List<Line>> {
+  blocks = text.lines().map(read_line).split_where(line => not line.looks_drawn()).map(strings_in)
+  lines = blocks.flatten()
+
+  // A line may stand alone, since some sites put a blank line after each.
+  has_broken_row = blocks.any(block => block.size > 1 and block.size % string_count != 0)
+  if lines.is_empty() or lines.size % string_count != 0 or has_broken_row { fail_for_lines() }
+  if lines.any(line => line.is_drawn_with_other_signs()) {
+    fail Unreadable { reason: "Draw the strings with - and the bar lines with |." }
+  }
+
+  rows = lines.chunks(string_count).list().map(without_margin)
+  if rows.any(row => row.any(line => line.bars.size != row[0].bars.size)) {
+    fail Unreadable { reason: "Each of the six lines needs the same number of bars." }
+  }
+
+  rows
+}
+
+fn fail_for_lines() {
+  fail Unreadable { reason: "A tab needs six lines, one for each string, such as e|--3--5--|." }
+}
+
+// ## Which lines are strings
+
+// A block is a run of lines that look drawn. A few of them may be dividers or a count of the beats,
+// but if there are enough for a row, or the row is short without them, they're strings.
+fn strings_in(block: [Line]) -> List<Line> {
+  certain = block.filter(line => line.is_surely_a_string())
+  if certain.size % string_count != 0 or block.size - certain.size >= string_count {
+    return block.list()
+  }
+
+  has_stray_notes = block.any(line => line.is_dashed() and has_note(line.first_word()))
+  if certain.is_empty() and has_stray_notes { fail_for_lines() }
+  certain
+}
+
+fn Line.has_both_signs(self) -> Bool { @drawing.has('|') and @drawing.has('-') }
+
+fn Line.first_word(self) -> Str { @drawing.cut(' ').0 }
+
+fn Line.is_dashed(self) -> Bool { @first_word().contains("--") }
+
+fn Line.is_surely_a_string(self) -> Bool {
+  @has_both_signs()
+    or (@name is not none and (@drawing.starts_with("|") or @is_dashed()))
+}
+
+// This is false of titles, lyrics, chord names, and lists such as "b - bend" or "G 320003".
+fn Line.looks_drawn(self) -> Bool {
+  if @has_both_signs() { return true }
+  if @bars.is_empty() { return false }
+  if @drawing.has('|') { return not has_words(@drawing.cut_last('|').0) }
+  word = @first_word()
+  word.size > 1 and not has_words(word) and (has_stroke(word) or word.trim_chars("x").is_empty())
+}
+
+// Such a line's bars, or the columns of its notes, would come out wrong.
+fn Line.is_drawn_with_other_signs(self) -> Bool {
+  not @has_both_signs() and @bars.any(bar => not bar.is_ascii() or bar.has(':') or bar.has('!'))
+}
+
+// ## Names and bars
+
+const letters = ascii_set_where(c => c is 'a'..='z' | 'A'..='Z')
+const mark_letters = ascii_set("bhprstvxX")
+const note_signs = ascii_set(`0123456789bhprstvxX/\() `)
+
+// What a string is drawn with, between its notes.
+const strokes: [Str] = ["-", "~", "=", "_", "–", "—", "−", "─"]
+
+fn has_stroke(text: Str) -> Bool { strokes.any(stroke => text.contains(stroke)) }
+
+fn has_words(text: Str) -> Bool { text.bytes.any(c => letters.has(c) and not mark_letters.has(c)) }
+
+fn has_note(text: Str) -> Bool { text.bytes.any(c => c is '0'..='9' | 'x' | 'X') }
+
+fn read_line(text: Str) -> Line {
+  spaced = text.replace("\u{a0}", " ")  // Web pages often have no-break spaces.
+  (name, rest) = cut_name(spaced.trim())
+  drawing = rest.trim_start().trim_prefix(":").trim_start()
+  parts = drawing.split('|').list()
+  var bars = List<Text>()
+  for i, part in parts {
+    if is_bar(part, is_enclosed: 0 < i < parts.size - 1) { bars.push(part.trim()) }
+  }
+
+  Line { name, drawing, bars }
+}
+
+fn cut_name(line: Str) -> (Text?, Str) {
+  if line.get(0) is not some('a'..='g' | 'A'..='G') { return (none, line) }
+  sign = ["#", "b", "B", "♯", "♭"].first_where(it => line[1..].starts_with(it)) else ""
+  (name, rest) = (line[..1 + sign.size], line[1 + sign.size..])
+
+  // A note may come right after the name, but the C of "Chorus" is no name.
+  if rest.span(letters).all(c => c is 'x' | 'X' | 'h' | 'p') { (name, rest) } else { (none, line) }
+}
+
+// The parts that aren't bars are labels, repeat signs, and remarks such as "x2".
+fn is_bar(part: Str, is_enclosed: Bool) -> Bool {
+  if part.has('-') { return true }
+  if not (has_note(part) or has_stroke(part)) { return false }
+  is_set_off = part[0].is_space()
+  is_wordy = has_words(part) or is_repeat_count(part)
+  if is_enclosed { return not (is_set_off and is_wordy) }
+  not (is_set_off or is_wordy) and (has_stroke(part) or part.trim_chars(note_signs).is_empty())
+}
+
+fn is_repeat_count(part: Str) -> Bool {
+  count = part.lower_ascii().replace(" ", "").trim_chars(ascii_set("()[]"))
+  number = count.strip_prefix("x") else count.strip_suffix("x") else ""
+  1 <= number.size <= 2 and number.bytes.all(c => c.is_digit())
+}
+
+// What comes before the first | is no bar if it only pads the names with a dash, as in "D-|" above
+// "F#|", or numbers the strings or their octaves, as in "1|" or "E4|".
+fn without_margin(row: [Line]) -> List<Line> {
+  heads = row.map(line => line.drawing.cut('|').0.trim_chars(ascii_set(" ()")))
+  is_margin = row.all(line => line.drawing.has('|'))
+    and (heads.all(head => head is "" | "-") or heads.join(" ") is "1 2 3 4 5 6" | "4 3 3 3 2 2")
+  var lines = row.list()
+  for i, head in heads {
+    if is_margin and not head.is_empty() { lines[i].bars.remove(0) }
+  }
+
+  lines
+}
