@@ -32,6 +32,15 @@ pub const c_then_g: [Str] = [
   "--------|--3-----|",
 ]
 
+pub const power_chords: [Str] = [
+  "--------|",
+  "--------|",
+  "--------|",
+  "0---3---|",
+  "0---3---|",
+  "0---3---|",
+]
+
 expect read_note(" H12 ") == Note { fret: 12, technique: :hammer_on }
 expect read_note("\\3") == Note { fret: 3, technique: :slide }
 expect read_note(each("", "25", "h", "-1", "+1", "h5b", "hx", "99999999999999999999")) is none
@@ -125,6 +134,31 @@ test "dividers, triplets and lists of chords aren't strings, and blank lines do 
   around = each("-----------\n", "   --3--\n", "E-A-D-G-B-e\n", "G 320003\n".repeat(6))
   expect bars_in("{around}{row}{around}") == bars_in(row)
   expect bars_in(row.replace("\n", "\n\n")) == bars_in(row)
+}
+
+test "the strings' names set the tuning" {
+  (names, tuning) = each(
+    ("e B G D A D", Tuning.drop_d),
+    ("Eb Bb Gb Db Ab Eb", Tuning.half_step_down),
+    ("d# A# F# C# G# D#", Tuning.half_step_down),
+  )
+  pasted = read(row_of(names, "|", power_chords), Setup {})
+  expect pasted.setup == Setup { tuning }
+  expect pasted.bars.map(notes_in) == ["0:3:0 0:4:0 0:5:0 4:3:3 4:4:3 4:5:3"]
+}
+
+test "plain names, or fewer than six, leave the tuning as it was chosen" {
+  chosen = Setup { tuning: :half_step_down, capo: 2 }
+  names = each("e B G D A E", "E B G D A E", "D A G D A", "")
+  expect read(row_of(names, "|", power_chords), chosen).setup == chosen
+}
+
+test "names that spell no tuning, or two, are refused" {
+  expect bars_in(row_of("D A F C G C", "|", power_chords)) fails e
+    and e.reason == "The strings are named D A F C G C, which isn't one of this site's tunings."
+  rows = ["e B G D A D", "e B G D A E"].map(names => row_of(names, "|", power_chords))
+  expect bars_in(rows.join("\n")) fails e
+    and e.reason == "The rows name different tunings: e B G D A D, and then e B G D A E."
 }
 
 test "text that isn't a tab is explained" {

@@ -1,7 +1,7 @@
 import test_tabs { BrowserTab, css }
 import server/scenarios { TestClient, anonymous, wait }
 import ../share/tab { Bar, Note, Setup, riff }
-import ../share/tab_text { c_then_g, row_of }
+import ../share/tab_text { c_then_g, power_chords, row_of }
 import ./account { joined, signed_in }
 import ./corrections { suggest }
 import ./main { play }
@@ -133,6 +133,62 @@ test "a pasted tab keeps a first bar that has no | before it" with scenarios, te
     expect chord_at(tab, bar: 1, step: 3) == "0 1 0 2 3 -"
     expect chord_at(tab, bar: 2, step: 3) == "3 0 0 0 2 3"
     expect tab.value("Length") == "2" and tab.count(css("input.filled")) == 11
+  })
+}
+
+test "a pasted tab sets the tuning, and a refused one changes nothing" with scenarios, test_tabs {
+  set_time_limit(2m)
+  play(() => {
+    tab = joined("ann").open_tab("/new-passage")
+    paste(tab, row_of("e B G D A D", "|", power_chords))
+    expect tab.value("Tuning") == "drop_d"
+
+    refused = row_of("D A F C G C", "|", c_then_g)
+    paste(tab, refused)
+    expect tab.has_text(css("dialog"), "The strings are named D A F C G C")
+    expect tab.value("Tab as text") == refused
+    tab.click("Cancel")
+    expect tab.value("Tuning") == "drop_d" and tab.count(css("input.filled")) == 6
+    expect chord_at(tab, bar: 1, step: 1) == "- - - 0 0 0"
+    expect chord_at(tab, bar: 1, step: 5) == "- - - 3 3 3"
+
+    fill_in_details(tab)
+    tab.click("Add passage")
+    expect tab.texts(css(".setup li")) == ["Drop D tuning", "4/4 in eighths", "100 bpm"]
+    expect tab.texts(css(".string-name")) == ["e", "B", "G", "D", "A", "D"]
+  })
+}
+
+test "a tab with plain names keeps the chosen tuning and capo" with scenarios, test_tabs {
+  set_time_limit(2m)
+  play(() => {
+    tab = joined("ann").open_tab("/new-passage")
+    tab.type("Tuning", "Half step down")
+    tab.type("Capo", "Fret 2")
+    paste(tab, row_of("e B G D A E", "|", power_chords))
+    expect chord_at(tab, bar: 1, step: 5) == "- - - 3 3 3"
+    expect tab.value("Tuning") == "half_step_down" and tab.value("Capo") == "2"
+  })
+}
+
+test "a passage that's copied as text is pasted with its tuning" with scenarios, test_tabs {
+  set_time_limit(2m)
+  play(() => {
+    ann = joined("ann")
+    var written = riff([1, 2, 3])
+    written.setup.tuning = :open_d
+    written.bars[2].steps[6][2] = Note { fret: 12, technique: :slide }
+    tab = ann.open_tab("/passages/{ann.send(Server.passages.add(written, details_of("Dew")))}")
+    tab.click("Copy as text")
+    copied = tab.copied() else panic("the tab was copied")
+    tab.visit("/new-passage")
+    paste(tab, copied)
+    expect tab.value("Tuning") == "open_d" and tab.value("Length") == "3"
+
+    fill_in_details(tab)
+    tab.click("Add passage")
+    expect tab.is_visible("Low Tide: Intro")
+    expect ann.send(Server.passages.get(tab.address().trim_prefix("/passages/"))).tab == written
   })
 }
 
