@@ -57,7 +57,8 @@ test "a tab is written with its strings' names, and its chords lined up" {
   expect lines.lines()[5] == "D |-----10b----------------|"
 }
 
-test "what's written reads back the same" (
+test "what's written reads back the same, in a fresh form with the same time" (
+  tuning: Tuning,
   meter: Meter,
   bar_count: u8,
   notes: List<(u8, u8, Note)>,
@@ -68,8 +69,8 @@ test "what's written reads back the same" (
     bars[Int(at) / steps % bars.size].steps[Int(at) % steps][Int(string) % string_count] = note
   }
 
-  written = Tab { setup: Setup { meter }, bars }
-  expect read(write(written), written.setup) == written
+  written = Tab { setup: Setup { tuning, meter }, bars }
+  expect read(write(written), Setup { meter }) == written
 }
 
 test "notes keep their place in the bar, and crowded ones move aside" {
@@ -270,4 +271,62 @@ test "a row that lacks a string is refused, however many rows do" (rows: DrawnRo
   })
 
   expect read(short_rows.join("\n\n"), Setup {}) fails _
+}
+
+// ## Tunings as people spell them
+
+table spelling(tuning: Tuning, uses_flats: Bool) -> Str {
+  :standard       | _     => "e B G D A E"
+  :half_step_down | true  => "eb Bb Gb Db Ab Eb"
+  :half_step_down | false => "d# A# F# C# G# D#"
+  :drop_d         | _     => "e B G D A D"
+  :dadgad         | _     => "d A G D A D"
+  :open_g         | _     => "d B G D G D"
+  :open_d         | true  => "d A Gb D A D"
+  :open_d         | false => "d A F# D A D"
+}
+
+type StringNumber = Int where 0 <= it < 6
+type Case = usual | lower | upper
+
+// No tuning of the site's has a string in C, so `detuned` spells none of them.
+type Naming = spelled(Tuning) | short_of_a_name(Tuning) | detuned(Tuning, StringNumber) | unnamed
+
+data NamedRow { naming: Naming, uses_flats: Bool, case: Case, opening: Opening }
+type NamedRows = List<NamedRow> where 1 <= it.size <= 3
+
+fn NamedRow.names(self) -> Text {
+  names = match @naming {
+    :spelled(tuning) => Text(spelling(tuning, @uses_flats))
+    :short_of_a_name(tuning) => Text(spelling(tuning, @uses_flats).cut_last(' ').0)
+    :detuned(tuning, string) => {
+      var words = spelling(tuning, @uses_flats).words().list()
+      words[string] = "C"
+      words.map(word => Text(word)).join(" ")
+    }
+    :unnamed => Text("")
+  }
+
+  match @case {
+    :usual => names
+    :lower => names.lower_ascii()
+    :upper => names.upper_ascii()
+  }
+}
+
+test "the names alone settle the tuning, and a paste changes no capo or time" (
+  rows: NamedRows,
+  chosen: Setup,
+) {
+  text = rows.map(row => row_of(row.names(), row.opening.text, power_chords)).join("\n")
+  spelled = rows.filter_map(row => if row.naming is :spelled(tuning) { some(tuning) } else { none })
+  if rows.first_where(row => row.naming is :detuned(_, _)) is some(row) {
+    expect read(text, chosen) fails e and e.reason.contains(row.names())
+  } else if spelled.any(tuning => tuning != spelled[0]) {
+    expect read(text, chosen) fails e and e.reason.starts_with("The rows name different tunings")
+  } else {
+    tuning = spelled.first_where(it => it != :standard) else chosen.tuning
+    bars = read(row_of("", "|", power_chords).repeat(rows.size), chosen).bars
+    expect read(text, chosen) == Tab { setup: Setup { ..chosen, tuning }, bars }
+  }
 }
