@@ -9,10 +9,10 @@ pub data Line { name: Text?, drawing: Text, bars: List<Text> }
 pub fn rows_in(text: Str) -> List<List<Line>> {
   blocks = text.lines().map(read_line).split_where(line => not line.looks_drawn()).map(strings_in)
   lines = blocks.flatten()
+  if lines.is_empty() or lines.size % string_count != 0 or blocks.any(is_broken_row) {
+    fail_for_lines()
+  }
 
-  // A line may stand alone, since some sites put a blank line after each.
-  has_broken_row = blocks.any(block => block.size > 1 and block.size % string_count != 0)
-  if lines.is_empty() or lines.size % string_count != 0 or has_broken_row { fail_for_lines() }
   if lines.any(line => line.is_drawn_with_other_signs()) {
     fail Unreadable { reason: "Draw the strings with - and the bar lines with |." }
   }
@@ -42,6 +42,12 @@ fn strings_in(block: [Line]) -> List<Line> {
   has_stray_notes = block.any(line => line.is_dashed() and has_note(line.first_word()))
   if certain.is_empty() and has_stray_notes { fail_for_lines() }
   certain
+}
+
+// Short rows mustn't be run together. But some sites put a blank line after every line, and lines
+// with names can be joined, since those then have to spell a tuning.
+fn is_broken_row(block: [Line]) -> Bool {
+  block.size > 1 and block.size % string_count != 0 and block.any(line => line.name is none)
 }
 
 fn Line.has_both_signs(self) -> Bool { @drawing.has('|') and @drawing.has('-') }
@@ -98,7 +104,8 @@ fn read_line(text: Str) -> Line {
 }
 
 fn cut_name(line: Str) -> (Text?, Str) {
-  if line.get(0) is not some('a'..='g' | 'A'..='G') { return (none, line) }
+  is_hammer_on = line.bytes is ['h' | 'H', '0'..='9', ..]
+  if is_hammer_on or line.get(0) is not some('a'..='h' | 'A'..='H') { return (none, line) }
   sign = ["#", "b", "B", "♯", "♭"].first_where(it => line[1..].starts_with(it)) else ""
   (name, rest) = (line[..1 + sign.size], line[1 + sign.size..])
 

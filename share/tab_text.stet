@@ -1,6 +1,6 @@
 // Tabs as plain text, which is how guitarists pass them around.
 import ./tab { Bar, Fret, Meter, Note, Setup, Tab, Tuning, max_bars, string_count }
-import ./tab_lines
+import ./tab_lines { Line }
 
 // ## Notes
 
@@ -75,8 +75,13 @@ pub data Unreadable { reason: Text }
 // Reads rows of six lines, and skips any titles or chord names between them. Text has no exact
 // rhythm, so each note goes on the step that's nearest to its place in the bar.
 pub fn read(text: Str, setup: Setup) -> Tab {
+  claim if succeeds {
+    result.setup.capo == setup.capo and result.setup.meter == setup.meter
+  }
+
+  rows = tab_lines.rows_in(text)
   var bars = List<Bar>()
-  for row in tab_lines.rows_in(text) {
+  for row in rows {
     for i in 0..row[0].bars.size {
       bars.push(read_bar(row.map(line => copy line.bars[i]), setup.meter, bars.size + 1))
     }
@@ -86,7 +91,44 @@ pub fn read(text: Str, setup: Setup) -> Tab {
     fail Unreadable { reason: "That has {bars.size} bars, and a passage has 1 to {max_bars}." }
   }
 
-  Tab { setup, bars }
+  tuning = named_tuning(rows) else setup.tuning
+  Tab { setup: Setup { ..setup, tuning }, bars }
+}
+
+// This is none if no row has all six names, and also for plain "e B G D A E", which people write
+// whatever the tuning.
+fn named_tuning(rows: [List<Line>]) -> Tuning? {
+  spellings = rows
+    .map(row => row.filter_map(line => copy line.name))
+    .filter(names => names.size == string_count)
+  tunings = spellings.map(tuning_spelled)
+  first = try tunings.first()
+  if tunings.find_where(tuning => tuning != first) is some(i) {
+    (earlier, later) = (spellings[0].join(" "), spellings[i].join(" "))
+    fail Unreadable { reason: "The rows name different tunings: {earlier}, and then {later}." }
+  }
+
+  if first == :standard { none } else { first }
+}
+
+fn tuning_spelled(names: [Text]) -> Tuning {
+  pitches = names.map(name => pitch_named(name).floor_mod(12))
+  found = Tuning.all.first_where(it => it.pitches.map(pitch => pitch.floor_mod(12)) == pitches)
+  found else fail Unreadable {
+    reason: "The strings are named {names.join(" ")}, which isn't one of this site's tunings.",
+  }
+}
+
+// Returns the semitones above C. A name is a letter and perhaps a sharp or a flat, and H is the
+// German name for B.
+fn pitch_named(name: Str) -> Int {
+  letter = name[..1].upper_ascii().replace("H", "B")
+  natural = pitch_names.find(letter) else panic("a name begins with a note's letter")
+  match name[1..] {
+    "" => natural
+    "#" | "♯" => natural + 1
+    else => natural - 1
+  }
 }
 
 // A note, and the column in which its fret begins.

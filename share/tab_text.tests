@@ -128,6 +128,7 @@ test "a first bar may begin with a note, and be as short as one chord" {
     == ["0:0:x 0:1:1 0:2:0 0:4:3 4:3:h2", ""]
   expect bars_in(row_of("3 0 0 0 2 3", "|", ["----|"; 6]))
     == ["0:0:3 0:1:0 0:2:0 0:3:0 0:4:2 0:5:3", ""]
+  expect bars_in(row_of("h7", "------|", [""; 6])) == ["1:0:h7"]
 }
 
 test "dividers, triplets and lists of chords aren't strings, and blank lines do no harm" {
@@ -135,6 +136,7 @@ test "dividers, triplets and lists of chords aren't strings, and blank lines do 
   around = each("-----------\n", "   --3--\n", "E-A-D-G-B-e\n", "G 320003\n".repeat(6))
   expect bars_in("{around}{row}{around}") == bars_in(row)
   expect bars_in(row.replace("\n", "\n\n")) == bars_in(row)
+  expect bars_in(row.replace("\nD", "\n\nD")) == bars_in(row)
 }
 
 test "the strings' names set the tuning" {
@@ -142,6 +144,9 @@ test "the strings' names set the tuning" {
     ("e B G D A D", Tuning.drop_d),
     ("Eb Bb Gb Db Ab Eb", Tuning.half_step_down),
     ("d# A# F# C# G# D#", Tuning.half_step_down),
+    ("e♭ B♭ F♯ D♭ G♯ E♭", Tuning.half_step_down),
+    ("E4 B3 G3 D3 A2 D2", Tuning.drop_d),
+    ("e H G D A D", Tuning.drop_d),
   )
   pasted = read(row_of(names, "|", power_chords), Setup {})
   expect pasted.setup == Setup { tuning }
