@@ -41,6 +41,11 @@ pub const power_chords: [Str] = [
   "0---3---|",
 ]
 
+pub fn on_g_string(line: Str) -> Text {
+  rest = "-".repeat(line.size)
+  row_of("e B G D A E", "|", [rest, rest, line, rest, rest, rest]).replace("\n", "|\n")
+}
+
 expect read_note(" H12 ") == Note { fret: 12, technique: :hammer_on }
 expect read_note("\\3") == Note { fret: 3, technique: :slide }
 expect read_note(each("", "25", "h", "-1", "+1", "h5b", "hx", "99999999999999999999")) is none
@@ -82,6 +87,17 @@ test "notes keep their place in the bar, and crowded ones move aside" {
 test "a bend's target isn't a note, and a chord may line up on either digit" {
   expect read_two("7b9-----x-------") == "0:0:7b 4:0:x"
   expect read_two("10------12------", "-9------8-------") == "0:0:10 0:1:9 4:0:12 4:1:8"
+}
+
+test "a bend's target isn't a note in brackets either, and an s between frets is a slide" {
+  expect bars_in(on_g_string("7b(9)---5s7-----")) == ["0:2:7b 4:2:5 5:2:/7"]
+  expect bars_in(on_g_string("7B9-----5S7-----")) == ["0:2:7b 4:2:5 5:2:/7"]
+  expect bars_in(on_g_string("7b------(5)-----")) == ["0:2:7b 4:2:5"]
+}
+
+test "marks that text can't settle leave a plain note" {
+  expect read_two("-s7-----5s------") == "1:0:7 4:0:5"
+  expect read_two("7b(9)r7-<12>--t5") == "0:0:7b 3:0:7 4:0:12 7:0:5"
 }
 
 test "titles, chord names and remarks are skipped" {

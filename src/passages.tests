@@ -1,7 +1,7 @@
 import test_tabs { BrowserTab, css }
 import server/scenarios { TestClient, anonymous, wait }
 import ../share/tab { Bar, Note, Setup, riff }
-import ../share/tab_text { c_then_g, power_chords, row_of }
+import ../share/tab_text { c_then_g, on_g_string, power_chords, row_of }
 import ./account { joined, signed_in }
 import ./corrections { suggest }
 import ./main { play }
@@ -189,6 +189,17 @@ test "a passage that's copied as text is pasted with its tuning" with scenarios,
     tab.click("Add passage")
     expect tab.is_visible("Low Tide: Intro")
     expect ann.send(Server.passages.get(tab.address().trim_prefix("/passages/"))).tab == written
+  })
+}
+
+test "a pasted bend and slide come out as they're played" with scenarios, test_tabs {
+  set_time_limit(2m)
+  play(() => {
+    tab = joined("ann").open_tab("/new-passage")
+    paste(tab, on_g_string("7b(9)---5s7-----"))
+    fill_in_details(tab)
+    tab.click("Add passage")
+    expect drawn(tab, "The tab", bar: 1, string: 3) == "7b - - - 5 /7 - -"
   })
 }
 
