@@ -351,3 +351,41 @@ test "the names alone settle the tuning, and a paste changes no capo or time" (
     expect read(text, chosen) == Tab { setup: Setup { ..chosen, tuning }, bars }
   }
 }
+
+// ## Marks as people write them
+
+// In the pattern, F is the fret that's played, and T is where a bend goes.
+table Writing     | pattern: Str | technique: tab.Technique {
+  plain           | "-F"         | :picked
+  in_brackets     | "-(F)"       | :picked
+  hammer_on       | "hF"         | :hammer_on
+  pull_off        | "pF"         | :pull_off
+  slide_up        | "/F"         | :slide
+  slide_down      | `\F`         | :slide
+  slide_by_letter | "sF"         | :slide
+  bend            | "-Fb"        | :bend
+  bend_to         | "-FbT"       | :bend
+  bend_to_bracket | "-Fb(T)"     | :bend
+  vibrato         | "-F~"        | :vibrato
+  muted           | "-x"         | :muted
+}
+
+data Written { writing: Writing, fret: Fret, target: Digit, is_upper_case: Bool }
+type Lick = List<Written> where it.size <= 16
+
+test "a lick has just the notes that are played, each with its mark" (lick: Lick) {
+  var line = "-", played = List<Note>()
+  for written in lick {
+    (fret, target) = (written.fret, written.fret + written.target)
+    text = written.writing.pattern.replace("F", "{fret}").replace("T", "{target}")
+    line += if written.is_upper_case { text.upper_ascii() } else { text }
+
+    follows_a_fret = played.last() is some(last) and last.technique != :muted
+    is_lone_s = written.writing == :slide_by_letter and not follows_a_fret
+    technique = if is_lone_s { tab.Technique.picked } else { written.writing.technique }
+    played.push(Note { fret: if technique == :muted { 0 } else { fret }, technique })
+  }
+
+  steps = read(on_g_string(line), Setup { meter: :four_four_fine }).bars[0].steps
+  expect steps.filter_map(step => step[2]) == played
+}
