@@ -174,17 +174,33 @@ fn read_line(line: [u8], string: Int) -> List<Placed> {
       notes.push(Placed { note: read_marked_note(line, column, end), string, column })
     }
 
-    // In "7b9", the 9 is where the bend goes, and isn't a note.
-    column = if line[column] == 'b' { line.skip(end, digits) } else { end }
+    column = if line[column] is 'b' | 'B' { skip_bend_target(line, end) } else { end }
   }
 
   notes
+}
+
+// In "7b9" and "7b(9)", the 9 is where the bend goes, and isn't a note.
+fn skip_bend_target(line: [u8], start: Int) -> Int {
+  line.skip(if line.get(start) == '(' { start + 1 } else { start }, digits)
+}
+
+// Says whether the text ends in a fret and then an s. Either fret of a slide may be in brackets,
+// and the first may have a mark of its own.
+fn ends_in_slide(text: [u8]) -> Bool {
+  marked = text.trim_end_chars("(")
+  before = marked.strip_suffix("s") else marked.strip_suffix("S") else return false
+  before.trim_end_chars(ascii_set(")~bB")).last() is some('0'..='9')
 }
 
 // Reads the fret from `start` to `end`, with the mark before or after it if there is one.
 fn read_marked_note(line: [u8], start: Int, end: Int) -> Note {
   fret = line[start..end].utf8_lossy()
   plain = read_note(fret) else fail Unreadable { reason: "There's no fret {fret}." }
+  if plain.technique != :muted and ends_in_slide(line[..start]) {
+    return Note { fret: plain.fret, technique: :slide }
+  }
+
   marked = [line[max(start - 1, 0)..end], line[start..min(end + 1, line.size)]].filter_map(
     text => read_note(text.utf8_lossy())
   )

@@ -92,6 +92,7 @@ test "a bend's target isn't a note, and a chord may line up on either digit" {
 test "a bend's target isn't a note in brackets either, and an s between frets is a slide" {
   expect bars_in(on_g_string("7b(9)---5s7-----")) == ["0:2:7b 4:2:5 5:2:/7"]
   expect bars_in(on_g_string("7B9-----5S7-----")) == ["0:2:7b 4:2:5 5:2:/7"]
+  expect bars_in(on_g_string("5s(7)---5sx-----")) == ["0:2:5 1:2:/7 4:2:5 5:2:x"]
   expect bars_in(on_g_string("7b------(5)-----")) == ["0:2:7b 4:2:5"]
 }
 
