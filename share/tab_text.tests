@@ -78,6 +78,24 @@ test "what's written reads back the same, in a fresh form with the same time" (
   expect read(write(written), Setup { meter }) == written
 }
 
+test "the fullest tab reads back the same" {
+  setup = Setup { tuning: each(Tuning.all), meter: :four_four_fine }
+  techniques: [tab.Technique] = [:bend, :slide, :vibrato, :hammer_on, :picked, :pull_off]
+  var bars = List.filled(max_bars, Bar.silent(setup.meter))
+  for i, edit bar in bars {
+    for at, edit step in bar.steps {
+      for string in 0..string_count {
+        step[string] = Note {
+          fret: (i * 7 + at + string) % 25,
+          technique: techniques[(i + at) % 6],
+        }
+      }
+    }
+  }
+
+  expect read(write(Tab { setup, bars }), Setup { meter: setup.meter }) == Tab { setup, bars }
+}
+
 test "notes keep their place in the bar, and crowded ones move aside" {
   expect read_two("0-------3-----5-") == "0:0:0 4:0:3 7:0:5"
   expect read_two("5h7p5---------------------------") == "0:0:5 1:0:h7 2:0:p5"
@@ -198,6 +216,17 @@ test "no text makes the reader panic" (top: List<u8>, second: Text) {
   marks = "--0129xhpb/~| ".bytes
   line = top.map(byte => marks[Int(byte) % marks.size]).utf8_lossy()
   _ = read_two(line, second) catch _ { return }
+}
+
+test "no start of a line makes the reader panic" (starts: [List<u8>; 6], is_closed: Bool) {
+  signs: [Str] = ["-", "|", ":", " ", "e", "B", "h", "b", "s", "x", "♯", "–", "(", ")", "1", "2"]
+  lines = starts.map(start => start.map(byte => Text(signs[Int(byte) % signs.size])).join(""))
+  _ = read(
+    lines.map(line => "{line}{if is_closed { "|-|" } else { "" }}\n").join(""),
+    Setup {},
+  ) catch _ {
+    return
+  }
 }
 
 // ## Tabs as people lay them out
