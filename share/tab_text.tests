@@ -137,6 +137,14 @@ test "a row with no | at all, and a bar with no dash in it, are bars too" {
   expect read("{first}\n{second}", Setup {}).bars.map(bar => bar.steps[0][5]?.fret) == [none, 3]
 }
 
+test "a row with no | arrives whatever its marks" {
+  first = row_of("e B G D A E", "|", ["--0-----|"; 6])
+  line = each("3---7H9-", "3---7(AH)-", "3---7b(full)-")
+  lines = each([line; 6], ["--------", "--------", "--------", "--------", "--------", line])
+  second = row_of(each("e B G D A E", ""), "", lines)
+  expect read("{first}\n{second}", Setup {}).bars.map(bar => bar.steps[0][5]?.fret) == [none, 3]
+}
+
 test "rows that can't be read are refused, and aren't skipped or run together" {
   first = row_of("e B G D A E", "|", ["--0-----|"; 6])
   second = row_of("e B G D A E", "", [each("|––3–––––|", "│--3--│--5--│", ":--3--:--5--:"); 6])
@@ -170,6 +178,7 @@ test "dividers, triplets and lists of chords aren't strings, and blank lines do 
   row = row_of("e B G D A E", "|", c_then_g)
   around = each("-----------\n", "   --3--\n", "E-A-D-G-B-e\n", "G 320003\n".repeat(6))
   expect bars_in("{around}{row}{around}") == bars_in(row)
+  expect bars_in("--Solo2--\n\nA -- verse\n\nE------ A------\n{row}") == bars_in(row)
   expect bars_in(row.replace("\n", "\n\n")) == bars_in(row)
   expect bars_in(row.replace("\nD", "\n\nD")) == bars_in(row)
 }
