@@ -54,7 +54,7 @@ fn Line.has_both_signs(self) -> Bool { @drawing.has('|') and @drawing.has('-') }
 
 fn Line.first_word(self) -> Str { @drawing.cut(' ').0 }
 
-fn Line.is_dashed(self) -> Bool { @first_word().contains("--") }
+fn Line.is_dashed(self) -> Bool { @first_word().contains("--") and not has_words(@drawing) }
 
 fn Line.is_surely_a_string(self) -> Bool {
   @has_both_signs()
@@ -67,6 +67,7 @@ fn Line.looks_drawn(self) -> Bool {
   if @bars.is_empty() { return false }
   if @drawing.has('|') { return not has_words(@drawing.cut_last('|').0) }
   word = @first_word()
+  if word.contains("--") and has_note(word) { return true }
   word.size > 1 and not has_words(word) and (has_stroke(word) or word.trim_chars("x").is_empty())
 }
 
