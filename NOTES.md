@@ -1,17 +1,12 @@
 # Notes
 
 ## Open questions about the spec
-- **What if every rival pair includes the author, or someone who has left?** The spec's exception is
-  only for when no pair exists *anywhere*, so such a pair still counts, and the correction can't pass
-  until another pair forms. The page says so when the author is the reason.
-- **May a moderator turn down a correction that passes?** We read "accepts those that have and closes
-  the rest" as no. A moderator chooses when a vote closes, and the votes choose how.
-- **What if two corrections change the same bar?** Once one is accepted, the other is *overtaken*. It
-  can only be closed, whatever its votes, since it would undo a correction that its voters never saw.
-- **May a moderator vote, or close the vote on their own correction?** The spec doesn't forbid it, and
-  a site may have only one moderator, so yes. Each closed vote shows who closed it.
-- **Is there a quorum, or a least time for voting?** The spec has neither. While there are no rivals,
-  one vote for and none against is a majority.
+- **Does a row named e B G D A E differ from a row that names another tuning?** We read it as yes, and
+  refuse the paste, since a passage's tuning can't be mended. A row without all six names differs
+  from none.
+- **Is the dash in `e-|--3--|` a first bar?** Read as if a | came after the name, it would be an empty
+  one. We take it as padding, as we take the digits in `1|` to `6|` and `E4|` to `E2|` as part of the
+  names. Two dashes are a bar.
 
 ## Rules that must always hold
 Who may see and do what:
@@ -26,7 +21,8 @@ Votes:
 - Nobody votes on their own correction.
 - Each person has one vote on a correction. Only they can cast it, change it or take it back.
 - A correction is never reworded, so a vote is always for what its voter saw.
-- Only a moderator closes a vote.
+- Only a moderator closes a vote. Moderators may vote too, and may close the vote on their own
+  correction. Each closed vote shows who closed it.
 - A closed vote never changes, and is never removed.
 
 Rivals:
@@ -36,11 +32,21 @@ Rivals:
   correction can't create the rivals that it needs.
 
 Passing:
-- A correction needs more votes for it than against it. A tie isn't a majority.
-- It also needs two supporters who are rivals of each other, unless there are no rivals anywhere.
+- A correction needs more votes for it than against it. A tie isn't a majority. There's no quorum and
+  no least time for voting, so one vote for and none against is a majority.
+- It also needs two supporters who are rivals of each other, unless there are no rivals anywhere. A
+  pair counts even if it includes the author or someone who has left, so if every pair does, the
+  correction can't pass until another forms. The page says so when the author is the reason.
 - A correction is accepted only if it passes. One that passes, and hasn't been overtaken, is never
-  turned down.
+  turned down. A moderator chooses when a vote closes, and the votes choose how.
+- If two corrections change the same bar and one is accepted, the other is *overtaken*. It can only
+  be closed, whatever its votes, since it would undo a correction that its voters never saw.
 - A passage's tab changes only when a correction is accepted, and only in the bars that it corrects.
+
+Pasting:
+- Every bar of a pasted tab arrives, in order, or the paste is refused with a reason.
+- A passage that's copied as text, and pasted into a fresh form with the same Time, comes back with
+  the same notes and the same tuning.
 
 ## Other rules that a user would notice
 - A passage has 1 to 8 bars for a six-string guitar, with frets up to 24. Its tuning, capo, time and
