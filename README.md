@@ -16,6 +16,34 @@ Anyone can join, with a code that's mailed to them, and `stet run` prints that m
 settings add an admin, who can close votes and appoints moderators under People. Without them the
 app runs, but nobody can close a vote. Any admin can demote or disable another.
 
+## Pasting a tab
+A tab is rows of six lines, with the highest string on top and | between the bars. A line may begin
+with its string's name, the name and a colon, or no name, and needs no | before its first bar or
+after its last. Titles, chord names, dividers and remarks such as `x2` are skipped, so a repeat
+isn't written out. Text has no exact rhythm, so each note goes on the step nearest to its place.
+
+| Mark, in either case | It's read as |
+|-|-|
+| `7`, `(7)` | A picked note |
+| `h7`, `p5` | A hammer-on, a pull-off |
+| `/7`, `\7`, `5s7` | A slide to 7. An `s` counts only between two frets |
+| `7b`, `7b9`, `7b(9)` | A bend at 7. The 9 is where it goes, and isn't played or kept |
+| `7~` | Vibrato |
+| `x` | A muted string |
+
+A note has one mark, so `/7~` keeps the one before it. Any other mark is dropped with no warning, and
+the number beside it is a picked note, as with a release (`r7`), a tap (`t12`) or a harmonic (`<12>`).
+
+The strings' names, read from the top, choose the tuning. Letter case doesn't matter, a sharp equals
+its flat, and H is B.
+- Names that spell Half step down, Drop D, DADGAD, Open G or Open D set Tuning to that.
+- Plain e B G D A E leaves Tuning as it was chosen, and so does a tab in which no row has all six.
+- Names that spell any other tuning are refused, and so are rows that name different tunings.
+
+A paste is also refused if a row lacks a string, its lines differ in their number of bars, it's drawn
+with other signs than - and |, or it doesn't fit a passage. The text then stays in the dialog, and
+the form stays as it was. Pasting never changes Capo or Time.
+
 ## What's proved
 These hold for every change that the server can make, given that Stet's store works as it says:
 - A correction is accepted only if it has a majority, and either two supporters who are rivals or no
@@ -30,6 +58,8 @@ These hold for every change that the server can make, given that Stet's store wo
 The function that decides who may vote is proved to allow everyone but the author, while the vote is
 open. A correction that has its author's vote also can't be saved, which is checked on every save.
 
+The function that reads a pasted tab is proved to keep the capo and the time that it's given.
+
 ## What's only tested
 - That an allowed vote, proposal or closing is saved as it was sent, including across races, lost
   replies and crashes.
@@ -37,8 +67,11 @@ open. A correction that has its author's vote also can't be saved, which is chec
   correction.
 - That visitors see nothing, and only moderators see email addresses. Everything else is open to all
   contributors, so no table is private.
-- All that the page shows, the editor, and reading and writing tabs as text. The pitches and timing
-  of playback are tested, but not how it sounds.
+- All that the page shows, and the editor. The pitches and timing of playback are tested, but not how
+  it sounds.
+- The rest of pasting: that every bar arrives, how marks and tunings are read, and that a copied
+  passage comes back the same. Those tests draw tabs in many layouts, but telling a string from a
+  title or a divider goes by its looks.
 - Size: test/large_site.py runs 60 voters. Closing a vote updates every pair of its voters, which
   took about 0.2 s with 300 of them. It hasn't been tried with thousands.
 
