@@ -7,7 +7,7 @@ pub data Line { name: Text?, drawing: Text, bars: List<Text> }
 
 // Returns rows of six lines, all of which have the same number of bars.
 pub fn rows_in(text: Str) -> List<List<Line>> {
-  blocks = text.lines().map(read_line).split_where(line => not line.looks_drawn()).map(strings_in)
+  blocks = text.lines().map(cut_line).split_where(line => not line.looks_drawn()).map(strings_in)
   lines = blocks.flatten()
   if lines.is_empty() or lines.size % string_count != 0 or blocks.any(is_broken_row) {
     fail_for_lines()
@@ -57,8 +57,7 @@ fn Line.first_word(self) -> Str { @drawing.cut(' ').0 }
 fn Line.is_dashed(self) -> Bool { @first_word().contains("--") and not has_words(@drawing) }
 
 fn Line.is_surely_a_string(self) -> Bool {
-  @has_both_signs()
-    or (@name is not none and (@drawing.starts_with("|") or @is_dashed()))
+  @has_both_signs() or (@name is not none and (@drawing.starts_with("|") or @is_dashed()))
 }
 
 // This is false of titles, lyrics, chord names, and lists such as "b - bend" or "G 320003".
@@ -87,11 +86,13 @@ const strokes: [Str] = ["-", "~", "=", "_", "–", "—", "−", "─"]
 
 fn has_stroke(text: Str) -> Bool { strokes.any(stroke => text.contains(stroke)) }
 
-fn has_words(text: Str) -> Bool { text.bytes.any(c => letters.has(c) and not mark_letters.has(c)) }
+fn has_words(text: Str) -> Bool {
+  text.bytes.any(c => letters.has(c) and not mark_letters.has(c))
+}
 
 fn has_note(text: Str) -> Bool { text.bytes.any(c => c is '0'..='9' | 'x' | 'X') }
 
-fn read_line(text: Str) -> Line {
+fn cut_line(text: Str) -> Line {
   spaced = text.replace("\u{a0}", " ")  // Web pages often have no-break spaces.
   (name, rest) = cut_name(spaced.trim())
   drawing = rest.trim_start().trim_prefix(":").trim_start()
