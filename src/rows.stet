@@ -40,9 +40,7 @@ pub data Proposal {
 // The standing is saved, since rivalries go on changing and a closed vote doesn't.
 pub data Closing { outcome: Outcome, standing: Standing, moderator_id: Text, closed_at: Moment }
 
-// Nobody votes on their own correction.
 pub data Correction { proposal: Proposal, votes: Votes = Map(), closing: Closing? = none }
-  where not votes.has(proposal.author_id)
 
 pub fn Correction.is_open(self) -> Bool { @closing is none }
 

@@ -164,6 +164,16 @@ pub State is saved_state.Stored {
   fn invariants(before: State, after: State, edit checks: saved_state.Checks) {
     State { passages, corrections, comments, .. } = after
 
+    // This isn't a `where` on Correction. A mutation that broke one would panic and save nothing,
+    // so the proof would pass with the mistake still there.
+    no_own_votes = corrections.all_new_values(
+      before.corrections,
+      it => it.votes.has(it.proposal.author_id),
+      has_own_vote => not has_own_vote,
+    )
+    kept_own_votes = checks.keeps_rule("nobody votes on their own correction", no_own_votes)
+    proved require kept_own_votes
+
     has_passage = corrections.all_new_values(
       before.corrections,
       it => it.proposal.passage_id,

@@ -103,6 +103,17 @@ test "only a voter can cast or change their vote" {
   expect not is_allowed(each("ann", "mod"), db => db.corrections.remove("liked"))
 }
 
+test "nobody votes on their own correction" {
+  rule = "nobody votes on their own correction"
+  (supporters, opponents) = each(("d", ""), ("", "d"))
+  own_vote = correction_by("d", supporters, opponents)
+  var before = sample_state()
+  expect broken_rule(before, "d", db => db.corrections.put("more", own_vote)) == rule
+
+  before.corrections.put("more", correction_by("d"))
+  expect broken_rule(before, "d", db => db.corrections.put("more", own_vote)) == rule
+}
+
 test "a closed vote never changes" {
   var before = sample_state()
   force_close(edit before, "new", :rejected)
