@@ -18,3 +18,8 @@ pub fn with_rank(rank: Int) -> Role {
 pub fn check_at_least(rank: Int, least: Role) {
   if rank < least.rank() { fail calls.forbidden("You aren't allowed to do that.") }
 }
+
+// The rules and the code both compare ranks, so no other claim would notice a slip in the table.
+pub proof fn ranks_rise() {
+  claim 0 == Role.contributor.rank() < Role.moderator.rank() < Role.admin.rank()
+}

@@ -11,6 +11,16 @@ pub fn keeps_proposal(was: Correction?, now: Correction?, user_id: Str) -> Bool 
   saved.proposal == earlier.proposal
 }
 
+pub fn removes_only_by_withdrawal(
+  was: Correction?,
+  now: Correction?,
+  user_id: Str,
+  is_moderator: Bool,
+) -> Bool {
+  (some(removed), none) = (was, now) else return true
+  removed.votes.is_empty() and (removed.proposal.author_id == user_id or is_moderator)
+}
+
 pub fn keeps_others_votes(was: Correction?, now: Correction?, user_id: Str) -> Bool {
   (earlier, later) = (was?.votes else Votes(), now?.votes else Votes())
   earlier.all((id, side) => id == user_id or later.get(id) == side)

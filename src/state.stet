@@ -83,18 +83,16 @@ pub State is saved_state.Stored {
   fn rules(before: State, after: State, edit tx: saved_state.Tx) {
     // A new table won't compile until it's listed here.
     State { names, passages, corrections, comments, records: _ } = after
+    is_moderator = tx.role >= Role.moderator.rank()
 
     only_own_name = names.all_changes(before.names, (member_id, _, _) => member_id == tx.user_id)
-    tx.guard_rule(
-      "only a moderator can set someone else's name",
-      only_own_name or tx.role >= Role.moderator.rank(),
-    )
+    tx.guard_rule("only a moderator can set someone else's name", only_own_name or is_moderator)
 
     is_author = passages.all_new_values(before.passages, it => it.author_id, id => id == tx.user_id)
     tx.guard_rule("nobody adds a passage in someone else's name", is_author)
 
     only_own_passages = passages.all_changes(before.passages, (_, was, _) => {
-      was is none or was?.author_id == tx.user_id or tx.role >= Role.moderator.rank()
+      was is none or was?.author_id == tx.user_id or is_moderator
     })
 
     tx.guard_rule("only its author or a moderator changes a passage", only_own_passages)
@@ -106,6 +104,16 @@ pub State is saved_state.Stored {
     kept_proposals =
       tx.keeps_rule("a correction is its author's, and is never reworded", only_own_proposals)
     proved require kept_proposals
+
+    only_withdrawals = corrections.all_changes(before.corrections, (_, was, now) => {
+      rules.removes_only_by_withdrawal(was, now, tx.user_id, is_moderator)
+    })
+
+    kept_withdrawals = tx.keeps_rule(
+      "only its author or a moderator withdraws a correction, while it has no votes",
+      only_withdrawals,
+    )
+    proved require kept_withdrawals
 
     only_own_votes = corrections.all_changes(before.corrections, (_, was, now) => {
       rules.keeps_others_votes(was, now, tx.user_id)
@@ -121,7 +129,7 @@ pub State is saved_state.Stored {
     by_moderator = corrections.all_new_values(
       before.corrections,
       it => it.closing?.moderator_id,
-      id => id is none or (id == tx.user_id and tx.role >= Role.moderator.rank()),
+      id => id is none or (id == tx.user_id and is_moderator),
     )
     kept_moderator = tx.keeps_rule("only a moderator closes a vote", by_moderator)
     proved require kept_moderator
@@ -148,7 +156,7 @@ pub State is saved_state.Stored {
     proved require kept_tabs
 
     only_own_comments = comments.all_changes(before.comments, ((correction_id, _), was, now) => {
-      may_remove_any = tx.role >= Role.moderator.rank() or not corrections.has(correction_id)
+      may_remove_any = is_moderator or not corrections.has(correction_id)
       rules.keeps_others_comments(was, now, tx.user_id, may_remove_any)
     })
 

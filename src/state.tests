@@ -92,6 +92,22 @@ test "a correction is its author's, and is never reworded" {
   expect not is_allowed(each("ann", "mod"), db => db.corrections.put("liked", reworded))
 }
 
+test "only its author or a moderator withdraws a correction, while it has no votes" {
+  rule = "only its author or a moderator withdraws a correction, while it has no votes"
+  var before = sample_state()
+  before.corrections.put("bare", correction_by("d"))
+  expect broken_rule(before, each("d", "mod"), db => db.corrections.remove("bare")) is none
+
+  // Ann added the passage, which gives her no say over its corrections.
+  expect broken_rule(before, each("ann", "bo", ""), db => db.corrections.remove("bare")) == rule
+
+  // The only vote is the moderator's own, so no other rule would stop this.
+  var voted_on = correction_by("d")
+  voted_on.votes["mod"] = :oppose
+  before.corrections.put("bare", voted_on)
+  expect broken_rule(before, "mod", db => db.corrections.remove("bare")) == rule
+}
+
 test "only a voter can cast or change their vote" {
   for (voter, supporters, opponents) in [("d", "abd", "c"), ("c", "abc", ""), ("b", "a", "c")] {
     changed = correction_by("ann", supporters, opponents)
