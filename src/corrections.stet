@@ -113,5 +113,5 @@ export mutation vote(user: User, edit db: State, id: Text, side: Side?) {
 export mutation withdraw(user: User, edit db: State, id: Text) {
   _ = access.correction(db, user, id, :withdraw)
   db.corrections.remove(id)
-  for key in db.comments.all().under(id).keys() { db.comments.remove(key) }
+  _ = db.comments.remove_range(:under(id))
 }

@@ -86,16 +86,24 @@ pub State is saved_state.Stored {
     is_moderator = tx.role >= Role.moderator.rank()
 
     only_own_name = names.all_changes(before.names, (member_id, _, _) => member_id == tx.user_id)
-    tx.guard_rule("only a moderator can set someone else's name", only_own_name or is_moderator)
+    kept_names =
+      tx.keeps_rule("only a moderator can set someone else's name", only_own_name or is_moderator)
+    proved require kept_names
 
-    is_author = passages.all_new_values(before.passages, it => it.author_id, id => id == tx.user_id)
-    tx.guard_rule("nobody adds a passage in someone else's name", is_author)
+    is_author = passages.all_changes(before.passages, (_, was, now) => {
+      now is none or now?.author_id == (was?.author_id else tx.user_id)
+    })
+
+    kept_authors = tx.keeps_rule("a passage stays in the name of whoever added it", is_author)
+    proved require kept_authors
 
     only_own_passages = passages.all_changes(before.passages, (_, was, _) => {
       was is none or was?.author_id == tx.user_id or is_moderator
     })
 
-    tx.guard_rule("only its author or a moderator changes a passage", only_own_passages)
+    kept_passages =
+      tx.keeps_rule("only its author or a moderator changes a passage", only_own_passages)
+    proved require kept_passages
 
     only_own_proposals = corrections.all_changes(before.corrections, (_, was, now) => {
       rules.keeps_proposal(was, now, tx.user_id)
@@ -160,7 +168,9 @@ pub State is saved_state.Stored {
       rules.keeps_others_comments(was, now, tx.user_id, may_remove_any)
     })
 
-    tx.guard_rule("a comment is its author's, and is never reworded", only_own_comments)
+    kept_comments =
+      tx.keeps_rule("a comment is its author's, and is never reworded", only_own_comments)
+    proved require kept_comments
 
     // The running totals are what the closed votes add up to. Only a test can skip a proof.
     if not tx.skips_proof {
@@ -191,16 +201,19 @@ pub State is saved_state.Stored {
       now is not none or corrections.count_by(it => it.passage, id) == 0
     })
 
-    checks.guard_rule("a correction's passage exists", has_passage and keeps_passage)
+    kept_passage = checks.keeps_rule("a correction's passage exists", has_passage and keeps_passage)
+    proved require kept_passage
 
     has_correction = comments.all_changes(before.comments, ((id, _), _, now) => {
       now is none or corrections.has(id)
     })
 
     keeps_correction = corrections.all_changes(before.corrections, (id, _, now) => {
-      now is not none or comments.count_under(id) == 0
+      now is not none or comments.keys_in(:under(id)).is_empty()
     })
 
-    checks.guard_rule("a comment's correction exists", has_correction and keeps_correction)
+    kept_correction =
+      checks.keeps_rule("a comment's correction exists", has_correction and keeps_correction)
+    proved require kept_correction
   }
 }

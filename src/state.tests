@@ -78,9 +78,10 @@ test "only a moderator can set someone else's name" {
   expect not is_allowed("bo", db => db.names.put("ann", "Ann"))
 }
 
-test "nobody adds a passage in someone else's name" {
+test "a passage stays in the name of whoever added it" {
   expect is_allowed("bo", db => db.passages.put("road", passage_by("bo")))
   expect not is_allowed("bo", db => db.passages.put("road", passage_by("ann")))
+  expect not is_allowed(each("ann", "mod"), db => db.passages.put("tide", passage_by("mod")))
 }
 
 test "a correction is its author's, and is never reworded" {
