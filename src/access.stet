@@ -78,6 +78,16 @@ pub fn correction(db: State, user: User, id: Str, action: CorrectionAction) -> C
 
 // The newest comes first, and each has its id.
 pub fn corrections_to(db: State, _reader: User, passage_id: Str) -> List<(Text, Correction)> {
+  claim every (id, saved) in result {
+    db.corrections.row(id) == saved and saved.proposal.passage_id == passage_id
+  }
+
+  claim every id: Text {
+    if db.corrections.row(id) is some(saved) and saved.proposal.passage_id == passage_id {
+      result.has((id, saved))
+    }
+  }
+
   db.corrections.all_with_key(it => it.passage, passage_id).reversed().to_list()
 }
 

@@ -37,6 +37,14 @@ export mutation add(
   correction_id: Text,
   text: CommentText,
 ) {
+  claim succeeds == ((old db).corrections.row(correction_id) is not none)
+  claim if succeeds {
+    any id: Text {
+      (old db).comments.row((correction_id, id)) is none
+        and db.comments.row((correction_id, id))?.text == text
+    }
+  }
+
   _ = access.correction(db, user, correction_id, :read)
   comment = Comment { text, author_id: user.id, posted_at: tx.now }
   db.comments.insert((correction_id, tx.new_id()), comment)

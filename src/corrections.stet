@@ -1,6 +1,7 @@
 // Proposing a correction, and voting on one.
 import calls
 import server/backend { Tx, User }
+import server/store
 import ../share/revision { Revision }
 import ../share/tab { Tab }
 import ../share/voting { Side }
@@ -69,6 +70,25 @@ export mutation propose(
   title: Title,
   reason: Reason,
 ) -> Text {
+  claim succeeds
+    == ((old db).passages.row(passage_id) is some(passage)
+      and edited.moved_to(passage.tab) is some(revision)
+      and not is_up_for_a_vote(old db, passage_id, revision))
+
+  // It's saved as the change that was sent, made to today's tab, and it begins with no votes.
+  claim if succeeds {
+    (old db).passages.row(passage_id) is some(passage)
+      and (old db).corrections.row(result) is none
+      and db.corrections.row(result) is some(saved)
+      and saved.proposal.passage_id == passage_id
+      and saved.proposal.title == title
+      and saved.proposal.reason == reason
+      and saved.proposal.revision.before == passage.tab
+      and saved.proposal.revision.after == edited.applied_to(passage.tab)
+      and saved.votes.is_empty()
+      and saved.closing is none
+  }
+
   current = access.passage(db, user, passage_id, :read).tab
   revision = edited.moved_to(current)
     else fail calls.invalid("A bar that you changed has been corrected since you began.")
@@ -90,6 +110,8 @@ export mutation propose(
 
 // Two copies of one correction would split its votes.
 fn check_is_new(db: State, user: User, passage_id: Str, revision: Revision) {
+  claim fails == is_up_for_a_vote(db, passage_id, revision)
+
   for (_, other) in access.corrections_to(db, user, passage_id) {
     if other.is_open() and other.proposal.revision.moved_to(revision.before) == revision {
       fail calls.invalid("That change is already up for a vote, as “{other.proposal.title}”.")
@@ -97,8 +119,38 @@ fn check_is_new(db: State, user: User, passage_id: Str, revision: Revision) {
   }
 }
 
+spec fn is_up_for_a_vote(db: State, passage_id: Str, revision: Revision) -> Bool {
+  any id: Text {
+    db.corrections.row(id) is some(other)
+      and other.proposal.passage_id == passage_id
+      and other.closing is none
+      and other.proposal.revision.applied_to(revision.before) == revision.after
+  }
+}
+
 // A side of none takes the user's vote back.
 export mutation vote(user: User, edit db: State, id: Text, side: Side?) {
+  spec was = (old db).corrections.row(id)
+  claim never panics except [store.panic_key_has_wrong_type]  // which is the store's own check
+  claim succeeds
+    == (was is some(voted_on)
+      and voted_on.closing is none
+      and voted_on.proposal.author_id != user.id)
+
+  // The vote is saved as it was sent, and nothing else changes.
+  claim if succeeds {
+    db.corrections.row(id) is some(now)
+      and now.votes.get(user.id) == side
+      and (every other: Text {
+        other == user.id or now.votes.get(other) == was?.votes.get(other)
+      })
+      and now.proposal == was?.proposal
+      and now.closing is none
+      and db.corrections.differs_only_at((old db).corrections, id)
+  }
+
+  claim identical(db, State { ..old db, corrections: db.corrections })
+
   var saved = access.correction(db, user, id, :vote)
   if side is some(chosen) {
     saved.votes[user.id] = chosen
@@ -111,6 +163,16 @@ export mutation vote(user: User, edit db: State, id: Text, side: Side?) {
 
 // A correction is never reworded, so there's no stale screen to check for.
 export mutation withdraw(user: User, edit db: State, id: Text) {
+  claim succeeds
+    == ((old db).corrections.row(id) is some(was)
+      and was.closing is none
+      and was.votes.is_empty()
+      and (was.proposal.author_id == user.id or access.is_moderator(user)))
+
+  claim if succeeds {
+    db.corrections.row(id) is none and db.corrections.differs_only_at((old db).corrections, id)
+  }
+
   _ = access.correction(db, user, id, :withdraw)
   db.corrections.remove(id)
   _ = db.comments.remove_range(:under(id))

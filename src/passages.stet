@@ -58,6 +58,11 @@ export query get(user: User, db: State, id: Text) -> PassagePage {
 
 // Returns the new passage's id.
 export mutation add(user: User, edit db: State, edit tx: Tx, tab: Tab, details: Details) -> Text {
+  claim fails == tab.is_silent()
+  claim if succeeds {
+    db.passages.row(result) is some(saved) and saved.tab == tab and saved.details == details
+  }
+
   if tab.is_silent() { fail calls.invalid("Write at least one note in the tab.") }
 
   id = tx.new_id()

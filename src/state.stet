@@ -34,6 +34,10 @@ pub data CorrectionIndexes {
 
 pub CorrectionIndexes is store.Indexes<Text, Correction> {
   fn add_keys(edit self, _id: Text, correction: Correction) {
+    claim every id: Text {
+      @passage.has(id) == ((old @passage).has(id) or id == correction.proposal.passage_id)
+    }
+
     @passage.add(correction.proposal.passage_id)
     match correction.closing {
       some(closing) => {

@@ -27,6 +27,24 @@ pub fn passage_of(db: State, saved: Correction) -> Passage {
 }
 
 export mutation close(user: User, edit db: State, edit tx: Tx, seen: Seen<Verdict>) {
+  spec was = (old db).corrections.row(seen.value.id)
+
+  // Any moderator can close an open vote, unless it has changed since they saw it.
+  claim succeeds
+    == (access.is_moderator(user)
+      and was is some(open)
+      and open.closing is none
+      and seen.value == verdict_on(old db, seen.value.id, open, records.rivals(old db)))
+
+  // It closes as they saw it, with the count that they saw.
+  claim if succeeds {
+    db.corrections.row(seen.value.id) is some(closed)
+      and closed.closing?.outcome == seen.value.outcome
+      and closed.votes.count((_, side) => side == :support) == seen.value.supporters
+      and closed.votes.count((_, side) => side == :oppose) == seen.value.opponents
+      and db.corrections.differs_only_at((old db).corrections, seen.value.id)
+  }
+
   id = seen.value.id
   saved = access.correction(db, user, id, :close)
   rivals = records.rivals(db)
