@@ -1,5 +1,6 @@
 // Tabs as plain text, which is how guitarists pass them around.
 import ./tab { Bar, Fret, Meter, Note, Setup, Tab, Tuning, max_bars, string_count }
+import ./tab_bars { read_bar }
 import ./tab_lines { Line }
 
 // ## Notes
@@ -129,80 +130,4 @@ fn pitch_named(name: Str) -> Int {
     "#" | "♯" => natural + 1
     else => natural - 1
   }
-}
-
-// A note, and the column in which its fret begins.
-data Placed { note: Note, string: Int, column: Int }
-
-fn read_bar(lines: [Text], meter: Meter, number: Int) -> Bar {
-  var notes = List<Placed>()
-  for string, line in lines { notes.append(read_line(line, string)) }
-  columns = Set.of(notes.map(it => chord_column(it, notes))).keys().sorted()
-  step_count = meter.steps_per_bar()
-  if columns.size > step_count {
-    fail Unreadable { reason: "Bar {number} has more notes than fit in {meter.label}." }
-  }
-
-  width = lines.map(line => line.size).max() else 1
-  var bar = Bar.silent(meter), next_free = 0
-  for i, column in columns {
-    // A note moves aside if its own step is taken, or if the notes after it need the room.
-    step = min(max(column * step_count / width, next_free), step_count - (columns.size - i))
-    for placed in notes {
-      if chord_column(placed, notes) == column { bar.steps[step][placed.string] = placed.note }
-    }
-
-    next_free = step + 1
-  }
-
-  bar
-}
-
-// People line a 9 up with either digit of a 10 in the same chord.
-fn chord_column(placed: Placed, notes: [Placed]) -> Int {
-  is_under_second_digit = notes.any(it => it.note.fret >= 10 and it.column == placed.column - 1)
-  if is_under_second_digit { placed.column - 1 } else { placed.column }
-}
-
-const digits = ascii_set("0123456789")
-
-fn read_line(line: [u8], string: Int) -> List<Placed> {
-  var notes = List<Placed>(), column = 0
-  while column < line.size {
-    end = max(line.skip(column, digits), column + 1)
-    if line[column] is '0'..='9' | 'x' | 'X' {
-      notes.push(Placed { note: read_marked_note(line, column, end), string, column })
-    }
-
-    column = if line[column] is 'b' | 'B' { skip_bend_target(line, end) } else { end }
-  }
-
-  notes
-}
-
-// In "7b9" and "7b(9)", the 9 is where the bend goes, and isn't a note.
-fn skip_bend_target(line: [u8], start: Int) -> Int {
-  line.skip(if line.get(start) == '(' { start + 1 } else { start }, digits)
-}
-
-// Says whether the text ends in a fret and then an s. Either fret of a slide may be in brackets,
-// and the first may have a mark of its own.
-fn ends_in_slide(text: [u8]) -> Bool {
-  marked = text.trim_end_chars("(")
-  before = marked.strip_suffix("s") else marked.strip_suffix("S") else return false
-  before.trim_end_chars(ascii_set(")~bB")).last() is some('0'..='9')
-}
-
-// Reads the fret from `start` to `end`, with the mark before or after it if there is one.
-fn read_marked_note(line: [u8], start: Int, end: Int) -> Note {
-  fret = line[start..end].utf8_lossy()
-  plain = read_note(fret) else fail Unreadable { reason: "There's no fret {fret}." }
-  if plain.technique != :muted and ends_in_slide(line[..start]) {
-    return Note { fret: plain.fret, technique: :slide }
-  }
-
-  marked = [line[max(start - 1, 0)..end], line[start..min(end + 1, line.size)]].filter_map(
-    text => read_note(text.utf8_lossy())
-  )
-  marked.first_where(note => note.technique != :picked) else plain
 }

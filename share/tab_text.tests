@@ -107,6 +107,11 @@ test "a bend's target isn't a note, and a chord may line up on either digit" {
   expect read_two("10------12------", "-9------8-------") == "0:0:10 0:1:9 4:0:12 4:1:8"
 }
 
+test "two notes under the digits of one fret both arrive" {
+  expect read_two("10------", "xx------") == "0:0:10 0:1:x 1:1:x"
+  expect read_two("10------", "x5------") == "0:0:10 0:1:x 1:1:5"
+}
+
 test "a bend's target isn't a note in brackets either, and an s between frets is a slide" {
   expect bars_in(on_g_string("7b(9)---5s7-----")) == ["0:2:7b 4:2:5 5:2:/7"]
   expect bars_in(on_g_string("7B9-----5S7-----")) == ["0:2:7b 4:2:5 5:2:/7"]
