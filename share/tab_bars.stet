@@ -1,4 +1,6 @@
 // Reads the notes in one bar of a pasted tab.
+part proofs/tab_bars
+
 import ./tab { Bar, Fret, Meter, Note, Step, Technique, string_count }
 import ./tab_text { Unreadable }
 
@@ -6,16 +8,49 @@ const silence: Step = [none; string_count]
 
 fn is_played(step: Step) -> Bool { step != silence }
 
+// The note that begins in this column, if any does.
+spec fn cell_in(line: [u8], column: Int) -> Note? {
+  if 0 <= column < line.size and begins_note(line, column) { note_at(line, column) } else { none }
+}
+
+spec fn notes_in(line: [u8]) -> [Note] {
+  range_list(0, line.size).filter_map(column => cell_in(line, column))
+}
+
+spec fn notes_on(steps: [Step], string: Int) -> [Note] {
+  require 0 <= string < string_count
+
+  steps.filter_map(step => step[string])
+}
+
+// Each string plays the notes that are on its line, in their order, and no others.
+pub spec fn has_notes_of(bar: Bar, lines: [Text]) -> Bool {
+  lines.size == string_count
+    and every string in 0..string_count { notes_on(bar.steps, string) == notes_in(lines[string]) }
+}
+
 // `lines` has the bar's text for each string, and `number` is for a refusal to name it by.
 pub fn read_bar(lines: [Text], meter: Meter, number: Int) -> Bar {
   require lines.size == string_count
+  claim never panics
+  claim if succeeds {
+    result.steps.size == meter.steps_per_bar() and has_notes_of(result, lines)
+  }
 
-  columns = lined_up(read_columns(lines))
+  written = read_columns(lines)
+  columns = lined_up(written)
   if columns.count(is_played) > meter.steps_per_bar() {
     fail Unreadable { reason: "Bar {number} has more notes than fit in {meter.label}." }
   }
 
-  Bar { steps: spread(columns, meter.steps_per_bar()) }
+  steps = spread(columns, meter.steps_per_bar())
+  prove every string in 0..string_count { notes_on(steps, string) == notes_in(lines[string]) } by {
+    columns_have_notes(written, lines[string], string)
+    silence_has_no_notes(columns, string)
+    silence_has_no_notes(steps, string)
+  }
+
+  Bar { steps }
 }
 
 // ## From columns of text to steps
@@ -23,10 +58,26 @@ pub fn read_bar(lines: [Text], meter: Meter, number: Int) -> Bar {
 // Returns the notes that begin in each column.
 fn read_columns(lines: [Text]) -> List<Step> {
   require lines.size == string_count
+  claim if succeeds {
+    (every line in lines { line.size <= result.size })
+      and (any line in lines { line.size == result.size })
+      and every column, chord in result {
+        every string in 0..string_count { chord[string] == cell_in(lines[string], column) }
+      }
+  }
 
-  var columns = List.filled(lines.map(line => line.size).max() else 0, silence)
+  claim fails == any line in lines {
+    any column in 0..line.size { begins_note(line, column) and note_at(line, column) is none }
+  }
+
+  width = lines.map(line => line.size).max() else 0
+  var columns = List.filled(width, silence)
   for string, line in lines {
+    invariant columns.size == width and is_read_up_to(columns, lines, string, 0)
+
     for column in 0..line.size {
+      invariant columns.size == width and is_read_up_to(columns, lines, string, column)
+
       if not begins_note(line, column) { continue }
       note = note_at(line, column)
         else fail Unreadable { reason: "There's no fret {fret_at(line, column).utf8_lossy()}." }
@@ -40,15 +91,24 @@ fn read_columns(lines: [Text]) -> List<Step> {
 // People line a 9 up with either digit of a 10 in the same chord. But a note stays under the second
 // digit if its string has another under the first.
 fn lined_up(columns: [Step]) -> List<Step> {
+  claim has_same_notes(result, columns)
+
   var moved = columns.list()
   for column in 1..columns.size {
+    invariant moved.size == columns.size and has_same_notes(moved, columns)
+
     if not columns[column - 1].any(cell => cell is some(note) and note.fret >= 10) { continue }
+    spec before = moved
     for string in 0..string_count {
+      invariant is_moved_up_to(before, moved, column, string)
+
       if moved[column - 1][string] is none {
         moved[column - 1][string] = moved[column][string]
         moved[column][string] = none
       }
     }
+
+    prove has_same_notes(moved, before) by { moving_keeps_notes(before, moved, column) }
   }
 
   moved
@@ -57,18 +117,29 @@ fn lined_up(columns: [Step]) -> List<Step> {
 // Text has no exact rhythm, so each chord goes on the step that's nearest to its place in the bar.
 fn spread(columns: [Step], step_count: Size) -> List<Step> {
   require columns.count(is_played) <= step_count
+  claim result.size == step_count
+  claim result.filter(is_played) == columns.filter(is_played)
 
   var steps = List.filled(step_count, silence), next_free = 0, left = columns.count(is_played)
   for column, chord in columns {
+    invariant left == columns[column..].count(is_played) and 0 <= next_free <= step_count - left
+    invariant steps.size == step_count
+      and every step in next_free..step_count { steps[step] == silence }
+    invariant steps[..next_free].filter(is_played) == columns[..column].filter(is_played)
+
     if not is_played(chord) { continue }
 
     // A chord moves aside if its own step is taken, or if the chords after it need the room.
     step = min(max(column * step_count / columns.size, next_free), step_count - left)
+    spec before = steps
     steps[step] = chord
+    proof silence_is_skipped(before[..step], next_free)
+    prove steps[..step + 1] == before[..step] + [chord]
     next_free = step + 1
     left -= 1
   }
 
+  proof silence_is_skipped(steps, next_free)
   steps
 }
 
@@ -77,7 +148,9 @@ fn spread(columns: [Step], step_count: Size) -> List<Step> {
 const digits = ascii_set("0123456789")
 
 // In "7b9" and "7b(9)", the 9 is where the bend goes, and isn't a note.
-fn begins_note(line: [u8], column: Int) -> Bool {
+fn begins_note(line: [u8], column: Size) -> Bool {
+  claim never panics
+
   match (line.get(column - 2), line.get(column - 1), line.get(column)) {
     (_, _, some('x' | 'X')) => true
     (_, some('0'..='9' | 'b' | 'B'), _) | (some('b' | 'B'), some('('), _) => false
@@ -89,10 +162,24 @@ fn fret_at(line: [u8], column: Int) -> [u8] { line[column..line.skip(column, dig
 
 // Reads the note that begins in this column. It's none if the guitar has no such fret.
 fn note_at(line: [u8], column: Int) -> Note? {
+  require 0 <= column < line.size
+  claim never panics
+
   if line[column] is 'x' | 'X' { return Note { fret: 0, technique: :muted } }
   number = fret_at(line, column)
   fret = try Fret.of(try number.parse_digits(10))
   Note { fret, technique: technique_between(line[..column], line.get(column + number.size)) }
+}
+
+// The claims above find notes with these two functions, so they wouldn't notice a slip in either.
+pub proof fn a_number_is_its_fret(line: [u8], column: Int, end: Int) {
+  require 0 <= column < end <= line.size and line[column..end].all(c => c.is_digit())
+  require line.get(column - 1) is none | some('-') and line.get(end) is not some('0'..='9')
+  claim begins_note(line, column)
+  claim every at in column + 1..end { not begins_note(line, at) }
+  claim if note_at(line, column) is some(note) {
+    note.fret == value_of_digits(line[column..end], 10) and note.technique != :muted
+  }
 }
 
 // A note has one mark, and the one before its fret wins.

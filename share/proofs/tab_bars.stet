@@ -1,0 +1,96 @@
+part of tab_bars
+
+// ## No note is lost
+
+// The strings above `string` have been read, and so has this one before `column`.
+spec fn is_read_up_to(columns: [Step], lines: [Text], string: Int, column: Int) -> Bool {
+  lines.size == string_count and every at, chord in columns {
+    every other in 0..string_count {
+      chord[other]
+        == if other < string or (other == string and at < column) {
+          cell_in(lines[other], at)
+        } else {
+          none
+        }
+    }
+  }
+}
+
+proof fn columns_have_notes(columns: [Step], line: [u8], string: Int) {
+  require 0 <= string < string_count and line.size <= columns.size
+  require every column, chord in columns { chord[string] == cell_in(line, column) }
+  claim notes_on(columns, string) == notes_in(line)
+
+  first_columns_have_notes(columns, line, string, columns.size)
+}
+
+proof fn first_columns_have_notes(columns: [Step], line: [u8], string: Int, count: Int) {
+  require 0 <= string < string_count and 0 <= count <= columns.size
+  require every column, chord in columns { chord[string] == cell_in(line, column) }
+  claim notes_on(columns[..count], string)
+    == range_list(0, min(count, line.size)).filter_map(column => cell_in(line, column))
+
+  if count > 0 { first_columns_have_notes(columns, line, string, count - 1) }
+}
+
+spec fn has_same_notes(one: [Step], other: [Step]) -> Bool {
+  every string in 0..string_count { notes_on(one, string) == notes_on(other, string) }
+}
+
+// The first `strings` strings have had their note in `column` moved back, if there was room.
+spec fn is_moved_up_to(before: [Step], after: [Step], column: Int, strings: Int) -> Bool {
+  after.size == before.size
+    and 1 <= column < before.size
+    and (every at in 0..before.size { column - 1 <= at <= column or after[at] == before[at] })
+    and every string in 0..string_count {
+      if string < strings and before[column - 1][string] is none {
+        after[column - 1][string] == before[column][string] and after[column][string] is none
+      } else {
+        after[column - 1][string] == before[column - 1][string]
+          and after[column][string] == before[column][string]
+      }
+    }
+}
+
+proof fn moving_keeps_notes(before: [Step], after: [Step], column: Int) {
+  require is_moved_up_to(before, after, column, string_count)
+  claim has_same_notes(after, before)
+
+  prove after[..column - 1] == before[..column - 1] and after[column + 1..] == before[column + 1..]
+  prove every string in 0..string_count { notes_on(after, string) == notes_on(before, string) } by {
+    notes_around(before, column, string)
+    notes_around(after, column, string)
+  }
+}
+
+proof fn notes_around(steps: [Step], column: Int, string: Int) {
+  require 0 <= string < string_count and 1 <= column < steps.size
+  claim notes_on(steps, string)
+    == notes_on(steps[..column - 1], string)
+      + (if steps[column - 1][string] is some(note) { [note] } else { [] })
+      + (if steps[column][string] is some(note) { [note] } else { [] })
+      + notes_on(steps[column + 1..], string)
+
+  notes_join(steps[..column + 1], steps[column + 1..], string)
+}
+
+proof fn notes_join(first: [Step], second: [Step], string: Int) {
+  require 0 <= string < string_count
+  claim notes_on(first + second, string) == notes_on(first, string) + notes_on(second, string)
+
+  if second.size > 0 { notes_join(first, second[..second.size - 1], string) }
+}
+
+proof fn silence_is_skipped(steps: [Step], from: Int) {
+  require 0 <= from <= steps.size and every step in from..steps.size { steps[step] == silence }
+  claim steps.filter(is_played) == steps[..from].filter(is_played)
+
+  if steps.size > from { silence_is_skipped(steps[..steps.size - 1], from) }
+}
+
+proof fn silence_has_no_notes(steps: [Step], string: Int) {
+  require 0 <= string < string_count
+  claim notes_on(steps.filter(is_played), string) == notes_on(steps, string)
+
+  if steps.size > 0 { silence_has_no_notes(steps[..steps.size - 1], string) }
+}
