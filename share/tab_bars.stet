@@ -13,11 +13,11 @@ spec fn cell_in(line: [u8], column: Int) -> Note? {
   if 0 <= column < line.size and begins_note(line, column) { note_at(line, column) } else { none }
 }
 
-spec fn notes_in(line: [u8]) -> [Note] {
+pub spec fn notes_in(line: [u8]) -> [Note] {
   range_list(0, line.size).filter_map(column => cell_in(line, column))
 }
 
-spec fn notes_on(steps: [Step], string: Int) -> [Note] {
+pub spec fn notes_on(steps: [Step], string: Int) -> [Note] {
   require 0 <= string < string_count
 
   steps.filter_map(step => step[string])

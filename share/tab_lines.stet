@@ -1,23 +1,52 @@
 // Finds the strings in pasted text, and cuts each into its name and its bars.
+part proofs/tab_lines
+
 import ./tab { string_count }
 import ./tab_text { Unreadable }
 
 // `drawing` is all that follows the name and its colon.
-pub data Line { name: Text?, drawing: Text, bars: List<Text> }
+pub type Line { pub readonly name: Text?, drawing: Text, pub readonly bars: List<Text> }
+  // Whatever else counts as a bar, each stretch between the bar lines that has a dash does.
+  claim @bars.filter(bar => bar.has('-')) == dashed_parts(@drawing.parts('|'))
+
+spec fn dashed_parts(parts: [[u8]]) -> [[u8]] {
+  parts.filter(part => part.has('-')).map(part => part.trim())
+}
+
+pub spec fn is_even(row: [Line]) -> Bool {
+  row.size == string_count and every line in row { line.bars.size == row[0].bars.size }
+}
 
 // Returns rows of six lines, all of which have the same number of bars.
 pub fn rows_in(text: Str) -> List<List<Line>> {
-  blocks = text.lines().map(cut_line).split_where(line => not line.looks_drawn()).map(strings_in)
-  lines = blocks.flatten()
-  if lines.is_empty() or lines.size % string_count != 0 or blocks.any(is_broken_row) {
-    fail_for_lines()
+  claim if succeeds {
+    every row in result { is_even(row) }
   }
 
-  if lines.any(line => line.is_drawn_with_other_signs()) {
+  claim if succeeds { are_rows_of(result, strings_among(cut_lines(text))) }
+
+  rows_of(strings_among(cut_lines(text)))
+}
+
+// Each six strings make a row, in their order.
+spec fn are_rows_of(rows: [List<Line>], strings: [Line]) -> Bool {
+  rows.size * string_count == strings.size and every r, row in rows {
+    row.size == string_count
+      and every string, line in row { lacks_only_margin(line, strings[r * string_count + string]) }
+  }
+}
+
+fn rows_of(strings: [Line]) -> List<List<Line>> {
+  require strings.size % string_count == 0
+  claim if succeeds {
+    are_rows_of(result, strings) and every row in result { is_even(row) }
+  }
+
+  if strings.any(line => line.is_drawn_with_other_signs()) {
     fail Unreadable { reason: "Draw the strings with - and the bar lines with |." }
   }
 
-  rows = lines.chunks(string_count).list().map(without_margin)
+  rows = strings.chunks(string_count).list().map(without_margin)
   if rows.any(row => row.any(line => line.bars.size != row[0].bars.size)) {
     fail Unreadable { reason: "Each of the six lines needs the same number of bars." }
   }
@@ -31,9 +60,38 @@ fn fail_for_lines() {
 
 // ## Which lines are strings
 
+// Every line that has a | and a - is a string, and they stay in their order.
+fn strings_among(lines: [Line]) -> List<Line> {
+  claim if succeeds {
+    result.size > 0
+      and result.size % string_count == 0
+      and with_both_signs(result) == with_both_signs(lines)
+      and every line in result { lines.has(line) }
+  }
+
+  drawn = lines.split_where(line => not line.looks_drawn())
+  blocks = drawn.map(strings_in)
+  strings = blocks.flatten()
+  proof splitting_keeps_strings(lines)
+  proof blocks_keep_strings(drawn, blocks)
+  if strings.is_empty() or strings.size % string_count != 0 or blocks.any(is_broken_row) {
+    fail_for_lines()
+  }
+
+  strings
+}
+
+spec fn with_both_signs(lines: [Line]) -> [Line] {
+  lines.filter(line => line.drawing.has('|') and line.drawing.has('-'))
+}
+
 // A block is a run of lines that look drawn. A few of them may be dividers or a count of the beats,
 // but if there are enough for a row, or the row is short without them, they're strings.
 fn strings_in(block: [Line]) -> List<Line> {
+  claim if succeeds {
+    with_both_signs(result) == with_both_signs(block) and every line in result { block.has(line) }
+  }
+
   certain = block.filter(line => line.is_surely_a_string())
   if certain.size % string_count != 0 or block.size - certain.size >= string_count {
     return block.list()
@@ -62,6 +120,9 @@ fn Line.is_surely_a_string(self) -> Bool {
 
 // This is false of titles, lyrics, chord names, and lists such as "b - bend" or "G 320003".
 fn Line.looks_drawn(self) -> Bool {
+  claim never panics
+  claim if @drawing.has('|') and @drawing.has('-') { result }
+
   if @has_both_signs() { return true }
   if @bars.is_empty() { return false }
   if @drawing.has('|') { return not has_words(@drawing.cut_last('|').0) }
@@ -92,13 +153,39 @@ fn has_words(text: Str) -> Bool {
 
 fn has_note(text: Str) -> Bool { text.bytes.any(c => c is '0'..='9' | 'x' | 'X') }
 
+fn cut_lines(text: Str) -> List<Line> {
+  claim result.size == text.lines().size
+  claim every i, line in result { is_cut_from(line, text.lines()[i]) }
+
+  text.lines().map(cut_line)
+}
+
+// The drawing is the whole line, apart from a start that has no bar line, dash or fret.
+spec fn is_cut_from(line: Line, text: Str) -> Bool {
+  whole = text.bytes.replace("\u{a0}", " ").trim()
+  start = whole.size - line.drawing.size
+  start >= 0
+    and line.drawing == whole[start..]
+    and (every at in 0..start { whole[at] is not '|' | '-' | '0'..='9' })
+    and if line.name is some(name) { name.size <= start and name == whole[..name.size] }
+}
+
 fn cut_line(text: Str) -> Line {
+  claim is_cut_from(result, text)
+
   spaced = text.replace("\u{a0}", " ")  // Web pages often have no-break spaces.
   (name, rest) = cut_name(spaced.trim())
-  drawing = rest.trim_start().trim_prefix(":").trim_start()
+  Line.of(name, rest.trim_start().trim_prefix(":").trim_start())
+}
+
+fn Line.of(name: Text?, drawing: Str) -> Line {
+  claim result.name == name and result.drawing == drawing
+
   parts = drawing.split('|').list()
   var bars = List<Text>()
   for i, part in parts {
+    invariant bars.filter(bar => bar.has('-')) == dashed_parts(drawing.parts('|')[..i])
+
     if is_bar(part, is_enclosed: 0 < i < parts.size - 1) { bars.push(part.trim()) }
   }
 
@@ -134,13 +221,24 @@ fn is_repeat_count(part: Str) -> Bool {
 // What comes before the first | is no bar if it only pads the names with a dash, as in "D-|" above
 // "F#|", or numbers the strings or their octaves, as in "1|" or "E4|".
 fn without_margin(row: [Line]) -> List<Line> {
-  heads = row.map(line => line.drawing.cut('|').0.trim_chars(ascii_set(" ()")))
-  is_margin = row.all(line => line.drawing.has('|'))
-    and (heads.all(head => head is "" | "-") or heads.join(" ") is "1 2 3 4 5 6" | "4 3 3 3 2 2")
-  var lines = row.list()
-  for i, head in heads {
-    if is_margin and not head.is_empty() { lines[i].bars.remove(0) }
-  }
+  claim result.size == row.size and every i, line in result { lacks_only_margin(line, row[i]) }
 
-  lines
+  heads = row.map(line => line.drawing.cut('|').0.trim_chars(padding))
+  is_margin = row.all(line => line.drawing.has('|'))
+    and (heads.all(head => head is "" | "-") or heads == string_numbers or heads == octaves)
+  if not is_margin { return row.list() }
+  row.map(line => Line.of(line.name, line.drawing[line.drawing.bytes.find_or_end('|')..]))
+}
+
+const padding = ascii_set(" ()")
+const string_numbers: [Str] = ["1", "2", "3", "4", "5", "6"]
+const octaves: [Str] = ["4", "3", "3", "3", "2", "2"]
+
+// All that's left out is one sign before the first |, with any spaces or brackets around it.
+spec fn lacks_only_margin(kept: Line, whole: Line) -> Bool {
+  first_bar_line = whole.drawing.bytes.find_or_end('|')
+  kept == whole
+    or (kept.name == whole.name
+      and kept.drawing == whole.drawing[first_bar_line..]
+      and whole.drawing[..first_bar_line].trim_chars(padding).size <= 1)
 }

@@ -80,20 +80,63 @@ pub fn read(text: Str, setup: Setup) -> Tab {
     result.setup.capo == setup.capo and result.setup.meter == setup.meter
   }
 
-  rows = tab_lines.rows_in(text)
-  var bars = List<Bar>()
-  for row in rows {
-    for i in 0..row[0].bars.size {
-      bars.push(read_bar(row.map(line => copy line.bars[i]), setup.meter, bars.size + 1))
-    }
-  }
+  claim if succeeds { has_bars_of(result.bars, tab_lines.rows_in(text)) }
 
+  rows = tab_lines.rows_in(text)
+  bars = read_bars(rows, setup.meter)
   if not (1 <= bars.size <= max_bars) {
     fail Unreadable { reason: "That has {bars.size} bars, and a passage has 1 to {max_bars}." }
   }
 
   tuning = named_tuning(rows) else setup.tuning
   Tab { setup: Setup { ..setup, tuning }, bars }
+}
+
+// A string's bars, from the first row to the last.
+spec fn bars_on(rows: [List<Line>], string: Int) -> [Text] {
+  rows.flat_map(row => if 0 <= string < row.size { row[string].bars } else { [] })
+}
+
+// Every bar arrives, in order, with the notes that are written in it.
+spec fn has_bars_of(bars: [Bar], rows: [List<Line>]) -> Bool {
+  every string in 0..string_count {
+    bars_on(rows, string).size == bars.size and every i, bar in bars {
+      tab_bars.notes_on(bar.steps, string) == tab_bars.notes_in(bars_on(rows, string)[i])
+    }
+  }
+}
+
+fn read_bars(rows: [List<Line>], meter: Meter) -> List<Bar> {
+  proved require every row in rows { tab_lines.is_even(row) }
+  claim if succeeds {
+    has_bars_of(result, rows) and every bar in result { bar.steps.size == meter.steps_per_bar() }
+  }
+
+  var bars = List<Bar>()
+  for lines in bar_texts(rows) { bars.push(read_bar(lines, meter, bars.size + 1)) }
+  bars
+}
+
+// Returns each bar's six lines.
+fn bar_texts(rows: [List<Line>]) -> List<List<Text>> {
+  proved require every row in rows { tab_lines.is_even(row) }
+  claim are_texts_of(result, rows)
+
+  var texts = List<List<Text>>()
+  for r, row in rows {
+    invariant are_texts_of(texts, rows[..r])
+
+    texts.append(List.filled_by(row[0].bars.size, i => row.map(line => copy line.bars[i])))
+  }
+
+  texts
+}
+
+spec fn are_texts_of(texts: [List<Text>], rows: [List<Line>]) -> Bool {
+  (every lines in texts { lines.size == string_count }) and every string in 0..string_count {
+    bars_on(rows, string).size == texts.size
+      and every i, lines in texts { lines[string] == bars_on(rows, string)[i] }
+  }
 }
 
 // This is none if no row has all six names, and also for plain "e B G D A E", which people write
