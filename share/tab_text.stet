@@ -81,6 +81,9 @@ pub fn read(text: Str, setup: Setup) -> Tab {
   }
 
   claim if succeeds { has_bars_of(result.bars, tab_lines.rows_in(text)) }
+  claim if succeeds {
+    is_tuned_by(tab_lines.rows_in(text), setup.tuning, result.setup.tuning)
+  }
 
   rows = tab_lines.rows_in(text)
   bars = read_bars(rows, setup.meter)
@@ -88,7 +91,7 @@ pub fn read(text: Str, setup: Setup) -> Tab {
     fail Unreadable { reason: "That has {bars.size} bars, and a passage has 1 to {max_bars}." }
   }
 
-  tuning = named_tuning(rows) else setup.tuning
+  tuning = tuning_of(rows, setup.tuning)
   Tab { setup: Setup { ..setup, tuning }, bars }
 }
 
@@ -139,33 +142,82 @@ spec fn are_texts_of(texts: [List<Text>], rows: [List<Line>]) -> Bool {
   }
 }
 
-// This is none if no row has all six names, and also for plain "e B G D A E", which people write
-// whatever the tuning.
-fn named_tuning(rows: [List<Line>]) -> Tuning? {
-  spellings = rows
-    .map(row => row.filter_map(line => copy line.name))
-    .filter(names => names.size == string_count)
-  tunings = spellings.map(tuning_spelled)
-  first = try tunings.first()
+// ## Tunings
+
+spec fn has_all_names(row: [Line]) -> Bool {
+  every line in row { line.name is not none }
+}
+
+// The semitones above C, within the octave.
+spec fn pitch_class(name: [u8]) -> Int? {
+  natural = match try name.first() {
+    'c' | 'C' => 0
+    'd' | 'D' => 2
+    'e' | 'E' => 4
+    'f' | 'F' => 5
+    'g' | 'G' => 7
+    'a' | 'A' => 9
+    'b' | 'B' | 'h' | 'H' => 11
+    else => return none
+  }
+
+  sign = name[1..]
+  if sign == "" { return natural }
+  if sign == "#" or sign == "♯" { (natural + 1) % 12 } else { (natural + 11) % 12 }
+}
+
+spec fn spells(row: [Line], tuning: Tuning) -> Bool {
+  row.size == string_count and every string, line in row {
+    line.name is some(name) and pitch_class(name) == tuning.pitches[string] % 12
+  }
+}
+
+// The rows that have all six names spell one tuning. That's the tab's, unless it's plain
+// "e B G D A E", which people write whatever the tuning. Otherwise it stays as it was chosen.
+spec fn is_tuned_by(rows: [List<Line>], chosen: Tuning, tuning: Tuning) -> Bool {
+  if every row in rows { not has_all_names(row) or spells(row, :standard) } {
+    tuning == chosen
+  } else {
+    every row in rows { not has_all_names(row) or spells(row, tuning) }
+  }
+}
+
+fn tuning_of(rows: [List<Line>], chosen: Tuning) -> Tuning {
+  proved require every row in rows { row.size == string_count }
+  claim if succeeds { is_tuned_by(rows, chosen, result) }
+  claim succeeds == any tuning: Tuning {
+    every row in rows { not has_all_names(row) or spells(row, tuning) }
+  }
+
+  named = rows.filter(row => row.all(line => line.name is not none))
+  tunings = named.map(row => tuning_spelled(row))
+  first = tunings.first() else return chosen
   if tunings.find_where(tuning => tuning != first) is some(i) {
-    (earlier, later) = (spellings[0].join(" "), spellings[i].join(" "))
+    (earlier, later) = (names_in(named[0]), names_in(named[i]))
     fail Unreadable { reason: "The rows name different tunings: {earlier}, and then {later}." }
   }
 
-  if first == :standard { none } else { first }
+  if first == :standard { chosen } else { first }
 }
 
-fn tuning_spelled(names: [Text]) -> Tuning {
-  pitches = names.map(name => pitch_named(name).floor_mod(12))
+fn names_in(row: [Line]) -> Text { row.filter_map(line => copy line.name).join(" ") }
+
+fn tuning_spelled(row: [Line]) -> Tuning {
+  proved require row.size == string_count and has_all_names(row)
+  claim every tuning: Tuning { spells(row, tuning) == (succeeds and result == tuning) }
+
+  pitches = row.map(line => pitch_named(line.name else panic("it has all six")).floor_mod(12))
   found = Tuning.all.first_where(it => it.pitches.map(pitch => pitch.floor_mod(12)) == pitches)
   found else fail Unreadable {
-    reason: "The strings are named {names.join(" ")}, which isn't one of this site's tunings.",
+    reason: "The strings are named {names_in(row)}, which isn't one of this site's tunings.",
   }
 }
 
 // Returns the semitones above C. A name is a letter and perhaps a sharp or a flat, and H is the
 // German name for B.
 fn pitch_named(name: Str) -> Int {
+  claim pitch_class(name) == result.floor_mod(12)
+
   letter = name[..1].upper_ascii().replace("H", "B")
   natural = pitch_names.find(letter) else panic("a name begins with a note's letter")
   match name[1..] {
