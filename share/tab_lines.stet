@@ -6,6 +6,8 @@ import ./tab_text { Unreadable }
 
 // `drawing` is all that follows the name and its colon.
 pub type Line { pub readonly name: Text?, drawing: Text, pub readonly bars: List<Text> }
+  claim if @name is some(name) { name.get(0) is some('a'..='h' | 'A'..='H') }
+
   // Whatever else counts as a bar, each stretch between the bar lines that has a dash does.
   claim @bars.filter(bar => bar.has('-')) == dashed_parts(@drawing.parts('|'))
 
@@ -179,6 +181,7 @@ fn cut_line(text: Str) -> Line {
 }
 
 fn Line.of(name: Text?, drawing: Str) -> Line {
+  proved require if name is some(text) { text.get(0) is some('a'..='h' | 'A'..='H') }
   claim result.name == name and result.drawing == drawing
 
   parts = drawing.split('|').list()

@@ -76,6 +76,8 @@ pub data Unreadable { reason: Text }
 // Reads rows of six lines, and skips any titles or chord names between them. Text has no exact
 // rhythm, so each note goes on the step that's nearest to its place in the bar.
 pub fn read(text: Str, setup: Setup) -> Tab {
+  claim never panics
+  claim terminates
   claim if succeeds {
     result.setup.capo == setup.capo and result.setup.meter == setup.meter
   }
