@@ -29,6 +29,37 @@ pub spec fn has_notes_of(bar: Bar, lines: [Text]) -> Bool {
     and every string in 0..string_count { notes_on(bar.steps, string) == notes_in(lines[string]) }
 }
 
+// How "Copy as text" draws a string at one step: a mark, the fret from the second column, a mark.
+pub spec fn cell_text(cell: Note?) -> [u8] {
+  note = cell else return "----"
+  if note.technique == :muted { return "-x--" }
+  lead: u8 = match note.technique {
+    :hammer_on => 'h'
+    :pull_off => 'p'
+    :slide => '/'
+    else => '-'
+  }
+
+  trail: u8 = match note.technique {
+    :bend => 'b'
+    :vibrato => '~'
+    else => '-'
+  }
+
+  (tens, ones) = (u8('0' + note.fret / 10), u8('0' + note.fret % 10))
+  if note.fret < 10 { [lead, ones, trail, '-'] } else { [lead, tens, ones, trail] }
+}
+
+pub spec fn is_copy_of(line: [u8], bar: Bar, string: Int) -> Bool {
+  0 <= string < string_count
+    and line.size == 4 * bar.steps.size
+    and every at, step in bar.steps { line[4 * at..4 * at + 4] == cell_text(step[string]) }
+}
+
+pub spec fn are_copies_of(lines: [Text], bar: Bar) -> Bool {
+  lines.size == string_count and every string, line in lines { is_copy_of(line, bar, string) }
+}
+
 // `lines` has the bar's text for each string, and `number` is for a refusal to name it by.
 pub fn read_bar(lines: [Text], meter: Meter, number: Int) -> Bar {
   require lines.size == string_count
@@ -37,8 +68,28 @@ pub fn read_bar(lines: [Text], meter: Meter, number: Int) -> Bar {
     result.steps.size == meter.steps_per_bar() and has_notes_of(result, lines)
   }
 
+  // A bar that was copied comes back with each note on its own step.
+  claim every bar: Bar {
+    if are_copies_of(lines, bar) and bar.steps.size == meter.steps_per_bar() {
+      succeeds and result == bar
+    }
+  }
+
+  prove every bar: Bar {
+    if are_copies_of(lines, bar) { has_only_frets(lines) }
+  } by {
+    copy_has_only_frets(lines, bar)
+  }
+
   written = read_columns(lines)
+  prove every bar: Bar {
+    if are_copies_of(lines, bar) { is_spaced_from(written, bar) }
+  } by {
+    copy_is_spaced(lines, bar, written)
+  }
+
   columns = lined_up(written)
+  proof spacing_leaves_room(columns, 0)
   if columns.count(is_played) > meter.steps_per_bar() {
     fail Unreadable { reason: "Bar {number} has more notes than fit in {meter.label}." }
   }
@@ -55,20 +106,33 @@ pub fn read_bar(lines: [Text], meter: Meter, number: Int) -> Bar {
 
 // ## From columns of text to steps
 
+spec fn has_only_frets(lines: [Text]) -> Bool {
+  every line in lines {
+    every column in 0..line.size {
+      not begins_note(line, column) or note_at(line, column) is not none
+    }
+  }
+}
+
+spec fn are_columns_of(columns: [Step], lines: [Text]) -> Bool {
+  lines.size == string_count
+    and (every line in lines { line.size <= columns.size })
+    and (any line in lines { line.size == columns.size })
+    and every column, chord in columns {
+      every string in 0..string_count { chord[string] == cell_in(lines[string], column) }
+    }
+}
+
+// As in a copied bar, there are four columns to a step, and notes begin only in the second.
+spec fn is_spaced(columns: [Step]) -> Bool {
+  columns.size % 4 == 0 and every column, chord in columns { column % 4 == 1 or chord == silence }
+}
+
 // Returns the notes that begin in each column.
 fn read_columns(lines: [Text]) -> List<Step> {
   require lines.size == string_count
-  claim if succeeds {
-    (every line in lines { line.size <= result.size })
-      and (any line in lines { line.size == result.size })
-      and every column, chord in result {
-        every string in 0..string_count { chord[string] == cell_in(lines[string], column) }
-      }
-  }
-
-  claim fails == any line in lines {
-    any column in 0..line.size { begins_note(line, column) and note_at(line, column) is none }
-  }
+  claim succeeds == has_only_frets(lines)
+  claim if succeeds { are_columns_of(result, lines) }
 
   width = lines.map(line => line.size).max() else 0
   var columns = List.filled(width, silence)
@@ -92,10 +156,12 @@ fn read_columns(lines: [Text]) -> List<Step> {
 // digit if its string has another under the first.
 fn lined_up(columns: [Step]) -> List<Step> {
   claim has_same_notes(result, columns)
+  claim if is_spaced(columns) { result == columns }
 
   var moved = columns.list()
   for column in 1..columns.size {
     invariant moved.size == columns.size and has_same_notes(moved, columns)
+    invariant if is_spaced(columns) { moved == columns }
 
     if not columns[column - 1].any(cell => cell is some(note) and note.fret >= 10) { continue }
     spec before = moved
@@ -119,6 +185,10 @@ fn spread(columns: [Step], step_count: Size) -> List<Step> {
   require columns.count(is_played) <= step_count
   claim result.size == step_count
   claim result.filter(is_played) == columns.filter(is_played)
+  spec is_even = is_spaced(columns) and columns.size == 4 * step_count
+  claim if is_even {
+    every step, chord in result { chord == columns[4 * step + 1] }
+  }
 
   var steps = List.filled(step_count, silence), next_free = 0, left = columns.count(is_played)
   for column, chord in columns {
@@ -127,10 +197,16 @@ fn spread(columns: [Step], step_count: Size) -> List<Step> {
       and every step in next_free..step_count { steps[step] == silence }
     invariant steps[..next_free].filter(is_played) == columns[..column].filter(is_played)
 
+    invariant if is_even {
+      next_free <= (column + 2) / 4
+        and every step in 0..(column + 2) / 4 { steps[step] == columns[4 * step + 1] }
+    }
+
     if not is_played(chord) { continue }
 
     // A chord moves aside if its own step is taken, or if the chords after it need the room.
     step = min(max(column * step_count / columns.size, next_free), step_count - left)
+    prove if is_even { step == column / 4 } by { spacing_leaves_room(columns, column) }
     spec before = steps
     steps[step] = chord
     proof silence_is_skipped(before[..step], next_free)

@@ -57,12 +57,31 @@ pub fn write(tab: Tab) -> Text {
 }
 
 fn write_line(tuning: Tuning, bars: [Bar], string: Int) -> Text {
-  parts = bars.map(bar => bar.steps.map(step => write_cell(step[string])).join(""))
+  parts = bars.map(bar => write_bar(bar, string))
   "{string_name(tuning, string).pad_end(2)}|{parts.join("|")}|"
+}
+
+fn write_bar(bar: Bar, string: Int) -> Text {
+  require 0 <= string < string_count
+  claim tab_bars.is_copy_of(result, bar, string)
+
+  var line = ""
+  for at, step in bar.steps {
+    invariant line.size == 4 * at
+    invariant every done in 0..at {
+      line.bytes[4 * done..4 * done + 4] == tab_bars.cell_text(bar.steps[done][string])
+    }
+
+    line += write_cell(step[string])
+  }
+
+  line
 }
 
 // The fret always begins in the second of four columns, so that a chord's numbers line up.
 fn write_cell(cell: Note?) -> Text {
+  claim result == tab_bars.cell_text(cell)
+
   note = cell else return "----"
   lead = if note.technique is :hammer_on | :pull_off | :slide { "" } else { "-" }
   "{lead}{write_note(note)}".pad_end(4, fill: '-')

@@ -94,3 +94,73 @@ proof fn silence_has_no_notes(steps: [Step], string: Int) {
 
   if steps.size > 0 { silence_has_no_notes(steps[..steps.size - 1], string) }
 }
+
+// ## A copied bar reads back
+
+spec fn is_spaced_from(columns: [Step], bar: Bar) -> Bool {
+  is_spaced(columns)
+    and columns.size == 4 * bar.steps.size
+    and every at, step in bar.steps { columns[4 * at + 1] == step }
+}
+
+proof fn spacing_leaves_room(columns: [Step], from: Int) {
+  require 0 <= from <= columns.size
+  decreases columns.size - from
+  claim if is_spaced(columns) {
+    columns[from..].count(is_played) <= columns.size / 4 - (from + 2) / 4
+  }
+
+  if from < columns.size { spacing_leaves_room(columns, from + 1) }
+}
+
+proof fn cell_reads_back(line: [u8], start: Int, cell: Note?) {
+  require 0 <= start <= line.size - 4 and line[start..start + 4] == cell_text(cell)
+  claim not (begins_note(line, start)
+    or begins_note(line, start + 2)
+    or begins_note(line, start + 3))
+  claim begins_note(line, start + 1) == (cell is not none)
+  claim if cell is not none { note_at(line, start + 1) == cell }
+
+  prove every at in 0..4 { line[start + at] == cell_text(cell)[at] }
+
+  if cell is some(note) and note.technique != :muted {
+    prove line.skip(start + 1, digits) == if note.fret < 10 { start + 2 } else { start + 3 }
+    prove fret_at(line, start + 1).parse_digits(10) == note.fret
+    prove not ends_in_slide(line[..start + 1])
+  }
+}
+
+proof fn column_reads_back(line: [u8], bar: Bar, string: Int, column: Int) {
+  require is_copy_of(line, bar, string) and 0 <= column < line.size
+  claim cell_in(line, column) == if column % 4 == 1 { bar.steps[column / 4][string] } else { none }
+  claim if begins_note(line, column) { note_at(line, column) is not none }
+
+  cell_reads_back(line, 4 * (column / 4), bar.steps[column / 4][string])
+}
+
+proof fn copy_has_only_frets(lines: [Text], bar: Bar) {
+  require are_copies_of(lines, bar)
+  claim has_only_frets(lines)
+
+  prove every string, line in lines {
+    every column in 0..line.size {
+      not begins_note(line, column) or note_at(line, column) is not none
+    }
+  } by {
+    column_reads_back(line, bar, string, column)
+  }
+}
+
+proof fn copy_is_spaced(lines: [Text], bar: Bar, columns: [Step]) {
+  require are_copies_of(lines, bar) and are_columns_of(columns, lines)
+  claim is_spaced_from(columns, bar)
+
+  prove columns.size == 4 * bar.steps.size
+  prove every column, chord in columns {
+    every string in 0..string_count {
+      chord[string] == if column % 4 == 1 { bar.steps[column / 4][string] } else { none }
+    }
+  } by {
+    column_reads_back(lines[string], bar, string, column)
+  }
+}
