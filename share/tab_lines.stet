@@ -10,6 +10,7 @@ pub type Line { pub readonly name: Text?, drawing: Text, pub readonly bars: List
 
   // Whatever else counts as a bar, each stretch between the bar lines that has a dash does.
   claim @bars.filter(bar => bar.has('-')) == dashed_parts(@drawing.parts('|'))
+  claim if is_tidy_drawing(@drawing) { @bars == enclosed_parts(@drawing) }
 
 spec fn dashed_parts(parts: [[u8]]) -> [[u8]] {
   parts.filter(part => part.has('-')).map(part => part.trim())
@@ -26,8 +27,18 @@ pub fn rows_in(text: Str) -> List<List<Line>> {
   }
 
   claim if succeeds { are_rows_of(result, strings_among(cut_lines(text))) }
+  claim if is_tidy(text.lines()) { succeeds and are_tidy_rows(result, text.lines()) }
 
-  rows_of(strings_among(cut_lines(text)))
+  lines = cut_lines(text)
+  prove if is_tidy(text.lines()) {
+    are_plain(lines)
+      and are_tidy_strings(with_both_signs(lines), text.lines())
+      and are_whole_rows(with_both_signs(lines))
+  } by {
+    blank_lines_are_skipped(lines, text.lines())
+  }
+
+  rows_of(strings_among(lines))
 }
 
 // Each six strings make a row, in their order.
@@ -44,11 +55,20 @@ fn rows_of(strings: [Line]) -> List<List<Line>> {
     are_rows_of(result, strings) and every row in result { is_even(row) }
   }
 
+  claim if are_whole_rows(strings) { succeeds }
+
   if strings.any(line => line.is_drawn_with_other_signs()) {
     fail Unreadable { reason: "Draw the strings with - and the bar lines with |." }
   }
 
   rows = strings.chunks(string_count).list().map(without_margin)
+  prove are_rows_of(rows, strings)
+  prove if are_whole_rows(strings) {
+    every row in rows { is_even(row) }
+  } by {
+    whole_rows_are_even(rows, strings)
+  }
+
   if rows.any(row => row.any(line => line.bars.size != row[0].bars.size)) {
     fail Unreadable { reason: "Each of the six lines needs the same number of bars." }
   }
@@ -71,11 +91,26 @@ fn strings_among(lines: [Line]) -> List<Line> {
       and every line in result { lines.has(line) }
   }
 
+  claim if are_plain(lines) { succeeds and result == with_both_signs(lines) }
+
   drawn = lines.split_where(line => not line.looks_drawn())
+  prove every block in drawn {
+    every line in block { lines.has(line) and line.looks_drawn() }
+  }
+
   blocks = drawn.map(strings_in)
   strings = blocks.flatten()
+  prove every block in blocks {
+    every line in block { lines.has(line) and line.looks_drawn() }
+  }
+
+  prove every line in strings { lines.has(line) and line.looks_drawn() }
   proof splitting_keeps_strings(lines)
   proof blocks_keep_strings(drawn, blocks)
+  prove if are_plain(lines) { strings == with_both_signs(strings) } by {
+    filter_all(strings, line => line.drawing.has('|') and line.drawing.has('-'))
+  }
+
   if strings.is_empty() or strings.size % string_count != 0 or blocks.any(is_broken_row) {
     fail_for_lines()
   }
@@ -93,6 +128,8 @@ fn strings_in(block: [Line]) -> List<Line> {
   claim if succeeds {
     with_both_signs(result) == with_both_signs(block) and every line in result { block.has(line) }
   }
+
+  claim if every line in block { line.has_both_signs() } { succeeds }
 
   certain = block.filter(line => line.is_surely_a_string())
   if certain.size % string_count != 0 or block.size - certain.size >= string_count {
@@ -124,6 +161,7 @@ fn Line.is_surely_a_string(self) -> Bool {
 fn Line.looks_drawn(self) -> Bool {
   claim never panics
   claim if @drawing.has('|') and @drawing.has('-') { result }
+  claim if @drawing.is_empty() { not result }
 
   if @has_both_signs() { return true }
   if @bars.is_empty() { return false }
@@ -157,7 +195,9 @@ fn has_note(text: Str) -> Bool { text.bytes.any(c => c is '0'..='9' | 'x' | 'X')
 
 fn cut_lines(text: Str) -> List<Line> {
   claim result.size == text.lines().size
-  claim every i, line in result { is_cut_from(line, text.lines()[i]) }
+  claim every i, line in result {
+    is_cut_from(line, text.lines()[i]) and is_cut_tidily(line, text.lines()[i])
+  }
 
   text.lines().map(cut_line)
 }
@@ -173,9 +213,10 @@ spec fn is_cut_from(line: Line, text: Str) -> Bool {
 }
 
 fn cut_line(text: Str) -> Line {
-  claim is_cut_from(result, text)
+  claim is_cut_from(result, text) and is_cut_tidily(result, text)
 
   spaced = text.replace("\u{a0}", " ")  // Web pages often have no-break spaces.
+  prove if is_tidy_line(text) { spaced.trim() == text }
   (name, rest) = cut_name(spaced.trim())
   Line.of(name, rest.trim_start().trim_prefix(":").trim_start())
 }
@@ -185,8 +226,20 @@ fn Line.of(name: Text?, drawing: Str) -> Line {
   claim result.name == name and result.drawing == drawing
 
   parts = drawing.split('|').list()
+  spec is_tidy = is_tidy_drawing(drawing)
+  prove if is_tidy { parts == [""] + enclosed_parts(drawing) + [""] } by { tidy_parts(drawing) }
+  prove if is_tidy {
+    every part in parts { part.trim() == part }
+  } by {
+    tidy_parts(drawing)
+  }
+
   var bars = List<Text>()
   for i, part in parts {
+    invariant if is_tidy {
+      bars == enclosed_parts(drawing)[..min(max(i - 1, 0), parts.size - 2)]
+    }
+
     invariant bars.filter(bar => bar.has('-')) == dashed_parts(drawing.parts('|')[..i])
 
     if is_bar(part, is_enclosed: 0 < i < parts.size - 1) { bars.push(part.trim()) }
@@ -244,4 +297,52 @@ spec fn lacks_only_margin(kept: Line, whole: Line) -> Bool {
     or (kept.name == whole.name
       and kept.drawing == whole.drawing[first_bar_line..]
       and whole.drawing[..first_bar_line].trim_chars(padding).size <= 1)
+}
+
+// ## Tidy text, such as "Copy as text" writes
+
+// Rows of six lines with as many bars as each other, and one empty line between the rows.
+pub spec fn is_tidy(lines: [Str]) -> Bool {
+  lines.size % 7 == 6 and every i, line in lines {
+    if i % 7 == 6 {
+      line == ""
+    } else {
+      is_tidy_line(line) and tidy_bars(line).size == tidy_bars(lines[i - i % 7]).size
+    }
+  }
+}
+
+// A name in two columns, and then the drawing, as in "e |--3-|-5--|".
+pub spec fn is_tidy_line(line: [u8]) -> Bool {
+  line.size > 2
+    and line[0] is 'a'..='g' | 'A'..='G'
+    and line[1] is ' ' | '#' | 'b'
+    and is_tidy_drawing(line[2..])
+}
+
+pub spec fn is_tidy_drawing(drawing: [u8]) -> Bool {
+  drawing.size >= 2
+    and drawing[0] == '|'
+    and drawing[drawing.size - 1] == '|'
+    and (every c in drawing { ' ' < c < 128 })
+    and every part in enclosed_parts(drawing) { part.has('-') }
+}
+
+pub spec fn enclosed_parts(drawing: [u8]) -> [[u8]] {
+  if drawing.size < 2 { [] } else { drawing[1..drawing.size - 1].parts('|') }
+}
+
+pub spec fn tidy_name(line: [u8]) -> [u8] {
+  if line.size < 2 { line } else if line[1] == ' ' { line[..1] } else { line[..2] }
+}
+
+pub spec fn tidy_bars(line: [u8]) -> [[u8]] { enclosed_parts(line[min(line.size, 2)..]) }
+
+pub spec fn are_tidy_rows(rows: [List<Line>], lines: [Str]) -> Bool {
+  7 * rows.size == lines.size + 1 and every r, row in rows {
+    row.size == string_count and every string, line in row {
+      line.name == tidy_name(lines[7 * r + string])
+        and line.bars == tidy_bars(lines[7 * r + string])
+    }
+  }
 }
