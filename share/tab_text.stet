@@ -1,4 +1,6 @@
 // Tabs as plain text, which is how guitarists pass them around.
+part proofs/tab_text
+
 import ./tab { Bar, Fret, Meter, Note, Setup, Tab, Tuning, max_bars, string_count }
 import ./tab_bars { read_bar }
 import ./tab_lines { Line }
@@ -41,24 +43,49 @@ const pitch_names: [Str] = ["C", "C#", "D", "Eb", "E", "F", "F#", "G", "Ab", "A"
 
 // The top string is in lower case, as in "e B G D A E".
 pub fn string_name(tuning: Tuning, string: Int) -> Text {
+  require 0 <= string < string_count
+  claim pitch_class(result) == tuning.pitches[string] % 12
+  claim result.get(0) is some('a'..='g' | 'A'..='G')
+    and result.size <= 2
+    and result.get(1) is none | some('#' | 'b')
+
   name = pitch_names[tuning.pitches[string].floor_mod(12)]
   if string == 0 { name.lower_ascii() } else { Text(name) }
 }
 
 // Writes two bars to a row, with a blank line between the rows.
 pub fn write(tab: Tab) -> Text {
-  var rows = List<Text>()
-  for bars in tab.bars.chunks(2) {
-    lines = List.filled_by(string_count, string => write_line(tab.setup.tuning, bars, string))
-    rows.push(lines.join("\n"))
+  claim is_copy(result.lines(), tab)
+
+  var lines = List<Text>()
+  for row in 0..tab.bars.size.ceil_div(2) {
+    invariant lines.size == max(7 * row - 1, 0) and begins_copy(lines, tab)
+
+    if row > 0 { lines.push("") }
+    bars = tab.bars[2 * row..min(2 * row + 2, tab.bars.size)]
+    for string in 0..string_count {
+      invariant lines.size == 7 * row + string and begins_copy(lines, tab)
+
+      lines.push(write_line(tab.setup.tuning, bars, string))
+    }
   }
 
-  rows.join("\n\n")
+  text = lines.join("\n")
+  proof copy_has_its_lines(text, lines, tab)
+  text
 }
 
 fn write_line(tuning: Tuning, bars: [Bar], string: Int) -> Text {
+  require 0 <= string < string_count
+  proved require bars.size > 0 and every bar in bars { bar.steps.size > 0 }
+  claim is_copied_line(result, tuning, bars, string)
+
   parts = bars.map(bar => write_bar(bar, string))
-  "{string_name(tuning, string).pad_end(2)}|{parts.join("|")}|"
+  (name, drawing) = (string_name(tuning, string), "|{parts.join("|")}|")
+  proof drawing_has_its_parts(drawing, parts, bars, string)
+  line = name.pad_end(2) + drawing
+  prove line.bytes[2..] == drawing and tab_lines.tidy_name(line) == name
+  line
 }
 
 fn write_bar(bar: Bar, string: Int) -> Text {

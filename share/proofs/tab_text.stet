@@ -1,0 +1,116 @@
+part of tab_text
+
+// ## What `write` writes
+
+spec fn is_copy(lines: [Str], tab: Tab) -> Bool {
+  lines.size == 7 * tab.bars.size.ceil_div(2) - 1 and begins_copy(lines, tab)
+}
+
+spec fn begins_copy(lines: [[u8]], tab: Tab) -> Bool {
+  every i, line in lines {
+    if i % 7 == 6 {
+      line == ""
+    } else {
+      is_copied_line(line, tab.setup.tuning, row_bars(tab, i / 7), i % 7)
+    }
+  }
+}
+
+spec fn row_bars(tab: Tab, row: Int) -> [Bar] {
+  if 0 <= 2 * row < tab.bars.size { tab.bars[2 * row..min(2 * row + 2, tab.bars.size)] } else { [] }
+}
+
+spec fn is_copied_line(line: [u8], tuning: Tuning, bars: [Bar], string: Int) -> Bool {
+  0 <= string < string_count
+    and tab_lines.is_tidy_line(line)
+    and pitch_class(tab_lines.tidy_name(line)) == tuning.pitches[string] % 12
+    and are_copied_bars(tab_lines.tidy_bars(line), bars, string)
+}
+
+spec fn are_copied_bars(parts: [[u8]], bars: [Bar], string: Int) -> Bool {
+  parts.size == bars.size and every i, part in parts { tab_bars.is_copy_of(part, bars[i], string) }
+}
+
+proof fn bar_has_plain_signs(part: [u8], bar: Bar, string: Int) {
+  require tab_bars.is_copy_of(part, bar, string) and bar.steps.size > 0
+  claim part.has('-') and every c in part { ' ' < c < 128 and c != '|' }
+
+  prove every at, c in part { c == tab_bars.cell_text(bar.steps[at / 4][string])[at % 4] } by {
+    prove part[4 * (at / 4)..4 * (at / 4) + 4] == tab_bars.cell_text(bar.steps[at / 4][string])
+  }
+
+  prove part[0] == '-' or part[2] == '-' or part[3] == '-'
+}
+
+proof fn joined_parts_split(parts: [[u8]]) {
+  require parts.size > 0 and every part in parts {
+    every c in part { ' ' < c < 128 and c != '|' }
+  }
+
+  claim parts.join("|").parts('|') == parts
+  claim every c in parts.join("|") { ' ' < c < 128 }
+
+  (earlier, last) = (parts[..parts.size - 1], parts[parts.size - 1])
+  parts_join(earlier.join("|"), '|', last)
+  if earlier.size > 0 { joined_parts_split(earlier) }
+}
+
+proof fn drawing_has_its_parts(drawing: [u8], parts: [[u8]], bars: [Bar], string: Int) {
+  require bars.size > 0 and every bar in bars { bar.steps.size > 0 }
+  require are_copied_bars(parts, bars, string) and drawing == "|" + parts.join("|") + "|"
+  claim tab_lines.is_tidy_drawing(drawing) and tab_lines.enclosed_parts(drawing) == parts
+
+  prove every i, part in parts {
+    part.has('-') and every c in part { ' ' < c < 128 and c != '|' }
+  } by {
+    bar_has_plain_signs(part, bars[i], string)
+  }
+
+  joined_parts_split(parts)
+  prove drawing[1..drawing.size - 1] == parts.join("|")
+}
+
+proof fn joined_lines_split(lines: [[u8]]) {
+  require lines.size > 0 and lines[lines.size - 1].size > 0
+  require every line in lines {
+    every c in line { ' ' <= c }
+  }
+
+  claim lines.join("\n").line_list() == lines
+
+  if lines.size > 1 {
+    join_from_front(lines)
+    joined_lines_split(lines[1..])
+    text = lines.join("\n")
+    prove text[lines[0].size] == '\n' and every at in 0..lines[0].size { ' ' <= text[at] }
+    prove text.find_or_end('\n') == lines[0].size
+    prove text[lines[0].size + 1..] == lines[1..].join("\n") and text[..lines[0].size] == lines[0]
+  }
+}
+
+proof fn join_from_front(lines: [[u8]]) {
+  require lines.size > 1
+  claim lines.join("\n") == lines[0] + "\n" + lines[1..].join("\n")
+
+  if lines.size > 2 {
+    join_from_front(lines[..lines.size - 1])
+    prove lines[1..][..lines.size - 2] == lines[..lines.size - 1][1..]
+  }
+}
+
+proof fn copy_has_its_lines(text: Str, lines: [[u8]], tab: Tab) {
+  require lines.size == 7 * tab.bars.size.ceil_div(2) - 1 and begins_copy(lines, tab)
+  require text == lines.join("\n")
+  claim text.lines() == lines
+
+  prove every line in lines { line == "" or tab_lines.is_tidy_line(line) }
+  prove every line in lines {
+    every at, c in line { ' ' <= c }
+  } by {
+    if at >= 2 { prove c == line[2..][at - 2] }
+  }
+
+  prove tab_lines.is_tidy_line(lines[0]) and tab_lines.is_tidy_line(lines[lines.size - 1])
+
+  joined_lines_split(lines)
+}
