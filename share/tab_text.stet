@@ -133,13 +133,26 @@ pub fn read(text: Str, setup: Setup) -> Tab {
     is_tuned_by(tab_lines.rows_in(text), setup.tuning, result.setup.tuning)
   }
 
+  // A copy is never refused, and it reads back in any form that has the same time.
+  claim every tab: Tab {
+    if is_copy(text.lines(), tab) and tab.setup.meter == setup.meter {
+      succeeds
+        and result.bars == tab.bars
+        and result.setup.tuning
+          == if tab.setup.tuning == :standard { setup.tuning } else { tab.setup.tuning }
+    }
+  }
+
+  proof copy_is_tidy(text.lines())
   rows = tab_lines.rows_in(text)
+  proof copy_has_its_rows(text.lines(), rows)
   bars = read_bars(rows, setup.meter)
   if not (1 <= bars.size <= max_bars) {
     fail Unreadable { reason: "That has {bars.size} bars, and a passage has 1 to {max_bars}." }
   }
 
   tuning = tuning_of(rows, setup.tuning)
+  proof names_leave_no_choice(rows, setup.tuning, tuning)
   Tab { setup: Setup { ..setup, tuning }, bars }
 }
 
@@ -163,8 +176,21 @@ fn read_bars(rows: [List<Line>], meter: Meter) -> List<Bar> {
     has_bars_of(result, rows) and every bar in result { bar.steps.size == meter.steps_per_bar() }
   }
 
+  claim every tab: Tab {
+    if are_copied_rows(rows, tab) and tab.setup.meter == meter { succeeds and result == tab.bars }
+  }
+
+  texts = bar_texts(rows)
+  proof copy_has_its_bars(rows, texts)
   var bars = List<Bar>()
-  for lines in bar_texts(rows) { bars.push(read_bar(lines, meter, bars.size + 1)) }
+  for i, lines in texts {
+    invariant every tab: Tab {
+      if are_copied_rows(rows, tab) and tab.setup.meter == meter { bars == tab.bars[..i] }
+    }
+
+    bars.push(read_bar(lines, meter, i + 1))
+  }
+
   bars
 }
 
@@ -188,6 +214,13 @@ spec fn are_texts_of(texts: [List<Text>], rows: [List<Line>]) -> Bool {
     bars_on(rows, string).size == texts.size
       and every i, lines in texts { lines[string] == bars_on(rows, string)[i] }
   }
+}
+
+// A tab that's copied as text, and pasted into a fresh form with the same time, comes back with the
+// same notes and the same tuning. Text doesn't give the capo.
+pub proof fn copy_reads_back(tab: Tab) {
+  claim read(write(tab), Setup { meter: tab.setup.meter })
+    == Tab { setup: Setup { ..tab.setup, capo: 0 }, bars: tab.bars }
 }
 
 // ## Tunings

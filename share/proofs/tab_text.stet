@@ -114,3 +114,95 @@ proof fn copy_has_its_lines(text: Str, lines: [[u8]], tab: Tab) {
 
   joined_lines_split(lines)
 }
+
+// ## What `read` makes of it
+
+spec fn are_copied_rows(rows: [List<Line>], tab: Tab) -> Bool {
+  every string in 0..string_count { are_copied_bars(bars_on(rows, string), tab.bars, string) }
+}
+
+proof fn copy_is_tidy(lines: [Str]) {
+  claim every tab: Tab {
+    if is_copy(lines, tab) { tab_lines.is_tidy(lines) }
+  } by {
+    prove every i, line in lines {
+      if i % 7 != 6 { tab_lines.tidy_bars(line).size == row_bars(tab, i / 7).size }
+    }
+  }
+}
+
+proof fn copy_has_its_rows(lines: [Str], rows: [List<Line>]) {
+  claim every tab: Tab {
+    if is_copy(lines, tab) and tab_lines.are_tidy_rows(rows, lines) {
+      are_copied_rows(rows, tab)
+        and rows.size > 0
+        and every row in rows { spells(row, tab.setup.tuning) }
+    }
+  } by {
+    prove every r in 0..rows.size {
+      every string in 0..string_count {
+        is_copied_line(lines[7 * r + string], tab.setup.tuning, row_bars(tab, r), string)
+      }
+    } by {
+      prove (7 * r + string) / 7 == r and (7 * r + string) % 7 == string
+    }
+
+    prove every string in 0..string_count {
+      are_copied_bars(bars_on(rows, string), tab.bars, string)
+    } by {
+      rows_have_first_bars(rows, tab, string)
+    }
+  }
+}
+
+proof fn rows_have_first_bars(rows: [List<Line>], tab: Tab, string: Int) {
+  require 0 <= string < string_count and 2 * rows.size <= tab.bars.size + 1
+  require every r, row in rows {
+    row.size == string_count and are_copied_bars(row[string].bars, row_bars(tab, r), string)
+  }
+
+  claim are_copied_bars(
+    bars_on(rows, string),
+    tab.bars[..min(2 * rows.size, tab.bars.size)],
+    string,
+  )
+
+  if rows.size > 0 { rows_have_first_bars(rows[..rows.size - 1], tab, string) }
+}
+
+proof fn copy_has_its_bars(rows: [List<Line>], texts: [List<Text>]) {
+  require are_texts_of(texts, rows)
+  claim every tab: Tab {
+    if are_copied_rows(rows, tab) {
+      texts.size == tab.bars.size
+        and every i, lines in texts { tab_bars.are_copies_of(lines, tab.bars[i]) }
+    }
+  } by {
+    prove bars_on(rows, 0).size == texts.size
+  }
+}
+
+proof fn names_leave_no_choice(rows: [List<Line>], chosen: Tuning, tuning: Tuning) {
+  require is_tuned_by(rows, chosen, tuning)
+  claim every named: Tuning {
+    if rows.size > 0 and every row in rows { spells(row, named) } {
+      tuning == if named == :standard { chosen } else { named }
+    }
+  } by {
+    names_spell_one_tuning(rows[0], named, tuning)
+    names_spell_one_tuning(rows[0], named, :standard)
+  }
+}
+
+proof fn names_spell_one_tuning(row: [Line], one: Tuning, other: Tuning) {
+  require spells(row, one)
+  claim has_all_names(row) and spells(row, other) == (one == other)
+
+  if spells(row, other) {
+    prove every string in 0..string_count {
+      one.pitches[string] % 12 == other.pitches[string] % 12
+    } by {
+      prove row[string].name is some(name) and pitch_class(name) == one.pitches[string] % 12
+    }
+  }
+}
