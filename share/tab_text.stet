@@ -31,6 +31,11 @@ pub fn read_note(text: Str) -> Note? {
   on_fret(typed, :picked)
 }
 
+// The editor keeps each note as text, so this is what stops it from changing one.
+pub proof fn note_reads_back(note: Note) {
+  claim read_note(write_note(note)) == note by { cases note.technique }
+}
+
 fn on_fret(number: Str, technique: tab.Technique) -> Note? {
   require technique != :muted
 

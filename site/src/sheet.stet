@@ -1,5 +1,7 @@
 // A tab while it's being typed, when a cell may not make sense yet.
-import ../../share/tab { Bar, Setup, Tab, max_bars, string_count }
+part proofs/sheet
+
+import ../../share/tab { Bar, Note, Setup, Tab, max_bars, string_count }
 import ../../share/tab_text
 
 const max_steps = 16
@@ -19,9 +21,30 @@ pub data Place { bar: Int, step: Int, string: Int }
 pub fn Place.index(self) -> Int { (@bar * max_steps + @step) * string_count + @string }
 
 pub fn Sheet.of_tab(tab: Tab) -> Sheet {
+  claim result.setup == tab.setup and result.bar_count == tab.bars.size
+  claim result.cells.size == cell_count
+  claim every place: Place {
+    if result.has_place(place) { result.note_at(place) == note_in(tab, place) }
+  }
+
   var sheet = Sheet { setup: tab.setup, bar_count: tab.bars.size }
-  for place in sheet.places() {
+  places = sheet.places()
+  for done, place in places {
+    invariant sheet.setup == tab.setup
+      and sheet.bar_count == tab.bars.size
+      and sheet.cells.size == cell_count
+    invariant every other: Place {
+      if sheet.has_place(other) {
+        sheet.note_at(other) == if places[..done].has(other) { note_in(tab, other) } else { none }
+      }
+    }
+
     if tab.bars[place.bar].steps[place.step][place.string] is some(note) {
+      proof tab_text.note_reads_back(note)
+      prove every other: Place {
+        if sheet.has_place(other) and other.index() == place.index() { other == place }
+      }
+
       sheet.cells[place.index()] = tab_text.write_note(note)
     }
   }
@@ -31,10 +54,20 @@ pub fn Sheet.of_tab(tab: Tab) -> Sheet {
 
 // Returns the cells that show, in the order that they're played.
 fn Sheet.places(self) -> List<Place> {
+  claim every place: Place { result.has(place) == @has_place(place) }
+
   var places = List<Place>()
   for bar in 0..@bar_count {
+    invariant @lists_before(places, Place { bar, step: 0, string: 0 })
+
     for step in 0..@setup.meter.steps_per_bar() {
-      for string in 0..string_count { places.push(Place { bar, step, string }) }
+      invariant @lists_before(places, Place { bar, step, string: 0 })
+
+      for string in 0..string_count {
+        invariant @lists_before(places, Place { bar, step, string })
+
+        places.push(Place { bar, step, string })
+      }
     }
   }
 
@@ -49,12 +82,26 @@ pub fn Sheet.first_mistake(self) -> Place? {
 
 // A cell with a mistake in it is left silent.
 pub fn Sheet.tab(self) -> Tab {
+  require @cells.size == cell_count
+  claim never panics
+  claim result.setup == @setup and result.bars.size == @bar_count
+  claim every place: Place {
+    if @has_place(place) { note_in(result, place) == @note_at(place) }
+  }
+
   var bars = List.filled(@bar_count, Bar.silent(@setup.meter))
   for place in @places() {
     bars[place.bar].steps[place.step][place.string] = tab_text.read_note(@cells[place.index()])
   }
 
   Tab { setup: @setup, bars }
+}
+
+// A pasted tab goes through a sheet on its way to the server, and so does one that's corrected.
+pub proof fn sheet_keeps_tab(tab: Tab) {
+  claim Sheet.of_tab(tab).tab() == tab
+
+  same_notes_same_tab(Sheet.of_tab(tab), Sheet.of_tab(tab).tab(), tab)
 }
 
 // Moving goes on into the next bar, and stops at the tab's edges.
