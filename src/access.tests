@@ -1,13 +1,15 @@
 import calls { Seen }
 import server/access_test { Customer }
-import server/scenarios { anonymous }
+import server/scenarios { anonymous, checkpoint }
 import server/two_worlds
-import ./account { joined, signed_in }
+import ./account { joined, mailed_code, signed_in }
 import ./comments
 import ./corrections { cast, suggest }
 import ./main { play }
 import ./passages { add_passage, details_of }
 import ./people { invited }
+import ./verdicts { open_vote, settle }
+import ./reset
 
 // This fails if a user can see or change what's another's, or use what's only for staff. It finds
 // each export by itself. What contributors are meant to share is listed here.
@@ -43,6 +45,30 @@ test "only moderators can tell what a member's email address is" with scenarios 
 
     _ = suggest(bo, add_passage(bo), [7, 2, 3])
   })
+}
+
+// Nor would the first test notice if a `:shared` route were opened to visitors. This leaves out
+// signing in, where the visitor would try the scene's real passwords and get a random cookie.
+test "a visitor can't tell whether the site has anything in it" with scenarios {
+  set_time_limit(5m)
+  two_worlds.run(
+    play,
+    worlds => {
+      (admin, ann, visitor) = (signed_in("admin"), joined("ann"), anonymous())
+
+      // This shows the test how to call the one route that needs a mailed code.
+      since = checkpoint()
+      admin.send(Server.people.invite("Bo", "bo@example.com", :contributor))
+      visitor.send(Server.reset.set_password(mailed_code("bo", since), "a-password"))
+
+      _ = worlds.secretly(owner: ann, outsiders: [copy visitor], () => {
+        (closed_id, open_id) = (open_vote(admin, [copy ann], []), open_vote(ann, [], [copy admin]))
+        _ = settle(admin, closed_id)
+        ann.post_call(Server.comments.add(open_id, "It's a 7 on the record."))
+      })
+    },
+    except: ["POST /_calls/account/sign_in"],
+  )
 }
 
 // List what a lower role may use after `except`, so that a route that's added later is refused too.
