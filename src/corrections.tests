@@ -6,6 +6,7 @@ import ./account { joined, signed_in }
 import ./main { play }
 import ./passages { add_passage, drawn }
 import ./verdicts { settle }
+import ./board
 
 with scenarios
 
@@ -90,6 +91,28 @@ test "its author or a moderator can withdraw a correction, until someone votes" 
       remover.send(withdraw)
       expect cast(bo, id, :oppose) fails e and e.message.contains("may have been withdrawn")
     }
+  })
+}
+
+test "when a vote and a withdrawal race, just one of them is saved" {
+  play(() => {
+    (ann, bo) = (joined("ann"), joined("bo"))
+    id = suggest(ann, add_passage(ann), [7, 2, 3])
+    simulate(only: [], () => {
+      statuses = tasks.map_index(2, i => {
+        if i == 0 {
+          bo.post_call(Server.corrections.vote(id, :support)).status()
+        } else {
+          ann.post_call(Server.corrections.withdraw(id)).status()
+        }
+      })
+
+      if statuses[0] == 200 {
+        expect statuses[1] == 403 and sides(ann, id) == "bo / "
+      } else {
+        expect statuses == [404, 200] and bo.send(Server.board.open()).cards.is_empty()
+      }
+    })
   })
 }
 
