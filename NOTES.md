@@ -21,6 +21,8 @@ Votes:
 - Nobody votes on their own correction.
 - Each person has one vote on a correction. Only they can cast it, change it or take it back.
 - A correction is never reworded, so a vote is always for what its voter saw.
+- Only its author, or a moderator, can withdraw a correction, and only while it's open and has no
+  votes. Its comments go with it.
 - Only a moderator closes a vote. Moderators may vote too, and may close the vote on their own
   correction. Each closed vote shows who closed it.
 - A closed vote never changes, and is never removed.
@@ -53,9 +55,9 @@ Pasting:
   number of bars are fixed when it's added.
 - Whoever added a passage, or a moderator, can edit its titles and tempo, and can remove it while it
   has no corrections.
+- In a pasted tab, a note under either digit of a two-digit fret joins that chord. If a string has a
+  note under each digit, the second comes after the chord.
 - A correction has to change something, and can't repeat one that's still open.
-- Its author, or a moderator, can withdraw an open correction while it has no votes. Its comments go
-  with it.
 - A moderator's decision is refused if the count has changed since they saw it.
 - A closed vote keeps the rivals who backed it, with their record as it stood then.
 - Rivalry isn't permanent. A pair who go on to agree stop being rivals, and if they were the last

@@ -51,27 +51,64 @@ These hold for every change that the server can make, given that Stet's store wo
   the same bar first.
 - The running totals that rivals are found from always equal a recount of the closed votes.
 - Only a moderator closes a vote, and a closed vote is never changed or removed.
-- Nobody casts, changes or removes someone else's vote, and a correction is never reworded.
+- Nobody votes on their own correction, or casts, changes or removes someone else's vote.
+- A correction is proposed in its author's own name, and is never reworded. Only its author or a
+  moderator withdraws it, and only while it's open and has no votes.
 - A passage's tab changes only when a correction is accepted. The bars that it changes then come out
   as proposed, and the others stay as they were.
+- A passage stays in the name of whoever added it. Only they or a moderator change or remove it, and
+  it stays while it has corrections.
+- A comment is posted in its author's own name, and is never reworded. Only they or a moderator
+  remove it, unless its correction is withdrawn, which takes all of its comments along.
+- Only a moderator sets someone else's name.
 
-The function that decides who may vote is proved to allow everyone but the author, while the vote is
-open. A correction that has its author's vote also can't be saved, which is checked on every save.
+All but the running totals are also checked on every save. Rows that another release saved are
+checked at a start, but only for an author's own vote, and for a missing passage or correction.
 
-The function that reads a pasted tab is proved to keep the capo and the time that it's given.
+A server that refused everything would keep those rules, so these say what it accepts:
+- A vote is taken just when the correction is open and isn't the voter's own. It's saved as it was
+  sent, or taken back, and no other vote or row changes.
+- A proposal is taken just when its passage exists, the bars that it changes are still as its author
+  saw them, and it repeats no open correction. It's saved as it was sent, made to today's tab.
+- Its author or a moderator can withdraw any open correction that has no votes.
+- A moderator can close an open vote just when its count and outcome are as they saw them, and it
+  closes with that count and outcome.
+- A passage that has a note, and a comment on a correction that exists, are saved as they were sent.
+
+Those are about the function that handles each request, once Stet has worked out who sent it. Apart
+from voting, they don't rule out a panic, which would save nothing.
+
+Of pasting, for any text at all:
+- The reader always ends, with a tab or a reason for refusing, and keeps the capo and the time.
+- Every line that has a | and a - is read as a string, and every stretch between its bar lines that
+  has a dash arrives as a bar, in order. All that can be left out is one sign before the first |,
+  such as the dash in `e-|`. Lines without both signs, and bars with no dash, are only tested.
+- In each bar, each string plays the notes that were found on its line, in order, and no others. A
+  number that follows a dash is found as that fret. Finding the rest, reading their marks, and which
+  step each goes on are only tested.
+- The rows in which six names were found all spell one tuning. The tab gets that tuning, unless it's
+  Standard or there's no such row, and then it keeps the one that was chosen. Finding the names is
+  only tested.
+
+And for any passage:
+- Its copy as text is never refused by a fresh form with the same Time, and comes back with the same
+  tuning, and the same notes and marks on the same steps. The text doesn't give the capo.
+- A tab that's put in the editor, and not typed in, comes out unchanged.
 
 ## What's only tested
-- That an allowed vote, proposal or closing is saved as it was sent, including across races, lost
-  replies and crashes.
-- Who may change passages and comments, which is also checked on every save, and who may withdraw a
-  correction.
-- That visitors see nothing, and only moderators see email addresses. Everything else is open to all
-  contributors, so no table is private.
-- All that the page shows, and the editor. The pitches and timing of playback are tested, but not how
-  it sounds.
-- The rest of pasting: that every bar arrives, how marks and tunings are read, and that a copied
-  passage comes back the same. Those tests draw tabs in many layouts, but telling a string from a
-  title or a divider goes by its looks.
+- That a request reaches its function once, and its change lasts, across races, lost replies and
+  crashes.
+- That an allowed edit or removal of a passage, removal of a comment or change of name goes through.
+- Accounts, roles and invitations.
+- That visitors see nothing, and only moderators see email addresses. Each is tested by comparing
+  the replies to an outsider on two sites that differ only in the secret. Everything else is open to
+  all contributors, so no table is private.
+- All that the queries report and the page shows, typing in the editor, and that the Copy and Paste
+  buttons use the proved functions. The pitches and timing of playback are tested, but not how it
+  sounds.
+- The parts of pasting that are named above, and that an ordinary tab which isn't a copy is accepted.
+  Those tests draw tabs in many layouts, but telling a string from a title or a divider goes by its
+  looks.
 - Size: test/large_site.py runs 60 voters. Closing a vote updates every pair of its voters, which
   took about 0.2 s with 300 of them. It hasn't been tried with thousands.
 
@@ -79,10 +116,12 @@ Nothing stops one person with two email addresses from making themselves a pair 
 from votes being public and moderators being able to disable accounts.
 
 ## Reading the code
-- share/ has the rules as plain functions. Start with voting.stet.
+- share/ has the rules as plain functions. Start with voting.stet. For pasting, start with `read` in
+  tab_text.stet, which finds the rows with tab_lines.stet and their notes with tab_bars.stet.
 - src/ is the server. state.stet has the tables and what every change must obey, history.stet has
   the spec's rule as it's proved, and access.stet says who may do what.
 - site/ is the page, which starts in site/src/app.stet.
+- A module's lemmas are in the folder proofs/ beside it.
 
 The page uses Stet's look, data tables, dialogs, menus, tabs, toasts, tooltips and code field. It
 leaves extra/diff_view, which compares lines of text where a tab has to be compared note by note,
