@@ -132,6 +132,7 @@ fn strings_in(block: [Line]) -> List<Line> {
   claim if every line in block { line.has_both_signs() } { succeeds }
 
   certain = block.filter(line => line.is_surely_a_string())
+  proof no_string_is_in_doubt(block)
   if certain.size % string_count != 0 or block.size - certain.size >= string_count {
     return block.list()
   }

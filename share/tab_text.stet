@@ -276,9 +276,11 @@ fn tuning_of(rows: [List<Line>], chosen: Tuning) -> Tuning {
   }
 
   named = rows.filter(row => row.all(line => line.name is not none))
+  prove every row in named { rows.has(row) and has_all_names(row) }
   tunings = named.map(row => tuning_spelled(row))
   first = tunings.first() else return chosen
   if tunings.find_where(tuning => tuning != first) is some(i) {
+    prove every tuning: Tuning { not (spells(named[0], tuning) and spells(named[i], tuning)) }
     (earlier, later) = (names_in(named[0]), names_in(named[i]))
     fail Unreadable { reason: "The rows name different tunings: {earlier}, and then {later}." }
   }
@@ -293,6 +295,10 @@ fn tuning_spelled(row: [Line]) -> Tuning {
   claim every tuning: Tuning { spells(row, tuning) == (succeeds and result == tuning) }
 
   pitches = row.map(line => pitch_named(line.name else panic("it has all six")).floor_mod(12))
+  prove every tuning: Tuning {
+    spells(row, tuning) == (tuning.pitches.map(pitch => pitch.floor_mod(12)) == pitches)
+  }
+
   found = Tuning.all.first_where(it => it.pitches.map(pitch => pitch.floor_mod(12)) == pitches)
   found else fail Unreadable {
     reason: "The strings are named {names_in(row)}, which isn't one of this site's tunings.",

@@ -17,6 +17,12 @@ proof fn splitting_keeps_strings(lines: [Line]) {
   }
 }
 
+proof fn no_string_is_in_doubt(block: [Line]) {
+  claim with_both_signs(block.filter(line => line.is_surely_a_string())) == with_both_signs(block)
+
+  if block.size > 0 { no_string_is_in_doubt(block[..block.size - 1]) }
+}
+
 proof fn blocks_keep_strings(blocks: [[Line]], kept: [[Line]]) {
   require kept.size == blocks.size
   require every i, block in blocks { with_both_signs(kept[i]) == with_both_signs(block) }

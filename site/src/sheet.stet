@@ -90,7 +90,14 @@ pub fn Sheet.tab(self) -> Tab {
   }
 
   var bars = List.filled(@bar_count, Bar.silent(@setup.meter))
-  for place in @places() {
+  places = @places()
+  for done, place in places {
+    invariant bars.size == @bar_count
+      and every bar in bars { bar.steps.size == @setup.meter.steps_per_bar() }
+    invariant every other in places[..done] {
+      bars[other.bar].steps[other.step][other.string] == @note_at(other)
+    }
+
     bars[place.bar].steps[place.step][place.string] = tab_text.read_note(@cells[place.index()])
   }
 
