@@ -171,6 +171,13 @@ test "a remark after the last bar isn't a bar" {
   expect bars_in(row.replace("\n", "{remark}\n")) == bars_in(row)
 }
 
+test "a remark isn't played when the last bar has no | after it" {
+  remark = each(" x2", "  (play 4 times)", "\t2nd time", " ×2", " 0:45")
+  row = row_of("e B G D A E", each("|", ""), c_then_g).replace("|\n", "\n")
+  expect bars_in(row.replace_first("\n", "{remark}\n")) == bars_in(row)
+  expect bars_in(row.replace("\n", "{remark}\n")) == bars_in(row)
+}
+
 test "a first bar may begin with a note, and be as short as one chord" {
   expect bars_in(row_of("ex B1 G0 Dh2 A3 E-", "|", ["----|"; 6]))
     == ["0:0:x 0:1:1 0:2:0 0:4:3 4:3:h2", ""]
