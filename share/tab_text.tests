@@ -265,7 +265,14 @@ table Closing     | text: Str {
   bar_line        | "|"
   double_bar_line | "||"
   repeat_count    | "|x2"
-  remark          | "| 3 times, let ring"
+}
+
+table Remark   | text: Str {
+  nothing      | ""
+  repeat_count | " x2"
+  in_brackets  | "\t(4X)"
+  words        | " 3 times, let ring"
+  time         | "  0:45"
 }
 
 table Heading | text: Str {
@@ -283,7 +290,14 @@ type StepNumber = Int where 0 <= it < 8
 type Part = rest | once(StepNumber, Digit) | held(Digit) | scratched
 type Playing = strummed(Part) | picked([Part; 6])
 
-data Layout { heading: Heading, is_named: Bool, opening: Opening, closing: Closing }
+data Layout {
+  heading: Heading,
+  is_named: Bool,
+  opening: Opening,
+  closing: Closing,
+  remarks: [Remark; 6],
+}
+
 data DrawnRow { layout: Layout, bars: List<Playing> } where 1 <= bars.size <= 2
 type DrawnRows = List<DrawnRow> where 1 <= it.size <= 4
 
@@ -315,7 +329,8 @@ fn Part.note_at(self, step: Int) -> Note? {
 
 fn DrawnRow.text(self, names: Str) -> Text {
   lines = List.filled_by(6, string => {
-    "{@bars.map(bar => bar.part(string).text()).join("|")}{@layout.closing.text}"
+    bars = @bars.map(bar => bar.part(string).text()).join("|")
+    "{bars}{@layout.closing.text}{@layout.remarks[string].text}"
   })
 
   shown = if @layout.is_named { names } else { "" }
