@@ -9,7 +9,7 @@ pub type Line { pub readonly name: Text?, drawing: Text, pub readonly bars: List
   claim if @name is some(name) { name.get(0) is some('a'..='h' | 'A'..='H') }
 
   // Whatever else counts as a bar, each stretch between the bar lines that has a dash does.
-  claim @bars.filter(bar => bar.has('-')) == dashed_parts(@drawing.parts('|'))
+  claim @bars.filter(bar => bar.has('-')) == dashed_parts(without_remark(@drawing).parts('|'))
   claim if is_tidy_drawing(@drawing) { @bars == enclosed_parts(@drawing) }
 
 spec fn dashed_parts(parts: [[u8]]) -> [[u8]] {
@@ -150,7 +150,7 @@ fn is_broken_row(block: [Line]) -> Bool {
 
 fn Line.has_both_signs(self) -> Bool { @drawing.has('|') and @drawing.has('-') }
 
-fn Line.first_word(self) -> Str { @drawing.cut(' ').0 }
+fn Line.first_word(self) -> Str { @drawing.words().first() else "" }
 
 fn Line.is_dashed(self) -> Bool { @first_word().contains("--") and not has_words(@drawing) }
 
@@ -169,7 +169,7 @@ fn Line.looks_drawn(self) -> Bool {
   if @drawing.has('|') { return not has_words(@drawing.cut_last('|').0) }
   word = @first_word()
   if word.contains("--") and has_note(word) { return true }
-  word.size > 1 and not has_words(word) and (has_stroke(word) or word.trim_chars("x").is_empty())
+  is_stretch_of_string(word) and not has_words(word)
 }
 
 // Such a line's bars, or the columns of its notes, would come out wrong.
@@ -187,6 +187,10 @@ const note_signs = ascii_set(`0123456789bhprstvxX/\() `)
 const strokes: [Str] = ["-", "~", "=", "_", "–", "—", "−", "─"]
 
 fn has_stroke(text: Str) -> Bool { strokes.any(stroke => text.contains(stroke)) }
+
+fn is_stretch_of_string(word: Str) -> Bool {
+  word.size > 1 and (has_stroke(word) or word.trim_chars("x").is_empty())
+}
 
 fn has_words(text: Str) -> Bool {
   text.bytes.any(c => letters.has(c) and not mark_letters.has(c))
@@ -226,7 +230,8 @@ fn Line.of(name: Text?, drawing: Str) -> Line {
   proved require if name is some(text) { text.get(0) is some('a'..='h' | 'A'..='H') }
   claim result.name == name and result.drawing == drawing
 
-  parts = drawing.split('|').list()
+  drawn = without_remark(drawing)
+  parts = drawn.split('|').list()
   spec is_tidy = is_tidy_drawing(drawing)
   prove if is_tidy { parts == [""] + enclosed_parts(drawing) + [""] } by { tidy_parts(drawing) }
   prove if is_tidy {
@@ -241,12 +246,31 @@ fn Line.of(name: Text?, drawing: Str) -> Line {
       bars == enclosed_parts(drawing)[..min(max(i - 1, 0), parts.size - 2)]
     }
 
-    invariant bars.filter(bar => bar.has('-')) == dashed_parts(drawing.parts('|')[..i])
+    invariant bars.filter(bar => bar.has('-')) == dashed_parts(drawn.parts('|')[..i])
 
     if is_bar(part, is_enclosed: 0 < i < parts.size - 1) { bars.push(part.trim()) }
   }
 
   Line { name, drawing, bars }
+}
+
+// With no | after the last bar, a remark such as "x2" is only set off from it by a space.
+fn without_remark(drawing: Str) -> Str {
+  claim drawing.starts_with(result)
+  claim result == drawing or is_set_off(drawing.bytes[result.size..])
+
+  last_part = (drawing.cut_last('|').1 else drawing).trim_start()
+  word = last_part.words().first() else return drawing
+  rest = last_part.trim_prefix(word)
+  is_only_notes = rest.trim().lower_ascii().replace("~", "").trim_chars(note_signs).is_empty()
+  is_remark = is_set_off(rest) and (is_repeat_count(rest.trim()) or not is_only_notes)
+  may_end_line = is_stretch_of_string(word) or is_repeat_count(word)
+  if may_end_line and is_remark { drawing.trim_suffix(rest) } else { drawing }
+}
+
+// Whether this begins with a space, and has nothing more of a string in it.
+fn is_set_off(rest: [u8]) -> Bool {
+  rest.first() is some(c) and c.is_space() and not (rest.has('-') or rest.has('|'))
 }
 
 fn cut_name(line: Str) -> (Text?, Str) {
@@ -263,10 +287,10 @@ fn cut_name(line: Str) -> (Text?, Str) {
 fn is_bar(part: Str, is_enclosed: Bool) -> Bool {
   if part.has('-') { return true }
   if not (has_note(part) or has_stroke(part)) { return false }
-  is_set_off = part[0].is_space()
+  is_spaced = part[0].is_space()
   is_wordy = has_words(part) or is_repeat_count(part)
-  if is_enclosed { return not (is_set_off and is_wordy) }
-  not (is_set_off or is_wordy) and (has_stroke(part) or part.trim_chars(note_signs).is_empty())
+  if is_enclosed { return not (is_spaced and is_wordy) }
+  not (is_spaced or is_wordy) and (has_stroke(part) or part.trim_chars(note_signs).is_empty())
 }
 
 fn is_repeat_count(part: Str) -> Bool {

@@ -165,7 +165,7 @@ test "what's in the margin isn't a bar" {
 }
 
 test "a remark after the last bar isn't a bar" {
-  remark = each("x2", "(4X)", "×2", "\t2", "\u{a0}2", " x2 |", "0:45", "2nd time")
+  remark = each("x2", "(4X)", "×2", "\t2", "\u{a0}2", " x2 |", "0:45", "2nd time", "x2 x2")
   row = row_of("e B G D A E", "|", c_then_g)
   expect bars_in(row.replace_first("\n", "{remark}\n")) == bars_in(row)
   expect bars_in(row.replace("\n", "{remark}\n")) == bars_in(row)
@@ -176,6 +176,17 @@ test "a remark isn't played when the last bar has no | after it" {
   row = row_of("e B G D A E", each("|", ""), c_then_g).replace("|\n", "\n")
   expect bars_in(row.replace_first("\n", "{remark}\n")) == bars_in(row)
   expect bars_in(row.replace("\n", "{remark}\n")) == bars_in(row)
+}
+
+test "a tab character sets off a remark as a space does" {
+  first = row_of("", "|", ["--0-----|"; 6])
+  second = row_of("", "", ["xxxxxxxx"; 6])
+  expect bars_in(first + second.replace_first("\n", "\t(4X)\n")) == bars_in(first + second)
+}
+
+test "a note that follows a space in an unclosed bar is no remark" {
+  row = row_of("", "|", [each("--3-- 5~", "- 3 - 5~"), "-", "-", "-", "-", "-"])
+  expect bars_in(row) == ["2:0:3 6:0:5~"]
 }
 
 test "a first bar may begin with a note, and be as short as one chord" {
