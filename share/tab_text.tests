@@ -159,6 +159,17 @@ test "rows that can't be read are refused, and aren't skipped or run together" {
     and e.reason.starts_with("A tab needs six")
 }
 
+test "a row that isn't recognized is refused, though another row is" {
+  first = row_of("e B G D A E", "|", ["--0-----|"; 6])
+  second = each(
+    row_of("e B G D A E", " ", ["- - 3 - 5 - -"; 6]),
+    row_of("1 2 3 4 5 6", " ", ["--3--5--"; 6]),
+    row_of("e B G D A E", " I ", ["--3--5--"; 6]),
+  )
+  expect bars_in("{first}\n{second}") fails e
+    and e.reason == "Draw the strings with - and the bar lines with |."
+}
+
 test "what's in the margin isn't a bar" {
   names = each("e- B- G- D- A- E-", "D- A- F# D- A- D-", "E4 B3 G3 D3 A2 E2", "1 2 3 4 5 6", "Gtr1")
   expect bars_in(row_of(names, "|", c_then_g)) == bars_in(row_of("", "|", c_then_g))
