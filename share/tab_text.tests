@@ -382,6 +382,38 @@ test "a row that lacks a string is refused, however many rows do" (rows: DrawnRo
   expect read(short_rows.join("\n\n"), Setup {}) fails _
 }
 
+table Label | text: Str {
+  nothing   | ""
+  number    | "1 "
+  word      | "Gtr "
+  brackets  | "[e] "
+  quoted    | "> "
+  letter_i  | "I"
+}
+
+type Stroke = tight | spaced | double_spaced
+
+test "however a row without | is drawn, its bar arrives or the paste is refused" (
+  usual: DrawnRow,
+  label: Label,
+  stroke: Stroke,
+  parts: [Part; 6],
+  played: (StringNumber, StepNumber, Digit),
+) {
+  (string, step, fret) = played
+  var lines = parts.map(part => if part is :once(_, _) { part.text() } else { Part.rest.text() })
+  lines[string] = Part.once(step, fret).text()
+  drawn = lines.map(line => "{label.text}{line}\n").join("")
+  odd_row = match stroke {
+    :tight => drawn
+    :spaced => drawn.replace("-", "- ")
+    :double_spaced => drawn.replace("\n", "\n\n")
+  }
+
+  pasted = read("{usual.text("e B G D A E")}\n{odd_row}", Setup {}) catch _ { return }
+  expect pasted.bars.size == usual.bars.size + 1
+}
+
 // ## Tunings as people spell them
 
 table spelling(tuning: Tuning, uses_flats: Bool) -> Str {
