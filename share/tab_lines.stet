@@ -57,9 +57,7 @@ fn rows_of(strings: [Line]) -> List<List<Line>> {
 
   claim if are_whole_rows(strings) { succeeds }
 
-  if strings.any(line => line.is_drawn_with_other_signs()) {
-    fail Unreadable { reason: "Draw the strings with - and the bar lines with |." }
-  }
+  if strings.any(line => line.is_drawn_with_other_signs()) { fail_for_signs() }
 
   rows = strings.chunks(string_count).list().map(without_margin)
   prove are_rows_of(rows, strings)
@@ -78,6 +76,10 @@ fn rows_of(strings: [Line]) -> List<List<Line>> {
 
 fn fail_for_lines() {
   fail Unreadable { reason: "A tab needs six lines, one for each string, such as e|--3--5--|." }
+}
+
+fn fail_for_signs() {
+  fail Unreadable { reason: "Draw the strings with - and the bar lines with |." }
 }
 
 // ## Which lines are strings
@@ -115,7 +117,24 @@ fn strings_among(lines: [Line]) -> List<Line> {
     fail_for_lines()
   }
 
+  if skips_a_row(lines, strings) { fail_for_signs() }
   strings
+}
+
+// Whatever made them look like headings, six dashed lines in a row with a note among them are
+// likelier to be music, which mustn't vanish.
+fn skips_a_row(lines: [Line], strings: [Line]) -> Bool {
+  claim if are_plain(lines) { not result }
+
+  if lines.all(line => line.drawing.is_empty() or line.has_both_signs()) { return false }
+  kept = Set.of(strings.map(line => line.drawing[..]))
+  texts = lines.map(line => line.drawing[..]).filter(text => not text.is_empty())
+  runs = texts.split_where(text => kept.has(text) or text.bytes.count(c => c == '-') < 2)
+  runs.any(run => {
+    run.size >= string_count
+      and run.any(has_note)
+      and run.any(text => text.replace(" ", "").contains("--"))
+  })
 }
 
 spec fn with_both_signs(lines: [Line]) -> [Line] {

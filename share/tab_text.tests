@@ -211,6 +211,7 @@ test "a first bar may begin with a note, and be as short as one chord" {
 test "dividers, triplets and lists of chords aren't strings, and blank lines do no harm" {
   row = row_of("e B G D A E", "|", c_then_g)
   around = each("-----------\n", "   --3--\n", "E-A-D-G-B-e\n", "G 320003\n".repeat(6))
+  expect bars_in("Am7 - x-0-2-0-1-0\n".repeat(6) + row) == bars_in(row)
   expect bars_in("{around}{row}{around}") == bars_in(row)
   expect bars_in("--Solo2--\n\nA -- verse\n\nE------ A------\n{row}") == bars_in(row)
   expect bars_in(row.replace("\n", "\n\n")) == bars_in(row)
