@@ -107,6 +107,11 @@ test "a bend's target isn't a note, and a chord may line up on either digit" {
   expect read_two("10------12------", "-9------8-------") == "0:0:10 0:1:9 4:0:12 4:1:8"
 }
 
+test "open strings that are run together aren't read as one note" {
+  digits = each("000", "0000", "022", "010")
+  expect read_two("-{digits}---") fails e and e.reason == "There's no fret {digits}."
+}
+
 test "two notes under the digits of one fret both arrive" {
   expect read_two("10------", "xx------") == "0:0:10 0:1:x 1:1:x"
   expect read_two("10------", "x5------") == "0:0:10 0:1:x 1:1:5"
