@@ -256,6 +256,9 @@ pub proof fn a_number_is_its_fret(line: [u8], column: Int, end: Int) {
   claim if note_at(line, column) is some(note) {
     note.fret == value_of_digits(line[column..end], 10) and note.technique != :muted
   }
+
+  // No fret has three digits, so those are several notes, and one note can't stand for them.
+  claim if end - column > 2 { note_at(line, column) is none }
 }
 
 // A note has one mark, and the one before its fret wins.
