@@ -243,6 +243,7 @@ fn note_at(line: [u8], column: Int) -> Note? {
 
   if line[column] is 'x' | 'X' { return Note { fret: 0, technique: :muted } }
   number = fret_at(line, column)
+  if number.size > 2 { return none }
   fret = try Fret.of(try number.parse_digits(10))
   Note { fret, technique: technique_between(line[..column], line.get(column + number.size)) }
 }
