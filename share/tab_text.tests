@@ -107,6 +107,11 @@ test "a bend's target isn't a note, and a chord may line up on either digit" {
   expect read_two("10------12------", "-9------8-------") == "0:0:10 0:1:9 4:0:12 4:1:8"
 }
 
+test "a chord stays together after spaces, or after a mark such as ½" {
+  expect read_two("3---5---", "    5---") == "0:0:3 4:0:5 4:1:5"
+  expect read_two("7b½---3-", "------3-") == "0:0:7b 6:0:3 6:1:3"
+}
+
 test "open strings that are run together aren't read as one note" {
   digits = each("000", "0000", "022", "010")
   expect read_two("-{digits}---") fails e and e.reason == "There's no fret {digits}."
