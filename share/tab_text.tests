@@ -425,6 +425,38 @@ test "however a row without | is drawn, its bar arrives or the paste is refused"
   expect pasted.bars.size == usual.bars.size + 1
 }
 
+// Each takes one column on the screen, and from one to four bytes.
+table Filler | text: Str {
+  dash       | "-"
+  space      | " "
+  hard_space | "\u{a0}"
+  dot        | "."
+  half       | "½"
+  arrow      | "↑"
+  clef       | "𝄞"
+}
+
+type Indent = Int where 0 <= it <= 3
+
+test "a note goes on the step that it's drawn at, whatever fills the columns around it" (
+  fillers: [[Filler; 8]; 6],
+  notes: [(StepNumber, Digit); 6],
+  indent: Indent,
+) {
+  lines = List.filled_by(6, string => {
+    // The top string is all dashes, which shows where the bar begins and ends.
+    var columns = fillers[string].map(it => Text(if string == 0 { "-" } else { it.text }))
+    (step, fret) = notes[string]
+    columns[step] = "{fret}"
+    columns[if step == 7 { 6 } else { 7 }] = "-"
+    padding = " ".repeat(indent)
+    "{padding}{columns.join("")}{padding}|"
+  })
+
+  bar = read(row_of("e B G D A E", "|", lines.map(line => line[..])), Setup {}).bars[0]
+  for string, (step, fret) in notes { expect bar.steps[step][string] == Note { fret } }
+}
+
 // ## Tunings as people spell them
 
 table spelling(tuning: Tuning, uses_flats: Bool) -> Str {
