@@ -26,7 +26,9 @@ pub spec fn notes_on(steps: [Step], string: Int) -> [Note] {
 // Each string plays the notes that are on its line, in their order, and no others.
 pub spec fn has_notes_of(bar: Bar, lines: [Text]) -> Bool {
   lines.size == string_count
-    and every string in 0..string_count { notes_on(bar.steps, string) == notes_in(lines[string]) }
+    and every string in 0..string_count {
+      notes_on(bar.steps, string) == notes_in(in_columns(lines[string]))
+    }
 }
 
 // How "Copy as text" draws a string at one step: a mark, the fret from the second column, a mark.
@@ -60,19 +62,26 @@ pub spec fn are_copies_of(lines: [Text], bar: Bar) -> Bool {
   lines.size == string_count and every string, line in lines { is_copy_of(line, bar, string) }
 }
 
-// `lines` has the bar's text for each string, and `number` is for a refusal to name it by.
-pub fn read_bar(lines: [Text], meter: Meter, number: Int) -> Bar {
-  require lines.size == string_count
+// `texts` has the bar's text for each string, and `number` is for a refusal to name it by.
+pub fn read_bar(texts: [Text], meter: Meter, number: Int) -> Bar {
+  require texts.size == string_count
   claim never panics
   claim if succeeds {
-    result.steps.size == meter.steps_per_bar() and has_notes_of(result, lines)
+    result.steps.size == meter.steps_per_bar() and has_notes_of(result, texts)
   }
 
   // A bar that was copied comes back with each note on its own step.
   claim every bar: Bar {
-    if are_copies_of(lines, bar) and bar.steps.size == meter.steps_per_bar() {
+    if are_copies_of(texts, bar) and bar.steps.size == meter.steps_per_bar() {
       succeeds and result == bar
     }
+  }
+
+  lines = texts.map(in_columns)
+  prove every bar: Bar {
+    if are_copies_of(texts, bar) { lines == texts and is_plain(lines[0]) }
+  } by {
+    copy_is_in_columns(texts, bar)
   }
 
   prove every bar: Bar {
@@ -88,7 +97,7 @@ pub fn read_bar(lines: [Text], meter: Meter, number: Int) -> Bar {
     copy_is_spaced(lines, bar, written)
   }
 
-  columns = lined_up(written)
+  columns = lined_up(without_indent(written, lines))
   proof spacing_leaves_room(columns, 0)
   if columns.count(is_played) > meter.steps_per_bar() {
     fail Unreadable { reason: "Bar {number} has more notes than fit in {meter.label}." }
@@ -105,6 +114,16 @@ pub fn read_bar(lines: [Text], meter: Meter, number: Int) -> Bar {
 }
 
 // ## From columns of text to steps
+
+// Gives each character one byte, so that a mark such as ½ doesn't push along the notes after it.
+pub fn in_columns(text: Str) -> Text {
+  claim if text.is_ascii() { result == text }
+
+  if text.is_ascii() { return text }
+  var narrow = ""
+  for c in text.chars { narrow.push_char(if c.utf8_size() == 1 { c } else { '?' }) }
+  narrow
+}
 
 spec fn has_only_frets(lines: [Text]) -> Bool {
   every line in lines {
@@ -150,6 +169,21 @@ fn read_columns(lines: [Text]) -> List<Step> {
   }
 
   columns
+}
+
+const blanks = ascii_set(" \t")
+
+// Spaces that all six lines begin with only pad the bar. Any others take their time, as dashes do.
+fn without_indent(columns: [Step], lines: [Text]) -> [Step] {
+  proved require are_columns_of(columns, lines)
+  claim has_same_notes(result, columns)
+  claim if lines[0].get(0) is some(first) and not blanks.has(first) { result == columns }
+
+  indent = lines.map(line => line.bytes.skip(0, blanks)).min() else 0
+  prove every line in lines { indent <= line.bytes.skip(0, blanks) }
+  prove every column in 0..indent { columns[column] == silence }
+  prove has_same_notes(columns[indent..], columns) by { indent_has_no_notes(columns, indent) }
+  columns[indent..]
 }
 
 // People line a 9 up with either digit of a 10 in the same chord. But a note stays under the second

@@ -13,7 +13,7 @@ pub type Line { pub readonly name: Text?, drawing: Text, pub readonly bars: List
   claim if is_tidy_drawing(@drawing) { @bars == enclosed_parts(@drawing) }
 
 spec fn dashed_parts(parts: [[u8]]) -> [[u8]] {
-  parts.filter(part => part.has('-')).map(part => part.trim())
+  parts.filter(part => part.has('-')).map(part => part.trim_end())
 }
 
 pub spec fn is_even(row: [Line]) -> Bool {
@@ -254,7 +254,7 @@ fn Line.of(name: Text?, drawing: Str) -> Line {
   spec is_tidy = is_tidy_drawing(drawing)
   prove if is_tidy { parts == [""] + enclosed_parts(drawing) + [""] } by { tidy_parts(drawing) }
   prove if is_tidy {
-    every part in parts { part.trim() == part }
+    every part in parts { part.trim_end() == part }
   } by {
     tidy_parts(drawing)
   }
@@ -267,7 +267,7 @@ fn Line.of(name: Text?, drawing: Str) -> Line {
 
     invariant bars.filter(bar => bar.has('-')) == dashed_parts(drawn.parts('|')[..i])
 
-    if is_bar(part, is_enclosed: 0 < i < parts.size - 1) { bars.push(part.trim()) }
+    if is_bar(part, is_enclosed: 0 < i < parts.size - 1) { bars.push(part.trim_end()) }
   }
 
   Line { name, drawing, bars }

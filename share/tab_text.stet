@@ -170,7 +170,8 @@ spec fn bars_on(rows: [List<Line>], string: Int) -> [Text] {
 spec fn has_bars_of(bars: [Bar], rows: [List<Line>]) -> Bool {
   every string in 0..string_count {
     bars_on(rows, string).size == bars.size and every i, bar in bars {
-      tab_bars.notes_on(bar.steps, string) == tab_bars.notes_in(bars_on(rows, string)[i])
+      tab_bars.notes_on(bar.steps, string)
+        == tab_bars.notes_in(tab_bars.in_columns(bars_on(rows, string)[i]))
     }
   }
 }

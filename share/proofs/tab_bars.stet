@@ -95,6 +95,20 @@ proof fn silence_has_no_notes(steps: [Step], string: Int) {
   if steps.size > 0 { silence_has_no_notes(steps[..steps.size - 1], string) }
 }
 
+proof fn indent_has_no_notes(columns: [Step], indent: Int) {
+  require 0 <= indent <= columns.size and every column in 0..indent { columns[column] == silence }
+  claim has_same_notes(columns[indent..], columns)
+
+  silence_is_skipped(columns[..indent], 0)
+  prove columns == columns[..indent] + columns[indent..]
+  prove every string in 0..string_count {
+    notes_on(columns[indent..], string) == notes_on(columns, string)
+  } by {
+    silence_has_no_notes(columns[..indent], string)
+    notes_join(columns[..indent], columns[indent..], string)
+  }
+}
+
 // ## A copied bar reads back
 
 spec fn is_spaced_from(columns: [Step], bar: Bar) -> Bool {
@@ -136,6 +150,27 @@ proof fn column_reads_back(line: [u8], bar: Bar, string: Int, column: Int) {
   claim if begins_note(line, column) { note_at(line, column) is not none }
 
   cell_reads_back(line, 4 * (column / 4), bar.steps[column / 4][string])
+}
+
+// A copy is drawn in dashes, frets and their marks, with no spaces.
+spec fn is_plain(line: [u8]) -> Bool {
+  every c in line { c is '-' | '0'..='9' | 'h' | 'p' | '/' | 'b' | '~' | 'x' }
+}
+
+proof fn copy_is_plain(line: [u8], bar: Bar, string: Int) {
+  require is_copy_of(line, bar, string)
+  claim is_plain(line)
+
+  prove every column in 0..line.size {
+    line[column] == cell_text(bar.steps[column / 4][string])[column % 4]
+  }
+}
+
+proof fn copy_is_in_columns(lines: [Text], bar: Bar) {
+  require are_copies_of(lines, bar)
+  claim every line in lines { is_plain(line) and in_columns(line) == line }
+
+  prove every string, line in lines { is_plain(line) } by { copy_is_plain(line, bar, string) }
 }
 
 proof fn copy_has_only_frets(lines: [Text], bar: Bar) {

@@ -66,7 +66,7 @@ spec fn are_tidy_strings(strings: [Line], texts: [Str]) -> Bool {
 proof fn tidy_parts(drawing: [u8]) {
   require is_tidy_drawing(drawing)
   claim drawing.parts('|') == [""] + enclosed_parts(drawing) + [""]
-  claim every part in drawing.parts('|') { part.trim() == part }
+  claim every part in drawing.parts('|') { part.trim_end() == part }
   claim drawing.has('-')
 
   inner = drawing[1..drawing.size - 1]
