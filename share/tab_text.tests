@@ -169,6 +169,12 @@ test "rows that can't be read are refused, and aren't skipped or run together" {
     and e.reason.starts_with("A tab needs six")
 }
 
+test "other signs are refused on a line that has a | and a - too" {
+  line = each("--3--:--5--|", "--3--!--5--!", "--3--│--5--|", "—-3---5---|")
+  expect bars_in(row_of("e B G D A E", "|", [line; 6])) fails e
+    and e.reason == "Draw the strings with - and the bar lines with |."
+}
+
 test "a row that isn't recognized is refused, though another row is" {
   first = row_of("e B G D A E", "|", ["--0-----|"; 6])
   second = each(
