@@ -431,6 +431,33 @@ test "however a row without | is drawn, its bar arrives or the paste is refused"
   expect pasted.bars.size == usual.bars.size + 1
 }
 
+table Divider | text: Str {
+  colon       | ":"
+  exclamation | "!"
+  letter_i    | "I"
+  plus        | "+"
+  brackets    | "]["
+  box         | "│"
+  double_box  | "║"
+  broken      | "¦"
+  wide        | "｜"
+}
+
+test "whatever sign divides two bars, they aren't run into one" (
+  row: DrawnRow,
+  divider: Divider,
+  last_bar: Playing,
+) {
+  lines = List.filled_by(6, string => {
+    bars = row.bars.map(bar => bar.part(string).text()).join("|")
+    "{bars}-{divider.text}-{last_bar.part(string).text()}{row.layout.closing.text}"
+  })
+
+  text = row_of("e B G D A E", row.layout.opening.text, lines.map(line => line[..]))
+  pasted = read(text, Setup { meter: :four_four_fine }) catch _ { return }
+  expect pasted.bars.size == row.bars.size + 1
+}
+
 // Each takes one column on the screen, and from one to four bytes.
 table Filler | text: Str {
   dash       | "-"
