@@ -2,6 +2,7 @@
 part proofs/tab_bars
 
 import ./tab { Bar, Fret, Meter, Note, Step, Technique, string_count }
+import ./tab_lines
 import ./tab_text { Unreadable }
 
 const silence: Step = [none; string_count]
@@ -79,7 +80,9 @@ pub fn read_bar(texts: [Text], meter: Meter, number: Int) -> Bar {
 
   lines = texts.map(in_columns)
   prove every bar: Bar {
-    if are_copies_of(texts, bar) { lines == texts and is_plain(lines[0]) }
+    if are_copies_of(texts, bar) {
+      lines == texts and every line in lines { is_plain(line) }
+    }
   } by {
     copy_is_in_columns(texts, bar)
   }
@@ -90,6 +93,7 @@ pub fn read_bar(texts: [Text], meter: Meter, number: Int) -> Bar {
     copy_has_only_frets(lines, bar)
   }
 
+  if has_other_bar_line(lines) { tab_lines.fail_for_signs() }
   written = read_columns(lines)
   prove every bar: Bar {
     if are_copies_of(lines, bar) { is_spaced_from(written, bar) }
@@ -123,6 +127,28 @@ pub fn in_columns(text: Str) -> Text {
   var narrow = ""
   for c in text.chars { narrow.push_char(if c.utf8_size() == 1 { c } else { '?' }) }
   narrow
+}
+
+// ? is what `in_columns` makes of a sign such as │.
+const other_bar_lines = ascii_set(":!I+?")
+
+// Whether a sign such as : runs down all six lines, with dashes on both sides. At either end of a
+// bar it's only a repeat sign.
+fn has_other_bar_line(lines: [Text]) -> Bool {
+  require lines.size == string_count
+  claim if is_plain(lines[0]) { not result }
+
+  for column in 0..lines[0].size {
+    if lines.all(line => divides(line, column)) { return true }
+  }
+
+  false
+}
+
+fn divides(line: [u8], column: Size) -> Bool {
+  sign = line.get(column) else return false
+  is_bar_line = other_bar_lines.has(sign) or (sign == ']' and line.get(column + 1) == '[')
+  is_bar_line and line[..column].has('-') and line[column..].has('-')
 }
 
 spec fn has_only_frets(lines: [Text]) -> Bool {

@@ -78,7 +78,7 @@ fn fail_for_lines() {
   fail Unreadable { reason: "A tab needs six lines, one for each string, such as e|--3--5--|." }
 }
 
-fn fail_for_signs() {
+pub fn fail_for_signs() {
   fail Unreadable { reason: "Draw the strings with - and the bar lines with |." }
 }
 
@@ -193,7 +193,16 @@ fn Line.looks_drawn(self) -> Bool {
 
 // Such a line's bars, or the columns of its notes, would come out wrong.
 fn Line.is_drawn_with_other_signs(self) -> Bool {
-  not @has_both_signs() and @bars.any(bar => not bar.is_ascii() or bar.has(':') or bar.has('!'))
+  claim if is_tidy_drawing(@drawing) { not result }
+
+  prove if is_tidy_drawing(@drawing) {
+    @has_both_signs() and every bar in @bars { bar.is_ascii() }
+  } by {
+    tidy_parts(@drawing)
+  }
+
+  if @has_both_signs() { return @bars.any(has_long_dash) }
+  @bars.any(bar => not bar.is_ascii() or bar.has(':') or bar.has('!'))
 }
 
 // ## Names and bars
@@ -206,6 +215,11 @@ const note_signs = ascii_set(`0123456789bhprstvxX/\() `)
 const strokes: [Str] = ["-", "~", "=", "_", "–", "—", "−", "─"]
 
 fn has_stroke(text: Str) -> Bool { strokes.any(stroke => text.contains(stroke)) }
+
+// An editor puts one of these in place of one dash or of several, so its width is unknown.
+fn has_long_dash(text: Str) -> Bool {
+  not text.is_ascii() and strokes.any(stroke => not stroke.is_ascii() and text.contains(stroke))
+}
 
 fn is_stretch_of_string(word: Str) -> Bool {
   word.size > 1 and (has_stroke(word) or word.trim_chars("x").is_empty())

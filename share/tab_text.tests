@@ -175,6 +175,11 @@ test "other signs are refused on a line that has a | and a - too" {
     and e.reason == "Draw the strings with - and the bar lines with |."
 }
 
+test "repeat signs and marks down all six lines don't divide a bar" {
+  line = each(":--3----:|", "--[3]----|", "--3+|", "--3~-----|")
+  expect read(row_of("e B G D A E", "|", [line; 6]), Setup {}).bars.size == 1
+}
+
 test "a row that isn't recognized is refused, though another row is" {
   first = row_of("e B G D A E", "|", ["--0-----|"; 6])
   second = each(
@@ -454,8 +459,9 @@ test "whatever sign divides two bars, they aren't run into one" (
   })
 
   text = row_of("e B G D A E", row.layout.opening.text, lines.map(line => line[..]))
-  pasted = read(text, Setup { meter: :four_four_fine }) catch _ { return }
-  expect pasted.bars.size == row.bars.size + 1
+  setup = Setup { meter: :four_four_fine }
+  expect read(text, setup) fails _
+  expect read(text.replace("-{divider.text}-", "-|-"), setup).bars.size == row.bars.size + 1
 }
 
 // Each takes one column on the screen, and from one to four bytes.

@@ -67,7 +67,7 @@ proof fn tidy_parts(drawing: [u8]) {
   require is_tidy_drawing(drawing)
   claim drawing.parts('|') == [""] + enclosed_parts(drawing) + [""]
   claim every part in drawing.parts('|') { part.trim_end() == part }
-  claim drawing.has('-')
+  claim drawing.has('-') and every part in enclosed_parts(drawing) { part.is_ascii() }
 
   inner = drawing[1..drawing.size - 1]
   prove drawing == "|" + (inner + "|")
