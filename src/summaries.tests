@@ -147,3 +147,18 @@ test "one version plays at a time, with a marker that keeps the tempo" {
     expect tab.is_visible("Play as proposed") and not tab.is_visible("Stop")
   })
 }
+
+test "a vote that closes while it's playing doesn't set off the next one's player" {
+  set_time_limit(2m)
+  play(() => {
+    (admin, bo) = (signed_in("admin"), joined("bo"))
+    (id, _) = (open_vote(bo, [], [], "First"), open_vote(bo, [], [], "Second"))
+    tab = bo.open_tab("/corrections/{id}")
+    tab.click("Play as it stands")
+    _ = settle(admin, id)
+    wait(2s)
+    tab.click("Votes")
+    tab.click("Second")
+    expect tab.is_visible("Play as it stands") and not tab.is_visible("Stop")
+  })
+}
