@@ -162,3 +162,30 @@ test "a vote that closes while it's playing doesn't set off the next one's playe
     expect tab.is_visible("Play as it stands") and not tab.is_visible("Stop")
   })
 }
+
+type Interruption = nothing | closed | overtaken | withdrawn
+
+test "whatever happens to a version while it plays, nothing starts without a click" {
+  set_time_limit(3m)
+  (button, interruption) = (each("Play as it stands", "Play as proposed"), each(Interruption.all))
+  play(() => {
+    (admin, bo) = (signed_in("admin"), joined("bo"))
+    passage_id = add_passage(bo)
+    ids = [[7, 2, 3], [8, 2, 3]].map(frets => suggest(bo, passage_id, frets))
+    _ = open_vote(bo, [], [], "Next")
+    cast(admin, ids[1], :support)
+    tab = bo.open_tab("/corrections/{ids[0]}")
+    tab.click(button)
+    match interruption {
+      :nothing => {}
+      :closed => _ = settle(admin, ids[0])
+      :overtaken => _ = settle(admin, ids[1])
+      :withdrawn => admin.send(Server.corrections.withdraw(ids[0]))
+    }
+
+    wait(2s)
+    tab.click("Votes")
+    tab.click("Next")
+    expect tab.is_visible(button) and not tab.is_visible("Stop")
+  })
+}
