@@ -23,15 +23,12 @@ pub view PlayButton(name: Str, tab: Tab, tempo: Int) {
   task play_through {
     run while @is_playing
 
+    // However this ends, a button of the same name on the next screen mustn't start by itself.
+    started_as = Text(name)
+    on_exit(() => if @playing == started_as { @playing = none })
+
     speed = if @is_half_speed { 0.5 } else { 1.0 }
     await perform(copy tab, score.seconds_per_step(tab, F64(tempo) * speed))
-    @playing = none
-  }
-
-  // Without this, a button of the same name on the next screen would start by itself.
-  task stop_on_leaving {
-    on_exit(() => if @playing == name { @playing = none })
-    loop { await sleep(24h) }
   }
 
   <button
