@@ -4,9 +4,9 @@ import server/scenarios
 import ../share/tab { Bar, Note, Setup, Step, Tab }
 import ./account { joined, signed_in }
 import ./comments
-import ./corrections
+import ./corrections { cast, suggest }
 import ./main { play }
-import ./passages { Details }
+import ./passages { Details, add_passage }
 import ./sample { sample_site }
 import ./verdicts { open_vote, settle }
 
@@ -72,6 +72,22 @@ test "closed votes come in pages, in the order that they closed" {
     expect titles(tab) == List.filled_by(24, i => Text("Fix {i}"))
     tab.click("Older votes")
     expect titles(tab) == ["Fix 24", "Fix 25"]
+  })
+}
+
+test "open votes come in pages too, and the tabs count them all" {
+  set_time_limit(2m)
+  play(() => {
+    (ann, bo) = (joined("ann"), joined("bo"))
+    for _ in 0..26 { _ = open_vote(ann, [], []) }
+    tab = bo.open_tab("/")
+    expect titles(tab).size == 24
+    expect tab.texts(css("[role=tab] .badge")) == ["26", "26", "0"]
+
+    tab.click("Older votes")
+    expect titles(tab).size == 2
+    choose(tab, 2)
+    expect titles(tab).size == 24
   })
 }
 
