@@ -91,6 +91,54 @@ test "open votes come in pages too, and the tabs count them all" {
   })
 }
 
+// Follows `link` to the last page, and returns the titles in the list that's called `label`.
+fn paged_titles(tab: BrowserTab, label: Str, link: Str) -> List<Text> {
+  var found = List<Text>()
+  loop {
+    shown = tab.texts(css("[aria-label='{label}'] h3"))
+    expect 1 <= shown.size <= 24
+    found.append(shown)
+    if not tab.is_visible(link) { return found }
+    tab.click(link)
+  }
+}
+
+test "each list of cards has just its own corrections, newest first and a page at a time" {
+  set_time_limit(3m)
+  play(() => {
+    (admin, ann, bo) = (signed_in("admin"), joined("ann"), joined("bo"))
+    passage_id = add_passage(ann)
+
+    // They take turns to be closed, voted against by Bo, and ready without him.
+    for i in 0..78 {
+      id = suggest(ann, passage_id, [i % 25, i / 25, 9], "Fix {i}")
+      match i % 3 {
+        0 => _ = settle(admin, id)
+        1 => cast(bo, id, :oppose)
+        else => cast(admin, id, :support)
+      }
+
+      test_tabs.wait(1s)
+    }
+
+    tab = bo.open_tab("/")
+    lists: [(Text, Str, Str, List<Int>)] = [
+      ("/", "Open", "Older votes", [1, 2]),
+      ("/?show=waiting", "Needs my vote", "Older votes", [2]),
+      ("/?show=ready", "Ready", "Older votes", [2]),
+      ("/?show=closed", "Closed", "Older votes", [0]),
+      ("/passages/{passage_id}", "Open votes", "Older open votes", [1, 2]),
+      ("/passages/{passage_id}", "Closed votes", "Older closed votes", [0]),
+    ]
+
+    for (address, label, link, turns) in lists {
+      tab.visit(address)
+      numbers = List.filled_by(78, i => 77 - i).filter(i => turns.has(i % 3))
+      expect paged_titles(tab, label, link) == numbers.map(i => Text("Fix {i}"))
+    }
+  })
+}
+
 test "the screens fit a phone, even with the widest tab and the longest names" {
   set_time_limit(2m)
   play(() => {
