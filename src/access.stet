@@ -91,16 +91,51 @@ pub fn corrections_to(db: State, _reader: User, passage_id: Str) -> List<(Text, 
   db.corrections.all_with_key(it => it.passage, passage_id).reversed().to_list()
 }
 
-pub fn open_corrections(db: State, _reader: User) -> List<(Text, Correction)> {
-  db.corrections.all_by(it => it.open_since).reversed().to_list()
-}
+// Anyone can propose any number of corrections, so a screen gets them a page at a time. The first
+// page's cursor is "".
+pub type CorrectionsPage = store.Page<(Text, Correction)>
 
 const page_size = 24
 
-// The latest to close comes first. The first page's cursor is "".
-pub fn closed_corrections(db: State, _reader: User, cursor: Str) -> store.Page<(Text, Correction)> {
+// The newest comes first.
+pub fn open_corrections(
+  db: State,
+  _reader: User,
+  cursor: Str,
+  is_wanted: fn(Str, Correction) -> Bool,
+) -> CorrectionsPage {
+  db.corrections.all_by(it => it.open_since).reversed().page(cursor, page_size, (id, saved) => {
+    if is_wanted(id, saved) { some((copy id, copy saved)) } else { none }
+  })
+}
+
+pub fn count_open(db: State, _reader: User, is_wanted: fn(Str, Correction) -> Bool) -> Int {
+  var count = 0
+  for row in db.corrections.all_by(it => it.open_since) {
+    if is_wanted(row.key(), row.value()) { count += 1 }
+  }
+
+  count
+}
+
+// The latest to close comes first.
+pub fn closed_corrections(db: State, _reader: User, cursor: Str) -> CorrectionsPage {
   latest_first = db.corrections.all_by(it => it.closed_at).reversed()
   latest_first.page(cursor, page_size, (id, saved) => some((copy id, copy saved)))
+}
+
+// The newest comes first.
+pub fn passage_corrections(
+  db: State,
+  _reader: User,
+  passage_id: Str,
+  cursor: Str,
+  are_open: Bool,
+) -> CorrectionsPage {
+  newest_first = db.corrections.all_with_key(it => it.passage, passage_id).reversed()
+  newest_first.page(cursor, page_size, (id, saved) => {
+    if saved.is_open() == are_open { some((copy id, copy saved)) } else { none }
+  })
 }
 
 pub fn closed_votes_of(db: State, _reader: User, voter_id: Str) -> List<(Text, Correction)> {

@@ -110,7 +110,8 @@ test "when a vote and a withdrawal race, just one of them is saved" {
       if statuses[0] == 200 {
         expect statuses[1] == 403 and sides(ann, id) == "bo / "
       } else {
-        expect statuses == [404, 200] and bo.send(Server.board.open()).cards.is_empty()
+        expect statuses == [404, 200]
+          and bo.send(Server.board.get(:open, none)).page.cards.is_empty()
       }
     })
   })

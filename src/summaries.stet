@@ -33,11 +33,17 @@ pub fn named_pair(db: State, pair: Pair) -> NamedPair {
   NamedPair { first: people[0], second: people[1], record: pair.record }
 }
 
+// An overtaken correction can be voted on, but nobody is asked to.
+pub fn awaits_vote(db: State, user: User, saved: Correction) -> Bool {
+  access.correction_refusal(user, saved, :vote) is none
+    and not saved.votes.has(user.id)
+    and saved.proposal.revision.fits(verdicts.passage_of(db, saved).tab)
+}
+
 pub fn summarize(db: State, user: User, id: Str, saved: Correction, rivals: [Pair]) -> Summary {
   details = verdicts.passage_of(db, saved).details
   standing = verdicts.standing_of(saved, rivals)
   verdict = verdicts.verdict_on(db, id, saved, rivals)
-  may_vote = access.correction_refusal(user, saved, :vote) is none
   Summary {
     id,
     title: saved.proposal.title,
@@ -53,7 +59,7 @@ pub fn summarize(db: State, user: User, id: Str, saved: Correction, rivals: [Pai
     standing,
     bridge: standing.bridge.map(pair => named_pair(db, pair)),
     my_side: saved.votes.get(user.id),
-    may_vote,
-    awaits_my_vote: may_vote and not saved.votes.has(user.id) and verdict.outcome != :overtaken,
+    may_vote: access.correction_refusal(user, saved, :vote) is none,
+    awaits_my_vote: awaits_vote(db, user, saved),
   }
 }

@@ -116,8 +116,8 @@ def check(log_path):
         assert verdict["opponents"] == sides.count("oppose")
         timed(admin, "verdicts/close", seen=verdict)
 
-    board = timed(voters[0], "board/open")
-    assert len(board["cards"]) == OPEN_VOTES
+    board = timed(voters[0], "board/get", shelf="open", cursor=None)
+    assert len(board["page"]["cards"]) == board["open_count"] == OPEN_VOTES
     assert board["rivalry_count"] == count_rivals(ballots[:CLOSED_VOTES]) > 0
     timed(voters[0], "corrections/get", id=ids[-1])
     timed(voters[0], "rivals/overview")

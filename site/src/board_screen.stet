@@ -1,35 +1,35 @@
 // The first screen, with every correction that's open, and those that have closed.
 import icons { Icon }
 import widgets/tabs
-import ../../src/board { Card }
+import ../../src/board { Board, Shelf }
 import ./cards { Cards }
 import ./layout { Shell }
 
-table Shelf | label: Str      | empty: Str {
-  open      | "Open"          | "Nothing is in dispute. If a passage sounds wrong to you, propose a correction."
-  waiting   | "Needs my vote" | "You've had your say on everything that's open."
-  ready     | "Ready"         | "No open correction has passed yet."
-  closed    | "Closed"        | "No vote has closed yet."
+// Each shelf's label, and what it says when it's empty.
+table words_for(shelf: Shelf) -> (Str, Str) {
+  :open    => ("Open", "Nothing is in dispute. If a passage sounds wrong to you, propose a correction.")
+  :waiting => ("Needs my vote", "You've had your say on everything that's open.")
+  :ready   => ("Ready", "No open correction has passed yet.")
+  :closed  => ("Closed", "No vote has closed yet.")
 }
 
-fn Shelf.holds(self, card: Card) -> Bool {
-  match self {
-    :open => true
-    :waiting => card.summary.awaits_my_vote
-    :ready => card.summary.verdict.outcome == :accepted
-    :closed => false
+fn count_on(board: Board, shelf: Shelf) -> Int? {
+  match shelf {
+    :open => board.open_count
+    :waiting => board.waiting_count
+    :ready => board.ready_count
+    :closed => none
   }
 }
 
-view BoardScreen(edit show: Shelf = :open, cursor: Text? = none) at "/" in Shell {
-  live open = await Server.board.open()
-  live closed = await Server.board.closed(cursor)
+view BoardScreen(edit show: Shelf = :open, edit cursor: Text? = none) at "/" in Shell {
+  live board = await Server.board.get(@show, @cursor)
 
   <title>"Votes"</title>
   <header>
     <hgroup>
       <h1>"Which way does it go?"</h1>
-      <RuleInForce rivalry_count={@open.rivalry_count}/>
+      <RuleInForce rivalry_count={@board.rivalry_count}/>
     </hgroup>
     <a class="button primary" href="/passages"><Icon name={icons.pencil}/>"Correct a passage"</a>
   </header>
@@ -38,27 +38,25 @@ view BoardScreen(edit show: Shelf = :open, cursor: Text? = none) at "/" in Shell
     aria-label="Votes"
     items={Shelf.all}
     selected={@show}
-    on.select={@show = value}
+    on.select={(@show, @cursor) = (value, none)}
   >
     view label(shelf) {
-      {shelf.label}
-      if shelf != :closed {
-        <span class="badge">"{@open.cards.count(card => shelf.holds(card))}"</span>
-      }
+      {words_for(shelf).0}
+      if count_on(@board, shelf) is some(count) { <span class="badge">"{count}"</span> }
     }
   </tabs.Tabs>
   <tabs.Panel id="shelves" class="stack">
-    cards = if @show == :closed {
-      copy @closed.cards
-    } else {
-      @open.cards.filter(card => @show.holds(card))
-    }
-    <Cards cards={cards} label={@show.label} empty={@show.empty}/>
-    if @show == :closed {
+    (label, empty) = words_for(@show)
+    <Cards
+      cards={@board.page.cards}
+      label={label}
+      empty={if @cursor is none { empty } else { "There are no older votes." }}
+    />
+    if @cursor is not none or @board.page.next is not none {
       <nav class="row" aria-label="Pages">
-        if cursor is not none { <a href="/?show=closed">"Latest votes"</a> }
-        if @closed.next is some(next) {
-          <a class="end" href="/?show=closed&cursor={next}">"Older votes"</a>
+        if @cursor is not none { <a href="/?show={@show.name}">"Latest votes"</a> }
+        if @board.page.next is some(next) {
+          <a class="end" href="/?show={@show.name}&cursor={next}">"Older votes"</a>
         }
       </nav>
     }

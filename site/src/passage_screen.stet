@@ -12,9 +12,10 @@ import ./passage_menu { PassageMenu }
 import ./player { HalfSpeedSwitch, PlayButton }
 import ./staff { SetupFacts, Staff }
 
-view PassageScreen(id: Text) at "/passages/{id}" in Shell {
+// `open` and `closed` are the cursors for its two lists of votes.
+view PassageScreen(id: Text, open: Text? = none, closed: Text? = none) at "/passages/{id}" in Shell {
   live passage = await Server.passages.get(id)
-  live cards = await Server.board.for_passage(id)
+  live votes = await Server.board.for_passage(id, open, closed)
   live details = @passage.details
 
   <title>"{@details.song}: {@details.section}"</title>
@@ -45,17 +46,21 @@ view PassageScreen(id: Text) at "/passages/{id}" in Shell {
   </div>
   <h2>"Up for a vote"</h2>
   <Cards
-    cards={@cards.filter(card => card.summary.closed is none)}
+    cards={@votes.open.cards}
     label="Open votes"
-    empty="Nobody disputes this passage at the moment."
+    empty={if open is none { "Nobody disputes this passage at the moment." } else { "There are no older votes." }}
   />
-
-  closed = @cards.filter(card => card.summary.closed is not none)
-
-  if not closed.is_empty() {
-    <h2>"Settled"</h2>
-    <Cards cards={closed} label="Closed votes"/>
+  if @votes.open.next is some(next) {
+    <p><a href="/passages/{id}?open={next}">"Older open votes"</a></p>
   }
+  if not @votes.closed.cards.is_empty() {
+    <h2>"Settled"</h2>
+    <Cards cards={@votes.closed.cards} label="Closed votes"/>
+  }
+  if @votes.closed.next is some(next) {
+    <p><a href="/passages/{id}?closed={next}">"Older closed votes"</a></p>
+  }
+  if open is not none or closed is not none { <p><a href="/passages/{id}">"Latest votes"</a></p> }
 }
 
 fn copy_as_text(tab: Tab) {
