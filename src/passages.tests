@@ -90,6 +90,22 @@ test "a contributor types a passage, and is told of a mistake in it" with scenar
   })
 }
 
+test "a passage that's being typed comes back after a reload" with scenarios, test_tabs {
+  set_time_limit(2m)
+  play(() => {
+    tab = joined("ann").open_tab("/new-passage")
+    tab.set_allowed(:dialogs, true)
+    tab.type("Song", "Low Tide")
+    tab.type("Length", "4 bars")
+    tab.type("Bar 4, step 1, string 1", "7")
+    wait(2s)
+    tab.reload()
+    wait(2s)
+    expect tab.value("Length") == "4" and tab.value("Bar 4, step 1, string 1") == "7"
+    expect tab.value("Song") == "Low Tide"
+  })
+}
+
 test "a contributor pastes a passage, and a lost reply doesn't add it twice"
     with scenarios, test_tabs {
   set_time_limit(2m)
