@@ -106,6 +106,63 @@ test "a passage that's being typed comes back after a reload" with scenarios, te
   })
 }
 
+// Returns what each of the form's fields holds.
+fn entries(tab: BrowserTab) -> List<Text> {
+  cells = List.filled_by(tab.count(css(".editor input")), i => {
+    tab.value("Bar {i / 48 + 1}, step {i / 6 % 8 + 1}, string {i % 6 + 1}")
+  })
+
+  labels: [Str] = ["Tuning", "Capo", "Song", "Tempo (bpm)", "In a few words", "Make your case"]
+  cells + labels.filter(label => tab.is_visible(label)).map(label => tab.value(label))
+}
+
+type Making = typing | pasting | correcting
+
+test "however a tab is made, it outlasts its page until it's saved" with scenarios, test_tabs {
+  set_time_limit(5m)
+  (making, is_closed) = (each(Making.all), each(false, true))
+  play(() => {
+    ann = joined("ann")
+    address: Text = if making == :correcting {
+      "/passages/{add_passage(ann)}/correct"
+    } else {
+      "/new-passage"
+    }
+
+    var tab = ann.open_tab(address)
+    tab.set_allowed(:dialogs, true)
+    fresh = entries(tab)
+    if making == :pasting { paste(tab, row_of("e B G D A D", "|", power_chords)) }
+    tab.type("Bar 1, step 8, string 2", "9b")
+    if making == :correcting {
+      tab.type("In a few words", "It bends")
+      tab.type("Make your case", "Listen at 0:12.")
+    } else {
+      fill_in_details(tab)
+      tab.type("Capo", "Fret 3")
+      tab.type("Tempo (bpm)", "80")
+    }
+
+    made = entries(tab)
+    wait(2s)
+    if is_closed {
+      tab.close()
+      tab = ann.open_tab(address)
+    } else {
+      tab.reload()
+    }
+
+    wait(2s)
+    expect entries(tab) == made
+    tab.click(if making == :correcting { "Put it to a vote" } else { "Add passage" })
+    staff = if making == :correcting { "After" } else { "The tab" }
+    expect drawn(tab, staff, bar: 1, string: 2) == "- - - - - - - 9b"
+    tab.visit(address)
+    wait(2s)
+    expect entries(tab) == fresh
+  })
+}
+
 test "a contributor pastes a passage, and a lost reply doesn't add it twice"
     with scenarios, test_tabs {
   set_time_limit(2m)
