@@ -26,10 +26,9 @@ pub spec fn notes_on(steps: [Step], string: Int) -> [Note] {
 
 // Each string plays the notes that are on its line, in their order, and no others.
 pub spec fn has_notes_of(bar: Bar, lines: [Text]) -> Bool {
-  lines.size == string_count
-    and every string in 0..string_count {
-      notes_on(bar.steps, string) == notes_in(in_columns(lines[string]))
-    }
+  lines.size == string_count and every string in 0..string_count {
+    notes_on(bar.steps, string) == notes_in(in_columns(lines[string]))
+  }
 }
 
 // How "Copy as text" draws a string at one step: a mark, the fret from the second column, a mark.
@@ -125,7 +124,10 @@ pub fn in_columns(text: Str) -> Text {
 
   if text.is_ascii() { return text }
   var narrow = ""
-  for c in text.chars { narrow.push_char(if c.utf8_size() == 1 { c } else { '?' }) }
+  for c in text.chars {
+    narrow.push_char(if c.utf8_size() == 1 { c } else { '?' })
+  }
+
   narrow
 }
 

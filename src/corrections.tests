@@ -1,10 +1,11 @@
+import calls { Seen }
 import tasks
 import test_tabs { css }
 import server/scenarios { TestClient, anonymous, wait }
 import ../share/revision { revision_of }
 import ./account { joined, signed_in }
 import ./main { play }
-import ./passages { add_passage, drawn }
+import ./passages { add_passage, details_of, drawn }
 import ./verdicts { settle }
 import ./board
 
@@ -162,5 +163,40 @@ test "someone who is editing a bar as it's corrected is told, and can start over
     tab.type("Bar 1, step 1, string 1", "8")
     tab.click("Put it to a vote")
     expect tab.texts(css(".changed")) == ["7", "8"]
+  })
+}
+
+test "a draft from before a passage was corrected is shown, and can't undo that" with test_tabs {
+  set_time_limit(2m)
+  play(() => {
+    (admin, bo) = (signed_in("admin"), joined("bo"))
+    passage_id = add_passage(admin)
+    tab = bo.open_tab("/passages/{passage_id}/correct")
+    tab.type("Bar 2, step 1, string 1", "8")
+    tab.type("Make your case", "Listen at 0:12.")
+    wait(2s)
+    tab.close()
+
+    id = suggest(admin, passage_id, [7, 2, 3])
+    cast(bo, id, :support)
+    _ = settle(admin, id)
+    later = bo.open_tab("/passages/{passage_id}/correct")
+    wait(2s)
+    expect later.has_text(css("main"), "Listen at 0:12.")
+    expect later.value("Bar 1, step 1, string 1") == "7" and later.count(css("input.changed")) == 0
+  })
+}
+
+test "a draft can still be read once its passage has been removed" with test_tabs {
+  play(() => {
+    ann = joined("ann")
+    passage_id = add_passage(ann)
+    tab = joined("bo").open_tab("/passages/{passage_id}/correct")
+    tab.type("Make your case", "Listen at 0:12.")
+    wait(2s)
+    ann.send(Server.passages.remove(passage_id, Seen.of(details_of("Low Tide"))))
+    wait(3s)
+    expect tab.has_text(css("body"), "That passage isn't here.")
+    expect tab.has_text(css("body"), "Listen at 0:12.")
   })
 }

@@ -1,25 +1,28 @@
 // Adding a passage, by typing its tab or pasting it.
 import calls
+import drafts
+import editing { Draft }
 import icons { Icon }
 import router
 import extra/code_view
 import widgets/dialog
 import ../../share/tab { Meter, Setup, Tuning, max_bars }
 import ../../share/tab_text
-import ../../src/passages { Details, Tempo }
+import ../../src/passages { Details }
 import ./layout { Field, Shell }
 import ./player { HalfSpeedSwitch, PlayButton }
 import ./sheet { Sheet }
-import ./tab_editor { TabEditor, finished_tab }
+import ./tab_editor { TabEditor, finished_tab, sheet_in }
+
+data NewPassage { sheet: Sheet = Sheet {}, details: Details }
 
 view NewPassageScreen() at "/new-passage" in Shell {
-  var sheet = Sheet {}
-  var tempo: Tempo = 100
+  var draft = Draft<NewPassage>.blank().preset((edit new) => new.details.tempo.set(100))
   var is_pasting = false
+  live sheet = sheet_in(@draft.sheet)
 
-  fn save(details: Details) {
-    id = await Server.passages.add(finished_tab(@sheet), details)
-    router.push("/passages/{id}")
+  fn save(new: NewPassage) -> Text {
+    await Server.passages.add(finished_tab(new.sheet), new.details)
   }
 
   <title>"Add a passage"</title>
@@ -31,30 +34,48 @@ view NewPassageScreen() at "/new-passage" in Shell {
     <button on.click={@is_pasting = true}><Icon name={icons.clipboard_paste}/>"Paste a tab"</button>
   </header>
 
-  // allow(unchecked-edit): This only adds, and its tempo is a suggestion.
-  <form class="wide-form" on.submit={await save(form)}>
-    <SetupFields sheet={edit @sheet}/>
+  <form
+    class="wide-form"
+    edits={edit @draft}
+    key="new"
+    on.submit={
+      id = await save(form)
+      form.reset()
+      router.push("/passages/{id}")
+    }
+  >
+    <drafts.Autosave name="new passage"/>
+    <SetupFields sheet={edit @draft.sheet}/>
     <div class="paper">
       <div class="row">
-        <PlayButton name="Play" tab={@sheet.tab()} tempo={@tempo}/>
+        <PlayButton name="Play" tab={@sheet.tab()} tempo={@draft.details.tempo.value() else 100}/>
         <HalfSpeedSwitch/>
       </div>
-      <TabEditor sheet={edit @sheet}/>
+      <TabEditor draft={edit @draft.sheet}/>
     </div>
     <div class="fields">
-      <Field label="Song" name="song" required/>
-      <Field label="Artist" name="artist" required/>
-      <Field label="Section" name="section" placeholder="Intro, or solo at 2:14" required/>
-      <Field label="Tempo (bpm)" name="tempo" type="number" value={edit @tempo} required/>
+      <Field label="Song" value={edit @draft.details.song} required/>
+      <Field label="Artist" value={edit @draft.details.artist} required/>
+      <Field
+        label="Section"
+        value={edit @draft.details.section}
+        placeholder="Intro, or solo at 2:14"
+        required
+      />
+      <Field label="Tempo (bpm)" type="number" value={edit @draft.details.tempo} required/>
     </div>
     <footer><button class="primary">"Add passage"</button></footer>
   </form>
   if @is_pasting {
-    <PasteDialog setup={@sheet.setup} on.read={@sheet = value} on.close={@is_pasting = false}/>
+    <PasteDialog
+      setup={@sheet.setup}
+      on.read={@draft.sheet.set(value)}
+      on.close={@is_pasting = false}
+    />
   }
 }
 
-view SetupFields(edit sheet: Sheet) {
+view SetupFields(edit sheet: Draft<Sheet>) {
   <div class="fields">
     <label>
       "Tuning"

@@ -13,7 +13,11 @@ import ./player { HalfSpeedSwitch, PlayButton }
 import ./staff { SetupFacts, Staff }
 
 // `open` and `closed` are the cursors for its two lists of votes.
-view PassageScreen(id: Text, open: Text? = none, closed: Text? = none) at "/passages/{id}" in Shell {
+view PassageScreen(
+  id: Text,
+  open: Text? = none,
+  closed: Text? = none,
+) at "/passages/{id}" in Shell {
   live passage = await Server.passages.get(id)
   live votes = await Server.board.for_passage(id, open, closed)
   live details = @passage.details
@@ -48,7 +52,13 @@ view PassageScreen(id: Text, open: Text? = none, closed: Text? = none) at "/pass
   <Cards
     cards={@votes.open.cards}
     label="Open votes"
-    empty={if open is none { "Nobody disputes this passage at the moment." } else { "There are no older votes." }}
+    empty={
+      if open is none {
+        "Nobody disputes this passage at the moment."
+      } else {
+        "There are no older votes."
+      }
+    }
   />
   if @votes.open.next is some(next) {
     <p><a href="/passages/{id}?open={next}">"Older open votes"</a></p>

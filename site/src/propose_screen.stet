@@ -1,5 +1,7 @@
 // Proposing a correction, by editing a copy of the passage.
 import calls
+import drafts
+import editing { Draft }
 import router
 import ../../share/revision { Revision }
 import ../../share/tab { Tab }
@@ -10,24 +12,32 @@ import ./layout { Field, Shell }
 import ./player { HalfSpeedSwitch, PlayButton }
 import ./sheet { Sheet }
 import ./staff { SetupFacts }
-import ./tab_editor { TabEditor, finished_tab }
+import ./tab_editor { TabEditor, finished_tab, sheet_in }
+
+// `original` is the tab that its author began from, which the server checks. Once they've begun it
+// doesn't follow the passage, so the tab never changes under someone who is typing.
+data NewCorrection { original: Tab, sheet: Sheet, title: Title, reason: Reason }
 
 view ProposeScreen(id: Text) at "/passages/{id}/correct" in Shell {
   live passage = await Server.passages.get(id)
 
-  // This doesn't follow the passage, so that the tab never changes under someone who is typing.
-  var original = @passage.tab
-  var sheet = Sheet.of_tab(@passage.tab)
+  var draft = Draft<NewCorrection>.blank().preset((edit new) => {
+    new.original.set(@passage.tab)
+    new.sheet.set(Sheet.of_tab(@passage.tab))
+  })
+
+  live original = @draft.original.value() else panic("it's only ever set to a whole tab")
+  live sheet = sheet_in(@draft.sheet)
 
   fn start_over() {
-    (@original, @sheet) = (@passage.tab, Sheet.of_tab(@passage.tab))
+    @draft.original.set(@passage.tab)
+    @draft.sheet.set(Sheet.of_tab(@passage.tab))
   }
 
-  fn propose(title: Title, reason: Reason) {
-    revision = revision_between(@original, finished_tab(@sheet))
+  fn propose(new: NewCorrection) -> Text {
+    revision = revision_between(new.original, finished_tab(new.sheet))
       else fail calls.invalid("Change at least one note in the tab above.")
-    correction_id = await Server.corrections.propose(id, revision, title, reason)
-    router.push("/corrections/{correction_id}")
+    await Server.corrections.propose(id, revision, new.title, new.reason)
   }
 
   <title>"Correct {@passage.details.song}"</title>
@@ -46,8 +56,17 @@ view ProposeScreen(id: Text) at "/passages/{id}/correct" in Shell {
     </p>
   }
 
-  // allow(unchecked-edit): This only adds, and the server checks the tab that it began from.
-  <form class="wide-form" on.submit={await propose(form)}>
+  <form
+    class="wide-form"
+    edits={edit @draft}
+    key={id}
+    on.submit={
+      correction_id = await propose(form)
+      form.reset()
+      router.push("/corrections/{correction_id}")
+    }
+  >
+    <drafts.Autosave name="correction"/>
     <div class="paper">
       <div class="row">
         <PlayButton name="Play" tab={@sheet.tab()} tempo={@passage.details.tempo}/>
@@ -55,17 +74,22 @@ view ProposeScreen(id: Text) at "/passages/{id}/correct" in Shell {
         <button type="button" class="ghost small end" on.click={start_over()}>"Start over"</button>
       </div>
       <SetupFacts setup={@original.setup} tempo={@passage.details.tempo}/>
-      <TabEditor sheet={edit @sheet} against={@original}/>
+      <TabEditor draft={edit @draft.sheet} against={@original}/>
     </div>
     if revision_between(@original, @sheet.tab()) is some(revision) {
       <Differences revision={revision}/>
     }
-    <Field label="In a few words" name="title" placeholder="The last note is an open B" required/>
+    <Field
+      label="In a few words"
+      value={edit @draft.title}
+      placeholder="The last note is an open B"
+      required
+    />
     <div>
       <label>
         "Make your case"
         <textarea
-          name="reason"
+          value={edit @draft.reason}
           placeholder="Where should people listen, and what will they hear?"
         ></textarea>
       </label>

@@ -1,6 +1,7 @@
 // A tab to type into, with a field for each string at each step.
 import browser
 import calls
+import editing { Draft }
 import router
 import ../../share/tab { Tab }
 import ../../share/tab_text
@@ -8,7 +9,9 @@ import ./sheet { Place, Sheet, is_mistake }
 import ./staff { Bars }
 
 // Cells that differ from `against` are marked.
-pub view TabEditor(edit sheet: Sheet, against: Tab? = none) {
+pub view TabEditor(edit draft: Draft<Sheet>, against: Tab? = none) {
+  live sheet = sheet_in(@draft)
+
   // Only this cell takes a turn in the Tab key's order, so that one press leaves the grid.
   var current = Place { bar: 0, step: 0, string: 0 }
   live stop = @sheet.neighbor(@current, 0, 0)
@@ -18,7 +21,6 @@ pub view TabEditor(edit sheet: Sheet, against: Tab? = none) {
     not @sheet.tab().is_silent()
   }
 
-  // The page can't put a tab's cells back after a reload, as it does an ordinary form's fields.
   task protect_typing {
     run while @has_changes
 
@@ -65,7 +67,7 @@ pub view TabEditor(edit sheet: Sheet, against: Tab? = none) {
         autocomplete="off"
         autocapitalize="off"
         spellcheck="false"
-        value={edit @sheet.cells[index]}
+        value={edit @draft.cells[index]}
         on.focus={enter(place)}
       />
     }
@@ -79,6 +81,10 @@ pub view TabEditor(edit sheet: Sheet, against: Tab? = none) {
     <span><code>"7~"</code> " vibrato"</span>
     <span><code>"x"</code> " muted"</span>
   </p>
+}
+
+pub fn sheet_in(draft: Draft<Sheet>) -> Sheet {
+  draft.value() else panic("a cell takes any text, and the rest is chosen from lists")
 }
 
 fn differs(typed: Str, original: Tab, place: Place) -> Bool {
