@@ -25,6 +25,8 @@ pub view PlayButton(name: Str, tab: Tab, tempo: Int) {
 
     // However this ends, a button of the same name on the next screen mustn't start by itself.
     started_as = Text(name)
+
+    // allow(stops-itself): This only runs as the task ends.
     on_exit(() => if @playing == started_as { @playing = none })
 
     speed = if @is_half_speed { 0.5 } else { 1.0 }
