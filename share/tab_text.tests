@@ -221,6 +221,12 @@ test "a note that follows a space in an unclosed bar is no remark" {
   expect bars_in(row) == ["2:0:3 6:0:5~"]
 }
 
+test "nor is it a remark if it has an unknown mark, or words follow it" {
+  line = each("--3-- <5>", "--3-- 5 (hold)", "-3- ~ 5 let ring")
+  steps = read(row_of("", "|", [line, "-", "-", "-", "-", "-"]), Setup {}).bars[0].steps
+  expect steps.filter_map(step => step[0]?.fret) == [3, 5]
+}
+
 test "a first bar may begin with a note, and be as short as one chord" {
   expect bars_in(row_of("ex B1 G0 Dh2 A3 E-", "|", ["----|"; 6]))
     == ["0:0:x 0:1:1 0:2:0 0:4:3 4:3:h2", ""]
@@ -232,6 +238,7 @@ test "a first bar may begin with a note, and be as short as one chord" {
 test "dividers, triplets and lists of chords aren't strings, and blank lines do no harm" {
   row = row_of("e B G D A E", "|", c_then_g)
   around = each("-----------\n", "   --3--\n", "E-A-D-G-B-e\n", "G 320003\n".repeat(6))
+  expect bars_in("x -- mute\n".repeat(6) + row) == bars_in(row)
   expect bars_in("Am7 - x-0-2-0-1-0\n".repeat(6) + row) == bars_in(row)
   expect bars_in("{around}{row}{around}") == bars_in(row)
   expect bars_in("--Solo2--\n\nA -- verse\n\nE------ A------\n{row}") == bars_in(row)
