@@ -130,11 +130,12 @@ fn skips_a_row(lines: [Line], strings: [Line]) -> Bool {
   kept = Set.of(strings.map(line => line.drawing[..]))
   texts = lines.map(line => line.drawing[..]).filter(text => not text.is_empty())
   runs = texts.split_where(text => kept.has(text) or text.bytes.count(c => c == '-') < 2)
-  runs.any(run => {
-    run.size >= string_count
-      and run.any(has_note)
-      and run.any(text => text.replace(" ", "").contains("--"))
-  })
+  runs.any(run => run.size >= string_count and looks_like_music(run.join("\n").replace(" ", "")))
+}
+
+// A list of chords has no dashes side by side, and a list of marks is mostly words.
+fn looks_like_music(text: Str) -> Bool {
+  has_note(text) and text.contains("--") and 3 * text.bytes.count(c => c == '-') > text.size
 }
 
 spec fn with_both_signs(lines: [Line]) -> [Line] {
@@ -295,10 +296,16 @@ fn without_remark(drawing: Str) -> Str {
   last_part = (drawing.cut_last('|').1 else drawing).trim_start()
   word = last_part.words().first() else return drawing
   rest = last_part.trim_prefix(word)
-  is_only_notes = rest.trim().lower_ascii().replace("~", "").trim_chars(note_signs).is_empty()
-  is_remark = is_set_off(rest) and (is_repeat_count(rest.trim()) or not is_only_notes)
   may_end_line = is_stretch_of_string(word) or is_repeat_count(word)
-  if may_end_line and is_remark { drawing.trim_suffix(rest) } else { drawing }
+  if may_end_line and is_set_off(rest) and is_remark(rest) { drawing.trim_suffix(rest) } else { drawing }
+}
+
+// Text that begins with a note is more of the bar, unless it's a count such as "3 times".
+fn is_remark(text: Str) -> Bool {
+  lower = text.trim().lower_ascii()
+  (first, rest) = lower.cut(' ')
+  is_count = is_repeat_count(lower) or is_repeat_count(first) or (rest else "").starts_with("time")
+  is_count or has_words(first) or first.has(':') or not first.is_ascii()
 }
 
 // Whether this begins with a space, and has nothing more of a string in it.
