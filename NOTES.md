@@ -1,12 +1,32 @@
 # Notes
 
 ## Open questions about the spec
+- **Should a disabled account's open votes and rivalries still count?** They do. So after a moderator
+  disables one person's two accounts, a correction that those carried can still only be accepted or
+  left open. If they were the only rivals, no honest majority passes until another pair forms. The
+  alternative is to leave out both, though not their closed votes.
+- **May a passage's song, artist and section change once it has corrections?** They may, so whoever
+  added it can make an open or a closed vote appear to be about another song. The alternative is to
+  let only a moderator change them from then on.
+- **Should one account be limited in what it adds?** It isn't. One added 20,000 passages and as many
+  corrections in 90 seconds, which took 760 MB of the server's memory. They bury the real votes, and
+  moderators remove them one at a time. The alternative is a daily limit.
+- **Will one vote ever have more than 1,000 voters?** We assume not. One with 1,500 can't be closed,
+  and lifting that means finding rivals without saving a record for every pair.
+- **May a correction remove a passage's last note?** It may, though a new passage needs one.
+- **Should a copied tab give its capo?** It doesn't, so it sounds lower once it's pasted.
+- **Should these pastes be read differently, or refused?** Each is accepted with no warning.
+  - `03` and `00` are one note, since some tabs pad their frets. They may be two.
+  - `pb7` gives no note, and `7b1/2` gains a slide to 2.
+  - `--5--x2`, with no space or | before the remark, gains a muted note and a 2.
+  - A bar that has only spaces, dots or `%` on all six lines isn't taken for a bar, and is left out.
+  - Names that are written as `|D|`, `(D)` or `1D` aren't found, so they don't set the tuning.
 - **Does a row named e B G D A E differ from a row that names another tuning?** We read it as yes, and
   refuse the paste, since a passage's tuning can't be mended. A row without all six names differs
   from none.
 - **Is the dash in `e-|--3--|` a first bar?** Read as if a | came after the name, it would be an empty
   one. We take it as padding, as we take the digits in `1|` to `6|` and `E4|` to `E2|` as part of the
-  names. Two dashes are a bar.
+  names. Two dashes are a bar, and so is any other number, as in `E5|` or `E4-|`.
 
 ## Rules that must always hold
 Who may see and do what:
@@ -57,6 +77,9 @@ Pasting:
   has no corrections.
 - In a pasted tab, a note under either digit of a two-digit fret joins that chord. If a string has a
   note under each digit, the second comes after the chord.
+- An unsaved passage or correction stays on the device, for that account, until it's saved or
+  discarded. If its passage has been corrected or removed meanwhile, it's only listed to copy from.
+- Lists of corrections come 24 at a time, with the latest first.
 - A correction has to change something, and can't repeat one that's still open.
 - A moderator's decision is refused if the count has changed since they saw it.
 - A closed vote keeps the rivals who backed it, with their record as it stood then.

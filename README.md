@@ -20,7 +20,9 @@ app runs, but nobody can close a vote. Any admin can demote or disable another.
 A tab is rows of six lines, with the highest string on top and | between the bars. A line may begin
 with its string's name, the name and a colon, or no name, and needs no | before its first bar or
 after its last. Titles, chord names, dividers and remarks such as `x2` are skipped, so a repeat
-isn't written out. Text has no exact rhythm, so each note goes on the step nearest to its place.
+isn't written out. With no | after the last bar, a remark has to follow a space and have no dash, or
+its numbers are read as notes. Text has no exact rhythm, so each note goes on the step nearest to its
+place.
 
 | Mark, in either case | It's read as |
 |-|-|
@@ -33,6 +35,7 @@ isn't written out. Text has no exact rhythm, so each note goes on the step neare
 
 A note has one mark, so `/7~` keeps the one before it. Any other mark is dropped with no warning, and
 the number beside it is a picked note, as with a release (`r7`), a tap (`t12`) or a harmonic (`<12>`).
+But a number straight after a `b` is never a note, so `pb7` gives none, and `7b1/2` gains a slide to 2.
 
 The strings' names, read from the top, choose the tuning. Letter case doesn't matter, a sharp equals
 its flat, and H is B.
@@ -41,8 +44,8 @@ its flat, and H is B.
 - Names that spell any other tuning are refused, and so are rows that name different tunings.
 
 A paste is also refused if a row lacks a string, its lines differ in their number of bars, it's drawn
-with other signs than - and |, or it doesn't fit a passage. The text then stays in the dialog, and
-the form stays as it was. Pasting never changes Capo or Time.
+with other signs than - and |, it has three digits together, or it doesn't fit a passage. The text
+then stays in the dialog, and the form stays as it was. Pasting never changes Capo or Time.
 
 ## What's proved
 These hold for every change that the server can make, given that Stet's store works as it says:
@@ -76,16 +79,20 @@ A server that refused everything would keep those rules, so these say what it ac
 - A passage that has a note, and a comment on a correction that exists, are saved as they were sent.
 
 Those are about the function that handles each request, once Stet has worked out who sent it. Apart
-from voting, they don't rule out a panic, which would save nothing.
+from voting, they don't rule out a panic, and none rules out running out of memory (see Size, below).
+Either would save nothing.
 
 Of pasting, for any text at all:
 - The reader always ends, with a tab or a reason for refusing, and keeps the capo and the time.
 - Every line that has a | and a - is read as a string, and every stretch between its bar lines that
   has a dash arrives as a bar, in order. All that can be left out is one sign before the first |,
-  such as the dash in `e-|`. Lines without both signs, and bars with no dash, are only tested.
+  such as the dash in `e-|`, and an end of the line that follows a space and has no dash or |. That
+  such an end is only left out if it's a remark is only tested. So are lines without both signs, bars
+  with no dash, and refusing bars that another sign divides.
 - In each bar, each string plays the notes that were found on its line, in order, and no others. A
-  number that follows a dash is found as that fret. Finding the rest, reading their marks, and which
-  step each goes on are only tested.
+  number that follows a dash is found as that fret, and three digits are never taken for one note.
+  Finding the rest, or any in a bar with signs outside ASCII, reading their marks, and which step each
+  goes on are only tested.
 - The rows in which six names were found all spell one tuning. The tab gets that tuning, unless it's
   Standard or there's no such row, and then it keeps the one that was chosen. Finding the names is
   only tested.
@@ -103,17 +110,20 @@ And for any passage:
 - That visitors see nothing, and only moderators see email addresses. Each is tested by comparing
   the replies to an outsider on two sites that differ only in the secret. Everything else is open to
   all contributors, so no table is private.
-- All that the queries report and the page shows, typing in the editor, and that the Copy and Paste
-  buttons use the proved functions. The pitches and timing of playback are tested, but not how it
-  sounds.
+- All that the queries report and the page shows, typing in the editor, keeping an unsaved tab, and
+  that the Copy and Paste buttons use the proved functions. The pitches and timing of playback are
+  tested, but not how it sounds.
 - The parts of pasting that are named above, and that an ordinary tab which isn't a copy is accepted.
   Those tests draw tabs in many layouts, but telling a string from a title or a divider goes by its
   looks.
-- Size: test/large_site.py runs 60 voters. Closing a vote updates every pair of its voters, which
-  took about 0.2 s with 300 of them. It hasn't been tried with thousands.
+- Size: test/large_site.py runs 60 voters, and the rest was measured by hand. Closing a vote updates
+  every pair of its voters, which took about 0.2 s with 300 of them and 3 s with 1,000. With 1,500 it
+  needs more memory than a request may have, so that vote can't be closed. The first screen's query
+  took 0.3 s with 20,000 open corrections. The library and a correction's comments are sent whole.
 
-Nothing stops one person with two email addresses from making themselves a pair of rivals, apart
-from votes being public and moderators being able to disable accounts.
+Nothing stops one person from making themselves a pair of rivals, with two addresses such as ann+1@
+and ann+2@, apart from votes being public. Disabling those accounts stops further votes, but their
+rivalry and the votes that they've cast still count.
 
 ## Reading the code
 - share/ has the rules as plain functions. Start with voting.stet. For pasting, start with `read` in
@@ -123,10 +133,10 @@ from votes being public and moderators being able to disable accounts.
 - site/ is the page, which starts in site/src/app.stet.
 - A module's lemmas are in the folder proofs/ beside it.
 
-The page uses Stet's look, data tables, dialogs, menus, tabs, toasts, tooltips and code field. It
-leaves extra/diff_view, which compares lines of text where a tab has to be compared note by note,
-and extra/undo, since a cell is a plain field with the browser's own undo. The editor is drawn as a
-staff, so it isn't extra/data_table's grid.
+The page uses Stet's look, data tables, dialogs, drafts, menus, tabs, toasts, tooltips and code
+field. It leaves extra/diff_view, which compares lines of text where a tab has to be compared note by
+note, and extra/undo, since a cell is a plain field with the browser's own undo. The editor is drawn
+as a staff, so it isn't extra/data_table's grid.
 
 ## Putting it online
 Stet's pages are experimental.
