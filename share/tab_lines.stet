@@ -297,7 +297,11 @@ fn without_remark(drawing: Str) -> Str {
   word = last_part.words().first() else return drawing
   rest = last_part.trim_prefix(word)
   may_end_line = is_stretch_of_string(word) or is_repeat_count(word)
-  if may_end_line and is_set_off(rest) and is_remark(rest) { drawing.trim_suffix(rest) } else { drawing }
+  if may_end_line and is_set_off(rest) and is_remark(rest) {
+    drawing.trim_suffix(rest)
+  } else {
+    drawing
+  }
 }
 
 // Text that begins with a note is more of the bar, unless it's a count such as "3 times".
