@@ -129,6 +129,11 @@ test "a bend's target isn't a note in brackets either, and an s between frets is
   expect bars_in(on_g_string("7b------(5)-----")) == ["0:2:7b 4:2:5"]
 }
 
+test "the size of a bend isn't a note" {
+  line = each("--7b1/2---5-----", "--7b(1/4)-5-----", "--7B[3/4]-5-----")
+  expect bars_in(on_g_string(line)) == ["1:2:7b 5:2:5"]
+}
+
 test "marks that text can't settle leave a plain note" {
   expect read_two("-s7-----5s------") == "1:0:7 4:0:5"
   expect read_two("7b(9)r7-<12>--t5") == "0:0:7b 3:0:7 4:0:12 7:0:5"
