@@ -568,7 +568,7 @@ test "the names alone settle the tuning, and a paste changes no capo or time" (
 
 // ## Marks as people write them
 
-// In the pattern, F is the fret that's played, and T is where a bend goes.
+// In the pattern, F is the fret that's played, T is where a bend goes, and Z is its size.
 table Writing     | pattern: Str | technique: tab.Technique {
   plain           | "-F"         | :picked
   in_brackets     | "-(F)"       | :picked
@@ -580,19 +580,33 @@ table Writing     | pattern: Str | technique: tab.Technique {
   bend            | "-Fb"        | :bend
   bend_to         | "-FbT"       | :bend
   bend_to_bracket | "-Fb(T)"     | :bend
+  bend_by         | "-FbZ"       | :bend
+  bend_by_bracket | "-Fb(Z)"     | :bend
+  bend_by_square  | "-Fb[Z]"     | :bend
   vibrato         | "-F~"        | :vibrato
   muted           | "-x"         | :muted
 }
 
-data Written { writing: Writing, fret: Fret, target: Digit, is_upper_case: Bool }
+table BendSize   | text: Str {
+  quarter        | "1/4"
+  half           | "1/2"
+  three_quarters | "3/4"
+}
+
+data Written { writing: Writing, fret: Fret, target: Digit, size: BendSize, is_upper_case: Bool }
 type Lick = List<Written> where it.size <= 16
 
 test "a lick has just the notes that are played, each with its mark" (lick: Lick) {
   var line = "-", played = List<Note>()
   for written in lick {
     (fret, target) = (written.fret, written.fret + written.target)
-    text = written.writing.pattern.replace("F", "{fret}").replace("T", "{target}")
+    pattern = written.writing.pattern.replace("Z", written.size.text)
+    text = pattern.replace("F", "{fret}").replace("T", "{target}")
     line += if written.is_upper_case { text.upper_ascii() } else { text }
+
+    // A bend to 1 and then a slide to 2 spell a size.
+    is_size = BendSize.all.any(size => line.lower_ascii().ends_with("b{size.text}"))
+    if written.writing == :slide_up and is_size { continue }
 
     follows_a_fret = played.last() is some(last) and last.technique != :muted
     is_lone_s = written.writing == :slide_by_letter and not follows_a_fret
