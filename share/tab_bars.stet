@@ -285,15 +285,30 @@ fn spread(columns: [Step], step_count: Size) -> List<Step> {
 
 const digits = ascii_set("0123456789")
 
-// In "7b9" and "7b(9)", the 9 is where the bend goes, and isn't a note.
 fn begins_note(line: [u8], column: Size) -> Bool {
   claim never panics
 
-  match (line.get(column - 2), line.get(column - 1), line.get(column)) {
-    (_, _, some('x' | 'X')) => true
-    (_, some('0'..='9' | 'b' | 'B'), _) | (some('b' | 'B'), some('('), _) => false
-    (_, _, here) => here is some('0'..='9')
+  match (line.get(column - 1), line.get(column)) {
+    (_, some('x' | 'X')) => true
+    (some('0'..='9'), _) => false
+    (_, some('0'..='9')) => not (is_bend_target(line, column) or is_in_bend_size(line, column))
+    else => false
   }
+}
+
+// In "7b9" and "7b(9)", the 9 is where the bend goes.
+fn is_bend_target(line: [u8], column: Int) -> Bool {
+  line.get(if line.get(column - 1) == '(' { column - 2 } else { column - 1 }) is some('b' | 'B')
+}
+
+// In "7b1/2" and "7b(1/2)", both the 1 and the 2 say how far the bend goes.
+fn is_in_bend_size(line: [u8], column: Int) -> Bool {
+  require 0 <= column < line.size
+
+  start = if line.get(column - 1) == '/' { column - 2 } else { column }
+  mark = line.get(if line.get(start - 1) is some('(' | '[') { start - 2 } else { start - 1 })
+  if mark is not some('b' | 'B') or line.get(start + 3) is some('0'..='9') { return false }
+  line[start..] is ['1', '/', '2' | '4', ..] | ['3', '/', '4', ..]
 }
 
 fn fret_at(line: [u8], column: Int) -> [u8] { line[column..line.skip(column, digits)] }
@@ -342,5 +357,5 @@ fn technique_between(before: [u8], after: u8?) -> Technique {
 fn ends_in_slide(text: [u8]) -> Bool {
   marked = text.trim_end_chars("(")
   before = marked.strip_suffix("s") else marked.strip_suffix("S") else return false
-  before.trim_end_chars(ascii_set(")~bB")).last() is some('0'..='9')
+  before.trim_end_chars(ascii_set(")]~bB")).last() is some('0'..='9')
 }

@@ -129,6 +129,7 @@ proof fn spacing_leaves_room(columns: [Step], from: Int) {
 
 proof fn cell_reads_back(line: [u8], start: Int, cell: Note?) {
   require 0 <= start <= line.size - 4 and line[start..start + 4] == cell_text(cell)
+  require line.get(start - 1) is not some('0'..='9')
   claim not (begins_note(line, start)
     or begins_note(line, start + 2)
     or begins_note(line, start + 3))
@@ -149,7 +150,9 @@ proof fn column_reads_back(line: [u8], bar: Bar, string: Int, column: Int) {
   claim cell_in(line, column) == if column % 4 == 1 { bar.steps[column / 4][string] } else { none }
   claim if begins_note(line, column) { note_at(line, column) is not none }
 
-  cell_reads_back(line, 4 * (column / 4), bar.steps[column / 4][string])
+  step = column / 4
+  prove if step > 0 { line[4 * step - 1] == cell_text(bar.steps[step - 1][string])[3] }
+  cell_reads_back(line, 4 * step, bar.steps[step][string])
 }
 
 // A copy is drawn in dashes, frets and their marks, with no spaces.
