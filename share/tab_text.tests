@@ -134,6 +134,17 @@ test "the size of a bend isn't a note" {
   expect bars_in(on_g_string(line)) == ["1:2:7b 5:2:5"]
 }
 
+test "a pre-bend is a bend, with its mark before the fret or after it" {
+  expect bars_in(on_g_string("--pb7-----5-----")) == ["2:2:7b 5:2:5"]
+  expect bars_in(on_g_string("--7pb9----5-----")) == ["1:2:7b 5:2:5"]
+}
+
+test "a pre-bend may come straight after its string's name" {
+  pasted = read(row_of("e B G D A D", "", ["pb7-----|"; 6]), Setup {})
+  expect pasted.setup.tuning == :drop_d
+    and pasted.bars[0].steps[2][0] == Note { fret: 7, technique: :bend }
+}
+
 test "marks that text can't settle leave a plain note" {
   expect read_two("-s7-----5s------") == "1:0:7 4:0:5"
   expect read_two("7b(9)r7-<12>--t5") == "0:0:7b 3:0:7 4:0:12 7:0:5"
