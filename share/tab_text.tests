@@ -580,22 +580,30 @@ test "the names alone settle the tuning, and a paste changes no capo or time" (
 // ## Marks as people write them
 
 // In the pattern, F is the fret that's played, T is where a bend goes, and Z is its size.
-table Writing     | pattern: Str | technique: tab.Technique {
-  plain           | "-F"         | :picked
-  in_brackets     | "-(F)"       | :picked
-  hammer_on       | "hF"         | :hammer_on
-  pull_off        | "pF"         | :pull_off
-  slide_up        | "/F"         | :slide
-  slide_down      | `\F`         | :slide
-  slide_by_letter | "sF"         | :slide
-  bend            | "-Fb"        | :bend
-  bend_to         | "-FbT"       | :bend
-  bend_to_bracket | "-Fb(T)"     | :bend
-  bend_by         | "-FbZ"       | :bend
-  bend_by_bracket | "-Fb(Z)"     | :bend
-  bend_by_square  | "-Fb[Z]"     | :bend
-  vibrato         | "-F~"        | :vibrato
-  muted           | "-x"         | :muted
+table Writing         | pattern: Str | technique: tab.Technique {
+  plain               | "-F"         | :picked
+  in_brackets         | "-(F)"       | :picked
+  hammer_on           | "hF"         | :hammer_on
+  pull_off            | "pF"         | :pull_off
+  slide_up            | "/F"         | :slide
+  slide_down          | `\F`         | :slide
+  slide_by_letter     | "sF"         | :slide
+  bend                | "-Fb"        | :bend
+  bend_to             | "-FbT"       | :bend
+  bend_to_bracket     | "-Fb(T)"     | :bend
+  bend_by             | "-FbZ"       | :bend
+  bend_by_bracket     | "-Fb(Z)"     | :bend
+  bend_by_square      | "-Fb[Z]"     | :bend
+  bracket_bend_to     | "-(F)bT"     | :bend
+  pre_bend            | "-pbF"       | :bend
+  pre_bend_bracket    | "-pb(F)"     | :bend
+  pre_bend_after      | "-Fpb"       | :bend
+  pre_bend_to         | "-FpbT"      | :bend
+  pre_bend_to_bracket | "-Fpb(T)"    | :bend
+  pre_bend_by         | "-FpbZ"      | :bend
+  bracket_pre_bend    | "-(F)pbT"    | :bend
+  vibrato             | "-F~"        | :vibrato
+  muted               | "-x"         | :muted
 }
 
 table BendSize   | text: Str {
@@ -615,9 +623,12 @@ test "a lick has just the notes that are played, each with its mark" (lick: Lick
     text = pattern.replace("F", "{fret}").replace("T", "{target}")
     line += if written.is_upper_case { text.upper_ascii() } else { text }
 
-    // A bend to 1 and then a slide to 2 spell a size.
+    // A 1 after a b, and then a slide to 2, spell a size. Neither is a note, even in pb1/2.
     is_size = BendSize.all.any(size => line.lower_ascii().ends_with("b{size.text}"))
-    if written.writing == :slide_up and is_size { continue }
+    if written.writing == :slide_up and is_size {
+      if line[..line.size - 3].lower_ascii().ends_with("-pb") { _ = played.pop() }
+      continue
+    }
 
     follows_a_fret = played.last() is some(last) and last.technique != :muted
     is_lone_s = written.writing == :slide_by_letter and not follows_a_fret
