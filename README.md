@@ -31,12 +31,12 @@ place.
 | `/7`, `\7`, `5s7` | A slide to 7. An `s` counts only between two frets |
 | `7b`, `7b9`, `7b(9)` | A bend at 7. The 9 is where it goes, and isn't played or kept |
 | `7b1/2`, `7b(1/2)` | A bend at 7. Its size, which can also be `1/4` or `3/4`, isn't kept |
+| `pb7`, `7pb9` | A pre-bend, which is kept as a bend at 7 |
 | `7~` | Vibrato |
 | `x` | A muted string |
 
 A note has one mark, so `/7~` keeps the one before it. Any other mark is dropped with no warning, and
 the number beside it is a picked note, as with a release (`r7`), a tap (`t12`) or a harmonic (`<12>`).
-But a number straight after a `b` is never a note, so `pb7` gives none.
 
 The strings' names, read from the top, choose the tuning. Letter case doesn't matter, a sharp equals
 its flat, and H is B.

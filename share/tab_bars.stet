@@ -296,10 +296,16 @@ fn begins_note(line: [u8], column: Size) -> Bool {
   }
 }
 
-// In "7b9" and "7b(9)", the 9 is where the bend goes.
+// In "7b9", "7b(9)" and "7pb9", the 9 is where the bend goes. But in "pb7", the 7 is the fret.
 fn is_bend_target(line: [u8], column: Int) -> Bool {
-  line.get(if line.get(column - 1) == '(' { column - 2 } else { column - 1 }) is some('b' | 'B')
+  require 0 <= column <= line.size
+
+  marked = line[..column].trim_end_chars("(")
+  if not ends_in_pre_bend(marked) { return marked.last() is some('b' | 'B') }
+  marked[..marked.size - 2].trim_end_chars(")").last() is some('0'..='9')
 }
+
+fn ends_in_pre_bend(text: [u8]) -> Bool { text is [.., 'p' | 'P', 'b' | 'B'] }
 
 // In "7b1/2" and "7b(1/2)", both the 1 and the 2 say how far the bend goes.
 fn is_in_bend_size(line: [u8], column: Int) -> Bool {
@@ -322,7 +328,7 @@ fn note_at(line: [u8], column: Int) -> Note? {
   number = fret_at(line, column)
   if number.size > 2 { return none }
   fret = try Fret.of(try number.parse_digits(10))
-  Note { fret, technique: technique_between(line[..column], line.get(column + number.size)) }
+  Note { fret, technique: technique_between(line[..column], line[column + number.size..]) }
 }
 
 // The claims above find notes with these two functions, so they wouldn't notice a slip in either.
@@ -340,14 +346,15 @@ pub proof fn a_number_is_its_fret(line: [u8], column: Int, end: Int) {
 }
 
 // A note has one mark, and the one before its fret wins.
-fn technique_between(before: [u8], after: u8?) -> Technique {
+fn technique_between(before: [u8], after: [u8]) -> Technique {
   if ends_in_slide(before) { return :slide }
-  match (before.last(), after) {
-    (some('h' | 'H'), _) => :hammer_on
-    (some('p' | 'P'), _) => :pull_off
-    (some('/' | '\\'), _) => :slide
-    (_, some('b' | 'B')) => :bend
-    (_, some('~')) => :vibrato
+  if ends_in_pre_bend(before.trim_end_chars("(")) { return :bend }
+  match before.last() {
+    some('h' | 'H') => :hammer_on
+    some('p' | 'P') => :pull_off
+    some('/' | '\\') => :slide
+    _ if after.trim_start_chars(")") is ['b' | 'B', ..] | ['p' | 'P', 'b' | 'B', ..] => :bend
+    _ if after.starts_with("~") => :vibrato
     else => :picked
   }
 }
@@ -357,5 +364,5 @@ fn technique_between(before: [u8], after: u8?) -> Technique {
 fn ends_in_slide(text: [u8]) -> Bool {
   marked = text.trim_end_chars("(")
   before = marked.strip_suffix("s") else marked.strip_suffix("S") else return false
-  before.trim_end_chars(ascii_set(")]~bB")).last() is some('0'..='9')
+  before.trim_end_chars(ascii_set(")]~bBpP")).last() is some('0'..='9')
 }

@@ -324,7 +324,9 @@ fn cut_name(line: Str) -> (Text?, Str) {
   (name, rest) = (line[..1 + sign.size], line[1 + sign.size..])
 
   // A note may come right after the name, but the C of "Chorus" is no name.
-  if rest.span(letters).all(c => c is 'x' | 'X' | 'h' | 'p') { (name, rest) } else { (none, line) }
+  marks = rest.span(letters)
+  is_name = marks is "pb" | "PB" or marks.all(c => c is 'x' | 'X' | 'h' | 'p')
+  if is_name { (name, rest) } else { (none, line) }
 }
 
 // The parts that aren't bars are labels, repeat signs, and remarks such as "x2".
