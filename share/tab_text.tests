@@ -207,6 +207,25 @@ test "a row that isn't recognized is refused, though another row is" {
     and e.reason == "Draw the strings with - and the bar lines with |."
 }
 
+const blank_reason = "A bar has only spaces, dots, / or %. Write out its notes, or draw it with -."
+
+test "a bar of only spaces, dots or % is refused, and || is one bar line" {
+  line = each("--3--|  %  |--5--|", "--3--|     |--5--|", "--3--|.....|--5--|")
+  expect bars_in(row_of(each("e B G D A E", ""), "|", [line; 6])) fails e
+    and e.reason == blank_reason
+  expect bars_in(row_of("", "|", ["--3--||--5--|"; 6])).size == 2
+}
+
+test "spaces beside a repeat sign or a remark are no bar, and nor are stems or a chord chart" {
+  plain = row_of("e B G D A E", "|", ["--3--|"; 6])
+  signs: [Str] = [" |--3--| x2 |", " |--3--|    |", ":|--3--|    |"]
+  expect bars_in(row_of("e B G D A E", "|", [0, 1, 2, 2, 1, 1].map(i => signs[i])))
+    == bars_in(plain)
+  expect bars_in(row_of("e B G D A E", ".|", ["--3--|"; 6])) == bars_in(plain)
+  around = each("  |   |   |\n".repeat(3), "| Am |  %  |\n".repeat(6), "....\n".repeat(6))
+  expect bars_in("{around}{plain}{around}") == bars_in(plain)
+}
+
 test "what's in the margin isn't a bar" {
   names = each("e- B- G- D- A- E-", "D- A- F# D- A- D-", "E4 B3 G3 D3 A2 E2", "1 2 3 4 5 6", "Gtr1")
   expect bars_in(row_of(names, "|", c_then_g)) == bars_in(row_of("", "|", c_then_g))
