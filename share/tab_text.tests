@@ -446,6 +446,51 @@ test "a row that lacks a string is refused, however many rows do" (rows: DrawnRo
   expect read(short_rows.join("\n\n"), Setup {}) fails _
 }
 
+table Blank   | text: Str {
+  space       | " "
+  spaces      | "     "
+  dots        | "...."
+  spaced_dots | ". . ."
+  ellipsis    | "……"
+  percent     | "  %  "
+  slashed     | " ./. "
+}
+
+type Place = first | between | last | alone
+
+test "wherever a bar without notes or dashes is drawn, it doesn't vanish" (
+  before: DrawnRow,
+  row: DrawnRow,
+  blanks: [Blank; 6],
+  is_same_on_all: Bool,
+  place: Place,
+) {
+  drawn = List.filled_by(6, string => blanks[if is_same_on_all { 0 } else { string }].text)
+  var layout = copy row.layout
+
+  // Spaces only show as a bar if they have a bar line on both sides.
+  if place == :alone or (drawn.any(it => it.is_blank()) and not drawn.any(it => it.has('%'))) {
+    (layout.opening, layout.closing) = (:bar_line, :bar_line)
+  }
+
+  lines = List.filled_by(6, string => {
+    (played, blank) = (row.bars.map(bar => bar.part(string).text()).join("|"), drawn[string])
+    bars: Text = match place {
+      :first => "{blank}|{played}"
+      :between => "{played}|{blank}|{played}"
+      :last => "{played}|{blank}"
+      :alone => "{blank}"
+    }
+
+    "{bars}{layout.closing.text}{layout.remarks[string].text}"
+  })
+
+  names = if layout.is_named { "e B G D A E" } else { "" }
+  text = row_of(names, layout.opening.text, lines.map(line => line[..]))
+  expect read("{before.text("e B G D A E")}{layout.heading.text}{text}", Setup {}) fails e
+    and e.reason == blank_reason
+}
+
 table Label | text: Str {
   nothing   | ""
   number    | "1 "
