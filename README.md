@@ -45,7 +45,8 @@ its flat, and H is B.
 - Names that spell any other tuning are refused, and so are rows that name different tunings.
 
 A paste is also refused if a row lacks a string, its lines differ in their number of bars, it's drawn
-with other signs than - and |, it has three digits together, or it doesn't fit a passage. The text
+with other signs than - and |, it has three digits together, or it doesn't fit a passage. So is one
+with a bar that has only spaces, dots, / or % on all six lines, though || is one bar line. The text
 then stays in the dialog, and the form stays as it was. Pasting never changes Capo or Time.
 
 ## What's proved

@@ -4,13 +4,19 @@ part proofs/tab_lines
 import ./tab { string_count }
 import ./tab_text { Unreadable }
 
-// `drawing` is all that follows the name and its colon.
-pub type Line { pub readonly name: Text?, drawing: Text, pub readonly bars: List<Text> }
+// `drawing` is all that follows the name and its colon. `blanks` has the number of bars that come
+// before each stretch of only spaces, dots or the like.
+pub type Line {
+  pub readonly name: Text?,
+  drawing: Text,
+  pub readonly bars: List<Text>,
+  blanks: List<Int>,
+}
   claim if @name is some(name) { name.get(0) is some('a'..='h' | 'A'..='H') }
 
   // Whatever else counts as a bar, each stretch between the bar lines that has a dash does.
   claim @bars.filter(bar => bar.has('-')) == dashed_parts(without_remark(@drawing).parts('|'))
-  claim if is_tidy_drawing(@drawing) { @bars == enclosed_parts(@drawing) }
+  claim if is_tidy_drawing(@drawing) { @bars == enclosed_parts(@drawing) and @blanks.is_empty() }
 
 spec fn dashed_parts(parts: [[u8]]) -> [[u8]] {
   parts.filter(part => part.has('-')).map(part => part.trim_end())
@@ -62,7 +68,9 @@ fn rows_of(strings: [Line]) -> List<List<Line>> {
   rows = strings.chunks(string_count).list().map(without_margin)
   prove are_rows_of(rows, strings)
   prove if are_whole_rows(strings) {
-    every row in rows { is_even(row) }
+    every row in rows {
+      is_even(row) and every line in row { is_tidy_drawing(line.drawing) }
+    }
   } by {
     whole_rows_are_even(rows, strings)
   }
@@ -71,6 +79,7 @@ fn rows_of(strings: [Line]) -> List<List<Line>> {
     fail Unreadable { reason: "Each of the six lines needs the same number of bars." }
   }
 
+  if rows.any(has_blank_bar) { fail_for_blank_bar() }
   rows
 }
 
@@ -80,6 +89,67 @@ fn fail_for_lines() {
 
 pub fn fail_for_signs() {
   fail Unreadable { reason: "Draw the strings with - and the bar lines with |." }
+}
+
+fn fail_for_blank_bar() {
+  fail Unreadable {
+    reason: "A bar has only spaces, dots, / or %. Write out its notes, or draw it with -.",
+  }
+}
+
+// ## Bars with no notes or dashes
+
+// On fewer than six lines, spaces may only make room for a remark or a repeat sign. But a % is
+// often on just one.
+fn has_blank_bar(row: [Line]) -> Bool {
+  require row.size == string_count
+  claim if every line in row { is_tidy_drawing(line.drawing) } { not result }
+
+  row[0].blanks.any(place => row.all(line => line.blanks.has(place)))
+    or row.any(line => line.has_percent_bar())
+}
+
+fn Line.has_percent_bar(self) -> Bool {
+  claim if is_tidy_drawing(@drawing) { not result }
+
+  parts = @drawing.split('|').list()
+  prove if is_tidy_drawing(@drawing) {
+    every part in parts { part == "" or part.has('-') }
+  } by {
+    tidy_parts(@drawing)
+  }
+
+  parts.any(part => not part.has('-') and part.trim_start().starts_with("%"))
+}
+
+// A row with no other bars wouldn't be taken for strings.
+fn has_blank_row(lines: [Line]) -> Bool {
+  claim if are_plain(lines) { not result }
+
+  var count = 0
+  for line in lines {
+    invariant if are_plain(lines) { count == 0 }
+
+    if line.drawing.is_empty() { continue }
+    count = if line.has_only_blanks() { count + 1 } else { 0 }
+    if count == string_count { return true }
+  }
+
+  false
+}
+
+fn Line.has_only_blanks(self) -> Bool {
+  (drawn, some(_)) = @drawing.cut_last('|') else return false
+  not (@drawing.has('-') or @blanks.is_empty() or has_words(drawn)) and @bars.is_empty()
+}
+
+const blank_signs = ascii_set(" \t./%")
+
+// At either end of a line, one dot is only padding, and a remark may follow.
+fn is_blank_bar(part: Str, is_enclosed: Bool) -> Bool {
+  plain = part.replace("…", "...")
+  signs = plain.span(blank_signs)
+  if is_enclosed { 0 < signs.size == plain.size } else { signs.trim().size > 1 }
 }
 
 // ## Which lines are strings
@@ -113,6 +183,7 @@ fn strings_among(lines: [Line]) -> List<Line> {
     filter_all(strings, line => line.drawing.has('|') and line.drawing.has('-'))
   }
 
+  if has_blank_row(lines) { fail_for_blank_bar() }
   if strings.is_empty() or strings.size % string_count != 0 or blocks.any(is_broken_row) {
     fail_for_lines()
   }
@@ -274,18 +345,23 @@ fn Line.of(name: Text?, drawing: Str) -> Line {
     tidy_parts(drawing)
   }
 
-  var bars = List<Text>()
+  var bars = List<Text>(), blanks = List<Int>()
   for i, part in parts {
     invariant if is_tidy {
-      bars == enclosed_parts(drawing)[..min(max(i - 1, 0), parts.size - 2)]
+      bars == enclosed_parts(drawing)[..min(max(i - 1, 0), parts.size - 2)] and blanks.is_empty()
     }
 
     invariant bars.filter(bar => bar.has('-')) == dashed_parts(drawn.parts('|')[..i])
 
-    if is_bar(part, is_enclosed: 0 < i < parts.size - 1) { bars.push(part.trim_end()) }
+    is_enclosed = 0 < i < parts.size - 1
+    if is_bar(part, is_enclosed) {
+      bars.push(part.trim_end())
+    } else if is_blank_bar(part, is_enclosed) {
+      blanks.push(bars.size)
+    }
   }
 
-  Line { name, drawing, bars }
+  Line { name, drawing, bars, blanks }
 }
 
 // With no | after the last bar, a remark such as "x2" is only set off from it by a space.

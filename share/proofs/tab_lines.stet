@@ -116,9 +116,14 @@ proof fn every_seventh_is_skipped(lines: [Line]) {
 
 proof fn whole_rows_are_even(rows: [List<Line>], strings: [Line]) {
   require are_whole_rows(strings) and are_rows_of(rows, strings)
-  claim every row in rows { is_even(row) }
+  claim every row in rows {
+    is_even(row) and every line in row { is_tidy_drawing(line.drawing) }
+  }
 
   prove every r, row in rows {
-    every string, line in row { line.bars == strings[r * string_count + string].bars }
+    every string, line in row {
+      line.drawing == strings[r * string_count + string].drawing
+        and line.bars == strings[r * string_count + string].bars
+    }
   }
 }
