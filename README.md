@@ -92,9 +92,9 @@ Of pasting, for any text at all:
   such an end is only left out if it's a remark is only tested. So are lines without both signs, bars
   with no dash, and refusing bars that another sign divides.
 - In each bar, each string plays the notes that were found on its line, in order, and no others. A
-  number that follows a dash is found as that fret, and three digits are never taken for one note.
-  Finding the rest, or any in a bar with signs outside ASCII, reading their marks, and which step each
-  goes on are only tested.
+  number that follows a dash is found as that fret, an x as a muted note, and three digits are never
+  taken for one note. That holds beside signs such as ½ too. Finding the rest, reading their marks,
+  and which step each goes on are only tested.
 - The rows in which six names were found all spell one tuning. The tab gets that tuning, unless it's
   Standard or there's no such row, and then it keeps the one that was chosen. Finding the names is
   only tested.

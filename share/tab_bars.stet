@@ -24,10 +24,17 @@ pub spec fn notes_on(steps: [Step], string: Int) -> [Note] {
   steps.filter_map(step => step[string])
 }
 
+// A line has a column for each character, and a sign outside ASCII is neither a note nor a mark.
+pub spec fn as_drawn(text: [u8]) -> [u8] {
+  claim result.size <= text.size by { chars_fit_in_bytes(text) }
+
+  utf8_chars(text).map(c => if 0 <= c < 128 { u8(c) } else { '?' })
+}
+
 // Each string plays the notes that are on its line, in their order, and no others.
 pub spec fn has_notes_of(bar: Bar, lines: [Text]) -> Bool {
   lines.size == string_count and every string in 0..string_count {
-    notes_on(bar.steps, string) == notes_in(in_columns(lines[string]))
+    notes_on(bar.steps, string) == notes_in(as_drawn(lines[string]))
   }
 }
 
@@ -119,9 +126,11 @@ pub fn read_bar(texts: [Text], meter: Meter, number: Int) -> Bar {
 // ## From columns of text to steps
 
 // Gives each character one byte, so that a mark such as ½ doesn't push along the notes after it.
-pub fn in_columns(text: Str) -> Text {
+fn in_columns(text: Str) -> Text {
+  claim result == as_drawn(text)
   claim if text.is_ascii() { result == text }
 
+  prove if text.is_ascii() { as_drawn(text) == text } by { ascii_is_as_drawn(text) }
   if text.is_ascii() { return text }
   var narrow = ""
   for c in text.chars {
@@ -343,6 +352,11 @@ pub proof fn a_number_is_its_fret(line: [u8], column: Int, end: Int) {
 
   // No fret has three digits, so those are several notes, and one note can't stand for them.
   claim if end - column > 2 { note_at(line, column) is none }
+}
+
+pub proof fn an_x_is_a_muted_note(line: [u8], column: Int) {
+  require line.get(column) is some('x' | 'X')
+  claim cell_in(line, column) == Note { fret: 0, technique: :muted }
 }
 
 // A note has one mark, and the one before its fret wins.

@@ -171,7 +171,7 @@ spec fn has_bars_of(bars: [Bar], rows: [List<Line>]) -> Bool {
   every string in 0..string_count {
     bars_on(rows, string).size == bars.size and every i, bar in bars {
       tab_bars.notes_on(bar.steps, string)
-        == tab_bars.notes_in(tab_bars.in_columns(bars_on(rows, string)[i]))
+        == tab_bars.notes_in(tab_bars.as_drawn(bars_on(rows, string)[i]))
     }
   }
 }

@@ -112,6 +112,10 @@ test "a chord stays together after spaces, or after a mark such as ½" {
   expect read_two("7b½---3-", "------3-") == "0:0:7b 6:0:3 6:1:3"
 }
 
+test "a line keeps its muted note beside a mark such as ½" {
+  expect read_two("7b½---x-", "--------") == "0:0:7b 6:0:x"
+}
+
 test "open strings that are run together aren't read as one note" {
   digits = each("000", "0000", "022", "010")
   expect read_two("-{digits}---") fails e and e.reason == "There's no fret {digits}."
@@ -702,4 +706,8 @@ test "a lick has just the notes that are played, each with its mark" (lick: Lick
 
   steps = read(on_g_string(line), Setup { meter: :four_four_fine }).bars[0].steps
   expect steps.filter_map(step => step[2]) == played
+
+  // A sign outside ASCII changes nothing else on its line.
+  marked = read(on_g_string("{line}-↑"), Setup { meter: :four_four_fine }).bars[0].steps
+  expect marked.filter_map(step => step[2]) == played
 }

@@ -2,6 +2,20 @@ part of tab_bars
 
 // ## No note is lost
 
+proof fn chars_fit_in_bytes(text: [u8]) {
+  decreases text.size
+  claim utf8_chars(text).size <= text.size
+
+  if text.size > 0 and utf8_whole(text, 0) { chars_fit_in_bytes(text[utf8_width(text[0])..]) }
+}
+
+proof fn ascii_is_as_drawn(text: [u8]) {
+  require every c in text { c < 128 }
+  claim as_drawn(text) == text
+
+  if text.size > 0 { ascii_is_as_drawn(text[1..]) }
+}
+
 // The strings above `string` have been read, and so has this one before `column`.
 spec fn is_read_up_to(columns: [Step], lines: [Text], string: Int, column: Int) -> Bool {
   lines.size == string_count and every at, chord in columns {
@@ -151,7 +165,10 @@ proof fn column_reads_back(line: [u8], bar: Bar, string: Int, column: Int) {
   claim if begins_note(line, column) { note_at(line, column) is not none }
 
   step = column / 4
-  prove if step > 0 { line[4 * step - 1] == cell_text(bar.steps[step - 1][string])[3] }
+  prove if step > 0 {
+    line[4 * step - 1] == cell_text(bar.steps[step - 1][string])[3]
+  }
+
   cell_reads_back(line, 4 * step, bar.steps[step][string])
 }
 
