@@ -88,9 +88,10 @@ Of pasting, for any text at all:
 - The reader always ends, with a tab or a reason for refusing, and keeps the capo and the time.
 - Every line that has a | and a - is read as a string, and every stretch between its bar lines that
   has a dash arrives as a bar, in order. All that can be left out is one sign before the first |,
-  such as the dash in `e-|`, and an end of the line that follows a space and has no dash or |. That
-  such an end is only left out if it's a remark is only tested. So are lines without both signs, bars
-  with no dash, and refusing bars that another sign divides.
+  such as the dash in `e-|`, and a remark at the end of the line. A remark follows a space and has no
+  dash or |. It's a count such as `x2` or `3 times`, or its first word has a colon, a sign outside
+  ASCII or a letter that isn't a mark. That remarks are in fact left out is only tested. So are lines
+  without both signs, bars with no dash, and refusing bars that another sign divides.
 - In each bar, each string plays the notes that were found on its line, in order, and no others. A
   number that follows a dash is found as that fret, an x as a muted note, and three digits are never
   taken for one note. That holds beside signs such as ½ too. Finding the rest, reading their marks,

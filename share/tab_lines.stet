@@ -364,10 +364,34 @@ fn Line.of(name: Text?, drawing: Str) -> Line {
   Line { name, drawing, bars, blanks }
 }
 
+// A remark follows a space, and has nothing more of a string in it. It's a count such as "x2" or
+// "3 times", or else its first word has a sign that no note is written with.
+spec fn is_only_a_remark(end: [u8]) -> Bool {
+  text = end.trim().lower_ascii()
+  (first, later) = text.cut(' ')
+  is_count = spells_count(text) or spells_count(first) or (later else "").starts_with("time")
+  is_wordy = any c in first {
+    c is ':' | 128..=255
+      or (c is 'a'..='z' and c is not 'b' | 'h' | 'p' | 'r' | 's' | 't' | 'v' | 'x')
+  }
+
+  end.first() is some(space)
+    and space.is_space()
+    and (every c in end { c is not '-' | '|' })
+    and (is_count or is_wordy)
+}
+
+// A number and an x, with nothing else but spaces and brackets.
+spec fn spells_count(text: [u8]) -> Bool {
+  (any c in text { c is 'x' | 'X' })
+    and (any c in text { c is '0'..='9' })
+    and every c in text { c is 'x' | 'X' | '0'..='9' | ' ' | '(' | ')' | '[' | ']' }
+}
+
 // With no | after the last bar, a remark such as "x2" is only set off from it by a space.
 fn without_remark(drawing: Str) -> Str {
   claim drawing.starts_with(result)
-  claim result == drawing or is_set_off(drawing.bytes[result.size..])
+  claim result == drawing or is_only_a_remark(drawing.bytes[result.size..])
 
   last_part = (drawing.cut_last('|').1 else drawing).trim_start()
   word = last_part.words().first() else return drawing
@@ -416,9 +440,12 @@ fn is_bar(part: Str, is_enclosed: Bool) -> Bool {
 }
 
 fn is_repeat_count(part: Str) -> Bool {
-  count = part.lower_ascii().replace(" ", "").trim_chars(ascii_set("()[]"))
+  claim if result { spells_count(part) }
+
+  signs = part.bytes.lower_ascii().filter(c => c != ' ')
+  count = signs.trim_chars(ascii_set("()[]"))
   number = count.strip_prefix("x") else count.strip_suffix("x") else ""
-  1 <= number.size <= 2 and number.bytes.all(c => c.is_digit())
+  1 <= number.size <= 2 and number.all(c => c.is_digit())
 }
 
 // What comes before the first | is no bar if it only pads the names with a dash, as in "D-|" above

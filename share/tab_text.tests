@@ -260,6 +260,11 @@ test "a note that follows a space in an unclosed bar is no remark" {
   expect bars_in(row) == ["2:0:3 6:0:5~"]
 }
 
+test "nor is a note in brackets" {
+  expect bars_in(row_of("e B G D A E", "|", ["--3-- (5)", "-", "-", "-", "-", "-"]))
+    == ["1:0:3 6:0:5"]
+}
+
 test "nor is it a remark if it has an unknown mark, or words follow it" {
   line = each("--3-- <5>", "--3-- 5 (hold)", "-3- ~ 5 let ring")
   steps = read(row_of("", "|", [line, "-", "-", "-", "-", "-"]), Setup {}).bars[0].steps
