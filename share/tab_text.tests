@@ -265,6 +265,12 @@ test "nor is a note in brackets" {
     == ["1:0:3 6:0:5"]
 }
 
+test "nor is a bend with its size, or a note that a tab character sets off from a remark" {
+  line = each("--3-- 5b½", "--3-- 5b(full)", "--3-- 5b\tlet ring")
+  steps = read(row_of("", "|", [line, "-", "-", "-", "-", "-"]), Setup {}).bars[0].steps
+  expect steps.filter_map(step => step[0]) == [Note { fret: 3 }, Note { fret: 5, technique: :bend }]
+}
+
 test "nor is it a remark if it has an unknown mark, or words follow it" {
   line = each("--3-- <5>", "--3-- 5 (hold)", "-3- ~ 5 let ring")
   steps = read(row_of("", "|", [line, "-", "-", "-", "-", "-"]), Setup {}).bars[0].steps
