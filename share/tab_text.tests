@@ -673,6 +673,8 @@ table Writing         | pattern: Str | technique: tab.Technique {
   bend_by             | "-FbZ"       | :bend
   bend_by_bracket     | "-Fb(Z)"     | :bend
   bend_by_square      | "-Fb[Z]"     | :bend
+  bend_by_sign        | "-Fb½"       | :bend
+  bend_by_word        | "-Fb(full)"  | :bend
   bracket_bend_to     | "-(F)bT"     | :bend
   pre_bend            | "-pbF"       | :bend
   pre_bend_bracket    | "-pb(F)"     | :bend
@@ -694,13 +696,17 @@ table BendSize   | text: Str {
 data Written { writing: Writing, fret: Fret, target: Digit, size: BendSize, is_upper_case: Bool }
 type Lick = List<Written> where it.size <= 16
 
+fn Written.text(self) -> Text {
+  pattern = @writing.pattern.replace("Z", @size.text)
+  text = pattern.replace("F", "{@fret}").replace("T", "{@fret + @target}")
+  if @is_upper_case { text.upper_ascii() } else { text }
+}
+
 test "a lick has just the notes that are played, each with its mark" (lick: Lick) {
   var line = "-", played = List<Note>()
   for written in lick {
-    (fret, target) = (written.fret, written.fret + written.target)
-    pattern = written.writing.pattern.replace("Z", written.size.text)
-    text = pattern.replace("F", "{fret}").replace("T", "{target}")
-    line += if written.is_upper_case { text.upper_ascii() } else { text }
+    is_after_size_in_words = line.ends_with("½") or line.lower_ascii().ends_with("(full)")
+    line += written.text()
 
     // A 1 after a b, and then a slide to 2, spell a size. Neither is a note, even in pb1/2.
     is_size = BendSize.all.any(size => line.lower_ascii().ends_with("b{size.text}"))
@@ -709,10 +715,11 @@ test "a lick has just the notes that are played, each with its mark" (lick: Lick
       continue
     }
 
-    follows_a_fret = played.last() is some(last) and last.technique != :muted
+    follows_a_fret =
+      played.last() is some(last) and last.technique != :muted and not is_after_size_in_words
     is_lone_s = written.writing == :slide_by_letter and not follows_a_fret
     technique = if is_lone_s { tab.Technique.picked } else { written.writing.technique }
-    played.push(Note { fret: if technique == :muted { 0 } else { fret }, technique })
+    played.push(Note { fret: if technique == :muted { 0 } else { written.fret }, technique })
   }
 
   steps = read(on_g_string(line), Setup { meter: :four_four_fine }).bars[0].steps
@@ -721,4 +728,18 @@ test "a lick has just the notes that are played, each with its mark" (lick: Lick
   // A sign outside ASCII changes nothing else on its line.
   marked = read(on_g_string("{line}-↑"), Setup { meter: :four_four_fine }).bars[0].steps
   expect marked.filter_map(step => step[2]) == played
+}
+
+test "however a line's last note is written, a space before it doesn't make it a remark" (
+  last: Written,
+) {
+  note = last.text().trim_prefix("-")
+  after = each("", " let ring", "\tlet ring")
+  (spaced, dashed) = ("--3-- {note}{after}", "--3---{note}")
+  notes = [spaced, dashed].map(line => {
+    bar = read(row_of("", "|", [line, "-", "-", "-", "-", "-"]), Setup {}).bars[0]
+    bar.steps.filter_map(step => step[0])
+  })
+
+  expect notes[0].size == 2 and notes[0] == notes[1]
 }
