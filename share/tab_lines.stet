@@ -368,8 +368,8 @@ fn Line.of(name: Text?, drawing: Str) -> Line {
 // "3 times", or else its first word has a sign that no note is written with.
 spec fn is_only_a_remark(end: [u8]) -> Bool {
   text = end.trim().lower_ascii()
-  (first, later) = text.cut(' ')
-  is_count = spells_count(text) or spells_count(first) or (later else "").starts_with("time")
+  (first, second) = (text.word_list().first() else "", text.word_list().get(1) else "")
+  is_count = spells_count(text) or spells_count(first) or second.starts_with("time")
   is_wordy = any c in first {
     c is ':' | 128..=255
       or (c is 'a'..='z' and c is not 'b' | 'h' | 'p' | 'r' | 's' | 't' | 'v' | 'x')
@@ -407,9 +407,16 @@ fn without_remark(drawing: Str) -> Str {
 // Text that begins with a note is more of the bar, unless it's a count such as "3 times".
 fn is_remark(text: Str) -> Bool {
   lower = text.trim().lower_ascii()
-  (first, rest) = lower.cut(' ')
-  is_count = is_repeat_count(lower) or is_repeat_count(first) or (rest else "").starts_with("time")
-  is_count or has_words(first) or first.has(':') or not first.is_ascii()
+  words = lower.words().list()
+  (first, second) = (words.first() else "", words.get(1) else "")
+  is_count = is_repeat_count(lower) or is_repeat_count(first) or second.starts_with("time")
+  is_count or (not is_bend(first) and (has_words(first) or first.has(':') or not first.is_ascii()))
+}
+
+// Its size may be any sign, or a word in brackets, as in "7b½" and "7b(full)". But "90bpm" is none.
+fn is_bend(word: Str) -> Bool {
+  (fret, some(size)) = word.cut('b') else return false
+  has_note(fret) and not has_words(fret) and size.span(letters).is_empty()
 }
 
 // Whether this begins with a space, and has nothing more of a string in it.
