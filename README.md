@@ -44,10 +44,14 @@ its flat, and H is B.
 - Plain e B G D A E leaves Tuning as it was chosen, and so does a tab in which no row has all six.
 - Names that spell any other tuning are refused, and so are rows that name different tunings.
 
+A line that says just `Capo 2`, in either case, sets Capo, and the copy of a passage with a capo
+begins with one. A capo above 12 is refused, and so are two that differ. With no such line, Capo stays
+as it was chosen.
+
 A paste is also refused if a row lacks a string, its lines differ in their number of bars, it's drawn
 with other signs than - and |, it has three digits together, or it doesn't fit a passage. So is one
 with a bar that has only spaces, dots, / or % on all six lines, though || is one bar line. The text
-then stays in the dialog, and the form stays as it was. Pasting never changes Capo or Time.
+then stays in the dialog, and the form stays as it was. Pasting never changes Time.
 
 ## What's proved
 These hold for every change that the server can make, given that Stet's store works as it says:
@@ -85,7 +89,9 @@ from voting, they don't rule out a panic, and none rules out running out of memo
 Either would save nothing.
 
 Of pasting, for any text at all:
-- The reader always ends, with a tab or a reason for refusing, and keeps the capo and the time.
+- The reader always ends, with a tab or a reason for refusing, and keeps the time.
+- The tab gets the capo that every Capo line gives, or keeps the chosen one if there's no such line.
+  No line with a | or a - is taken for one. Finding any but the line in a copy is only tested.
 - Every line that has a | and a - is read as a string, and every stretch between its bar lines that
   has a dash arrives as a bar, in order. All that can be left out is one sign before the first |,
   such as the dash in `e-|`, and a remark at the end of the line. A remark follows a space and has no
@@ -102,7 +108,7 @@ Of pasting, for any text at all:
 
 And for any passage:
 - Its copy as text is never refused by a fresh form with the same Time, and comes back with the same
-  tuning, and the same notes and marks on the same steps. The text doesn't give the capo.
+  tuning and capo, and the same notes and marks on the same steps.
 - A tab that's put in the editor, and not typed in, comes out unchanged.
 
 ## What's only tested

@@ -27,21 +27,21 @@ pub spec fn is_even(row: [Line]) -> Bool {
 }
 
 // Returns rows of six lines, all of which have the same number of bars.
-pub fn rows_in(text: Str) -> List<List<Line>> {
+pub fn rows_in(texts: [Str]) -> List<List<Line>> {
   claim if succeeds {
     every row in result { is_even(row) }
   }
 
-  claim if succeeds { are_rows_of(result, strings_among(cut_lines(text))) }
-  claim if is_tidy(text.lines()) { succeeds and are_tidy_rows(result, text.lines()) }
+  claim if succeeds { are_rows_of(result, strings_among(cut_lines(texts))) }
+  claim if is_tidy(texts) { succeeds and are_tidy_rows(result, texts) }
 
-  lines = cut_lines(text)
-  prove if is_tidy(text.lines()) {
+  lines = cut_lines(texts)
+  prove if is_tidy(texts) {
     are_plain(lines)
-      and are_tidy_strings(with_both_signs(lines), text.lines())
+      and are_tidy_strings(with_both_signs(lines), texts)
       and are_whole_rows(with_both_signs(lines))
   } by {
-    blank_lines_are_skipped(lines, text.lines())
+    blank_lines_are_skipped(lines, texts)
   }
 
   rows_of(strings_among(lines))
@@ -303,13 +303,13 @@ fn has_words(text: Str) -> Bool {
 
 fn has_note(text: Str) -> Bool { text.bytes.any(c => c is '0'..='9' | 'x' | 'X') }
 
-fn cut_lines(text: Str) -> List<Line> {
-  claim result.size == text.lines().size
+fn cut_lines(texts: [Str]) -> List<Line> {
+  claim result.size == texts.size
   claim every i, line in result {
-    is_cut_from(line, text.lines()[i]) and is_cut_tidily(line, text.lines()[i])
+    is_cut_from(line, texts[i]) and is_cut_tidily(line, texts[i])
   }
 
-  text.lines().map(cut_line)
+  texts.map(cut_line)
 }
 
 // The drawing is the whole line, apart from a start that has no bar line, dash or fret.

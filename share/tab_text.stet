@@ -1,7 +1,7 @@
 // Tabs as plain text, which is how guitarists pass them around.
 part proofs/tab_text
 
-import ./tab { Bar, Fret, Meter, Note, Setup, Tab, Tuning, max_bars, string_count }
+import ./tab { Bar, Capo, Fret, Meter, Note, Setup, Tab, Tuning, max_bars, string_count }
 import ./tab_bars { read_bar }
 import ./tab_lines { Line }
 
@@ -58,9 +58,9 @@ pub fn string_name(tuning: Tuning, string: Int) -> Text {
   if string == 0 { name.lower_ascii() } else { Text(name) }
 }
 
-// Writes two bars to a row, with a blank line between the rows.
+// Writes the capo, if there is one, and then two bars to a row, with a blank line between the rows.
 pub fn write(tab: Tab) -> Text {
-  claim is_copy(result.lines(), tab)
+  claim is_whole_copy(result.lines(), tab)
 
   var lines = List<Text>()
   for row in 0..tab.bars.size.ceil_div(2) {
@@ -75,8 +75,10 @@ pub fn write(tab: Tab) -> Text {
     }
   }
 
+  spec rows = lines
+  if tab.setup.capo > 0 { lines.insert(0, "Capo {tab.setup.capo}") }
   text = lines.join("\n")
-  proof copy_has_its_lines(text, lines, tab)
+  proof copy_has_its_lines(text, lines, rows, tab)
   text
 }
 
@@ -130,27 +132,34 @@ pub fn read(text: Str, setup: Setup) -> Tab {
   claim never panics
   claim terminates
   claim if succeeds {
-    result.setup.capo == setup.capo and result.setup.meter == setup.meter
+    result.setup.meter == setup.meter and has_capo_of(text.lines(), setup.capo, result.setup.capo)
   }
 
-  claim if succeeds { has_bars_of(result.bars, tab_lines.rows_in(text)) }
   claim if succeeds {
-    is_tuned_by(tab_lines.rows_in(text), setup.tuning, result.setup.tuning)
+    has_bars_of(result.bars, tab_lines.rows_in(without_capo(text.lines())))
+  }
+
+  claim if succeeds {
+    is_tuned_by(tab_lines.rows_in(without_capo(text.lines())), setup.tuning, result.setup.tuning)
   }
 
   // A copy is never refused, and it reads back in any form that has the same time.
   claim every tab: Tab {
-    if is_copy(text.lines(), tab) and tab.setup.meter == setup.meter {
+    if is_whole_copy(text.lines(), tab) and tab.setup.meter == setup.meter {
       succeeds
         and result.bars == tab.bars
         and result.setup.tuning
-          == if tab.setup.tuning == :standard { setup.tuning } else { tab.setup.tuning }
+          == (if tab.setup.tuning == :standard { setup.tuning } else { tab.setup.tuning })
+        and result.setup.capo == if tab.setup.capo == 0 { setup.capo } else { tab.setup.capo }
     }
   }
 
-  proof copy_is_tidy(text.lines())
-  rows = tab_lines.rows_in(text)
-  proof copy_has_its_rows(text.lines(), rows)
+  lines = without_capo(text.lines())
+  proof copy_has_its_capo(text.lines(), lines)
+  capo = capo_of(text.lines(), setup.capo)
+  proof copy_is_tidy(lines)
+  rows = tab_lines.rows_in(lines)
+  proof copy_has_its_rows(lines, rows)
   bars = read_bars(rows, setup.meter)
   if not (1 <= bars.size <= max_bars) {
     fail Unreadable { reason: "That has {bars.size} bars, and a passage has 1 to {max_bars}." }
@@ -158,7 +167,7 @@ pub fn read(text: Str, setup: Setup) -> Tab {
 
   tuning = tuning_of(rows, setup.tuning)
   proof names_leave_no_choice(rows, setup.tuning, tuning)
-  Tab { setup: Setup { ..setup, tuning }, bars }
+  Tab { setup: Setup { ..setup, tuning, capo }, bars }
 }
 
 // A string's bars, from the first row to the last.
@@ -223,11 +232,73 @@ spec fn are_texts_of(texts: [List<Text>], rows: [List<Line>]) -> Bool {
 }
 
 // A tab that's copied as text, and pasted into a fresh form with the same time, comes back with the
-// same notes and the same tuning. Text doesn't give the capo.
+// same notes, tuning and capo.
 pub proof fn copy_reads_back(tab: Tab) {
-  claim read(write(tab), Setup { meter: tab.setup.meter })
-    == Tab { setup: Setup { ..tab.setup, capo: 0 }, bars: tab.bars }
+  claim read(write(tab), Setup { meter: tab.setup.meter }) == tab
 }
+
+// ## The capo
+
+// Returns the digits of a line that says just "Capo 2", in either case.
+fn capo_on(line: Str) -> Text? {
+  // No line of music is taken for one.
+  claim if line.has('|') or line.has('-') { result is none }
+
+  spaced = line.replace("\u{a0}", " ")
+  proof replacing_keeps(line, "\u{a0}", '|')
+  proof replacing_keeps(line, "\u{a0}", '-')
+  plain = spaced.trim().lower_ascii()
+  prove if spaced.has('|') or spaced.has('-') { plain.has('|') or plain.has('-') }
+  rest = try plain.strip_prefix("capo")
+  number = rest.trim_start()
+  if number.size == rest.size or not number.bytes.all(c => c.is_digit()) { return none }
+  Text(number)
+}
+
+fn without_capo(lines: [Str]) -> List<Str> {
+  claim result == lines.filter(line => capo_on(line) is none)
+
+  lines.filter(line => capo_on(line) is none)
+}
+
+// Every line that gives a capo gives this one. If none does, it stays as it was chosen.
+spec fn has_capo_of(lines: [Str], chosen: Int, capo: Int) -> Bool {
+  (every line in lines {
+    if capo_on(line) is some(number) { value_of_digits(number, 10) == capo }
+  }) and (capo == chosen or any line in lines { capo_on(line) is not none })
+}
+
+fn capo_of(lines: [Str], chosen: Capo) -> Capo {
+  claim if succeeds { has_capo_of(lines, chosen, result) }
+  claim every capo: Capo {
+    if has_capo_of(lines, chosen, capo) { succeeds and result == capo }
+  }
+
+  var found: Capo? = none
+  for i, line in lines {
+    invariant (found is none) == every earlier in lines[..i] { capo_on(earlier) is none }
+    invariant every earlier in lines[..i] {
+      if capo_on(earlier) is some(number) {
+        found is some(fret) and value_of_digits(number, 10) == fret
+      }
+    }
+
+    number = capo_on(line) else continue
+    capo = capo_at(number) else fail Unreadable {
+      reason: "A capo goes on a fret up to 12, and that says Capo {number}.",
+    }
+
+    if found is some(earlier) and earlier != capo {
+      fail Unreadable { reason: "The lines give different capos: {earlier}, and then {capo}." }
+    }
+
+    found = capo
+  }
+
+  found else chosen
+}
+
+fn capo_at(number: Str) -> Capo? { Capo.of(try number.parse_digits(10)) }
 
 // ## Tunings
 

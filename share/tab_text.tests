@@ -64,6 +64,7 @@ test "a tab is written with its strings' names, and its chords lined up" {
 
 test "what's written reads back the same, in a fresh form with the same time" (
   tuning: Tuning,
+  capo: Capo,
   meter: Meter,
   bar_count: u8,
   notes: List<(u8, u8, Note)>,
@@ -74,7 +75,7 @@ test "what's written reads back the same, in a fresh form with the same time" (
     bars[Int(at) / steps % bars.size].steps[Int(at) % steps][Int(string) % string_count] = note
   }
 
-  written = Tab { setup: Setup { tuning, meter }, bars }
+  written = Tab { setup: Setup { tuning, capo, meter }, bars }
   expect read(write(written), Setup { meter }) == written
 }
 
@@ -322,6 +323,41 @@ test "names that spell no tuning, or two, are refused" {
   rows = ["e B G D A D", "e B G D A E"].map(names => row_of(names, "|", power_chords))
   expect bars_in(rows.join("\n")) fails e
     and e.reason == "The rows name different tunings: e B G D A D, and then e B G D A E."
+}
+
+test "a line that says just Capo and a fret sets the capo" {
+  (row, chosen) = (row_of("e B G D A D", "|", power_chords), Setup { capo: 3 })
+  (line, capo) = each(
+    ("Capo 2", 2),
+    ("CAPO 5", 5),
+    ("  capo  12 ", 12),
+    ("Capo\u{a0}1", 1),
+    ("Capo 0", 0),
+    ("Capo 2\r\nIntro\r\ncapo 2", 2),
+    ("", 3),
+    ("Capo", 3),
+    ("Capo: 2", 3),
+    ("Capo 2nd fret", 3),
+    ("Capo 2 or 4", 3),
+    ("No capo 2", 3),
+  )
+  pasted = read(each("{line}\n{row}", "{row}{line}"), chosen)
+  expect pasted == Tab { setup: Setup { tuning: :drop_d, capo }, bars: read(row, chosen).bars }
+}
+
+test "a capo above 12, or two that differ, are refused" {
+  (row, fret) = (row_of("e B G D A E", "|", power_chords), each("13", "99999999999999999999"))
+  expect bars_in("Capo {fret}\n{row}") fails e
+    and e.reason == "A capo goes on a fret up to 12, and that says Capo {fret}."
+  expect bars_in("Capo 2\n{row}capo 4\n{row}") fails e
+    and e.reason == "The lines give different capos: 2, and then 4."
+}
+
+test "a copy begins with its capo, if it has one" {
+  bars: List<Bar> = [Bar.silent(:four_four)]
+  expect write(Tab { setup: Setup { capo: 2 }, bars })
+    == "Capo 2\n{write(Tab { setup: Setup {}, bars })}"
+  expect write(Tab { setup: Setup {}, bars }).starts_with("e |")
 }
 
 test "text that isn't a tab is explained" {
@@ -639,7 +675,7 @@ fn NamedRow.names(self) -> Text {
   }
 }
 
-test "the names alone settle the tuning, and a paste changes no capo or time" (
+test "the names alone settle the tuning, and they change no capo or time" (
   rows: NamedRows,
   chosen: Setup,
 ) {

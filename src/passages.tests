@@ -265,6 +265,32 @@ test "a passage that's copied as text is pasted with its tuning" with scenarios,
   })
 }
 
+test "a passage's capo is copied with it, and a pasted one sets Capo" with scenarios, test_tabs {
+  set_time_limit(3m)
+  play(() => {
+    ann = joined("ann")
+    written = Tab { ..riff([1]), setup: Setup { tuning: :drop_d, capo: 2 } }
+    tab = ann.open_tab("/passages/{ann.send(Server.passages.add(written, details_of("Dew")))}")
+    tab.click("Copy as text")
+    copied = tab.copied() else panic("the tab was copied")
+    expect copied.lines()[0] == "Capo 2"
+    tab.visit("/new-passage")
+    paste(tab, copied)
+    expect tab.value("Tuning") == "drop_d" and tab.value("Capo") == "2"
+
+    paste(tab, copied.replace("Capo 2", "CAPO 5"))
+    expect tab.value("Capo") == "5"
+    paste(tab, copied.replace("Capo 2", "Capo 13"))
+    expect tab.has_text(css("dialog"), "A capo goes on a fret up to 12")
+    tab.click("Cancel")
+    expect tab.value("Capo") == "5"
+
+    tab.type("Capo", "Fret 3")
+    paste(tab, copied.replace("Capo 2\n", ""))
+    expect tab.value("Capo") == "3"
+  })
+}
+
 test "a pasted bend and slide come out as they're played" with scenarios, test_tabs {
   set_time_limit(2m)
   play(() => {

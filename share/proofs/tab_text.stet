@@ -2,6 +2,11 @@ part of tab_text
 
 // ## What `write` writes
 
+spec fn is_whole_copy(lines: [Str], tab: Tab) -> Bool {
+  if tab.setup.capo == 0 { return is_copy(lines, tab) }
+  lines.size > 0 and lines[0] == "Capo {tab.setup.capo}" and is_copy(lines[1..], tab)
+}
+
 spec fn is_copy(lines: [Str], tab: Tab) -> Bool {
   lines.size == 7 * tab.bars.size.ceil_div(2) - 1 and begins_copy(lines, tab)
 }
@@ -98,10 +103,11 @@ proof fn join_from_front(lines: [[u8]]) {
   }
 }
 
-proof fn copy_has_its_lines(text: Str, lines: [[u8]], tab: Tab) {
+proof fn copy_has_its_lines(text: Str, all_lines: [[u8]], lines: [[u8]], tab: Tab) {
   require lines.size == 7 * tab.bars.size.ceil_div(2) - 1 and begins_copy(lines, tab)
-  require text == lines.join("\n")
-  claim text.lines() == lines
+  require all_lines == if tab.setup.capo == 0 { lines } else { ["Capo {tab.setup.capo}"] + lines }
+  require text == all_lines.join("\n")
+  claim text.lines() == all_lines
 
   prove every line in lines { line == "" or tab_lines.is_tidy_line(line) }
   prove every line in lines {
@@ -112,13 +118,58 @@ proof fn copy_has_its_lines(text: Str, lines: [[u8]], tab: Tab) {
 
   prove tab_lines.is_tidy_line(lines[0]) and tab_lines.is_tidy_line(lines[lines.size - 1])
 
-  joined_lines_split(lines)
+  joined_lines_split(all_lines)
 }
 
 // ## What `read` makes of it
 
 spec fn are_copied_rows(rows: [List<Line>], tab: Tab) -> Bool {
   every string in 0..string_count { are_copied_bars(bars_on(rows, string), tab.bars, string) }
+}
+
+proof fn replacing_keeps(text: [u8], part: [u8], sign: u8) {
+  require part.size > 0 and not part.has(sign)
+  decreases text.size
+  claim if text.has(sign) { text.replace(part, " ").has(sign) }
+
+  if text.find_bytes(part) is some(at) { replacing_keeps(text[at + part.size..], part, sign) }
+}
+
+proof fn capo_reads_back(line: Str, capo: Capo) {
+  require line == "Capo {capo}"
+  claim capo_on(line) is some(number) and value_of_digits(number, 10) == capo by { cases capo }
+}
+
+proof fn rows_give_no_capo(lines: [Str], tab: Tab) {
+  require is_copy(lines, tab)
+  claim every line in lines { capo_on(line) is none }
+  claim lines.filter(line => capo_on(line) is none) == lines
+
+  prove every line in lines { line == "" or tab_lines.is_tidy_line(line) }
+  prove every line in lines { line == "" or line[2] == '|' }
+  prove every line in lines { capo_on(line) is none }
+
+  filter_all(lines, line => capo_on(line) is none)
+}
+
+proof fn copy_has_its_capo(lines: [Str], rest: [Str]) {
+  require rest == lines.filter(line => capo_on(line) is none)
+  claim every tab: Tab {
+    if is_whole_copy(lines, tab) {
+      is_copy(rest, tab) and every chosen: Capo {
+        has_capo_of(lines, chosen, if tab.setup.capo == 0 { chosen } else { tab.setup.capo })
+      }
+    }
+  } by {
+    if tab.setup.capo == 0 {
+      rows_give_no_capo(lines, tab)
+    } else {
+      capo_reads_back(lines[0], tab.setup.capo)
+      rows_give_no_capo(lines[1..], tab)
+      prove lines == [lines[0]] + lines[1..]
+      prove rest == lines[1..]
+    }
+  }
 }
 
 proof fn copy_is_tidy(lines: [Str]) {
