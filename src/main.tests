@@ -1,5 +1,7 @@
 // Scenes run the real main on a simulated network, disk and clock.
-import server/scenarios
+import server/members
+import server/rules
+import server/scenarios { kill, run_command, start }
 import ./account { joined }  // so that stet eval has it
 
 // Starts the server and runs a scene.
@@ -12,5 +14,31 @@ pub fn play(scene: fn()) {
     "SITE_URL=https://app.example",
   ]
 
-  scenarios.run(main, settings: settings, scene)
+  scenarios.run(main, settings: settings, other_programs: run_earlier_release, scene)
+}
+
+// Restarts the server on data in which an earlier release has disabled or enabled an account.
+pub fn set_disabled_earlier(id: Str, is_disabled: Bool) {
+  kill()
+  expect run_command(id, program: if is_disabled { "disable" } else { "enable" }).exit_code == 0
+  start([])
+}
+
+fn run_earlier_release(program: Str) -> u8 {
+  earlier_release(program) catch _ { return 1 }
+  0
+}
+
+// That release changed only the account itself.
+fn earlier_release(program: Str) {
+  id = copy Env.args()[0]
+  with saved_state.Store = database.open(state.store_options) {
+    database.change(rules.no_caller(), (_, tx) => {
+      if program == "disable" {
+        members.disable(edit tx, id, members.allowed_by_app(), database)
+      } else {
+        members.enable(edit tx, id, members.allowed_by_app(), database)
+      }
+    })
+  }
 }

@@ -7,6 +7,7 @@
 import server/backend { After, Staff, Tx }
 import server/members
 import server/password_reset
+import server/rules
 import ./account
 import ./account { UserName }
 import ./account_mail
@@ -24,6 +25,22 @@ pub fn add_first_admin() {
     Role.admin.rank(),
     (draft, admin) => { draft.state.names.insert(admin.id, "Admin") },
   )
+}
+
+// An earlier release may have disabled or enabled accounts without noting it in `State.disabled`.
+pub fn note_who_is_disabled() {
+  database.change(rules.no_caller(), (db, tx) => {
+    ids = tx.members.list().items.filter(member => member.disabled).map(member => copy member.id)
+    for id in ids + db.disabled.all().keys() { note_if_disabled(edit db, tx.members, id) }
+  })
+}
+
+fn note_if_disabled(edit db: State, accounts: members.Members, id: Str) {
+  if accounts.get(id)?.disabled != true {
+    db.disabled.remove(id)
+  } else if not db.disabled.has(id) {
+    db.disabled.put(id, ())
+  }
 }
 
 pub data Person {
@@ -72,6 +89,7 @@ Invitation is backend.Change {
 export mutation withdraw(staff: Staff, edit db: State, edit tx: Tx, id: Text) {
   members.withdraw_invitation(edit tx, id, members.as_staff(staff), database)
   db.names.remove(id)
+  note_if_disabled(edit db, tx.members, id)
 }
 
 export mutation set_role(staff: Staff, edit _db: State, edit tx: Tx, id: Text, role: Role) {
@@ -82,7 +100,7 @@ export mutation set_role(staff: Staff, edit _db: State, edit tx: Tx, id: Text, r
 // For someone who has left. They're signed out and can't sign in, and their rows stay.
 export mutation set_disabled(
   staff: Staff,
-  edit _db: State,
+  edit db: State,
   edit tx: Tx,
   id: Text,
   is_disabled: Bool,
@@ -92,4 +110,6 @@ export mutation set_disabled(
   } else {
     members.enable(edit tx, id, members.as_staff(staff), database)
   }
+
+  note_if_disabled(edit db, tx.members, id)
 }

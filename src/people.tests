@@ -1,7 +1,7 @@
 import test_tabs { open_tab }
-import server/scenarios { TestClient, anonymous, checkpoint }
+import server/scenarios { TestClient, anonymous, checkpoint, stored_rows }
 import ./account { mailed_code, signed_in }
-import ./main { play }
+import ./main { play, set_disabled_earlier }
 import ./people
 import ./reset
 import ./roles { Role }
@@ -14,9 +14,13 @@ pub fn invited(name: Str, role: Role = :contributor) -> (TestClient, Text) {
   (signed_in(name), id_of(admin, name))
 }
 
-fn id_of(staff: TestClient, name: Str) -> Text {
+pub fn id_of(staff: TestClient, name: Str) -> Text {
   everyone = staff.send(Server.people.list())
   copy (everyone.first_where(it => it.email == "{name}@example.com") else panic("not listed")).id
+}
+
+pub fn set_enabled(staff: TestClient, name: Str, is_enabled: Bool) {
+  staff.send(Server.people.set_disabled(id_of(staff, name), not is_enabled))
 }
 
 test "an admin invites someone as a moderator, demotes them, and disables them"
@@ -56,5 +60,24 @@ test "an admin can disable another, even the first, but not themselves" with sce
     ann.send(Server.people.set_disabled(id_of(ann, "admin"), true))
     expect first.send(Server.people.list()) fails e and e.kind is :signed_out
     expect ann.send(Server.people.set_disabled(ann_id, true)) fails e and e.kind is :forbidden
+  })
+}
+
+test "the tables say who is disabled, even if an earlier release changed that" with scenarios {
+  play(() => {
+    (admin, (_, ann_id), (_, bo_id)) = (signed_in("admin"), invited("ann"), invited("bo"))
+    set_enabled(admin, "ann", false)
+    expect stored_rows("disabled").map(row => row.key.contains(ann_id)) == [true]
+
+    set_disabled_earlier(bo_id, true)
+    set_disabled_earlier(ann_id, false)
+    expect stored_rows("disabled").map(row => row.key.contains(bo_id)) == [true]
+    set_enabled(admin, "bo", true)
+    expect stored_rows("disabled").is_empty()
+
+    admin.send(Server.people.invite("cy", "cy@example.com", :contributor))
+    set_enabled(admin, "cy", false)
+    admin.send(Server.people.withdraw(id_of(admin, "cy")))
+    expect stored_rows("disabled").is_empty()
   })
 }

@@ -20,6 +20,10 @@ pub type State {
 
   // Running totals of the closed votes, by two people's ids with the lesser first.
   pub records: Records = store.Table(),
+
+  // The ids of the disabled accounts. The accounts themselves say so too, but a query can't read
+  // those along with these tables.
+  pub disabled: store.Table<Text, ()> = store.Table(),
 }
 
 pub State is store.Tables
@@ -86,13 +90,21 @@ pub State is saved_state.Stored {
   // nothing is saved.
   fn rules(before: State, after: State, edit tx: saved_state.Tx) {
     // A new table won't compile until it's listed here.
-    State { names, passages, corrections, comments, records: _ } = after
+    State { names, passages, corrections, comments, records: _, disabled } = after
     is_moderator = tx.role >= Role.moderator.rank()
 
     only_own_name = names.all_changes(before.names, (member_id, _, _) => member_id == tx.user_id)
     kept_names =
       tx.keeps_rule("only a moderator can set someone else's name", only_own_name or is_moderator)
     proved require kept_names
+
+    as_accounts_say = disabled.all_changes(before.disabled, (id, _, now) => {
+      (now is not none) == (tx.members.get(id)?.disabled == true)
+    })
+
+    kept_disabled =
+      tx.keeps_rule("someone counts as disabled only as their account says", as_accounts_say)
+    proved require kept_disabled
 
     is_author = passages.all_changes(before.passages, (_, was, now) => {
       now is none or now?.author_id == (was?.author_id else tx.user_id)

@@ -78,6 +78,10 @@ test "only a moderator can set someone else's name" {
   expect not is_allowed("bo", db => db.names.put("ann", "Ann"))
 }
 
+test "someone counts as disabled only as their account says" {
+  expect not is_allowed(each("ann", "mod"), db => db.disabled.put("bo", ()))
+}
+
 test "a passage stays in the name of whoever added it" {
   expect is_allowed("bo", db => db.passages.put("road", passage_by("bo")))
   expect not is_allowed("bo", db => db.passages.put("road", passage_by("ann")))
