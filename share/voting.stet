@@ -8,7 +8,23 @@ pub type Side = support | oppose
 // Each voter's side, by their id.
 pub type Votes = Map<Text, Side>
 
-// How two people have voted, over the closed votes that they both took part in.
+// Returns the votes that count, given the ids of those whose votes are set aside.
+pub fn counted(votes: Votes, set_aside: Set<Text>) -> Votes {
+  claim every id: Text {
+    result.get(id) == if set_aside.has(id) { none } else { votes.get(id) }
+  }
+
+  claim every chosen: Side {
+    result.count((_, side) => side == chosen)
+      == votes.count((id, side) => side == chosen and not set_aside.has(id))
+  }
+
+  var kept = copy votes
+  kept.retain((id, _) => not set_aside.has(id))
+  kept
+}
+
+// How two people have voted, over the closed votes in which both their votes counted.
 pub data Record { agreed: Size = 0, disagreed: Size = 0 }
 
 // A record is saved, and all of it is for everyone to see.
@@ -55,6 +71,7 @@ pub fn judge(votes: Votes, rivals: [Pair]) -> Standing {
 
   claim result.passes() == (2 * in_favor > votes.size and (is_bridged or rivals.is_empty()))
   claim result.supporters == in_favor and result.supporters + result.opponents == votes.size
+  claim result.opponents == votes.count((_, side) => side == :oppose)
 
   // Nobody is named as backing a correction that they didn't vote for.
   claim if result.bridge is some(pair) {

@@ -60,7 +60,7 @@ fn Shelf.holds(self, db: State, user: User, id: Str, saved: Correction, rivals: 
 
 // A site can have very many rivals, so they're only gone through if there's a majority.
 fn is_ready(db: State, id: Str, saved: Correction, rivals: [Pair]) -> Bool {
-  voting.judge(saved.votes, []).has_majority()
+  verdicts.standing_of(db, saved, []).has_majority()
     and verdicts.verdict_on(db, id, saved, rivals).outcome == :accepted
 }
 

@@ -4,7 +4,7 @@ import server/backend { Tx, User }
 import server/store
 import ../share/revision { Revision }
 import ../share/tab { Tab }
-import ../share/voting { Side }
+import ../share/voting { Side, Votes }
 import ./access
 import ./account { Contributor }
 import ./records
@@ -23,6 +23,7 @@ pub data CorrectionPage {
   tempo: Int,
   supporters: List<Contributor>,
   opponents: List<Contributor>,
+  set_aside: List<(Contributor, Side)>,
 
   // Whether there are rivals, but the author is one of every pair.
   is_author_in_every_pair: Bool,
@@ -35,13 +36,15 @@ export query get(user: User, db: State, id: Text) -> CorrectionPage {
   saved = access.correction(db, user, id, :read)
   passage = verdicts.passage_of(db, saved)
   (rivals, author_id) = (records.rivals(db), saved.proposal.author_id)
+  counted = verdicts.counted_in(db, saved)
   CorrectionPage {
     summary: summaries.summarize(db, user, id, saved, rivals),
     reason: saved.proposal.reason,
     revision: shown_revision(saved, passage.tab),
     tempo: passage.details.tempo,
-    supporters: voters(db, saved, :support),
-    opponents: voters(db, saved, :oppose),
+    supporters: voters(db, counted, :support),
+    opponents: voters(db, counted, :oppose),
+    set_aside: uncounted(db, saved.votes, counted),
     is_author_in_every_pair: not rivals.is_empty() and rivals.all(pair => pair.has(author_id)),
     could_bridge: account.by_name(db, voting.could_bridge(saved.votes, rivals, author_id)),
     may_close: access.correction_refusal(user, saved, :close) is none,
@@ -55,8 +58,13 @@ fn shown_revision(saved: Correction, current: Tab) -> Revision {
   saved.proposal.revision
 }
 
-fn voters(db: State, saved: Correction, side: Side) -> List<Contributor> {
-  account.by_name(db, saved.votes.keys().filter(id => saved.votes.get(id) == side))
+fn voters(db: State, votes: Votes, side: Side) -> List<Contributor> {
+  account.by_name(db, votes.keys().filter(id => votes.get(id) == side))
+}
+
+fn uncounted(db: State, votes: Votes, counted: Votes) -> List<(Contributor, Side)> {
+  people = account.by_name(db, votes.keys().filter(id => not counted.has(id)))
+  people.map(person => (copy person, votes[person.id]))
 }
 
 // Returns the new correction's id. `edited` starts from the tab that its author saw, which may have

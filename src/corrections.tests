@@ -20,10 +20,11 @@ pub fn cast(voter: TestClient, id: Str, side: Side?) {
   voter.send(Server.corrections.vote(id, side))
 }
 
-// Returns the voters' names, as in "bo cy / di".
-fn sides(reader: TestClient, id: Str) -> Text {
+// Returns the voters' names, as in "bo cy / di", and then any that aren't counted, as in " (ed)".
+pub fn sides(reader: TestClient, id: Str) -> Text {
   page = reader.send(Server.corrections.get(id))
-  "{page.supporters.map(it => it.name).join(" ")} / {page.opponents.map(it => it.name).join(" ")}"
+  set_aside = page.set_aside.map(((person, _)) => " ({person.name})").join("")
+  "{page.supporters.map(it => it.name).join(" ")} / {page.opponents.map(it => it.name).join(" ")}{set_aside}"
 }
 
 test "each person has one vote, which they can change or take back" {

@@ -4,15 +4,22 @@ import ../share/voting { Pair, Record, Votes }
 import ./history
 import ./state { Records, State }
 
-// Returns every pair of rivals on the site.
+// Returns every pair of rivals on the site. Someone who is disabled is in none.
 pub fn rivals(db: State) -> List<Pair> {
   claim every pair in result {
-    db.records.row((pair.first, pair.second)) == pair.record and pair.record.is_rivalry()
+    db.records.row((pair.first, pair.second)) == pair.record
+      and pair.record.is_rivalry()
+      and db.disabled.row(pair.first) is none
+      and db.disabled.row(pair.second) is none
   }
 
   claim every a: Text {
     every b: Text {
-      if a < b and db.records.row((a, b)) is some(record) and record.is_rivalry() {
+      if a < b
+          and db.records.row((a, b)) is some(record)
+          and record.is_rivalry()
+          and db.disabled.row(a) is none
+          and db.disabled.row(b) is none {
         result.has(Pair { first: a, second: b, record })
       }
     }
@@ -26,12 +33,16 @@ pub fn rivals(db: State) -> List<Pair> {
   }
 
   keys.filter_map(((first, second)) => {
-    if first < second {
+    if first < second and are_enabled(db, first, second) {
       Pair { first, second, record: try db.records.get((first, second)) }
     } else {
       none
     }
   })
+}
+
+pub fn are_enabled(db: State, one_id: Str, other_id: Str) -> Bool {
+  not (db.disabled.has(one_id) or db.disabled.has(other_id))
 }
 
 // Adds a vote that's closing to the record of each pair who took part in it.

@@ -86,14 +86,15 @@ export query pair(user: User, db: State, first_id: Text, second_id: Text) -> Pai
   record = access.record(db, user, first_id, second_id)
   votes = access.closed_votes_of(db, user, first_id).filter_map(((id, saved)) => {
     closing = try saved.closing
+    counted = verdicts.counted_in(db, saved)
     some(SharedVote {
       id,
       title: saved.proposal.title,
       song: verdicts.passage_of(db, saved).details.song,
       closed_at: closing.closed_at,
       outcome: closing.outcome,
-      first_side: try saved.votes.get(first_id),
-      second_side: try saved.votes.get(second_id),
+      first_side: try counted.get(first_id),
+      second_side: try counted.get(second_id),
     })
   })
 

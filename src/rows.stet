@@ -37,8 +37,15 @@ pub data Proposal {
   proposed_at: Moment,
 }
 
-// The standing is saved, since rivalries go on changing and a closed vote doesn't.
-pub data Closing { outcome: Outcome, standing: Standing, moderator_id: Text, closed_at: Moment }
+// The standing is saved, since rivalries go on changing and a closed vote doesn't. So are the ids
+// of the voters who were disabled at the time.
+pub data Closing {
+  outcome: Outcome,
+  standing: Standing,
+  moderator_id: Text,
+  closed_at: Moment,
+  set_aside: Set<Text> = Set(),
+}
 
 pub data Correction { proposal: Proposal, votes: Votes = Map(), closing: Closing? = none }
 

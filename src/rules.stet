@@ -32,8 +32,9 @@ pub fn closes_by_the_votes(before: State, was: Correction?, now: Correction?) ->
   closed = now else return true
   closing = closed.closing else return true
   passage = before.passages.get(closed.proposal.passage_id) else return false
-  standing = voting.judge(closed.votes, records.rivals(before))
+  standing = voting.judge(voting.counted(closed.votes, closing.set_aside), records.rivals(before))
   was?.votes == closed.votes
+    and closed.votes.all((id, _) => closing.set_aside.has(id) == before.disabled.has(id))
     and closing.standing == standing
     and closing.outcome == voting.outcome_of(standing, closed.proposal.revision.fits(passage.tab))
 }

@@ -57,10 +57,17 @@ fn is_allowed(user_id: Str, make_edit: fn(edit State)) -> Bool {
 }
 
 // Closes a vote with any outcome, as if there were no rivals.
-fn force_close(edit db: State, id: Str, outcome: Outcome, moderator_id: Str = "mod") {
+fn force_close(
+  edit db: State,
+  id: Str,
+  outcome: Outcome,
+  moderator_id: Str = "mod",
+  set_aside: Str = "",
+) {
   saved = db.corrections.get(id) else panic("it's in the sample")
-  standing = voting.judge(saved.votes, [])
-  closing = Closing { outcome, standing, moderator_id, closed_at: Moment.epoch() }
+  ids = Set.of(votes_of(set_aside).keys())
+  standing = voting.judge(voting.counted(saved.votes, ids), [])
+  closing = Closing { outcome, standing, moderator_id, closed_at: Moment.epoch(), set_aside: ids }
   db.corrections.put(id, Correction { ..saved, closing })
   if outcome == :accepted { force_tab(edit db, [7, 2], id) }
 }
@@ -158,6 +165,18 @@ test "the votes decide how a vote closes" {
   with_rivals.records.put(("a", "c"), Record { disagreed: 5 })
   expect broken_rule(with_rivals, "mod", db => force_close(edit db, "liked", :accepted))
     == "the votes decide how a vote closes"
+}
+
+test "just the votes of those who are disabled are set aside at the close" {
+  rule = "the votes decide how a vote closes"
+  var before = sample_state()
+  expect broken_rule(before, "mod", db => force_close(edit db, "liked", :rejected, set_aside: "a"))
+    == rule
+
+  before.disabled.put("a", ())
+  expect broken_rule(before, "mod", db => force_close(edit db, "liked", :rejected, set_aside: "a"))
+    is none
+  expect broken_rule(before, "mod", db => force_close(edit db, "liked", :accepted)) == rule
 }
 
 test "an accepted correction goes into the tab just as it was proposed" {

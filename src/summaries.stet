@@ -42,7 +42,7 @@ pub fn awaits_vote(db: State, user: User, saved: Correction) -> Bool {
 
 pub fn summarize(db: State, user: User, id: Str, saved: Correction, rivals: [Pair]) -> Summary {
   details = verdicts.passage_of(db, saved).details
-  standing = verdicts.standing_of(saved, rivals)
+  standing = verdicts.standing_of(db, saved, rivals)
   verdict = verdicts.verdict_on(db, id, saved, rivals)
   Summary {
     id,

@@ -10,7 +10,9 @@ import ./verdicts { open_vote, quarrel, settle, verdict }
 with scenarios, test_tabs
 
 // Returns the status, the count and what's said about rivals.
-fn standing_on(tab: BrowserTab) -> List<Text> { tab.texts(css(".status-badge, .count, .bridge")) }
+pub fn standing_on(tab: BrowserTab) -> List<Text> {
+  tab.texts(css(".status-badge, .count, .bridge"))
+}
 
 test "a voter compares the two versions, votes, and changes their mind" {
   play(() => {

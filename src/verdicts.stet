@@ -1,7 +1,7 @@
 // Closing a vote. A moderator chooses when, and the votes choose how it ends.
 import calls { Seen }
 import server/backend { Tx, User }
-import ../share/voting { Outcome, Pair, Standing }
+import ../share/voting { Outcome, Pair, Standing, Votes }
 import ./access
 import ./records
 import ./rows { Closing, Correction, Passage }
@@ -11,12 +11,37 @@ import ./state { State }
 // so they never close a vote on a count that they didn't see.
 pub data Verdict { key id: Text, outcome: Outcome, supporters: Int, opponents: Int }
 
-pub fn standing_of(saved: Correction, rivals: [Pair]) -> Standing {
-  saved.closing?.standing else voting.judge(saved.votes, rivals)
+// Returns the ids of those whose votes are set aside.
+pub fn set_aside_in(db: State, saved: Correction) -> Set<Text> {
+  claim if saved.closing is some(closing) {
+    result == closing.set_aside
+  } else {
+    every id: Text {
+      result.has(id) == (saved.votes.has(id) and db.disabled.row(id) is not none)
+    }
+  }
+
+  if saved.closing is some(closing) { return closing.set_aside }
+  Set.of(saved.votes.keys().filter(id => db.disabled.has(id)))
+}
+
+pub fn counted_in(db: State, saved: Correction) -> Votes {
+  voting.counted(saved.votes, set_aside_in(db, saved))
+}
+
+pub fn standing_of(db: State, saved: Correction, rivals: [Pair]) -> Standing {
+  claim if saved.closing is none {
+    result.supporters
+        == saved.votes.count((voter, side) => side == :support and db.disabled.row(voter) is none)
+      and result.opponents
+        == saved.votes.count((voter, side) => side == :oppose and db.disabled.row(voter) is none)
+  }
+
+  saved.closing?.standing else voting.judge(counted_in(db, saved), rivals)
 }
 
 pub fn verdict_on(db: State, id: Str, saved: Correction, rivals: [Pair]) -> Verdict {
-  standing = standing_of(saved, rivals)
+  standing = standing_of(db, saved, rivals)
   fits = saved.proposal.revision.fits(passage_of(db, saved).tab)
   outcome = saved.closing?.outcome else voting.outcome_of(standing, fits)
   Verdict { id, outcome, supporters: standing.supporters, opponents: standing.opponents }
@@ -36,12 +61,15 @@ export mutation close(user: User, edit db: State, edit tx: Tx, seen: Seen<Verdic
       and open.closing is none
       and seen.value == verdict_on(old db, seen.value.id, open, records.rivals(old db)))
 
-  // It closes as they saw it, with the count that they saw.
+  // It closes as they saw it, with the count that they saw, which leaves out those who are
+  // disabled.
   claim if succeeds {
     db.corrections.row(seen.value.id) is some(closed)
       and closed.closing?.outcome == seen.value.outcome
-      and closed.votes.count((_, side) => side == :support) == seen.value.supporters
-      and closed.votes.count((_, side) => side == :oppose) == seen.value.opponents
+      and closed.votes.count((voter, side) => side == :support and db.disabled.row(voter) is none)
+        == seen.value.supporters
+      and closed.votes.count((voter, side) => side == :oppose and db.disabled.row(voter) is none)
+        == seen.value.opponents
       and db.corrections.differs_only_at((old db).corrections, seen.value.id)
   }
 
@@ -53,13 +81,14 @@ export mutation close(user: User, edit db: State, edit tx: Tx, seen: Seen<Verdic
 
   closing = Closing {
     outcome: verdict.outcome,
-    standing: standing_of(saved, rivals),
+    standing: standing_of(db, saved, rivals),
     moderator_id: user.id,
     closed_at: tx.now,
+    set_aside: set_aside_in(db, saved),
   }
 
   if verdict.outcome == :accepted { apply(edit db, id, saved) }
-  records.count_vote(edit db.records, saved.votes)
+  records.count_vote(edit db.records, voting.counted(saved.votes, closing.set_aside))
   db.corrections.put(id, Correction { ..saved, closing })
 }
 

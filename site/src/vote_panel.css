@@ -7,6 +7,7 @@ aside { --gap: 1.1rem }
 
 .sides, .moderation { display: grid; gap: 0.6rem; padding-top: 1rem; border-top: 1px solid var(--border) }
 .sides { grid-template-columns: 1fr 1fr; font-size: 0.9rem }
-.sides h3 { font: 600 0.75rem var(--font-sans); letter-spacing: 0.06em; text-transform: uppercase; color: var(--muted-foreground) }
-.sides ul { margin: 0; padding: 0; list-style: none; overflow-wrap: anywhere }
-.sides li, .sides p { margin-top: 0.3rem }
+.set-aside { font-size: 0.9rem }
+:is(.sides, .set-aside) h3 { font: 600 0.75rem var(--font-sans); letter-spacing: 0.06em; text-transform: uppercase; color: var(--muted-foreground) }
+:is(.sides, .set-aside) ul { margin: 0; padding: 0; list-style: none; overflow-wrap: anywhere }
+:is(.sides, .set-aside) :is(li, p) { margin-top: 0.3rem }

@@ -25,6 +25,7 @@ pub view VotePanel(page: CorrectionPage) {
       <Voters label="For" people={page.supporters}/>
       <Voters label="Against" people={page.opponents}/>
     </div>
+    if not page.set_aside.is_empty() { <SetAside page={page}/> }
     if page.may_close { <CloseButton verdict={page.summary.verdict}/> }
     if page.may_withdraw { <WithdrawButton summary={page.summary}/> }
   </aside>
@@ -71,6 +72,24 @@ view Voters(label: Str, people: [Contributor]) {
     <ul aria-label={label}>
       for person in people { <li>{person.name}</li> }
     </ul>
+  </div>
+}
+
+view SetAside(page: CorrectionPage) {
+  <div class="set-aside">
+    <h3>"Not counted"</h3>
+    <ul aria-label="Not counted">
+      for (person, side) in page.set_aside key person.id {
+        <li>"{person.name} ({if side == :support { "for" } else { "against" }})"</li>
+      }
+    </ul>
+    <p class="muted">
+      if page.summary.closed is none {
+        "A vote is set aside while its account is disabled."
+      } else {
+        "A vote is set aside for good if its account was disabled at the close."
+      }
+    </p>
   </div>
 }
 
