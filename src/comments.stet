@@ -5,6 +5,7 @@ import ./access
 import ./account
 import ./rows { Comment }
 import ./state { State }
+import ./verdicts
 
 pub type CommentText = rows.CommentText
 
@@ -13,17 +14,20 @@ pub data ShownComment {
   key id: Text,
   author: Text,
   side: Side?,
+  is_set_aside: Bool,
   text: Text,
   posted_at: Moment,
   may_remove: Bool,
 }
 
 export query list(user: User, db: State, correction_id: Text) -> List<ShownComment> {
-  votes = access.correction(db, user, correction_id, :read).votes
+  correction = access.correction(db, user, correction_id, :read)
+  set_aside = verdicts.set_aside_in(db, correction)
   access.comments_on(db, user, correction_id).map((((_, id), saved)) => ShownComment {
     id,
     author: account.name_of(db, saved.author_id),
-    side: votes.get(saved.author_id),
+    side: correction.votes.get(saved.author_id),
+    is_set_aside: set_aside.has(saved.author_id),
     text: saved.text,
     posted_at: saved.posted_at,
     may_remove: access.may_remove_comment(user, saved),

@@ -3,6 +3,7 @@ import server/scenarios { anonymous, wait }
 import ./account { joined, signed_in }
 import ./corrections
 import ./main { play }
+import ./people { set_enabled }
 import ./verdicts { open_vote, settle }
 
 with scenarios
@@ -24,6 +25,23 @@ test "people argue under a correction, and each comment shows its author's vote"
     tab.click("Remove bo's comment")
     tab.click("Remove")
     expect tab.texts(css("[aria-label=Comments] b")) == ["ann"]
+  })
+}
+
+test "a comment, and its author's card, say that their vote wasn't counted" with test_tabs {
+  set_time_limit(2m)
+  play(() => {
+    (admin, bo) = (signed_in("admin"), joined("bo"))
+    id = open_vote(admin, [], [copy bo])
+    bo.send(Server.comments.add(id, "No."))
+    set_enabled(admin, "bo", false)
+    _ = settle(admin, id)
+    set_enabled(admin, "bo", true)
+    tab = signed_in("bo").open_tab("/?show=closed")
+    expect tab.texts(css(".count, .remark")) == ["0 for, 0 against", "Your vote wasn't counted"]
+    tab.click("A fix")
+    expect tab.texts(css("[aria-label=Comments] .badge")) == ["Against", "Not counted"]
+    expect tab.texts(css("[aria-label='Not counted'] li")) == ["bo (against)"]
   })
 }
 

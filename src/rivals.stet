@@ -27,7 +27,19 @@ export query overview(user: User, db: State) -> Overview {
   }
 }
 
-pub data PairRow { first_id: Text, second_id: Text, names: Text, agreed: Size, disagreed: Size }
+// Whether their record would make them rivals, if one of them weren't disabled.
+fn is_suspended(db: State, first_id: Str, second_id: Str, record: Record) -> Bool {
+  record.is_rivalry() and not records.are_enabled(db, first_id, second_id)
+}
+
+pub data PairRow {
+  first_id: Text,
+  second_id: Text,
+  names: Text,
+  agreed: Size,
+  disagreed: Size,
+  is_suspended: Bool,
+}
 
 pub PairRow is fields.Fields
 
@@ -37,7 +49,7 @@ fn PairRow.record(self) -> Record { Record { agreed: @agreed, disagreed: @disagr
 // page gets them a few at a time.
 export query pairs(user: User, db: State, query: Query) -> ServerPage<PairRow> {
   words = query.search_words()
-  var found = access.pairs(db, user).map(pair => row_for(summaries.named_pair(db, pair)))
+  var found = access.pairs(db, user).map(pair => row_for(db, summaries.named_pair(db, pair)))
   found.retain(row => words.all(word => text_search.contains(row.names, word)))
   found.sort_by(row => text_search.fold(row.names))
 
@@ -45,7 +57,9 @@ export query pairs(user: User, db: State, query: Query) -> ServerPage<PairRow> {
   match order.field {
     "agreed" => found.sort_by(row => row.agreed)
     "disagreed" => found.sort_by(row => row.disagreed)
-    "standing" => found.sort_by(row => (not row.record().is_rivalry(), -row.record().margin()))
+    "standing" => found.sort_by(
+      row => (not row.record().is_rivalry(), row.is_suspended, -row.record().margin())
+    )
     else => {}
   }
 
@@ -53,13 +67,14 @@ export query pairs(user: User, db: State, query: Query) -> ServerPage<PairRow> {
   query.page_of(found)
 }
 
-fn row_for(pair: NamedPair) -> PairRow {
+fn row_for(db: State, pair: NamedPair) -> PairRow {
   PairRow {
     first_id: pair.first.id,
     second_id: pair.second.id,
     names: "{pair.first.name} and {pair.second.name}",
     agreed: pair.record.agreed,
     disagreed: pair.record.disagreed,
+    is_suspended: is_suspended(db, pair.first.id, pair.second.id, pair.record),
   }
 }
 
@@ -79,6 +94,7 @@ pub data PairPage {
   first: Contributor,
   second: Contributor,
   record: Record,
+  is_suspended: Bool,
   votes: List<SharedVote>,
 }
 
@@ -102,6 +118,7 @@ export query pair(user: User, db: State, first_id: Text, second_id: Text) -> Pai
     first: account.contributor(db, first_id),
     second: account.contributor(db, second_id),
     record,
+    is_suspended: is_suspended(db, first_id, second_id, record),
     votes,
   }
 }

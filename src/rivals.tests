@@ -2,6 +2,7 @@ import test_tabs { css, wait }
 import server/scenarios
 import ./account { joined, signed_in }
 import ./main { play }
+import ./people { set_enabled }
 import ./sample { sample_site }
 import ./verdicts { open_vote, quarrel, settle }
 
@@ -67,5 +68,28 @@ test "a pair's screen has the closed votes that both took part in, and no others
 
     tab.visit("/rivals/nobody/else")
     expect tab.is_visible("Those two haven't shared a closed vote.")
+  })
+}
+
+test "no screen calls a disabled person a rival, though their records stay" {
+  set_time_limit(2m)
+  play(() => {
+    site = sample_site()
+    set_enabled(site.admin, "Mara", false)
+    tab = signed_in("Jonas").open_tab("/rivals")
+    expect tab.texts(css("figure text")).sorted() == ["Ines", "Jonas", "Theo"]
+    expect tab.texts(css("[aria-label='Your rivals'] a")) == ["Ines"]
+    expect tab.texts(css("tbody tr"))[..4] == [
+      "Ines and Jonas 4 1 Rivals",
+      "Ines and Theo 4 2 Rivals",
+      "Mara and Theo 6 1 Not rivals while one is disabled",
+      "Jonas and Mara 4 1 Not rivals while one is disabled",
+    ]
+
+    tab.click("Mara and Theo")
+    expect tab.texts(css(".pair-badge")) == ["Not rivals while one is disabled"]
+    set_enabled(site.admin, "Mara", true)
+    wait(2s)
+    expect tab.texts(css(".pair-badge")) == ["Rivals"]
   })
 }

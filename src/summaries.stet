@@ -23,6 +23,7 @@ pub data Summary {
   standing: Standing,
   bridge: NamedPair?,
   my_side: Side?,
+  is_mine_set_aside: Bool,
   may_vote: Bool,
   awaits_my_vote: Bool,
 }
@@ -59,6 +60,7 @@ pub fn summarize(db: State, user: User, id: Str, saved: Correction, rivals: [Pai
     standing,
     bridge: standing.bridge.map(pair => named_pair(db, pair)),
     my_side: saved.votes.get(user.id),
+    is_mine_set_aside: verdicts.set_aside_in(db, saved).has(user.id),
     may_vote: access.correction_refusal(user, saved, :vote) is none,
     awaits_my_vote: awaits_vote(db, user, saved),
   }

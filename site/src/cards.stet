@@ -47,6 +47,8 @@ view Remark(card: Card) {
   <small class="remark end">
     if card.could_i_bridge {
       <b><Icon name={icons.swords}/>"A rival of yours backs this"</b>
+    } else if card.summary.is_mine_set_aside {
+      "Your vote wasn't counted"
     } else if card.summary.my_side is some(side) {
       if side == :support { "You voted for" } else { "You voted against" }
     }

@@ -48,6 +48,7 @@ view CommentRow(correction_id: Str, comment: ShownComment) {
       <div class="row byline">
         <b>{comment.author}</b>
         if comment.side is some(side) { <SideBadge side={side}/> }
+        if comment.is_set_aside { <span class="badge">"Not counted"</span> }
         <small class="muted"><RelativeTime at={comment.posted_at} is_past={true}/></small>
       </div>
       <p class="written">{comment.text}</p>

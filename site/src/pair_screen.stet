@@ -23,7 +23,7 @@ view PairScreen(first_id: Text, second_id: Text) at "/rivals/{first_id}/{second_
       <h1>"{@pair.first.name} and {@pair.second.name}"</h1>
       <p>"They've {record_text(@pair.record)}. Only closed votes count."</p>
     </hgroup>
-    <PairBadge record={@pair.record}/>
+    <PairBadge record={@pair.record} is_suspended={@pair.is_suspended}/>
   </header>
   <data_table.Table table={@table} label="Shared votes">
     view cell(vote, field) {

@@ -70,7 +70,10 @@ view RivalsScreen(
     view cell(row, field) {
       match field {
         "names" => <a class="row-link" href="/rivals/{row.first_id}/{row.second_id}">{row.names}</a>
-        "standing" => <PairBadge record={Record { agreed: row.agreed, disagreed: row.disagreed }}/>
+        "standing" => <PairBadge
+          record={Record { agreed: row.agreed, disagreed: row.disagreed }}
+          is_suspended={row.is_suspended}
+        />
         else => "{@table.cell_text(row, field)}"
       }
     }

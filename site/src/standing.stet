@@ -47,10 +47,12 @@ pub fn record_text(record: Record) -> Text {
 }
 
 // Says whether a pair are rivals, and if not, why not.
-pub view PairBadge(record: Record) {
+pub view PairBadge(record: Record, is_suspended: Bool) {
   missing = voting.least_shared_votes - record.shared()
 
-  if record.is_rivalry() {
+  if is_suspended {
+    <span class="muted pair-badge">"Not rivals while one is disabled"</span>
+  } else if record.is_rivalry() {
     <span class="badge primary pair-badge">"Rivals"</span>
   } else if missing > 0 {
     <span class="muted pair-badge">"{missing.with_noun("vote", "votes")} short of five"</span>
