@@ -15,7 +15,7 @@ pub fn is_moderator(user: User) -> Bool { user.role >= Role.moderator.rank() }
 // Each comes with its id.
 pub fn passages(db: State, _reader: User) -> List<(Text, Passage)> { db.passages.all().to_list() }
 
-pub type PassageAction = read | update | remove
+pub type PassageAction = read | update | retitle | remove
 
 // Returns why `user` may not do `action`, or none if they may. The page is sent these answers, so
 // it offers only what the server would allow.
@@ -29,6 +29,8 @@ pub fn passage_refusal(
   match action {
     :read => none
     _ if saved.author_id != user.id and not is_moderator(user) => "That isn't your passage."
+    :retitle if not is_moderator(user) and db.corrections.count_by(it => it.passage, id) > 0 =>
+      "This passage has corrections, so only a moderator can change its song, artist or section."
     :remove if db.corrections.count_by(it => it.passage, id) > 0 =>
       "This passage has corrections, so it has to stay."
     else => none

@@ -40,6 +40,7 @@ pub data PassagePage {
   author: Contributor,
   added_at: Moment,
   may_edit: Bool,
+  may_retitle: Bool,
   may_remove: Bool,
 }
 
@@ -52,6 +53,7 @@ export query get(user: User, db: State, id: Text) -> PassagePage {
     author: account.contributor(db, saved.author_id),
     added_at: saved.added_at,
     may_edit: access.passage_refusal(db, user, id, saved, :update) is none,
+    may_retitle: access.passage_refusal(db, user, id, saved, :retitle) is none,
     may_remove: access.passage_refusal(db, user, id, saved, :remove) is none,
   }
 }
@@ -73,6 +75,7 @@ export mutation add(user: User, edit db: State, edit tx: Tx, tab: Tab, details: 
 export mutation update(user: User, edit db: State, id: Text, change: Edit<Details>) -> Details {
   saved = access.passage(db, user, id, :update)
   details = change.over(saved.details)
+  if not details.has_titles_of(saved.details) { _ = access.passage(db, user, id, :retitle) }
   db.passages.put(id, Passage { ..saved, details })
   details
 }

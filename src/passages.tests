@@ -352,3 +352,58 @@ test "nobody else changes a passage but a moderator, and one with corrections st
       and e.message == "This passage has corrections, so it has to stay."
   })
 }
+
+// Saves a change to the details as they stand.
+fn change_details(editor: TestClient, id: Str, make_change: fn(edit Details)) {
+  before = editor.send(Server.passages.get(id)).details
+  var after = copy before
+  make_change(edit after)
+  _ = editor.send(Server.passages.update(id, Edit.of(before, after)))
+  expect editor.send(Server.passages.get(id)).details == after
+}
+
+const titles_reason =
+  "This passage has corrections, so only a moderator can change its song, artist or section."
+
+test "while a passage has any correction, only a moderator changes its titles" with scenarios {
+  play(() => {
+    (ann, bo, admin) = (joined("ann"), joined("bo"), signed_in("admin"))
+    id = add_passage(ann)
+    change_details(ann, id, it => it.song = "High Tide")
+
+    correction_id = suggest(bo, id, [7, 2, 3])
+    expect change_details(ann, id, it => it.song = "Ebb") fails e and e.message == titles_reason
+    expect change_details(ann, id, it => it.artist = "Ebb") fails e and e.message == titles_reason
+    expect change_details(ann, id, it => it.section = "Ebb") fails e and e.message == titles_reason
+    change_details(ann, id, it => it.tempo = 80)
+    change_details(admin, id, it => it.song = "Neap Tide")
+
+    bo.send(Server.corrections.withdraw(correction_id))
+    change_details(ann, id, it => it.song = "Ebb")
+    _ = settle(admin, suggest(bo, id, [7, 2, 3]))
+    expect change_details(ann, id, it => it.song = "Flood") fails e and e.message == titles_reason
+  })
+}
+
+test "someone who is retitling a passage as its first correction comes can still save its tempo"
+    with scenarios, test_tabs {
+  set_time_limit(2m)
+  play(() => {
+    ann = joined("ann")
+    id = add_passage(ann)
+    tab = ann.open_tab("/passages/{id}")
+    tab.click("More")
+    tab.click("Edit details")
+    tab.type("Song", "High Tide")
+    _ = suggest(joined("bo"), id, [7, 2, 3])
+    wait(2s)
+    tab.click("Save")
+    expect tab.has_text(css("dialog"), titles_reason) and tab.value("Song") == "High Tide"
+
+    tab.type("Song", "Low Tide")
+    expect tab.count(css("dialog [readonly]")) == 3
+    tab.type("Tempo (bpm)", "80")
+    tab.click("Save")
+    expect tab.is_visible("Low Tide: Intro") and tab.is_visible("80 bpm")
+  })
+}

@@ -19,6 +19,12 @@ pub type Tempo = Int where 30 <= it <= 240, "Choose a tempo from 30 to 240."
 // All of a passage that can be changed without a vote.
 pub data Details { song: Title, artist: Title, section: Title, tempo: Tempo }
 
+pub fn Details.has_titles_of(self, other: Details) -> Bool {
+  claim result == (Details { ..self, tempo: other.tempo } == other)
+
+  @song == other.song and @artist == other.artist and @section == other.section
+}
+
 pub data Passage {
   details: Details,
   tab: Tab,

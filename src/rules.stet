@@ -5,6 +5,11 @@ import ./records
 import ./rows { Comment, Correction, Passage }
 import ./state { State }
 
+pub fn keeps_titles(was: Passage?, now: Passage?) -> Bool {
+  (some(earlier), some(later)) = (was, now) else return true
+  later.details.has_titles_of(earlier.details)
+}
+
 pub fn keeps_proposal(was: Correction?, now: Correction?, user_id: Str) -> Bool {
   saved = now else return true
   earlier = was else return saved.proposal.author_id == user_id

@@ -121,6 +121,16 @@ pub State is saved_state.Stored {
       tx.keeps_rule("only its author or a moderator changes a passage", only_own_passages)
     proved require kept_passages
 
+    titles_stay = passages.all_changes(before.passages, (id, was, now) => {
+      is_moderator
+        or rules.keeps_titles(was, now)
+        or corrections.count_by(it => it.passage, id) == 0
+    })
+
+    kept_titles =
+      tx.keeps_rule("only a moderator retitles a passage that has corrections", titles_stay)
+    proved require kept_titles
+
     only_own_proposals = corrections.all_changes(before.corrections, (_, was, now) => {
       rules.keeps_proposal(was, now, tx.user_id)
     })

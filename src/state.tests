@@ -4,7 +4,7 @@ import ../share/revision { revision_of }
 import ../share/tab { riff }
 import ../share/voting { Outcome, votes_of }
 import ./passages { details_of }
-import ./rows { Closing, Proposal }
+import ./rows { Closing, Details, Proposal }
 
 fn passage_by(author_id: Str) -> Passage {
   Passage {
@@ -207,9 +207,26 @@ test "a comment is its author's, and is never reworded" {
 }
 
 test "only its author or a moderator changes a passage" {
+  var before = State {}
+  before.passages.insert("tide", passage_by("ann"))
   renamed = Passage { ..passage_by("ann"), details: details_of("High Tide") }
-  expect is_allowed(each("ann", "mod"), db => db.passages.put("tide", renamed))
-  expect not is_allowed("bo", db => db.passages.put("tide", renamed))
+  expect broken_rule(before, each("ann", "mod"), db => db.passages.put("tide", renamed)) is none
+  expect broken_rule(before, "bo", db => db.passages.put("tide", renamed)) is not none
+}
+
+test "only a moderator retitles a passage that has corrections" {
+  var retitled = passage_by("ann"), slower = passage_by("ann")
+  details = details_of("Low Tide")
+  retitled.details = each(
+    Details { ..details, song: "New" },
+    Details { ..details, artist: "New" },
+    Details { ..details, section: "New" },
+  )
+  slower.details.tempo = 60
+  expect is_allowed("mod", db => db.passages.put("tide", retitled))
+  expect broken_rule(sample_state(), "ann", db => db.passages.put("tide", retitled))
+    == "only a moderator retitles a passage that has corrections"
+  expect is_allowed("ann", db => db.passages.put("tide", slower))
 }
 
 test "no correction is left without its passage, and no comment without its correction" {

@@ -36,6 +36,12 @@ pub view PassageMenu(passage: PassagePage) {
 view DetailsDialog(passage: PassagePage, on.close) {
   var draft = Draft.of(passage.details)
 
+  // A title that was changed before the first correction came has to stay open, to be put back.
+  live are_locked = not passage.may_retitle
+    and @draft.song.value() == passage.details.song
+    and @draft.artist.value() == passage.details.artist
+    and @draft.section.value() == passage.details.section
+
   <dialog.Dialog aria-label="Edit details" on.close={on.close()}>
     <form
       edits={edit @draft}
@@ -46,9 +52,12 @@ view DetailsDialog(passage: PassagePage, on.close) {
       }
     >
       <h2>"Edit details"</h2>
-      <Field label="Song" value={edit @draft.song} required/>
-      <Field label="Artist" value={edit @draft.artist} required/>
-      <Field label="Section" value={edit @draft.section} required/>
+      if not passage.may_retitle {
+        <p class="muted">"Since it has corrections, only a moderator can change the titles."</p>
+      }
+      <Field label="Song" value={edit @draft.song} readonly={@are_locked} required/>
+      <Field label="Artist" value={edit @draft.artist} readonly={@are_locked} required/>
+      <Field label="Section" value={edit @draft.section} readonly={@are_locked} required/>
       <Field label="Tempo (bpm)" type="number" value={edit @draft.tempo} required/>
       <footer>
         <button class="primary">"Save"</button>
