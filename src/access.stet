@@ -4,11 +4,29 @@ import calls
 import server/backend { User }
 import server/store
 import ../share/voting { Pair, Record }
+import ./limits { Addition }
 import ./roles { Role }
 import ./rows { Comment, Correction, Passage }
 import ./state { State }
 
 pub fn is_moderator(user: User) -> Bool { user.role >= Role.moderator.rank() }
+
+pub fn may_add(db: State, user: User, addition: Addition, now: Moment) -> Bool {
+  spec most = if addition == :comment { 200 } else { 50 }
+  claim result
+    == (user.role >= Role.moderator.rank()
+      or limits.added_lately(db, addition, user.id, now) < most)
+
+  is_moderator(user) or limits.added_lately(db, addition, user.id, now) < addition.most
+}
+
+pub fn check_may_add(db: State, user: User, addition: Addition, now: Moment) {
+  if not may_add(db, user, addition, now) {
+    fail calls.forbidden(
+      "You can add at most {addition.most} {addition.plural} in 24 hours. Try again later."
+    )
+  }
+}
 
 // ## Passages
 

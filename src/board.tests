@@ -118,7 +118,7 @@ test "each list of cards has just its own corrections, newest first and a page a
         else => cast(admin, id, :support)
       }
 
-      test_tabs.wait(1s)
+      test_tabs.wait(30m)  // which keeps Ann under the daily limit
     }
 
     tab = bo.open_tab("/")

@@ -41,7 +41,9 @@ export mutation add(
   correction_id: Text,
   text: CommentText,
 ) {
-  claim succeeds == ((old db).corrections.row(correction_id) is not none)
+  claim succeeds
+    == ((old db).corrections.row(correction_id) is not none
+      and access.may_add(old db, user, :comment, (old tx).now))
   claim if succeeds {
     any id: Text {
       (old db).comments.row((correction_id, id)) is none
@@ -50,6 +52,7 @@ export mutation add(
   }
 
   _ = access.correction(db, user, correction_id, :read)
+  access.check_may_add(db, user, :comment, tx.now)
   comment = Comment { text, author_id: user.id, posted_at: tx.now }
   db.comments.insert((correction_id, tx.new_id()), comment)
 }

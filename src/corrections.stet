@@ -81,7 +81,8 @@ export mutation propose(
   claim succeeds
     == ((old db).passages.row(passage_id) is some(passage)
       and edited.moved_to(passage.tab) is some(revision)
-      and not is_up_for_a_vote(old db, passage_id, revision))
+      and not is_up_for_a_vote(old db, passage_id, revision)
+      and access.may_add(old db, user, :correction, (old tx).now))
 
   // It's saved as the change that was sent, made to today's tab, and it begins with no votes.
   claim if succeeds {
@@ -101,6 +102,7 @@ export mutation propose(
   revision = edited.moved_to(current)
     else fail calls.invalid("A bar that you changed has been corrected since you began.")
   check_is_new(db, user, passage_id, revision)
+  access.check_may_add(db, user, :correction, tx.now)
 
   id = tx.new_id()
   proposal = Proposal {

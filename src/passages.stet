@@ -60,12 +60,13 @@ export query get(user: User, db: State, id: Text) -> PassagePage {
 
 // Returns the new passage's id.
 export mutation add(user: User, edit db: State, edit tx: Tx, tab: Tab, details: Details) -> Text {
-  claim fails == tab.is_silent()
+  claim succeeds == (not tab.is_silent() and access.may_add(old db, user, :passage, (old tx).now))
   claim if succeeds {
     db.passages.row(result) is some(saved) and saved.tab == tab and saved.details == details
   }
 
   if tab.is_silent() { fail calls.invalid("Write at least one note in the tab.") }
+  access.check_may_add(db, user, :passage, tx.now)
 
   id = tx.new_id()
   db.passages.insert(id, Passage { details, tab, author_id: user.id, added_at: tx.now })

@@ -55,7 +55,7 @@ test "the library lists everyone's passages by song" with scenarios, test_tabs {
   })
 }
 
-fn fill_in_details(tab: BrowserTab) {
+pub fn fill_in_details(tab: BrowserTab) {
   tab.type("Song", "Low Tide")
   tab.type("Artist", "The Capos")
   tab.type("Section", "Intro")

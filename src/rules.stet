@@ -1,6 +1,7 @@
 // How one row may change, for `State.rules`. `was` is none for a row that's being added, and `now`
 // is none for one that's being removed.
 import ../share/voting { Votes }
+import ./limits { Addition }
 import ./records
 import ./rows { Comment, Correction, Passage }
 import ./state { State }
@@ -78,4 +79,22 @@ pub fn keeps_others_comments(
 ) -> Bool {
   earlier = was else return now?.author_id == user_id
   now is none and (earlier.author_id == user_id or may_remove_any)
+}
+
+// Each new row is dated now, and its author had room for it.
+pub fn keeps_daily_limits(before: State, after: State, user_id: Text, now: Moment) -> Bool {
+  after.passages.all_changes(before.passages, (_, was, saved) => {
+    was is not none or (saved?.added_at == now and has_room(before, :passage, user_id, now))
+  })
+    and after.corrections.all_changes(before.corrections, (_, was, saved) => {
+      was is not none
+        or (saved?.proposal.proposed_at == now and has_room(before, :correction, user_id, now))
+    })
+    and after.comments.all_changes(before.comments, (_, was, saved) => {
+      was is not none or (saved?.posted_at == now and has_room(before, :comment, user_id, now))
+    })
+}
+
+fn has_room(db: State, addition: Addition, user_id: Text, now: Moment) -> Bool {
+  limits.added_lately(db, addition, user_id, now) < addition.most
 }

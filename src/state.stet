@@ -14,9 +14,11 @@ import ./rules
 pub type State {
   // By user id. Show these to others, and not email addresses.
   pub names: store.Table<Text, UserName> = store.Table(),
-  pub passages: store.Table<Text, Passage> = store.Table(),
+  pub passages: store.Table<Text, Passage, store.InMemory, PassageIndexes> = store.Table(),
   pub corrections: store.Table<Text, Correction, store.InMemory, CorrectionIndexes> = store.Table(),
-  pub comments: store.Table<(Text, Text), Comment> = store.Table(),  // under the correction's id
+
+  // Under the correction's id.
+  pub comments: store.Table<(Text, Text), Comment, store.InMemory, CommentIndexes> = store.Table(),
 
   // Running totals of the closed votes, by two people's ids with the lesser first.
   pub records: Records = store.Table(),
@@ -28,7 +30,25 @@ pub type State {
 
 pub State is store.Tables
 
+// Here and below, `added` has a row's author and when they added it.
+pub data PassageIndexes { added: store.Index<(Text, Moment)> }
+
+pub PassageIndexes is store.Indexes<Text, Passage> {
+  fn add_keys(edit self, _id: Text, passage: Passage) {
+    @added.add((passage.author_id, passage.added_at))
+  }
+}
+
+pub data CommentIndexes { added: store.Index<(Text, Moment)> }
+
+pub CommentIndexes is store.Indexes<(Text, Text), Comment> {
+  fn add_keys(edit self, _ids: (Text, Text), comment: Comment) {
+    @added.add((comment.author_id, comment.posted_at))
+  }
+}
+
 pub data CorrectionIndexes {
+  added: store.Index<(Text, Moment)>,
   passage: store.Index<Text>,
   open_passage: store.Index<Text>,
   open_since: store.Index<Moment>,
@@ -42,6 +62,7 @@ pub CorrectionIndexes is store.Indexes<Text, Correction> {
       @passage.has(id) == ((old @passage).has(id) or id == correction.proposal.passage_id)
     }
 
+    @added.add((correction.proposal.author_id, correction.proposal.proposed_at))
     @passage.add(correction.proposal.passage_id)
     match correction.closing {
       some(closing) => {
@@ -197,6 +218,10 @@ pub State is saved_state.Stored {
     kept_comments =
       tx.keeps_rule("a comment is its author's, and is never reworded", only_own_comments)
     proved require kept_comments
+
+    within_limits = is_moderator or rules.keeps_daily_limits(before, after, tx.user_id, tx.now)
+    kept_limits = tx.keeps_rule("a contributor keeps to the daily limits", within_limits)
+    proved require kept_limits
 
     // The running totals are what the closed votes add up to. Only a test can skip a proof.
     if not tx.skips_proof {

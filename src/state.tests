@@ -6,7 +6,7 @@ import ../share/voting { Outcome, votes_of }
 import ./passages { details_of }
 import ./rows { Closing, Details, Proposal }
 
-fn passage_by(author_id: Str) -> Passage {
+pub fn passage_by(author_id: Str) -> Passage {
   Passage {
     details: details_of("Low Tide"),
     tab: riff([1, 2]),
@@ -16,7 +16,7 @@ fn passage_by(author_id: Str) -> Passage {
 }
 
 // Changes the first bar of the passage "tide". Each letter is a voter's id.
-fn correction_by(author_id: Str, supporters: Str = "", opponents: Str = "") -> Correction {
+pub fn correction_by(author_id: Str, supporters: Str = "", opponents: Str = "") -> Correction {
   proposal = Proposal {
     passage_id: "tide",
     revision: revision_of([1, 2], [7, 2]),
@@ -29,7 +29,7 @@ fn correction_by(author_id: Str, supporters: Str = "", opponents: Str = "") -> C
   Correction { proposal, votes: votes_of(supporters, opponents) }
 }
 
-fn comment_by(author_id: Str, text: Str = "I hear it too.") -> Comment {
+pub fn comment_by(author_id: Str, text: Str = "I hear it too.") -> Comment {
   Comment { text, author_id, posted_at: Moment.epoch() }
 }
 
@@ -227,6 +227,23 @@ test "only a moderator retitles a passage that has corrections" {
   expect broken_rule(sample_state(), "ann", db => db.passages.put("tide", retitled))
     == "only a moderator retitles a passage that has corrections"
   expect is_allowed("ann", db => db.passages.put("tide", slower))
+}
+
+test "a contributor keeps to the daily limits" {
+  rule = "a contributor keeps to the daily limits"
+  var before = sample_state()
+  for i in 0..200 { before.comments.put(("new", "c{i}"), comment_by("d")) }
+  for i in 0..50 {
+    before.passages.put("p{i}", passage_by("d"))
+    before.corrections.put("c{i}", correction_by("d"))
+  }
+
+  expect broken_rule(before, "d", db => db.passages.put("more", passage_by("d"))) == rule
+  expect broken_rule(before, "d", db => db.corrections.put("more", correction_by("d"))) == rule
+  expect broken_rule(before, "d", db => db.comments.put(("new", "more"), comment_by("d"))) == rule
+
+  backdated = Passage { ..passage_by("bo"), added_at: Moment.epoch() - 24h }
+  expect broken_rule(before, "bo", db => db.passages.put("more", backdated)) == rule
 }
 
 test "no correction is left without its passage, and no comment without its correction" {
