@@ -82,9 +82,9 @@ def hold_vote(admin, voters, sides):
     return id
 
 
-def count_rivals(history):
+def count_rivals(history, numbers):
     count = 0
-    for a, b in itertools.combinations(range(VOTERS), 2):
+    for a, b in itertools.combinations(numbers, 2):
         differed = [sides[a] != sides[b] for sides in history if sides[a] and sides[b]]
         count += len(differed) >= 5 and 2 * sum(differed) > len(differed)
     return count
@@ -118,10 +118,22 @@ def check(log_path):
 
     board = timed(voters[0], "board/get", shelf="open", cursor=None)
     assert len(board["page"]["cards"]) == board["open_count"] == OPEN_VOTES
-    assert board["rivalry_count"] == count_rivals(ballots[:CLOSED_VOTES]) > 0
+    assert board["rivalry_count"] == count_rivals(ballots[:CLOSED_VOTES], range(VOTERS)) > 0
     timed(voters[0], "corrections/get", id=ids[-1])
     timed(voters[0], "rivals/overview")
     timed(voters[0], "rivals/pairs", query={})
+
+    # Every other voter is disabled.
+    ids_by_name = {person["name"]: person["id"] for person in admin.call("people/list")}
+    for number in range(1, VOTERS, 2):
+        admin.call("people/set_disabled", id=ids_by_name[f"Voter {number}"], is_disabled=True)
+    board = timed(voters[0], "board/get", shelf="open", cursor=None)
+    assert board["rivalry_count"] == count_rivals(ballots[:CLOSED_VOTES], range(0, VOTERS, 2))
+    page, sides = timed(voters[0], "corrections/get", id=ids[-1]), ballots[-1]
+    assert len(page["supporters"]) == sides[::2].count("support")
+    assert len(page["opponents"]) == sides[::2].count("oppose")
+    assert len(page["set_aside"]) == sum(side is not None for side in sides[1::2])
+    timed(admin, "verdicts/close", seen=page["summary"]["verdict"])
 
 
 with tempfile.TemporaryDirectory() as folder, open(f"{folder}/log", "w") as log:
