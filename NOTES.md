@@ -1,7 +1,14 @@
 # Notes
 
 ## Open questions about the spec
-None. README.md gives the limits that the owner has settled on.
+- **Should anything stop a moderator from steering a vote by disabling its voters?** Nothing does. They
+  can disable a correction's opponents, close the vote, and enable them again. It's in plain sight,
+  since the closed vote names the moderator and lists those votes as not counted.
+- **Should these pastes be read differently, or refused?** Each is accepted with no warning.
+  - A bar of only words, as in `|--3--| rest |--5--|`, is skipped as a remark.
+  - `pb1/2` gives no note, since 1/2 after a b is a size. It could be a pre-bend at 1 and a slide.
+  - `7b1 1/2` and `pb7(1/2)` gain a 1 and a slide to 2, since the size isn't straight after the b.
+  - With no | after it, `--3-- 5↑` loses its 5, which looks like a remark such as `2×`.
 
 ## Rules that must always hold
 Who may see and do what:
@@ -64,6 +71,7 @@ Pasting:
   has no corrections.
 - Something stops counting toward a daily limit exactly 24 hours after it was added. One too many is
   refused with the reason, and what was typed stays in the form.
+- A pasted `Capo 0` takes the capo off. `Capo: 2` and `Capo 2nd fret` are skipped like any title.
 - In a pasted tab, a note under either digit of a two-digit fret joins that chord. If a string has a
   note under each digit, the second comes after the chord.
 - An unsaved passage or correction stays on the device, for that account, until it's saved or
@@ -75,6 +83,7 @@ Pasting:
 - Rivalry isn't permanent. A pair who go on to agree stop being rivals, and if they were the last
   pair, a majority is enough again.
 - An overtaken correction can still be voted on, and is back in the running if its bars are put back.
-- Someone who is disabled is never suggested as a rival to win over.
+- Someone who is disabled is never suggested as a rival to win over. Under Rivals, a pair who would
+  otherwise be rivals keep their record, and everyone sees that one of them is disabled.
 - Anyone can change their own name, which then shows on their past votes too. Names needn't be unique.
 - Comments can go on after a vote closes. Their author, or a moderator, can remove one.

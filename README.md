@@ -4,7 +4,8 @@ A web app in which guitar transcribers settle disputed passages. They write a fe
 propose corrections, listen to both versions, argue and vote. From the closed votes, the app works
 out who are *rivals*: two people who disagreed on most of at least five shared votes. A correction
 passes with a majority and the support of two rivals, or with just a majority while there are no
-rivals anywhere. A moderator then closes the vote. NOTES.md has all the rules.
+rivals anywhere. A moderator then closes the vote. While an account is disabled, its open votes are
+set aside and it's nobody's rival. NOTES.md has all the rules.
 
 ## Starting it
 It needs Stet, and Node 22.15 or later.
@@ -53,23 +54,49 @@ with other signs than - and |, it has three digits together, or it doesn't fit a
 with a bar that has only spaces, dots, / or % on all six lines, though || is one bar line. The text
 then stays in the dialog, and the form stays as it was. Pasting never changes Time.
 
+## Limits
+- In any 24 hours, a contributor can add 50 passages, 50 corrections and 200 comments. What has been
+  removed or withdrawn doesn't count. Voting has no limit, and nor do moderators.
+- A vote can have about 1,000 voters. Closing it updates every pair of them, and with 1,500 that
+  needs more memory than a request may have, so the vote can't be closed.
+- A correction may remove a passage's last note, though a new passage needs one.
+- Nothing stops one person from making themselves a pair of rivals, with two addresses such as ann+1@
+  and ann+2@, apart from votes being public. Disabling either suspends the rivalry, and sets aside
+  that account's open votes. Votes that have closed stay as they are.
+
+In a paste:
+- `03` and `00` are one note each, since some tabs pad their frets.
+- `--5--x2`, with no space or | before the remark, gains a muted note and a 2.
+- Names that are written as `(D)`, `|D|` or `1D` aren't found, so they don't set the tuning.
+- A row named e B G D A E beside one that names another tuning is refused. A row without all six names
+  differs from none.
+- The dash in `e-|` is padding and not a first bar, and the digits in `1|` to `6|` and `E4|` to `E2|`
+  are part of the names. Two dashes are a bar, and so is any other number, as in `E5|` or `E4-|`.
+
 ## What's proved
 These hold for every change that the server can make, given that Stet's store works as it says:
 - A correction is accepted only if it has a majority, and either two supporters who are rivals or no
   rivals anywhere. One that has all that isn't turned down, unless another correction has changed
   the same bar first.
-- The running totals that rivals are found from always equal a recount of the closed votes.
-- Only a moderator closes a vote, and a closed vote is never changed or removed.
+- Someone who is noted as disabled counts for neither side and is nobody's rival, and a closing sets
+  aside just their votes. That note only ever changes to match their account. That it's made each
+  time an account is disabled or enabled, or was under an earlier release, is only tested.
+- The running totals that rivals are found from always equal a recount of the closed votes, without
+  those that were set aside.
+- Only a moderator closes a vote, and a closed vote is never changed or removed. It keeps its count,
+  and the votes that were set aside, whoever is disabled or enabled afterwards.
 - Nobody votes on their own correction, or casts, changes or removes someone else's vote.
 - A correction is proposed in its author's own name, and is never reworded. Only its author or a
-  moderator withdraws it, and only while it's open and has no votes.
+  moderator withdraws it, and only while it's open and has no votes, counted or not.
 - A passage's tab changes only when a correction is accepted. The bars that it changes then come out
   as proposed, and the others stay as they were.
 - A passage stays in the name of whoever added it. Only they or a moderator change or remove it, and
-  it stays while it has corrections.
+  it stays while it has corrections. While it does, only a moderator changes its titles.
 - A comment is posted in its author's own name, and is never reworded. Only they or a moderator
   remove it, unless its correction is withdrawn, which takes all of its comments along.
 - Only a moderator sets someone else's name.
+- A contributor adds a passage, a correction or a comment only if the count of theirs in the last 24
+  hours is under its limit. Making that count is only tested.
 
 All but the running totals are also checked on every save. Rows that another release saved are
 checked at a start, but only for an author's own vote, and for a missing passage or correction.
@@ -78,14 +105,16 @@ A server that refused everything would keep those rules, so these say what it ac
 - A vote is taken just when the correction is open and isn't the voter's own. It's saved as it was
   sent, or taken back, and no other vote or row changes.
 - A proposal is taken just when its passage exists, the bars that it changes are still as its author
-  saw them, and it repeats no open correction. It's saved as it was sent, made to today's tab.
+  saw them, it repeats no open correction, and its author is under the limit. It's saved as it was
+  sent, made to today's tab.
 - Its author or a moderator can withdraw any open correction that has no votes.
 - A moderator can close an open vote just when its count and outcome are as they saw them, and it
   closes with that count and outcome.
-- A passage that has a note, and a comment on a correction that exists, are saved as they were sent.
+- A passage that has a note, and a comment on a correction that exists, are saved as they were sent,
+  if their author is under the limit.
 
 Those are about the function that handles each request, once Stet has worked out who sent it. Apart
-from voting, they don't rule out a panic, and none rules out running out of memory (see Size, below).
+from voting, they don't rule out a panic, and none rules out running out of memory (see Limits, above).
 Either would save nothing.
 
 Of pasting, for any text at all:
@@ -119,20 +148,16 @@ And for any passage:
 - That visitors see nothing, and only moderators see email addresses. Each is tested by comparing
   the replies to an outsider on two sites that differ only in the secret. Everything else is open to
   all contributors, so no table is private.
-- All that the queries report and the page shows, typing in the editor, keeping an unsaved tab, and
-  that the Copy and Paste buttons use the proved functions. The pitches and timing of playback are
-  tested, but not how it sounds.
+- All that the queries report and the page shows, such as the votes that aren't counted and whom to
+  win over. So are typing in the editor, keeping an unsaved tab or a refused form, and that the Copy
+  and Paste buttons use the proved functions. The pitches and timing of playback are tested, but not
+  how it sounds.
 - The parts of pasting that are named above, and that an ordinary tab which isn't a copy is accepted.
   Those tests draw tabs in many layouts, but telling a string from a title or a divider goes by its
   looks.
-- Size: test/large_site.py runs 60 voters, and the rest was measured by hand. Closing a vote updates
-  every pair of its voters, which took about 0.2 s with 300 of them and 3 s with 1,000. With 1,500 it
-  needs more memory than a request may have, so that vote can't be closed. The first screen's query
-  took 0.3 s with 20,000 open corrections. The library and a correction's comments are sent whole.
-
-Nothing stops one person from making themselves a pair of rivals, with two addresses such as ann+1@
-and ann+2@, apart from votes being public. Disabling those accounts stops further votes, but their
-rivalry and the votes that they've cast still count.
+- Size: test/large_site.py runs 60 voters, and the rest was measured by hand. Closing a vote took
+  about 0.2 s with 300 voters and 2 s with 1,000. The first screen's query took 0.1 s with 20,000 open
+  corrections. The library and a correction's comments are sent whole.
 
 ## Reading the code
 - share/ has the rules as plain functions. Start with voting.stet. For pasting, start with `read` in
