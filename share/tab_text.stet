@@ -255,11 +255,7 @@ fn capo_on(line: Str) -> Text? {
   Text(number)
 }
 
-fn without_capo(lines: [Str]) -> List<Str> {
-  claim result == lines.filter(line => capo_on(line) is none)
-
-  lines.filter(line => capo_on(line) is none)
-}
+fn without_capo(lines: [Str]) -> List<Str> { lines.filter(line => capo_on(line) is none) }
 
 // Every line that gives a capo gives this one. If none does, it stays as it was chosen.
 spec fn has_capo_of(lines: [Str], chosen: Int, capo: Int) -> Bool {
