@@ -1,14 +1,11 @@
 # Notes
 
 ## Open questions about the spec
-- **Should anything stop a moderator from steering a vote by disabling its voters?** Nothing does. They
-  can disable a correction's opponents, close the vote, and enable them again. It's in plain sight,
-  since the closed vote names the moderator and lists those votes as not counted.
-- **Should these pastes be read differently, or refused?** Each is accepted with no warning.
-  - A bar of only words, as in `|--3--| rest |--5--|`, is skipped as a remark.
-  - `pb1/2` gives no note, since 1/2 after a b is a size. It could be a pre-bend at 1 and a slide.
-  - `7b1 1/2` and `pb7(1/2)` gain a 1 and a slide to 2, since the size isn't straight after the b.
-  - With no | after it, `--3-- 5↑` loses its 5, which looks like a remark such as `2×`.
+- **Which two versions should a closed vote keep?** It keeps those that it showed as it closed, so a
+  correction whose bar had moved from 2 to 3 says bar 3 for good. Votes that an earlier release closed
+  still show the tab as it was when they were proposed.
+- **Should an overtaken correction be renumbered?** Its bars may be gone, so it's drawn as it was
+  proposed, with those numbers. The reason gives a bar's new number too.
 
 ## Rules that must always hold
 Who may see and do what:
@@ -31,7 +28,8 @@ Votes:
   votes, not even one that's set aside. Its comments go with it.
 - Only a moderator closes a vote. Moderators may vote too, and may close the vote on their own
   correction. Each closed vote shows who closed it.
-- A closed vote never changes, whoever is disabled or enabled afterwards, and is never removed.
+- A closed vote never changes, whoever is disabled or enabled afterwards, and is never removed. It shows
+  the same two versions, bar numbers and count for good, whatever happens to its passage.
 
 Disabled accounts:
 - While an account is disabled, its votes on open corrections are *set aside*, and it's nobody's
@@ -55,9 +53,21 @@ Passing:
   another forms, and the page says so.
 - A correction is accepted only if it passes. One that passes, and hasn't been overtaken, is never
   turned down. A moderator chooses when a vote closes, and the votes choose how.
-- If two corrections change the same bar and one is accepted, the other is *overtaken*. It can only
-  be closed, whatever its votes, since it would undo a correction that its voters never saw.
-- A passage's tab changes only when a correction is accepted, and only in the bars that it corrects.
+
+Corrections:
+- A passage's tab changes only when a correction is accepted. Tuning, capo and time are part of the tab.
+- An accepted correction does just what its voters were shown, to the very bars that its author chose,
+  wherever they've moved. Every other bar keeps its notes and its order.
+- Two bars with the same notes are different bars, and a removed bar never returns.
+- Notes written for one tuning, capo or time never land under another, unless the correction that
+  changes it showed those notes to its voters.
+- An *overtaken* correction can't be accepted, whatever its votes, or proposed if it's unsaved. Compared
+  with the passage that its author saw, a correction is overtaken just while any of these is so:
+  1. A bar that it changes or removes is gone, or has other notes.
+  2. The tuning, capo or time is different.
+  3. It inserts or removes bars, and the passage has gained or lost any bar.
+  4. It changes the tuning, capo or time, and the passage has gained or lost any bar, or any note is
+     different.
 
 Pasting:
 - Every bar of a pasted tab arrives, in order, or the paste is refused with a reason.
@@ -65,24 +75,37 @@ Pasting:
   the same notes, tuning and capo.
 
 ## Other rules that a user would notice
-- A passage has 1 to 8 bars for a six-string guitar, with frets up to 24. Its tuning, capo, time and
-  number of bars are fixed when it's added.
+- A passage has 1 to 8 bars for a six-string guitar, with frets up to 24.
+- One correction can change notes, Tuning, Capo and Time, and insert and remove bars. An inserted bar
+  starts empty, and may stay so. Choosing a tuning or a capo leaves the fret numbers alone.
+- In a correction, a note keeps its moment in the bar between the two kinds of 4/4, and its step's
+  number in any other change of Time. A choice that would leave a note, or anything else that's typed,
+  with no step is refused, naming the first such bar.
+- A bar that only moved isn't marked, and nor is a note that Time alone moved. That goes by the two
+  versions' times, so notes that end up elsewhere by way of a third time are marked.
+- A removed bar has its number from before the correction, and an inserted one its number after it.
+- Two versions have "the same pitches" if those sound at the same moments, and both last as long.
 - Whoever added a passage, or a moderator, can always change its tempo, and can remove it while it
   has no corrections.
 - Something stops counting toward a daily limit exactly 24 hours after it was added. One too many is
   refused with the reason, and what was typed stays in the form.
 - A pasted `Capo 0` takes the capo off. `Capo: 2` and `Capo 2nd fret` are skipped like any title.
+- A pasted bar of only words is refused if it's between two other bars, even those of other rows.
 - In a pasted tab, a note under either digit of a two-digit fret joins that chord. If a string has a
   note under each digit, the second comes after the chord.
 - An unsaved passage or correction stays on the device, for that account, until it's saved or
-  discarded. If its passage has been corrected or removed meanwhile, it's only listed to copy from.
+  discarded. If its passage has been corrected meanwhile, it waits for "Continue here". If that has been
+  removed, it's only listed to copy from, as is one that was already so before bars could move.
+- An unsaved correction goes on showing the bars that its author began from, under today's numbers.
+  Start over brings in today's tab.
 - Lists of corrections come 24 at a time, with the latest first.
-- A correction has to change something, and can't repeat one that's still open.
+- A correction is refused if it would give today's tab, or the same tab as an open correction would.
+  One that's overtaken gives no tab, so it stops no other.
 - A moderator's decision is refused if the count has changed since they saw it.
 - A closed vote keeps the rivals who backed it, with their record as it stood then.
 - Rivalry isn't permanent. A pair who go on to agree stop being rivals, and if they were the last
   pair, a majority is enough again.
-- An overtaken correction can still be voted on, and is back in the running if its bars are put back.
+- An overtaken correction can still be voted on, and says why it's overtaken while it's open.
 - Someone who is disabled is never suggested as a rival to win over. Under Rivals, a pair who would
   otherwise be rivals keep their record, and everyone sees that one of them is disabled.
 - Anyone can change their own name, which then shows on their past votes too. Names needn't be unique.
