@@ -231,6 +231,43 @@ test "spaces beside a repeat sign or a remark are no bar, and nor are stems or a
   expect bars_in("{around}{plain}{around}") == bars_in(plain)
 }
 
+const wordy_reason = "A bar has only words. Write out its notes, or draw it with -."
+
+test "a bar of only words is refused between two others, and words after the last are a remark" {
+  names = each("e B G D A E", "")
+  expect bars_in(row_of(names, "|", ["--3--| rest |--5--|"; 6])) fails e
+    and e.reason == wordy_reason
+  line = each(
+    "--3--|--5--| let ring",
+    "--3--|--5--| let ring |",
+    " Verse |--3--|--5--|",
+    "--3--| x2 |--5--|",
+  )
+  expect bars_in(row_of(names, "|", [line; 6])) == bars_in(row_of("", "|", ["--3--|--5--|"; 6]))
+}
+
+test "a bar of only words is refused in any row's middle or end, on one line or on six" {
+  words = each(" rest ", "tacet", " N.C. ", " rest 2 bars ", " пауза ")
+  pattern = each("--3--|W|--5--|", "--3--|W|", "W|--5--|", "W|")
+  others = each(words, "     ")
+  lines =
+    List.filled_by(6, string => pattern.replace("W", if string == 2 { words } else { others }))
+  plain = row_of("e B G D A E", "|", ["--0--|"; 6])
+  row = row_of("e B G D A E", "|", lines.map(line => line[..]))
+  expect bars_in("{plain}\n{row}\n{plain}") fails e and e.reason == wordy_reason
+}
+
+test "an x in a word doesn't make a bar of words a muted note" {
+  expect bars_in(row_of("", "|", ["--3--|sax|--5--|"; 6])) fails e and e.reason == wordy_reason
+  expect bars_in(row_of("", "|", ["--3--|x(PM)|--5--|"; 6])).size == 3
+}
+
+test "a remark at the end of one line, or a chord chart between rows, is no bar of words" {
+  plain = row_of("e B G D A E", "|", ["--3--|"; 6])
+  first = each(plain.replace_first("\n", " let ring |\n"), plain + "| Am | G |\n".repeat(6))
+  expect bars_in(first + plain) == bars_in(plain + plain)
+}
+
 test "what's in the margin isn't a bar" {
   names = each("e- B- G- D- A- E-", "D- A- F# D- A- D-", "E4 B3 G3 D3 A2 E2", "1 2 3 4 5 6", "Gtr1")
   expect bars_in(row_of(names, "|", c_then_g)) == bars_in(row_of("", "|", c_then_g))
