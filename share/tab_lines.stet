@@ -216,7 +216,8 @@ fn is_only_words(part: Str) -> Bool {
   if not part.chars.any(c => unicode.is_letter(c) and c is not 'x' | 'X') { return false }
   words = part.bytes.lower_ascii().split_where(c => not letters.has(c)).map(word => word.list())
   has_muted_note = words.any(word => not word.is_empty() and word.all(c => c == 'x'))
-  not is_bar(part, true) or (has_words(part) and not has_muted_note and not part.bytes.any(c => c.is_digit()))
+  not is_bar(part, true)
+    or (has_words(part) and not has_muted_note and not part.bytes.any(c => c.is_digit()))
 }
 
 // A row with no other bars wouldn't be taken for strings. Its names tell it from a chord chart.

@@ -40,7 +40,7 @@ export query get(user: User, db: State, id: Text) -> CorrectionPage {
   CorrectionPage {
     summary: summaries.summarize(db, user, id, saved, rivals),
     reason: saved.proposal.reason,
-    revision: shown_revision(saved, passage.tab),
+    revision: shown_revision(saved, passage.edition.tab),
     tempo: passage.details.tempo,
     supporters: voters(db, counted, :support),
     opponents: voters(db, counted, :oppose),
@@ -80,7 +80,7 @@ export mutation propose(
 ) -> Text {
   claim succeeds
     == ((old db).passages.row(passage_id) is some(passage)
-      and edited.moved_to(passage.tab) is some(revision)
+      and edited.moved_to(passage.edition.tab) is some(revision)
       and not is_up_for_a_vote(old db, passage_id, revision)
       and access.may_add(old db, user, :correction, (old tx).now))
 
@@ -92,13 +92,13 @@ export mutation propose(
       and saved.proposal.passage_id == passage_id
       and saved.proposal.title == title
       and saved.proposal.reason == reason
-      and saved.proposal.revision.before == passage.tab
-      and saved.proposal.revision.after == edited.applied_to(passage.tab)
+      and saved.proposal.revision.before == passage.edition.tab
+      and saved.proposal.revision.after == edited.applied_to(passage.edition.tab)
       and saved.votes.is_empty()
       and saved.closing is none
   }
 
-  current = access.passage(db, user, passage_id, :read).tab
+  current = access.passage(db, user, passage_id, :read).edition.tab
   revision = edited.moved_to(current)
     else fail calls.invalid("A bar that you changed has been corrected since you began.")
   check_is_new(db, user, passage_id, revision)

@@ -2,6 +2,7 @@
 import calls { Edit, Seen }
 import fields
 import server/backend { Tx, User }
+import ../share/edition { Edition }
 import ../share/tab { Tab }
 import ./access
 import ./account { Contributor }
@@ -28,7 +29,7 @@ export query list(user: User, db: State) -> List<ListedPassage> {
     song: passage.details.song,
     artist: passage.details.artist,
     section: passage.details.section,
-    tuning: passage.tab.setup.tuning.label,
+    tuning: passage.edition.tab.setup.tuning.label,
     open_votes: db.corrections.count_by(it => it.open_passage, id),
   })
 }
@@ -36,7 +37,7 @@ export query list(user: User, db: State) -> List<ListedPassage> {
 pub data PassagePage {
   key id: Text,
   details: Details,
-  tab: Tab,
+  edition: Edition,
   author: Contributor,
   added_at: Moment,
   may_edit: Bool,
@@ -49,7 +50,7 @@ export query get(user: User, db: State, id: Text) -> PassagePage {
   PassagePage {
     id,
     details: saved.details,
-    tab: saved.tab,
+    edition: saved.edition,
     author: account.contributor(db, saved.author_id),
     added_at: saved.added_at,
     may_edit: access.passage_refusal(db, user, id, saved, :update) is none,
@@ -62,14 +63,20 @@ export query get(user: User, db: State, id: Text) -> PassagePage {
 export mutation add(user: User, edit db: State, edit tx: Tx, tab: Tab, details: Details) -> Text {
   claim succeeds == (not tab.is_silent() and access.may_add(old db, user, :passage, (old tx).now))
   claim if succeeds {
-    db.passages.row(result) is some(saved) and saved.tab == tab and saved.details == details
+    db.passages.row(result) is some(saved) and saved.edition.tab == tab and saved.details == details
   }
 
   if tab.is_silent() { fail calls.invalid("Write at least one note in the tab.") }
   access.check_may_add(db, user, :passage, tx.now)
 
   id = tx.new_id()
-  db.passages.insert(id, Passage { details, tab, author_id: user.id, added_at: tx.now })
+  db.passages.insert(id, Passage {
+    details,
+    edition: Edition.first(tab),
+    author_id: user.id,
+    added_at: tx.now,
+  })
+
   id
 }
 

@@ -261,7 +261,8 @@ test "a passage that's copied as text is pasted with its tuning" with scenarios,
     fill_in_details(tab)
     tab.click("Add passage")
     expect tab.is_visible("Low Tide: Intro")
-    expect ann.send(Server.passages.get(tab.address().trim_prefix("/passages/"))).tab == written
+    expect ann.send(Server.passages.get(tab.address().trim_prefix("/passages/"))).edition.tab
+      == written
   })
 }
 

@@ -1,4 +1,6 @@
 // The rows that the server saves. A form shows the message that follows each `where`.
+import server/store
+import ../share/edition { Edition }
 import ../share/revision { Revision }
 import ../share/tab { Tab }
 import ../share/voting { Outcome, Standing, Votes }
@@ -27,10 +29,24 @@ pub fn Details.has_titles_of(self, other: Details) -> Bool {
 
 pub data Passage {
   details: Details,
-  tab: Tab,
+  edition: Edition,
   author_id: Text,
   added_at: Moment,
   last_accepted: Text? = none,  // the id of the correction that last changed the tab
+}
+
+pub Passage is store.Row {
+  version = 2
+
+  fn upgrade(take old: PassageV1) -> Passage {
+    Passage {
+      details: old.details,
+      edition: Edition.first(old.tab),
+      author_id: old.author_id,
+      added_at: old.added_at,
+      last_accepted: old.last_accepted,
+    }
+  }
 }
 
 // What people vote on.
@@ -58,3 +74,14 @@ pub data Correction { proposal: Proposal, votes: Votes = Map(), closing: Closing
 pub fn Correction.is_open(self) -> Bool { @closing is none }
 
 pub data Comment { text: CommentText, author_id: Text, posted_at: Moment }
+
+// ## Rows from before bars could move
+
+// No bar had moved then, so each one's index serves as its id.
+pub data PassageV1 {
+  details: Details,
+  tab: Tab,
+  author_id: Text,
+  added_at: Moment,
+  last_accepted: Text? = none,
+}

@@ -1,5 +1,6 @@
 // These tests break each rule in `State.rules` on purpose. The mutations never do, so nothing else
 // would notice if a rule were weakened or removed.
+import ../share/edition { Edition }
 import ../share/revision { revision_of }
 import ../share/tab { riff }
 import ../share/voting { Outcome, votes_of }
@@ -9,7 +10,7 @@ import ./rows { Closing, Details, Proposal }
 pub fn passage_by(author_id: Str) -> Passage {
   Passage {
     details: details_of("Low Tide"),
-    tab: riff([1, 2]),
+    edition: Edition.first(riff([1, 2])),
     author_id,
     added_at: Moment.epoch(),
   }
@@ -75,7 +76,7 @@ fn force_close(
 fn force_tab(edit db: State, frets: [Int], correction_id: Str) {
   db.passages.put("tide", Passage {
     ..passage_by("ann"),
-    tab: riff(frets),
+    edition: Edition.first(riff(frets)),
     last_accepted: Text(correction_id),
   })
 }

@@ -38,15 +38,15 @@ view PassageScreen(
   </header>
   <div class="paper">
     <div class="row">
-      <PlayButton name="Play" tab={@passage.tab} tempo={@details.tempo}/>
+      <PlayButton name="Play" tab={@passage.edition.tab} tempo={@details.tempo}/>
       <HalfSpeedSwitch/>
-      <button class="ghost small end" on.click={await copy_as_text(@passage.tab)}>
+      <button class="ghost small end" on.click={await copy_as_text(@passage.edition.tab)}>
         <Icon name={icons.clipboard}/>
         "Copy as text"
       </button>
     </div>
-    <Staff tab={@passage.tab} label="The tab" playing={player.step_playing("Play")}/>
-    <SetupFacts setup={@passage.tab.setup} tempo={@details.tempo}/>
+    <Staff tab={@passage.edition.tab} label="The tab" playing={player.step_playing("Play")}/>
+    <SetupFacts setup={@passage.edition.tab.setup} tempo={@details.tempo}/>
   </div>
   <h2>"Up for a vote"</h2>
   <Cards

@@ -22,16 +22,16 @@ view ProposeScreen(id: Text) at "/passages/{id}/correct" in Shell {
   live passage = await Server.passages.get(id)
 
   var draft = Draft<NewCorrection>.blank().preset((edit new) => {
-    new.original.set(@passage.tab)
-    new.sheet.set(Sheet.of_tab(@passage.tab))
+    new.original.set(@passage.edition.tab)
+    new.sheet.set(Sheet.of_tab(@passage.edition.tab))
   })
 
   live original = @draft.original.value() else panic("it's only ever set to a whole tab")
   live sheet = sheet_in(@draft.sheet)
 
   fn start_over() {
-    @draft.original.set(@passage.tab)
-    @draft.sheet.set(Sheet.of_tab(@passage.tab))
+    @draft.original.set(@passage.edition.tab)
+    @draft.sheet.set(Sheet.of_tab(@passage.edition.tab))
   }
 
   fn propose(new: NewCorrection) -> Text {
@@ -50,7 +50,7 @@ view ProposeScreen(id: Text) at "/passages/{id}/correct" in Shell {
       </p>
     </hgroup>
   </header>
-  if @passage.tab != @original {
+  if @passage.edition.tab != @original {
     <p class="alert warning">
       "This passage has been corrected since you began. If that was in a bar that you've changed, start over."
     </p>

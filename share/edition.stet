@@ -1,0 +1,25 @@
+// A passage's tab at one point in its history. Riffs repeat and bars move, so a bar is known by an
+// id, and not by its notes or its number.
+import ./tab { Tab }
+
+pub type BarId = Size
+
+// Every bar that the passage has ever had has an id below `next_id`, so none is used twice.
+pub data Edition { tab: Tab, bar_ids: List<BarId>, next_id: BarId }
+  where bar_ids.size == tab.bars.size and bar_ids.all(id => id < next_id) and are_distinct(bar_ids)
+
+fn are_distinct(ids: [BarId]) -> Bool {
+  claim result == every i, id in ids {
+    every j in 0..i { ids[j] != id }
+  }
+
+  for i, id in ids {
+    if ids[..i].has(id) { return false }
+  }
+
+  true
+}
+
+pub fn Edition.first(tab: Tab) -> Edition {
+  Edition { tab, bar_ids: List.filled_by(tab.bars.size, i => BarId(i)), next_id: tab.bars.size }
+}
