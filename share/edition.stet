@@ -1,5 +1,6 @@
 // A passage's tab at one point in its history. Riffs repeat and bars move, so a bar is known by an
 // id, and not by its notes or its number.
+import json { Json }
 import ./tab { Tab }
 
 pub type BarId = Size
@@ -7,6 +8,9 @@ pub type BarId = Size
 // Every bar that the passage has ever had has an id below `next_id`, so none is used twice.
 pub data Edition { tab: Tab, bar_ids: List<BarId>, next_id: BarId }
   where bar_ids.size == tab.bars.size and bar_ids.all(id => id < next_id) and are_distinct(bar_ids)
+
+// An unsaved correction keeps one on its author's device.
+pub Edition is Json { is_saved = true }
 
 fn are_distinct(ids: [BarId]) -> Bool {
   claim result == every i, id in ids {

@@ -1,74 +1,229 @@
-// What a correction does to a tab. It's applied a bar at a time, so corrections to different bars
-// can be accepted in any order.
-import ./tab { Tab }
+// What a correction does to a tab. It's applied a bar at a time, to the bars that its author chose,
+// so corrections to different bars can be accepted in any order, and wherever those have moved.
+import ./edition { BarId, Edition }
+import ./tab { Setup, Tab }
 
-// The tab that its author started from, and what they made of it.
-pub data Revision { before: Tab, after: Tab }
-  where before.setup == after.setup
-    and before.bars.size == after.bars.size
-    and before.bars != after.bars
+// The passage as its author saw it, and what they made of it. For each bar of `after`, `sources`
+// has its index in `before`, or none if it's inserted. A bar that's no one's source is removed.
+pub data Revision { before: Edition, after: Tab, sources: List<Int?> }
+  where sources.size == after.bars.size and are_in_order(sources, before.tab.bars.size)
 
-pub fn Revision.changes_bar(self, index: Int) -> Bool { @before.bars[index] != @after.bars[index] }
+fn are_in_order(sources: [Int?], bar_count: Int) -> Bool {
+  claim result == every j, source in sources {
+    if source is some(i) {
+      0 <= i < bar_count and every k in 0..j {
+        if sources[k] is some(earlier) { earlier < i }
+      }
+    }
+  }
 
-// Whether each bar that this changes is still as its author found it.
-pub fn Revision.fits(self, current: Tab) -> Bool {
-  claim result
-    == (current.setup == @before.setup
-      and current.bars.size == @before.bars.size
-      and every i in 0..current.bars.size {
-        @before.bars[i] == @after.bars[i] or current.bars[i] == @before.bars[i]
-      })
-
-  if current.setup != @before.setup or current.bars.size != @before.bars.size { return false }
-  for i, bar in current.bars {
-    if @changes_bar(i) and bar != @before.bars[i] { return false }
+  for j, source in sources {
+    i = source else continue
+    if not (0 <= i < bar_count) { return false }
+    if sources[..j].any(it => it is some(earlier) and earlier >= i) { return false }
   }
 
   true
 }
 
-// Returns the corrected tab, or none if another correction has overtaken this one.
-pub fn Revision.applied_to(self, current: Tab) -> Tab? {
-  claim (result is not none) == @fits(current)
-  claim if current == @before { result == some(@after) }
+// The sources of a revision that inserts and removes nothing.
+pub fn unmoved(bar_count: Size) -> List<Int?> { List.filled_by(bar_count, i => some(Int(i))) }
 
-  // The bars that were voted on come out as proposed, and the rest are left alone.
-  claim if result is some(corrected) {
-    corrected.setup == current.setup
-      and corrected.bars.size == current.bars.size
-      and every i in 0..current.bars.size {
-        corrected.bars[i]
-          == if @before.bars[i] == @after.bars[i] { current.bars[i] } else { @after.bars[i] }
-      }
+pub fn Revision.in_place(before: Edition, after: Tab) -> Revision {
+  Revision { before, after, sources: unmoved(before.tab.bars.size) }
+}
+
+fn Revision.inserts_or_removes(self) -> Bool {
+  if @sources.size != @before.tab.bars.size { return true }
+  for j, source in @sources {
+    if source != j { return true }
   }
 
-  // No bar that was corrected meanwhile is overwritten.
-  claim if result is some(corrected) {
-    every i in 0..current.bars.size {
-      if current.bars[i] != @before.bars[i] { corrected.bars[i] == current.bars[i] }
+  false
+}
+
+fn Revision.changes_or_removes(self, index: Int) -> Bool {
+  j = @sources.find(some(index)) else return true
+  @after.bars[j] != @before.tab.bars[index]
+}
+
+// ## Overtaking
+
+// Why a correction is overtaken. `bar` is an index in the passage that its author saw.
+pub type Obstacle =
+  | bar_removed(bar: Int)
+  | bar_corrected(bar: Int, now_at: Int)
+  | setup_changed(was: Setup, now: Setup)
+  | bars_gained_or_lost
+  | notes_changed
+
+// A change of time rewrites every bar, so that's named ahead of a bar's notes.
+pub fn Revision.obstacle(self, current: Edition) -> Obstacle? {
+  for i, id in @before.bar_ids {
+    if not current.bar_ids.has(id) and @changes_or_removes(i) { return :bar_removed(bar: i) }
+  }
+
+  seen = @before.tab
+  if current.tab.setup != seen.setup {
+    return :setup_changed(was: seen.setup, now: current.tab.setup)
+  }
+
+  for i, id in @before.bar_ids {
+    now_at = current.bar_ids.find(id) else continue
+    if @changes_or_removes(i) and current.tab.bars[now_at] != seen.bars[i] {
+      return :bar_corrected(bar: i, now_at: now_at)
     }
   }
 
-  if not @fits(current) { return none }
-  bars = List.filled_by(current.bars.size, i => {
-    if @changes_bar(i) { copy @after.bars[i] } else { copy current.bars[i] }
-  })
+  changes_setup = @after.setup != seen.setup
+  if current.bar_ids != @before.bar_ids and (changes_setup or @inserts_or_removes()) {
+    return :bars_gained_or_lost
+  }
 
-  Tab { setup: current.setup, bars }
+  if changes_setup and current.tab.bars != seen.bars { return :notes_changed }
+  none
 }
 
+pub fn Revision.fits(self, current: Edition) -> Bool {
+  claim result == not is_overtaken(self, current)
+
+  @obstacle(current) is none
+}
+
+// The four rules, in the order that NOTES.md has them.
+spec fn is_overtaken(revision: Revision, current: Edition) -> Bool {
+  seen = revision.before
+  has_other_bars = current.bar_ids != seen.bar_ids
+  (any i, id in seen.bar_ids {
+    is_chosen(revision, i) and not has_bar(current, id, seen.tab.bars[i])
+  })
+    or current.tab.setup != seen.tab.setup
+    or (is_reshaping(revision) and has_other_bars)
+    or (revision.after.setup != seen.tab.setup
+      and (has_other_bars or current.tab.bars != seen.tab.bars))
+}
+
+// Whether its author changed or removed the bar at this index.
+spec fn is_chosen(revision: Revision, index: Int) -> Bool {
+  not any j, source in revision.sources {
+    source == index and revision.after.bars.get(j) == revision.before.tab.bars.get(index)
+  }
+}
+
+spec fn is_reshaping(revision: Revision) -> Bool {
+  revision.sources.size != revision.before.bar_ids.size
+    or any j, source in revision.sources { source != j }
+}
+
+spec fn has_bar(passage: Edition, id: BarId, notes: tab.Bar) -> Bool {
+  any k, other in passage.bar_ids { other == id and passage.tab.bars[k] == notes }
+}
+
+// ## Applying
+
 // Returns the same change as one to `current`, or none if it has been overtaken.
-pub fn Revision.moved_to(self, current: Tab) -> Revision? {
-  Revision { before: current, after: try @applied_to(current) }
+pub fn Revision.moved_to(self, current: Edition) -> Revision? {
+  claim (result is not none) == @fits(current)
+  claim if result is some(moved) { moved.before == current }
+
+  if not @fits(current) { return none }
+  if not @inserts_or_removes() {
+    bars = List.filled_by(current.bar_ids.size, k => {
+      if @before.bar_ids.find(current.bar_ids[k]) is some(i)
+          and @after.bars[i] != @before.tab.bars[i] {
+        copy @after.bars[i]
+      } else {
+        copy current.tab.bars[k]
+      }
+    })
+
+    return Revision.in_place(current, Tab { setup: @after.setup, bars })
+  }
+
+  // Such a correction only fits while no bar has moved.
+  bars = List.filled_by(@sources.size, j => {
+    if @sources[j] is some(i) and @after.bars[j] == @before.tab.bars[i] {
+      copy current.tab.bars[i]
+    } else {
+      copy @after.bars[j]
+    }
+  })
+
+  Revision { before: current, after: Tab { setup: @after.setup, bars }, sources: @sources }
+}
+
+// What `before` becomes. Ids are handed out in blocks, so that an inserted bar's index gives its
+// id.
+pub fn Revision.new_edition(self) -> Edition {
+  bar_ids = List.filled_by(@sources.size, j => {
+    if @sources[j] is some(i) { @before.bar_ids[i] } else { BarId(@before.next_id + j) }
+  })
+
+  Edition { tab: @after, bar_ids, next_id: @before.next_id + @sources.size }
+}
+
+// Returns the corrected passage, or none if another correction has overtaken this one.
+pub fn Revision.applied_to(self, current: Edition) -> Edition? {
+  claim (result is not none) == @fits(current)
+  claim if current == @before { result?.tab == some(@after) }
+
+  // The bars that were voted on come out as proposed, or are gone, wherever they had moved.
+  claim if result is some(corrected) {
+    corrected.tab.setup == @after.setup and every j, source in @sources {
+      if source is some(i) and is_chosen(self, i) {
+        has_bar(corrected, @before.bar_ids[i], @after.bars[j])
+      }
+    }
+  }
+
+  claim if result is some(corrected) {
+    every i, id in @before.bar_ids {
+      if not @sources.has(some(i)) { not corrected.bar_ids.has(id) }
+    }
+  }
+
+  // Each inserted bar is between the bars that it was put between, and no other bar is added.
+  claim if result is some(corrected) {
+    if is_reshaping(self) {
+      corrected.bar_ids.size == @sources.size and every j, source in @sources {
+        if source is some(i) {
+          corrected.bar_ids[j] == @before.bar_ids[i]
+        } else {
+          corrected.tab.bars[j] == @after.bars[j] and corrected.bar_ids[j] >= current.next_id
+        }
+      }
+    } else {
+      corrected.bar_ids == current.bar_ids
+    }
+  }
+
+  // The rest are left alone.
+  claim if result is some(corrected) {
+    every k, id in current.bar_ids {
+      has_bar(corrected, id, current.tab.bars[k])
+        or any i, seen in @before.bar_ids { seen == id and is_chosen(self, i) }
+    }
+  }
+
+  // No bar that was corrected or inserted meanwhile is overwritten or removed.
+  claim if result is some(corrected) {
+    every k, id in current.bar_ids {
+      has_bar(@before, id, current.tab.bars[k]) or has_bar(corrected, id, current.tab.bars[k])
+    }
+  }
+
+  (try @moved_to(current)).new_edition()
 }
 
 // Returns the index of the first bar that this changes, and the change to just that bar.
 pub fn Revision.excerpt(self) -> (Int, Revision) {
-  for i, bar in @before.bars {
-    if not @changes_bar(i) { continue }
-    before = Tab { setup: @before.setup, bars: [bar] }
-    return (i, Revision { before, after: Tab { ..before, bars: [@after.bars[i]] } })
+  for j, source in @sources {
+    i = source else continue
+    if not @changes_or_removes(i) { continue }
+    before = Edition.first(Tab { setup: @before.tab.setup, bars: [@before.tab.bars[i]] })
+    return (j, Revision.in_place(before, Tab { setup: @after.setup, bars: [@after.bars[j]] }))
   }
 
-  panic("a revision changes something")
+  first = Tab { setup: @after.setup, bars: [@after.bars[0]] }
+  (0, Revision.in_place(Edition.first(first), first))
 }

@@ -1,6 +1,7 @@
 import calls { Edit }
 import test_tabs { BrowserTab, css }
 import server/scenarios
+import ../share/edition { Edition }
 import ../share/tab { Bar, Note, Setup, Step, Tab }
 import ./account { joined, signed_in }
 import ./comments
@@ -147,7 +148,7 @@ test "the screens fit a phone, even with the widest tab and the longest names" {
     before = widest_tab(12)
     details = Details { song: long_name, artist: long_name, section: long_name, tempo: 240 }
     passage_id = ann.send(Server.passages.add(before, details))
-    revision = Revision { before, after: widest_tab(24) }
+    revision = Revision.in_place(Edition.first(before), widest_tab(24))
     id = ann.send(Server.corrections.propose(passage_id, revision, long_name, long_name))
     ann.send(Server.comments.add(id, long_name))
 

@@ -2,8 +2,8 @@
 import calls
 import server/backend { Tx, User }
 import server/store
+import ../share/edition { Edition }
 import ../share/revision { Revision }
-import ../share/tab { Tab }
 import ../share/voting { Side, Votes }
 import ./access
 import ./account { Contributor }
@@ -40,7 +40,7 @@ export query get(user: User, db: State, id: Text) -> CorrectionPage {
   CorrectionPage {
     summary: summaries.summarize(db, user, id, saved, rivals),
     reason: saved.proposal.reason,
-    revision: shown_revision(saved, passage.edition.tab),
+    revision: shown_revision(saved, passage.edition),
     tempo: passage.details.tempo,
     supporters: voters(db, counted, :support),
     opponents: voters(db, counted, :oppose),
@@ -53,7 +53,7 @@ export query get(user: User, db: State, id: Text) -> CorrectionPage {
 }
 
 // An open correction is shown against today's tab, so that its other bars are up to date.
-fn shown_revision(saved: Correction, current: Tab) -> Revision {
+fn shown_revision(saved: Correction, current: Edition) -> Revision {
   if saved.is_open() and saved.proposal.revision.moved_to(current) is some(moved) { return moved }
   saved.proposal.revision
 }
@@ -80,7 +80,8 @@ export mutation propose(
 ) -> Text {
   claim succeeds
     == ((old db).passages.row(passage_id) is some(passage)
-      and edited.moved_to(passage.edition.tab) is some(revision)
+      and edited.moved_to(passage.edition) is some(revision)
+      and revision.after != passage.edition.tab
       and not is_up_for_a_vote(old db, passage_id, revision)
       and access.may_add(old db, user, :correction, (old tx).now))
 
@@ -92,15 +93,16 @@ export mutation propose(
       and saved.proposal.passage_id == passage_id
       and saved.proposal.title == title
       and saved.proposal.reason == reason
-      and saved.proposal.revision.before == passage.edition.tab
-      and saved.proposal.revision.after == edited.applied_to(passage.edition.tab)
+      and saved.proposal.revision.before == passage.edition
+      and saved.proposal.revision == edited.moved_to(passage.edition)
       and saved.votes.is_empty()
       and saved.closing is none
   }
 
-  current = access.passage(db, user, passage_id, :read).edition.tab
+  current = access.passage(db, user, passage_id, :read).edition
   revision = edited.moved_to(current)
     else fail calls.invalid("A bar that you changed has been corrected since you began.")
+  if revision.after == current.tab { fail calls.invalid("That changes nothing in the tab.") }
   check_is_new(db, user, passage_id, revision)
   access.check_may_add(db, user, :correction, tx.now)
 
@@ -123,7 +125,8 @@ fn check_is_new(db: State, user: User, passage_id: Str, revision: Revision) {
   claim fails == is_up_for_a_vote(db, passage_id, revision)
 
   for (_, other) in access.corrections_to(db, user, passage_id) {
-    if other.is_open() and other.proposal.revision.moved_to(revision.before) == revision {
+    if other.is_open()
+        and other.proposal.revision.moved_to(revision.before)?.after == revision.after {
       fail calls.invalid("That change is already up for a vote, as “{other.proposal.title}”.")
     }
   }
@@ -134,7 +137,7 @@ spec fn is_up_for_a_vote(db: State, passage_id: Str, revision: Revision) -> Bool
     db.corrections.row(id) is some(other)
       and other.proposal.passage_id == passage_id
       and other.closing is none
-      and other.proposal.revision.applied_to(revision.before) == revision.after
+      and other.proposal.revision.moved_to(revision.before)?.after == revision.after
   }
 }
 

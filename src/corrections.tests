@@ -2,7 +2,8 @@ import calls { Seen }
 import tasks
 import test_tabs { css }
 import server/scenarios { TestClient, anonymous, wait }
-import ../share/revision { revision_of }
+import ../share/revision { planned, revision_of }
+import ../share/tab { Setup }
 import ./account { joined, signed_in }
 import ./main { play }
 import ./passages { add_passage, details_of, drawn }
@@ -14,6 +15,12 @@ with scenarios
 // Proposes these frets for a passage from `add_passage`, and returns the correction's id.
 pub fn suggest(author: TestClient, passage_id: Str, frets: [Int], title: Str = "A fix") -> Text {
   author.send(Server.corrections.propose(passage_id, revision_of([1, 2, 3], frets), title, ""))
+}
+
+// Proposes a change to today's tab, which is written as for `planned`.
+pub fn put_forward(author: TestClient, passage_id: Str, plan: Str, setup: Setup? = none) -> Text {
+  current = author.send(Server.passages.get(passage_id)).edition
+  author.send(Server.corrections.propose(passage_id, planned(current, plan, setup), "A fix", ""))
 }
 
 pub fn cast(voter: TestClient, id: Str, side: Side?) {

@@ -16,6 +16,10 @@ pub fn add_passage(author: TestClient, song: Str = "Low Tide") -> Text {
   author.send(Server.passages.add(riff([1, 2, 3]), details_of(song)))
 }
 
+pub fn add_riff(author: TestClient, frets: [Int]) -> Text {
+  author.send(Server.passages.add(riff(frets), details_of("Low Tide")))
+}
+
 // Reads back what's drawn on a string of a bar, as in "5 - h7 -". Both count from 1.
 pub fn drawn(tab: BrowserTab, staff: Str, bar: Int, string: Int) -> Text {
   line = "[aria-label='{staff}'] .bar:nth-child({bar}) .string:nth-of-type({string}) .cell"

@@ -59,6 +59,21 @@ pub data Proposal {
   proposed_at: Moment,
 }
 
+pub Proposal is store.Row {
+  version = 2
+
+  fn upgrade(take old: ProposalV1) -> Proposal {
+    Proposal {
+      passage_id: old.passage_id,
+      revision: Revision.in_place(Edition.first(old.revision.before), old.revision.after),
+      title: old.title,
+      reason: old.reason,
+      author_id: old.author_id,
+      proposed_at: old.proposed_at,
+    }
+  }
+}
+
 // The standing is saved, since rivalries go on changing and a closed vote doesn't. So are the ids
 // of the voters who were disabled at the time.
 pub data Closing {
@@ -85,3 +100,17 @@ pub data PassageV1 {
   added_at: Moment,
   last_accepted: Text? = none,
 }
+
+pub data ProposalV1 {
+  passage_id: Text,
+  revision: RevisionV1,
+  title: Title,
+  reason: Reason,
+  author_id: Text,
+  proposed_at: Moment,
+}
+
+pub data RevisionV1 { before: Tab, after: Tab }
+  where before.setup == after.setup
+    and before.bars.size == after.bars.size
+    and before.bars != after.bars

@@ -43,7 +43,7 @@ pub fn closes_by_the_votes(before: State, was: Correction?, now: Correction?) ->
     and closed.votes.all((id, _) => closing.set_aside.has(id) == before.disabled.has(id))
     and closing.standing == standing
     and closing.outcome
-      == voting.outcome_of(standing, closed.proposal.revision.fits(passage.edition.tab))
+      == voting.outcome_of(standing, closed.proposal.revision.fits(passage.edition))
 }
 
 pub fn is_applied_if_accepted(before: State, after: State, now: Correction?) -> Bool {
@@ -51,7 +51,7 @@ pub fn is_applied_if_accepted(before: State, after: State, now: Correction?) -> 
   if closed.closing?.outcome != :accepted { return true }
   earlier = before.passages.get(closed.proposal.passage_id) else return false
   later = after.passages.get(closed.proposal.passage_id) else return false
-  closed.proposal.revision.applied_to(earlier.edition.tab) == later.edition.tab
+  closed.proposal.revision.applied_to(earlier.edition) == later.edition
 }
 
 // `is_applied_if_accepted` says what the tab changes to.
@@ -63,7 +63,7 @@ pub fn changes_tab_by_vote(
   now: Passage?,
 ) -> Bool {
   (some(earlier), some(later)) = (was, now) else return true
-  if later.edition.tab == earlier.edition.tab { return true }
+  if later.edition == earlier.edition { return true }
   id = later.last_accepted else return false
   accepted = after.corrections.get(id) else return false
   before.corrections.get(id) is some(proposed)

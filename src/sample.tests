@@ -78,13 +78,13 @@ fn Sample.add_song(edit self, song: Str, artist: Str, section: Str, text: Str, s
 // Moves one note down a string, in a passage and at a step that depend on `number`.
 fn Sample.hold_vote(self, number: Int, title: Str, votes: Str) -> Text {
   (author, passage_id) = (@people[votes.find('A') else 0], @passage_ids[(number + 2) % 3])
-  before = author.send(Server.passages.get(passage_id)).edition.tab
-  var after = copy before
-  edit step = after.bars[number % before.bars.size].steps[(number + 5) % 8]
+  before = author.send(Server.passages.get(passage_id)).edition
+  var after = copy before.tab
+  edit step = after.bars[number % before.tab.bars.size].steps[(number + 5) % 8]
   (step[0], step[1]) = (none, tab.Note { fret: number % 4 + 2 })
   reason = "Slow the record to half speed and listen to the tone. In the live video, her hand never leaves that position."
   id = author.send(
-    Server.corrections.propose(passage_id, Revision { before, after }, title, reason)
+    Server.corrections.propose(passage_id, Revision.in_place(before, after), title, reason)
   )
   for i, mark in votes.bytes {
     if mark is '+' | '-' {

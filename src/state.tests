@@ -76,7 +76,7 @@ fn force_close(
 fn force_tab(edit db: State, frets: [Int], correction_id: Str) {
   db.passages.put("tide", Passage {
     ..passage_by("ann"),
-    edition: Edition.first(riff(frets)),
+    edition: revision_of([1, 2], frets).new_edition(),
     last_accepted: Text(correction_id),
   })
 }

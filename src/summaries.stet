@@ -38,7 +38,7 @@ pub fn named_pair(db: State, pair: Pair) -> NamedPair {
 pub fn awaits_vote(db: State, user: User, saved: Correction) -> Bool {
   access.correction_refusal(user, saved, :vote) is none
     and not saved.votes.has(user.id)
-    and saved.proposal.revision.fits(verdicts.passage_of(db, saved).edition.tab)
+    and saved.proposal.revision.fits(verdicts.passage_of(db, saved).edition)
 }
 
 pub fn summarize(db: State, user: User, id: Str, saved: Correction, rivals: [Pair]) -> Summary {

@@ -1,7 +1,6 @@
 // Closing a vote. A moderator chooses when, and the votes choose how it ends.
 import calls { Seen }
 import server/backend { Tx, User }
-import ../share/edition { Edition }
 import ../share/voting { Outcome, Pair, Standing, Votes }
 import ./access
 import ./records
@@ -43,7 +42,7 @@ pub fn standing_of(db: State, saved: Correction, rivals: [Pair]) -> Standing {
 
 pub fn verdict_on(db: State, id: Str, saved: Correction, rivals: [Pair]) -> Verdict {
   standing = standing_of(db, saved, rivals)
-  fits = saved.proposal.revision.fits(passage_of(db, saved).edition.tab)
+  fits = saved.proposal.revision.fits(passage_of(db, saved).edition)
   outcome = saved.closing?.outcome else voting.outcome_of(standing, fits)
   Verdict { id, outcome, supporters: standing.supporters, opponents: standing.opponents }
 }
@@ -95,11 +94,11 @@ export mutation close(user: User, edit db: State, edit tx: Tx, seen: Seen<Verdic
 
 fn apply(edit db: State, id: Str, accepted: Correction) {
   passage = passage_of(db, accepted)
-  tab = accepted.proposal.revision.applied_to(passage.edition.tab)
-    else panic("it hasn't been overtaken")
+  edition =
+    accepted.proposal.revision.applied_to(passage.edition) else panic("it hasn't been overtaken")
   db.passages.put(accepted.proposal.passage_id, Passage {
     ..passage,
-    edition: Edition { ..passage.edition, tab },
+    edition,
     last_accepted: Text(id),
   })
 }

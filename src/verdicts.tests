@@ -1,11 +1,12 @@
 import tasks
 import test_tabs { css }
 import server/scenarios { TestClient, anonymous, kill, start, wait }
-import ../share/tab { riff }
+import ../share/tab { Setup, Tab, riff }
+import ../share/tab_text
 import ./account { joined, signed_in }
-import ./corrections { cast, sides, suggest }
+import ./corrections { cast, put_forward, sides, suggest }
 import ./main { play, set_disabled_earlier }
-import ./passages { add_passage }
+import ./passages { add_passage, add_riff }
 import ./people { id_of, set_enabled }
 import ./summaries { standing_on }
 import ./rivals
@@ -21,6 +22,14 @@ pub fn verdict(reader: TestClient, id: Str) -> Verdict {
 pub fn settle(moderator: TestClient, id: Str) -> Outcome {
   moderator.send(Server.verdicts.close(Seen.of(verdict(moderator, id))))
   verdict(moderator, id).outcome
+}
+
+// Has a moderator vote for a correction and accept it, and returns the passage's new tab.
+pub fn accept(moderator: TestClient, id: Str) -> Tab {
+  cast(moderator, id, :support)
+  expect settle(moderator, id) == :accepted
+  passage_id = moderator.send(Server.corrections.get(id)).summary.passage_id
+  moderator.send(Server.passages.get(passage_id)).edition.tab
 }
 
 // Has `author` propose a correction to a new passage, has the others vote, and returns its id.
@@ -97,7 +106,7 @@ test "an open correction is shown against today's tab, and an overtaken one asks
     _ = settle(admin, ids[0])
     pages = ids.map(id => bo.send(Server.corrections.get(id)))
     expect pages.map(page => page.summary.awaits_my_vote) == [false, false, true]
-    expect pages[0].revision.before == riff([1, 2, 3])
+    expect pages[0].revision.before.tab == riff([1, 2, 3])
       and pages[2].revision.after == riff([7, 2, 9])
   })
 }
@@ -305,6 +314,117 @@ test "when disabling a voter races a closing, the vote only closes as the modera
         (replies[0].status() == 200, ann.send(Server.corrections.get(id)).summary)
       expect replies[1].status() == 200 and (summary.closed is not none) == was_first
       expect sides(ann, id) == if was_first { "sam / " } else { " /  (sam)" }
+    })
+  })
+}
+
+// ## Bars that move, and setups that change
+
+const repeat_refusal = "That change is already up for a vote, as “A fix”."
+
+test "a new capo passes by the same votes as new notes, and can't be proposed twice" {
+  play(() => {
+    Cast { admin, ann, bo, sam, sue } = site_with_rivals()
+    passage_id = add_passage(ann)
+    id = put_forward(ann, passage_id, "= = =", Setup { capo: 2 })
+    expect put_forward(bo, passage_id, "= = =", Setup { capo: 2 }) fails e
+      and e.message == repeat_refusal
+    cast(sam, id, :support)
+    expect verdict(admin, id).outcome == :rejected
+    cast(sue, id, :support)
+    expect settle(admin, id) == :accepted
+    expect tab_text.write(bo.send(Server.passages.get(passage_id)).edition.tab)
+      .starts_with("Capo 2\n")
+  })
+}
+
+test "an open correction follows its bar, and keeps its votes, across a restart" {
+  play(() => {
+    (admin, ann, bo) = (signed_in("admin"), joined("ann"), joined("bo"))
+    passage_id = add_riff(ann, [5, 5, 7])
+    (six, inserted) =
+      (put_forward(ann, passage_id, "= 6 ="), put_forward(bo, passage_id, "+5 = = ="))
+    cast(joined("cy"), six, :support)
+    expect accept(admin, inserted) == riff([5, 5, 5, 7])
+    kill()
+    start([])
+    expect sides(bo, six) == "cy / "
+    expect bo.send(Server.corrections.get(six)).revision.after == riff([5, 5, 6, 7])
+    expect accept(admin, six) == riff([5, 5, 6, 7])
+  })
+}
+
+test "a correction whose bar is removed doesn't land on another with the same notes" {
+  play(() => {
+    (admin, ann) = (signed_in("admin"), joined("ann"))
+    passage_id = add_riff(ann, [5, 5, 7])
+    ids = ["6 = =", "= = 8", "- = ="].map(plan => put_forward(ann, passage_id, plan))
+    expect put_forward(joined("di"), passage_id, "= - =") fails e and e.message == repeat_refusal
+    expect accept(admin, ids[2]) == riff([5, 7])
+    expect verdict(ann, ids[0]).outcome == :overtaken
+    expect accept(admin, ids[1]) == riff([5, 8])
+    expect accept(admin, put_forward(ann, passage_id, "+5 = =")) == riff([5, 5, 8])
+    expect verdict(ann, ids[0]).outcome == :overtaken
+  })
+}
+
+test "inserting or removing a bar is overtaken just while the passage has other bars" {
+  play(() => {
+    (admin, ann) = (signed_in("admin"), joined("ann"))
+    passage_id = add_riff(ann, [1, 2, 3, 4, 5, 6, 7])
+    plans: [Str] = ["= = = = = = = +9", "+0 = = = = = = =", "= = = - = = ="]
+    ids = plans.map(plan => put_forward(ann, passage_id, plan))
+    _ = accept(admin, ids[0])
+    expect ids[1..].all(id => verdict(ann, id).outcome == :overtaken)
+    _ = accept(admin, put_forward(ann, passage_id, "= = = = = = = -"))
+    expect ids[1..].all(id => verdict(ann, id).outcome == :rejected)
+    expect accept(admin, ids[1]) == riff([0, 1, 2, 3, 4, 5, 6, 7])
+  })
+}
+
+test "a correction that would give today's tab is refused" {
+  play(() => {
+    ann = joined("ann")
+    passage_id = add_riff(ann, [1, 2])
+    for plan in ["= - +2", "= ="] {
+      expect put_forward(ann, passage_id, plan) fails e
+        and e.message == "That changes nothing in the tab."
+    }
+  })
+}
+
+test "a new tuning and a new note overtake each other, until the tuning is put back" {
+  play(() => {
+    (admin, ann, drop_d) = (signed_in("admin"), joined("ann"), Setup { tuning: :drop_d })
+    first = add_passage(ann)
+    late_tuning = put_forward(ann, first, "= = =", drop_d)
+    _ = accept(admin, put_forward(ann, first, "4 = ="))
+    expect verdict(ann, late_tuning).outcome == :overtaken
+
+    second = add_passage(ann)
+    late_note = put_forward(ann, second, "4 = =")
+    _ = accept(admin, put_forward(ann, second, "= = =", drop_d))
+    expect verdict(ann, late_note).outcome == :overtaken
+    _ = accept(admin, put_forward(ann, second, "= = =", Setup {}))
+    expect accept(admin, late_note) == riff([4, 2, 3])
+  })
+}
+
+test "when closings race, each correction that's accepted lands on its own bar" {
+  play(() => {
+    (admin, ann) = (signed_in("admin"), joined("ann"))
+    passage_id = add_riff(ann, [5, 5, 7])
+    ids = ["= 6 =", "+5 = = =", "- = ="].map(plan => put_forward(ann, passage_id, plan))
+    for id in ids { cast(admin, id, :support) }
+    seen = ids.map(id => verdict(admin, id))
+    simulate(only: [], () => {
+      are_closed = tasks.map_index(
+        3,
+        i => admin.post_call(Server.verdicts.close(Seen.of(seen[i]))).status() == 200,
+      )
+      expect are_closed[0] and are_closed[1] != are_closed[2]
+      expect ann.send(Server.passages.get(passage_id)).edition.tab
+        == if are_closed[1] { riff([5, 5, 6, 7]) } else { riff([6, 7]) }
     })
   })
 }

@@ -70,7 +70,8 @@ def largest_tab(fret):
 def hold_vote(admin, voters, sides):
     details = {"song": "Song", "artist": "Artist", "section": "Solo", "tempo": 240}
     passage_id = admin.call("passages/add", tab=largest_tab(12), details=details)
-    edited = {"before": largest_tab(12), "after": largest_tab(24)}
+    before = admin.call("passages/get", id=passage_id)["edition"]
+    edited = {"before": before, "after": largest_tab(24), "sources": [None, *range(7)]}
     words = {"title": "é" * 100, "reason": "é" * 2000}
     id = admin.call("corrections/propose", passage_id=passage_id, edited=edited, **words)
 
@@ -80,6 +81,22 @@ def hold_vote(admin, voters, sides):
     with ThreadPoolExecutor(8) as pool:
         list(pool.map(vote, voters, sides))
     return id
+
+
+def check_refusals(admin):
+    """The page's types can't hold these corrections, but anyone can send them."""
+    details = {"song": "Song", "artist": "Artist", "section": "Solo", "tempo": 240}
+    passage_id = admin.call("passages/add", tab=largest_tab(12), details=details)
+    before = admin.call("passages/get", id=passage_id)["edition"]
+    for sources in [[], [*range(8), None], [1, 0], [0, 0], [8]]:
+        after = largest_tab(24) | {"bars": largest_tab(24)["bars"][:1] * len(sources)}
+        edited = {"before": before, "after": after, "sources": sources}
+        try:
+            admin.call("corrections/propose", passage_id=passage_id, edited=edited, title="No", reason="")
+        except AssertionError as refusal:
+            assert "propose: 400" in str(refusal), refusal
+        else:
+            raise AssertionError(f"accepted the bars {sources}")
 
 
 def count_rivals(history, numbers):
@@ -104,6 +121,7 @@ def check(log_path):
     with ThreadPoolExecutor(2) as pool:
         voters = list(pool.map(lambda number: join(number, log_path), range(VOTERS)))
 
+    check_refusals(admin)
     dice = random.Random(1)
     ballots = [
         dice.choices(["support", "oppose", None], [4, 4, 1], k=VOTERS)

@@ -30,7 +30,7 @@ view CorrectionCard(card: Card) {
     <div class="paper after">
       <Staff
         tab={card.excerpt.after}
-        against={card.excerpt.before}
+        against={card.excerpt.before.tab}
         first_bar={card.bar}
         label="Bar {card.bar + 1}, as proposed"
       />

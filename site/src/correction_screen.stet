@@ -51,7 +51,7 @@ view Versions(page: CorrectionPage) {
     class="before"
     heading={if @is_current { "As it stands" } else { "As it stood" }}
     label="Before"
-    tab={@revision.before}
+    tab={@revision.before.tab}
     against={@revision.after}
     tempo={page.tempo}
   />
@@ -60,7 +60,7 @@ view Versions(page: CorrectionPage) {
     heading="As proposed"
     label="After"
     tab={@revision.after}
-    against={@revision.before}
+    against={@revision.before.tab}
     tempo={page.tempo}
   />
   <div class="row">

@@ -19,9 +19,9 @@ pub view Differences(revision: Revision) {
 
 // Returns a line for each cell that changes, in the order that they're played.
 fn describe(revision: Revision) -> List<Text> {
-  setup = revision.before.setup
+  setup = revision.before.tab.setup
   var lines = List<Text>()
-  for bar, before in revision.before.bars {
+  for bar, before in revision.before.tab.bars {
     for step, notes in before.steps {
       for string in 0..string_count {
         change =
@@ -54,7 +54,7 @@ fn count(meter: Meter, step: Int) -> Text {
 
 // Many disputes are only about where on the neck to play.
 fn keeps_pitches(revision: Revision) -> Bool {
-  (before, after) = (revision.before, revision.after)
+  (before, after) = (revision.before.tab, revision.after)
   before.bars.map(bar => bar.steps.map(step => pitches(before.setup, step)))
     == after.bars.map(bar => bar.steps.map(step => pitches(after.setup, step)))
 }

@@ -1,11 +1,11 @@
-import ../../share/revision { revision_of }
+import ../../share/revision { edition_of, revision_of }
 import ../../share/tab { riff }
 
 // Moves the open top string to this fret of the B string.
 fn moved_to_fret(fret: Int) -> Revision {
   var after = riff([0])
   (after.bars[0].steps[0][0], after.bars[0].steps[0][1]) = (none, Note { fret })
-  Revision { before: riff([0]), after }
+  Revision.in_place(edition_of([0]), after)
 }
 
 expect describe(revision_of([1, 2], [1, 9])) == ["Bar 2, beat 1, string 1 (e): 2 becomes 9"]

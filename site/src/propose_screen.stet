@@ -2,7 +2,9 @@
 import calls
 import drafts
 import editing { Draft }
+import json
 import router
+import ../../share/edition { Edition }
 import ../../share/revision { Revision }
 import ../../share/tab { Tab }
 import ../../src/corrections { Reason, Title }
@@ -14,28 +16,30 @@ import ./sheet { Sheet }
 import ./staff { SetupFacts }
 import ./tab_editor { TabEditor, finished_tab, sheet_in }
 
-// `original` is the tab that its author began from, which the server checks. Once they've begun it
-// doesn't follow the passage, so the tab never changes under someone who is typing.
-data NewCorrection { original: Tab, sheet: Sheet, title: Title, reason: Reason }
+// `original` is the edition that its author began from, which the server checks. Once they've begun
+// it doesn't follow the passage, so the tab never changes under someone who is typing. It's held as
+// JSON, since the device can't keep a draft's arrays, and so couldn't bring it back once the
+// passage changed.
+data NewCorrection { original: Text, sheet: Sheet, title: Title, reason: Reason }
 
 view ProposeScreen(id: Text) at "/passages/{id}/correct" in Shell {
   live passage = await Server.passages.get(id)
 
   var draft = Draft<NewCorrection>.blank().preset((edit new) => {
-    new.original.set(@passage.edition.tab)
+    new.original.set(json.encode(@passage.edition))
     new.sheet.set(Sheet.of_tab(@passage.edition.tab))
   })
 
-  live original = @draft.original.value() else panic("it's only ever set to a whole tab")
+  live original = edition_in(@draft.original.text())
   live sheet = sheet_in(@draft.sheet)
 
   fn start_over() {
-    @draft.original.set(@passage.edition.tab)
+    @draft.original.set(json.encode(@passage.edition))
     @draft.sheet.set(Sheet.of_tab(@passage.edition.tab))
   }
 
   fn propose(new: NewCorrection) -> Text {
-    revision = revision_between(new.original, finished_tab(new.sheet))
+    revision = revision_between(edition_in(new.original), finished_tab(new.sheet))
       else fail calls.invalid("Change at least one note in the tab above.")
     await Server.corrections.propose(id, revision, new.title, new.reason)
   }
@@ -50,7 +54,7 @@ view ProposeScreen(id: Text) at "/passages/{id}/correct" in Shell {
       </p>
     </hgroup>
   </header>
-  if @passage.edition.tab != @original {
+  if @passage.edition != @original {
     <p class="alert warning">
       "This passage has been corrected since you began. If that was in a bar that you've changed, start over."
     </p>
@@ -73,8 +77,8 @@ view ProposeScreen(id: Text) at "/passages/{id}/correct" in Shell {
         <HalfSpeedSwitch/>
         <button type="button" class="ghost small end" on.click={start_over()}>"Start over"</button>
       </div>
-      <SetupFacts setup={@original.setup} tempo={@passage.details.tempo}/>
-      <TabEditor draft={edit @draft.sheet} against={@original}/>
+      <SetupFacts setup={@original.tab.setup} tempo={@passage.details.tempo}/>
+      <TabEditor draft={edit @draft.sheet} against={@original.tab}/>
     </div>
     if revision_between(@original, @sheet.tab()) is some(revision) {
       <Differences revision={revision}/>
@@ -98,6 +102,10 @@ view ProposeScreen(id: Text) at "/passages/{id}/correct" in Shell {
   </form>
 }
 
-fn revision_between(before: Tab, after: Tab) -> Revision? {
-  if before.bars == after.bars { none } else { Revision { before, after } }
+fn edition_in(text: Str) -> Edition {
+  json.try_decode<Edition>(text) else panic("it's only ever set to a whole edition")
+}
+
+fn revision_between(before: Edition, after: Tab) -> Revision? {
+  if before.tab == after { none } else { Revision.in_place(before, after) }
 }
