@@ -86,7 +86,7 @@ fn cards_for(db: State, user: User, page: CorrectionsPage, rivals: [Pair]) -> Ca
   my_rivals = rivals.filter(pair => pair.has(user.id))
   cards = page.items.map(((id, saved)) => {
     summary = summaries.summarize(db, user, id, saved, rivals)
-    (bar, excerpt) = saved.proposal.revision.excerpt()
+    (bar, excerpt) = saved.shown(verdicts.passage_of(db, saved).edition).excerpt()
     could_i_bridge = summary.awaits_my_vote
       and summary.bridge is none
       and voting.could_bridge(saved.votes, my_rivals, saved.proposal.author_id).has(user.id)

@@ -40,7 +40,7 @@ export query get(user: User, db: State, id: Text) -> CorrectionPage {
   CorrectionPage {
     summary: summaries.summarize(db, user, id, saved, rivals),
     reason: saved.proposal.reason,
-    revision: shown_revision(saved, passage.edition),
+    revision: saved.shown(passage.edition),
     tempo: passage.details.tempo,
     supporters: voters(db, counted, :support),
     opponents: voters(db, counted, :oppose),
@@ -50,12 +50,6 @@ export query get(user: User, db: State, id: Text) -> CorrectionPage {
     may_close: access.correction_refusal(user, saved, :close) is none,
     may_withdraw: access.correction_refusal(user, saved, :withdraw) is none,
   }
-}
-
-// An open correction is shown against today's tab, so that its other bars are up to date.
-fn shown_revision(saved: Correction, current: Edition) -> Revision {
-  if saved.is_open() and saved.proposal.revision.moved_to(current) is some(moved) { return moved }
-  saved.proposal.revision
 }
 
 fn voters(db: State, votes: Votes, side: Side) -> List<Contributor> {

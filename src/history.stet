@@ -1,5 +1,6 @@
 // The spec's rule in terms of the closed votes themselves, with no running totals. None of this is
 // ever run. It's what the totals in records.stet are proved against.
+import ../share/edition { Edition }
 import ../share/voting { Votes }
 import ./records
 import ./rows { Correction }
@@ -117,4 +118,18 @@ pub proof fn a_closed_vote_reads_the_same(then: State, now: State, closed: Corre
   claim verdicts.standing_of(then, closed, records.rivals(then))
     == verdicts.standing_of(now, closed, records.rivals(now))
   claim verdicts.set_aside_in(then, closed) == verdicts.set_aside_in(now, closed)
+}
+
+pub proof fn a_closed_vote_looks_the_same(then: Edition, now: Edition, closed: Correction) {
+  require closed.closing is not none
+  claim closed.shown(then) == closed.shown(now)
+}
+
+// Accepting a correction turns the tab that its page shows as it stands into the one that it shows
+// as proposed.
+pub proof fn voters_get_what_they_see(open: Correction, current: Edition) {
+  require open.closing is none
+  claim if open.proposal.revision.applied_to(current) is some(corrected) {
+    open.shown(current).before == current and open.shown(current).after == corrected.tab
+  }
 }

@@ -3,9 +3,12 @@ import server/members
 import server/rules
 import server/scenarios { kill, run_command, start }
 import ./account { joined }  // so that stet eval has it
+import ./rows { save_before_bars_moved }
 
 // Starts the server and runs a scene.
-pub fn play(scene: fn()) {
+pub fn play(scene: fn()) { play_with(true, scene) }
+
+fn play_with(autostart: Bool, scene: fn()) {
   settings: [Str] = [
     "ADMIN_EMAIL=admin@example.com",
     "ADMIN_PASSWORD=a-password",
@@ -14,7 +17,13 @@ pub fn play(scene: fn()) {
     "SITE_URL=https://app.example",
   ]
 
-  scenarios.run(main, settings: settings, other_programs: run_earlier_release, scene)
+  scenarios.run(
+    main,
+    autostart: autostart,
+    settings: settings,
+    other_programs: run_earlier_release,
+    scene,
+  )
 }
 
 // Restarts the server on data in which an earlier release has disabled or enabled an account.
@@ -24,7 +33,21 @@ pub fn set_disabled_earlier(id: Str, is_disabled: Bool) {
   start([])
 }
 
+// Starts the server on the rows from `save_before_bars_moved`, and runs a scene.
+pub fn play_after_upgrade(scene: fn()) {
+  play_with(false, () => {
+    expect run_command("", program: "fixed_bars").exit_code == 0
+    start([])
+    scene()
+  })
+}
+
 fn run_earlier_release(program: Str) -> u8 {
+  if program == "fixed_bars" {
+    save_before_bars_moved() catch _ { return 1 }
+    return 0
+  }
+
   earlier_release(program) catch _ { return 1 }
   0
 }

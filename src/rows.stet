@@ -82,11 +82,19 @@ pub data Closing {
   moderator_id: Text,
   closed_at: Moment,
   set_aside: Set<Text> = Set(),
+  shown: Revision? = none,  // as it was last shown, unless that's just as it was proposed
 }
 
 pub data Correction { proposal: Proposal, votes: Votes = Map(), closing: Closing? = none }
 
 pub fn Correction.is_open(self) -> Bool { @closing is none }
+
+// An open correction is shown against today's tab, so that its other bars and their numbers are up
+// to date. One that's overtaken can only be shown as it was proposed.
+pub fn Correction.shown(self, current: Edition) -> Revision {
+  if @closing is some(closing) { return closing.shown else @proposal.revision }
+  @proposal.revision.moved_to(current) else @proposal.revision
+}
 
 pub data Comment { text: CommentText, author_id: Text, posted_at: Moment }
 

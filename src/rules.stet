@@ -46,6 +46,13 @@ pub fn closes_by_the_votes(before: State, was: Correction?, now: Correction?) ->
       == voting.outcome_of(standing, closed.proposal.revision.fits(passage.edition))
 }
 
+pub fn closes_as_shown(before: State, now: Correction?) -> Bool {
+  closed = now else return true
+  if closed.is_open() { return true }
+  passage = before.passages.get(closed.proposal.passage_id) else return false
+  closed.shown(passage.edition) == Correction { ..closed, closing: none }.shown(passage.edition)
+}
+
 pub fn is_applied_if_accepted(before: State, after: State, now: Correction?) -> Bool {
   closed = now else return true
   if closed.closing?.outcome != :accepted { return true }

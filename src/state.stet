@@ -196,6 +196,13 @@ pub State is saved_state.Stored {
     kept_outcome = tx.keeps_rule("the votes decide how a vote closes", by_the_votes)
     proved require kept_outcome
 
+    as_shown = corrections.all_changes(before.corrections, (_, _, now) => {
+      rules.closes_as_shown(before, now)
+    })
+
+    kept_versions = tx.keeps_rule("a vote closes with the two versions that it showed", as_shown)
+    proved require kept_versions
+
     is_applied = corrections.all_changes(before.corrections, (_, _, now) => {
       rules.is_applied_if_accepted(before, after, now)
     })

@@ -180,6 +180,20 @@ test "just the votes of those who are disabled are set aside at the close" {
   expect broken_rule(before, "mod", db => force_close(edit db, "liked", :accepted)) == rule
 }
 
+test "a vote closes with the two versions that it showed" {
+  var before = sample_state()
+  force_tab(edit before, [1, 9], "other")
+  expect broken_rule(before, "mod", db => force_close(edit db, "new", :rejected))
+    == "a vote closes with the two versions that it showed"
+}
+
+test "not even a bar's id changes without a vote" {
+  var swapped = passage_by("ann")
+  swapped.edition.bar_ids = [1, 0]
+  expect broken_rule(sample_state(), "mod", db => db.passages.put("tide", swapped))
+    == "a tab changes only by an accepted correction"
+}
+
 test "an accepted correction goes into the tab just as it was proposed" {
   expect not is_allowed("mod", db => {
     force_close(edit db, "liked", :accepted)

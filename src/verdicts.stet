@@ -79,12 +79,14 @@ export mutation close(user: User, edit db: State, edit tx: Tx, seen: Seen<Verdic
   verdict = verdict_on(db, id, saved, rivals)
   seen.check_unchanged(verdict, message: "The vote has changed since you saw it. Look again first.")
 
+  shown = saved.shown(passage_of(db, saved).edition)
   closing = Closing {
     outcome: verdict.outcome,
     standing: standing_of(db, saved, rivals),
     moderator_id: user.id,
     closed_at: tx.now,
     set_aside: set_aside_in(db, saved),
+    shown: if shown == saved.proposal.revision { none } else { shown },
   }
 
   if verdict.outcome == :accepted { apply(edit db, id, saved) }

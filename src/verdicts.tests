@@ -410,6 +410,36 @@ test "a new tuning and a new note overtake each other, until the tuning is put b
   })
 }
 
+test "a closed vote keeps the versions and the card that it closed with" {
+  play(() => {
+    (admin, ann) = (signed_in("admin"), joined("ann"))
+    passage_id = add_riff(ann, [5, 5, 7])
+    plans: [Str] = ["+5 = = =", "= 6 =", "= = 8", "= 9 ="]
+    ids = plans.map(plan => put_forward(ann, passage_id, plan))
+    for id in ids[..2] { cast(admin, id, :support) }
+    pages = ids.map(id => {
+      shown = ann.send(Server.corrections.get(id)).revision
+      _ = settle(admin, id)
+      page = ann.send(Server.corrections.get(id))
+      expect page.revision == shown
+      page
+    })
+
+    expect pages.map(page => page.summary.verdict.outcome)
+      == [:accepted, :accepted, :rejected, :overtaken]
+    expect pages.map(page => copy page.revision.after)
+      == [riff([5, 5, 5, 7]), riff([5, 5, 6, 7]), riff([5, 5, 6, 8]), riff([5, 9, 7])]
+    cards = ann.send(Server.board.get(:closed, none)).page.cards
+
+    // This puts back the bar that the last of them changed.
+    _ = accept(admin, put_forward(ann, passage_id, "- = 5 ="))
+    kill()
+    start([])
+    expect ids.map(id => ann.send(Server.corrections.get(id))) == pages
+    expect ann.send(Server.board.get(:closed, none)).page.cards[1..] == cards
+  })
+}
+
 test "when closings race, each correction that's accepted lands on its own bar" {
   play(() => {
     (admin, ann) = (signed_in("admin"), joined("ann"))
