@@ -214,16 +214,3 @@ pub fn Revision.applied_to(self, current: Edition) -> Edition? {
 
   (try @moved_to(current)).new_edition()
 }
-
-// Returns the index of the first bar that this changes, and the change to just that bar.
-pub fn Revision.excerpt(self) -> (Int, Revision) {
-  for j, source in @sources {
-    i = source else continue
-    if not @changes_or_removes(i) { continue }
-    before = Edition.first(Tab { setup: @before.tab.setup, bars: [@before.tab.bars[i]] })
-    return (j, Revision.in_place(before, Tab { setup: @after.setup, bars: [@after.bars[j]] }))
-  }
-
-  first = Tab { setup: @after.setup, bars: [@after.bars[0]] }
-  (0, Revision.in_place(Edition.first(first), first))
-}

@@ -73,5 +73,3 @@ test "a bar that was corrected meanwhile is kept by an insertion, and stops its 
 expect are_in_order([none, 0, none, 2], 3)
 expect not are_in_order([1, 0], 3) and not are_in_order([1, none, 1], 3)
 expect not are_in_order([3], 3) and not are_in_order([-1], 3)
-
-expect revision_of([1, 2, 3], [1, 8, 9]).excerpt() == (1, revision_of([2], [8]))

@@ -27,6 +27,24 @@ pub table Meter  | label: Str          | beats: Size | steps_per_beat: Size {
 
 pub fn Meter.steps_per_bar(self) -> Size { @beats * @steps_per_beat }
 
+// Returns where a note on `step` goes when the time changes, or none if it has no step there.
+pub fn Meter.step_in(self, other: Meter, step: Int) -> Int? {
+  require 0 <= step < @steps_per_bar()
+  claim if result is some(moved) { 0 <= moved < other.steps_per_bar() }
+
+  match (self, other) {
+    (:four_four, :four_four_fine) => 2 * step
+    (:four_four_fine, :four_four) => if step % 2 == 0 { step / 2 } else { none }
+    else => if step < other.steps_per_bar() { step } else { none }
+  }
+}
+
+// So no two notes are ever put on one step.
+pub proof fn changing_back_undoes_it(from: Meter, to: Meter, step: Int) {
+  require 0 <= step < from.steps_per_bar()
+  claim if from.step_in(to, step) is some(moved) { to.step_in(from, moved) == step }
+}
+
 // The pitches are the open strings' MIDI numbers, with the highest first.
 pub table Tuning | label: Str       | pitches: [Int; string_count] {
   standard       | "Standard"       | [64, 59, 55, 50, 45, 40]

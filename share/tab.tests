@@ -9,6 +9,13 @@ pub fn riff(frets: [Int]) -> Tab {
   Tab { setup: Setup {}, bars }
 }
 
+// Returns a tab of one bar, which has a 5 on the top string at each of these steps.
+pub fn on_steps(meter: Meter, steps: [Int]) -> Tab {
+  var bar = Bar.silent(meter)
+  for step in steps { bar.steps[step][0] = Note { fret: 5 } }
+  Tab { setup: Setup { meter }, bars: [bar] }
+}
+
 expect Meter.all.map(meter => meter.steps_per_bar()) == [8, 16, 6, 6, 12]
 
 test "a tab is silent only if every bar is" {

@@ -1,6 +1,6 @@
 // Lists of corrections.
 import server/backend { User }
-import ../share/revision { Revision }
+import ../share/comparison { Excerpt }
 import ../share/voting { Pair }
 import ./access { CorrectionsPage }
 import ./records
@@ -9,8 +9,12 @@ import ./state { State }
 import ./summaries { Summary }
 import ./verdicts
 
-// `excerpt` is the first bar that the correction changes, whose index is `bar`.
-pub data Card { summary: Summary, excerpt: Revision, bar: Int, could_i_bridge: Bool }
+pub data Card {
+  summary: Summary,
+  excerpt: Excerpt,
+  other_changes: List<Text>,
+  could_i_bridge: Bool,
+}
 
 // `next` is the cursor for the following page, if there is one.
 pub data CardPage { cards: List<Card>, next: Text? }
@@ -86,11 +90,16 @@ fn cards_for(db: State, user: User, page: CorrectionsPage, rivals: [Pair]) -> Ca
   my_rivals = rivals.filter(pair => pair.has(user.id))
   cards = page.items.map(((id, saved)) => {
     summary = summaries.summarize(db, user, id, saved, rivals)
-    (bar, excerpt) = saved.shown(verdicts.passage_of(db, saved).edition).excerpt()
+    shown = saved.shown(verdicts.passage_of(db, saved).edition)
     could_i_bridge = summary.awaits_my_vote
       and summary.bridge is none
       and voting.could_bridge(saved.votes, my_rivals, saved.proposal.author_id).has(user.id)
-    Card { summary, excerpt, bar, could_i_bridge }
+    Card {
+      summary,
+      excerpt: comparison.glimpse(shown),
+      other_changes: comparison.other_changes(shown),
+      could_i_bridge,
+    }
   })
 
   CardPage { cards, next: page.next }

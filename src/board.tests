@@ -2,6 +2,7 @@ import calls { Edit }
 import test_tabs { BrowserTab, css }
 import server/scenarios
 import ../share/edition { Edition }
+import ../share/revision { Revision }
 import ../share/tab { Bar, Note, Setup, Step, Tab }
 import ./account { joined, signed_in }
 import ./comments

@@ -2,6 +2,7 @@
 import icons { Icon }
 import widgets/relative_time { RelativeTime }
 import ../../src/board { Card }
+import ./differences { OtherChanges }
 import ./staff { Staff }
 import ./standing { StatusBadge, Tally }
 
@@ -17,6 +18,7 @@ pub view Cards(cards: [Card], label: Str, empty: Str = "") {
 
 view CorrectionCard(card: Card) {
   live summary = card.summary
+  live is_removed = card.excerpt.bars[0].fate == :removed
 
   <li class="card">
     <div>
@@ -27,12 +29,11 @@ view CorrectionCard(card: Card) {
         <RelativeTime at={@summary.closed?.at else @summary.proposed_at} is_past={true}/>
       </small>
     </div>
-    <div class="paper after">
+    <OtherChanges lines={card.other_changes}/>
+    <div class="paper" class.before={@is_removed} class.after={not @is_removed}>
       <Staff
-        tab={card.excerpt.after}
-        against={card.excerpt.before.tab}
-        first_bar={card.bar}
-        label="Bar {card.bar + 1}, as proposed"
+        excerpt={card.excerpt}
+        label="Bar {card.excerpt.bars[0].index + 1}, {if @is_removed { "to be removed" } else { "as proposed" }}"
       />
     </div>
     <Tally standing={@summary.standing}/>

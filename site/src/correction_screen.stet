@@ -1,9 +1,10 @@
 // One correction: the two versions of the tab, and the vote between them.
 import widgets/relative_time { RelativeTime }
+import ../../share/comparison { Excerpt }
 import ../../share/tab { Tab }
 import ../../src/comments
 import ../../src/corrections { CorrectionPage }
-import ./differences { Differences }
+import ./differences { Differences, OtherChanges }
 import ./discussion { Discussion }
 import ./layout { Shell }
 import ./player { HalfSpeedSwitch, PlayButton }
@@ -46,13 +47,15 @@ view CorrectionScreen(id: Text) at "/corrections/{id}" in Shell {
 view Versions(page: CorrectionPage) {
   live is_current = page.summary.closed is none and page.summary.verdict.outcome != :overtaken
   live revision = page.revision
+  live versions = comparison.versions(@revision)
 
+  <OtherChanges lines={comparison.other_changes(@revision)}/>
   <Version
     class="before"
     heading={if @is_current { "As it stands" } else { "As it stood" }}
     label="Before"
     tab={@revision.before.tab}
-    against={@revision.after}
+    marked={@versions.0}
     tempo={page.tempo}
   />
   <Version
@@ -60,17 +63,16 @@ view Versions(page: CorrectionPage) {
     heading="As proposed"
     label="After"
     tab={@revision.after}
-    against={@revision.before.tab}
+    marked={@versions.1}
     tempo={page.tempo}
   />
   <div class="row">
-    <SetupFacts setup={@revision.after.setup} tempo={page.tempo}/>
     <div class="end"><HalfSpeedSwitch/></div>
   </div>
   <Differences revision={@revision}/>
 }
 
-view Version(heading: Str, label: Str, tab: Tab, against: Tab, tempo: Int, ...div) {
+view Version(heading: Str, label: Str, tab: Tab, marked: Excerpt, tempo: Int, ...div) {
   live button = "Play {heading.lower_ascii()}"
 
   <div class="paper" ...>
@@ -78,6 +80,7 @@ view Version(heading: Str, label: Str, tab: Tab, against: Tab, tempo: Int, ...di
       <PlayButton name={@button} tab={tab} tempo={tempo}/>
       <h2>{heading}</h2>
     </div>
-    <Staff tab={tab} against={against} label={label} playing={player.step_playing(@button)}/>
+    <Staff excerpt={marked} label={label} playing={player.step_playing(@button)}/>
+    <SetupFacts setup={tab.setup} tempo={tempo}/>
   </div>
 }

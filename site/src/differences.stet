@@ -1,6 +1,7 @@
 // What a correction changes, in words.
+import ../../share/comparison
 import ../../share/revision { Revision }
-import ../../share/tab { Meter, Note, Setup, Step, string_count }
+import ../../share/tab { Bar, Meter, Note, Setup, Step, Tab, string_count }
 import ../../share/tab_text
 
 pub view Differences(revision: Revision) {
@@ -17,25 +18,49 @@ pub view Differences(revision: Revision) {
   </details>
 }
 
-// Returns a line for each cell that changes, in the order that they're played.
+// What changes besides notes, from `comparison.other_changes`.
+pub view OtherChanges(lines: [Text]) {
+  if not lines.is_empty() {
+    <ul class="other-changes" aria-label="Changes besides notes">
+      for line in lines { <li>{line}</li> }
+    </ul>
+  }
+}
+
+// Returns a line for each change. Those to notes come last, in the order that they're played.
 fn describe(revision: Revision) -> List<Text> {
-  setup = revision.before.tab.setup
-  var lines = List<Text>()
-  for bar, before in revision.before.tab.bars {
-    for step, notes in before.steps {
+  (before, after) = (revision.before.tab, revision.after)
+  var lines = comparison.other_changes(revision)
+  for j, source in revision.sources {
+    i = source else continue
+    bar: Text = if i == j { "Bar {j + 1}" } else { "Bar {j + 1} (was {i + 1})" }
+    for (old_step, new_step) in paired_steps(before.setup.meter, after.setup.meter) {
       for string in 0..string_count {
-        change =
-          cell_change(notes[string], revision.after.bars[bar].steps[step][string]) else continue
+        was = note_at(before.bars[i], old_step, string)
+        change = cell_change(was, note_at(after.bars[j], new_step, string)) else continue
+
+        // A step that the new time lacks can only be named as it was.
+        setup = if new_step is none { before.setup } else { after.setup }
+        step = new_step else old_step else panic("each step is in one of the two times")
         name = tab_text.string_name(setup.tuning, string)
-        lines.push(
-          "Bar {bar + 1}, {count(setup.meter, step)}, string {string + 1} ({name}): {change}"
-        )
+        lines.push("{bar}, {count(setup.meter, step)}, string {string + 1} ({name}): {change}")
       }
     }
   }
 
   lines
 }
+
+// Each step of the time that has fewer is one of the other's too.
+fn paired_steps(from: Meter, to: Meter) -> List<(Int?, Int?)> {
+  if from.steps_per_bar() >= to.steps_per_bar() {
+    List.filled_by(from.steps_per_bar(), step => (some(Int(step)), from.step_in(to, step)))
+  } else {
+    List.filled_by(to.steps_per_bar(), step => (to.step_in(from, step), some(Int(step))))
+  }
+}
+
+fn note_at(bar: Bar, step: Int?, string: Int) -> Note? { bar.steps[try step][string] }
 
 fn cell_change(was: Note?, now: Note?) -> Text? {
   if was == now { return none }
@@ -54,9 +79,20 @@ fn count(meter: Meter, step: Int) -> Text {
 
 // Many disputes are only about where on the neck to play.
 fn keeps_pitches(revision: Revision) -> Bool {
-  (before, after) = (revision.before.tab, revision.after)
-  before.bars.map(bar => bar.steps.map(step => pitches(before.setup, step)))
-    == after.bars.map(bar => bar.steps.map(step => pitches(after.setup, step)))
+  sounds(revision.before.tab) == sounds(revision.after)
+}
+
+// Returns the pitches that begin at each twelfth of a beat, which suits the steps of every time.
+fn sounds(tab: Tab) -> List<List<Int>> {
+  var ticks = List<List<Int>>()
+  for bar in tab.bars {
+    for step in bar.steps {
+      ticks.push(pitches(tab.setup, step))
+      ticks.grow_by(12 / tab.setup.meter.steps_per_beat - 1, [])
+    }
+  }
+
+  ticks
 }
 
 // A muted string is a sound with no pitch, which is written as 0.

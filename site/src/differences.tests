@@ -1,5 +1,7 @@
-import ../../share/revision { edition_of, revision_of }
-import ../../share/tab { riff }
+import ../../share/edition { Edition }
+import ../../share/revision { edition_of, planned, revision_of }
+import ../../share/tab { on_steps, riff }
+import ./score
 
 // Moves the open top string to this fret of the B string.
 fn moved_to_fret(fret: Int) -> Revision {
@@ -15,6 +17,31 @@ expect describe(moved_to_fret(5))
 
 expect keeps_pitches(moved_to_fret(5))
 expect not keeps_pitches(moved_to_fret(4))
+
+fn retiming(from: Meter, steps: [Int], to: Meter, new_steps: [Int]) -> Revision {
+  Revision.in_place(Edition.first(on_steps(from, steps)), on_steps(to, new_steps))
+}
+
+expect describe(planned(edition_of([1, 2]), "- 9"))
+  == ["Bar 1 is removed", "Bar 1 (was 2), beat 1, string 1 (e): 2 becomes 9"]
+
+expect describe(retiming(:four_four, [0, 7], :three_four, [0]))[1..]
+  == ["Bar 1, the “and” of 4, string 1 (e): remove 5"]
+
+expect describe(retiming(:four_four, [1], :four_four_fine, [2, 3]))[1..]
+  == ["Bar 1, the “a” of 1, string 1 (e): add 5"]
+
+test "a capo raises every pitch, unless the frets come down to match" {
+  raised = planned(edition_of([1, 2, 3]), "= = =", Setup { capo: 2 })
+  expect score.plucks(raised.before.tab).map(pluck => pluck.pitch) == [65, 66, 67]
+  expect score.plucks(raised.after).map(pluck => pluck.pitch) == [67, 68, 69]
+  expect not keeps_pitches(raised)
+  expect keeps_pitches(planned(edition_of([2, 4, 5]), "0 2 3", Setup { capo: 2 }))
+}
+
+expect keeps_pitches(retiming(:four_four, [0, 1, 7], :four_four_fine, [0, 2, 14]))
+expect not keeps_pitches(retiming(:three_four, [0, 1], :six_eight, [0, 1]))
+expect not keeps_pitches(planned(edition_of([5, 5]), "= -"))
 
 expect count(:four_four, 5) == "the “and” of 3"
 expect count(:four_four_fine, 5) == "the “e” of 2"

@@ -2,6 +2,7 @@
 import icons { Icon }
 import widgets/relative_time { RelativeTime }
 import widgets/toasts
+import ../../share/comparison { Excerpt }
 import ../../share/tab { Tab }
 import ../../share/tab_text
 import ../../src/board
@@ -45,7 +46,11 @@ view PassageScreen(
         "Copy as text"
       </button>
     </div>
-    <Staff tab={@passage.edition.tab} label="The tab" playing={player.step_playing("Play")}/>
+    <Staff
+      excerpt={Excerpt.unmarked(@passage.edition.tab)}
+      label="The tab"
+      playing={player.step_playing("Play")}
+    />
     <SetupFacts setup={@passage.edition.tab.setup} tempo={@details.tempo}/>
   </div>
   <h2>"Up for a vote"</h2>

@@ -24,7 +24,11 @@
     0 0 / calc(100% / var(--beats));
 }
 
-.bar-number { position: absolute; top: 0.2rem; left: 0; font-size: 0.7rem; color: var(--muted-foreground) }
+.bar-heading { display: flex; gap: 0.5em; position: absolute; top: 0.2rem; left: 0; font-size: 0.7rem; color: var(--muted-foreground) }
+.inserted { color: var(--success) }
+.removed { color: var(--destructive) }
+.bar:has(.inserted) { background: color-mix(in srgb, var(--success) 10%, var(--paper)) }
+.bar:has(.removed) { background: color-mix(in srgb, var(--destructive) 10%, var(--paper)) }
 
 .string {
   position: relative;

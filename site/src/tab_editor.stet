@@ -6,7 +6,7 @@ import router
 import ../../share/tab { Tab }
 import ../../share/tab_text
 import ./sheet { Place, Sheet, is_mistake }
-import ./staff { Bars }
+import ./staff { BarHeading, Bars }
 
 // Cells that differ from `against` are marked.
 pub view TabEditor(edit draft: Draft<Sheet>, against: Tab? = none) {
@@ -52,6 +52,8 @@ pub view TabEditor(edit draft: Draft<Sheet>, against: Tab? = none) {
     on.keydown.up.prevent={move(0, -1)}
     on.keydown.down.prevent={move(0, 1)}
   >
+    view heading(bar) { <BarHeading number={bar + 1}/> }
+
     view cell(bar, step, string) {
       place = Place { bar, step, string }
       index = place.index()

@@ -1,0 +1,60 @@
+// How a correction's two versions are shown, on its page and on its card.
+import test_tabs { BrowserTab, css }
+import server/scenarios
+import ../share/tab { Setup }
+import ./account { joined, signed_in }
+import ./corrections { put_forward }
+import ./main { play }
+import ./passages { add_passage, add_riff }
+import ./verdicts { accept }
+
+with scenarios, test_tabs
+
+pub fn frets_in(tab: BrowserTab, staff: Str) -> Text {
+  tab.texts(css("[aria-label='{staff}'] .cell b")).join(" ")
+}
+
+pub fn other_changes(tab: BrowserTab) -> List<Text> { tab.texts(css(".other-changes li")) }
+
+test "a new capo and tuning are put in words, mark no note, and are each version's own" {
+  play(() => {
+    ann = joined("ann")
+    _ = put_forward(ann, add_passage(ann), "= = =", Setup { tuning: :drop_d, capo: 2 })
+    tab = ann.open_tab("/")
+    words: List<Text> = ["Tuning: Standard becomes Drop D", "Capo: none becomes 2"]
+    expect other_changes(tab) == words and tab.count(css(".changed")) == 0
+    tab.click("A fix")
+    expect other_changes(tab) == words and tab.count(css(".changed")) == 0
+    expect tab.texts(css("summary")) == ["2 changes"]
+    expect tab.texts(css(".before .setup li"))[..2] == ["Standard tuning", "4/4 in eighths"]
+    expect tab.texts(css(".after .setup li"))[..2] == ["Drop D tuning", "Capo 2"]
+    expect tab.texts(css(".bar:first-child .string:last-child .string-name")) == ["E", "D"]
+  })
+}
+
+test "just an inserted or a removed bar is marked, and an open correction is renumbered" {
+  set_time_limit(2m)
+  play(() => {
+    (admin, ann) = (signed_in("admin"), joined("ann"))
+    passage_id = add_riff(ann, [5, 5, 7])
+    ids = ["= 6 =", "+5 = = =", "= = -"].map(plan => put_forward(ann, passage_id, plan))
+    tab = ann.open_tab("/corrections/{ids[2]}")
+    expect tab.texts(css("[aria-label=Before] .bar-heading :is(span, b)"))
+      == ["1", "2", "3", "Removed"]
+    expect tab.count(css("[aria-label=After] :is(.changed, .fate)")) == 0
+
+    _ = accept(admin, ids[1])
+    tab.visit("/corrections/{ids[1]}")
+    expect (frets_in(tab, "Before"), frets_in(tab, "After")) == ("5 5 7", "5 5 5 7")
+    expect tab.texts(css("[aria-label=After] .bar-heading :is(span, b)"))
+      == ["1", "Inserted", "2", "3", "4"]
+    expect tab.count(css(":is([aria-label=Before], [aria-label=After]) .changed")) == 1
+
+    tab.visit("/corrections/{ids[0]}")
+    tab.click(css("summary"))
+    expect tab.texts(css("details li")) == ["Bar 3, beat 1, string 1 (e): 5 becomes 6"]
+    tab.visit("/passages/{passage_id}")
+    expect tab.texts(css(".cards .bar-number")) == ["3", "3", "1"]
+    expect other_changes(tab) == ["Bar 3 is removed", "Bar 1 is inserted"]
+  })
+}
