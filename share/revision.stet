@@ -57,6 +57,21 @@ pub type Obstacle =
   | bars_gained_or_lost
   | notes_changed
 
+// This finishes the sentence "It's overtaken, as …".
+pub fn Obstacle.reason(self) -> Text {
+  match self {
+    :bar_removed(bar) => "its bar {bar + 1} was removed"
+    :bar_corrected(bar, now_at) if bar == now_at => "its bar {bar + 1} has other notes"
+    :bar_corrected(bar, now_at) => "its bar {bar + 1} (now bar {now_at + 1}) has other notes"
+    :setup_changed(was, now) if was.tuning != now.tuning => "the tuning is now {now.tuning.label}"
+    :setup_changed(was, now) if was.meter != now.meter => "the time is now {now.meter.label}"
+    :setup_changed(_, now) if now.capo == 0 => "the capo was taken off"
+    :setup_changed(_, now) => "the capo is now at fret {now.capo}"
+    :bars_gained_or_lost => "the passage has gained or lost a bar"
+    :notes_changed => "the passage has other notes"
+  }
+}
+
 // A change of time rewrites every bar, so that's named ahead of a bar's notes.
 pub fn Revision.obstacle(self, current: Edition) -> Obstacle? {
   for i, id in @before.bar_ids {

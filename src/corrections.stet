@@ -3,7 +3,7 @@ import calls
 import server/backend { Tx, User }
 import server/store
 import ../share/edition { Edition }
-import ../share/revision { Revision }
+import ../share/revision { Obstacle, Revision }
 import ../share/voting { Side, Votes }
 import ./access
 import ./account { Contributor }
@@ -94,8 +94,8 @@ export mutation propose(
   }
 
   current = access.passage(db, user, passage_id, :read).edition
-  revision = edited.moved_to(current)
-    else fail calls.invalid("A bar that you changed has been corrected since you began.")
+  if edited.obstacle(current) is some(obstacle) { fail calls.invalid(refusal_for(obstacle)) }
+  revision = edited.moved_to(current) else panic("it hasn't been overtaken")
   if revision.after == current.tab { fail calls.invalid("That changes nothing in the tab.") }
   check_is_new(db, user, passage_id, revision)
   access.check_may_add(db, user, :correction, tx.now)
@@ -112,6 +112,14 @@ export mutation propose(
 
   db.corrections.insert(id, Correction { proposal })
   id
+}
+
+fn refusal_for(obstacle: Obstacle) -> Text {
+  if obstacle is :bar_corrected(_, _) {
+    return "A bar that you changed has been corrected since you began."
+  }
+
+  "Your correction has been overtaken since you began, as {obstacle.reason()}."
 }
 
 // Two copies of one correction would split its votes.

@@ -1,5 +1,6 @@
 // What's shown of a correction wherever it appears.
 import server/backend { User }
+import ../share/revision { Obstacle }
 import ../share/voting { Pair, Record, Side, Standing }
 import ./access
 import ./account { Contributor }
@@ -20,6 +21,7 @@ pub data Summary {
   proposed_at: Moment,
   closed: Closed?,
   verdict: Verdict,
+  obstacle: Obstacle?,  // only while it's open, since a closed vote doesn't follow its passage
   standing: Standing,
   bridge: NamedPair?,
   my_side: Side?,
@@ -42,7 +44,8 @@ pub fn awaits_vote(db: State, user: User, saved: Correction) -> Bool {
 }
 
 pub fn summarize(db: State, user: User, id: Str, saved: Correction, rivals: [Pair]) -> Summary {
-  details = verdicts.passage_of(db, saved).details
+  passage = verdicts.passage_of(db, saved)
+  details = passage.details
   standing = verdicts.standing_of(db, saved, rivals)
   verdict = verdicts.verdict_on(db, id, saved, rivals)
   Summary {
@@ -57,6 +60,11 @@ pub fn summarize(db: State, user: User, id: Str, saved: Correction, rivals: [Pai
       at: closing.closed_at,
     }),
     verdict,
+    obstacle: if saved.is_open() {
+      saved.proposal.revision.obstacle(passage.edition)
+    } else {
+      none
+    },
     standing,
     bridge: standing.bridge.map(pair => named_pair(db, pair)),
     my_side: saved.votes.get(user.id),

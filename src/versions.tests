@@ -58,3 +58,28 @@ test "just an inserted or a removed bar is marked, and an open correction is ren
     expect other_changes(tab) == ["Bar 3 is removed", "Bar 1 is inserted"]
   })
 }
+
+test "an overtaken correction says why, on its card and on its page" {
+  set_time_limit(2m)
+  play(() => {
+    (admin, ann, capo) = (signed_in("admin"), joined("ann"), Setup { capo: 2 })
+    tab = ann.open_tab("/")
+    cases: List<(Str, Setup, Str, Setup, Str)> = [
+      ("6 = =", Setup {}, "- = =", Setup {}, "its bar 1 was removed"),
+      ("= 6 =", Setup {}, "+1 = 9 =", Setup {}, "its bar 2 (now bar 3) has other notes"),
+      ("6 = =", Setup {}, "= = =", capo, "the capo is now at fret 2"),
+      ("= = -", Setup {}, "+1 = = =", Setup {}, "the passage has gained or lost a bar"),
+      ("= = =", capo, "4 = =", Setup {}, "the passage has other notes"),
+    ]
+
+    for (plan, setup, winner, winning_setup, reason) in cases {
+      passage_id = add_riff(ann, [5, 5, 7])
+      id = put_forward(ann, passage_id, plan, setup)
+      _ = accept(admin, put_forward(ann, passage_id, winner, winning_setup))
+      tab.visit("/passages/{passage_id}")
+      expect tab.is_visible("Overtaken, as {reason}.")
+      tab.visit("/corrections/{id}")
+      expect tab.has_text(css(".alert"), "This is overtaken, as {reason}.")
+    }
+  })
+}

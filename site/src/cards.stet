@@ -36,6 +36,9 @@ view CorrectionCard(card: Card) {
         label="Bar {card.excerpt.bars[0].index + 1}, {if @is_removed { "to be removed" } else { "as proposed" }}"
       />
     </div>
+    if @summary.obstacle is some(obstacle) {
+      <small class="muted obstacle">"Overtaken, as {obstacle.reason()}."</small>
+    }
     <Tally standing={@summary.standing}/>
     <div class="row">
       <StatusBadge summary={@summary}/>

@@ -29,9 +29,13 @@ view CorrectionScreen(id: Text) at "/corrections/{id}" in Shell {
     </hgroup>
     <StatusBadge summary={@summary}/>
   </header>
-  if @summary.verdict.outcome == :overtaken {
+  if @summary.obstacle is some(obstacle) {
     <p class="alert warning">
-      "Another correction to the same bar was accepted first, so this one can't be, whatever its votes."
+      "This is overtaken, as {obstacle.reason()}. While that's so, it can't be accepted, whatever its votes."
+    </p>
+  } else if @summary.verdict.outcome == :overtaken {
+    <p class="alert warning">
+      "Another correction was accepted first, so this one couldn't be, whatever its votes."
     </p>
   }
   <div class="correction">
