@@ -33,7 +33,7 @@ pub fn Revision.in_place(before: Edition, after: Tab) -> Revision {
   Revision { before, after, sources: unmoved(before.tab.bars.size) }
 }
 
-fn Revision.inserts_or_removes(self) -> Bool {
+pub fn Revision.inserts_or_removes(self) -> Bool {
   if @sources.size != @before.tab.bars.size { return true }
   for j, source in @sources {
     if source != j { return true }

@@ -2,7 +2,6 @@
 import calls
 import server/backend { Tx, User }
 import server/store
-import ../share/edition { Edition }
 import ../share/revision { Obstacle, Revision }
 import ../share/voting { Side, Votes }
 import ./access

@@ -3,11 +3,12 @@ import tasks
 import test_tabs { css }
 import server/scenarios { TestClient, anonymous, wait }
 import ../share/revision { planned, revision_of }
-import ../share/tab { Setup }
+import ../share/tab { Setup, on_steps }
 import ./account { joined, signed_in }
 import ./main { play }
-import ./passages { add_passage, details_of, drawn }
-import ./verdicts { settle }
+import ./passages { add_passage, add_riff, details_of, drawn }
+import ./verdicts { accept, settle }
+import ./versions { frets_in, other_changes }
 import ./board
 
 with scenarios
@@ -135,7 +136,7 @@ test "a contributor edits a passage, and puts the change to a vote" with test_ta
     tab.type("In a few words", "It slides")
     tab.type("Make your case", "Listen at 0:12.")
     tab.click("Put it to a vote")
-    expect tab.is_visible("Change at least one note in the tab above.")
+    expect tab.is_visible("That changes nothing in the tab.")
 
     tab.type("Bar 2, step 1, string 1", "/4")
     tab.type("Bar 3, step 1, string 1", "")
@@ -192,6 +193,11 @@ test "a draft from before a passage was corrected is shown, and can't undo that"
     wait(2s)
     expect later.has_text(css("main"), "Listen at 0:12.")
     expect later.value("Bar 1, step 1, string 1") == "7" and later.count(css("input.changed")) == 0
+
+    later.click("Continue here")
+    later.type("In a few words", "Eight")
+    later.click("Put it to a vote")
+    expect frets_in(later, "After") == "7 8 3"
   })
 }
 
@@ -206,5 +212,141 @@ test "a draft can still be read once its passage has been removed" with test_tab
     wait(3s)
     expect tab.has_text(css("body"), "That passage isn't here.")
     expect tab.has_text(css("body"), "Listen at 0:12.")
+  })
+}
+
+test "one correction changes the setup and the bars, and a reload loses none of it" with test_tabs {
+  set_time_limit(3m)
+  play(() => {
+    ann = joined("ann")
+    tab = ann.open_tab("/passages/{add_passage(ann)}/correct")
+    tab.click("Remove bar 3")
+    tab.press_in("Insert a bar before bar 2", "enter")
+    tab.click("Add a bar at the end")
+    tab.type("Bar 4, step 1, string 1", "9")
+    tab.type("Tuning", "Drop D")
+    tab.type("Capo", "Fret 2")
+    tab.type("Time", "3/4")
+    tab.type("In a few words", "All of it")
+    wait(2s)
+    tab.set_allowed(:dialogs, true)
+    tab.reload()
+    wait(2s)
+    tab.click("Put it to a vote")
+    expect frets_in(tab, "After") == "1 2 9"
+      and drawn(tab, "After", bar: 2, string: 1) == "- - - - - -"
+    expect other_changes(tab) == [
+      "Tuning: Standard becomes Drop D",
+      "Capo: none becomes 2",
+      "Time: 4/4 in eighths becomes 3/4",
+      "Bar 3 is removed",
+      "Bar 2 is inserted",
+      "Bar 4 is inserted",
+    ]
+  })
+}
+
+test "the form offers neither no bars nor nine" with test_tabs {
+  set_time_limit(2m)
+  play(() => {
+    ann = joined("ann")
+    tab = ann.open_tab("/passages/{add_riff(ann, [1])}/correct")
+    expect tab.is_disabled("Remove bar 1")
+    tab.visit("/passages/{add_riff(ann, [1; 8])}/correct")
+    expect tab.is_disabled("Insert a bar before bar 8") and tab.is_disabled("Add a bar at the end")
+  })
+}
+
+test "choosing a time moves the notes, or is refused and changes nothing" with test_tabs {
+  set_time_limit(2m)
+  play(() => {
+    ann = joined("ann")
+    passage_id =
+      ann.send(Server.passages.add(on_steps(:four_four, [0, 1, 7]), details_of("Low Tide")))
+    tab = ann.open_tab("/passages/{passage_id}/correct")
+    tab.type("Time", "4/4 in sixteenths")
+    expect [1, 3, 15].all(step => tab.value("Bar 1, step {step}, string 1") == "5")
+    expect tab.count(css("input.filled")) == 3 and tab.count(css("input.changed")) == 0
+
+    tab.type("Bar 1, step 4, string 1", "7")
+    tab.type("Time", "4/4 in eighths")
+    expect tab.has_text(
+      css(".alert"),
+      "Bar 1 has a note that would have no step in 4/4 in eighths.",
+    )
+    expect tab.value("Time") == "four_four_fine" and tab.value("Bar 1, step 4, string 1") == "7"
+
+    tab.click("Start over")
+    tab.type("Time", "3/4")
+    expect tab.has_text(css(".alert"), "no step in 3/4.") and tab.value("Time") == "four_four"
+    tab.type("Bar 1, step 8, string 1", "")
+    tab.type("Time", "3/4")
+    tab.type("In a few words", "A waltz")
+    tab.click("Put it to a vote")
+    expect drawn(tab, "Before", bar: 1, string: 1) == "5 5 - - - - - 5"
+    expect drawn(tab, "After", bar: 1, string: 1) == "5 5 - - - -"
+    expect tab.texts(css(".changed")) == ["5"]
+  })
+}
+
+test "an unsaved correction follows its bar, whether its page is open or not" with test_tabs {
+  set_time_limit(3m)
+  stays_open = each(true, false)
+  play(() => {
+    (admin, ann) = (signed_in("admin"), joined("ann"))
+    passage_id = add_riff(ann, [5, 5, 7])
+    var tab = ann.open_tab("/passages/{passage_id}/correct")
+    tab.type("Bar 2, step 1, string 1", "6")
+    wait(2s)
+    if not stays_open { tab.close() }
+    _ = accept(admin, put_forward(joined("bo"), passage_id, "+5 = = ="))
+    if not stays_open { tab = ann.open_tab("/passages/{passage_id}/correct") }
+    wait(2s)
+    if not stays_open { tab.click("Continue here") }
+    expect tab.texts(css(".bar-number")) == ["2", "3", "4"]
+    expect tab.value("Bar 3, step 1, string 1") == "6"
+    tab.type("In a few words", "Six")
+    tab.click("Put it to a vote")
+    expect frets_in(tab, "After") == "5 5 6 7"
+  })
+}
+
+test "an unsaved correction that's overtaken is refused with the reason, and kept" with test_tabs {
+  set_time_limit(3m)
+  (plan, setup, reason, bar) = each(
+    ("= = =", Setup { tuning: :drop_d }, "the tuning is now Drop D", "Bar 3"),
+    ("= = -", Setup {}, "its bar 3 was removed", "Removed bar 3"),
+  )
+  play(() => {
+    (admin, ann) = (signed_in("admin"), joined("ann"))
+    passage_id = add_passage(ann)
+    tab = joined("cy").open_tab("/passages/{passage_id}/correct")
+    tab.type("Bar 3, step 1, string 1", "9")
+    tab.type("In a few words", "Nine")
+    _ = accept(admin, put_forward(ann, passage_id, plan, setup))
+    wait(2s)
+    tab.click("Put it to a vote")
+    expect tab.is_visible("Your correction has been overtaken since you began, as {reason}.")
+    expect tab.value("{bar}, step 1, string 1") == "9" and tab.value("In a few words") == "Nine"
+    expect tab.value("Tuning") == "standard"
+  })
+}
+
+test "a draft that's brought back after a new tuning keeps the tuning that it was written in"
+    with test_tabs {
+  set_time_limit(2m)
+  play(() => {
+    (admin, ann) = (signed_in("admin"), joined("ann"))
+    passage_id = add_riff(ann, [1, 2])
+    tab = ann.open_tab("/passages/{passage_id}/correct")
+    tab.type("Bar 1, step 1, string 1", "9")
+    wait(2s)
+    tab.close()
+    _ = accept(admin, put_forward(ann, passage_id, "= = +3", Setup { tuning: :drop_d }))
+    later = ann.open_tab("/passages/{passage_id}/correct")
+    wait(2s)
+    later.click("Continue here")
+    expect later.value("Tuning") == "standard" and later.count(css(".bar")) == 2
+    expect later.has_text(css("main"), "overtaken, as the tuning is now Drop D.")
   })
 }

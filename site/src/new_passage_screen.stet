@@ -6,13 +6,13 @@ import icons { Icon }
 import router
 import extra/code_view
 import widgets/dialog
-import ../../share/tab { Meter, Setup, Tuning, max_bars }
+import ../../share/tab { Meter, Setup, max_bars }
 import ../../share/tab_text
 import ../../src/passages { Details }
 import ./layout { Field, Shell }
 import ./player { HalfSpeedSwitch, PlayButton }
 import ./sheet { Sheet }
-import ./tab_editor { TabEditor, finished_tab, sheet_in }
+import ./tab_editor { TabEditor, TuningAndCapo, finished_tab, sheet_in }
 
 data NewPassage { sheet: Sheet = Sheet {}, details: Details }
 
@@ -51,7 +51,7 @@ view NewPassageScreen() at "/new-passage" in Shell {
         <PlayButton name="Play" tab={@sheet.tab()} tempo={@draft.details.tempo.value() else 100}/>
         <HalfSpeedSwitch/>
       </div>
-      <TabEditor draft={edit @draft.sheet}/>
+      <TabEditor draft={edit @draft.sheet} has_changes={not @sheet.tab().is_silent()}/>
     </div>
     <div class="fields">
       <Field label="Song" value={edit @draft.details.song} required/>
@@ -77,19 +77,7 @@ view NewPassageScreen() at "/new-passage" in Shell {
 
 view SetupFields(edit sheet: Draft<Sheet>) {
   <div class="fields">
-    <label>
-      "Tuning"
-      <select value={edit @sheet.setup.tuning}>
-        for tuning in Tuning.all { <option value={tuning.name}>{tuning.label}</option> }
-      </select>
-    </label>
-    <label>
-      "Capo"
-      <select value={edit @sheet.setup.capo}>
-        <option value="0">"None"</option>
-        for fret in 1..=12 { <option value="{fret}">"Fret {fret}"</option> }
-      </select>
-    </label>
+    <TuningAndCapo setup={edit @sheet.setup}/>
     <label>
       "Time"
       <select value={edit @sheet.setup.meter}>

@@ -1,46 +1,89 @@
 // Proposing a correction, by editing a copy of the passage.
-import calls
 import drafts
 import editing { Draft }
 import json
 import router
+import ../../share/comparison
 import ../../share/edition { Edition }
-import ../../share/revision { Revision }
-import ../../share/tab { Tab }
+import ../../share/revision { Revision, unmoved }
+import ../../share/tab { Meter, max_bars }
 import ../../src/corrections { Reason, Title }
 import ../../src/passages
-import ./differences { Differences }
+import ./differences { Differences, OtherChanges }
 import ./layout { Field, Shell }
 import ./player { HalfSpeedSwitch, PlayButton }
 import ./sheet { Sheet }
 import ./staff { SetupFacts }
-import ./tab_editor { TabEditor, finished_tab, sheet_in }
+import ./tab_editor { TabEditor, TuningAndCapo, bar_name, finished_tab, sheet_in }
 
 // `original` is the edition that its author began from, which the server checks. Once they've begun
 // it doesn't follow the passage, so the tab never changes under someone who is typing. It's held as
 // JSON, since the device can't keep a draft's arrays, and so couldn't bring it back once the
 // passage changed.
-data NewCorrection { original: Text, sheet: Sheet, title: Title, reason: Reason }
+// `sources` is as in a Revision.
+data NewCorrection {
+  original: Text,
+  sheet: Sheet,
+  sources: List<Int?>,
+  title: Title,
+  reason: Reason,
+}
+
+fn begin_from(edit draft: Draft<NewCorrection>, edition: Edition) {
+  draft.original.set(json.encode(edition))
+  draft.sheet.set(Sheet.of_tab(edition.tab))
+  draft.sources.set(unmoved(edition.tab.bars.size))
+}
 
 view ProposeScreen(id: Text) at "/passages/{id}/correct" in Shell {
   live passage = await Server.passages.get(id)
 
-  var draft = Draft<NewCorrection>.blank().preset((edit new) => {
-    new.original.set(json.encode(@passage.edition))
-    new.sheet.set(Sheet.of_tab(@passage.edition.tab))
-  })
+  var draft =
+    Draft<NewCorrection>.blank().preset((edit new) => begin_from(edit new, @passage.edition))
+  var time_refusal: Text? = none
 
   live original = edition_in(@draft.original.text())
   live sheet = sheet_in(@draft.sheet)
+  live sources = @draft.sources.value() else panic("no field edits them")
+  live edited = Revision { before: @original, after: @sheet.tab(), sources: @sources }
+  live numbers = numbers_today(@edited, @passage.edition)
 
   fn start_over() {
-    @draft.original.set(json.encode(@passage.edition))
-    @draft.sheet.set(Sheet.of_tab(@passage.edition.tab))
+    begin_from(edit @draft, @passage.edition)
+    @time_refusal = none
+  }
+
+  fn choose_time(meter: Meter) {
+    retimed = @sheet.in_meter(meter) catch e {
+      @time_refusal = "Bar {@numbers[e.bar] else e.bar + 1} has a note that would have no step in {meter.label}. Move it or clear it first."
+      return
+    }
+
+    @draft.sheet.set(retimed)
+    @time_refusal = none
+  }
+
+  fn insert_bar(bar: Int) {
+    var longer = copy @sources
+    longer.insert(bar, none)
+    @draft.sheet.set(@sheet.with_bar_inserted(bar))
+    @draft.sources.set(longer)
+  }
+
+  fn remove_bar(bar: Int) {
+    var shorter = copy @sources
+    _ = shorter.remove(bar)
+    @draft.sheet.set(@sheet.without_bar(bar))
+    @draft.sources.set(shorter)
   }
 
   fn propose(new: NewCorrection) -> Text {
-    revision = revision_between(edition_in(new.original), finished_tab(new.sheet))
-      else fail calls.invalid("Change at least one note in the tab above.")
+    revision = Revision {
+      before: edition_in(new.original),
+      after: finished_tab(new.sheet, @numbers),
+      sources: new.sources,
+    }
+
     await Server.corrections.propose(id, revision, new.title, new.reason)
   }
 
@@ -50,13 +93,17 @@ view ProposeScreen(id: Text) at "/passages/{id}/correct" in Shell {
       <h1>"How do you hear it?"</h1>
       <p>
         <a href="/passages/{id}">"{@passage.details.song}: {@passage.details.section}"</a>
-        " · Change the notes that are wrong. One point at a time is easiest to agree on."
+        " · Change whatever is wrong. One point at a time is easiest to agree on."
       </p>
     </hgroup>
   </header>
-  if @passage.edition != @original {
+  if @edited.obstacle(@passage.edition) is some(obstacle) {
     <p class="alert warning">
-      "This passage has been corrected since you began. If that was in a bar that you've changed, start over."
+      "This passage has been corrected since you began. Your correction is overtaken, as {obstacle.reason()}. Start over to work from today's tab."
+    </p>
+  } else if @passage.edition.tab != @original.tab or @passage.edition.bar_ids != @original.bar_ids {
+    <p class="alert">
+      "This passage has been corrected since you began. These are the bars that you began from, and your changes will follow them. Start over to work from today's tab."
     </p>
   }
 
@@ -70,18 +117,70 @@ view ProposeScreen(id: Text) at "/passages/{id}/correct" in Shell {
       router.push("/corrections/{correction_id}")
     }
   >
-    <drafts.Autosave name="correction"/>
+    <drafts.Autosave name="revision"/>
+    <div class="fields">
+      <TuningAndCapo setup={edit @draft.sheet.setup}/>
+      <label>
+        "Time"
+        <select value={@sheet.setup.meter} on.change={choose_time(value)}>
+          for meter in Meter.all { <option value={meter.name}>{meter.label}</option> }
+        </select>
+      </label>
+    </div>
+    if @time_refusal is some(refusal) { <p class="alert danger" role="alert">{refusal}</p> }
     <div class="paper">
       <div class="row">
         <PlayButton name="Play" tab={@sheet.tab()} tempo={@passage.details.tempo}/>
         <HalfSpeedSwitch/>
         <button type="button" class="ghost small end" on.click={start_over()}>"Start over"</button>
       </div>
-      <SetupFacts setup={@original.tab.setup} tempo={@passage.details.tempo}/>
-      <TabEditor draft={edit @draft.sheet} against={@original.tab}/>
+      <SetupFacts setup={@sheet.setup} tempo={@passage.details.tempo}/>
+      <TabEditor
+        draft={edit @draft.sheet}
+        has_changes={@edited.after != @original.tab}
+        marks={comparison.versions(@edited).1.bars}
+        numbers={@numbers}
+      >
+        view tools(bar) {
+          name = bar_name(bar, @numbers).lower_ascii()
+          <button
+            type="button"
+            class="ghost small"
+            aria-label="Insert a bar before {name}"
+            disabled={@sheet.bar_count == max_bars}
+            on.click={insert_bar(bar)}
+          >
+            "Insert"
+          </button>
+          <button
+            type="button"
+            class="ghost small"
+            aria-label="Remove {name}"
+            disabled={@sheet.bar_count == 1}
+            on.click={remove_bar(bar)}
+          >
+            "Remove"
+          </button>
+        }
+      </TabEditor>
+      <div class="row">
+        <button
+          type="button"
+          class="small"
+          disabled={@sheet.bar_count == max_bars}
+          on.click={insert_bar(@sheet.bar_count)}
+        >
+          "Add a bar at the end"
+        </button>
+        <small class="muted">
+          "Insert puts an empty bar before its own. A passage has 1 to {max_bars} bars."
+        </small>
+      </div>
     </div>
-    if revision_between(@original, @sheet.tab()) is some(revision) {
-      <Differences revision={revision}/>
+    if @edited.after != @original.tab {
+      shown = @edited.moved_to(@passage.edition) else @edited
+      <OtherChanges lines={comparison.other_changes(shown)}/>
+      <Differences revision={shown}/>
     }
     <Field
       label="In a few words"
@@ -106,6 +205,11 @@ fn edition_in(text: Str) -> Edition {
   json.try_decode<Edition>(text) else panic("it's only ever set to a whole edition")
 }
 
-fn revision_between(before: Edition, after: Tab) -> Revision? {
-  if before.tab == after { none } else { Revision.in_place(before, after) }
+// A correction that inserts or removes bars numbers its own, as it only fits while none has moved.
+fn numbers_today(edited: Revision, current: Edition) -> List<Int?> {
+  if edited.inserts_or_removes() {
+    return List.filled_by(edited.sources.size, j => some(Int(j) + 1))
+  }
+
+  edited.before.bar_ids.map(id => current.bar_ids.find(id).map(index => index + 1))
 }

@@ -1,11 +1,12 @@
 // A tab while it's being typed, when a cell may not make sense yet.
 part proofs/sheet
 
-import ../../share/tab { Bar, Note, Setup, Tab, max_bars, string_count }
+import ../../share/tab { Bar, Meter, Note, Setup, Tab, max_bars, string_count }
 import ../../share/tab_text
 
 const max_steps = 16
-const cell_count = max_bars * max_steps * string_count
+const cells_per_bar = max_steps * string_count
+const cell_count = max_bars * cells_per_bar
 
 pub type BarCount = Int where 1 <= it <= max_bars
 
@@ -120,4 +121,40 @@ pub fn Sheet.neighbor(self, place: Place, steps: Int, strings: Int) -> Place {
     step: position % per_bar,
     string: (place.string + strings).clamp(0, string_count - 1),
   }
+}
+
+// ## Changes that a correction can make
+
+pub fn Sheet.with_bar_inserted(self, bar: Int) -> Sheet {
+  require 0 <= bar <= @bar_count < max_bars
+
+  start = bar * cells_per_bar
+  var cells = @cells[..start].list()
+  cells.grow_by(cells_per_bar, "")
+  cells.extend(@cells[start..cell_count - cells_per_bar])
+  Sheet { ..self, bar_count: @bar_count + 1, cells }
+}
+
+pub fn Sheet.without_bar(self, bar: Int) -> Sheet {
+  require 0 <= bar < @bar_count and @bar_count > 1
+
+  var cells = copy @cells
+  cells.remove_range(bar * cells_per_bar, (bar + 1) * cells_per_bar)
+  cells.grow_by(cells_per_bar, "")
+  Sheet { ..self, bar_count: @bar_count - 1, cells }
+}
+
+// The index of the first bar that has something typed on a step which the new time lacks.
+pub data NoStep { bar: Int }
+
+pub fn Sheet.in_meter(self, meter: Meter) -> Sheet {
+  var moved = Sheet { setup: Setup { ..@setup, meter }, bar_count: @bar_count }
+  for place in @places() {
+    typed = @cells[place.index()]
+    if typed.is_blank() { continue }
+    step = @setup.meter.step_in(meter, place.step) else fail NoStep { bar: place.bar }
+    moved.cells[Place { ..place, step }.index()] = typed
+  }
+
+  moved
 }

@@ -10,7 +10,7 @@
   font: 0.9rem / 1 var(--font-tab);
 }
 
-.bar { position: relative; padding-top: 1rem; background: var(--paper) }
+.bar { position: relative; padding-top: var(--heading-height, 1rem); background: var(--paper) }
 
 /* These are the bar lines, with a fainter one for each beat. */
 .bar::before {
@@ -18,13 +18,13 @@
   position: absolute;
   z-index: 1;
   pointer-events: none;
-  inset: calc(1rem + var(--string-height) / 2) -1px calc(var(--string-height) / 2) 0;
+  inset: calc(var(--heading-height, 1rem) + var(--string-height) / 2) -1px calc(var(--string-height) / 2) 0;
   border-inline: 1px solid var(--muted-foreground);
   background: linear-gradient(to left, color-mix(in srgb, var(--line) 35%, transparent) 1px, transparent 0)
     0 0 / calc(100% / var(--beats));
 }
 
-.bar-heading { display: flex; gap: 0.5em; position: absolute; top: 0.2rem; left: 0; font-size: 0.7rem; color: var(--muted-foreground) }
+.bar-heading { display: flex; gap: 0.5em; position: absolute; top: calc(var(--heading-height, 1rem) - 0.8rem); left: 0; font-size: 0.7rem; color: var(--muted-foreground) }
 .inserted { color: var(--success) }
 .removed { color: var(--destructive) }
 .bar:has(.inserted) { background: color-mix(in srgb, var(--success) 10%, var(--paper)) }

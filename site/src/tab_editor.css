@@ -7,6 +7,9 @@ div.editor {
   overflow-x: auto;
 }
 
+.has-tools { --heading-height: 2rem }
+.bar-tools { position: absolute; top: 0.15rem; left: 5rem; display: flex }
+
 input {
   place-self: center;
   width: 100%;

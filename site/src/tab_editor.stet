@@ -3,26 +3,29 @@ import browser
 import calls
 import editing { Draft }
 import router
-import ../../share/tab { Tab }
+import ../../share/comparison { ShownBar }
+import ../../share/tab { Setup, Tab, Tuning }
 import ../../share/tab_text
 import ./sheet { Place, Sheet, is_mistake }
 import ./staff { BarHeading, Bars }
 
-// Cells that differ from `against` are marked.
-pub view TabEditor(edit draft: Draft<Sheet>, against: Tab? = none) {
+// In a correction, `marks` has each bar as it compares with the original. `numbers` has each one's
+// number today, or none if it has left the passage.
+pub view TabEditor(
+  edit draft: Draft<Sheet>,
+  has_changes: Bool,
+  marks: [ShownBar] = [],
+  numbers: [Int?] = [],
+  tools: view(Int),
+) {
   live sheet = sheet_in(@draft)
 
   // Only this cell takes a turn in the Tab key's order, so that one press leaves the grid.
   var current = Place { bar: 0, step: 0, string: 0 }
   live stop = @sheet.neighbor(@current, 0, 0)
-  live has_changes = if against is some(original) {
-    @sheet.tab() != original
-  } else {
-    not @sheet.tab().is_silent()
-  }
 
   task protect_typing {
-    run while @has_changes
+    run while has_changes
 
     await router.ask_before_leaving("Leave without saving this tab?")
   }
@@ -45,14 +48,20 @@ pub view TabEditor(edit draft: Draft<Sheet>, against: Tab? = none) {
     role="group"
     aria-label="Tab editor"
     class="editor"
+    class.has-tools={not marks.is_empty()}
     on.keydown.left.prevent={move(-1, 0)}
     on.keydown.right.prevent={move(1, 0)}
-    on.keydown.space.prevent={move(1, 0)}
-    on.keydown.enter.prevent={move(1, 0)}
     on.keydown.up.prevent={move(0, -1)}
     on.keydown.down.prevent={move(0, 1)}
   >
-    view heading(bar) { <BarHeading number={bar + 1}/> }
+    view heading(bar) {
+      number: Int? = if numbers.is_empty() { bar + 1 } else { numbers[bar] }
+      <BarHeading
+        number={number else bar + 1}
+        fate={if number is none { :removed } else { marks.get(bar)?.fate else :unchanged }}
+      />
+      if not marks.is_empty() { <div class="bar-tools">tools(bar)</div> }
+    }
 
     view cell(bar, step, string) {
       place = Place { bar, step, string }
@@ -60,10 +69,13 @@ pub view TabEditor(edit draft: Draft<Sheet>, against: Tab? = none) {
       typed = @sheet.cells[index]
       <input
         id="cell-{index}"
-        aria-label="Bar {bar + 1}, step {step + 1}, string {string + 1}"
+        aria-label="{bar_name(bar, numbers)}, step {step + 1}, string {string + 1}"
         aria-invalid={if is_mistake(typed) { "true" }}
         class.filled={not typed.is_blank()}
-        class.changed={against is some(original) and differs(typed, original, place)}
+        class.changed={
+          marks.get(bar) is some(mark)
+            and tab_text.read_note(typed) != mark.against.steps[step][string]
+        }
         tabindex={if place == @stop { 0 } else { -1 }}
         maxlength="3"
         autocomplete="off"
@@ -71,6 +83,8 @@ pub view TabEditor(edit draft: Draft<Sheet>, against: Tab? = none) {
         spellcheck="false"
         value={edit @draft.cells[index]}
         on.focus={enter(place)}
+        on.keydown.space.prevent={move(1, 0)}
+        on.keydown.enter.prevent={move(1, 0)}
       />
     }
   </Bars>
@@ -89,13 +103,32 @@ pub fn sheet_in(draft: Draft<Sheet>) -> Sheet {
   draft.value() else panic("a cell takes any text, and the rest is chosen from lists")
 }
 
-fn differs(typed: Str, original: Tab, place: Place) -> Bool {
-  tab_text.read_note(typed) != original.bars[place.bar].steps[place.step][place.string]
+// A bar that has left the passage has no number but the one that it had.
+pub fn bar_name(bar: Int, numbers: [Int?]) -> Text {
+  if numbers.is_empty() { return "Bar {bar + 1}" }
+  if numbers[bar] is some(number) { "Bar {number}" } else { "Removed bar {bar + 1}" }
+}
+
+pub view TuningAndCapo(edit setup: Draft<Setup>) {
+  <label>
+    "Tuning"
+    <select value={edit @setup.tuning}>
+      for tuning in Tuning.all { <option value={tuning.name}>{tuning.label}</option> }
+    </select>
+  </label>
+  <label>
+    "Capo"
+    <select value={edit @setup.capo}>
+      <option value="0">"None"</option>
+      for fret in 1..=12 { <option value="{fret}">"Fret {fret}"</option> }
+    </select>
+  </label>
 }
 
 // Returns the tab to send, or fails with a message that points at a mistake.
-pub fn finished_tab(sheet: Sheet) -> Tab {
+pub fn finished_tab(sheet: Sheet, numbers: [Int?] = []) -> Tab {
   place = sheet.first_mistake() else return sheet.tab()
   typed = sheet.cells[place.index()]
-  fail calls.invalid("“{typed}” in bar {place.bar + 1} isn't a note. Use a fret from 0 to 24.")
+  bar = bar_name(place.bar, numbers).lower_ascii()
+  fail calls.invalid("“{typed}” in {bar} isn't a note. Use a fret from 0 to 24.")
 }
