@@ -73,6 +73,27 @@ pub fn glimpse(revision: Revision) -> Excerpt {
   after.just(0)
 }
 
+// Returns each bar that changes, in order, as it is before and after. One that's inserted or
+// removed is in only one of the versions.
+pub fn changed_bars(revision: Revision) -> List<(Excerpt?, Excerpt?)> {
+  (before, after) = versions(revision)
+  var pairs = List<(Excerpt?, Excerpt?)>(), i = 0, j = 0
+  while i < before.bars.size or j < after.bars.size {
+    if before.bars.get(i)?.fate == :removed {
+      pairs.push((before.just(i), none))
+      i += 1
+    } else if after.bars[j].fate == :inserted {
+      pairs.push((none, after.just(j)))
+      j += 1
+    } else {
+      if after.bars[j].fate == :corrected { pairs.push((before.just(i), after.just(j))) }
+      (i, j) = (i + 1, j + 1)
+    }
+  }
+
+  pairs
+}
+
 // Returns a line for each change besides notes.
 pub fn other_changes(revision: Revision) -> List<Text> {
   (was, now) = (revision.before.tab.setup, revision.after.setup)

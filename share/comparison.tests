@@ -44,3 +44,14 @@ test "all that changes besides notes is put in words" {
     "Bar 1 is inserted",
   ]
 }
+
+test "the bars that change are paired in order, and the rest are left out" {
+  pairs = changed_bars(planned(edition_of([1, 2, 3, 4]), "- = +2 +2 9 -"))
+  indexes = pairs.map(
+    ((was, now)) => (
+      was.map(it => it.bars[0].index) else -1,
+      now.map(it => it.bars[0].index) else -1,
+    )
+  )
+  expect indexes == [(0, -1), (-1, 1), (-1, 2), (2, 3), (3, -1)]
+}

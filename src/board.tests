@@ -162,7 +162,7 @@ test "the screens fit a phone, even with the widest tab and the longest names" {
     }
 
     // Long names wrap, but a note stays on its own string.
-    note = css(".after .bar:first-child .string:first-of-type .cell:first-of-type b")
+    note = css("[aria-label=After] .bar:first-child .string:first-of-type .cell:first-of-type b")
     expect tab.bounding_box(note).height < 20
   })
 }

@@ -1,9 +1,10 @@
 // How a correction's two versions are shown, on its page and on its card.
 import test_tabs { BrowserTab, css }
 import server/scenarios
+import ../share/revision { revision_of }
 import ../share/tab { Setup }
 import ./account { joined, signed_in }
-import ./corrections { put_forward }
+import ./corrections { put_forward, sides }
 import ./main { play }
 import ./passages { add_passage, add_riff }
 import ./verdicts { accept }
@@ -81,5 +82,43 @@ test "an overtaken correction says why, on its card and on its page" {
       tab.visit("/corrections/{id}")
       expect tab.has_text(css(".alert"), "This is overtaken, as {reason}.")
     }
+  })
+}
+
+test "a phone shows the bar that changes, and the vote buttons, without scrolling" {
+  set_time_limit(2m)
+  play(() => {
+    (ann, frets) = (joined("ann"), [1, 2, 3, 4, 5, 6, 7, 8])
+    revision = revision_of(frets, [1, 2, 3, 4, 5, 6, 7, 9])
+    id = ann.send(
+      Server.corrections.propose(
+        add_riff(ann, frets),
+        revision,
+        "It ends on a 9",
+        "Listen at 0:12.",
+      )
+    )
+    tab = joined("bo").open_tab("/")
+    tab.resize(390, 800)
+    tab.visit("/corrections/{id}")
+    labels: [Str] = ["Bar 8, as it stands", "Bar 8, as proposed"]
+    expect labels.map(label => frets_in(tab, label)) == ["8", "9"]
+
+    // Each is wholly above the next, and the last is the nav at the foot of the screen.
+    targets: List<Text> = [
+      css("[aria-label='{labels[0]}']"),
+      css("[aria-label='{labels[1]}']"),
+      css(".choices"),
+      css(".shell nav"),
+    ]
+    boxes = targets.map(target => tab.bounding_box(target))
+    expect boxes[0].y > 0 and boxes[3].y < 800
+    for i in 0..3 { expect boxes[i].y + boxes[i].height <= boxes[i + 1].y }
+    tab.click("Vote for")
+    expect sides(ann, id) == "bo / "
+
+    expect (frets_in(tab, "Before"), frets_in(tab, "After"))
+      == ("1 2 3 4 5 6 7 8", "1 2 3 4 5 6 7 9")
+    expect tab.is_visible("Play as it stands") and tab.is_visible("Play as proposed")
   })
 }

@@ -50,13 +50,26 @@ view CorrectionScreen(id: Text) at "/corrections/{id}" in Shell {
 
 view Versions(page: CorrectionPage) {
   live is_current = page.summary.closed is none and page.summary.verdict.outcome != :overtaken
+  live old_heading = if @is_current { "As it stands" } else { "As it stood" }
   live revision = page.revision
   live versions = comparison.versions(@revision)
 
   <OtherChanges lines={comparison.other_changes(@revision)}/>
+
+  // A phone has no room for both versions at once, so the bars that change come first.
+  if @versions.0.bars.size + @versions.1.bars.size > 2 {
+    for i, (was, now) in comparison.changed_bars(@revision) key i {
+      <div class="paper changed-bar">
+        if was is some(bar) {
+          <OneBar class="before" heading={@old_heading} bar={bar}/>
+        }
+        if now is some(bar) { <OneBar class="after" heading="As proposed" bar={bar}/> }
+      </div>
+    }
+  }
   <Version
     class="before"
-    heading={if @is_current { "As it stands" } else { "As it stood" }}
+    heading={@old_heading}
     label="Before"
     tab={@revision.before.tab}
     marked={@versions.0}
@@ -74,6 +87,12 @@ view Versions(page: CorrectionPage) {
     <div class="end"><HalfSpeedSwitch/></div>
   </div>
   <Differences revision={@revision}/>
+}
+
+view OneBar(heading: Str, bar: Excerpt, ...div) {
+  label = "Bar {bar.bars[0].index + 1}, {heading.lower_ascii()}"
+
+  <div ...><h2>{label}</h2><Staff excerpt={bar} label={label}/></div>
 }
 
 view Version(heading: Str, label: Str, tab: Tab, marked: Excerpt, tempo: Int, ...div) {

@@ -35,18 +35,24 @@ view Ballot(summary: Summary) {
   fn cast(side: Side?) { await Server.corrections.vote(summary.id, side) }
 
   <div class="ballot">
-    <button
-      class="support"
-      aria-pressed={summary.my_side == :support}
-      on.click={await cast(:support)}
-    >
-      <Icon name={icons.thumbs_up}/>
-      "Vote for"
-    </button>
-    <button class="oppose" aria-pressed={summary.my_side == :oppose} on.click={await cast(:oppose)}>
-      <Icon name={icons.thumbs_down}/>
-      "Vote against"
-    </button>
+    <div class="choices">
+      <button
+        class="support"
+        aria-pressed={summary.my_side == :support}
+        on.click={await cast(:support)}
+      >
+        <Icon name={icons.thumbs_up}/>
+        "Vote for"
+      </button>
+      <button
+        class="oppose"
+        aria-pressed={summary.my_side == :oppose}
+        on.click={await cast(:oppose)}
+      >
+        <Icon name={icons.thumbs_down}/>
+        "Vote against"
+      </button>
+    </div>
     <p class="muted" tabindex="-1">
       if summary.my_side is none {
         "Votes are public, and can be changed until this closes."
