@@ -34,6 +34,8 @@ pub fn Revision.in_place(before: Edition, after: Tab) -> Revision {
 }
 
 pub fn Revision.inserts_or_removes(self) -> Bool {
+  claim result == is_reshaping(self)
+
   if @sources.size != @before.tab.bars.size { return true }
   for j, source in @sources {
     if source != j { return true }
@@ -43,6 +45,8 @@ pub fn Revision.inserts_or_removes(self) -> Bool {
 }
 
 fn Revision.changes_or_removes(self, index: Int) -> Bool {
+  claim result == is_chosen(self, index)
+
   j = @sources.find(some(index)) else return true
   @after.bars[j] != @before.tab.bars[index]
 }
@@ -74,6 +78,8 @@ pub fn Obstacle.reason(self) -> Text {
 
 // A change of time rewrites every bar, so that's named ahead of a bar's notes.
 pub fn Revision.obstacle(self, current: Edition) -> Obstacle? {
+  claim (result is none) == not is_overtaken(self, current)
+
   for i, id in @before.bar_ids {
     if not current.bar_ids.has(id) and @changes_or_removes(i) { return :bar_removed(bar: i) }
   }
@@ -84,6 +90,10 @@ pub fn Revision.obstacle(self, current: Edition) -> Obstacle? {
   }
 
   for i, id in @before.bar_ids {
+    invariant every done in 0..i {
+      if is_chosen(self, done) { has_bar(current, @before.bar_ids[done], seen.bars[done]) }
+    }
+
     now_at = current.bar_ids.find(id) else continue
     if @changes_or_removes(i) and current.tab.bars[now_at] != seen.bars[i] {
       return :bar_corrected(bar: i, now_at: now_at)
