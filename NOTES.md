@@ -95,7 +95,7 @@ Pasting:
   note under each digit, the second comes after the chord.
 - An unsaved passage or correction stays on the device, for that account, until it's saved or
   discarded. If its passage has been corrected meanwhile, it waits for "Continue here". If that has been
-  removed, it's only listed to copy from, as is one that was already so before bars could move.
+  removed, it's only listed to copy from, as is one from before bars could move.
 - An unsaved correction goes on showing the bars that its author began from, under today's numbers.
   Start over brings in today's tab.
 - Lists of corrections come 24 at a time, with the latest first.

@@ -51,7 +51,8 @@ as it was chosen.
 
 A paste is also refused if a row lacks a string, its lines differ in their number of bars, it's drawn
 with other signs than - and |, it has three digits together, or it doesn't fit a passage. So is one
-with a bar that has only spaces, dots, / or % on all six lines, though || is one bar line. The text
+with a bar that has only spaces, dots, / or % on all six lines, though || is one bar line, or with a bar
+of only words between two others. The text
 then stays in the dialog, and the form stays as it was. Pasting never changes Time.
 
 ## Limits
@@ -63,8 +64,12 @@ then stays in the dialog, and the form stays as it was. Pasting never changes Ti
 - Nothing stops one person from making themselves a pair of rivals, with two addresses such as ann+1@
   and ann+2@, apart from votes being public. Disabling either suspends the rivalry, and sets aside
   that account's open votes. Votes that have closed stay as they are.
+- A moderator can disable a correction's opponents, close the vote, and enable them again. The closed
+  vote names the moderator, and lists those votes as not counted.
 
 In a paste:
+- `pb1/2` gives no note, and `7b1 1/2` and `pb7(1/2)` gain a 1 and a slide to 2.
+- With no | after it, `--3-- 5↑` loses its 5, which looks like a remark.
 - `03` and `00` are one note each, since some tabs pad their frets.
 - `--5--x2`, with no space or | before the remark, gains a muted note and a 2.
 - Names that are written as `(D)`, `|D|` or `1D` aren't found, so they don't set the tuning.
@@ -76,8 +81,8 @@ In a paste:
 ## What's proved
 These hold for every change that the server can make, given that Stet's store works as it says:
 - A correction is accepted only if it has a majority, and either two supporters who are rivals or no
-  rivals anywhere. One that has all that isn't turned down, unless another correction has changed
-  the same bar first.
+  rivals anywhere. One that has all that isn't turned down, unless it's overtaken, by the four
+  rules in NOTES.md.
 - Someone who is noted as disabled counts for neither side and is nobody's rival, and a closing sets
   aside just their votes. That note only ever changes to match their account. That it's made each
   time an account is disabled or enabled, or was under an earlier release, is only tested.
@@ -89,7 +94,8 @@ These hold for every change that the server can make, given that Stet's store wo
 - A correction is proposed in its author's own name, and is never reworded. Only its author or a
   moderator withdraws it, and only while it's open and has no votes, counted or not.
 - A passage's tab changes only when a correction is accepted. The bars that it changes then come out
-  as proposed, and the others stay as they were.
+  as proposed, wherever they have moved, and the others keep their notes and their order.
+- A vote closes with the two versions that it showed, and keeps them. Drawing them is only tested.
 - A passage stays in the name of whoever added it. Only they or a moderator change or remove it, and
   it stays while it has corrections. While it does, only a moderator changes its titles.
 - A comment is posted in its author's own name, and is never reworded. Only they or a moderator
@@ -104,8 +110,8 @@ checked at a start, but only for an author's own vote, and for a missing passage
 A server that refused everything would keep those rules, so these say what it accepts:
 - A vote is taken just when the correction is open and isn't the voter's own. It's saved as it was
   sent, or taken back, and no other vote or row changes.
-- A proposal is taken just when its passage exists, the bars that it changes are still as its author
-  saw them, it repeats no open correction, and its author is under the limit. It's saved as it was
+- A proposal is taken just when its passage exists, it isn't overtaken, it changes today's
+  tab, it repeats no open correction, and its author is under the limit. It's saved as it was
   sent, made to today's tab.
 - Its author or a moderator can withdraw any open correction that has no votes.
 - A moderator can close an open vote just when its count and outcome are as they saw them, and it
