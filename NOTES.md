@@ -95,7 +95,10 @@ Pasting:
   note under each digit, the second comes after the chord.
 - An unsaved passage or correction stays on the device, for that account, until it's saved or
   discarded. If its passage has been corrected meanwhile, it waits for "Continue here". If that has been
-  removed, it's only listed to copy from, as is one from before bars could move.
+  removed, it's only listed to copy from.
+- An unsaved correction from before bars could move is put back in the form, and follows its bars. If
+  the form has another, it's listed until that's sent or discarded. If its passage was corrected between
+  its beginning and the upgrade, it's only listed to copy from, as it was then.
 - An unsaved correction goes on showing the bars that its author began from, under today's numbers.
   Start over brings in today's tab.
 - Lists of corrections come 24 at a time, with the latest first.
