@@ -27,3 +27,6 @@ fn are_distinct(ids: [BarId]) -> Bool {
 pub fn Edition.first(tab: Tab) -> Edition {
   Edition { tab, bar_ids: List.filled_by(tab.bars.size, i => BarId(i)), next_id: tab.bars.size }
 }
+
+// Whether it's as it was added, or as it was when its bars were first given ids.
+pub fn Edition.is_first(self) -> Bool { self == Edition.first(@tab) }

@@ -24,6 +24,7 @@ test "each route keeps users apart" with scenarios {
     :shared("/_calls/comments/add"),
     :shared("/_calls/passages/list"),
     :shared("/_calls/passages/get"),
+    :shared("/_calls/passages/first_tab"),
     :shared("/_calls/corrections/get"),
     :shared("/_calls/corrections/propose"),
     :shared("/_calls/corrections/vote"),

@@ -59,6 +59,22 @@ export query get(user: User, db: State, id: Text) -> PassagePage {
   }
 }
 
+// Returns the tab as it was at the upgrade that let bars move, or as it was added if that's later.
+export query first_tab(user: User, db: State, id: Text) -> Tab {
+  current = access.passage(db, user, id, :read).edition
+  if current.is_first() { return current.tab }
+
+  // Every vote from before the upgrade shows a first edition too, so it's the latest that counts.
+  replaced = access.corrections_to(db, user, id).filter_map(((_, saved)) => {
+    closing = try saved.closing
+    before = saved.shown(current).before
+    if closing.outcome != :accepted or not before.is_first() { return none }
+    (closing.closed_at, copy before.tab)
+  })
+
+  replaced.max_by(it => it.0)?.1 else panic("only an accepted correction makes a new edition")
+}
+
 // Returns the new passage's id.
 export mutation add(user: User, edit db: State, edit tx: Tx, tab: Tab, details: Details) -> Text {
   claim succeeds == (not tab.is_silent() and access.may_add(old db, user, :passage, (old tx).now))

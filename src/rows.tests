@@ -8,7 +8,7 @@ import ./corrections { put_forward }
 import ./main { play_after_upgrade }
 import ./passages { details_of }
 import ./state
-import ./verdicts { Verdict, accept }
+import ./verdicts { Verdict, accept, settle }
 
 data EarlierCorrection { proposal: ProposalV1, votes: Votes, closing: Closing? = none }
 
@@ -81,5 +81,20 @@ test "votes from before bars could move keep their standing, and then follow the
     _ = accept(admin, put_forward(ann, "tide", "+5 = = ="))
     expect accept(admin, "six") == riff([5, 5, 6, 7])
     expect ann.send(Server.corrections.get("seven")) == pages[0]
+  })
+}
+
+test "a passage's tab at the upgrade is still known after it has been corrected" with scenarios {
+  play_after_upgrade(() => {
+    (admin, ann) = (signed_in("admin"), joined("ann"))
+    first_tab = Server.passages.first_tab("tide")
+    expect ann.send(first_tab) == riff([5, 5, 7])
+    expect accept(admin, "six") == riff([5, 6, 7])
+    expect ann.send(first_tab) == riff([5, 5, 7])
+
+    // This closes later, and shows a tab from before the upgrade.
+    expect settle(admin, "four") == :overtaken
+    expect accept(admin, put_forward(ann, "tide", "+1 = = -")) == riff([1, 5, 6])
+    expect ann.send(first_tab) == riff([5, 5, 7])
   })
 }
