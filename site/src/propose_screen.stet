@@ -10,6 +10,7 @@ import ../../share/tab { Meter, max_bars }
 import ../../src/corrections { Reason, Title }
 import ../../src/passages
 import ./differences { Differences, OtherChanges }
+import ./earlier_draft { EarlierDraft, Recovered, has_earlier_draft }
 import ./layout { Field, Shell }
 import ./player { HalfSpeedSwitch, PlayButton }
 import ./sheet { Sheet }
@@ -41,6 +42,8 @@ view ProposeScreen(id: Text) at "/passages/{id}/correct" in Shell {
   var draft =
     Draft<NewCorrection>.blank().preset((edit new) => begin_from(edit new, @passage.edition))
   var time_refusal: Text? = none
+  var is_carried_on = false
+  var is_sent = false
 
   live original = edition_in(@draft.original.text())
   live sheet = sheet_in(@draft.sheet)
@@ -51,6 +54,14 @@ view ProposeScreen(id: Text) at "/passages/{id}/correct" in Shell {
   fn start_over() {
     begin_from(edit @draft, @passage.edition)
     @time_refusal = none
+  }
+
+  fn carry_on(earlier: Recovered) {
+    begin_from(edit @draft, Edition.first(earlier.original))
+    @draft.sheet.set(earlier.sheet)
+    editing.enter(edit @draft.title, earlier.title)
+    editing.enter(edit @draft.reason, earlier.reason)
+    @is_carried_on = true
   }
 
   fn choose_time(meter: Meter) {
@@ -107,17 +118,38 @@ view ProposeScreen(id: Text) at "/passages/{id}/correct" in Shell {
     </p>
   }
 
+  // An earlier draft moves into the form, so it waits for one that's free and is staying.
+  if has_earlier_draft() and not drafts.exists("revision") and not @is_sent {
+    <EarlierDraft passage_id={id} on.recover={carry_on(value)}/>
+  }
+
   <form
     class="wide-form"
     edits={edit @draft}
     key={id}
     on.submit={
       correction_id = await propose(form)
+      @is_sent = true
       form.reset()
       router.push("/corrections/{correction_id}")
     }
   >
     <drafts.Autosave name="revision"/>
+    if @is_carried_on {
+      <div class="row" role="status">
+        <p>"You typed this earlier, and it hasn't been saved."</p>
+        <button
+          type="button"
+          class="small"
+          on.click={
+            form.reset()
+            @is_carried_on = false
+          }
+        >
+          "Discard"
+        </button>
+      </div>
+    }
     <div class="fields">
       <TuningAndCapo setup={edit @draft.sheet.setup}/>
       <label>
