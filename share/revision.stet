@@ -239,3 +239,76 @@ pub fn Revision.applied_to(self, current: Edition) -> Edition? {
 
   (try @moved_to(current)).new_edition()
 }
+
+// ## What must never happen
+
+spec fn has_lost(passage: Edition, id: BarId) -> Bool {
+  id < passage.next_id and not passage.bar_ids.has(id)
+}
+
+pub proof fn a_removed_bar_never_returns(revision: Revision, current: Edition, id: BarId) {
+  claim if revision.applied_to(current) is some(corrected) {
+    if has_lost(current, id) or (current.bar_ids.has(id) and not corrected.bar_ids.has(id)) {
+      has_lost(corrected, id)
+    }
+  }
+}
+
+// Notes only come under another tuning, capo or time if the author saw and wrote the whole tab.
+pub proof fn notes_keep_their_setup(revision: Revision, current: Edition) {
+  claim if revision.applied_to(current) is some(corrected) {
+    corrected.tab.setup == revision.after.setup
+      and (corrected.tab.setup == current.tab.setup
+        or (current.tab == revision.before.tab and corrected.tab == revision.after))
+  }
+}
+
+// A correction is saved as a change to the tab of the day that it's sent. From then on it's
+// overtaken, or makes the same change, just as it would by the tab that its author saw.
+pub proof fn saving_keeps_its_meaning(typed: Revision, sent_to: Edition, later: Edition) {
+  claim if typed.moved_to(sent_to) is some(saved) { saved.moved_to(later) == typed.moved_to(later) }
+
+  saved = typed.moved_to(sent_to) else return
+  seen = typed.before
+  prove saved.after.setup == typed.after.setup and sent_to.tab.setup == seen.tab.setup
+  prove is_reshaping(saved) == is_reshaping(typed)
+  if is_reshaping(typed) {
+    prove saved.sources == typed.sources and sent_to.bar_ids == seen.bar_ids
+    prove every i in 0..seen.bar_ids.size { is_chosen(saved, i) == is_chosen(typed, i) }
+    prove every i in 0..seen.bar_ids.size {
+      if is_chosen(typed, i) { sent_to.tab.bars[i] == seen.tab.bars[i] }
+    }
+
+    prove saved.fits(later) == typed.fits(later)
+    prove saved.moved_to(later) == typed.moved_to(later)
+  } else {
+    prove every i in 0..seen.bar_ids.size {
+      is_chosen(typed, i) == (typed.after.bars[i] != seen.tab.bars[i])
+    }
+
+    prove every k in 0..sent_to.bar_ids.size {
+      is_chosen(saved, k) == (saved.after.bars[k] != sent_to.tab.bars[k])
+    }
+
+    prove every k, id in sent_to.bar_ids {
+      if is_chosen(saved, k) {
+        seen.bar_ids.find(id) is some(i)
+          and is_chosen(typed, i)
+          and sent_to.tab.bars[k] == seen.tab.bars[i]
+          and saved.after.bars[k] == typed.after.bars[i]
+      }
+    }
+
+    prove every i, id in seen.bar_ids {
+      if is_chosen(typed, i) {
+        sent_to.bar_ids.find(id) is some(k)
+          and is_chosen(saved, k)
+          and sent_to.tab.bars[k] == seen.tab.bars[i]
+          and saved.after.bars[k] == typed.after.bars[i]
+      }
+    }
+
+    prove saved.fits(later) == typed.fits(later)
+    prove saved.moved_to(later) == typed.moved_to(later)
+  }
+}
