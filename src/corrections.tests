@@ -350,3 +350,30 @@ test "a draft that's brought back after a new tuning keeps the tuning that it wa
     expect later.has_text(css("main"), "overtaken, as the tuning is now Drop D.")
   })
 }
+
+test "a draft that moves bars and changes the setup is whole after its passage is corrected"
+    with test_tabs {
+  set_time_limit(3m)
+  play(() => {
+    (admin, ann) = (signed_in("admin"), joined("ann"))
+    passage_id = add_passage(ann)
+    tab = ann.open_tab("/passages/{passage_id}/correct")
+    tab.click("Remove bar 3")
+    tab.press_in("Insert a bar before bar 1", "enter")
+    tab.type("Bar 1, step 1, string 1", "9")
+    tab.type("Capo", "Fret 2")
+    tab.type("In a few words", "Nine")
+    wait(2s)
+    tab.close()
+
+    _ = accept(admin, put_forward(ann, passage_id, "= 7 ="))
+    later = ann.open_tab("/passages/{passage_id}/correct")
+    wait(2s)
+    later.click("Continue here")
+    expect later.has_text(css("main"), "overtaken, as the passage has other notes.")
+    later.type("Capo", "None")
+    later.click("Put it to a vote")
+    expect frets_in(later, "After") == "9 1 7"
+    expect other_changes(later) == ["Bar 3 is removed", "Bar 1 is inserted"]
+  })
+}
