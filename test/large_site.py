@@ -107,6 +107,12 @@ def count_rivals(history, numbers):
     return count
 
 
+def open_cards(client, cursor=None):
+    """The store ends a page early if its rows are large, as they are with 300 voters."""
+    page = client.call("board/get", shelf="open", cursor=cursor)["page"]
+    return page["cards"] + (open_cards(client, page["next"]) if page["next"] else [])
+
+
 def timed(client, name, **arguments):
     started = time.monotonic()
     result = client.call(name, **arguments)
@@ -133,9 +139,11 @@ def check(log_path):
         assert verdict["supporters"] == sides.count("support")
         assert verdict["opponents"] == sides.count("oppose")
         timed(admin, "verdicts/close", seen=verdict)
+        passage_id = admin.call("corrections/get", id=id)["summary"]["passage_id"]
+        assert admin.call("passages/first_tab", id=passage_id) == largest_tab(12)
 
     board = timed(voters[0], "board/get", shelf="open", cursor=None)
-    assert len(board["page"]["cards"]) == board["open_count"] == OPEN_VOTES
+    assert len(open_cards(voters[0])) == board["open_count"] == OPEN_VOTES
     assert board["rivalry_count"] == count_rivals(ballots[:CLOSED_VOTES], range(VOTERS)) > 0
     timed(voters[0], "corrections/get", id=ids[-1])
     timed(voters[0], "rivals/overview")
