@@ -52,8 +52,8 @@ as it was chosen.
 A paste is also refused if a row lacks a string, its lines differ in their number of bars, it's drawn
 with other signs than - and |, it has three digits together, or it doesn't fit a passage. So is one
 with a bar that has only spaces, dots, / or % on all six lines, though || is one bar line, or with a bar
-of only words between two others. The text
-then stays in the dialog, and the form stays as it was. Pasting never changes Time.
+of only words between two others. The text then stays in the dialog, and the form stays as it was.
+Pasting never changes Time.
 
 ## Limits
 - In any 24 hours, a contributor can add 50 passages, 50 corrections and 200 comments. What has been
@@ -94,7 +94,10 @@ These hold for every change that the server can make, given that Stet's store wo
 - A correction is proposed in its author's own name, and is never reworded. Only its author or a
   moderator withdraws it, and only while it's open and has no votes, counted or not.
 - A passage's tab changes only when a correction is accepted. The bars that it changes then come out
-  as proposed, wherever they have moved, and the others keep their notes and their order.
+  as proposed, wherever they have moved, those that it inserts or removes come and go as shown, and
+  the others keep their notes and their order. A removed bar never returns.
+- Notes only come under another tuning, capo or time by a correction that showed the whole tab just as
+  it stood, and just as it comes out.
 - A vote closes with the two versions that it showed, and keeps them. Drawing them is only tested.
 - A passage stays in the name of whoever added it. Only they or a moderator change or remove it, and
   it stays while it has corrections. While it does, only a moderator changes its titles.
@@ -112,7 +115,7 @@ A server that refused everything would keep those rules, so these say what it ac
   sent, or taken back, and no other vote or row changes.
 - A proposal is taken just when its passage exists, it isn't overtaken, it changes today's
   tab, it repeats no open correction, and its author is under the limit. It's saved as it was
-  sent, made to today's tab.
+  sent, made to today's tab, which changes neither when it's overtaken nor what it does.
 - Its author or a moderator can withdraw any open correction that has no votes.
 - A moderator can close an open vote just when its count and outcome are as they saw them, and it
   closes with that count and outcome.
@@ -158,6 +161,10 @@ And for any passage:
   win over. So are typing in the editor, keeping an unsaved tab or a refused form, and that the Copy
   and Paste buttons use the proved functions. The pitches and timing of playback are tested, but not
   how it sounds.
+- Where a change of Time puts each note, which bars and notes are marked, and the words for what a
+  correction changes and why it's overtaken.
+- That passages, votes and unsaved corrections from before bars could move carry on. The tests write
+  those as that release did, and its own build's were tried by hand.
 - The parts of pasting that are named above, and that an ordinary tab which isn't a copy is accepted.
   Those tests draw tabs in many layouts, but telling a string from a title or a divider goes by its
   looks.
@@ -166,8 +173,9 @@ And for any passage:
   corrections. The library and a correction's comments are sent whole.
 
 ## Reading the code
-- share/ has the rules as plain functions. Start with voting.stet. For pasting, start with `read` in
-  tab_text.stet, which finds the rows with tab_lines.stet and their notes with tab_bars.stet.
+- share/ has the rules as plain functions. Start with voting.stet, and then revision.stet for what a
+  correction does. For pasting, start with `read` in tab_text.stet, which finds the rows with
+  tab_lines.stet and their notes with tab_bars.stet.
 - src/ is the server. state.stet has the tables and what every change must obey, history.stet has
   the spec's rule as it's proved, and access.stet says who may do what.
 - site/ is the page, which starts in site/src/app.stet.
@@ -180,6 +188,9 @@ as a staff, so it isn't extra/data_table's grid.
 
 ## Putting it online
 Stet's pages are experimental.
+
+Take a backup before upgrading from a release in which bars couldn't move, since that release won't
+start on the upgraded data.
 
 For a hosting service, run `stet release --verify --target x86_64-linux-gnu` and then `stet deploy docker`, which adds a Dockerfile and out/backup. Ship everything in out/, and give it these settings. `stet doc DEPLOY BACKUPS` has the rest.
 - HOST=0.0.0.0 serves other machines, and PORT is 8080 by default. HOSTS lists the names that people call it by, separated by commas, such as notes.example.com or a router's nas.lan or nas.fritz.box. The server refuses any other, apart from an address or a local name such as localhost.
