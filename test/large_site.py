@@ -110,7 +110,7 @@ def count_rivals(history, numbers):
 def open_cards(client, cursor=None):
     """The store ends a page early if its rows are large, as they are with 300 voters."""
     page = client.call("board/get", shelf="open", cursor=cursor)["page"]
-    return page["cards"] + (open_cards(client, page["next"]) if page["next"] else [])
+    return page["cards"] + (open_cards(client, page["next"]) if "next" in page else [])
 
 
 def timed(client, name, **arguments):
