@@ -1,11 +1,9 @@
 # Notes
 
 ## Open questions about the spec
-- **Which two versions should a closed vote keep?** It keeps those that it showed as it closed, so a
-  correction whose bar had moved from 2 to 3 says bar 3 for good. Votes that an earlier release closed
-  still show the tab as it was when they were proposed.
-- **Should an overtaken correction be renumbered?** Its bars may be gone, so it's drawn as it was
-  proposed, with those numbers. The reason gives a bar's new number too.
+- **Should a moderator be able to remove a correction that's passing?** They can, since spam can be
+  voted for, and closing it would put it in the tab. So a moderator can also stop a fair correction
+  that way, and no record shows it.
 
 ## Rules that must always hold
 Who may see and do what:
@@ -22,10 +20,14 @@ Who may see and do what:
 
 Votes:
 - Nobody votes on their own correction.
-- Each person has one vote on a correction. Only they can cast it, change it or take it back.
+- Each person has one vote on a correction. Only they can cast it, change it or take it back, though
+  it goes with its correction if that's removed.
 - A correction is never reworded, so a vote is always for what its voter saw.
 - Only its author, or a moderator, can withdraw a correction, and only while it's open and has no
   votes, not even one that's set aside. Its comments go with it.
+- Only a moderator removes a correction that has votes. They can remove any that's open, however many
+  people have voted, counted or not.
+- A removal leaves nothing of that correction behind, and changes no tab and no other correction.
 - Only a moderator closes a vote. Moderators may vote too, and may close the vote on their own
   correction. Each closed vote shows who closed it.
 - A closed vote never changes, whoever is disabled or enabled afterwards, and is never removed. It shows
@@ -52,7 +54,7 @@ Passing:
   pair counts even if it includes the author, so if every pair does, the correction can't pass until
   another forms, and the page says so.
 - A correction is accepted only if it passes. One that passes, and hasn't been overtaken, is never
-  turned down. A moderator chooses when a vote closes, and the votes choose how.
+  closed as turned down. A moderator chooses when a vote closes, and the votes choose how.
 
 Corrections:
 - A passage's tab changes only when a correction is accepted. Tuning, capo and time are part of the tab.
@@ -101,14 +103,25 @@ Pasting:
   its beginning and the upgrade, it's only listed to copy from, as it was then.
 - An unsaved correction goes on showing the bars that its author began from, under today's numbers.
   Start over brings in today's tab.
+- Where a bar is too wide for the screen, the editor says that it scrolls sideways.
 - Lists of corrections come 24 at a time, or fewer if they're very large, with the latest first.
 - A correction is refused if it would give today's tab, or the same tab as an open correction would.
   One that's overtaken gives no tab, so it stops no other.
-- A moderator's decision is refused if the count has changed since they saw it.
+- A moderator is offered "Remove correction" in place of "Withdraw correction", except on their own
+  while it has no votes. It asks first, says how many votes will go, including those set aside, and
+  then leads to the passage.
+- A removed correction is like a withdrawn one. Its change can be proposed again, and whoever opens it,
+  votes or comments is told that it isn't here, and may have been withdrawn or removed.
+- A moderator's decision is refused if the count has changed since they saw it. For a removal, that's
+  the number of votes that will go.
+- A closed vote keeps the two versions that it showed as it closed, so a correction whose bar had moved
+  from 2 to 3 says bar 3 for good. Those closed before bars could move show the tab as it was when they
+  were proposed.
 - A closed vote keeps the rivals who backed it, with their record as it stood then.
 - Rivalry isn't permanent. A pair who go on to agree stop being rivals, and if they were the last
   pair, a majority is enough again.
-- An overtaken correction can still be voted on, and says why it's overtaken while it's open.
+- An overtaken correction can still be voted on, and says why it's overtaken while it's open. It's
+  drawn as it was proposed, with those numbers, and the reason gives a bar's new number too.
 - Someone who is disabled is never suggested as a rival to win over. Under Rivals, a pair who would
   otherwise be rivals keep their record, and everyone sees that one of them is disabled.
 - Anyone can change their own name, which then shows on their past votes too. Names needn't be unique.
