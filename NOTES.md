@@ -1,9 +1,10 @@
 # Notes
 
 ## Open questions about the spec
-- **Should a moderator be able to remove a correction that's passing?** They can, since spam can be
-  voted for, and closing it would put it in the tab. So a moderator can also stop a fair correction
-  that way, and no record shows it.
+- **Should a moderator be able to remove spam that passes, or whose vote has closed?** Removal is to
+  work however many have voted, but two older rules outrank that: one that passes is never turned down,
+  and a closed vote is never removed. So both are refused. Spam that passes can be removed once it no
+  longer does, as when it's outvoted or its backers are disabled. Spam that was closed stays.
 
 ## Rules that must always hold
 Who may see and do what:
@@ -26,7 +27,7 @@ Votes:
 - Only its author, or a moderator, can withdraw a correction, and only while it's open and has no
   votes, not even one that's set aside. Its comments go with it.
 - Only a moderator removes a correction that has votes. They can remove any that's open, however many
-  people have voted, counted or not.
+  people have voted, counted or not, unless it passes and hasn't been overtaken.
 - A removal leaves nothing of that correction behind, and changes no tab and no other correction.
 - Only a moderator closes a vote. Moderators may vote too, and may close the vote on their own
   correction. Each closed vote shows who closed it.
@@ -54,7 +55,7 @@ Passing:
   pair counts even if it includes the author, so if every pair does, the correction can't pass until
   another forms, and the page says so.
 - A correction is accepted only if it passes. One that passes, and hasn't been overtaken, is never
-  closed as turned down. A moderator chooses when a vote closes, and the votes choose how.
+  turned down. A moderator chooses when a vote closes, and the votes choose how.
 
 Corrections:
 - A passage's tab changes only when a correction is accepted. Tuning, capo and time are part of the tab.
@@ -109,7 +110,7 @@ Pasting:
   One that's overtaken gives no tab, so it stops no other.
 - A moderator is offered "Remove correction" in place of "Withdraw correction", except on their own
   while it has no votes. It asks first, says how many votes will go, including those set aside, and
-  then leads to the passage.
+  then leads to the passage. While a correction is ready to accept, they're told why it can't be removed.
 - A removed correction is like a withdrawn one. Its change can be proposed again, and whoever opens it,
   votes or comments is told that it isn't here, and may have been withdrawn or removed.
 - A moderator's decision is refused if the count has changed since they saw it. For a removal, that's
