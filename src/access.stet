@@ -64,16 +64,16 @@ pub fn passage(db: State, user: User, id: Str, action: PassageAction) -> Passage
 
 // ## Corrections
 
-pub type CorrectionAction = read | vote | withdraw | close
+pub type CorrectionAction = read | vote | withdraw | remove | close
 
 pub fn correction_refusal(user: User, saved: Correction, action: CorrectionAction) -> Str? {
-  // Everyone but the author may vote while it's open, and any moderator may close it.
+  // Everyone but the author may vote while it's open, and only a moderator may close or remove it.
   spec is_open = saved.closing is none
   claim if action is :vote {
     (result is none) == (is_open and saved.proposal.author_id != user.id)
   }
 
-  claim if action is :close {
+  claim if action is :close | :remove {
     (result is none) == (is_open and user.role >= Role.moderator.rank())
   }
 
@@ -81,6 +81,7 @@ pub fn correction_refusal(user: User, saved: Correction, action: CorrectionActio
   match action {
     :read => none
     :close if not is_moderator(user) => "Only a moderator can close a vote."
+    :remove if not is_moderator(user) => "Only a moderator can remove a correction."
     _ if not saved.is_open() => "This vote has closed, and a closed vote never changes."
     :vote if is_author => "You can't vote on your own correction."
     :withdraw if not is_author and not is_moderator(user) => "That isn't your correction."
@@ -91,7 +92,7 @@ pub fn correction_refusal(user: User, saved: Correction, action: CorrectionActio
 
 pub fn correction(db: State, user: User, id: Str, action: CorrectionAction) -> Correction {
   saved = db.corrections.get(id)
-    else fail calls.not_found("That correction isn't here. It may have been withdrawn.")
+    else fail calls.not_found("That correction isn't here. It may have been withdrawn or removed.")
   if correction_refusal(user, saved, action) is some(reason) { fail calls.forbidden(reason) }
   saved
 }

@@ -4,7 +4,7 @@ import server/scenarios { anonymous, checkpoint }
 import server/two_worlds
 import ./account { joined, mailed_code, signed_in }
 import ./comments
-import ./corrections { cast, suggest }
+import ./corrections { cast, suggest, take_down }
 import ./main { play }
 import ./passages { add_passage, details_of }
 import ./people { invited }
@@ -91,10 +91,11 @@ fn set_up_users(name: Str) -> Customer {
   correction_id = suggest(user, passage_id, [7, 2, 3], "{name}'s correction")
   user.send(Server.comments.add(correction_id, "{name}'s comment"))
   cast(user, suggest(clerk, passage_id, [8, 2, 3]), :support)
+  take_down(clerk, suggest(user, passage_id, [9, 2, 3]), votes: 0)
   Customer {
     people: [user],
     staff: [copy admin, copy clerk],  // They may see every user's data.
-    staff_only: ["/_calls/people/*", "/_calls/verdicts/*"],
+    staff_only: ["/_calls/people/*", "/_calls/verdicts/*", "/_calls/corrections/remove"],
     refused: [(signed_out, "/_calls/account/my_name"), (clerk, only_for_admins)],
     leavers: [(leaver, admin.new_call(Server.people.set_disabled(leaver_id, true)))],
   }

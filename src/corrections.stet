@@ -1,5 +1,5 @@
-// Proposing a correction, and voting on one.
-import calls
+// Proposing a correction, voting on one, and taking one away.
+import calls { Seen }
 import server/backend { Tx, User }
 import server/store
 import ../share/revision { Obstacle, Revision }
@@ -7,6 +7,7 @@ import ../share/voting { Side, Votes }
 import ./access
 import ./account { Contributor }
 import ./records
+import ./roles { Role }
 import ./rows { Correction, Proposal }
 import ./state { State }
 import ./summaries { Summary }
@@ -188,6 +189,51 @@ export mutation withdraw(user: User, edit db: State, id: Text) {
   }
 
   _ = access.correction(db, user, id, :withdraw)
+  delete(edit db, id)
+}
+
+// What a moderator is told will go. The count includes the votes that are set aside.
+pub data Removal { key id: Text, vote_count: Int }
+
+export mutation remove(user: User, edit db: State, seen: Seen<Removal>) {
+  spec id = seen.value.id
+
+  // Any moderator can remove any open correction that wouldn't be accepted, if it has as many votes
+  // as they were told.
+  claim succeeds
+    == (user.role >= Role.moderator.rank()
+      and (old db).corrections.row(id) is some(was)
+      and was.closing is none
+      and verdicts.verdict_on(old db, id, was, records.rivals(old db)).outcome != :accepted
+      and was.votes.size == seen.value.vote_count)
+
+  // Nothing of it is left, and nothing else changes.
+  claim if succeeds {
+    db.corrections.row(id) is none and db.corrections.differs_only_at((old db).corrections, id)
+  }
+
+  claim if succeeds {
+    every key: (Text, Text) {
+      db.comments.row(key) == if key.0 == id { none } else { (old db).comments.row(key) }
+    }
+  }
+
+  claim identical(db, State { ..old db, corrections: db.corrections, comments: db.comments })
+
+  saved = access.correction(db, user, seen.value.id, :remove)
+  if verdicts.verdict_on(db, seen.value.id, saved, records.rivals(db)).outcome == :accepted {
+    fail calls.forbidden("This correction passes, so it can't be removed.")
+  }
+
+  seen.check_unchanged(
+    Removal { id: seen.value.id, vote_count: saved.votes.size },
+    message: "The vote has changed since you saw it. Look again first.",
+  )
+  delete(edit db, seen.value.id)
+}
+
+// Its votes are in its own row, and aren't in anyone's record while it's open.
+fn delete(edit db: State, id: Str) {
   db.corrections.remove(id)
   _ = db.comments.remove_range(:under(id))
 }

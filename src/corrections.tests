@@ -28,6 +28,11 @@ pub fn cast(voter: TestClient, id: Str, side: Side?) {
   voter.send(Server.corrections.vote(id, side))
 }
 
+// Has a moderator remove a correction, which they've been told has this many votes.
+pub fn take_down(moderator: TestClient, id: Str, votes: Int) {
+  moderator.send(Server.corrections.remove(Seen.of(Removal { id, vote_count: votes })))
+}
+
 // Returns the voters' names, as in "bo cy / di", and then any that aren't counted, as in " (ed)".
 pub fn sides(reader: TestClient, id: Str) -> Text {
   page = reader.send(Server.corrections.get(id))

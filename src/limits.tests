@@ -5,7 +5,7 @@ import server/scenarios { kill, start, wait }
 import ../share/tab { riff }
 import ./account { joined, signed_in }
 import ./comments
-import ./corrections { cast, suggest }
+import ./corrections { cast, suggest, take_down }
 import ./main { play }
 import ./passages { add_passage, details_of, fill_in_details }
 import ./people { invited }
@@ -102,6 +102,20 @@ test "a closed correction counts toward the limit, and a withdrawn one doesn't"
     ann.send(Server.corrections.withdraw(ids[1]))
     tab.click("Put it to a vote")
     expect tab.texts(css("h1")) == ["One more"]
+  })
+}
+
+test "a correction that a moderator has removed doesn't count toward the limit" with scenarios {
+  set_time_limit(3m)
+  play(() => {
+    (ann, bo) = (joined("ann"), joined("bo"))
+    passage_id = add_passage(bo)
+    ids = List.filled_by(50, i => suggest(ann, passage_id, [i % 25, i / 25, 9]))
+    cast(bo, ids[0], :oppose)
+    expect suggest(ann, passage_id, [7, 2, 3]) fails e and e.message.contains("at most 50")
+    take_down(signed_in("admin"), ids[0], votes: 1)
+    _ = suggest(ann, passage_id, [7, 2, 3])
+    expect suggest(ann, passage_id, [8, 2, 3]) fails e and e.message.contains("at most 50")
   })
 }
 

@@ -359,7 +359,7 @@ test "nobody else changes a passage but a moderator, and one with corrections st
 }
 
 // Saves a change to the details as they stand.
-fn change_details(editor: TestClient, id: Str, make_change: fn(edit Details)) {
+pub fn change_details(editor: TestClient, id: Str, make_change: fn(edit Details)) {
   before = editor.send(Server.passages.get(id)).details
   var after = copy before
   make_change(edit after)

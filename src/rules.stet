@@ -5,6 +5,7 @@ import ./limits { Addition }
 import ./records
 import ./rows { Comment, Correction, Passage }
 import ./state { State }
+import ./verdicts
 
 pub fn keeps_titles(was: Passage?, now: Passage?) -> Bool {
   (some(earlier), some(later)) = (was, now) else return true
@@ -17,14 +18,20 @@ pub fn keeps_proposal(was: Correction?, now: Correction?, user_id: Str) -> Bool 
   saved.proposal == earlier.proposal
 }
 
-pub fn removes_only_by_withdrawal(
-  was: Correction?,
-  now: Correction?,
-  user_id: Str,
-  is_moderator: Bool,
-) -> Bool {
+pub fn removes_only_own_without_votes(was: Correction?, now: Correction?, user_id: Str) -> Bool {
   (some(removed), none) = (was, now) else return true
-  removed.votes.is_empty() and (removed.proposal.author_id == user_id or is_moderator)
+  removed.votes.is_empty() and removed.proposal.author_id == user_id
+}
+
+pub fn keeps_what_passes(before: State, was: Correction?, now: Correction?) -> Bool {
+  (some(removed), none) = (was, now) else return true
+  passage = before.passages.get(removed.proposal.passage_id) else return true
+
+  // A site can have very many rivals, so they're only gone through if there's a majority.
+  not (removed.is_open()
+    and verdicts.standing_of(before, removed, []).has_majority()
+    and verdicts.standing_of(before, removed, records.rivals(before)).passes()
+    and removed.proposal.revision.fits(passage.edition))
 }
 
 pub fn keeps_others_votes(was: Correction?, now: Correction?, user_id: Str) -> Bool {

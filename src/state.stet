@@ -161,17 +161,25 @@ pub State is saved_state.Stored {
     proved require kept_proposals
 
     only_withdrawals = corrections.all_changes(before.corrections, (_, was, now) => {
-      rules.removes_only_by_withdrawal(was, now, tx.user_id, is_moderator)
+      is_moderator or rules.removes_only_own_without_votes(was, now, tx.user_id)
     })
 
     kept_withdrawals = tx.keeps_rule(
-      "only its author or a moderator withdraws a correction, while it has no votes",
+      "only a moderator removes a correction that has votes, or is someone else's",
       only_withdrawals,
     )
     proved require kept_withdrawals
 
+    passing_ones_stay = corrections.all_changes(before.corrections, (_, was, now) => {
+      rules.keeps_what_passes(before, was, now)
+    })
+
+    kept_passing = tx.keeps_rule("a correction that passes is never removed", passing_ones_stay)
+    proved require kept_passing
+
+    // A moderator can only take away other people's votes along with the whole correction.
     only_own_votes = corrections.all_changes(before.corrections, (_, was, now) => {
-      rules.keeps_others_votes(was, now, tx.user_id)
+      (now is none and is_moderator) or rules.keeps_others_votes(was, now, tx.user_id)
     })
 
     kept_votes = tx.keeps_rule("only a voter can cast or change their vote", only_own_votes)

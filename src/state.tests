@@ -105,8 +105,8 @@ test "a correction is its author's, and is never reworded" {
   expect not is_allowed(each("ann", "mod"), db => db.corrections.put("liked", reworded))
 }
 
-test "only its author or a moderator withdraws a correction, while it has no votes" {
-  rule = "only its author or a moderator withdraws a correction, while it has no votes"
+test "only a moderator removes a correction that has votes, or is someone else's" {
+  rule = "only a moderator removes a correction that has votes, or is someone else's"
   var before = sample_state()
   before.corrections.put("bare", correction_by("d"))
   expect broken_rule(before, each("d", "mod"), db => db.corrections.remove("bare")) is none
@@ -114,11 +114,25 @@ test "only its author or a moderator withdraws a correction, while it has no vot
   // Ann added the passage, which gives her no say over its corrections.
   expect broken_rule(before, each("ann", "bo", ""), db => db.corrections.remove("bare")) == rule
 
-  // The only vote is the moderator's own, so no other rule would stop this.
-  var voted_on = correction_by("d")
-  voted_on.votes["mod"] = :oppose
-  before.corrections.put("bare", voted_on)
-  expect broken_rule(before, "mod", db => db.corrections.remove("bare")) == rule
+  // Neither its author nor its only voter can remove it, even if that vote is set aside.
+  before.corrections.put("bare", correction_by("d", "", "c"))
+  if each(true, false) { before.disabled.put("c", ()) }
+  expect broken_rule(before, each("d", "c"), db => db.corrections.remove("bare")) == rule
+  expect broken_rule(before, "mod", db => db.corrections.remove("bare")) is none
+}
+
+test "a correction that passes is never removed, unless it's overtaken" {
+  var before = sample_state()
+  expect broken_rule(before, "mod", db => db.corrections.remove("liked"))
+    == "a correction that passes is never removed"
+
+  match each(0..3) {
+    0 => force_tab(edit before, [9, 2], "other")
+    1 => before.disabled.put("a", ())
+    else => before.records.put(("a", "c"), Record { disagreed: 5 })
+  }
+
+  expect broken_rule(before, "mod", db => db.corrections.remove("liked")) is none
 }
 
 test "only a voter can cast or change their vote" {
@@ -130,6 +144,7 @@ test "only a voter can cast or change their vote" {
 
   expect not is_allowed("bo", db => db.corrections.put("more", correction_by("bo", "a")))
   expect not is_allowed(each("ann", "mod"), db => db.corrections.remove("liked"))
+  expect not is_allowed("mod", db => db.corrections.put("liked", correction_by("ann")))
 }
 
 test "nobody votes on their own correction" {
@@ -263,7 +278,7 @@ test "a contributor keeps to the daily limits" {
 
 test "no correction is left without its passage, and no comment without its correction" {
   expect not is_allowed("ann", db => db.passages.remove("tide"))
-  expect not is_allowed("ann", db => db.corrections.remove("new"))
+  expect not is_allowed(each("ann", "mod"), db => db.corrections.remove("new"))
   expect not is_allowed("bo", db => db.comments.put(("nowhere", "1"), comment_by("bo")))
 
   var stray = correction_by("bo")

@@ -4,7 +4,7 @@ import server/scenarios { TestClient, anonymous, kill, start, wait }
 import ../share/tab { Setup, Tab, riff }
 import ../share/tab_text
 import ./account { joined, signed_in }
-import ./corrections { cast, put_forward, sides, suggest }
+import ./corrections { cast, put_forward, sides, suggest, take_down }
 import ./main { play, set_disabled_earlier }
 import ./passages { add_passage, add_riff }
 import ./people { id_of, set_enabled }
@@ -138,7 +138,7 @@ test "only a moderator closes a vote, and they can't choose how it ends" {
   })
 }
 
-test "a closed vote can't be voted on, closed again or withdrawn" {
+test "a closed vote can't be voted on, closed again, withdrawn or removed" {
   play(() => {
     (admin, bo) = (signed_in("admin"), joined("bo"))
     id = open_vote(admin, [copy bo], [])
@@ -148,6 +148,7 @@ test "a closed vote can't be voted on, closed again or withdrawn" {
     expect cast(bo, id, none) fails e and e.message == refusal
     expect settle(admin, id) fails e and e.message == refusal
     expect admin.send(Server.corrections.withdraw(id)) fails e and e.message == refusal
+    expect take_down(admin, id, votes: 1) fails e and e.message == refusal
   })
 }
 
