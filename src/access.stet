@@ -90,6 +90,16 @@ pub fn correction_refusal(user: User, saved: Correction, action: CorrectionActio
   }
 }
 
+// The page offers only one way to take a correction away, which for its author is to withdraw it
+// while they can.
+pub fn way_to_delete(user: User, saved: Correction) -> CorrectionAction? {
+  if saved.proposal.author_id == user.id and correction_refusal(user, saved, :withdraw) is none {
+    return :withdraw
+  }
+
+  if correction_refusal(user, saved, :remove) is none { :remove } else { none }
+}
+
 pub fn correction(db: State, user: User, id: Str, action: CorrectionAction) -> Correction {
   saved = db.corrections.get(id)
     else fail calls.not_found("That correction isn't here. It may have been withdrawn or removed.")

@@ -30,6 +30,7 @@ pub data CorrectionPage {
   could_bridge: List<Contributor>,
   may_close: Bool,
   may_withdraw: Bool,
+  removal: Removal?,  // only for a moderator, who can't use it while the correction passes
 }
 
 export query get(user: User, db: State, id: Text) -> CorrectionPage {
@@ -37,6 +38,7 @@ export query get(user: User, db: State, id: Text) -> CorrectionPage {
   passage = verdicts.passage_of(db, saved)
   (rivals, author_id) = (records.rivals(db), saved.proposal.author_id)
   counted = verdicts.counted_in(db, saved)
+  way_to_delete = access.way_to_delete(user, saved)
   CorrectionPage {
     summary: summaries.summarize(db, user, id, saved, rivals),
     reason: saved.proposal.reason,
@@ -48,7 +50,8 @@ export query get(user: User, db: State, id: Text) -> CorrectionPage {
     is_author_in_every_pair: not rivals.is_empty() and rivals.all(pair => pair.has(author_id)),
     could_bridge: account.by_name(db, voting.could_bridge(saved.votes, rivals, author_id)),
     may_close: access.correction_refusal(user, saved, :close) is none,
-    may_withdraw: access.correction_refusal(user, saved, :withdraw) is none,
+    may_withdraw: way_to_delete == :withdraw,
+    removal: if way_to_delete == :remove { removal_of(id, saved) } else { none },
   }
 }
 
@@ -195,6 +198,8 @@ export mutation withdraw(user: User, edit db: State, id: Text) {
 // What a moderator is told will go. The count includes the votes that are set aside.
 pub data Removal { key id: Text, vote_count: Int }
 
+fn removal_of(id: Str, saved: Correction) -> Removal { Removal { id, vote_count: saved.votes.size } }
+
 export mutation remove(user: User, edit db: State, seen: Seen<Removal>) {
   spec id = seen.value.id
 
@@ -226,7 +231,7 @@ export mutation remove(user: User, edit db: State, seen: Seen<Removal>) {
   }
 
   seen.check_unchanged(
-    Removal { id: seen.value.id, vote_count: saved.votes.size },
+    removal_of(seen.value.id, saved),
     message: "The vote has changed since you saw it. Look again first.",
   )
   delete(edit db, seen.value.id)

@@ -1,13 +1,15 @@
 // A moderator removes a correction, whoever has voted on it.
 import calls { Seen }
 import tasks
-import server/scenarios { TestClient, anonymous, kill, start, stored_rows }
+import test_tabs { BrowserTab, css }
+import server/scenarios { TestClient, anonymous, kill, start, stored_rows, wait }
 import ./account { joined, signed_in }
 import ./corrections { Removal, cast, sides, suggest, take_down }
 import ./main { play }
 import ./passages { add_passage, change_details, details_of }
 import ./people { invited, set_enabled }
-import ./verdicts { accept, open_vote, quarrel, verdict }
+import ./verdicts { accept, open_vote, quarrel, settle, verdict }
+import ./versions { frets_in }
 import ./board
 import ./comments
 
@@ -182,5 +184,146 @@ test "when a removal and a closing race, just one of them is saved" {
         expect statuses == [403, 200] and sides(mo, id) == " / bo cy"
       }
     })
+  })
+}
+
+// ## Through the page
+
+// Returns the buttons for taking a correction away that its page shows.
+fn offered(reader: TestClient, id: Str) -> List<Text> {
+  tab = reader.open_tab("/corrections/{id}")
+  labels: List<Text> = ["Withdraw correction", "Remove correction"]
+  shown = labels.filter(label => tab.is_visible(label))
+  tab.close()
+  shown
+}
+
+fn asks(tab: BrowserTab, text: Str) -> Bool { tab.has_text(css("dialog"), text) }
+
+test "a moderator is told how many votes will go, cancels, and then removes it" with test_tabs {
+  set_time_limit(2m)
+  play(() => {
+    (ann, bo, di) = (joined("ann"), joined("bo"), joined("di"))
+    passage_id = add_passage(ann)
+    id = suggest(ann, passage_id, [9, 2, 3], "Cheap strings here")
+    for voter in [copy bo, joined("cy")] { cast(voter, id, :oppose) }
+    bo.send(Server.comments.add(id, "That's an advert."))
+    (tab, shelves) = (moderator("mo").open_tab("/corrections/{id}"), di.open_tab("/"))
+    rows = saved_rows()
+    tab.click("Remove correction")
+    expect asks(tab, "2 votes will go with it.")
+    tab.click("Cancel")
+    expect saved_rows() == rows and tab.address() == "/corrections/{id}"
+    expect shelves.texts(css("[role=tab] .badge")) == ["1", "1", "0"]
+
+    tab.click("Remove correction")
+    tab.click("Remove")
+    wait(2s)
+    expect tab.address() == "/passages/{passage_id}" and frets_in(tab, "The tab") == "1 2 3"
+    expect tab.is_visible("Nobody disputes this passage at the moment.")
+    expect shelves.texts(css("[role=tab] .badge")) == ["0", "0", "0"]
+    shelves.visit("/corrections/{id}")
+    expect shelves.texts(css("h1")) == [not_here]
+  })
+}
+
+test "each person is offered at most one way to take a correction away" with test_tabs {
+  set_time_limit(3m)
+  play(() => {
+    (mo, ann, bo) = (moderator("mo"), joined("ann"), joined("bo"))
+    (anns, mos) = (open_vote(ann, [], []), open_vote(mo, [], []))
+    expect offered(ann, anns) == ["Withdraw correction"] and offered(bo, anns).is_empty()
+    expect offered(mo, anns) == ["Remove correction"]
+      and offered(mo, mos) == ["Withdraw correction"]
+
+    for id in [copy anns, copy mos] { cast(bo, id, :oppose) }
+    for reader in [copy ann, copy bo, anonymous()] { expect offered(reader, anns).is_empty() }
+    for id in [copy anns, copy mos] { expect offered(mo, id) == ["Remove correction"] }
+
+    _ = settle(mo, mos)
+    cast(bo, anns, :support)
+    expect offered(mo, mos).is_empty() and offered(mo, anns).is_empty()
+    expect mo.open_tab("/corrections/{anns}").is_visible("It can't be removed while it passes.")
+  })
+}
+
+test "a moderator removes a correction that has no votes, or one that's set aside" with test_tabs {
+  set_time_limit(2m)
+  play(() => {
+    (mo, ann) = (moderator("mo"), joined("ann"))
+    cases: List<(Text, Str)> = [
+      (open_vote(ann, [], []), "0 votes will go with it."),
+      (
+        open_vote(ann, [joined("cy")], [joined("bo")]),
+        "2 votes will go with it, including 1 set aside.",
+      ),
+    ]
+
+    set_enabled(mo, "cy", false)
+    for (id, question) in cases {
+      tab = mo.open_tab("/corrections/{id}")
+      tab.click("Remove correction")
+      expect asks(tab, question)
+      tab.click("Remove")
+      expect tab.address().starts_with("/passages/")
+    }
+
+    expect stored_rows("corrections").is_empty()
+  })
+}
+
+test "a vote that comes while the moderator is being asked stops the removal once" with test_tabs {
+  set_time_limit(2m)
+  play(() => {
+    (ann, cy) = (joined("ann"), joined("cy"))
+    id = open_vote(ann, [], [joined("bo")])
+    tab = moderator("mo").open_tab("/corrections/{id}")
+    tab.click("Remove correction")
+    cast(cy, id, :oppose)
+    wait(2s)
+    expect asks(tab, "1 vote will go with it.")
+    tab.click("Remove")
+    expect tab.has_text(css("body"), "The vote has changed") and sides(ann, id) == " / bo cy"
+    tab.click("Remove correction")
+    expect asks(tab, "2 votes will go with it.")
+    tab.click("Remove")
+    expect stored_rows("corrections").is_empty()
+  })
+}
+
+test "the moderator lands on the passage, even if the reply is late or lost" with test_tabs {
+  set_time_limit(3m)
+  is_lost = each(true, false)
+  play(() => {
+    id = open_vote(joined("ann"), [], [joined("bo")])
+    tab = moderator("mo").open_tab("/corrections/{id}")
+    tab.click("Remove correction")
+    tab.set_network(if is_lost { :lost_reply(1) } else { :late_reply(5s) })
+    tab.click("Remove")
+    wait(20s)
+    expect tab.texts(css("h1")) == ["Low Tide: Intro"]
+  })
+}
+
+test "whoever still has its page open is told that it isn't here, and saves nothing"
+    with test_tabs {
+  set_time_limit(5m)
+  (button, hears_of_it) = (each("Vote against", "Comment", "Remove"), each(true, false))
+  play(() => {
+    mo = moderator("mo")
+    id = open_vote(joined("ann"), [], [joined("bo")])
+    reader = if button == "Remove" { moderator("max") } else { joined("di") }
+    tab = reader.open_tab("/corrections/{id}")
+    if button == "Comment" { tab.type("Your comment", "Spam.") }
+    if button == "Remove" { tab.click("Remove correction") }
+    if not hears_of_it { tab.set_network(:offline) }
+    take_down(mo, id, votes: 1)
+    rows = saved_rows()
+
+    // A page that has heard has nothing left to press.
+    if not hears_of_it { tab.click(button) }
+    tab.set_network(:ok)
+    wait(20s)
+    expect tab.has_text(css("body"), not_here) and saved_rows() == rows
   })
 }

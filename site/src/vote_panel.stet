@@ -6,7 +6,7 @@ import router
 import widgets/dialog
 import ../../share/voting { Outcome, Side }
 import ../../src/account { Contributor }
-import ../../src/corrections { CorrectionPage }
+import ../../src/corrections { CorrectionPage, Removal }
 import ../../src/summaries { Closed, Summary }
 import ../../src/verdicts { Verdict }
 import ./standing { Conditions }
@@ -28,6 +28,7 @@ pub view VotePanel(page: CorrectionPage) {
     if not page.set_aside.is_empty() { <SetAside page={page}/> }
     if page.may_close { <CloseButton verdict={page.summary.verdict}/> }
     if page.may_withdraw { <WithdrawButton summary={page.summary}/> }
+    if page.removal is some(removal) { <RemoveButton page={page} removal={removal}/> }
   </aside>
 }
 
@@ -143,4 +144,30 @@ view WithdrawButton(summary: Summary) {
   }
 
   <button class="ghost" on.click={await withdraw()}>"Withdraw correction"</button>
+}
+
+view RemoveButton(page: CorrectionPage, removal: Removal) {
+  fn remove() {
+    // allow(unchecked-edit): The question gives the count, and the server refuses any other.
+    seen = Seen.of(removal)
+    votes = removal.vote_count.with_noun("vote", "votes")
+    aside = if page.set_aside.is_empty() { "" } else { ", including {page.set_aside.size} set aside" }
+    detail = "It will be deleted for good, along with its comments. {votes} will go with it{aside}."
+    passage_id = copy page.summary.passage_id
+    if await dialog.confirm(
+      "Remove this correction?",
+      detail: detail,
+      accept: "Remove",
+      is_destructive: true,
+    ) {
+      await Server.corrections.remove(seen)
+      router.replace("/passages/{passage_id}")
+    }
+  }
+
+  if page.summary.verdict.outcome == :accepted {
+    <small class="muted">"It can't be removed while it passes."</small>
+  } else {
+    <button class="ghost" on.click={await remove()}>"Remove correction"</button>
+  }
 }
