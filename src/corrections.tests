@@ -1,6 +1,6 @@
 import calls { Seen }
 import tasks
-import test_tabs { css }
+import test_tabs { css, open_blank_tab }
 import server/scenarios { TestClient, anonymous, wait }
 import ../share/revision { planned, revision_of }
 import ../share/tab { Setup, on_steps }
@@ -259,6 +259,28 @@ test "the form offers neither no bars nor nine" with test_tabs {
     expect tab.is_disabled("Remove bar 1")
     tab.visit("/passages/{add_riff(ann, [1; 8])}/correct")
     expect tab.is_disabled("Insert a bar before bar 8") and tab.is_disabled("Add a bar at the end")
+  })
+}
+
+test "a bar's buttons fit above it, even where it's narrowest" with test_tabs {
+  set_time_limit(2m)
+  has_touch = each(true, false)  // Buttons are taller on a touch screen.
+  play(() => {
+    tab = open_blank_tab()
+    if has_touch { tab.add_touch_screen() }
+    tab.visit("/passages/{add_passage(joined("ann"))}/correct")
+    tab.type("Email", "ann@example.com")
+    tab.type("Password", "a-password")
+    tab.press("enter")
+    tab.type("Time", "3/4")
+    tab.click("Insert a bar before bar 1")
+    tab.resize(470, 800)
+    bar = tab.bounding_box(css(".bar:first-child"))
+    boxes =
+      [css(".fate"), "Insert a bar before bar 1", "Remove bar 1"].map(it => tab.bounding_box(it))
+    expect bar.width < 195 and boxes[2].x + boxes[2].width <= bar.x + bar.width
+    for i in 0..2 { expect boxes[i].x + boxes[i].width < boxes[i + 1].x }
+    expect boxes[1].y + boxes[1].height <= tab.bounding_box("Bar 1, step 4, string 1").y
   })
 }
 

@@ -177,7 +177,7 @@ view ProposeScreen(id: Text) at "/passages/{id}/correct" in Shell {
           name = bar_name(bar, @numbers).lower_ascii()
           <button
             type="button"
-            class="ghost small"
+            class="small"
             aria-label="Insert a bar before {name}"
             disabled={@sheet.bar_count == max_bars}
             on.click={insert_bar(bar)}
@@ -186,7 +186,7 @@ view ProposeScreen(id: Text) at "/passages/{id}/correct" in Shell {
           </button>
           <button
             type="button"
-            class="ghost small"
+            class="small"
             aria-label="Remove {name}"
             disabled={@sheet.bar_count == 1}
             on.click={remove_bar(bar)}

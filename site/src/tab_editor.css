@@ -8,7 +8,11 @@ div.editor {
 }
 
 .has-tools { --heading-height: 2rem }
-.bar-tools { position: absolute; top: 0.15rem; left: 5rem; display: flex }
+@media (pointer: coarse) { .has-tools { --heading-height: 2.6rem } }
+.bar-tools { position: absolute; top: 0.15rem; left: 4.4rem; display: flex; gap: 0.3rem }
+
+/* These have to fit beside "Inserted", above a bar of six steps. */
+.bar-tools :global(button) { padding-inline: 0.45rem; border: 1px solid var(--input); font: 500 0.75rem var(--font-sans) }
 
 input {
   place-self: center;
