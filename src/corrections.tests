@@ -284,6 +284,31 @@ test "a bar's buttons fit above it, even where it's narrowest" with test_tabs {
   })
 }
 
+test "the form says that its bars scroll sideways, just when they do" with test_tabs {
+  set_time_limit(2m)
+  play(() => {
+    ann = joined("ann")
+    tab = ann.open_tab("/passages/{add_passage(ann)}/correct")
+    cases: List<(Int, Str, Int?)> = [
+      (390, "4/4 in sixteenths", 16),
+      (390, "12/8", 12),
+      (390, "4/4 in eighths", none),
+      (320, "4/4 in eighths", 8),
+      (320, "3/4", none),
+      (620, "4/4 in sixteenths", none),
+    ]
+
+    for (width, time, steps) in cases {
+      tab.resize(width, 800)
+      tab.type("Time", time)
+      expect tab.texts(css(".scroll-hint")).first()
+        == steps.map(count => Text("Scroll sideways for all {count} steps of each bar"))
+      expect tab.overflows_horizontally(css(".editor")) == (steps is not none)
+      expect not tab.overflows_horizontally(css("html"))
+    }
+  })
+}
+
 test "choosing a time moves the notes, or is refused and changes nothing" with test_tabs {
   set_time_limit(2m)
   play(() => {

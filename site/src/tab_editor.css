@@ -7,6 +7,16 @@ div.editor {
   overflow-x: auto;
 }
 
+/* A container query can't read --steps, so the frame's em is the width that one bar needs. */
+.frame { container: editor / inline-size; font-size: calc(var(--steps) * 2rem + 1.5rem) }
+.scroll-hint { display: none; align-items: center; gap: 0.4rem; margin: 0 0 0.5rem; font-size: 0.85rem; font-weight: 600; color: var(--primary-text) }
+
+/* Every bar fades out at the edge, over what's only padding once it's scrolled to its end. */
+@container editor (width < 1em) {
+  .scroll-hint { display: flex }
+  div.editor { padding-inline-end: 1.5rem; scroll-padding-inline-end: 1.5rem; mask-image: linear-gradient(to left, transparent, black 1.5rem) }
+}
+
 .has-tools { --heading-height: 2rem }
 @media (pointer: coarse) { .has-tools { --heading-height: 2.6rem } }
 .bar-tools { position: absolute; top: 0.15rem; left: 4.4rem; display: flex; gap: 0.3rem }

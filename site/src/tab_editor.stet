@@ -2,6 +2,7 @@
 import browser
 import calls
 import editing { Draft }
+import icons { Icon }
 import router
 import ../../share/comparison { ShownBar }
 import ../../share/tab { Setup, Tab, Tuning }
@@ -19,6 +20,7 @@ pub view TabEditor(
   tools: view(Int),
 ) {
   live sheet = sheet_in(@draft)
+  live steps_per_bar = @sheet.setup.meter.steps_per_bar()
 
   // Only this cell takes a turn in the Tab key's order, so that one press leaves the grid.
   var current = Place { bar: 0, step: 0, string: 0 }
@@ -42,52 +44,58 @@ pub view TabEditor(
     Window.focus("cell-{@sheet.neighbor(@current, steps, strings).index()}")
   }
 
-  <Bars
-    setup={@sheet.setup}
-    count={@sheet.bar_count}
-    role="group"
-    aria-label="Tab editor"
-    class="editor"
-    class.has-tools={not marks.is_empty()}
-    on.keydown.left.prevent={move(-1, 0)}
-    on.keydown.right.prevent={move(1, 0)}
-    on.keydown.up.prevent={move(0, -1)}
-    on.keydown.down.prevent={move(0, 1)}
-  >
-    view heading(bar) {
-      number: Int? = if numbers.is_empty() { bar + 1 } else { numbers[bar] }
-      <BarHeading
-        number={number else bar + 1}
-        fate={if number is none { :removed } else { marks.get(bar)?.fate else :unchanged }}
-      />
-      if not marks.is_empty() { <div class="bar-tools">tools(bar)</div> }
-    }
+  <div class="frame" style.--steps="{@steps_per_bar}">
+    <p class="scroll-hint">
+      "Scroll sideways for all {@steps_per_bar} steps of each bar"
+      <Icon name={icons.arrow_right}/>
+    </p>
+    <Bars
+      setup={@sheet.setup}
+      count={@sheet.bar_count}
+      role="group"
+      aria-label="Tab editor"
+      class="editor"
+      class.has-tools={not marks.is_empty()}
+      on.keydown.left.prevent={move(-1, 0)}
+      on.keydown.right.prevent={move(1, 0)}
+      on.keydown.up.prevent={move(0, -1)}
+      on.keydown.down.prevent={move(0, 1)}
+    >
+      view heading(bar) {
+        number: Int? = if numbers.is_empty() { bar + 1 } else { numbers[bar] }
+        <BarHeading
+          number={number else bar + 1}
+          fate={if number is none { :removed } else { marks.get(bar)?.fate else :unchanged }}
+        />
+        if not marks.is_empty() { <div class="bar-tools">tools(bar)</div> }
+      }
 
-    view cell(bar, step, string) {
-      place = Place { bar, step, string }
-      index = place.index()
-      typed = @sheet.cells[index]
-      <input
-        id="cell-{index}"
-        aria-label="{bar_name(bar, numbers)}, step {step + 1}, string {string + 1}"
-        aria-invalid={if is_mistake(typed) { "true" }}
-        class.filled={not typed.is_blank()}
-        class.changed={
-          marks.get(bar) is some(mark)
-            and tab_text.read_note(typed) != mark.against.steps[step][string]
-        }
-        tabindex={if place == @stop { 0 } else { -1 }}
-        maxlength="3"
-        autocomplete="off"
-        autocapitalize="off"
-        spellcheck="false"
-        value={edit @draft.cells[index]}
-        on.focus={enter(place)}
-        on.keydown.space.prevent={move(1, 0)}
-        on.keydown.enter.prevent={move(1, 0)}
-      />
-    }
-  </Bars>
+      view cell(bar, step, string) {
+        place = Place { bar, step, string }
+        index = place.index()
+        typed = @sheet.cells[index]
+        <input
+          id="cell-{index}"
+          aria-label="{bar_name(bar, numbers)}, step {step + 1}, string {string + 1}"
+          aria-invalid={if is_mistake(typed) { "true" }}
+          class.filled={not typed.is_blank()}
+          class.changed={
+            marks.get(bar) is some(mark)
+              and tab_text.read_note(typed) != mark.against.steps[step][string]
+          }
+          tabindex={if place == @stop { 0 } else { -1 }}
+          maxlength="3"
+          autocomplete="off"
+          autocapitalize="off"
+          spellcheck="false"
+          value={edit @draft.cells[index]}
+          on.focus={enter(place)}
+          on.keydown.space.prevent={move(1, 0)}
+          on.keydown.enter.prevent={move(1, 0)}
+        />
+      }
+    </Bars>
+  </div>
   <p class="legend">
     <span>"Type a fret on a string, and move with the arrow keys."</span>
     <span><code>"h7"</code> " hammer-on"</span>
