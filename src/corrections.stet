@@ -198,7 +198,9 @@ export mutation withdraw(user: User, edit db: State, id: Text) {
 // What a moderator is told will go. The count includes the votes that are set aside.
 pub data Removal { key id: Text, vote_count: Int }
 
-fn removal_of(id: Str, saved: Correction) -> Removal { Removal { id, vote_count: saved.votes.size } }
+fn removal_of(id: Str, saved: Correction) -> Removal {
+  Removal { id, vote_count: saved.votes.size }
+}
 
 export mutation remove(user: User, edit db: State, seen: Seen<Removal>) {
   spec id = seen.value.id

@@ -151,7 +151,12 @@ view RemoveButton(page: CorrectionPage, removal: Removal) {
     // allow(unchecked-edit): The question gives the count, and the server refuses any other.
     seen = Seen.of(removal)
     votes = removal.vote_count.with_noun("vote", "votes")
-    aside = if page.set_aside.is_empty() { "" } else { ", including {page.set_aside.size} set aside" }
+    aside = if page.set_aside.is_empty() {
+      ""
+    } else {
+      ", including {page.set_aside.size} set aside"
+    }
+
     detail = "It will be deleted for good, along with its comments. {votes} will go with it{aside}."
     passage_id = copy page.summary.passage_id
     if await dialog.confirm(
@@ -168,6 +173,6 @@ view RemoveButton(page: CorrectionPage, removal: Removal) {
   if page.summary.verdict.outcome == :accepted {
     <small class="muted">"It can't be removed while it passes."</small>
   } else {
-    <button class="ghost" on.click={await remove()}>"Remove correction"</button>
+    <div class="moderation"><button on.click={await remove()}>"Remove correction"</button></div>
   }
 }
