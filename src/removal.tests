@@ -327,3 +327,17 @@ test "whoever still has its page open is told that it isn't here, and saves noth
     expect tab.has_text(css("body"), not_here) and saved_rows() == rows
   })
 }
+
+test "someone who had scrolled down to comment can see that it isn't here" with test_tabs {
+  set_time_limit(2m)
+  play(() => {
+    id = open_vote(joined("ann"), [], [joined("bo")])
+    tab = joined("di").open_tab("/corrections/{id}")
+    tab.resize(390, 800)
+    tab.type("Your comment", "Spam.")
+    take_down(moderator("mo"), id, votes: 1)
+    wait(2s)
+    header = tab.bounding_box(css(".shell > header"))
+    expect tab.bounding_box(css("h1", text: not_here)).y >= header.y + header.height
+  })
+}

@@ -20,6 +20,10 @@ const config = site.Config {}
 // This takes a screen's place if there's no such address, or if a query that the screen awaits is
 // refused.
 view ErrorPage(error: CallError) at else in Layout {
+  // It may replace a screen that was scrolled, as when a correction is removed while it's being
+  // read.
+  task show_message { Window.scroll("html", 0, 0) }
+
   // If a session has just ended, the layout is already offering a sign-in.
   if error.kind is :signed_out and not Server.session_ended {
     <Welcome/>
