@@ -14,6 +14,7 @@ import uuid
 from concurrent.futures import ThreadPoolExecutor
 
 VOTERS = int(os.environ.get("VOTERS", 60))
+COMMENTS_EACH = int(os.environ.get("COMMENTS_EACH", 20))
 CLOSED_VOTES = 8
 OPEN_VOTES = 20
 PASSWORD = "a-long-test-password"
@@ -120,6 +121,24 @@ def timed(client, name, **arguments):
     return result
 
 
+def check_removal(admin, voters):
+    """Everyone votes against a correction and comments at length, and then it's removed."""
+    board = admin.call("board/get", shelf="open", cursor=None)
+    id = hold_vote(admin, voters, ["oppose"] * VOTERS)
+
+    def comment(voter):
+        for _ in range(COMMENTS_EACH):
+            voter.call("comments/add", correction_id=id, text="é" * 2000)
+
+    with ThreadPoolExecutor(8) as pool:
+        list(pool.map(comment, voters))
+    assert len(timed(admin, "comments/list", correction_id=id)) == VOTERS * COMMENTS_EACH
+    removal = admin.call("corrections/get", id=id)["removal"]
+    assert removal["vote_count"] == VOTERS
+    timed(admin, "corrections/remove", seen=removal)
+    assert admin.call("board/get", shelf="open", cursor=None) == board
+
+
 def check(log_path):
     wait_for("the server", lambda: urllib.request.urlopen(f"{URL}/healthz"))
     admin = Client()
@@ -148,6 +167,7 @@ def check(log_path):
     timed(voters[0], "corrections/get", id=ids[-1])
     timed(voters[0], "rivals/overview")
     timed(voters[0], "rivals/pairs", query={})
+    check_removal(admin, voters)
 
     # Every other voter is disabled.
     ids_by_name = {person["name"]: person["id"] for person in admin.call("people/list")}
