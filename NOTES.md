@@ -104,7 +104,7 @@ Pasting:
   its beginning and the upgrade, it's only listed to copy from, as it was then.
 - An unsaved correction goes on showing the bars that its author began from, under today's numbers.
   Start over brings in today's tab.
-- Where a bar is too wide for the screen, the editor says that it scrolls sideways.
+- Where a bar is too wide for the screen, the editor in either form says that it scrolls sideways.
 - Lists of corrections come 24 at a time, or fewer if they're very large, with the latest first.
 - A correction is refused if it would give today's tab, or the same tab as an open correction would.
   One that's overtaken gives no tab, so it stops no other.

@@ -4,8 +4,8 @@ A web app in which guitar transcribers settle disputed passages. They write a fe
 propose corrections, listen to both versions, argue and vote. From the closed votes, the app works
 out who are *rivals*: two people who disagreed on most of at least five shared votes. A correction
 passes with a majority and the support of two rivals, or with just a majority while there are no
-rivals anywhere. A moderator then closes the vote. While an account is disabled, its open votes are
-set aside and it's nobody's rival. NOTES.md has all the rules.
+rivals anywhere. A moderator then closes the vote, or removes the correction if it's spam. While an
+account is disabled, its open votes are set aside and it's nobody's rival. NOTES.md has all the rules.
 
 ## Starting it
 It needs Stet, and Node 22.15 or later.
@@ -66,6 +66,13 @@ Pasting never changes Time.
   that account's open votes. Votes that have closed stay as they are.
 - A moderator can disable a correction's opponents, close the vote, and enable them again. The closed
   vote names the moderator, and lists those votes as not counted.
+- A correction can't be removed while it's ready to accept, or once its vote has closed, so remove spam
+  rather than close it. A moderator can disable a correction's backers and then remove it, and no page
+  shows that afterwards.
+- A removed correction stays in older backups, and for a while in the store's log. A refusal that
+  quoted its title is also kept briefly, in case that request is sent again.
+- A correction's comments are sent whole. 30,000 of the longest can be, but 60,000 need more memory than
+  a request may have, so its page, which has the button that removes it, wouldn't open.
 
 In a paste:
 - `pb1/2` gives no note, and `7b1 1/2` and `pb7(1/2)` gain a 1 and a slide to 2.
@@ -81,8 +88,8 @@ In a paste:
 ## What's proved
 These hold for every change that the server can make, given that Stet's store works as it says:
 - A correction is accepted only if it has a majority, and either two supporters who are rivals or no
-  rivals anywhere. One that has all that isn't turned down, unless it's overtaken, by the four
-  rules in NOTES.md.
+  rivals anywhere. One that has all that isn't turned down or removed, unless it's overtaken, by the
+  four rules in NOTES.md.
 - Someone who is noted as disabled counts for neither side and is nobody's rival, and a closing sets
   aside just their votes. That note only ever changes to match their account. That it's made each
   time an account is disabled or enabled, or was under an earlier release, is only tested.
@@ -90,9 +97,10 @@ These hold for every change that the server can make, given that Stet's store wo
   those that were set aside.
 - Only a moderator closes a vote, and a closed vote is never changed or removed. It keeps its count,
   and the votes that were set aside, whoever is disabled or enabled afterwards.
-- Nobody votes on their own correction, or casts, changes or removes someone else's vote.
-- A correction is proposed in its author's own name, and is never reworded. Only its author or a
-  moderator withdraws it, and only while it's open and has no votes, counted or not.
+- Nobody votes on their own correction, or casts or changes someone else's vote. A vote is only taken
+  away by its voter, or with its whole correction.
+- A correction is proposed in its author's own name, and is never reworded. Only a moderator removes
+  one that has votes, counted or not, or that's someone else's. No comment outlasts its correction.
 - A passage's tab changes only when a correction is accepted. The bars that it changes then come out
   as proposed, wherever they have moved, those that it inserts or removes come and go as shown, and
   the others keep their notes and their order. A removed bar never returns.
@@ -102,7 +110,7 @@ These hold for every change that the server can make, given that Stet's store wo
 - A passage stays in the name of whoever added it. Only they or a moderator change or remove it, and
   it stays while it has corrections. While it does, only a moderator changes its titles.
 - A comment is posted in its author's own name, and is never reworded. Only they or a moderator
-  remove it, unless its correction is withdrawn, which takes all of its comments along.
+  remove it, unless its correction is withdrawn or removed.
 - Only a moderator sets someone else's name.
 - A contributor adds a passage, a correction or a comment only if the count of theirs in the last 24
   hours is under its limit. Making that count is only tested.
@@ -117,6 +125,8 @@ A server that refused everything would keep those rules, so these say what it ac
   tab, it repeats no open correction, and its author is under the limit. It's saved as it was
   sent, made to today's tab, which changes neither when it's overtaken nor what it does.
 - Its author or a moderator can withdraw any open correction that has no votes.
+- A moderator can remove a correction just when it's open, wouldn't be accepted, and has as many votes
+  as they were told. It goes with its votes and all of its comments, and no other row changes.
 - A moderator can close an open vote just when its count and outcome are as they saw them, and it
   closes with that count and outcome.
 - A passage that has a note, and a comment on a correction that exists, are saved as they were sent,
@@ -161,6 +171,8 @@ And for any passage:
   win over. So are typing in the editor, keeping an unsaved tab or a refused form, and that the Copy
   and Paste buttons use the proved functions. The pitches and timing of playback are tested, but not
   how it sounds.
+- Who is offered Withdraw or Remove, the number of votes in the question, and that a removed correction
+  leaves every list and count.
 - Where a change of Time puts each note, which bars and notes are marked, and the words for what a
   correction changes and why it's overtaken.
 - That passages, votes and unsaved corrections from before bars could move carry on. The tests write
@@ -170,7 +182,8 @@ And for any passage:
   looks.
 - Size: test/large_site.py runs 60 voters, and the rest was measured by hand. Closing a vote took
   about 0.2 s with 300 voters and 2 s with 1,000. The first screen's query took 0.1 s with 20,000 open
-  corrections. The library and a correction's comments are sent whole.
+  corrections. Removing a correction took 0.4 s with 300 votes and 60,000 of the longest comments. The
+  library is sent whole.
 
 ## Reading the code
 - share/ has the rules as plain functions. Start with voting.stet, and then revision.stet for what a
