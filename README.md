@@ -71,8 +71,8 @@ Pasting never changes Time.
   shows that afterwards.
 - A removed correction stays in older backups, and for a while in the store's log. A refusal that
   quoted its title is also kept briefly, in case that request is sent again.
-- A correction's comments are sent whole. 30,000 of the longest can be, but 60,000 need more memory than
-  a request may have, so its page, which has the button that removes it, wouldn't open.
+- A correction's comments are sent whole. With too many, its page won't open, and that page has the
+  button that removes it. 16,000 comments of 2,000 emoji can be sent, but 18,000 can't.
 
 In a paste:
 - `pb1/2` gives no note, and `7b1 1/2` and `pb7(1/2)` gain a 1 and a slide to 2.
@@ -86,78 +86,86 @@ In a paste:
   are part of the names. Two dashes are a bar, and so is any other number, as in `E5|` or `E4-|`.
 
 ## What's proved
-These hold for every change that the server can make, given that Stet's store works as it says:
+The server's proofs are about what it saves. They rely on Stet's store, and on Stet to say who sent each
+request. What the page shows is only tested.
+
+### What always holds
 - A correction is accepted only if it has a majority, and either two supporters who are rivals or no
   rivals anywhere. One that has all that isn't turned down or removed, unless it's overtaken, by the
   four rules in NOTES.md.
-- Someone who is noted as disabled counts for neither side and is nobody's rival, and a closing sets
-  aside just their votes. That note only ever changes to match their account. That it's made each
-  time an account is disabled or enabled, or was under an earlier release, is only tested.
-- The running totals that rivals are found from always equal a recount of the closed votes, without
-  those that were set aside.
+- Someone on the server's list of disabled accounts counts for neither side, and is nobody's rival.
+  Closing a vote sets aside their votes, and no others. The list only changes to match the accounts,
+  but that it always keeps up with them is only tested.
+- Each pair's record, which decides whether they're rivals, equals a recount of the closed votes.
+  Votes that were set aside are left out.
 - Only a moderator closes a vote, and a closed vote is never changed or removed. It keeps its count,
-  and the votes that were set aside, whoever is disabled or enabled afterwards.
+  the votes that were set aside, and the two versions of the tab that it closed with.
 - Nobody votes on their own correction, or casts or changes someone else's vote. A vote is only taken
   away by its voter, or with its whole correction.
 - A correction is proposed in its author's own name, and is never reworded. Only a moderator removes
   one that has votes, counted or not, or that's someone else's. No comment outlasts its correction.
-- A passage's tab changes only when a correction is accepted. The bars that it changes then come out
-  as proposed, wherever they have moved, those that it inserts or removes come and go as shown, and
-  the others keep their notes and their order. A removed bar never returns.
-- Notes only come under another tuning, capo or time by a correction that showed the whole tab just as
-  it stood, and just as it comes out.
-- A vote closes with the two versions that it showed, and keeps them. Drawing them is only tested.
-- A passage stays in the name of whoever added it. Only they or a moderator change or remove it, and
-  it stays while it has corrections. While it does, only a moderator changes its titles.
+- A passage's tab changes only when a correction is accepted. Its bars are then changed, inserted and
+  removed as proposed, wherever they have moved. The other bars keep their notes and their order, and
+  a removed bar never returns.
+- A correction that changes the tuning, capo or time is accepted only while the whole tab is as its
+  author saw it. Any other is accepted only under the tuning, capo and time that it was written for.
+- A passage stays in the name of whoever added it. Only they or a moderator change or remove it. While
+  it has corrections, nobody removes it, and only a moderator changes its song, artist or section.
 - A comment is posted in its author's own name, and is never reworded. Only they or a moderator
   remove it, unless its correction is withdrawn or removed.
 - Only a moderator sets someone else's name.
-- A contributor adds a passage, a correction or a comment only if the count of theirs in the last 24
-  hours is under its limit. Making that count is only tested.
+- A contributor who has reached a daily limit adds no more of that kind. Counting what they've added
+  in the last 24 hours is only tested.
 
-All but the running totals are also checked on every save. Rows that another release saved are
-checked at a start, but only for an author's own vote, and for a missing passage or correction.
+All but the pairs' records are also checked on every save. Data from another release is checked at a
+start, but only for an author's own vote, and for a missing passage or correction.
 
-A server that refused everything would keep those rules, so these say what it accepts:
-- A vote is taken just when the correction is open and isn't the voter's own. It's saved as it was
-  sent, or taken back, and no other vote or row changes.
-- A proposal is taken just when its passage exists, it isn't overtaken, it changes today's
-  tab, it repeats no open correction, and its author is under the limit. It's saved as it was
-  sent, made to today's tab, which changes neither when it's overtaken nor what it does.
+### What the server accepts
+A server that refused everything would keep those rules, so these say what it has to take:
+- A vote is taken exactly when the correction is open and isn't the voter's own. It's saved as it was
+  sent, or taken back, and nothing else changes.
+- A proposal is taken exactly when its passage exists, it isn't overtaken, it changes today's tab, it
+  repeats no open correction, and its author is under the limit. It's saved as the change that was
+  sent, even if the passage has been corrected since its author began.
 - Its author or a moderator can withdraw any open correction that has no votes.
-- A moderator can remove a correction just when it's open, wouldn't be accepted, and has as many votes
-  as they were told. It goes with its votes and all of its comments, and no other row changes.
-- A moderator can close an open vote just when its count and outcome are as they saw them, and it
+- A moderator can remove a correction exactly when it's open, isn't ready to accept, and has as many
+  votes as they were told. It goes with its votes and all of its comments, and nothing else changes.
+- A moderator can close an open vote exactly when its count and outcome are as they saw them, and it
   closes with that count and outcome.
 - A passage that has a note, and a comment on a correction that exists, are saved as they were sent,
-  if their author is under the limit.
+  if their author is under the limit. Telling whether a tab has a note is only tested.
 
-Those are about the function that handles each request, once Stet has worked out who sent it. Apart
-from voting, they don't rule out a panic, and none rules out running out of memory (see Limits, above).
-Either would save nothing.
+Any of these can still fail by being too large (see Limits, above), and any but a vote by a panic.
+Nothing is saved then.
 
-Of pasting, for any text at all:
-- The reader always ends, with a tab or a reason for refusing, and keeps the time.
-- The tab gets the capo that every Capo line gives, or keeps the chosen one if there's no such line.
-  No line with a | or a - is taken for one. Finding any but the line in a copy is only tested.
+### Pasting and copying
+Reading any text ends with a tab or a reason for refusing it, and never changes Time. If it gives a tab:
 - Every line that has a | and a - is read as a string, and every stretch between its bar lines that
-  has a dash arrives as a bar, in order. All that can be left out is one sign before the first |,
-  such as the dash in `e-|`, and a remark at the end of the line. A remark follows a space and has no
-  dash or |. It's a count such as `x2` or `3 times`, or its first word has a colon, a sign outside
-  ASCII or a letter that isn't a mark. That remarks are in fact left out is only tested. So are lines
-  without both signs, bars with no dash, and refusing bars that another sign divides.
+  has a dash arrives as a bar, in order. Such a line can lose only three things: a start with no dash
+  or digit, such as its name; one sign before its first |; and a remark at its end. A remark follows a
+  space and has no dash or |. It's a count such as `x2`, or its first word has a colon, a sign outside
+  ASCII or a letter that isn't a mark.
 - In each bar, each string plays the notes that were found on its line, in order, and no others. A
-  number that follows a dash is found as that fret, an x as a muted note, and three digits are never
-  taken for one note. That holds beside signs such as ½ too. Finding the rest, reading their marks,
-  and which step each goes on are only tested.
-- The rows in which six names were found all spell one tuning. The tab gets that tuning, unless it's
-  Standard or there's no such row, and then it keeps the one that was chosen. Finding the names is
-  only tested.
+  number that follows a dash is found as that fret, and an x as a muted note. Three digits are never
+  taken for one note.
+- The rows in which six names were found all spell one tuning, and the tab gets that. If it's Standard,
+  or there's no such row, Tuning stays as it was chosen.
+- The tab gets the capo from the Capo lines that were found, or keeps the chosen one if there are none.
+  No line with a | or a - is taken for one.
 
-And for any passage:
+That goes string by string, and doesn't say that the tab is what its writer meant. These are only
+tested, and REVIEWS.md has pastes that get some of them wrong:
+- That a chord's notes stay together, and which step each note goes on.
+- Reading marks, and finding a number that follows one, as in `h7`.
+- That nothing is added, such as a note or a bar made from a label or a remark.
+- Finding the strings' names and the Capo line.
+- Lines that lack a | or a -, bars with no dash, and refusing bars that another sign divides.
+
+For any passage:
 - Its copy as text is never refused by a fresh form with the same Time, and comes back with the same
   tuning and capo, and the same notes and marks on the same steps.
-- A tab that's put in the editor, and not typed in, comes out unchanged.
+- A tab that's put in the editor, and left alone, comes out unchanged. That doesn't cover typing,
+  Insert, Remove, or a change of Time or Length.
 
 ## What's only tested
 - That a request reaches its function once, and its change lasts, across races, lost replies and
@@ -168,9 +176,9 @@ And for any passage:
   the replies to an outsider on two sites that differ only in the secret. Everything else is open to
   all contributors, so no table is private.
 - All that the queries report and the page shows, such as the votes that aren't counted and whom to
-  win over. So are typing in the editor, keeping an unsaved tab or a refused form, and that the Copy
-  and Paste buttons use the proved functions. The pitches and timing of playback are tested, but not
-  how it sounds.
+  win over. So are typing in the editor, that Insert and Remove act on the right bar, keeping an
+  unsaved tab or a refused form, and that the Copy and Paste buttons use the proved functions. The
+  pitches and timing of playback are tested, but not how it sounds.
 - Who is offered Withdraw or Remove, the number of votes in the question, and that a removed correction
   leaves every list and count.
 - Where a change of Time puts each note, which bars and notes are marked, and the words for what a
@@ -182,8 +190,8 @@ And for any passage:
   looks.
 - Size: test/large_site.py runs 60 voters, and the rest was measured by hand. Closing a vote took
   about 0.2 s with 300 voters and 2 s with 1,000. The first screen's query took 0.1 s with 20,000 open
-  corrections. Removing a correction took 0.4 s with 300 votes and 60,000 of the longest comments. The
-  library is sent whole.
+  corrections. Removing a correction took 0.4 s with 300 votes and 60,000 long comments. The library is
+  sent whole. REVIEWS.md has sizes at which the first screen is slow, and Rivals doesn't open.
 
 ## Reading the code
 - share/ has the rules as plain functions. Start with voting.stet, and then revision.stet for what a
