@@ -67,3 +67,66 @@ Each of these was seen. All but the last three are named in README.md or NOTES.m
 - **The first screen slows down as rivals and open votes multiply.** With 220,000 pairs of rivals, from
   1,000 people who voted at random, it took 1 s with 300 open corrections that had a majority, and 5 s
   with 2,000.
+
+## 2027-01-09, at 9c681f7
+A second look at the same code, where the first didn't go. Three more bugs, all in the page. They're
+numbered on from those above, which weren't tried again.
+
+### What was tried
+- About 2,500 random steps in the form for a correction, in Chromium: typing, Insert, Remove, Time,
+  Capo and Start over, among reloads, closed tabs and other people's accepted corrections.
+- Accounts: joining, resets, invitations that are repeated, disabled or withdrawn, two admins who
+  demote each other at once, a role that changes under an open page, odd names and addresses, and a
+  mail relay that's down across a restart or refuses one address.
+- Double clicks, two tabs with a draft each, two accounts on one device, Edit details, the pitches and
+  times that are played, the tables' sorting and search, and odd addresses of screens.
+- An upgrade from the build at af8ffd9, before bars could move, with 80 corrections. Nothing changed.
+- Up to 30,000 closed votes, each on its own passage of eight bars in sixteenths.
+
+### Bugs, worst first
+**5. An unsaved correction comes back under another tuning, or on other bars, and can crash its form.**
+On `[1 2 3]` in Standard, Ann opens the form, types a 9 and presses Start over, which leaves the tab as
+it was. Typing the old note back has the same effect. While her form is open, another correction is
+accepted. She then changes the 2 to 7, gives a title, and reloads.
+- Right, by NOTES.md: her draft waits for "Continue here", and shows the bars that she began from. Notes
+  written for one tuning never land under another, and a change follows its bar.
+- Seen, if the other correction chose Open G: before the reload she's told that hers is overtaken. After
+  it, Tuning is Open G, with no warning and no "Continue here". Her 7 was proposed and accepted there.
+- Seen, if it inserted a first bar, giving `[20 1 2 3]`: her one change comes back as four, which would
+  give `[1 7 3]` and an empty bar. Following a link and going Back, or a new tab, does that too.
+  "Put it to a vote" then panics with "it's only ever set to a whole edition". The editor vanishes, and
+  she's shown "Something went wrong." and "Sheet cells: This changed while you were editing". After
+  either "Keep mine" or "Use theirs", a reload or a new tab has no form, and only lists her draft.
+- If she takes the form's advice, and presses Start over again before changing the 2, the draft comes
+  back right. But sending it is refused, with that same question about "Original" and "Sheet cells".
+
+**6. A contributor can appear under People with someone else's email address.** Ed Jones joins as
+`ed.jones@example.com`. A stranger joins with that address backwards, `moc.elpmaxe@senoj.de`, and sets
+their name to "Ed Jones", a space, and the invisible character U+202E.
+- Right: each row shows its own address. Names needn't be unique, so the address is all that an admin
+  has to go by, and the mailed code is there so that nobody passes for its owner.
+- Seen: both rows read "Ed Jones (ed.jones@example.com)", and look just alike. One press of "Make admin"
+  on the second made the stranger an admin, who can then disable the others. The stranger needs a mailbox
+  at the reversed address, so this only works where that's a domain which they can get.
+
+**7. A double click on a bar's Remove removes two bars.** In the form for a correction to `[1 2 3]`,
+double-click Remove above bar 1.
+- Right: `[2 3]`, as only bar 1 was chosen. A double click on Delete under People takes just one row.
+- Seen: `[3]`, with "Bar 1 is removed" and "Bar 2 is removed". Only Start over brings bar 2 back, and
+  that discards every other change to the tab.
+
+### For the owner to decide
+Each of these was seen. The first three are named in README.md or NOTES.md.
+- **One person with spare addresses can decide what passes.** ann+1@ and ann+2@ took opposite sides in
+  five closed votes, on a site with no rivals. A correction with 10 for and none against then didn't
+  pass, while one from ann+3@ passed on those two votes alone.
+- **A moderator can reverse a vote.** One at 2 for and 3 against was accepted, by disabling the three,
+  closing it and enabling them. Its page lists them as not counted, but it can't be undone.
+- **A moderator can't tell namesakes apart.** A correction, vote or comment shows only a name, and doesn't
+  lead to its account. So a spammer who takes a regular's name can get the regular disabled. Nor can a
+  moderator change an insulting name, which stays on closed votes after its account is disabled.
+- **Two more screens stop opening on a very large site,** with the 507 of bug 2. A pair's screen did
+  once the first of them had 14,000 closed votes, and Passages did at 30,000 passages. They still
+  answered at 12,000 and 28,000. All were eight bars in sixteenths.
+- **A paste with a palm-mute line, `PM----|`, is refused** with "A tab needs six lines", which doesn't
+  say which line to take out.
