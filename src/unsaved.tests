@@ -1,7 +1,10 @@
 // An unsaved correction comes back as its author left it.
 import test_tabs { BrowserTab, css }
 import server/scenarios { TestClient, wait }
-import ../share/tab { Setup }
+import ../share/edition { Edition }
+import ../share/revision { Revision, planned }
+import ../share/tab { Bar, Setup, Tuning }
+import ../share/tab_text { write_note }
 import ./account { joined, signed_in }
 import ./corrections { put_forward }
 import ./main { play }
@@ -126,5 +129,133 @@ test "a draft that was started over from today's tab comes back with no question
     expect desk.bars() == "1:20 2:1 3:7 4:3" and desk.tab.texts(css("summary")) == ["1 change"]
     desk.tab.click("Put it to a vote")
     expect frets_in(desk.tab, "After") == "20 1 7 3"
+  })
+}
+
+// ## Any way of typing, undoing and coming back
+
+type Rewrite = note | first_bar_inserted | first_bar_removed | tuning | capo
+
+type Step =
+  | type_note
+  | insert_bar
+  | give_title
+  | undo(Undoing)
+  | discard
+  | other_accepted(Rewrite)
+  | come_back(Return)
+
+// What the form should hold. `seen` is the edition that Ann began from, or none while she hasn't.
+data Typed {
+  seen: Edition? = none,
+  is_corrected_since: Bool = false,  // since she last came to the form, or started over
+  has_note: Bool = false,
+  has_bar: Bool = false,
+  title: Text = "",
+}
+
+fn Typed.is_unsaved(self) -> Bool { @has_note or @has_bar or @title != "" }
+
+fn Typed.revision(self, today: Edition) -> Revision {
+  seen = @seen else today
+  var plan = List.filled(seen.tab.bars.size, Text("="))
+  if @has_note { plan[0] = "24" }
+  var revision = planned(seen, plan.join(" ") + if @has_bar { " +0" } else { "" })
+  if @has_bar { revision.after.bars[plan.size] = Bar.silent(:four_four) }
+  revision
+}
+
+fn Desk.today(self) -> Edition { @ann.send(Server.passages.get(@passage_id)).edition }
+
+fn Desk.rewrite(self, rewrite: Rewrite) {
+  tab = @today().tab
+  (setup, rest) = (tab.setup, " =".repeat(tab.bars.size - 1))
+  match rewrite {
+    :first_bar_inserted if tab.bars.size < 4 => @accept_another("+20 ={rest}")
+    :first_bar_removed if tab.bars.size > 1 => @accept_another("-{rest}")
+    :tuning => {
+      tuning = Tuning.all[(Int(setup.tuning) + 1) % Tuning.all.size]
+      @accept_another("={rest}", Setup { ..setup, tuning })
+    }
+    :capo => @accept_another("={rest}", Setup { ..setup, capo: (setup.capo + 1) % 13 })
+    else => @accept_another("{(first_fret(tab.bars[0]).to_int() else 0) % 20 + 1}{rest}")
+  }
+}
+
+fn first_fret(bar: Bar) -> Text { bar.steps[0][0].map(write_note) else "" }
+
+// Takes the step on the page, and notes what it should do.
+fn Desk.act(edit self, step: Step, edit typed: Typed) {
+  today = @today()
+  seen = typed.seen else today
+  match step {
+    :type_note => {
+      @tab.type(first_cell(0), "24")
+      typed = Typed { ..typed, seen, has_note: true }
+    }
+    :insert_bar => if not typed.has_bar {
+      @tab.click("Add a bar at the end")
+      typed = Typed { ..typed, seen, has_bar: true }
+    }
+    :give_title => {
+      @tab.type("In a few words", "Mine")
+      typed = Typed { ..typed, seen, title: "Mine" }
+    }
+    :undo(:start_over) => {
+      @tab.click("Start over")
+      typed = Typed { seen: today, title: typed.title }
+    }
+    :undo(:typing_back) => {
+      @tab.type(first_cell(0), first_fret(seen.tab.bars[0]))
+      if typed.has_bar {
+        @tab.press_in("Remove bar {seen.tab.bars.size + 1}", "enter")
+      }
+
+      @tab.type("In a few words", "")
+      typed = Typed { seen, is_corrected_since: typed.is_corrected_since }
+    }
+    :discard => if @tab.is_visible("Discard") {
+      @tab.click("Discard")
+      typed = Typed {}
+    }
+    :other_accepted(rewrite) => {
+      @rewrite(rewrite)
+      typed.is_corrected_since = typed.seen is not none
+    }
+    :come_back(way) => {
+      @come_back(way)
+      if not typed.is_unsaved() { typed = Typed {} }
+      expect @tab.is_visible("Continue here") == typed.is_corrected_since
+      if typed.is_corrected_since { @tab.click("Continue here") }
+      typed.is_corrected_since = false
+    }
+  }
+
+  wait(2s)
+}
+
+fn Desk.expect_to_show(self, typed: Typed) {
+  today = @today()
+  revision = typed.revision(today)
+  (setup, bars) = (revision.after.setup, revision.after.bars)
+  expect (@tab.value("Tuning"), @tab.value("Capo")) == (Text(setup.tuning.name), "{setup.capo}")
+  expect List.filled_by(@tab.count(css(".editor .bar")), i => @tab.value(first_cell(i)))
+    == bars.map(first_fret)
+  expect @tab.count(css("input.changed")) == Int(typed.has_note)
+  expect @tab.value("In a few words") == typed.title
+  expect @tab.has_text(css("main"), "corrected since you began") == (revision.before != today)
+  expect @tab.has_text(css("main"), "is overtaken") == not revision.fits(today)
+}
+
+test "whatever is typed, undone and accepted, a draft keeps the tab that it was written for" (
+  steps: [Step; 24],
+) {
+  set_time_limit(3m)
+  play(() => {
+    var desk = Desk(), typed = Typed {}
+    for step in steps {
+      desk.act(step, edit typed)
+      desk.expect_to_show(typed)
+    }
   })
 }
