@@ -64,6 +64,8 @@ Corrections:
 - Two bars with the same notes are different bars, and a removed bar never returns.
 - Notes written for one tuning, capo or time never land under another, unless the correction that
   changes it showed those notes to its voters.
+- An unsaved correction comes back with the tuning, capo, time and bars that it was written for,
+  whatever was typed and undone before.
 - An *overtaken* correction can't be accepted, whatever its votes, or proposed if it's unsaved. Compared
   with the passage that its author saw, a correction is overtaken just while any of these is so:
   1. A bar that it changes or removes is gone, or has other notes.
@@ -102,8 +104,8 @@ Pasting:
 - An unsaved correction from before bars could move is put back in the form, and follows its bars. If
   the form has another, it's listed until that's sent or discarded. If its passage was corrected between
   its beginning and the upgrade, it's only listed to copy from, as it was then.
-- An unsaved correction goes on showing the bars that its author began from, under today's numbers.
-  Start over brings in today's tab.
+- An unsaved correction goes on showing the bars that its author began from, under today's numbers,
+  even if they undo all their typing. Start over brings in today's tab, and keeps the title and reason.
 - Where a bar is too wide for the screen, the editor in either form says that it scrolls sideways.
 - Lists of corrections come 24 at a time, or fewer if they're very large, with the latest first.
 - A correction is refused if it would give today's tab, or the same tab as an open correction would.

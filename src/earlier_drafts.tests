@@ -172,3 +172,17 @@ test "an earlier draft never replaces another, but waits its turn" {
     expect tab.texts(css("h1")) == ["Nine"] and frets_in(tab, "After") == "9 5 7"
   })
 }
+
+test "an earlier draft that's waiting its turn doesn't take the form at Start over" {
+  set_time_limit(3m)
+  play_after_upgrade(() => {
+    tab = joined("ann").open_tab("/")
+    leave_draft(tab, [5, 5, 7], [5, 8, 7])
+    leave_draft(tab, [5, 5, 7], [9, 5, 7], "Nine")
+    open_form(tab)
+    tab.click("Start over")
+    wait(2s)
+    expect tab.value("In a few words") == "Eight" and tab.count(css("input.changed")) == 0
+    expect tab.stored_keys(:unsent).size == 2
+  })
+}

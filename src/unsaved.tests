@@ -132,6 +132,43 @@ test "a draft that was started over from today's tab comes back with no question
   })
 }
 
+test "a form follows its passage until it's typed in, and again once its draft is discarded" {
+  set_time_limit(3m)
+  play(() => {
+    var desk = Desk()
+    desk.accept_another("4 = =")
+    expect desk.bars() == "1:4 2:2 3:3"
+    desk.tab.type("In a few words", "Mine")
+    desk.come_back(:reload)
+    desk.accept_another("5 = =")
+    expect desk.bars() == "1:4 2:2 3:3"
+    desk.tab.click("Discard")
+    wait(2s)
+    expect desk.bars() == "1:5 2:2 3:3"
+    desk.accept_another("6 = =")
+    expect desk.bars() == "1:6 2:2 3:3"
+  })
+}
+
+test "Start over keeps the title and the reason, and leaves a draft that's waiting alone" {
+  set_time_limit(3m)
+  play(() => {
+    var desk = Desk()
+    desk.tab.type("Bar 2, step 1, string 1", "7")
+    desk.tab.type("In a few words", "Seven")
+    desk.accept_another("4 = =")
+    desk.come_back(:reload)
+    desk.tab.type("Bar 3, step 1, string 1", "8")
+    desk.tab.type("In a few words", "Eight")
+    desk.tab.type("Make your case", "Listen at 0:12.")
+    desk.tab.click("Start over")
+    desk.come_back(:reload)
+    expect desk.bars() == "1:4 2:2 3:3" and desk.tab.value("In a few words") == "Eight"
+    expect desk.tab.value("Make your case") == "Listen at 0:12."
+    expect desk.tab.has_text(css("main"), "Seven") and desk.tab.stored_keys(:unsent).size == 2
+  })
+}
+
 // ## Any way of typing, undoing and coming back
 
 type Rewrite = note | first_bar_inserted | first_bar_removed | tuning | capo
@@ -146,15 +183,16 @@ type Step =
   | come_back(Return)
 
 // What the form should hold. `seen` is the edition that Ann began from, or none while she hasn't.
+// `opened_on` is the one that the form offered, which is a later one if she chose "Continue here".
 data Typed {
   seen: Edition? = none,
-  is_corrected_since: Bool = false,  // since she last came to the form, or started over
+  opened_on: Edition? = none,
   has_note: Bool = false,
   has_bar: Bool = false,
   title: Text = "",
 }
 
-fn Typed.is_unsaved(self) -> Bool { @has_note or @has_bar or @title != "" }
+fn Typed.is_unsaved(self) -> Bool { @has_note or @has_bar or @title != "" or @seen != @opened_on }
 
 fn Typed.revision(self, today: Edition) -> Revision {
   seen = @seen else today
@@ -187,47 +225,46 @@ fn first_fret(bar: Bar) -> Text { bar.steps[0][0].map(write_note) else "" }
 // Takes the step on the page, and notes what it should do.
 fn Desk.act(edit self, step: Step, edit typed: Typed) {
   today = @today()
-  seen = typed.seen else today
+  if typed.seen is none and step is :type_note | :insert_bar | :give_title | :undo(_) {
+    typed = Typed { seen: today, opened_on: today }
+  }
+
   match step {
     :type_note => {
       @tab.type(first_cell(0), "24")
-      typed = Typed { ..typed, seen, has_note: true }
+      typed.has_note = true
     }
     :insert_bar => if not typed.has_bar {
       @tab.click("Add a bar at the end")
-      typed = Typed { ..typed, seen, has_bar: true }
+      typed.has_bar = true
     }
     :give_title => {
       @tab.type("In a few words", "Mine")
-      typed = Typed { ..typed, seen, title: "Mine" }
+      typed.title = "Mine"
     }
     :undo(:start_over) => {
       @tab.click("Start over")
-      typed = Typed { seen: today, title: typed.title }
+      typed = Typed { seen: today, opened_on: today, title: typed.title }
     }
     :undo(:typing_back) => {
-      @tab.type(first_cell(0), first_fret(seen.tab.bars[0]))
-      if typed.has_bar {
-        @tab.press_in("Remove bar {seen.tab.bars.size + 1}", "enter")
-      }
-
+      bars = (typed.seen else today).tab.bars
+      @tab.type(first_cell(0), first_fret(bars[0]))
+      if typed.has_bar { @tab.press_in("Remove bar {bars.size + 1}", "enter") }
       @tab.type("In a few words", "")
-      typed = Typed { seen, is_corrected_since: typed.is_corrected_since }
+      typed = Typed { seen: typed.seen, opened_on: typed.opened_on }
     }
     :discard => if @tab.is_visible("Discard") {
       @tab.click("Discard")
+      if @tab.is_visible("Discard them all") { @tab.click("Discard them all") }
       typed = Typed {}
     }
-    :other_accepted(rewrite) => {
-      @rewrite(rewrite)
-      typed.is_corrected_since = typed.seen is not none
-    }
+    :other_accepted(rewrite) => @rewrite(rewrite)
     :come_back(way) => {
       @come_back(way)
-      if not typed.is_unsaved() { typed = Typed {} }
-      expect @tab.is_visible("Continue here") == typed.is_corrected_since
-      if typed.is_corrected_since { @tab.click("Continue here") }
-      typed.is_corrected_since = false
+      must_wait = typed.is_unsaved() and typed.opened_on != today
+      expect @tab.is_visible("Continue here") == must_wait
+      if must_wait { @tab.click("Continue here") }
+      if typed.is_unsaved() { typed.opened_on = today } else { typed = Typed {} }
     }
   }
 

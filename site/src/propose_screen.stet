@@ -1,6 +1,8 @@
 // Proposing a correction, by editing a copy of the passage.
+import browser
 import drafts
 import editing { Draft }
+import form_state
 import json
 import router
 import ../../share/comparison
@@ -39,8 +41,12 @@ fn begin_from(edit draft: Draft<NewCorrection>, edition: Edition) {
 view ProposeScreen(id: Text) at "/passages/{id}/correct" in Shell {
   live passage = await Server.passages.get(id)
 
-  var draft =
-    Draft<NewCorrection>.blank().preset((edit new) => begin_from(edit new, @passage.edition))
+  // The device keeps a draft as the form's preset and the changes to it. A form that's been typed in
+  // ignores a new preset, even once the typing is undone, but the device doesn't. So the preset is
+  // held from the first change until the form is reset.
+  var held: Edition? = none
+  live start = @held else @passage.edition
+  var draft = Draft<NewCorrection>.blank().preset((edit new) => begin_from(edit new, @start))
   var time_refusal: Text? = none
   var is_carried_on = false
   var is_sent = false
@@ -51,9 +57,37 @@ view ProposeScreen(id: Text) at "/passages/{id}/correct" in Shell {
   live edited = Revision { before: @original, after: @sheet.tab(), sources: @sources }
   live numbers = numbers_today(@edited, @passage.edition)
 
-  fn start_over() {
-    begin_from(edit @draft, @passage.edition)
+  task hold_preset {
+    run while form_state.is_dirty("correction")
+
+    @held = @start
+  }
+
+  // Empties the form, and gives it this edition, or with none has it follow the passage.
+  fn reset_to(edition: Edition?) {
+    element = document.element("#correction").as<HTMLFormElement>() else return
+    @held = edition
+    await next_draw()
+    await element.reset()
+    await next_draw()
+  }
+
+  action start_over() {
+    skip if running
+
+    (title, reason) = (Text(@draft.title.text()), Text(@draft.reason.text()))
+    await reset_to(@passage.edition)
+    editing.enter(edit @draft.title, title)
+    editing.enter(edit @draft.reason, reason)
     @time_refusal = none
+  }
+
+  // Autosave doesn't say when its Discard has emptied the form.
+  action follow_if_discarded() {
+    restart if running
+
+    _ = await Window.next_frame()
+    if @held is not none and not form_state.is_dirty("correction") { await reset_to(none) }
   }
 
   fn carry_on(earlier: Recovered) {
@@ -124,9 +158,11 @@ view ProposeScreen(id: Text) at "/passages/{id}/correct" in Shell {
   }
 
   <form
+    id="correction"
     class="wide-form"
     edits={edit @draft}
     key={id}
+    on.input={@held = @start}
     on.submit={
       correction_id = await propose(form)
       @is_sent = true
@@ -134,7 +170,9 @@ view ProposeScreen(id: Text) at "/passages/{id}/correct" in Shell {
       router.push("/corrections/{correction_id}")
     }
   >
-    <drafts.Autosave name="revision"/>
+    <div style.display="contents" on.click={follow_if_discarded()}>
+      <drafts.Autosave name="revision"/>
+    </div>
     if @is_carried_on {
       <div class="row" role="status">
         <p>"You typed this earlier, and it hasn't been saved."</p>
@@ -142,6 +180,7 @@ view ProposeScreen(id: Text) at "/passages/{id}/correct" in Shell {
           type="button"
           class="small"
           on.click={
+            @held = none
             form.reset()
             @is_carried_on = false
           }
