@@ -1,10 +1,7 @@
 # Notes
 
 ## Open questions about the spec
-- **Should a moderator be able to remove spam that passes, or whose vote has closed?** Removal is to
-  work however many have voted, but two older rules outrank that: one that passes is never turned down,
-  and a closed vote is never removed. So both are refused. Spam that passes can be removed once it no
-  longer does, as when it's outvoted or its backers are disabled. Spam that was closed stays.
+None.
 
 ## Rules that must always hold
 Who may see and do what:
@@ -27,7 +24,8 @@ Votes:
 - Only its author, or a moderator, can withdraw a correction, and only while it's open and has no
   votes, not even one that's set aside. Its comments go with it.
 - Only a moderator removes a correction that has votes. They can remove any that's open, however many
-  people have voted, counted or not, unless it passes and hasn't been overtaken.
+  people have voted, counted or not, unless it passes and hasn't been overtaken. So spam that passes
+  can be removed once it no longer does, and spam whose vote has closed stays.
 - A removal leaves nothing of that correction behind, and changes no tab and no other correction.
 - Only a moderator closes a vote. Moderators may vote too, and may close the vote on their own
   correction. Each closed vote shows who closed it.
