@@ -19,10 +19,22 @@ fn post_join(name: Str, code: Text?) -> Reply {
   anonymous().post_call(Server.account.join(name, "{name}@example.com", "a-password", code))
 }
 
+// For someone whose address isn't made from their name.
+pub fn joined_as(name: Str, email: Str) -> TestClient {
+  since = checkpoint()
+  anonymous().send(Server.account.join(name, email, "a-password", none))
+  joining = Server.account.join(name, email, "a-password", code_mailed_to(email, since))
+  as_user(email).with_login(anonymous().post_call(joining))
+}
+
+pub fn mailed_code(name: Str, since: Checkpoint) -> Text {
+  code_mailed_to("{name.lower_ascii()}@example.com", since)
+}
+
 // Returns the code in the newest mail to them, which starts with that or with a link that ends in
 // it.
-pub fn mailed_code(name: Str, since: Checkpoint) -> Text {
-  to_them: Text = "MAIL {name.lower_ascii()}@example.com"
+fn code_mailed_to(email: Str, since: Checkpoint) -> Text {
+  to_them: Text = "MAIL {email}"
   expect becomes_true(20s, () => not since.outgoing_calls(to_them).is_empty())
   line = copy last_as_reply(since.outgoing_calls(to_them)).body.lines()[0]
   Text(line.cut('#').1 else line)
