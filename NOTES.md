@@ -11,6 +11,8 @@ Who may see and do what:
 - A moderator also closes votes, removes what shouldn't be there, and invites or disables
   contributors. Only moderators see email addresses.
 - An admin is a moderator who also gives out roles.
+- Under People, each row shows its own address on a line of its own, whatever the name.
+- No name changes how the text around it reads, on any screen.
 - While a passage has any correction, open or closed, only a moderator can change its song, artist or
   section.
 - In any 24 hours, a contributor adds at most 50 passages, 50 corrections and 200 comments. What has
@@ -126,4 +128,6 @@ Pasting:
 - Someone who is disabled is never suggested as a rival to win over. Under Rivals, a pair who would
   otherwise be rivals keep their record, and everyone sees that one of them is disabled.
 - Anyone can change their own name, which then shows on their past votes too. Names needn't be unique.
+- A name can be in any script. It's saved as it was typed, but shown without the invisible characters
+  that set a direction, and with a space for any line break.
 - Comments can go on after a vote closes. Their author, or a moderator, can remove one.

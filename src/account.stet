@@ -3,6 +3,7 @@ import calls { Edit }
 import unicode
 import server/backend { Password, Session, User }
 import ../share/joining { anyone_may_join }
+import ../share/names
 import ./access
 import ./account_mail
 import ./roles { Role }
@@ -11,7 +12,8 @@ import ./state { database, State }
 
 pub type UserName = rows.UserName
 
-pub fn name_of(db: State, user_id: Str) -> Text { db.names.get(user_id) else "" }
+// A name is saved as it was typed, so this is the only way to get one to show to others.
+pub fn name_of(db: State, user_id: Str) -> Text { names.plain(db.names.get(user_id) else "") }
 
 // How someone is shown to others.
 pub data Contributor { key id: Text, name: Text }

@@ -3,6 +3,7 @@ import fields
 import text_search
 import extra/data_table { Query, ServerPage }
 import server/backend { User }
+import ../share/names { both }
 import ../share/voting { Outcome, Pair, Record, Side }
 import ./access
 import ./account { Contributor }
@@ -71,7 +72,7 @@ fn row_for(db: State, pair: NamedPair) -> PairRow {
   PairRow {
     first_id: pair.first.id,
     second_id: pair.second.id,
-    names: "{pair.first.name} and {pair.second.name}",
+    names: both(pair.first.name, pair.second.name),
     agreed: pair.record.agreed,
     disagreed: pair.record.disagreed,
     is_suspended: is_suspended(db, pair.first.id, pair.second.id, pair.record),

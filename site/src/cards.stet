@@ -24,7 +24,7 @@ view CorrectionCard(card: Card) {
     <div>
       <h3><a href="/corrections/{@summary.id}">{@summary.title}</a></h3>
       <small class="muted">
-        "{@summary.passage_title} · {@summary.author.name} · "
+        "{@summary.passage_title} · " <bdi>{@summary.author.name}</bdi> " · "
         if @summary.closed is not none { "closed " }
         <RelativeTime at={@summary.closed?.at else @summary.proposed_at} is_past={true}/>
       </small>

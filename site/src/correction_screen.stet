@@ -23,7 +23,7 @@ view CorrectionScreen(id: Text) at "/corrections/{id}" in Shell {
       <h1>{@summary.title}</h1>
       <p>
         <a href="/passages/{@summary.passage_id}">{@summary.passage_title}</a>
-        " · proposed by {@summary.author.name} "
+        " · proposed by " <bdi>{@summary.author.name}</bdi> " "
         <RelativeTime at={@summary.proposed_at} is_past={true}/>
       </p>
     </hgroup>

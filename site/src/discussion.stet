@@ -3,6 +3,7 @@ import avatar { Avatar }
 import icons { Icon }
 import widgets/dialog
 import widgets/relative_time { RelativeTime }
+import ../../share/names { isolated }
 import ../../src/comments { ShownComment }
 import ./standing { SideBadge }
 
@@ -46,7 +47,7 @@ view CommentRow(correction_id: Str, comment: ShownComment) {
     <Avatar name={comment.author}/>
     <div>
       <div class="row byline">
-        <b>{comment.author}</b>
+        <b><bdi>{comment.author}</bdi></b>
         if comment.side is some(side) { <SideBadge side={side}/> }
         if comment.is_set_aside { <span class="badge">"Not counted"</span> }
         <small class="muted"><RelativeTime at={comment.posted_at} is_past={true}/></small>
@@ -56,7 +57,7 @@ view CommentRow(correction_id: Str, comment: ShownComment) {
     if comment.may_remove {
       <button
         class="ghost icon small"
-        aria-label="Remove {comment.author}'s comment"
+        aria-label="Remove {isolated(comment.author)}'s comment"
         on.click={await remove()}
       >
         <Icon name={icons.trash}/>

@@ -28,7 +28,7 @@ view PassageScreen(
     <hgroup>
       <h1>"{@details.song}: {@details.section}"</h1>
       <p>
-        "{@details.artist} · added by {@passage.author.name} "
+        "{@details.artist} · added by " <bdi>{@passage.author.name}</bdi> " "
         <RelativeTime at={@passage.added_at} is_past={true}/>
       </p>
     </hgroup>

@@ -42,7 +42,8 @@ view PeopleScreen() at "/people" in Shell {
 view PersonRow(person: Person, is_admin: Bool) {
   <li tabindex="-1">
     <div>
-      "{person.name} ({person.email})"
+      <div class="name"><bdi>{person.name}</bdi></div>
+      <small class="address">{person.email}</small>
       <small>
         {person.role.name}
         if person.is_invited { ", invited" }

@@ -1,5 +1,6 @@
 // A ring of people, with a line between each pair of rivals.
 import math { tau }
+import ../../share/names { both, isolated }
 import ../../src/account { Contributor }
 import ../../src/summaries { NamedPair }
 import ./standing { record_text }
@@ -14,7 +15,7 @@ pub view RivalMap(pairs: [NamedPair], my_id: Str) {
     for pair in pairs key (pair.first.id, pair.second.id) {
       (x1, y1) = seat_of(pair.first, @people)
       (x2, y2) = seat_of(pair.second, @people)
-      label = "{pair.first.name} and {pair.second.name} {record_text(pair.record)}"
+      label = "{both(pair.first.name, pair.second.name)} {record_text(pair.record)}"
       <a href="/rivals/{pair.first.id}/{pair.second.id}" aria-label={label} data-tip={label}>
         <line class="reach" x1={x1} y1={y1} x2={x2} y2={y2}/>
         <line
@@ -32,7 +33,7 @@ pub view RivalMap(pairs: [NamedPair], my_id: Str) {
       anchor: Literal = if x > 1.0 { "start" } else if x < -1.0 { "end" } else { "middle" }
       <g class.me={person.id == my_id}>
         <circle class="peg" cx={x} cy={y} r="9"/>
-        <text x={x * 1.16} y={y * 1.18} text-anchor={anchor}>{shortened(person.name)}</text>
+        <text x={x * 1.16} y={y * 1.18} text-anchor={anchor}>{isolated(shortened(person.name))}</text>
       </g>
     }
   </svg>

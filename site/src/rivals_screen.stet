@@ -103,7 +103,7 @@ view Rivalries(overview: Overview) {
           <li>
             <Avatar name={rival.name}/>
             <div>
-              <a href="/rivals/{overview.my_id}/{rival.id}">{rival.name}</a>
+              <a href="/rivals/{overview.my_id}/{rival.id}"><bdi>{rival.name}</bdi></a>
               <small style.white-space="normal">"You {record_text(pair.record)}"</small>
             </div>
           </li>

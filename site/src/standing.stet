@@ -1,5 +1,6 @@
 // How a correction stands, at a glance and in full.
 import icons { Icon }
+import ../../share/names { both, isolated }
 import ../../share/voting { Outcome, Record, Side, Standing }
 import ../../src/corrections { CorrectionPage }
 import ../../src/summaries { Summary }
@@ -100,12 +101,12 @@ view Condition(title: Str, is_met: Bool, children: view()) {
 fn bridge_text(page: CorrectionPage) -> Text {
   (is_open, is_needed) = (page.summary.closed is none, page.summary.standing.needs_bridge)
   if page.summary.bridge is some(pair) {
-    names = "{pair.first.name} and {pair.second.name}"
+    backers = both(pair.first.name, pair.second.name)
     if is_open {
-      return "{names} both back this, though they've {record_text(pair.record)}."
+      return "{backers} both back this, though they've {record_text(pair.record)}."
     }
 
-    return "{names} both backed this, though they had {record_text(pair.record)}."
+    return "{backers} both backed this, though they had {record_text(pair.record)}."
   }
 
   if not is_needed {
@@ -121,7 +122,7 @@ fn bridge_text(page: CorrectionPage) -> Text {
     return "Every pair of rivals includes the author, who can't vote. This has to wait for a new pair."
   }
 
-  names = page.could_bridge.map(person => copy person.name)
+  names = page.could_bridge.map(person => isolated(person.name))
   if names.is_empty() { return "No two of its supporters are rivals yet." }
   "Support from {any_of(names)} would make a pair."
 }

@@ -68,7 +68,7 @@ view Ending(outcome: Outcome, closed: Closed) {
   verb = if outcome == :accepted { "accepted this" } else { "closed this vote" }
 
   <p class="alert ending" class.success={outcome == :accepted}>
-    "{closed.moderator} {verb} on {locale.date_time(closed.at)}."
+    <bdi>{closed.moderator}</bdi> " {verb} on {locale.date_time(closed.at)}."
   </p>
 }
 
@@ -77,7 +77,7 @@ view Voters(label: Str, people: [Contributor]) {
     <h3>{label}</h3>
     if people.is_empty() { <p class="muted">"Nobody"</p> }
     <ul aria-label={label}>
-      for person in people { <li>{person.name}</li> }
+      for person in people { <li><bdi>{person.name}</bdi></li> }
     </ul>
   </div>
 }
@@ -87,7 +87,7 @@ view SetAside(page: CorrectionPage) {
     <h3>"Not counted"</h3>
     <ul aria-label="Not counted">
       for (person, side) in page.set_aside key person.id {
-        <li>"{person.name} ({if side == :support { "for" } else { "against" }})"</li>
+        <li><bdi>{person.name}</bdi> " ({if side == :support { "for" } else { "against" }})"</li>
       }
     </ul>
     <p class="muted">
