@@ -280,7 +280,8 @@ fn Desk.expect_to_show(self, typed: Typed) {
     == bars.map(first_fret)
   expect @tab.count(css("input.changed")) == Int(typed.has_note)
   expect @tab.value("In a few words") == typed.title
-  expect @tab.has_text(css("main"), "corrected since you began") == (revision.before != today)
+  is_as_seen = revision.before.tab == today.tab and revision.before.bar_ids == today.bar_ids
+  expect @tab.has_text(css("main"), "corrected since you began") != is_as_seen
   expect @tab.has_text(css("main"), "is overtaken") == not revision.fits(today)
 }
 
