@@ -1,5 +1,7 @@
 #!/usr/bin/env python3
 """Runs the built server with many voters and the largest tabs, and recounts its rivals."""
+import contextlib
+import http.client
 import itertools
 import json
 import os
@@ -8,7 +10,6 @@ import re
 import subprocess
 import tempfile
 import time
-import urllib.error
 import urllib.request
 import uuid
 from concurrent.futures import ThreadPoolExecutor
@@ -22,7 +23,8 @@ URL = os.environ["URL"]
 
 
 class Client:
-    cookie = ""
+    def __init__(self, address="127.0.0.1"):
+        self.address, self.cookie = address, ""
 
     def call(self, name, /, **arguments):
         headers = {
@@ -31,14 +33,14 @@ class Client:
             "Idempotency-Key": str(uuid.uuid4()),
             "Origin": URL,
         }
-        body = json.dumps(arguments).encode()
-        request = urllib.request.Request(f"{URL}/_calls/{name}", body, headers)
-        try:
-            with urllib.request.urlopen(request, timeout=60) as reply:
-                self.cookie = reply.headers.get("Set-Cookie", self.cookie).split(";")[0]
-                return json.load(reply)
-        except urllib.error.HTTPError as refusal:
-            raise AssertionError(f"{name}: {refusal.code} {refusal.read()}") from None
+        host = URL.removeprefix("http://")
+        connection = http.client.HTTPConnection(host, timeout=60, source_address=(self.address, 0))
+        with contextlib.closing(connection):
+            connection.request("POST", f"/_calls/{name}", json.dumps(arguments).encode(), headers)
+            reply = connection.getresponse()
+            assert reply.status == 200, f"{name}: {reply.status} {reply.read()}"
+            self.cookie = reply.headers.get("Set-Cookie", self.cookie).split(";")[0]
+            return json.load(reply)
 
 
 def wait_for(what, find):
@@ -53,7 +55,8 @@ def wait_for(what, find):
 
 
 def join(number, log_path):
-    client, email = Client(), f"voter{number}@example.com"
+    """Only 600 people can join from one address in an hour, so a crowd comes from several."""
+    client, email = Client(f"127.0.0.{1 + number // 500}"), f"voter{number}@example.com"
     details = {"name": f"Voter {number}", "email": email, "password": PASSWORD}
     client.call("account/join", **details, code=None)
     mail = re.compile(re.escape(email) + r".*?\b(\w{4}-\w{4}-\w{4})\b", re.S)
@@ -139,10 +142,7 @@ def check_removal(admin, voters):
     assert admin.call("board/get", shelf="open", cursor=None) == board
 
 
-def check(log_path):
-    wait_for("the server", lambda: urllib.request.urlopen(f"{URL}/healthz"))
-    admin = Client()
-    admin.call("account/sign_in", email="admin@example.com", password=PASSWORD)
+def check(log_path, admin):
     with ThreadPoolExecutor(2) as pool:
         voters = list(pool.map(lambda number: join(number, log_path), range(VOTERS)))
 
@@ -182,16 +182,27 @@ def check(log_path):
     timed(admin, "verdicts/close", seen=page["summary"]["verdict"])
 
 
-with tempfile.TemporaryDirectory() as folder, open(f"{folder}/log", "w") as log:
+@contextlib.contextmanager
+def serving(folder):
+    """Runs the server on the data in this folder, and gives its log's path and a signed-in admin."""
     settings = os.environ | {
         "DATA": f"{folder}/data",
         "SMTP": "log",
         "ADMIN_EMAIL": "admin@example.com",
         "ADMIN_PASSWORD": PASSWORD,
     }
-    server = subprocess.Popen([os.environ["PROGRAM"]], env=settings, stdout=log, stderr=log)
-    try:
-        check(log.name)
-    finally:
-        server.terminate()
-        server.wait()
+    with open(f"{folder}/log", "w") as log:
+        server = subprocess.Popen([os.environ["PROGRAM"]], env=settings, stdout=log, stderr=log)
+        try:
+            wait_for("the server", lambda: urllib.request.urlopen(f"{URL}/healthz"))
+            admin = Client()
+            admin.call("account/sign_in", email="admin@example.com", password=PASSWORD)
+            yield log.name, admin
+        finally:
+            server.terminate()
+            server.wait()
+
+
+if __name__ == "__main__":
+    with tempfile.TemporaryDirectory() as folder, serving(folder) as (log_path, admin):
+        check(log_path, admin)
