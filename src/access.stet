@@ -3,7 +3,7 @@
 import calls
 import server/backend { User }
 import server/store
-import ../share/voting { Pair, Record }
+import ../share/voting { Record }
 import ./limits { Addition }
 import ./roles { Role }
 import ./rows { Comment, Correction, Passage }
@@ -192,10 +192,6 @@ pub fn comment_to_remove(db: State, user: User, correction_id: Str, id: Str) -> 
 }
 
 // ## Pairs
-
-pub fn pairs(db: State, _reader: User) -> List<Pair> {
-  db.records.all().to_list().map((((first, second), record)) => Pair { first, second, record })
-}
 
 // The two ids may come in either order.
 pub fn record(db: State, _reader: User, one_id: Str, other_id: Str) -> Record {

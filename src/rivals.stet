@@ -17,14 +17,16 @@ pub data Overview { my_id: Text, count: Int, fiercest: List<NamedPair>, mine: Li
 
 const max_drawn_pairs = 12
 
-export query overview(user: User, db: State) -> Overview {
+export query overview(user: User, db: State) -> Overview { overview_for(db, user.id) }
+
+fn overview_for(db: State, my_id: Str) -> Overview {
   rivals = records.rivals(db).sorted_by(pair => -pair.record.margin())
   drawn = rivals[..min(rivals.size, max_drawn_pairs)]
   Overview {
-    my_id: user.id,
+    my_id,
     count: rivals.size,
     fiercest: drawn.map(pair => summaries.named_pair(db, pair)),
-    mine: rivals.filter(pair => pair.has(user.id)).map(pair => summaries.named_pair(db, pair)),
+    mine: rivals.filter(pair => pair.has(my_id)).map(pair => summaries.named_pair(db, pair)),
   }
 }
 
@@ -48,9 +50,16 @@ fn PairRow.record(self) -> Record { Record { agreed: @agreed, disagreed: @disagr
 
 // Every pair who have shared a closed vote. Their number grows as the square of the voters', so the
 // page gets them a few at a time.
-export query pairs(user: User, db: State, query: Query) -> ServerPage<PairRow> {
+export query pairs(_: User, db: State, query: Query) -> ServerPage<PairRow> {
+  page_of_pairs(db, query)
+}
+
+fn page_of_pairs(db: State, query: Query) -> ServerPage<PairRow> {
   words = query.search_words()
-  var found = access.pairs(db, user).map(pair => row_for(db, summaries.named_pair(db, pair)))
+  all = db.records.all()
+    .to_list()
+    .map((((first, second), record)) => Pair { first, second, record })
+  var found = all.map(pair => row_for(db, summaries.named_pair(db, pair)))
   found.retain(row => words.all(word => text_search.contains(row.names, word)))
   found.sort_by(row => text_search.fold(row.names))
 

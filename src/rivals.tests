@@ -1,3 +1,4 @@
+import tasks
 import test_tabs { css, wait }
 import server/scenarios
 import ./account { joined, signed_in }
@@ -92,4 +93,121 @@ test "no screen calls a disabled person a rival, though their records stay" {
     wait(2s)
     expect tab.texts(css(".pair-badge")) == ["Rivals"]
   })
+}
+
+// ## Any site, and a large one
+
+// Some of these are alike, or sort differently once case, accents or what follows them counts.
+const some_names: [Str] = ["Ann", "ann", "Ann Adams", "Ånn", "Bo", "Sandy", "Émile", "Zed"]
+
+type Choice = Int where 0 <= it < 8
+data Member { name: Choice, is_disabled: Bool }
+data Meeting { one: Choice, other: Choice, agreed: Choice, disagreed: Choice }
+
+fn site_of(members: [Member], meetings: [Meeting]) -> State {
+  var db = State {}
+  for i, member in members {
+    db.names.put("m{i}", some_names[member.name])
+    if member.is_disabled { db.disabled.put("m{i}", ()) }
+  }
+
+  for it in meetings {
+    if it.one == it.other { continue }
+    ids = (Text("m{min(it.one, it.other)}"), Text("m{max(it.one, it.other)}"))
+    db.records.put(ids, Record { agreed: it.agreed, disagreed: it.disagreed })
+  }
+
+  db
+}
+
+// Writes out every row, and then searches and sorts those.
+fn plain_page(db: State, query: Query) -> ServerPage<PairRow> {
+  var rows = db.records.all().to_list().map((((one, other), record)) => {
+    people = account.by_name(db, [one, other])
+    is_rivalry = record.agreed + record.disagreed >= 5 and record.disagreed > record.agreed
+    PairRow {
+      first_id: people[0].id,
+      second_id: people[1].id,
+      names: "{people[0].name} and {people[1].name}",
+      agreed: record.agreed,
+      disagreed: record.disagreed,
+      is_suspended: is_rivalry and (db.disabled.has(one) or db.disabled.has(other)),
+    }
+  })
+
+  rows.retain(row => query.search_words().all(word => text_search.contains(row.names, word)))
+  rows.sort_by(row => text_search.fold(row.names))
+  order = query.order("standing")
+  match order.field {
+    "agreed" => rows.sort_by(row => row.agreed)
+    "disagreed" => rows.sort_by(row => row.disagreed)
+    "standing" => rows.sort_by(row => {
+      is_rivalry = row.agreed + row.disagreed >= 5 and row.disagreed > row.agreed
+      (not is_rivalry, row.is_suspended, Int(row.agreed) - row.disagreed)
+    })
+    else => {}
+  }
+
+  if order.is_descending { rows.reverse() }
+  query.page_of(rows)
+}
+
+test "a page of pairs is what writing out every row would give" (
+  members: [Member; 8],
+  meetings: [Meeting; 24],
+  choices: (Choice, Choice, Choice, Choice),
+) {
+  searches: [Str] = ["", "", "", "ann", "AND", "bo an", "emile zed", "nobody"]
+  sorts: [Str] = ["", "-standing", "names", "-names", "agreed", "disagreed", "-disagreed", "odd"]
+  query = Query {
+    search: searches[choices.0],
+    sort: sorts[choices.1],
+    page: choices.2,
+    page_size: 3 * choices.3,
+  }
+
+  db = site_of(members, meetings)
+  expect page_of_pairs(db, query) == plain_page(db, query)
+}
+
+test "the overview has the rivals that decide votes, with the fiercest first" (
+  members: [Member; 8],
+  meetings: [Meeting; 60],
+) {
+  db = site_of(members, meetings)
+  all = records.rivals(db).sorted_by(pair => -pair.record.margin())
+  expect overview_for(db, "m3") == Overview {
+    my_id: "m3",
+    count: all.size,
+    fiercest: all[..min(all.size, 12)].map(pair => summaries.named_pair(db, pair)),
+    mine: all.filter(pair => pair.has("m3")).map(pair => summaries.named_pair(db, pair)),
+  }
+}
+
+// Everyone is everyone's rival, and has an id and a name as long as real ones.
+fn crowd(size: Int) -> State {
+  var db = State {}
+  ids = List.filled_by(size, i => Text("m{i.zero_pad(32)}"))
+  for i, id in ids {
+    db.names.put(id, "A contributor with a long name, number {i}")
+    for other in ids[..i] {
+      db.records.put((copy other, copy id), Record { agreed: i % 3, disagreed: 5 + i % 7 })
+    }
+  }
+
+  db
+}
+
+// A request may have 256 MiB, so 80 bytes for each pair is enough for three million of them.
+test "the table takes little memory for each pair, and the overview next to none" {
+  set_time_limit(2m)
+  (db, count) = (crowd(400), 400 * 399 / 2)
+  for query in [Query {}, Query { sort: "-names", page: 9999 }, Query { search: "long" }] {
+    table = tasks.Limits { memory: 80 * count }
+    expect tasks.isolated(limits: table, () => page_of_pairs(db, query)).total == count
+  }
+
+  overview = tasks.Limits { memory: 10 * count }
+  expect tasks.isolated(limits: overview, () => overview_for(db, "m{"0".repeat(32)}")).count
+    == count
 }
