@@ -60,6 +60,9 @@ Pasting never changes Time.
   removed or withdrawn doesn't count. Voting has no limit, and nor do moderators.
 - A vote can have about 1,000 voters. Closing it updates every pair of them, and with 1,500 that
   needs more memory than a request may have, so the vote can't be closed.
+- Rivals lists up to 3 million pairs. With more, a sentence takes the table's place, and the map and
+  "Your rivals" still show. The largest table that was tried had 2.94 million pairs, of whom 498,000 were
+  rivals, and a page of it took about a second. The largest site that was tried had 4.1 million pairs.
 - A correction may remove a passage's last note, though a new passage needs one.
 - Nothing stops one person from making themselves a pair of rivals, with two addresses such as ann+1@
   and ann+2@, apart from votes being public. Disabling either suspends the rivalry, and sets aside
@@ -188,10 +191,12 @@ For any passage:
 - The parts of pasting that are named above, and that an ordinary tab which isn't a copy is accepted.
   Those tests draw tabs in many layouts, but telling a string from a title or a divider goes by its
   looks.
-- Size: test/large_site.py runs 60 voters, and the rest was measured by hand. Closing a vote took
+- Size: test/large_site.py runs 60 voters, and test/many_pairs.py searches, sorts and pages 738,000
+  pairs, in about 0.25 s each time. The rest was measured by hand. Closing a vote took
   about 0.2 s with 300 voters and 2 s with 1,000. The first screen's query took 0.1 s with 20,000 open
   corrections. Removing a correction took 0.4 s with 300 votes and 60,000 long comments. The library is
-  sent whole. REVIEWS.md has sizes at which the first screen is slow, and Rivals doesn't open.
+  sent whole. REVIEWS.md has sizes at which the first screen is slow, and Passages and a pair's
+  screen don't open.
 
 ## Reading the code
 - share/ has the rules as plain functions. Start with voting.stet, and then revision.stet for what a

@@ -198,13 +198,18 @@ fn crowd(size: Int) -> State {
   db
 }
 
+test "a table of too many pairs isn't sent" {
+  expect page_of_pairs(crowd(4), Query {}, most: 6)?.total == 6
+  expect page_of_pairs(crowd(4), Query {}, most: 5) is none
+}
+
 // A request may have 256 MiB, so 80 bytes for each pair is enough for three million of them.
 test "the table takes little memory for each pair, and the overview next to none" {
   set_time_limit(2m)
   (db, count) = (crowd(400), 400 * 399 / 2)
   for query in [Query {}, Query { sort: "-names", page: 9999 }, Query { search: "long" }] {
     table = tasks.Limits { memory: 80 * count }
-    expect tasks.isolated(limits: table, () => page_of_pairs(db, query)).total == count
+    expect tasks.isolated(limits: table, () => page_of_pairs(db, query))?.total == count
   }
 
   overview = tasks.Limits { memory: 10 * count }

@@ -39,13 +39,13 @@ view RivalsScreen(
     data_table.column("standing", "Standing"),
   ]
   live table = data_table.table(
-    @found.rows,
+    @found?.rows,
     row => "{row.first_id} {row.second_id}",
     @columns,
     @query,
     default_sort: "standing",
-    server_total: @found.total,
-    is_loading: @found.query != @query,
+    server_total: @found?.total,
+    is_loading: @found?.query != @query,
     on.query: (@search, @filter, @sort, @page, @page_size) = value.parts(),
   )
 
@@ -66,18 +66,24 @@ view RivalsScreen(
     <Rivalries overview={@overview}/>
   }
   <h2>"Every pair"</h2>
-  <DataTable table={@table} label="Pairs" empty="No pair has shared a closed vote.">
-    view cell(row, field) {
-      match field {
-        "names" => <a class="row-link" href="/rivals/{row.first_id}/{row.second_id}">{row.names}</a>
-        "standing" => <PairBadge
-          record={Record { agreed: row.agreed, disagreed: row.disagreed }}
-          is_suspended={row.is_suspended}
-        />
-        else => "{@table.cell_text(row, field)}"
+  if @found is none {
+    <p class="empty">"There are too many pairs to list."</p>
+  } else {
+    <DataTable table={@table} label="Pairs" empty="No pair has shared a closed vote.">
+      view cell(row, field) {
+        match field {
+          "names" => <a class="row-link" href="/rivals/{row.first_id}/{row.second_id}">
+            {row.names}
+          </a>
+          "standing" => <PairBadge
+            record={Record { agreed: row.agreed, disagreed: row.disagreed }}
+            is_suspended={row.is_suspended}
+          />
+          else => "{@table.cell_text(row, field)}"
+        }
       }
-    }
-  </DataTable>
+    </DataTable>
+  }
 }
 
 view Rivalries(overview: Overview) {

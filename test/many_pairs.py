@@ -1,19 +1,15 @@
 #!/usr/bin/env python3
 """Fills the built server with about 740,000 pairs, and checks Rivals against a recount.
 
-    stet build && PROGRAM=tmp/main PORT=8099 URL=http://127.0.0.1:8099 slow/many_pairs.py
-
 PEOPLE, VOTES and VOTERS_EACH choose another size.
 """
 import collections
 import itertools
 import os
 import random
-import sys
 import tempfile
 from concurrent.futures import ThreadPoolExecutor
 
-sys.path.insert(0, os.path.join(os.path.dirname(__file__), "..", "test"))
 from large_site import hold_vote, join, serving, timed
 
 PEOPLE = int(os.environ.get("PEOPLE", 1500))
@@ -58,6 +54,9 @@ def check_overview(people, pairs):
 
 
 def check_table(reader, pairs):
+    if len(pairs) > 3_000_000:
+        assert timed(reader, "rivals/pairs", query={}) is None
+        return
     usual = sorted(pairs, key=lambda pair: (not is_rivalry(pair), pair.agreed - pair.disagreed))
     for page in [1, 2, (len(pairs) + 24) // 25]:
         expect_page(reader, usual, page)
