@@ -122,3 +122,21 @@ test "a phone shows the bar that changes, and the vote buttons, without scrollin
     expect tab.is_visible("Play as it stands") and tab.is_visible("Play as proposed")
   })
 }
+
+test "a bend isn't called the same pitches, in the form, while it's open or once it's closed" {
+  set_time_limit(2m)
+  play(() => {
+    (admin, ann) = (signed_in("admin"), joined("ann"))
+    tab = ann.open_tab("/passages/{add_riff(ann, [7])}/correct")
+    tab.type("Bar 1, step 1, string 1", "7~")
+    expect tab.texts(css("summary")) == ["1 change: the same pitches, played another way"]
+    tab.type("Bar 1, step 1, string 1", "7b")
+    expect tab.texts(css("summary")) == ["1 change"]
+    tab.type("In a few words", "It's bent")
+    tab.click("Put it to a vote")
+    expect tab.texts(css("h1, summary")) == ["It's bent", "1 change"]
+    _ = accept(admin, tab.address().trim_prefix("/corrections/"))
+    tab.reload()
+    expect tab.texts(css(".status-badge, summary")) == ["Accepted", "1 change"]
+  })
+}

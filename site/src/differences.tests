@@ -46,3 +46,30 @@ expect not keeps_pitches(planned(edition_of([5, 5]), "= -"))
 expect count(:four_four, 5) == "the “and” of 3"
 expect count(:four_four_fine, 5) == "the “e” of 2"
 expect count(:six_eight, 5) == "the “a” of 2"
+
+// ## Bends
+
+// Each text has the notes of one chord, from the top string down, with - for a silent string.
+fn rewriting(before: Str, after: Str) -> Revision {
+  Revision.in_place(Edition.first(chord(before)), chord(after))
+}
+
+fn chord(notes: Str) -> Tab {
+  var bar = Bar.silent(:four_four)
+  for string, text in notes.words().list() { bar.steps[0][string] = tab_text.read_note(text) }
+  Tab { setup: Setup {}, bars: [bar] }
+}
+
+test "a bent note only matches a bent note that starts from the same pitch" {
+  (before, after, changes, is_same) = each(
+    ("7", "7b", 1, false),
+    ("7b", "7", 1, false),
+    ("7b", "9", 1, false),
+    ("7", "7~", 1, true),
+    ("7b", "- 12b", 2, true),
+    ("7b", "- 12", 2, false),
+    ("7b 8", "7 8b", 2, false),
+  )
+  revision = rewriting(before, after)
+  expect describe(revision).size == changes and keeps_pitches(revision) == is_same
+}
