@@ -1,6 +1,6 @@
 import ../../share/edition { Edition }
 import ../../share/revision { edition_of, planned, revision_of }
-import ../../share/tab { on_steps, riff }
+import ../../share/tab { Capo, Technique, on_steps, riff }
 import ./score
 
 // Moves the open top string to this fret of the B string.
@@ -72,4 +72,44 @@ test "a bent note only matches a bent note that starts from the same pitch" {
   )
   revision = rewriting(before, after)
   expect describe(revision).size == changes and keeps_pitches(revision) == is_same
+}
+
+// There are few pitches and two steps, so two versions often have the same ones.
+data Voice { is_high: Bool, is_late: Bool }
+type Voices = List<(Voice, Technique, Technique)> where it.size <= 3
+
+// Puts each voice on a string of its own, from `first_string` down.
+fn arranged(voices: [(Voice, Technique)], first_string: Int, capo: Capo) -> Tab {
+  setup = Setup { capo }
+  var bar = Bar.silent(:four_four)
+  for i, (voice, technique) in voices {
+    string = first_string + i
+    fret = (if voice.is_high { 69 } else { 67 }) - setup.pitch_of(string, Note { fret: 0 })
+    note = Note { fret: if technique == :muted { 0 } else { fret }, technique }
+    bar.steps[Int(voice.is_late)][string] = note
+  }
+
+  Tab { setup, bars: [bar] }
+}
+
+// Returns when each note is played, and the pitches that it starts from and is bent to.
+fn as_played(tab: Tab) -> List<(Int, Int, Int)> {
+  heard = score.plucks(tab).map(pluck => match pluck.technique {
+    :muted => (pluck.start, 0, 0)
+    :bend => (pluck.start, pluck.pitch, pluck.pitch + 2)
+    else => (pluck.start, pluck.pitch, pluck.pitch)
+  })
+
+  heard.sorted()
+}
+
+test "versions have the same pitches just when each is played, and bent, alike" (
+  voices: Voices,
+  is_moved: Bool,
+  has_capo: Bool,
+) {
+  before = arranged(voices.map(it => (it.0, it.1)), 0, 0)
+  after = arranged(voices.map(it => (it.0, it.2)).reversed(), Int(is_moved), 2 * Int(has_capo))
+  expect keeps_pitches(Revision.in_place(Edition.first(before), after))
+    == (as_played(before) == as_played(after))
 }
