@@ -31,6 +31,7 @@ Votes:
 - A removal leaves nothing of that correction behind, and changes no tab and no other correction.
 - Only a moderator closes a vote. Moderators may vote too, and may close the vote on their own
   correction. Each closed vote shows who closed it.
+- "The same pitches" is never said of versions that bend different pitches.
 - A closed vote never changes, whoever is disabled or enabled afterwards, and is never removed. It shows
   the same two versions, bar numbers and count for good, whatever happens to its passage.
 
@@ -89,7 +90,9 @@ Pasting:
 - A bar that only moved isn't marked, and nor is a note that Time alone moved. That goes by the two
   versions' times, so notes that end up elsewhere by way of a third time are marked.
 - A removed bar has its number from before the correction, and an inserted one its number after it.
-- Two versions have "the same pitches" if those sound at the same moments, and both last as long.
+- Two versions have "the same pitches" if those sound at the same moments, and both last as long. A bent
+  note matches only a bent note that starts from the same pitch, and a muted one only a muted one.
+  Other marks make no difference.
 - Whoever added a passage, or a moderator, can always change its tempo, and can remove it while it
   has no corrections.
 - Something stops counting toward a daily limit exactly 24 hours after it was added. One too many is

@@ -82,9 +82,12 @@ fn keeps_pitches(revision: Revision) -> Bool {
   sounds(revision.before.tab) == sounds(revision.after)
 }
 
-// Returns the pitches that begin at each twelfth of a beat, which suits the steps of every time.
-fn sounds(tab: Tab) -> List<List<Int>> {
-  var ticks = List<List<Int>>()
+// The pitch that a note starts from, and whether it's bent from there.
+type Sound = (Int, Bool)
+
+// Returns the sounds that begin at each twelfth of a beat, which suits the steps of every time.
+fn sounds(tab: Tab) -> List<List<Sound>> {
+  var ticks = List<List<Sound>>()
   for bar in tab.bars {
     for step in bar.steps {
       ticks.push(pitches(tab.setup, step))
@@ -96,11 +99,12 @@ fn sounds(tab: Tab) -> List<List<Int>> {
 }
 
 // A muted string is a sound with no pitch, which is written as 0.
-fn pitches(setup: Setup, step: Step) -> List<Int> {
-  var found = List<Int>()
+fn pitches(setup: Setup, step: Step) -> List<Sound> {
+  var found = List<Sound>()
   for string, cell in step {
     note = cell else continue
-    found.push(if note.technique == :muted { 0 } else { setup.pitch_of(string, note) })
+    pitch = if note.technique == :muted { 0 } else { setup.pitch_of(string, note) }
+    found.push((pitch, note.technique == :bend))
   }
 
   found.sorted()
