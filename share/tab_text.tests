@@ -167,6 +167,33 @@ test "a line needn't have a | before its first bar" {
     == ["2:0:0 2:1:1 2:2:0 2:3:2 2:4:3", "2:0:3 2:1:0 2:2:0 2:3:0 2:4:2 2:5:3"]
 }
 
+const open_d = """
+  D---0---5---7---|
+  A---0---5---7---|
+  F#--0---5---7---|
+  D---0---5---7---|
+  A---0---5---7---|
+  D---0---5---7---|
+  """
+
+fn barre(fret: Fret) -> tab.Step { [some(Note { fret }); 6] }
+
+fn chords_in(bar: Bar) -> List<tab.Step> {
+  bar.steps.filter(step => step.any(note => note is not none))
+}
+
+test "a chord in one column stays whole, though one string has a longer name" {
+  pasted = read(open_d.replace("F#", each("F#", "Gb", "F♯")).replace("|", each("|", "")), Setup {})
+  expect pasted.setup.tuning == :open_d
+  expect pasted.bars.map(chords_in) == [[barre(0), barre(5), barre(7)]]
+}
+
+test "lines of different lengths are each read from the end of their name" {
+  ragged = open_d.replace("D-", "D").replace("A-", "A").replace("|", each("|", ""))
+  steps = read(ragged, Setup {}).bars[0].steps
+  expect [steps[1], steps[3], steps[5]] == [barre(0), barre(5), barre(7)]
+}
+
 test "a row with no | at all, and a bar with no dash in it, are bars too" {
   first = row_of("e B G D A E", "|", ["--0-----|"; 6])
   second = row_of("e B G D A E", "", [each("3-------", "|3~~~~~~~|"); 6])
