@@ -756,6 +756,41 @@ test "the names alone settle the tuning, and they change no capo or time" (
   }
 }
 
+// The ways of filling the four columns that come before the music.
+type Lead = dashes | spaces | space_and_dashes | colon_and_dashes | colon_and_spaces | indented
+
+fn Lead.text(self, name: Str) -> Text {
+  room = 4 - name.char_count()
+  match self {
+    :dashes => "{name}{"-".repeat(room)}"
+    :spaces => "{name}{" ".repeat(room)}"
+    :space_and_dashes => "{name} {"-".repeat(room - 1)}"
+    :colon_and_dashes => "{name}:{"-".repeat(room - 1)}"
+    :colon_and_spaces => "{name}:{" ".repeat(room - 1)}"
+    :indented => "{" ".repeat(room)}{name}"
+  }
+}
+
+test "in a row that's lined up, each column is one chord, whatever comes before the music" (
+  tuning: Tuning,
+  uses_flats: Bool,
+  leads: [Lead; 6],
+  columns: [[Digit?; 6]; 4],
+  closing: Closing,
+  remarks: [Remark; 6],
+) {
+  names =
+    spelling(tuning, uses_flats).replace("#", each("#", "♯")).words().map(it => Text(it)).list()
+  lines = List.filled_by(6, string => {
+    music = columns.map(chord => "{chord[string].map(fret => Text("{fret}")) else "-"}---").join("")
+    "{leads[string].text(names[string])}{music}{closing.text}{remarks[string].text}"
+  })
+
+  drawn = columns.map(chord => chord.map(fret => fret.map(it => Note { fret: it })))
+  played = chords_in(read(lines.join("\n"), Setup {}).bars[0])
+  expect played.map(step => step.list()) == drawn.filter(chord => chord.any(it => it is not none))
+}
+
 // ## Marks as people write them
 
 // In the pattern, F is the fret that's played, T is where a bend goes, and Z is its size.
