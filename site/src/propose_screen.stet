@@ -41,9 +41,9 @@ fn begin_from(edit draft: Draft<NewCorrection>, edition: Edition) {
 view ProposeScreen(id: Text) at "/passages/{id}/correct" in Shell {
   live passage = await Server.passages.get(id)
 
-  // The device keeps a draft as the form's preset and the changes to it. A form that's been typed in
-  // ignores a new preset, even once the typing is undone, but the device doesn't. So the preset is
-  // held from the first change until the form is reset.
+  // The device keeps a draft as the form's preset and the changes to it. A form that's been typed
+  // in ignores a new preset, even once the typing is undone, but the device doesn't. So the preset
+  // is held from the first change until the form is reset.
   var held: Edition? = none
   live start = @held else @passage.edition
   var draft = Draft<NewCorrection>.blank().preset((edit new) => begin_from(edit new, @start))
@@ -170,7 +170,7 @@ view ProposeScreen(id: Text) at "/passages/{id}/correct" in Shell {
       router.push("/corrections/{correction_id}")
     }
   >
-    <div style.display="contents" on.click={follow_if_discarded()}>
+    <div role="presentation" style.display="contents" on.click={follow_if_discarded()}>
       <drafts.Autosave name="revision"/>
     </div>
     if @is_carried_on {

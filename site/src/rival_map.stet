@@ -33,7 +33,9 @@ pub view RivalMap(pairs: [NamedPair], my_id: Str) {
       anchor: Literal = if x > 1.0 { "start" } else if x < -1.0 { "end" } else { "middle" }
       <g class.me={person.id == my_id}>
         <circle class="peg" cx={x} cy={y} r="9"/>
-        <text x={x * 1.16} y={y * 1.18} text-anchor={anchor}>{isolated(shortened(person.name))}</text>
+        <text x={x * 1.16} y={y * 1.18} text-anchor={anchor}>
+          {isolated(shortened(person.name))}
+        </text>
       </g>
     }
   </svg>
