@@ -99,6 +99,8 @@ Pasting:
   refused with the reason, and what was typed stays in the form.
 - A pasted `Capo 0` takes the capo off. `Capo: 2` and `Capo 2nd fret` are skipped like any title.
 - A pasted bar of only words is refused if it's between two other bars, even those of other rows.
+- A pasted row with no | is lined up if its lines end in one column, either with their remarks or
+  without them.
 - In a pasted tab, a note under either digit of a two-digit fret joins that chord. If a string has a
   note under each digit, the second comes after the chord.
 - An unsaved passage or correction stays on the device, for that account, until it's saved or

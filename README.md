@@ -25,6 +25,9 @@ isn't written out. With no | after the last bar, a remark has to follow a space 
 its numbers are read as notes. Text has no exact rhythm, so each note goes on the step nearest to its
 place.
 
+When a row's six lines reach their first | in the same column, or have none and end in the same column,
+notes drawn in one column are one chord, however long the strings' names are.
+
 | Mark, in either case | It's read as |
 |-|-|
 | `7`, `(7)` | A picked note |
@@ -78,6 +81,9 @@ Pasting never changes Time.
   button that removes it. 16,000 comments of 2,000 emoji can be sent, but 18,000 can't.
 
 In a paste:
+- In a row whose lines don't reach their first |, or their end, in one column, each line is read from
+  the end of its own name. So a longer name, such as F#, can split that row's chords with no warning.
+  Any bar after a | is read from its own line's |, and a tab character counts as one column.
 - `pb1/2` gives no note, and `7b1 1/2` and `pb7(1/2)` gain a 1 and a slide to 2.
 - With no | after it, `--3-- 5↑` loses its 5, which looks like a remark.
 - `03` and `00` are one note each, since some tabs pad their frets.
@@ -147,7 +153,7 @@ Reading any text ends with a tab or a reason for refusing it, and never changes 
   has a dash arrives as a bar, in order. Such a line can lose only three things: a start with no dash
   or digit, such as its name; one sign before its first |; and a remark at its end. A remark follows a
   space and has no dash or |. It's a count such as `x2`, or its first word has a colon, a sign outside
-  ASCII or a letter that isn't a mark.
+  ASCII or a letter that isn't a mark. It can gain only dashes at its start, which line it up.
 - In each bar, each string plays the notes that were found on its line, in order, and no others. A
   number that follows a dash is found as that fret, and an x as a muted note. Three digits are never
   taken for one note.
