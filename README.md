@@ -77,6 +77,11 @@ Pasting never changes Time.
   shows that afterwards.
 - A removed correction stays in older backups, and for a while in the store's log. A refusal that
   quoted its title is also kept briefly, in case that request is sent again.
+- Only people's names are kept from changing the direction of the text around them. A song or a title
+  can still do that to the rest of its line, apart from any name there.
+- An earlier release could store an unsaved correction against the wrong tab, if its author undid all
+  their typing as its passage was corrected. Such a draft doesn't say what it was written for, so it
+  still comes back wrong, and may fail to send, until Start over or Discard.
 - A correction's comments are sent whole. With too many, its page won't open, and that page has the
   button that removes it. 16,000 comments of 2,000 emoji can be sent, but 18,000 can't.
 
@@ -188,10 +193,13 @@ For any passage:
   win over. So are typing in the editor, that Insert and Remove act on the right bar, keeping an
   unsaved tab or a refused form, and that the Copy and Paste buttons use the proved functions. The
   pitches and timing of playback are tested, but not how it sounds.
+- That an unsaved correction comes back on the tab that it was written for. That test draws runs of
+  typing, undoing, reloading and other people's corrections.
+- That each row under People shows its own address, and that no name changes the text around it.
 - Who is offered Withdraw or Remove, the number of votes in the question, and that a removed correction
   leaves every list and count.
 - Where a change of Time puts each note, which bars and notes are marked, and the words for what a
-  correction changes and why it's overtaken.
+  correction changes and why it's overtaken, including "the same pitches".
 - That passages, votes and unsaved corrections from before bars could move carry on. The tests write
   those as that release did, and its own build's were tried by hand.
 - The parts of pasting that are named above, and that an ordinary tab which isn't a copy is accepted.

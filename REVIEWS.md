@@ -1,5 +1,7 @@
 # Reviews
 
+Bugs 1, 2, 3, 5 and 6 have since been fixed. Bugs 4 and 7 are open.
+
 ## 2027-01-09, at 77af5a6
 Four bugs, and none of them in voting, closing or removal.
 
