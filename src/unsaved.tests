@@ -1,4 +1,5 @@
 // An unsaved correction comes back as its author left it.
+import random
 import test_tabs { BrowserTab, css }
 import server/scenarios { TestClient, wait }
 import ../share/edition { Edition }
@@ -285,10 +286,23 @@ fn Desk.expect_to_show(self, typed: Typed) {
   expect @tab.has_text(css("main"), "is overtaken") == not revision.fits(today)
 }
 
-test "whatever is typed, undone and accepted, a draft keeps the tab that it was written for" (
-  steps: [Step; 24],
-) {
+fn drawn_steps(seed: Int) -> List<Step> {
+  var dice = random.new(seed)
+  List.filled_by(24, _ => match dice.below(10) {
+    0 => Step.type_note
+    1 => Step.insert_bar
+    2 => Step.give_title
+    3 => Step.discard
+    4 | 5 => Step.undo(Undoing.all[dice.below(Undoing.all.size)])
+    6 | 7 => Step.other_accepted(Rewrite.all[dice.below(Rewrite.all.size)])
+    else => Step.come_back(Return.all[dice.below(Return.all.size)])
+  })
+}
+
+// A run takes several seconds, so this has 20 seeds where generated steps would get 200 runs.
+test "whatever is typed, undone and accepted, a draft keeps the tab that it was written for" {
   set_time_limit(3m)
+  steps = drawn_steps(each(0..20))
   play(() => {
     var desk = Desk(), typed = Typed {}
     for step in steps {
