@@ -188,6 +188,21 @@ test "a chord in one column stays whole, though one string has a longer name" {
   expect pasted.bars.map(chords_in) == [[barre(0), barre(5), barre(7)]]
 }
 
+test "a lined-up row keeps its chords with a capo line, a second bar and a remark" {
+  text = """
+    Capo 2
+    D---0---5---|7-------| x2
+    A---0---5---|7-------|
+    F#--0---5---|7-------|
+    D---0---5---|7-------|
+    A---0---5---|7-------|
+    D---0---5---|7-------|
+    """
+  var bars = List.filled(2, Bar.silent(:four_four))
+  (bars[0].steps[2], bars[0].steps[5], bars[1].steps[0]) = (barre(0), barre(5), barre(7))
+  expect read(text, Setup {}) == Tab { setup: Setup { tuning: :open_d, capo: 2 }, bars }
+}
+
 test "lines of different lengths are each read from the end of their name" {
   ragged = open_d.replace("D-", "D").replace("A-", "A").replace("|", each("|", ""))
   steps = read(ragged, Setup {}).bars[0].steps
@@ -282,6 +297,11 @@ test "a bar of only words is refused in any row's middle or end, on one line or 
   plain = row_of("e B G D A E", "|", ["--0--|"; 6])
   row = row_of("e B G D A E", "|", lines.map(line => line[..]))
   expect bars_in("{plain}\n{row}\n{plain}") fails e and e.reason == wordy_reason
+}
+
+test "a row with both a bar of words and a bar of % is refused for the %" {
+  expect bars_in(row_of("e B G D A E", "|", ["--3--| rest |  %  |--5--|"; 6])) fails e
+    and e.reason == blank_reason
 }
 
 test "an x in a word doesn't make a bar of words a muted note" {

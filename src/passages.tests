@@ -94,6 +94,27 @@ test "a contributor types a passage, and is told of a mistake in it" with scenar
   })
 }
 
+test "in a new passage, Time and Length hide notes, and don't move or clear them"
+    with scenarios, test_tabs {
+  set_time_limit(2m)
+  play(() => {
+    tab = joined("ann").open_tab("/new-passage")
+    cells: [Str] = ["Bar 1, step 1, string 1", "Bar 1, step 8, string 1", "Bar 2, step 1, string 1"]
+    for i, fret in ["3", "5", "7"] { tab.type(cells[i], fret) }
+    tab.type("Time", "4/4 in sixteenths")
+    expect cells.map(cell => tab.value(cell)) == ["3", "5", "7"]
+
+    tab.type("Time", "3/4")
+    tab.type("Length", "1 bar")
+    expect tab.value(cells[0]) == "3" and tab.count(css("input.filled")) == 1
+
+    tab.type("Time", "4/4 in eighths")
+    tab.type("Length", "2 bars")
+    expect cells.map(cell => tab.value(cell)) == ["3", "5", "7"]
+    expect tab.count(css("input.filled")) == 3
+  })
+}
+
 test "a passage that's being typed comes back after a reload" with scenarios, test_tabs {
   set_time_limit(2m)
   play(() => {

@@ -95,6 +95,30 @@ test "no screen calls a disabled person a rival, though their records stay" {
   })
 }
 
+test "the map has the fiercest 12 rivalries, and the table has 25 pairs to a page" {
+  set_time_limit(3m)
+  play(() => {
+    admin = signed_in("admin")
+    (a_side, b_side) = (["a1", "a2", "a3", "a4"].map(joined), ["b1", "b2", "b3", "b4"].map(joined))
+    for _ in 0..5 { _ = settle(admin, open_vote(admin, a_side, b_side)) }
+    tab = a_side[0].open_tab("/rivals")
+    expect tab.count(css("figure a")) == 12
+    expect tab.has_text(css("figcaption"), "These are the fiercest 12 of 16 pairs.")
+    expect tab.texts(css("[aria-label='Your rivals'] a")) == ["b1", "b2", "b3", "b4"]
+    badges = tab.texts(css(".pair-badge"))
+    expect badges.size == 25 and badges.count(badge => badge == "Rivals") == 16
+
+    tab.click("Next page")
+    expect tab.texts(css("tbody tr"))
+      == ["b2 and b3 0 5 Mostly agree", "b2 and b4 0 5 Mostly agree", "b3 and b4 0 5 Mostly agree"]
+
+    set_enabled(admin, "b4", false)
+    wait(2s)
+    expect tab.count(css("figure a")) == 12 and not tab.has_text(css("figcaption"), "fiercest")
+    expect tab.texts(css("[aria-label='Your rivals'] a")) == ["b1", "b2", "b3"]
+  })
+}
+
 // ## Any site, and a large one
 
 // Some of these are alike, or sort differently once case, accents or what follows them counts.

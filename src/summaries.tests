@@ -5,7 +5,7 @@ import ./account { joined, signed_in }
 import ./corrections { cast, suggest }
 import ./main { play }
 import ./passages { add_passage, drawn }
-import ./verdicts { open_vote, quarrel, settle, verdict }
+import ./verdicts { accept, open_vote, quarrel, settle, verdict }
 
 with scenarios, test_tabs
 
@@ -122,6 +122,51 @@ test "an overtaken correction says so, and its author can withdraw it" {
     tab.click("Withdraw")
     expect tab.address() == "/passages/{passage_id}"
     expect verdict(bo, loser) fails e and e.kind is :not_found
+  })
+}
+
+test "an overtaken correction that has the votes isn't ready, and can be closed as overtaken" {
+  set_time_limit(2m)
+  play(() => {
+    (admin, ann, bo) = (signed_in("admin"), joined("ann"), joined("bo"))
+    passage_id = add_passage(ann)
+    id = suggest(bo, passage_id, [8, 2, 3])
+    cast(joined("cy"), id, :support)
+    _ = accept(admin, suggest(ann, passage_id, [7, 2, 3]))
+    tab = admin.open_tab("/")
+    expect tab.texts(css("[role=tab]:nth-child(3)")) == ["Ready 0"]
+
+    tab.visit("/corrections/{id}")
+    expect tab.is_visible("Remove correction")
+    tab.click("Close as overtaken")
+    expect tab.has_text(
+      css("dialog"),
+      "The tab stays as it is. The vote closes for good, at 1 for and 0 against.",
+    )
+    tab.click("Close the vote")
+    expect standing_on(tab)[0] == "Overtaken" and not tab.is_visible("Remove correction")
+    expect tab.is_visible(
+      "Another correction was accepted first, so this one couldn't be, whatever its votes."
+    )
+  })
+}
+
+test "a closed vote says whether it needed rivals then, whoever are rivals now" {
+  set_time_limit(2m)
+  play(() => {
+    (admin, bo, cy) = (signed_in("admin"), joined("bo"), joined("cy"))
+    early = open_vote(admin, [copy bo], [])
+    _ = settle(admin, early)
+    quarrel(admin, bo, cy)
+    tab = cy.open_tab("/corrections/{early}")
+    expect standing_on(tab)
+      == ["Accepted", "1 for, 0 against", "Not needed, as the site had no rivals."]
+
+    late = open_vote(admin, [bo, joined("di")], [])
+    _ = settle(admin, late)
+    tab.visit("/corrections/{late}")
+    expect standing_on(tab)
+      == ["Not accepted", "2 for, 0 against", "No two of its supporters were rivals."]
   })
 }
 

@@ -170,6 +170,52 @@ test "Start over keeps the title and the reason, and leaves a draft that's waiti
   })
 }
 
+test "a refusal names a bar by today's number, and Start over clears the form's messages" {
+  set_time_limit(3m)
+  play(() => {
+    desk = Desk()
+    desk.tab.type("Bar 3, step 1, string 1", "25")
+    desk.tab.type("In a few words", "Higher")
+    desk.accept_another("+20 = = =")
+    desk.tab.click("Put it to a vote")
+    expect desk.tab.is_visible("“25” in bar 4 isn't a note. Use a fret from 0 to 24.")
+
+    desk.tab.type("Bar 4, step 1, string 1", "")
+    desk.tab.type("Bar 4, step 8, string 1", "9")
+    desk.tab.type("Time", "3/4")
+    refusal = "Bar 4 has a note that would have no step in 3/4. Move it or clear it first."
+    expect desk.tab.value("Time") == "four_four" and desk.tab.is_visible(refusal)
+    expect desk.tab.has_text(css("main"), "corrected since you began")
+
+    desk.tab.click("Start over")
+    expect desk.bars() == "1:20 2:1 3:2 4:3" and desk.tab.count(css("input.filled")) == 4
+    expect desk.tab.value("In a few words") == "Higher" and not desk.tab.is_visible(refusal)
+    expect not desk.tab.has_text(css("main"), "corrected since you began")
+  })
+}
+
+test "Start over undoes a new setup and a removed bar, and a reload doesn't bring them back" {
+  set_time_limit(3m)
+  play(() => {
+    var desk = Desk()
+    desk.tab.type("Capo", "Fret 2")
+    desk.tab.type("Tuning", "Drop D")
+    desk.tab.type("Time", "3/4")
+    desk.tab.click("Remove bar 2")
+    desk.tab.type("In a few words", "A waltz")
+    desk.tab.type("Make your case", "Listen at 0:12.")
+    desk.tab.click("Start over")
+    desk.come_back(:reload)
+
+    expect not desk.tab.is_visible("Continue here") and desk.bars() == "1:1 2:2 3:3"
+    labels: [Str] = ["Tuning", "Time", "Capo", "In a few words", "Make your case"]
+    expect labels.map(label => desk.tab.value(label))
+      == ["standard", "four_four", "0", "A waltz", "Listen at 0:12."]
+    desk.tab.click("Put it to a vote")
+    expect desk.tab.is_visible("That changes nothing in the tab.")
+  })
+}
+
 // ## Any way of typing, undoing and coming back
 
 type Rewrite = note | first_bar_inserted | first_bar_removed | tuning | capo

@@ -1,12 +1,12 @@
 // How a correction's two versions are shown, on its page and on its card.
 import test_tabs { BrowserTab, css }
 import server/scenarios
-import ../share/revision { revision_of }
-import ../share/tab { Setup }
+import ../share/revision { Revision, edition_of, revision_of }
+import ../share/tab { Setup, Tab, on_steps, riff }
 import ./account { joined, signed_in }
 import ./corrections { put_forward, sides }
 import ./main { play }
-import ./passages { add_passage, add_riff }
+import ./passages { add_passage, add_riff, details_of }
 import ./verdicts { accept }
 
 with scenarios, test_tabs
@@ -82,6 +82,29 @@ test "an overtaken correction says why, on its card and on its page" {
       tab.visit("/corrections/{id}")
       expect tab.has_text(css(".alert"), "This is overtaken, as {reason}.")
     }
+  })
+}
+
+test "taking the capo off, or a new time, is given as the reason for overtaking" {
+  set_time_limit(2m)
+  play(() => {
+    (admin, ann) = (signed_in("admin"), joined("ann"))
+    with_capo = Tab { ..riff([1, 2, 3]), setup: Setup { capo: 2 } }
+    first = ann.send(Server.passages.add(with_capo, details_of("Dew")))
+    _ = put_forward(ann, first, "7 = =")
+    _ = accept(admin, put_forward(ann, first, "= = =", Setup {}))
+    tab = ann.open_tab("/passages/{first}")
+    expect tab.texts(css("[aria-label='Closed votes'] .other-changes li"))
+      == ["Capo: 2 becomes none"]
+    tab.click(css("[aria-label='Open votes'] h3 a"))
+    expect tab.has_text(css(".alert"), "overtaken, as the capo was taken off.")
+
+    second = add_riff(ann, [5])
+    id = put_forward(ann, second, "7")
+    waltz = Revision.in_place(edition_of([5]), on_steps(:three_four, [0]))
+    _ = accept(admin, ann.send(Server.corrections.propose(second, waltz, "A waltz", "")))
+    tab.visit("/corrections/{id}")
+    expect tab.has_text(css(".alert"), "overtaken, as the time is now 3/4.")
   })
 }
 
