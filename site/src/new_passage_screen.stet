@@ -12,7 +12,7 @@ import ../../src/passages { Details }
 import ./layout { Field, Shell }
 import ./player { HalfSpeedSwitch, PlayButton }
 import ./sheet { Sheet }
-import ./tab_editor { TabEditor, TuningAndCapo, finished_tab, sheet_in }
+import ./tab_editor { TabEditor, TuningAndCapo, finished_tab, labels_from_one, sheet_in }
 
 data NewPassage { sheet: Sheet = Sheet {}, details: Details }
 
@@ -20,9 +20,10 @@ view NewPassageScreen() at "/new-passage" in Shell {
   var draft = Draft<NewPassage>.blank().preset((edit new) => new.details.tempo.set(100))
   var is_pasting = false
   live sheet = sheet_in(@draft.sheet)
+  live labels = labels_from_one(@sheet.bar_count)
 
   fn save(new: NewPassage) -> Text {
-    await Server.passages.add(finished_tab(new.sheet), new.details)
+    await Server.passages.add(finished_tab(new.sheet, @labels), new.details)
   }
 
   <title>"Add a passage"</title>
@@ -51,7 +52,11 @@ view NewPassageScreen() at "/new-passage" in Shell {
         <PlayButton name="Play" tab={@sheet.tab()} tempo={@draft.details.tempo.value() else 100}/>
         <HalfSpeedSwitch/>
       </div>
-      <TabEditor draft={edit @draft.sheet} has_changes={not @sheet.tab().is_silent()}/>
+      <TabEditor
+        draft={edit @draft.sheet}
+        labels={@labels}
+        has_changes={not @sheet.tab().is_silent()}
+      />
     </div>
     <div class="fields">
       <Field label="Song" value={edit @draft.details.song} required/>

@@ -17,7 +17,7 @@ import ./layout { Field, Shell }
 import ./player { HalfSpeedSwitch, PlayButton }
 import ./sheet { Sheet }
 import ./staff { SetupFacts }
-import ./tab_editor { TabEditor, TuningAndCapo, bar_name, finished_tab, sheet_in }
+import ./tab_editor { BarLabel, TabEditor, TuningAndCapo, finished_tab, sheet_in }
 
 // `original` is the edition that its author began from, which the server checks. Once they've begun
 // it doesn't follow the passage, so the tab never changes under someone who is typing. It's held as
@@ -55,7 +55,7 @@ view ProposeScreen(id: Text) at "/passages/{id}/correct" in Shell {
   live sheet = sheet_in(@draft.sheet)
   live sources = @draft.sources.value() else panic("no field edits them")
   live edited = Revision { before: @original, after: @sheet.tab(), sources: @sources }
-  live numbers = numbers_today(@edited, @passage.edition)
+  live labels = labels_today(@edited, @passage.edition)
 
   task hold_preset {
     run while form_state.is_dirty("correction")
@@ -100,7 +100,7 @@ view ProposeScreen(id: Text) at "/passages/{id}/correct" in Shell {
 
   fn choose_time(meter: Meter) {
     retimed = @sheet.in_meter(meter) catch e {
-      @time_refusal = "Bar {@numbers[e.bar] else e.bar + 1} has a note that would have no step in {meter.label}. Move it or clear it first."
+      @time_refusal = "Bar {@labels[e.bar].number} has a note that would have no step in {meter.label}. Move it or clear it first."
       return
     }
 
@@ -125,7 +125,7 @@ view ProposeScreen(id: Text) at "/passages/{id}/correct" in Shell {
   fn propose(new: NewCorrection) -> Text {
     revision = Revision {
       before: edition_in(new.original),
-      after: finished_tab(new.sheet, @numbers),
+      after: finished_tab(new.sheet, @labels),
       sources: new.sources,
     }
 
@@ -208,12 +208,13 @@ view ProposeScreen(id: Text) at "/passages/{id}/correct" in Shell {
       <SetupFacts setup={@sheet.setup} tempo={@passage.details.tempo}/>
       <TabEditor
         draft={edit @draft.sheet}
+        labels={@labels}
         has_changes={@edited.after != @original.tab}
-        marks={comparison.versions(@edited).1.bars}
-        numbers={@numbers}
+        compared_with={comparison.versions(@edited).1.bars.map(bar => copy bar.against)}
+        has_tools={true}
       >
         view tools(bar) {
-          name = bar_name(bar, @numbers).lower_ascii()
+          name = @labels[bar].name().lower_ascii()
           <button
             type="button"
             class="small"
@@ -276,11 +277,22 @@ fn edition_in(text: Str) -> Edition {
   json.try_decode<Edition>(text) else panic("it's only ever set to a whole edition")
 }
 
-// A correction that inserts or removes bars numbers its own, as it only fits while none has moved.
-fn numbers_today(edited: Revision, current: Edition) -> List<Int?> {
-  if edited.inserts_or_removes() {
-    return List.filled_by(edited.sources.size, j => some(Int(j) + 1))
-  }
+// Each bar has its number in today's passage, or the one that it had if it has left. A correction
+// that inserts or removes bars numbers its own, as it only fits while none has moved.
+fn labels_today(edited: Revision, today: Edition) -> List<BarLabel> {
+  numbers_its_own = edited.inserts_or_removes()
+  List.filled_by(edited.sources.size, bar => {
+    source = edited.sources[bar] else return BarLabel { number: bar + 1, fate: :inserted }
+    index: Int? = if numbers_its_own {
+      bar
+    } else {
+      today.bar_ids.find(edited.before.bar_ids[source])
+    }
 
-  edited.before.bar_ids.map(id => current.bar_ids.find(id).map(index => index + 1))
+    if index is some(found) {
+      BarLabel { number: found + 1 }
+    } else {
+      BarLabel { number: bar + 1, fate: :removed }
+    }
+  })
 }

@@ -4,19 +4,30 @@ import calls
 import editing { Draft }
 import icons { Icon }
 import router
-import ../../share/comparison { ShownBar }
-import ../../share/tab { Setup, Tab, Tuning }
+import ../../share/comparison { Fate }
+import ../../share/tab { Bar, Setup, Tab, Tuning }
 import ../../share/tab_text
 import ./sheet { Place, Sheet, is_mistake }
 import ./staff { BarHeading, Bars }
 
-// In a correction, `marks` has each bar as it compares with the original. `numbers` has each one's
-// number today, or none if it has left the passage.
+// What a bar is called in its heading, in its fields' labels and in any message about it.
+pub data BarLabel { number: Int, fate: Fate = :unchanged }
+
+pub fn BarLabel.name(self) -> Text {
+  if @fate == :removed { "Removed bar {@number}" } else { "Bar {@number}" }
+}
+
+pub fn labels_from_one(bar_count: Size) -> List<BarLabel> {
+  List.filled_by(bar_count, bar => BarLabel { number: bar + 1 })
+}
+
+// `labels` has one for each bar. A cell is marked if it differs from its bar in `compared_with`.
 pub view TabEditor(
   edit draft: Draft<Sheet>,
+  labels: [BarLabel],
   has_changes: Bool,
-  marks: [ShownBar] = [],
-  numbers: [Int?] = [],
+  compared_with: [Bar] = [],
+  has_tools: Bool = false,
   tools: view(Int),
 ) {
   live sheet = sheet_in(@draft)
@@ -55,19 +66,15 @@ pub view TabEditor(
       role="group"
       aria-label="Tab editor"
       class="editor"
-      class.has-tools={not marks.is_empty()}
+      class.has-tools={has_tools}
       on.keydown.left.prevent={move(-1, 0)}
       on.keydown.right.prevent={move(1, 0)}
       on.keydown.up.prevent={move(0, -1)}
       on.keydown.down.prevent={move(0, 1)}
     >
       view heading(bar) {
-        number: Int? = if numbers.is_empty() { bar + 1 } else { numbers[bar] }
-        <BarHeading
-          number={number else bar + 1}
-          fate={if number is none { :removed } else { marks.get(bar)?.fate else :unchanged }}
-        />
-        if not marks.is_empty() { <div class="bar-tools">tools(bar)</div> }
+        <BarHeading number={labels[bar].number} fate={labels[bar].fate}/>
+        if has_tools { <div class="bar-tools">tools(bar)</div> }
       }
 
       view cell(bar, step, string) {
@@ -76,12 +83,12 @@ pub view TabEditor(
         typed = @sheet.cells[index]
         <input
           id="cell-{index}"
-          aria-label="{bar_name(bar, numbers)}, step {step + 1}, string {string + 1}"
+          aria-label="{labels[bar].name()}, step {step + 1}, string {string + 1}"
           aria-invalid={if is_mistake(typed) { "true" }}
           class.filled={not typed.is_blank()}
           class.changed={
-            marks.get(bar) is some(mark)
-              and tab_text.read_note(typed) != mark.against.steps[step][string]
+            compared_with.get(bar) is some(other)
+              and tab_text.read_note(typed) != other.steps[step][string]
           }
           tabindex={if place == @stop { 0 } else { -1 }}
           maxlength="3"
@@ -111,12 +118,6 @@ pub fn sheet_in(draft: Draft<Sheet>) -> Sheet {
   draft.value() else panic("a cell takes any text, and the rest is chosen from lists")
 }
 
-// A bar that has left the passage has no number but the one that it had.
-pub fn bar_name(bar: Int, numbers: [Int?]) -> Text {
-  if numbers.is_empty() { return "Bar {bar + 1}" }
-  if numbers[bar] is some(number) { "Bar {number}" } else { "Removed bar {bar + 1}" }
-}
-
 pub view TuningAndCapo(edit setup: Draft<Setup>) {
   <label>
     "Tuning"
@@ -134,9 +135,9 @@ pub view TuningAndCapo(edit setup: Draft<Setup>) {
 }
 
 // Returns the tab to send, or fails with a message that points at a mistake.
-pub fn finished_tab(sheet: Sheet, numbers: [Int?] = []) -> Tab {
+pub fn finished_tab(sheet: Sheet, labels: [BarLabel]) -> Tab {
   place = sheet.first_mistake() else return sheet.tab()
   typed = sheet.cells[place.index()]
-  bar = bar_name(place.bar, numbers).lower_ascii()
+  bar = labels[place.bar].name().lower_ascii()
   fail calls.invalid("“{typed}” in {bar} isn't a note. Use a fret from 0 to 24.")
 }
