@@ -5,19 +5,15 @@ import editing { Draft }
 import form_state
 import json
 import router
-import ../../share/comparison
 import ../../share/edition { Edition }
 import ../../share/revision { Revision, unmoved }
-import ../../share/tab { Meter, max_bars }
 import ../../src/corrections { Reason, Title }
 import ../../src/passages
-import ./differences { Differences, OtherChanges }
 import ./earlier_draft { EarlierDraft, Recovered, has_earlier_draft }
 import ./layout { Field, Shell }
-import ./player { HalfSpeedSwitch, PlayButton }
+import ./revision_editor { RevisionEditor, labels_today, sources_in }
 import ./sheet { Sheet }
-import ./staff { SetupFacts }
-import ./tab_editor { BarLabel, TabEditor, TuningAndCapo, finished_tab, sheet_in }
+import ./tab_editor { finished_tab, sheet_in }
 
 // `original` is the edition that its author began from, which the server checks. Once they've begun
 // it doesn't follow the passage, so the tab never changes under someone who is typing. It's held as
@@ -47,14 +43,17 @@ view ProposeScreen(id: Text) at "/passages/{id}/correct" in Shell {
   var held: Edition? = none
   live start = @held else @passage.edition
   var draft = Draft<NewCorrection>.blank().preset((edit new) => begin_from(edit new, @start))
-  var time_refusal: Text? = none
   var is_carried_on = false
   var is_sent = false
 
   live original = edition_in(@draft.original.text())
-  live sheet = sheet_in(@draft.sheet)
-  live sources = @draft.sources.value() else panic("no field edits them")
-  live edited = Revision { before: @original, after: @sheet.tab(), sources: @sources }
+  live sources = sources_in(@draft.sources)
+  live edited = Revision {
+    before: @original,
+    after: sheet_in(@draft.sheet).tab(),
+    sources: @sources,
+  }
+
   live labels = labels_today(@edited, @passage.edition)
 
   task hold_preset {
@@ -72,14 +71,11 @@ view ProposeScreen(id: Text) at "/passages/{id}/correct" in Shell {
     await next_draw()
   }
 
-  action start_over() {
-    skip if running
-
+  fn start_over() {
     (title, reason) = (Text(@draft.title.text()), Text(@draft.reason.text()))
     await reset_to(@passage.edition)
     editing.enter(edit @draft.title, title)
     editing.enter(edit @draft.reason, reason)
-    @time_refusal = none
   }
 
   // Autosave doesn't say when its Discard has emptied the form.
@@ -96,30 +92,6 @@ view ProposeScreen(id: Text) at "/passages/{id}/correct" in Shell {
     editing.enter(edit @draft.title, earlier.title)
     editing.enter(edit @draft.reason, earlier.reason)
     @is_carried_on = true
-  }
-
-  fn choose_time(meter: Meter) {
-    retimed = @sheet.in_meter(meter) catch e {
-      @time_refusal = "Bar {@labels[e.bar].number} has a note that would have no step in {meter.label}. Move it or clear it first."
-      return
-    }
-
-    @draft.sheet.set(retimed)
-    @time_refusal = none
-  }
-
-  fn insert_bar(bar: Int) {
-    var longer = copy @sources
-    longer.insert(bar, none)
-    @draft.sheet.set(@sheet.with_bar_inserted(bar))
-    @draft.sources.set(longer)
-  }
-
-  fn remove_bar(bar: Int) {
-    var shorter = copy @sources
-    _ = shorter.remove(bar)
-    @draft.sheet.set(@sheet.without_bar(bar))
-    @draft.sources.set(shorter)
   }
 
   fn propose(new: NewCorrection) -> Text {
@@ -189,71 +161,14 @@ view ProposeScreen(id: Text) at "/passages/{id}/correct" in Shell {
         </button>
       </div>
     }
-    <div class="fields">
-      <TuningAndCapo setup={edit @draft.sheet.setup}/>
-      <label>
-        "Time"
-        <select value={@sheet.setup.meter} on.change={choose_time(value)}>
-          for meter in Meter.all { <option value={meter.name}>{meter.label}</option> }
-        </select>
-      </label>
-    </div>
-    if @time_refusal is some(refusal) { <p class="alert danger" role="alert">{refusal}</p> }
-    <div class="paper">
-      <div class="row">
-        <PlayButton name="Play" tab={@sheet.tab()} tempo={@passage.details.tempo}/>
-        <HalfSpeedSwitch/>
-        <button type="button" class="ghost small end" on.click={start_over()}>"Start over"</button>
-      </div>
-      <SetupFacts setup={@sheet.setup} tempo={@passage.details.tempo}/>
-      <TabEditor
-        draft={edit @draft.sheet}
-        labels={@labels}
-        has_changes={@edited.after != @original.tab}
-        compared_with={comparison.versions(@edited).1.bars.map(bar => copy bar.against)}
-        has_tools={true}
-      >
-        view tools(bar) {
-          name = @labels[bar].name().lower_ascii()
-          <button
-            type="button"
-            class="small"
-            aria-label="Insert a bar before {name}"
-            disabled={@sheet.bar_count == max_bars}
-            on.click={insert_bar(bar)}
-          >
-            "Insert"
-          </button>
-          <button
-            type="button"
-            class="small"
-            aria-label="Remove {name}"
-            disabled={@sheet.bar_count == 1}
-            on.click={remove_bar(bar)}
-          >
-            "Remove"
-          </button>
-        }
-      </TabEditor>
-      <div class="row">
-        <button
-          type="button"
-          class="small"
-          disabled={@sheet.bar_count == max_bars}
-          on.click={insert_bar(@sheet.bar_count)}
-        >
-          "Add a bar at the end"
-        </button>
-        <small class="muted">
-          "Insert puts an empty bar before its own. A passage has 1 to {max_bars} bars."
-        </small>
-      </div>
-    </div>
-    if @edited.after != @original.tab {
-      shown = @edited.moved_to(@passage.edition) else @edited
-      <OtherChanges lines={comparison.other_changes(shown)}/>
-      <Differences revision={shown}/>
-    }
+    <RevisionEditor
+      draft={edit @draft.sheet}
+      sources={edit @draft.sources}
+      edited={@edited}
+      labels={@labels}
+      passage={@passage}
+      on.start_over={await start_over()}
+    />
     <Field
       label="In a few words"
       value={edit @draft.title}
@@ -275,24 +190,4 @@ view ProposeScreen(id: Text) at "/passages/{id}/correct" in Shell {
 
 fn edition_in(text: Str) -> Edition {
   json.try_decode<Edition>(text) else panic("it's only ever set to a whole edition")
-}
-
-// Each bar has its number in today's passage, or the one that it had if it has left. A correction
-// that inserts or removes bars numbers its own, as it only fits while none has moved.
-fn labels_today(edited: Revision, today: Edition) -> List<BarLabel> {
-  numbers_its_own = edited.inserts_or_removes()
-  List.filled_by(edited.sources.size, bar => {
-    source = edited.sources[bar] else return BarLabel { number: bar + 1, fate: :inserted }
-    index: Int? = if numbers_its_own {
-      bar
-    } else {
-      today.bar_ids.find(edited.before.bar_ids[source])
-    }
-
-    if index is some(found) {
-      BarLabel { number: found + 1 }
-    } else {
-      BarLabel { number: bar + 1, fate: :removed }
-    }
-  })
 }
