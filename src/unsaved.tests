@@ -151,6 +151,23 @@ test "a form follows its passage until it's typed in, and again once its draft i
   })
 }
 
+test "a form whose typing was undone follows its passage once a waiting draft is discarded" {
+  set_time_limit(3m)
+  play(() => {
+    var desk = Desk()
+    desk.tab.type("In a few words", "Mine")
+    desk.accept_another("4 = =")
+    desk.come_back(:reload)
+    desk.tab.type("In a few words", "Undone")
+    desk.tab.type("In a few words", "")
+    desk.accept_another("5 = =")
+    expect desk.bars() == "1:4 2:2 3:3" and desk.tab.is_visible("Continue here")
+    desk.tab.click("Discard")
+    wait(2s)
+    expect desk.bars() == "1:5 2:2 3:3"
+  })
+}
+
 test "Start over keeps the title and the reason, and leaves a draft that's waiting alone" {
   set_time_limit(3m)
   play(() => {

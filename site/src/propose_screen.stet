@@ -1,8 +1,6 @@
 // Proposing a correction, by editing a copy of the passage.
-import browser
 import drafts
 import editing { Draft }
-import form_state
 import json
 import router
 import ../../share/edition { Edition }
@@ -13,7 +11,13 @@ import ./earlier_draft { EarlierDraft, Recovered, has_earlier_draft }
 import ./layout { Field, Shell }
 import ./revision_editor { RevisionEditor, labels_today, sources_in }
 import ./sheet { Sheet }
+import ./starting_point { starting_point }
 import ./tab_editor { finished_tab, sheet_in }
+
+const form_id = "propose-form"
+
+// Devices have drafts under this name, so changing it would lose them.
+const draft_name = "revision"
 
 // `original` is the edition that its author began from, which the server checks. Once they've begun
 // it doesn't follow the passage, so the tab never changes under someone who is typing. It's held as
@@ -36,13 +40,9 @@ fn begin_from(edit draft: Draft<NewCorrection>, edition: Edition) {
 
 view ProposeScreen(id: Text) at "/passages/{id}/correct" in Shell {
   live passage = await Server.passages.get(id)
-
-  // The device keeps a draft as the form's preset and the changes to it. A form that's been typed
-  // in ignores a new preset, even once the typing is undone, but the device doesn't. So the preset
-  // is held from the first change until the form is reset.
-  var held: Edition? = none
-  live start = @held else @passage.edition
-  var draft = Draft<NewCorrection>.blank().preset((edit new) => begin_from(edit new, @start))
+  live start = starting_point(form_id, @passage.edition)
+  var draft =
+    Draft<NewCorrection>.blank().preset((edit new) => begin_from(edit new, @start.edition))
   var is_carried_on = false
   var is_sent = false
 
@@ -56,34 +56,11 @@ view ProposeScreen(id: Text) at "/passages/{id}/correct" in Shell {
 
   live labels = labels_today(@edited, @passage.edition)
 
-  task hold_preset {
-    run while form_state.is_dirty("correction")
-
-    @held = @start
-  }
-
-  // Empties the form, and gives it this edition, or with none has it follow the passage.
-  fn reset_to(edition: Edition?) {
-    element = document.element("#correction").as<HTMLFormElement>() else return
-    @held = edition
-    await next_draw()
-    await element.reset()
-    await next_draw()
-  }
-
   fn start_over() {
     (title, reason) = (Text(@draft.title.text()), Text(@draft.reason.text()))
-    await reset_to(@passage.edition)
+    await @start.restart_from_today()
     editing.enter(edit @draft.title, title)
     editing.enter(edit @draft.reason, reason)
-  }
-
-  // Autosave doesn't say when its Discard has emptied the form.
-  action follow_if_discarded() {
-    restart if running
-
-    _ = await Window.next_frame()
-    if @held is not none and not form_state.is_dirty("correction") { await reset_to(none) }
   }
 
   fn carry_on(earlier: Recovered) {
@@ -125,16 +102,16 @@ view ProposeScreen(id: Text) at "/passages/{id}/correct" in Shell {
   }
 
   // An earlier draft moves into the form, so it waits for one that's free and is staying.
-  if has_earlier_draft() and not drafts.exists("revision") and not @is_sent {
+  if has_earlier_draft() and not drafts.exists(draft_name) and not @is_sent {
     <EarlierDraft passage_id={id} on.recover={carry_on(value)}/>
   }
 
   <form
-    id="correction"
+    id={form_id}
     class="wide-form"
     edits={edit @draft}
     key={id}
-    on.input={@held = @start}
+    on.input={@start.hold()}
     on.submit={
       correction_id = await propose(form)
       @is_sent = true
@@ -142,8 +119,9 @@ view ProposeScreen(id: Text) at "/passages/{id}/correct" in Shell {
       router.push("/corrections/{correction_id}")
     }
   >
-    <div role="presentation" style.display="contents" on.click={follow_if_discarded()}>
-      <drafts.Autosave name="revision"/>
+    // Autosave has no event for its Discard, and only resets the form if the draft was in it.
+    <div role="presentation" style.display="contents" on.click={@start.follow_if_discarded()}>
+      <drafts.Autosave name={draft_name}/>
     </div>
     if @is_carried_on {
       <div class="row" role="status">
@@ -152,9 +130,8 @@ view ProposeScreen(id: Text) at "/passages/{id}/correct" in Shell {
           type="button"
           class="small"
           on.click={
-            @held = none
-            form.reset()
             @is_carried_on = false
+            await @start.follow_passage()
           }
         >
           "Discard"
