@@ -11,14 +11,29 @@ import ../../src/passages
 import ./sheet { Sheet }
 import ./tab_editor { sheet_in }
 
+const earlier_draft_name = "correction"
+
 data EarlierCorrection { original: Tab, sheet: Sheet, title: Title, reason: Reason }
 
 // It may be unfinished, so its title can be blank and its reason too long.
 pub data Recovered { original: Tab, sheet: Sheet, title: Text, reason: Text }
 
-pub fn has_earlier_draft() -> Bool { drafts.exists("correction") }
-
+// Hands over this screen's earlier draft, if the device has one.
 pub view EarlierDraft(passage_id: Text, on.recover: Recovered) {
+  if drafts.exists(earlier_draft_name) {
+    <OnFirstTab passage_id={passage_id} on.recover={await on.recover(value)}/>
+  }
+}
+
+// Autosave only says this of a draft that it brought back itself.
+pub view CarriedOnNotice(on.discard) {
+  <div class="row" role="status">
+    <p>"You typed this earlier, and it hasn't been saved."</p>
+    <button type="button" class="small" on.click={on.discard()}>"Discard"</button>
+  </div>
+}
+
+view OnFirstTab(passage_id: Text, on.recover: Recovered) {
   live first_tab = Server.passages.first_tab(passage_id)
 
   if @first_tab is some(original) {
@@ -50,6 +65,6 @@ view EarlierForm(passage_id: Text, original: Tab, on.recover: Recovered) {
   }
 
   <form id="earlier-draft" class="wide-form" edits={edit @draft} key={passage_id}>
-    <drafts.Autosave name="correction"/>
+    <drafts.Autosave name={earlier_draft_name}/>
   </form>
 }

@@ -7,7 +7,7 @@ import ../../share/edition { Edition }
 import ../../share/revision { Revision, unmoved }
 import ../../src/corrections { Reason, Title }
 import ../../src/passages
-import ./earlier_draft { EarlierDraft, Recovered, has_earlier_draft }
+import ./earlier_draft { CarriedOnNotice, EarlierDraft, Recovered }
 import ./layout { Field, Shell }
 import ./revision_editor { RevisionEditor, labels_today, sources_in }
 import ./sheet { Sheet }
@@ -38,6 +38,10 @@ fn begin_from(edit draft: Draft<NewCorrection>, edition: Edition) {
   draft.sources.set(unmoved(edition.tab.bars.size))
 }
 
+fn edition_in(text: Str) -> Edition {
+  json.try_decode<Edition>(text) else panic("it's only ever set to a whole edition")
+}
+
 view ProposeScreen(id: Text) at "/passages/{id}/correct" in Shell {
   live passage = await Server.passages.get(id)
   live start = starting_point(form_id, @passage.edition)
@@ -47,13 +51,9 @@ view ProposeScreen(id: Text) at "/passages/{id}/correct" in Shell {
   var is_sent = false
 
   live original = edition_in(@draft.original.text())
+  live sheet = sheet_in(@draft.sheet)
   live sources = sources_in(@draft.sources)
-  live edited = Revision {
-    before: @original,
-    after: sheet_in(@draft.sheet).tab(),
-    sources: @sources,
-  }
-
+  live edited = Revision { before: @original, after: @sheet.tab(), sources: @sources }
   live labels = labels_today(@edited, @passage.edition)
 
   fn start_over() {
@@ -69,6 +69,11 @@ view ProposeScreen(id: Text) at "/passages/{id}/correct" in Shell {
     editing.enter(edit @draft.title, earlier.title)
     editing.enter(edit @draft.reason, earlier.reason)
     @is_carried_on = true
+  }
+
+  fn discard_carried_on() {
+    @is_carried_on = false
+    await @start.follow_passage()
   }
 
   fn propose(new: NewCorrection) -> Text {
@@ -91,18 +96,10 @@ view ProposeScreen(id: Text) at "/passages/{id}/correct" in Shell {
       </p>
     </hgroup>
   </header>
-  if @edited.obstacle(@passage.edition) is some(obstacle) {
-    <p class="alert warning">
-      "This passage has been corrected since you began. Your correction is overtaken, as {obstacle.reason()}. Start over to work from today's tab."
-    </p>
-  } else if @passage.edition.tab != @original.tab or @passage.edition.bar_ids != @original.bar_ids {
-    <p class="alert">
-      "This passage has been corrected since you began. These are the bars that you began from, and your changes will follow them. Start over to work from today's tab."
-    </p>
-  }
+  <CorrectedMeanwhile edited={@edited} today={@passage.edition}/>
 
-  // An earlier draft moves into the form, so it waits for one that's free and is staying.
-  if has_earlier_draft() and not drafts.exists(draft_name) and not @is_sent {
+  // A draft from before bars could move waits for a form that's free and is staying.
+  if not drafts.exists(draft_name) and not @is_sent {
     <EarlierDraft passage_id={id} on.recover={carry_on(value)}/>
   }
 
@@ -123,21 +120,7 @@ view ProposeScreen(id: Text) at "/passages/{id}/correct" in Shell {
     <div role="presentation" style.display="contents" on.click={@start.follow_if_discarded()}>
       <drafts.Autosave name={draft_name}/>
     </div>
-    if @is_carried_on {
-      <div class="row" role="status">
-        <p>"You typed this earlier, and it hasn't been saved."</p>
-        <button
-          type="button"
-          class="small"
-          on.click={
-            @is_carried_on = false
-            await @start.follow_passage()
-          }
-        >
-          "Discard"
-        </button>
-      </div>
-    }
+    if @is_carried_on { <CarriedOnNotice on.discard={await discard_carried_on()}/> }
     <RevisionEditor
       draft={edit @draft.sheet}
       sources={edit @draft.sources}
@@ -165,6 +148,14 @@ view ProposeScreen(id: Text) at "/passages/{id}/correct" in Shell {
   </form>
 }
 
-fn edition_in(text: Str) -> Edition {
-  json.try_decode<Edition>(text) else panic("it's only ever set to a whole edition")
+view CorrectedMeanwhile(edited: Revision, today: Edition) {
+  if edited.obstacle(today) is some(obstacle) {
+    <p class="alert warning">
+      "This passage has been corrected since you began. Your correction is overtaken, as {obstacle.reason()}. Start over to work from today's tab."
+    </p>
+  } else if today.tab != edited.before.tab or today.bar_ids != edited.before.bar_ids {
+    <p class="alert">
+      "This passage has been corrected since you began. These are the bars that you began from, and your changes will follow them. Start over to work from today's tab."
+    </p>
+  }
 }
