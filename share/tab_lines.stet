@@ -13,10 +13,10 @@ pub spec fn is_even(row: [Line]) -> Bool {
 // Returns rows of six lines, all of which have the same number of bars.
 pub fn rows_in(texts: [Str]) -> List<List<Line>> {
   claim if succeeds {
-    every row in result { is_even(row) }
+    result.size > 0 and every row in result { is_even(row) }
   }
 
-  claim if succeeds { are_rows_of(result, strings_among(cut_lines(texts))) }
+  claim if succeeds { are_rows_of(result, joined(strings_by_block(cut_lines(texts)))) }
   claim if is_tidy(texts) { succeeds and are_tidy_rows(result, texts) }
 
   lines = cut_lines(texts)
@@ -28,8 +28,17 @@ pub fn rows_in(texts: [Str]) -> List<List<Line>> {
     blank_lines_are_skipped(lines, texts)
   }
 
-  rows = rows_of(strings_among(lines))
-  if has_wordy_row(lines) { fail_for_wordy_bar() }
+  // Text with several faults is refused for the first that's found.
+  blocks = strings_by_block(lines)
+  strings = blocks.flatten()
+  if has_row_of_gaps(lines, :blanks) { fail_for_blank_bar() }
+  if strings.is_empty() or strings.size % string_count != 0 or blocks.any(is_broken_row) {
+    fail_for_lines()
+  }
+
+  if skips_a_row(lines, strings) { fail_for_signs() }
+  rows = rows_of(strings)
+  if has_row_of_gaps(among_music(lines), :words) { fail_for_wordy_bar() }
   rows
 }
 

@@ -1,50 +1,35 @@
-// Finds the bars that have no music. They're refused, since they would vanish.
+// Finds the gaps, which are bars with no music. They're refused, since they would vanish.
 part of tab_lines
 
-// ## Bars with no notes or dashes
+// Blanks are spaces, dots or the like. One stretch may be filled in two ways, as "  %  " is.
+type Filling = blanks | percent_sign | words
 
-// On fewer than six lines, spaces may only make room for a remark or a repeat sign. But a % is
-// often on just one.
-fn has_blank_bar(row: [Line]) -> Bool {
-  require row.size == string_count
-  claim if every line in row { is_tidy_drawing(line.drawing) } { not result }
+// `place` is the number of bars before it on its line.
+data Gap { filling: Filling, place: Int }
 
-  row[0].blanks.any(place => row.all(line => line.blanks.has(place)))
-    or row.any(line => line.has_percent_bar())
-}
+// Returns the gaps among the stretches between a line's bar lines, and how many bars have music.
+// Words such as "sax" can pass for a bar, but they aren't counted in the place of other words.
+fn gaps_in(parts: [Str]) -> (List<Gap>, Int) {
+  spec are_dashed = every part in parts { part == "" or part.has('-') }
+  claim if are_dashed { result.0.is_empty() }
 
-fn Line.has_percent_bar(self) -> Bool {
-  claim if is_tidy_drawing(@drawing) { not result }
+  var gaps = Set<Gap>(), bar_count = 0, played_count = 0
+  for i, part in parts {
+    invariant if are_dashed { gaps.is_empty() }
 
-  parts = @drawing.split('|').list()
-  prove if is_tidy_drawing(@drawing) {
-    every part in parts { part == "" or part.has('-') }
-  } by {
-    tidy_parts(@drawing)
+    is_enclosed = 0 < i < parts.size - 1
+    is_wordy = is_enclosed and is_only_words(part)
+    if is_wordy { gaps.add(Gap { filling: :words, place: played_count }) }
+    if is_percent_bar(part) { gaps.add(Gap { filling: :percent_sign, place: bar_count }) }
+    if is_bar(part, is_enclosed) {
+      bar_count += 1
+      if not is_wordy { played_count += 1 }
+    } else if is_blank_bar(part, is_enclosed) {
+      gaps.add(Gap { filling: :blanks, place: bar_count })
+    }
   }
 
-  parts.any(part => not part.has('-') and part.trim_start().starts_with("%"))
-}
-
-// A row with no other bars wouldn't be taken for strings.
-fn has_blank_row(lines: [Line]) -> Bool {
-  claim if are_plain(lines) { not result }
-
-  var count = 0
-  for line in lines {
-    invariant if are_plain(lines) { count == 0 }
-
-    if line.drawing.is_empty() { continue }
-    count = if line.has_only_blanks() { count + 1 } else { 0 }
-    if count == string_count { return true }
-  }
-
-  false
-}
-
-fn Line.has_only_blanks(self) -> Bool {
-  (drawn, some(_)) = @drawing.cut_last('|') else return false
-  not (@drawing.has('-') or @blanks.is_empty() or has_words(drawn)) and @bars.is_empty()
+  (gaps.keys(), played_count)
 }
 
 const blank_signs = ascii_set(" \t./%")
@@ -56,52 +41,7 @@ fn is_blank_bar(part: Str, is_enclosed: Bool) -> Bool {
   if is_enclosed { 0 < signs.size == plain.size } else { signs.trim().size > 1 }
 }
 
-// ## Bars of only words
-
-// Words before a tab's first bar, or after its last, are a label or a remark. At the end of any
-// other row they may be too, unless all six lines make room for them.
-fn has_wordy_bar(row: [Line], is_first: Bool, is_last: Bool) -> Bool {
-  claim if every line in row { is_tidy_drawing(line.drawing) } { not result }
-
-  for line in row {
-    (places, bar_count) = line.wordy_places()
-    for place in places {
-      is_inside_tab = (place > 0 or not is_first) and (place < bar_count or not is_last)
-      if 0 < place < bar_count { return true }
-      if is_inside_tab and row.all(it => it.blanks.has(place) or it.wordy_places().0.has(place)) {
-        return true
-      }
-    }
-  }
-
-  false
-}
-
-// Returns how many bars of music come before each stretch of only words, and how many there are.
-fn Line.wordy_places(self) -> (List<Int>, Int) {
-  claim if is_tidy_drawing(@drawing) { result.0.is_empty() }
-
-  parts = without_remark(@drawing).split('|').list()
-  prove if is_tidy_drawing(@drawing) {
-    every part in parts { part == "" or part.has('-') }
-  } by {
-    tidy_parts(@drawing)
-  }
-
-  var places = List<Int>(), played = 0
-  for i, part in parts {
-    invariant if is_tidy_drawing(@drawing) { places.is_empty() }
-
-    is_enclosed = 0 < i < parts.size - 1
-    if is_enclosed and is_only_words(part) {
-      if places.last() != played { places.push(played) }
-    } else if is_bar(part, is_enclosed) {
-      played += 1
-    }
-  }
-
-  (places, played)
-}
+fn is_percent_bar(part: Str) -> Bool { not part.has('-') and part.trim_start().starts_with("%") }
 
 // "rest 2 bars" counts, as it would be skipped, and so does "sax", whose x is no muted note.
 fn is_only_words(part: Str) -> Bool {
@@ -113,28 +53,81 @@ fn is_only_words(part: Str) -> Bool {
     or (has_words(part) and not has_muted_note and not part.bytes.any(c => c.is_digit()))
 }
 
-// A row with no other bars wouldn't be taken for strings. Its names tell it from a chord chart.
-fn has_wordy_row(lines: [Line]) -> Bool {
-  claim if are_plain(lines) { not result }
+fn Line.has_gap(self, filling: Filling) -> Bool { @gaps.any(gap => gap.filling == filling) }
 
-  var count = 0, has_wordy_line = false, is_after_music = false, is_found = false
-  for line in lines {
-    invariant if are_plain(lines) { not is_found }
+// ## Gaps in a row of strings
 
-    if line.drawing.is_empty() { continue }
-    is_wordy = not line.drawing.has('-') and not line.wordy_places().0.is_empty()
-    if line.name is not none and (is_wordy or line.has_only_blanks()) {
-      (count, has_wordy_line) = (count + 1, has_wordy_line or is_wordy)
-      if count == string_count and has_wordy_line and is_after_music { is_found = true }
-      continue
-    }
+// On fewer than six lines, spaces may only make room for a remark or a repeat sign. But a % is
+// often on just one.
+fn has_blank_bar(row: [Line]) -> Bool {
+  require row.size == string_count
+  claim if every line in row { is_tidy_drawing(line.drawing) } { not result }
 
-    (count, has_wordy_line) = (0, false)
-    if line.is_surely_a_string() or (line.is_dashed() and has_note(line.drawing)) {
-      if is_found { return true }
-      is_after_music = true
+  row[0].gaps.any(gap => gap.filling == :blanks and row.all(line => line.gaps.has(gap)))
+    or row.any(line => line.has_gap(:percent_sign))
+}
+
+// Words before a tab's first bar, or after its last, are a label or a remark. At the end of any
+// other row they may be too, unless all six lines make room for them.
+fn has_wordy_bar(row: [Line], is_first: Bool, is_last: Bool) -> Bool {
+  claim if every line in row { is_tidy_drawing(line.drawing) } { not result }
+
+  for line in row {
+    for gap in line.gaps {
+      if gap.filling != :words { continue }
+      (has_music_before, has_music_after) = (gap.place > 0, gap.place < line.played_count)
+      if has_music_before and has_music_after { return true }
+      is_inside_tab = (has_music_before or not is_first) and (has_music_after or not is_last)
+      room = Gap { ..gap, filling: :blanks }
+      if is_inside_tab and row.all(it => it.gaps.has(gap) or it.gaps.has(room)) { return true }
     }
   }
 
   false
+}
+
+// ## Rows of nothing but gaps
+
+// Such a row has no dashes and isn't taken for strings, so it's looked for among all the lines.
+fn has_row_of_gaps(lines: [Line], filling: Filling) -> Bool {
+  claim if every line in lines { line.drawing == "" or line.drawing.has('-') } { not result }
+
+  var count = 0, has_filling = false
+  for line in lines {
+    if line.drawing.is_empty() { continue }
+    if not line.suits_row_of(filling) {
+      (count, has_filling) = (0, false)
+      continue
+    }
+
+    (count, has_filling) = (count + 1, has_filling or line.has_gap(filling))
+    if count == string_count and has_filling { return true }
+  }
+
+  false
+}
+
+// A row's words may be on just one of its lines. Its names tell it from a chord chart.
+fn Line.suits_row_of(self, filling: Filling) -> Bool {
+  if @drawing.has('-') { return false }
+  if filling != :words { return @has_only_blanks() }
+  @name is not none and (@has_gap(:words) or @has_only_blanks())
+}
+
+fn Line.has_only_blanks(self) -> Bool {
+  (drawn, some(_)) = @drawing.cut_last('|') else return false
+  @bars.is_empty() and @has_gap(:blanks) and not has_words(drawn)
+}
+
+// Returns the lines from the first that has music to the last. Words outside those are no bar.
+fn among_music(lines: [Line]) -> [Line] {
+  claim every line in result { lines.has(line) }
+
+  first = lines.find_where(line => line.has_music()) else return []
+  last = lines.find_last_where(line => line.has_music()) else first
+  lines[first..=last]
+}
+
+fn Line.has_music(self) -> Bool {
+  not @suits_row_of(:words) and (@is_surely_a_string() or (@is_dashed() and has_note(@drawing)))
 }

@@ -1,16 +1,17 @@
 // Tells the strings from the titles, chords and dividers around them.
 part of tab_lines
 
-// Every line that has a | and a - is a string, and they stay in their order.
-fn strings_among(lines: [Line]) -> List<Line> {
+// Returns the strings in each block. Every line that has a | and a - is one, and they stay in their
+// order.
+fn strings_by_block(lines: [Line]) -> List<List<Line>> {
   claim if succeeds {
-    result.size > 0
-      and result.size % string_count == 0
-      and with_both_signs(result) == with_both_signs(lines)
-      and every line in result { lines.has(line) }
+    with_both_signs(joined(result)) == with_both_signs(lines)
+      and every line in joined(result) { lines.has(line) }
   }
 
-  claim if are_plain(lines) { succeeds and result == with_both_signs(lines) }
+  claim if are_plain(lines) {
+    succeeds and joined(result) == with_both_signs(lines) and not result.any(is_broken_row)
+  }
 
   drawn = lines.split_where(line => not line.looks_drawn())
   prove every block in drawn {
@@ -18,7 +19,7 @@ fn strings_among(lines: [Line]) -> List<Line> {
   }
 
   blocks = drawn.map(strings_in)
-  strings = blocks.flatten()
+  spec strings = joined(blocks)
   prove every block in blocks {
     every line in block { lines.has(line) and line.looks_drawn() }
   }
@@ -30,14 +31,10 @@ fn strings_among(lines: [Line]) -> List<Line> {
     filter_all(strings, line => line.drawing.has('|') and line.drawing.has('-'))
   }
 
-  if has_blank_row(lines) { fail_for_blank_bar() }
-  if strings.is_empty() or strings.size % string_count != 0 or blocks.any(is_broken_row) {
-    fail_for_lines()
-  }
-
-  if skips_a_row(lines, strings) { fail_for_signs() }
-  strings
+  blocks
 }
+
+spec fn joined(blocks: [List<Line>]) -> [Line] { blocks.flat_map(block => block) }
 
 // Whatever made them look like headings, six dashed lines in a row with a note among them are
 // likelier to be music, which mustn't vanish.
