@@ -16,7 +16,10 @@ pub fn rows_in(texts: [Str]) -> List<List<Line>> {
     result.size > 0 and every row in result { is_even(row) }
   }
 
-  claim if succeeds { are_rows_of(result, joined(strings_by_block(cut_lines(texts)))) }
+  claim if succeeds {
+    are_rows_of(result, joined(strings_by_block(cut_lines(texts))))
+  }
+
   claim if is_tidy(texts) { succeeds and are_tidy_rows(result, texts) }
 
   lines = cut_lines(texts)
@@ -45,8 +48,9 @@ pub fn rows_in(texts: [Str]) -> List<List<Line>> {
 // Each six strings make a row, in their order.
 spec fn are_rows_of(rows: [List<Line>], strings: [Line]) -> Bool {
   rows.size * string_count == strings.size and every r, row in rows {
-    row.size == string_count
-      and every string, line in row { lacks_only_margin(line, strings[r * string_count + string]) }
+    row.size == string_count and every string, line in row {
+      differs_only_at_start(line, strings[r * string_count + string])
+    }
   }
 }
 
@@ -60,7 +64,7 @@ fn rows_of(strings: [Line]) -> List<List<Line>> {
 
   if strings.any(line => line.is_drawn_with_other_signs()) { fail_for_signs() }
 
-  rows = strings.chunks(string_count).list().map(without_margin)
+  rows = strings.chunks(string_count).list().map(with_even_start)
   prove are_rows_of(rows, strings)
   prove if are_whole_rows(strings) {
     every row in rows {
@@ -81,6 +85,8 @@ fn rows_of(strings: [Line]) -> List<List<Line>> {
 
   rows
 }
+
+// ## Refusals
 
 fn fail_for_lines() {
   fail Unreadable { reason: "A tab needs six lines, one for each string, such as e|--3--5--|." }

@@ -1,23 +1,44 @@
 // Has a row's six lines begin together, so that a chord's notes are in one column.
 part of tab_lines
 
-// What comes before the first | is no bar if it only pads the names with a dash, as in "D-|" above
-// "F#|", or numbers the strings or their octaves, as in "1|" or "E4|".
-fn without_margin(row: [Line]) -> List<Line> {
-  claim result.size == row.size and every i, line in result { lacks_only_margin(line, row[i]) }
+fn with_even_start(row: [Line]) -> List<Line> {
+  claim result.size == row.size and every i, line in result { differs_only_at_start(line, row[i]) }
 
-  heads = row.map(line => line.drawing.cut('|').0.trim_chars(padding))
-  is_margin = row.all(line => line.drawing.has('|'))
-    and (heads.all(head => head is "" | "-") or heads == string_numbers or heads == octaves)
-  if not is_margin { return from_one_column(row) }
-  row.map(line => {
-    Line.of(line.name, line.start, line.drawing[line.drawing.bytes.find_or_end('|')..])
-  })
+  if not has_margin(row) { return from_one_column(row) }
+  row.map(line => line.without_margin())
 }
+
+spec fn differs_only_at_start(kept: Line, whole: Line) -> Bool {
+  lacks_only_margin(kept, whole) or gains_only_dashes(kept, whole)
+}
+
+// ## Dropping a margin
 
 const padding = ascii_set(" ()")
 const string_numbers: [Str] = ["1", "2", "3", "4", "5", "6"]
 const octaves: [Str] = ["4", "3", "3", "3", "2", "2"]
+
+// What comes before the first | is no bar if it only pads the names with a dash, as in "D-|" above
+// "F#|", or numbers the strings or their octaves, as in "1|" or "E4|".
+fn has_margin(row: [Line]) -> Bool {
+  heads = row.map(line => line.drawing.cut('|').0.trim_chars(padding))
+  row.all(line => line.drawing.has('|'))
+    and (heads.all(head => head is "" | "-") or heads == string_numbers or heads == octaves)
+}
+
+fn Line.without_margin(self) -> Line {
+  Line.of(@name, @start, @drawing[@drawing.bytes.find_or_end('|')..])
+}
+
+// All that's left out is one sign before the first |, with any spaces or brackets around it.
+spec fn lacks_only_margin(kept: Line, whole: Line) -> Bool {
+  first_bar_line = whole.drawing.bytes.find_or_end('|')
+  kept.name == whole.name
+    and kept.drawing == whole.drawing[first_bar_line..]
+    and whole.drawing[..first_bar_line].trim_chars(padding).size <= 1
+}
+
+// ## Adding dashes to line up
 
 // Where names differ in length, as in "D---0-|" above "F#--0-|", a row's first bars begin in
 // different columns. If it's drawn to line up, they're all given dashes back to the earliest.
@@ -64,14 +85,4 @@ spec fn gains_only_dashes(kept: Line, whole: Line) -> Bool {
       and kept.drawing[added..] == whole.drawing
       and (every at in 0..added { kept.drawing[at] == '-' })
       and not whole.drawing.starts_with("|"))
-}
-
-// All that's left out is one sign before the first |, with any spaces or brackets around it. A line
-// that loses none may gain dashes.
-spec fn lacks_only_margin(kept: Line, whole: Line) -> Bool {
-  first_bar_line = whole.drawing.bytes.find_or_end('|')
-  gains_only_dashes(kept, whole)
-    or (kept.name == whole.name
-      and kept.drawing == whole.drawing[first_bar_line..]
-      and whole.drawing[..first_bar_line].trim_chars(padding).size <= 1)
 }
