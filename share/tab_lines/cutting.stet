@@ -2,20 +2,18 @@
 part of tab_lines
 
 // `drawing` is all that follows the name and its colon, which with any spaces took `start` columns.
-// `gaps` and `played_count` are from `gaps_in`.
 pub type Line {
   pub readonly name: Text?,
   start: Size,
   drawing: Text,
   pub readonly bars: List<Text>,
-  gaps: List<Gap>,
-  played_count: Int,
+  gaps: Gaps,
 }
   claim if @name is some(name) { name.get(0) is some('a'..='h' | 'A'..='H') }
 
   // Whatever else counts as a bar, each stretch between the bar lines that has a dash does.
   claim @bars.filter(bar => bar.has('-')) == dashed_parts(without_remark(@drawing).parts('|'))
-  claim if is_tidy_drawing(@drawing) { @bars == enclosed_parts(@drawing) and @gaps.is_empty() }
+  claim if is_tidy_drawing(@drawing) { @bars == enclosed_parts(@drawing) and @gaps.found.is_empty() }
 
 spec fn dashed_parts(parts: [[u8]]) -> [[u8]] {
   parts.filter(part => part.has('-')).map(part => part.trim_end())
@@ -64,20 +62,21 @@ fn Line.of(name: Text?, start: Size, drawing: Str) -> Line {
     tidy_parts(drawing)
   }
 
-  var bars = List<Text>()
+  var bars = List<Text>(), gaps = Gaps {}
   for i, part in parts {
     invariant if is_tidy {
-      bars == enclosed_parts(drawing)[..min(max(i - 1, 0), parts.size - 2)]
+      bars == enclosed_parts(drawing)[..min(max(i - 1, 0), parts.size - 2)] and gaps.found.is_empty()
     }
 
     invariant bars.filter(bar => bar.has('-')) == dashed_parts(drawn.parts('|')[..i])
 
     is_enclosed = 0 < i < parts.size - 1
-    if is_bar(part, is_enclosed) { bars.push(part.trim_end()) }
+    is_kept = is_bar(part, is_enclosed)
+    gaps.note(part, is_enclosed, is_kept, bars.size)
+    if is_kept { bars.push(part.trim_end()) }
   }
 
-  (gaps, played_count) = gaps_in(parts)
-  Line { name, start, drawing, bars, gaps, played_count }
+  Line { name, start, drawing, bars, gaps }
 }
 
 fn cut_name(line: Str) -> (Text?, Str) {

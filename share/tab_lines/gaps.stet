@@ -7,30 +7,36 @@ type Filling = blanks | percent_sign | words
 // `place` is the number of bars before it on its line.
 data Gap { filling: Filling, place: Int }
 
-// Returns the gaps among the stretches between a line's bar lines, and how many bars have music.
-// Words such as "sax" can pass for a bar, but they aren't counted in the place of other words.
-fn gaps_in(parts: [Str]) -> (List<Gap>, Int) {
-  spec are_dashed = every part in parts { part == "" or part.has('-') }
-  claim if are_dashed { result.0.is_empty() }
+// A line's gaps, and how many of its bars have music. Words such as "sax" can pass for a bar, but
+// they're left out of that count, and of the place of any other words.
+data Gaps { found: List<Gap> = [], played_count: Int = 0 }
 
-  var gaps = Set<Gap>(), bar_count = 0, played_count = 0
-  for i, part in parts {
-    invariant if are_dashed { gaps.is_empty() }
+// Looks at a line's next stretch between bar lines, which comes after `bar_count` bars.
+fn Gaps.note(edit self, part: Str, is_enclosed: Bool, is_kept_as_bar: Bool, bar_count: Int) {
+  claim if part == "" or part.has('-') { @found == old @found }
 
-    is_enclosed = 0 < i < parts.size - 1
-    is_wordy = is_enclosed and is_only_words(part)
-    if is_wordy { gaps.add(Gap { filling: :words, place: played_count }) }
-    if is_percent_bar(part) { gaps.add(Gap { filling: :percent_sign, place: bar_count }) }
-    if is_bar(part, is_enclosed) {
-      bar_count += 1
-      if not is_wordy { played_count += 1 }
-    } else if is_blank_bar(part, is_enclosed) {
-      gaps.add(Gap { filling: :blanks, place: bar_count })
-    }
+  if part.has('-') { @played_count += 1 }
+  if part.has('-') or part.is_empty() { return }
+
+  if is_enclosed and is_only_words(part, is_kept_as_bar) {
+    @add(:words, @played_count)
+  } else if is_kept_as_bar {
+    @played_count += 1
+  } else if is_blank_bar(part, is_enclosed) {
+    @add(:blanks, bar_count)
   }
 
-  (gaps.keys(), played_count)
+  if part.trim_start().starts_with("%") { @add(:percent_sign, bar_count) }
 }
+
+fn Gaps.add(edit self, filling: Filling, place: Int) {
+  gap = Gap { filling, place }
+  if @found.last_where(it => it.filling == filling) != gap { @found.push(gap) }
+}
+
+fn Gaps.has(self, gap: Gap) -> Bool { @found.has(gap) }
+
+fn Gaps.has_any(self, filling: Filling) -> Bool { @found.any(gap => gap.filling == filling) }
 
 const blank_signs = ascii_set(" \t./%")
 
@@ -41,19 +47,14 @@ fn is_blank_bar(part: Str, is_enclosed: Bool) -> Bool {
   if is_enclosed { 0 < signs.size == plain.size } else { signs.trim().size > 1 }
 }
 
-fn is_percent_bar(part: Str) -> Bool { not part.has('-') and part.trim_start().starts_with("%") }
-
 // "rest 2 bars" counts, as it would be skipped, and so does "sax", whose x is no muted note.
-fn is_only_words(part: Str) -> Bool {
-  if part.is_empty() or part.has('-') { return false }
+fn is_only_words(part: Str, is_kept_as_bar: Bool) -> Bool {
   if not part.chars.any(c => unicode.is_letter(c) and c is not 'x' | 'X') { return false }
+  if not is_kept_as_bar { return true }
   words = part.bytes.lower_ascii().split_where(c => not letters.has(c)).map(word => word.list())
   has_muted_note = words.any(word => not word.is_empty() and word.all(c => c == 'x'))
-  not is_bar(part, true)
-    or (has_words(part) and not has_muted_note and not part.bytes.any(c => c.is_digit()))
+  has_words(part) and not has_muted_note and not part.bytes.any(c => c.is_digit())
 }
-
-fn Line.has_gap(self, filling: Filling) -> Bool { @gaps.any(gap => gap.filling == filling) }
 
 // ## Gaps in a row of strings
 
@@ -63,8 +64,8 @@ fn has_blank_bar(row: [Line]) -> Bool {
   require row.size == string_count
   claim if every line in row { is_tidy_drawing(line.drawing) } { not result }
 
-  row[0].gaps.any(gap => gap.filling == :blanks and row.all(line => line.gaps.has(gap)))
-    or row.any(line => line.has_gap(:percent_sign))
+  row[0].gaps.found.any(gap => gap.filling == :blanks and row.all(line => line.gaps.has(gap)))
+    or row.any(line => line.gaps.has_any(:percent_sign))
 }
 
 // Words before a tab's first bar, or after its last, are a label or a remark. At the end of any
@@ -73,9 +74,9 @@ fn has_wordy_bar(row: [Line], is_first: Bool, is_last: Bool) -> Bool {
   claim if every line in row { is_tidy_drawing(line.drawing) } { not result }
 
   for line in row {
-    for gap in line.gaps {
+    for gap in line.gaps.found {
       if gap.filling != :words { continue }
-      (has_music_before, has_music_after) = (gap.place > 0, gap.place < line.played_count)
+      (has_music_before, has_music_after) = (gap.place > 0, gap.place < line.gaps.played_count)
       if has_music_before and has_music_after { return true }
       is_inside_tab = (has_music_before or not is_first) and (has_music_after or not is_last)
       room = Gap { ..gap, filling: :blanks }
@@ -100,7 +101,7 @@ fn has_row_of_gaps(lines: [Line], filling: Filling) -> Bool {
       continue
     }
 
-    (count, has_filling) = (count + 1, has_filling or line.has_gap(filling))
+    (count, has_filling) = (count + 1, has_filling or line.gaps.has_any(filling))
     if count == string_count and has_filling { return true }
   }
 
@@ -111,12 +112,12 @@ fn has_row_of_gaps(lines: [Line], filling: Filling) -> Bool {
 fn Line.suits_row_of(self, filling: Filling) -> Bool {
   if @drawing.has('-') { return false }
   if filling != :words { return @has_only_blanks() }
-  @name is not none and (@has_gap(:words) or @has_only_blanks())
+  @name is not none and (@gaps.has_any(:words) or @has_only_blanks())
 }
 
 fn Line.has_only_blanks(self) -> Bool {
   (drawn, some(_)) = @drawing.cut_last('|') else return false
-  @bars.is_empty() and @has_gap(:blanks) and not has_words(drawn)
+  @bars.is_empty() and @gaps.has_any(:blanks) and not has_words(drawn)
 }
 
 // Returns the lines from the first that has music to the last. Words outside those are no bar.
