@@ -13,7 +13,9 @@ pub type Line {
 
   // Whatever else counts as a bar, each stretch between the bar lines that has a dash does.
   claim @bars.filter(bar => bar.has('-')) == dashed_parts(without_remark(@drawing).parts('|'))
-  claim if is_tidy_drawing(@drawing) { @bars == enclosed_parts(@drawing) and @gaps.found.is_empty() }
+  claim if is_tidy_drawing(@drawing) {
+    @bars == enclosed_parts(@drawing) and @gaps.found.is_empty()
+  }
 
 spec fn dashed_parts(parts: [[u8]]) -> [[u8]] {
   parts.filter(part => part.has('-')).map(part => part.trim_end())
@@ -65,7 +67,8 @@ fn Line.of(name: Text?, start: Size, drawing: Str) -> Line {
   var bars = List<Text>(), gaps = Gaps {}
   for i, part in parts {
     invariant if is_tidy {
-      bars == enclosed_parts(drawing)[..min(max(i - 1, 0), parts.size - 2)] and gaps.found.is_empty()
+      bars == enclosed_parts(drawing)[..min(max(i - 1, 0), parts.size - 2)]
+        and gaps.found.is_empty()
     }
 
     invariant bars.filter(bar => bar.has('-')) == dashed_parts(drawn.parts('|')[..i])
