@@ -2,14 +2,14 @@ import calls { Seen }
 import server/access_test { Customer }
 import server/scenarios { anonymous, checkpoint }
 import server/two_worlds
-import ./account { joined, mailed_code, signed_in }
 import ./comments
-import ./corrections { cast, suggest, take_down }
 import ./main { play }
-import ./passages { add_passage, details_of }
-import ./people { invited }
-import ./verdicts { open_vote, settle }
+import ./passages
+import ./people
 import ./reset
+import ./helpers/library { add_passage, details_of }
+import ./helpers/users { invited, joined, mailed_code, signed_in }
+import ./helpers/votes { cast, open_vote, settle, suggest, take_down }
 
 // This fails if a user can see or change what's another's, or use what's only for staff. It finds
 // each export by itself. What contributors are meant to share is listed here.

@@ -4,13 +4,15 @@ import server/scenarios
 import ../share/edition { Edition }
 import ../share/revision { Revision }
 import ../share/tab { Bar, Note, Setup, Step, Tab }
-import ./account { joined, signed_in }
+import ./account
 import ./comments
-import ./corrections { cast, suggest }
+import ./corrections
 import ./main { play }
-import ./passages { Details, add_passage }
-import ./sample { sample_site }
-import ./verdicts { open_vote, settle }
+import ./passages { Details }
+import ./helpers/library { add_passage }
+import ./helpers/sample { sample_site }
+import ./helpers/users { joined, signed_in }
+import ./helpers/votes { cast, open_vote, settle, suggest }
 
 with scenarios, test_tabs
 

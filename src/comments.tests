@@ -1,10 +1,9 @@
 import test_tabs { css }
 import server/scenarios { anonymous, wait }
-import ./account { joined, signed_in }
 import ./corrections
 import ./main { play }
-import ./people { set_enabled }
-import ./verdicts { open_vote, settle }
+import ./helpers/users { joined, set_enabled, signed_in }
+import ./helpers/votes { open_vote, settle }
 
 with scenarios
 

@@ -1,44 +1,17 @@
 import calls { Seen }
 import tasks
 import test_tabs { css, open_blank_tab }
-import server/scenarios { TestClient, anonymous, wait }
-import ../share/revision { planned, revision_of }
+import server/scenarios { anonymous, wait }
 import ../share/tab { Setup, on_steps }
-import ./account { joined, signed_in }
-import ./main { play }
-import ./passages { add_passage, add_riff, details_of, drawn }
-import ./verdicts { accept, settle }
-import ./versions { frets_in, other_changes }
 import ./board
+import ./main { play }
+import ./passages
+import ./helpers/library { add_passage, add_riff, details_of }
+import ./helpers/screens { drawn, frets_in, other_changes }
+import ./helpers/users { joined, signed_in }
+import ./helpers/votes { accept, cast, put_forward, settle, sides, suggest }
 
 with scenarios
-
-// Proposes these frets for a passage from `add_passage`, and returns the correction's id.
-pub fn suggest(author: TestClient, passage_id: Str, frets: [Int], title: Str = "A fix") -> Text {
-  author.send(Server.corrections.propose(passage_id, revision_of([1, 2, 3], frets), title, ""))
-}
-
-// Proposes a change to today's tab, which is written as for `planned`.
-pub fn put_forward(author: TestClient, passage_id: Str, plan: Str, setup: Setup? = none) -> Text {
-  current = author.send(Server.passages.get(passage_id)).edition
-  author.send(Server.corrections.propose(passage_id, planned(current, plan, setup), "A fix", ""))
-}
-
-pub fn cast(voter: TestClient, id: Str, side: Side?) {
-  voter.send(Server.corrections.vote(id, side))
-}
-
-// Has a moderator remove a correction, which they've been told has this many votes.
-pub fn take_down(moderator: TestClient, id: Str, votes: Int) {
-  moderator.send(Server.corrections.remove(Seen.of(Removal { id, vote_count: votes })))
-}
-
-// Returns the voters' names, as in "bo cy / di", and then any that aren't counted, as in " (ed)".
-pub fn sides(reader: TestClient, id: Str) -> Text {
-  page = reader.send(Server.corrections.get(id))
-  set_aside = page.set_aside.map(((person, _)) => " ({person.name})").join("")
-  "{page.supporters.map(it => it.name).join(" ")} / {page.opponents.map(it => it.name).join(" ")}{set_aside}"
-}
 
 test "each person has one vote, which they can change or take back" {
   play(() => {

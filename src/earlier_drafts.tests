@@ -1,13 +1,12 @@
 // Unsaved corrections that were typed before bars could move.
 import json
 import test_tabs { BrowserTab, css }
-import server/scenarios { TestClient, wait }
+import server/scenarios { wait }
 import ../share/tab { Setup }
-import ./account { joined, signed_in }
-import ./corrections { put_forward }
 import ./main { play_after_upgrade }
-import ./verdicts { accept }
-import ./versions { frets_in }
+import ./helpers/screens { frets_in }
+import ./helpers/users { joined, signed_in }
+import ./helpers/votes { accept, put_forward }
 
 with scenarios, test_tabs
 

@@ -3,14 +3,15 @@ import tasks
 import test_tabs { css }
 import server/scenarios { kill, start, wait }
 import ../share/tab { riff }
-import ./account { joined, signed_in }
 import ./comments
-import ./corrections { cast, suggest, take_down }
+import ./corrections
 import ./main { play }
-import ./passages { add_passage, details_of, fill_in_details }
-import ./people { invited }
-import ./state { comment_by, correction_by, passage_by }
-import ./verdicts { settle }
+import ./passages
+import ./helpers/library { add_passage, details_of }
+import ./helpers/plain_rows { comment_by, correction_by, passage_by }
+import ./helpers/screens { fill_in_details }
+import ./helpers/users { invited, joined, signed_in }
+import ./helpers/votes { cast, settle, suggest, take_down }
 
 // One id begins with another, and an age of less than 0 comes of a clock that was set back.
 table Author | id: Str {

@@ -2,8 +2,8 @@
 import server/members
 import server/rules
 import server/scenarios { kill, run_command, start }
-import ./account { joined }  // so that stet eval has it
-import ./rows { save_before_bars_moved }
+import ./helpers/before_bars_moved { save_before_bars_moved }
+import ./helpers/users { joined }  // so that stet eval has it
 
 // Starts the server and runs a scene.
 pub fn play(scene: fn()) { play_with(true, scene) }

@@ -2,13 +2,13 @@
 import calls { Edit }
 import test_tabs { BrowserTab, css }
 import server/scenarios { TestClient }
-import ./account { joined_as, signed_in }
+import ./account
 import ./board { Shelf }
-import ./main { play }
-import ./people { set_enabled }
-import ./sample { sample_site }
 import ./comments
+import ./main { play }
 import ./rivals
+import ./helpers/sample { sample_site }
+import ./helpers/users { joined_as, set_enabled, signed_in }
 
 with scenarios, test_tabs
 

@@ -1,30 +1,13 @@
 import test_tabs { BrowserTab, css }
-import server/scenarios { TestClient, anonymous, wait }
+import server/scenarios { anonymous, wait }
 import ../share/tab { Bar, Note, Setup, riff }
 import ../share/tab_text { c_then_g, on_g_string, power_chords, row_of }
-import ./account { joined, signed_in }
-import ./corrections { suggest }
+import ./corrections
 import ./main { play }
-import ./verdicts { settle }
-
-pub fn details_of(song: Str) -> Details {
-  Details { song, artist: "The Capos", section: "Intro", tempo: 120 }
-}
-
-// Adds a passage of three bars, which begin with the frets 1, 2 and 3, and returns its id.
-pub fn add_passage(author: TestClient, song: Str = "Low Tide") -> Text {
-  author.send(Server.passages.add(riff([1, 2, 3]), details_of(song)))
-}
-
-pub fn add_riff(author: TestClient, frets: [Int]) -> Text {
-  author.send(Server.passages.add(riff(frets), details_of("Low Tide")))
-}
-
-// Reads back what's drawn on a string of a bar, as in "5 - h7 -". Both count from 1.
-pub fn drawn(tab: BrowserTab, staff: Str, bar: Int, string: Int) -> Text {
-  line = "[aria-label='{staff}'] .bar:nth-child({bar}) .string:nth-of-type({string}) .cell"
-  tab.texts(css(line)).map(cell => if cell.is_empty() { Text("-") } else { copy cell }).join(" ")
-}
+import ./helpers/library { add_passage, change_details, details_of }
+import ./helpers/screens { drawn, fill_in_details }
+import ./helpers/users { joined, signed_in }
+import ./helpers/votes { settle, suggest }
 
 test "a passage's screen draws each note in its place, and copies as text"
     with scenarios, test_tabs {
@@ -57,12 +40,6 @@ test "the library lists everyone's passages by song" with scenarios, test_tabs {
     expect tab.texts(css("tbody tr"))
       == ["Low Tide Intro The Capos Standard 0", "Winter Road Intro The Capos Standard 2"]
   })
-}
-
-pub fn fill_in_details(tab: BrowserTab) {
-  tab.type("Song", "Low Tide")
-  tab.type("Artist", "The Capos")
-  tab.type("Section", "Intro")
 }
 
 test "a contributor types a passage, and is told of a mistake in it" with scenarios, test_tabs {
@@ -377,15 +354,6 @@ test "nobody else changes a passage but a moderator, and one with corrections st
     expect admin.send(remove) fails e
       and e.message == "This passage has corrections, so it has to stay."
   })
-}
-
-// Saves a change to the details as they stand.
-pub fn change_details(editor: TestClient, id: Str, make_change: fn(edit Details)) {
-  before = editor.send(Server.passages.get(id)).details
-  var after = copy before
-  make_change(edit after)
-  _ = editor.send(Server.passages.update(id, Edit.of(before, after)))
-  expect editor.send(Server.passages.get(id)).details == after
 }
 
 const titles_reason =

@@ -1,27 +1,9 @@
-import test_tabs { open_tab }
-import server/scenarios { TestClient, anonymous, checkpoint, stored_rows }
-import ./account { mailed_code, signed_in }
+import test_tabs
+import server/scenarios { anonymous, checkpoint, stored_rows }
 import ./main { play, set_disabled_earlier }
 import ./people
 import ./reset
-import ./roles { Role }
-
-// Returns someone whom the admin has invited, and their account's id.
-pub fn invited(name: Str, role: Role = :contributor) -> (TestClient, Text) {
-  (admin, since) = (signed_in("admin"), checkpoint())
-  admin.send(Server.people.invite(name, "{name}@example.com", role))
-  anonymous().send(Server.reset.set_password(mailed_code(name, since), "a-password"))
-  (signed_in(name), id_of(admin, name))
-}
-
-pub fn id_of(staff: TestClient, name: Str) -> Text {
-  everyone = staff.send(Server.people.list())
-  copy (everyone.first_where(it => it.email == "{name}@example.com") else panic("not listed")).id
-}
-
-pub fn set_enabled(staff: TestClient, name: Str, is_enabled: Bool) {
-  staff.send(Server.people.set_disabled(id_of(staff, name), not is_enabled))
-}
+import ./helpers/users { id_of, invited, mailed_code, set_enabled, signed_in }
 
 test "an admin invites someone as a moderator, demotes them, and disables them"
     with scenarios, test_tabs {

@@ -3,15 +3,18 @@ import calls { Seen }
 import tasks
 import test_tabs { BrowserTab, css }
 import server/scenarios { TestClient, anonymous, kill, start, stored_rows, wait }
-import ./account { joined, signed_in }
-import ./corrections { Removal, cast, sides, suggest, take_down }
-import ./main { play }
-import ./passages { add_passage, change_details, details_of }
-import ./people { invited, set_enabled }
-import ./verdicts { accept, open_vote, quarrel, settle, verdict }
-import ./versions { frets_in }
 import ./board
 import ./comments
+import ./corrections { Removal }
+import ./main { play }
+import ./passages
+import ./verdicts
+import ./helpers/library { add_passage, change_details, details_of }
+import ./helpers/screens { frets_in }
+import ./helpers/users { invited, joined, set_enabled, signed_in }
+import ./helpers/votes {
+  accept, cast, open_vote, quarrel, settle, sides, suggest, take_down, verdict,
+}
 
 with scenarios
 

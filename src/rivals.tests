@@ -1,11 +1,11 @@
 import tasks
 import test_tabs { css, wait }
 import server/scenarios
-import ./account { joined, signed_in }
+import ./account
 import ./main { play }
-import ./people { set_enabled }
-import ./sample { sample_site }
-import ./verdicts { open_vote, quarrel, settle }
+import ./helpers/sample { sample_site }
+import ./helpers/users { joined, set_enabled, signed_in }
+import ./helpers/votes { open_vote, quarrel, settle }
 
 with scenarios, test_tabs
 

@@ -1,38 +1,10 @@
 // These tests break each rule in `State.rules` on purpose. The mutations never do, so nothing else
 // would notice if a rule were weakened or removed.
-import ../share/edition { Edition }
 import ../share/revision { revision_of }
-import ../share/tab { riff }
 import ../share/voting { Outcome, votes_of }
-import ./passages { details_of }
-import ./rows { Closing, Details, Proposal }
-
-pub fn passage_by(author_id: Str) -> Passage {
-  Passage {
-    details: details_of("Low Tide"),
-    edition: Edition.first(riff([1, 2])),
-    author_id,
-    added_at: Moment.epoch(),
-  }
-}
-
-// Changes the first bar of the passage "tide". Each letter is a voter's id.
-pub fn correction_by(author_id: Str, supporters: Str = "", opponents: Str = "") -> Correction {
-  proposal = Proposal {
-    passage_id: "tide",
-    revision: revision_of([1, 2], [7, 2]),
-    title: "It's a 7",
-    reason: "",
-    author_id,
-    proposed_at: Moment.epoch(),
-  }
-
-  Correction { proposal, votes: votes_of(supporters, opponents) }
-}
-
-pub fn comment_by(author_id: Str, text: Str = "I hear it too.") -> Comment {
-  Comment { text, author_id, posted_at: Moment.epoch() }
-}
+import ./rows { Closing, Details }
+import ./helpers/library { details_of }
+import ./helpers/plain_rows { comment_by, correction_by, passage_by }
 
 fn sample_state() -> State {
   var db = State {}

@@ -1,18 +1,14 @@
 // These scenes read a correction's screen as each kind of person.
-import test_tabs { BrowserTab, css }
+import test_tabs { css }
 import server/scenarios { becomes_true, wait }
-import ./account { joined, signed_in }
-import ./corrections { cast, suggest }
+import ./corrections
 import ./main { play }
-import ./passages { add_passage, drawn }
-import ./verdicts { accept, open_vote, quarrel, settle, verdict }
+import ./helpers/library { add_passage }
+import ./helpers/screens { drawn, standing_on }
+import ./helpers/users { joined, signed_in }
+import ./helpers/votes { accept, cast, open_vote, quarrel, settle, suggest, verdict }
 
 with scenarios, test_tabs
-
-// Returns the status, the count and what's said about rivals.
-pub fn standing_on(tab: BrowserTab) -> List<Text> {
-  tab.texts(css(".status-badge, .count, .bridge"))
-}
 
 test "a voter compares the two versions, votes, and changes their mind" {
   play(() => {

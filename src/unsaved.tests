@@ -6,12 +6,12 @@ import ../share/edition { Edition }
 import ../share/revision { Revision, planned }
 import ../share/tab { Bar, Setup, Tuning }
 import ../share/tab_text { write_note }
-import ./account { joined, signed_in }
-import ./corrections { put_forward }
 import ./main { play }
-import ./passages { add_passage }
-import ./verdicts { accept }
-import ./versions { frets_in }
+import ./passages
+import ./helpers/library { add_passage }
+import ./helpers/screens { frets_in }
+import ./helpers/users { joined, signed_in }
+import ./helpers/votes { accept, put_forward }
 
 with scenarios, test_tabs
 

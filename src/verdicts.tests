@@ -1,56 +1,22 @@
 import tasks
 import test_tabs { css }
 import server/scenarios { TestClient, anonymous, kill, start, wait }
-import ../share/tab { Setup, Tab, riff }
+import ../share/tab { Setup, riff }
 import ../share/tab_text
-import ./account { joined, signed_in }
-import ./corrections { cast, put_forward, sides, suggest, take_down }
-import ./main { play, set_disabled_earlier }
-import ./passages { add_passage, add_riff }
-import ./people { id_of, set_enabled }
-import ./summaries { standing_on }
-import ./rivals
 import ./board
+import ./corrections
+import ./main { play, set_disabled_earlier }
+import ./passages
+import ./people
+import ./rivals
+import ./helpers/library { add_passage, add_riff }
+import ./helpers/screens { standing_on }
+import ./helpers/users { id_of, joined, set_enabled, signed_in }
+import ./helpers/votes {
+  accept, cast, open_vote, put_forward, quarrel, settle, sides, suggest, take_down, verdict,
+}
 
 with scenarios
-
-pub fn verdict(reader: TestClient, id: Str) -> Verdict {
-  reader.send(Server.corrections.get(id)).summary.verdict
-}
-
-// Closes the vote as it stands, and returns how it ended.
-pub fn settle(moderator: TestClient, id: Str) -> Outcome {
-  moderator.send(Server.verdicts.close(Seen.of(verdict(moderator, id))))
-  verdict(moderator, id).outcome
-}
-
-// Has a moderator vote for a correction and accept it, and returns the passage's new tab.
-pub fn accept(moderator: TestClient, id: Str) -> Tab {
-  cast(moderator, id, :support)
-  expect settle(moderator, id) == :accepted
-  passage_id = moderator.send(Server.corrections.get(id)).summary.passage_id
-  moderator.send(Server.passages.get(passage_id)).edition.tab
-}
-
-// Has `author` propose a correction to a new passage, has the others vote, and returns its id.
-pub fn open_vote(
-  author: TestClient,
-  supporters: [TestClient],
-  opponents: [TestClient],
-  title: Str = "A fix",
-) -> Text {
-  id = suggest(author, add_passage(author), [7, 2, 3], title)
-  for voter in supporters { cast(voter, id, :support) }
-  for voter in opponents { cast(voter, id, :oppose) }
-  id
-}
-
-// Closes `times` votes in which the two take opposite sides.
-pub fn quarrel(moderator: TestClient, one: TestClient, other: TestClient, times: Int = 5) {
-  for _ in 0..times {
-    _ = settle(moderator, open_vote(moderator, [copy one], [copy other]))
-  }
-}
 
 test "a majority is enough until a fifth shared vote makes two people rivals" {
   play(() => {

@@ -1,21 +1,17 @@
 // How a correction's two versions are shown, on its page and on its card.
-import test_tabs { BrowserTab, css }
+import test_tabs { css }
 import server/scenarios
 import ../share/revision { Revision, edition_of, revision_of }
 import ../share/tab { Setup, Tab, on_steps, riff }
-import ./account { joined, signed_in }
-import ./corrections { put_forward, sides }
+import ./corrections
 import ./main { play }
-import ./passages { add_passage, add_riff, details_of }
-import ./verdicts { accept }
+import ./passages
+import ./helpers/library { add_passage, add_riff, details_of }
+import ./helpers/screens { frets_in, other_changes }
+import ./helpers/users { joined, signed_in }
+import ./helpers/votes { accept, put_forward, sides }
 
 with scenarios, test_tabs
-
-pub fn frets_in(tab: BrowserTab, staff: Str) -> Text {
-  tab.texts(css("[aria-label='{staff}'] .cell b")).join(" ")
-}
-
-pub fn other_changes(tab: BrowserTab) -> List<Text> { tab.texts(css(".other-changes li")) }
 
 test "a new capo and tuning are put in words, mark no note, and are each version's own" {
   play(() => {

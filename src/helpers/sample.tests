@@ -1,13 +1,13 @@
 // A site with a history, for scenes and screenshots. The songs and the people are made up.
 import server/scenarios { TestClient, wait }
-import ../share/revision { Revision }
-import ../share/tab { Setup }
-import ../share/tab_text
-import ./account { joined, signed_in }
-import ./corrections { cast }
-import ./rows { Details }
-import ./verdicts { settle }
-import ./passages
+import ../../share/revision { Revision }
+import ../../share/tab { Setup }
+import ../../share/tab_text
+import ../corrections
+import ../passages
+import ../rows { Details }
+import ./users { joined, signed_in }
+import ./votes { cast, settle }
 
 pub data Sample { admin: TestClient, people: List<TestClient>, passage_ids: List<Text> }
 
