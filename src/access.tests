@@ -44,7 +44,7 @@ test "only moderators can tell what a member's email address is" with scenarios 
       () => admin.post_call(Server.people.invite("Ann", "amy@example.com", :contributor)),
     )
 
-    _ = suggest(bo, add_passage(bo), [7, 2, 3])
+    _ = suggest(bo, add_passage(bo), "7 = =")
   })
 }
 
@@ -86,12 +86,12 @@ fn set_up_users(name: Str) -> Customer {
   ((clerk, _), (leaver, leaver_id)) =
     (invited("clerk-{name}", :moderator), invited("left-{name}", :moderator))
   spare = "{name}'s spare"
-  user.send(Server.passages.remove(add_passage(user, spare), Seen.of(details_of(spare))))
-  passage_id = add_passage(user, "{name}'s song")
-  correction_id = suggest(user, passage_id, [7, 2, 3], "{name}'s correction")
+  user.send(Server.passages.remove(add_passage(user, song: spare), Seen.of(details_of(spare))))
+  passage_id = add_passage(user, song: "{name}'s song")
+  correction_id = suggest(user, passage_id, "7 = =", "{name}'s correction")
   user.send(Server.comments.add(correction_id, "{name}'s comment"))
-  cast(user, suggest(clerk, passage_id, [8, 2, 3]), :support)
-  take_down(clerk, suggest(user, passage_id, [9, 2, 3]), votes: 0)
+  cast(user, suggest(clerk, passage_id, "8 = ="), :support)
+  take_down(clerk, suggest(user, passage_id, "9 = ="), votes: 0)
   Customer {
     people: [user],
     staff: [copy admin, copy clerk],  // They may see every user's data.

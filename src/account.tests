@@ -1,7 +1,7 @@
 import test_tabs { open_tab }
-import server/scenarios { anonymous, checkpoint }
+import server/scenarios { Reply, anonymous, checkpoint }
 import ./main { play }
-import ./helpers/users { joined, mailed_code, post_join, sign_in_by_form, signed_in }
+import ./helpers/users { joined, mailed_code, sign_in_by_form, signed_in }
 
 test "signing in takes the right password, which its owner can change" with scenarios, test_tabs {
   play(() => {
@@ -15,6 +15,10 @@ test "signing in takes the right password, which its owner can change" with scen
     tab.click("Change password")
     expect tab.is_visible("Your password has been changed.")
   })
+}
+
+fn post_join(name: Str, code: Text?) -> Reply {
+  anonymous().post_call(Server.account.join(name, "{name}@example.com", "a-password", code))
 }
 
 test "nobody joins without the code that was mailed to their address" with scenarios {

@@ -115,7 +115,7 @@ test "each list of cards has just its own corrections, newest first and a page a
 
     // They take turns to be closed, voted against by Bo, and ready without him.
     for i in 0..78 {
-      id = suggest(ann, passage_id, [i % 25, i / 25, 9], "Fix {i}")
+      id = suggest(ann, passage_id, "{i % 25} {i / 25} 9", "Fix {i}")
       match i % 3 {
         0 => _ = settle(admin, id)
         1 => cast(bo, id, :oppose)

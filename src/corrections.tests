@@ -2,21 +2,22 @@ import calls { Seen }
 import tasks
 import test_tabs { css, open_blank_tab }
 import server/scenarios { anonymous, wait }
+import ../share/revision { edition_of }
 import ../share/tab { Setup, on_steps }
 import ./board
 import ./main { play }
 import ./passages
-import ./helpers/library { add_passage, add_riff, details_of }
+import ./helpers/library { add_passage, details_of }
 import ./helpers/screens { drawn, frets_in, other_changes }
 import ./helpers/users { joined, signed_in }
-import ./helpers/votes { accept, cast, put_forward, settle, sides, suggest }
+import ./helpers/votes { accept, cast, settle, sides, suggest }
 
 with scenarios
 
 test "each person has one vote, which they can change or take back" {
   play(() => {
     (ann, bo, cy) = (joined("ann"), joined("bo"), joined("cy"))
-    id = suggest(ann, add_passage(ann), [7, 2, 3])
+    id = suggest(ann, add_passage(ann), "7 = =")
     for voter in [copy cy, copy bo, copy bo] { cast(voter, id, :support) }
     expect sides(ann, id) == "bo cy / "
     cast(bo, id, :oppose)
@@ -29,7 +30,7 @@ test "each person has one vote, which they can change or take back" {
 test "nobody votes on their own correction, even a moderator, and a visitor can't vote" {
   play(() => {
     for author in [joined("ann"), signed_in("admin")] {
-      id = suggest(author, add_passage(author), [7, 2, 3])
+      id = suggest(author, add_passage(author), "7 = =")
       expect not author.send(Server.corrections.get(id)).summary.may_vote
       expect cast(author, id, :support) fails e
         and e.message == "You can't vote on your own correction."
@@ -41,7 +42,7 @@ test "nobody votes on their own correction, even a moderator, and a visitor can'
 test "people who vote at the same moment are all counted" {
   play(() => {
     ann = joined("ann")
-    id = suggest(ann, add_passage(ann), [7, 2, 3])
+    id = suggest(ann, add_passage(ann), "7 = =")
     voters = ["bo", "cy", "di", "ed"].map(joined)
     simulate(only: [], () => {
       _ = tasks.map_index(4, i => {
@@ -57,11 +58,12 @@ test "a correction can't repeat an open one, or be to a passage that isn't there
   play(() => {
     (ann, bo) = (joined("ann"), joined("bo"))
     passage_id = add_passage(ann)
-    _ = suggest(ann, passage_id, [7, 2, 3], "Seven")
-    expect suggest(bo, passage_id, [7, 2, 3]) fails e
+    _ = suggest(ann, passage_id, "7 = =", "Seven")
+    expect suggest(bo, passage_id, "7 = =") fails e
       and e.message == "That change is already up for a vote, as “Seven”."
-    _ = suggest(bo, passage_id, [7, 8, 3])
-    expect suggest(bo, "nowhere", [7, 2, 3]) fails e and e.kind is :not_found
+    _ = suggest(bo, passage_id, "7 8 =")
+    expect suggest(bo, "nowhere", "7 = =", seen: edition_of([1, 2, 3])) fails e
+      and e.kind is :not_found
   })
 }
 
@@ -70,7 +72,7 @@ test "its author or a moderator can withdraw a correction, until someone votes" 
     (ann, bo, admin) = (joined("ann"), joined("bo"), signed_in("admin"))
     passage_id = add_passage(ann)
     for remover in [copy ann, admin] {
-      id = suggest(ann, passage_id, [7, 2, 3])
+      id = suggest(ann, passage_id, "7 = =")
       withdraw = Server.corrections.withdraw(id)
       expect bo.send(withdraw) fails e and e.message == "That isn't your correction."
       cast(bo, id, :oppose)
@@ -85,7 +87,7 @@ test "its author or a moderator can withdraw a correction, until someone votes" 
 test "when a vote and a withdrawal race, just one of them is saved" {
   play(() => {
     (ann, bo) = (joined("ann"), joined("bo"))
-    id = suggest(ann, add_passage(ann), [7, 2, 3])
+    id = suggest(ann, add_passage(ann), "7 = =")
     simulate(only: [], () => {
       statuses = tasks.map_index(2, i => {
         if i == 0 {
@@ -136,7 +138,7 @@ test "someone who is editing a bar as it's corrected is told, and can start over
     tab.type("Bar 1, step 1, string 1", "8")
     tab.type("In a few words", "Eight")
 
-    id = suggest(admin, passage_id, [7, 2, 3])
+    id = suggest(admin, passage_id, "7 = =")
     cast(bo, id, :support)
     _ = settle(admin, id)
     wait(2s)
@@ -164,7 +166,7 @@ test "a draft from before a passage was corrected is shown, and can't undo that"
     wait(2s)
     tab.close()
 
-    id = suggest(admin, passage_id, [7, 2, 3])
+    id = suggest(admin, passage_id, "7 = =")
     cast(bo, id, :support)
     _ = settle(admin, id)
     later = bo.open_tab("/passages/{passage_id}/correct")
@@ -228,9 +230,9 @@ test "the form offers neither no bars nor nine" with test_tabs {
   set_time_limit(2m)
   play(() => {
     ann = joined("ann")
-    tab = ann.open_tab("/passages/{add_riff(ann, [1])}/correct")
+    tab = ann.open_tab("/passages/{add_passage(ann, [1])}/correct")
     expect tab.is_disabled("Remove bar 1")
-    tab.visit("/passages/{add_riff(ann, [1; 8])}/correct")
+    tab.visit("/passages/{add_passage(ann, [1; 8])}/correct")
     expect tab.is_disabled("Insert a bar before bar 8") and tab.is_disabled("Add a bar at the end")
   })
 }
@@ -319,12 +321,12 @@ test "an unsaved correction follows its bar, whether its page is open or not" wi
   stays_open = each(true, false)
   play(() => {
     (admin, ann) = (signed_in("admin"), joined("ann"))
-    passage_id = add_riff(ann, [5, 5, 7])
+    passage_id = add_passage(ann, [5, 5, 7])
     var tab = ann.open_tab("/passages/{passage_id}/correct")
     tab.type("Bar 2, step 1, string 1", "6")
     wait(2s)
     if not stays_open { tab.close() }
-    _ = accept(admin, put_forward(joined("bo"), passage_id, "+5 = = ="))
+    _ = accept(admin, suggest(joined("bo"), passage_id, "+5 = = ="))
     if not stays_open { tab = ann.open_tab("/passages/{passage_id}/correct") }
     wait(2s)
     if not stays_open { tab.click("Continue here") }
@@ -348,7 +350,7 @@ test "an unsaved correction that's overtaken is refused with the reason, and kep
     tab = joined("cy").open_tab("/passages/{passage_id}/correct")
     tab.type("Bar 3, step 1, string 1", "9")
     tab.type("In a few words", "Nine")
-    _ = accept(admin, put_forward(ann, passage_id, plan, setup))
+    _ = accept(admin, suggest(ann, passage_id, plan, setup: setup))
     wait(2s)
     tab.click("Put it to a vote")
     expect tab.is_visible("Your correction has been overtaken since you began, as {reason}.")
@@ -362,12 +364,12 @@ test "a draft that's brought back after a new tuning keeps the tuning that it wa
   set_time_limit(2m)
   play(() => {
     (admin, ann) = (signed_in("admin"), joined("ann"))
-    passage_id = add_riff(ann, [1, 2])
+    passage_id = add_passage(ann, [1, 2])
     tab = ann.open_tab("/passages/{passage_id}/correct")
     tab.type("Bar 1, step 1, string 1", "9")
     wait(2s)
     tab.close()
-    _ = accept(admin, put_forward(ann, passage_id, "= = +3", Setup { tuning: :drop_d }))
+    _ = accept(admin, suggest(ann, passage_id, "= = +3", setup: Setup { tuning: :drop_d }))
     later = ann.open_tab("/passages/{passage_id}/correct")
     wait(2s)
     later.click("Continue here")
@@ -391,7 +393,7 @@ test "a draft that moves bars and changes the setup is whole after its passage i
     wait(2s)
     tab.close()
 
-    _ = accept(admin, put_forward(ann, passage_id, "= 7 ="))
+    _ = accept(admin, suggest(ann, passage_id, "= 7 ="))
     later = ann.open_tab("/passages/{passage_id}/correct")
     wait(2s)
     later.click("Continue here")

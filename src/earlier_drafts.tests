@@ -1,12 +1,12 @@
 // Unsaved corrections that were typed before bars could move.
 import json
-import test_tabs { BrowserTab, css }
-import server/scenarios { wait }
+import test_tabs { css }
+import server/scenarios { TestClient, wait }
 import ../share/tab { Setup }
 import ./main { play_after_upgrade }
-import ./helpers/screens { frets_in }
+import ./helpers/screens { frets_in, open_form }
 import ./helpers/users { joined, signed_in }
-import ./helpers/votes { accept, put_forward }
+import ./helpers/votes { accept, suggest }
 
 with scenarios, test_tabs
 
@@ -62,25 +62,22 @@ fn stored_draft(id: Str, began_from: [Int], typed: [Int], title: Str) -> Text {
     """
 }
 
-fn leave_draft(tab: BrowserTab, began_from: [Int], typed: [Int], title: Str = "Eight") {
+fn leave_draft(author: TestClient, began_from: [Int], typed: [Int], title: Str = "Eight") {
+  tab = author.open_tab("/")
   id = "b419853a-3145-4ab5-b71f-{tab.stored_keys(:unsent).size.zero_pad(12)}"
   tab.store(:unsent, "stet-draft/{id}", stored_draft(id, began_from, typed, title))
-}
-
-fn open_form(tab: BrowserTab) {
-  tab.set_allowed(:dialogs, true)
-  tab.visit(path)
-  wait(2s)
+  tab.close()
 }
 
 test "an earlier draft is put back in the form, lasts a reload, and is gone once it's sent" {
   set_time_limit(2m)
   play_after_upgrade(() => {
-    tab = joined("ann").open_tab("/")
-    leave_draft(tab, [5, 5, 7], [5, 8, 7])
-    open_form(tab)
+    ann = joined("ann")
+    leave_draft(ann, [5, 5, 7], [5, 8, 7])
+    tab = open_form(ann, "tide")
     expect tab.value("Bar 2, step 1, string 1") == "8" and tab.count(css("input.changed")) == 1
-    open_form(tab)
+    tab.reload()
+    wait(2s)
     tab.click("Put it to a vote")
     expect tab.texts(css("h1, blockquote")) == ["Eight", "Listen at 0:12."]
     expect frets_in(tab, "After") == "5 8 7" and tab.stored_keys(:unsent).is_empty()
@@ -90,9 +87,9 @@ test "an earlier draft is put back in the form, lasts a reload, and is gone once
 test "an earlier draft with only a reason is put back too, and can be discarded" {
   set_time_limit(2m)
   play_after_upgrade(() => {
-    tab = joined("ann").open_tab("/")
-    leave_draft(tab, [5, 5, 7], [5, 5, 7], title: "")
-    open_form(tab)
+    ann = joined("ann")
+    leave_draft(ann, [5, 5, 7], [5, 5, 7], title: "")
+    tab = open_form(ann, "tide")
     expect tab.value("Make your case") == "Listen at 0:12."
     expect tab.is_visible("You typed this earlier, and it hasn't been saved.")
     tab.click("Discard")
@@ -106,16 +103,14 @@ test "an earlier draft follows its bar, whether that moves before or after it's 
   set_time_limit(3m)
   play_after_upgrade(() => {
     (admin, ann) = (signed_in("admin"), joined("ann"))
-    tab = ann.open_tab("/")
-    leave_draft(tab, [5, 5, 7], [5, 8, 7])
-    _ = accept(admin, put_forward(ann, "tide", "+5 = = 9"))
-    open_form(tab)
+    leave_draft(ann, [5, 5, 7], [5, 8, 7])
+    _ = accept(admin, suggest(ann, "tide", "+5 = = 9"))
+    tab = open_form(ann, "tide")
     expect tab.value("Bar 3, step 1, string 1") == "8" and tab.count(css("input.changed")) == 1
     tab.close()
 
-    _ = accept(admin, put_forward(ann, "tide", "+1 = = = ="))
-    later = ann.open_tab(path)
-    wait(2s)
+    _ = accept(admin, suggest(ann, "tide", "+1 = = = ="))
+    later = open_form(ann, "tide")
     later.click("Continue here")
     expect later.value("Bar 4, step 1, string 1") == "8"
     later.click("Put it to a vote")
@@ -131,10 +126,9 @@ test "an earlier draft that's overtaken is refused with the reason, and kept" {
   )
   play_after_upgrade(() => {
     (admin, ann) = (signed_in("admin"), joined("ann"))
-    tab = ann.open_tab("/")
-    leave_draft(tab, [5, 5, 7], [5, 8, 7])
-    _ = accept(admin, put_forward(ann, "tide", plan, setup))
-    open_form(tab)
+    leave_draft(ann, [5, 5, 7], [5, 8, 7])
+    _ = accept(admin, suggest(ann, "tide", plan, setup: setup))
+    tab = open_form(ann, "tide")
     tab.click("Put it to a vote")
     expect tab.is_visible("Your correction has been overtaken since you began, as {reason}.")
     expect tab.value("{bar}, step 1, string 1") == "8" and tab.value("Capo") == "0"
@@ -144,9 +138,9 @@ test "an earlier draft that's overtaken is refused with the reason, and kept" {
 test "an earlier draft from before an earlier correction is only listed, and can't undo that" {
   set_time_limit(2m)
   play_after_upgrade(() => {
-    tab = joined("ann").open_tab("/")
-    leave_draft(tab, [5, 5, 3], [5, 8, 3])
-    open_form(tab)
+    ann = joined("ann")
+    leave_draft(ann, [5, 5, 3], [5, 8, 3])
+    tab = open_form(ann, "tide")
     expect tab.has_text(css("main"), "Listen at 0:12.") and tab.value("Make your case") == ""
     expect tab.value("Bar 3, step 1, string 1") == "7" and tab.count(css("input.changed")) == 0
     expect tab.stored_keys(:unsent).size == 1
@@ -156,17 +150,18 @@ test "an earlier draft from before an earlier correction is only listed, and can
 test "an earlier draft never replaces another, but waits its turn" {
   set_time_limit(3m)
   play_after_upgrade(() => {
-    tab = joined("ann").open_tab("/")
-    leave_draft(tab, [5, 5, 7], [5, 8, 7])
-    leave_draft(tab, [5, 5, 7], [9, 5, 7], "Nine")
-    open_form(tab)
+    ann = joined("ann")
+    leave_draft(ann, [5, 5, 7], [5, 8, 7])
+    leave_draft(ann, [5, 5, 7], [9, 5, 7], "Nine")
+    tab = open_form(ann, "tide")
     expect tab.value("In a few words") == "Eight" and tab.has_text(css("main"), "Listen at 0:12.")
     tab.click("Put it to a vote")
     expect frets_in(tab, "After") == "5 8 7"
 
     // The other isn't taken up by a form that's on its way out.
     expect tab.stored_keys(:unsent) == ["stet-draft/b419853a-3145-4ab5-b71f-000000000001"]
-    open_form(tab)
+    tab.visit(path)
+    wait(2s)
     tab.click("Put it to a vote")
     expect tab.texts(css("h1")) == ["Nine"] and frets_in(tab, "After") == "9 5 7"
   })
@@ -175,10 +170,10 @@ test "an earlier draft never replaces another, but waits its turn" {
 test "an earlier draft that's waiting its turn doesn't take the form at Start over" {
   set_time_limit(3m)
   play_after_upgrade(() => {
-    tab = joined("ann").open_tab("/")
-    leave_draft(tab, [5, 5, 7], [5, 8, 7])
-    leave_draft(tab, [5, 5, 7], [9, 5, 7], "Nine")
-    open_form(tab)
+    ann = joined("ann")
+    leave_draft(ann, [5, 5, 7], [5, 8, 7])
+    leave_draft(ann, [5, 5, 7], [9, 5, 7], "Nine")
+    tab = open_form(ann, "tide")
     tab.click("Start over")
     wait(2s)
     expect tab.value("In a few words") == "Eight" and tab.count(css("input.changed")) == 0

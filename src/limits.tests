@@ -68,8 +68,8 @@ test "a 51st passage is refused and stays in the form, until there's room"
     expect tab.is_visible("You can add at most 50 passages in 24 hours. Try again later.")
     expect tab.value("Song") == "Low Tide" and tab.value("Bar 1, step 1, string 1") == "7"
 
-    ann.send(Server.comments.add(suggest(ann, ids[0], [7, 2, 3]), "It's a 7."))
-    cast(ann, suggest(bo, add_passage(bo), [7, 2, 3]), :support)
+    ann.send(Server.comments.add(suggest(ann, ids[0], "7 = ="), "It's a 7."))
+    cast(ann, suggest(bo, add_passage(bo), "7 = ="), :support)
 
     ann.send(Server.passages.remove(ids[1], Seen.of(details_of("Low Tide"))))
     tab.click("Add passage")
@@ -91,7 +91,7 @@ test "a closed correction counts toward the limit, and a withdrawn one doesn't"
   play(() => {
     ann = joined("ann")
     passage_id = add_passage(ann)
-    ids = List.filled_by(50, i => suggest(ann, passage_id, [i % 25, i / 25, 9]))
+    ids = List.filled_by(50, i => suggest(ann, passage_id, "{i % 25} {i / 25} 9"))
     _ = settle(signed_in("admin"), ids[0])
     tab = ann.open_tab("/passages/{passage_id}/correct")
     tab.type("Bar 1, step 1, string 1", "7")
@@ -111,12 +111,12 @@ test "a correction that a moderator has removed doesn't count toward the limit" 
   play(() => {
     (ann, bo) = (joined("ann"), joined("bo"))
     passage_id = add_passage(bo)
-    ids = List.filled_by(50, i => suggest(ann, passage_id, [i % 25, i / 25, 9]))
+    ids = List.filled_by(50, i => suggest(ann, passage_id, "{i % 25} {i / 25} 9"))
     cast(bo, ids[0], :oppose)
-    expect suggest(ann, passage_id, [7, 2, 3]) fails e and e.message.contains("at most 50")
+    expect suggest(ann, passage_id, "7 = =") fails e and e.message.contains("at most 50")
     take_down(signed_in("admin"), ids[0], votes: 1)
-    _ = suggest(ann, passage_id, [7, 2, 3])
-    expect suggest(ann, passage_id, [8, 2, 3]) fails e and e.message.contains("at most 50")
+    _ = suggest(ann, passage_id, "7 = =")
+    expect suggest(ann, passage_id, "8 = =") fails e and e.message.contains("at most 50")
   })
 }
 
@@ -126,7 +126,7 @@ test "a 201st comment is refused and kept, until one is removed or goes with its
   play(() => {
     (ann, bo) = (joined("ann"), joined("bo"))
     passage_id = add_passage(bo)
-    (busy, quiet) = (suggest(bo, passage_id, [7, 2, 3]), suggest(bo, passage_id, [8, 2, 3]))
+    (busy, quiet) = (suggest(bo, passage_id, "7 = ="), suggest(bo, passage_id, "8 = ="))
     for _ in 0..200 { ann.send(Server.comments.add(busy, "No.")) }
     tab = ann.open_tab("/corrections/{quiet}")
     tab.type("Your comment", "Nor this.")
@@ -147,7 +147,7 @@ test "a moderator has no limits, and nor has voting" with scenarios {
   set_time_limit(3m)
   play(() => {
     ((mod, _), bo) = (invited("mod", :moderator), joined("bo"))
-    ids = List.filled_by(51, _ => suggest(mod, add_passage(mod), [7, 2, 3]))
+    ids = List.filled_by(51, _ => suggest(mod, add_passage(mod), "7 = ="))
     for i in 0..201 {
       mod.send(Server.comments.add(ids[0], "Yes."))
       cast(bo, ids[i % 51], :support)

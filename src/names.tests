@@ -8,7 +8,7 @@ import ./comments
 import ./main { play }
 import ./rivals
 import ./helpers/sample { sample_site }
-import ./helpers/users { joined_as, set_enabled, signed_in }
+import ./helpers/users { joined, set_enabled, signed_in }
 
 with scenarios, test_tabs
 
@@ -22,7 +22,7 @@ test "under People, each address is as it's spelled, on a line of its own" {
       ("שרה כהן", "1sarah@example.com", "שרה כהן"),
     ]
 
-    for (name, email, _) in people { _ = joined_as(name, email) }
+    for (name, email, _) in people { _ = joined(name, email) }
     tab = signed_in("admin").open_tab("/people")
     for (_, email, shown) in people {
       row = "li:has([aria-label='Make {email} admin'])"

@@ -32,10 +32,10 @@ test "the library lists everyone's passages by song" with scenarios, test_tabs {
     (ann, bo) = (joined("ann"), joined("bo"))
     tab = bo.open_tab("/passages")
     expect tab.has_text(css("main"), "No passages yet")
-    road = add_passage(ann, "Winter Road")
-    _ = [[7, 2, 3], [8, 2, 3]].map(frets => suggest(bo, road, frets))
-    _ = settle(signed_in("admin"), suggest(bo, road, [9, 2, 3]))
-    _ = add_passage(bo, "Low Tide")
+    road = add_passage(ann, song: "Winter Road")
+    _ = ["7 = =", "8 = ="].map(plan => suggest(bo, road, plan))
+    _ = settle(signed_in("admin"), suggest(bo, road, "9 = ="))
+    _ = add_passage(bo, song: "Low Tide")
     tab.reload()
     expect tab.texts(css("tbody tr"))
       == ["Low Tide Intro The Capos Standard 0", "Winter Road Intro The Capos Standard 2"]
@@ -349,7 +349,7 @@ test "nobody else changes a passage but a moderator, and one with corrections st
     expect bo.send(remove) fails e and e.message == "That isn't your passage."
     _ = admin.send(retitle)
 
-    _ = suggest(bo, id, [7, 2, 3])
+    _ = suggest(bo, id, "7 = =")
     expect not ann.send(Server.passages.get(id)).may_remove
     expect admin.send(remove) fails e
       and e.message == "This passage has corrections, so it has to stay."
@@ -365,7 +365,7 @@ test "while a passage has any correction, only a moderator changes its titles" w
     id = add_passage(ann)
     change_details(ann, id, it => it.song = "High Tide")
 
-    correction_id = suggest(bo, id, [7, 2, 3])
+    correction_id = suggest(bo, id, "7 = =")
     expect change_details(ann, id, it => it.song = "Ebb") fails e and e.message == titles_reason
     expect change_details(ann, id, it => it.artist = "Ebb") fails e and e.message == titles_reason
     expect change_details(ann, id, it => it.section = "Ebb") fails e and e.message == titles_reason
@@ -374,7 +374,7 @@ test "while a passage has any correction, only a moderator changes its titles" w
 
     bo.send(Server.corrections.withdraw(correction_id))
     change_details(ann, id, it => it.song = "Ebb")
-    _ = settle(admin, suggest(bo, id, [7, 2, 3]))
+    _ = settle(admin, suggest(bo, id, "7 = ="))
     expect change_details(ann, id, it => it.song = "Flood") fails e and e.message == titles_reason
   })
 }
@@ -389,7 +389,7 @@ test "someone who is retitling a passage as its first correction comes can still
     tab.click("More")
     tab.click("Edit details")
     tab.type("Song", "High Tide")
-    _ = suggest(joined("bo"), id, [7, 2, 3])
+    _ = suggest(joined("bo"), id, "7 = =")
     wait(2s)
     tab.click("Save")
     expect tab.has_text(css("dialog"), titles_reason) and tab.value("Song") == "High Tide"

@@ -40,10 +40,10 @@ test "a removal leaves the site as it was before the correction, even after a re
       (moderator("mo"), joined("ann"), joined("bo"), joined("cy"), joined("di"))
     quarrel(mo, bo, cy, times: 1)
     passage_id = add_passage(bo)
-    _ = suggest(bo, passage_id, [1, 5, 3])
+    _ = suggest(bo, passage_id, "= 5 =")
     (rows, first_screen) = (saved_rows(), di.send(Server.board.get(:open, none)))
 
-    id = suggest(ann, passage_id, [9, 2, 3], "Cheap strings here")
+    id = suggest(ann, passage_id, "9 = =", "Cheap strings here")
     for voter in [copy bo, copy cy] { cast(voter, id, :oppose) }
     bo.send(Server.comments.add(id, "That's an advert."))
     with_spam = di.send(Server.board.get(:open, none))
@@ -94,17 +94,16 @@ test "another correction keeps its vote and its comment, and the change can be p
   play(() => {
     (ann, bo, cy, di) = (joined("ann"), joined("bo"), joined("cy"), joined("di"))
     passage_id = add_passage(ann)
-    (nine, five) = (suggest(ann, passage_id, [9, 2, 3]), suggest(bo, passage_id, [1, 5, 3]))
+    (nine, five) = (suggest(ann, passage_id, "9 = ="), suggest(bo, passage_id, "= 5 ="))
     cast(cy, nine, :oppose)
     cast(cy, five, :support)
     cy.send(Server.comments.add(nine, "No."))
     cy.send(Server.comments.add(five, "Yes."))
-    expect suggest(di, passage_id, [9, 2, 3]) fails e
-      and e.message.contains("already up for a vote")
+    expect suggest(di, passage_id, "9 = =") fails e and e.message.contains("already up for a vote")
 
     take_down(moderator("mo"), nine, votes: 1)
     expect sides(di, five) == "cy / " and comments_on(di, five) == ["Yes."]
-    again = suggest(di, passage_id, [9, 2, 3])
+    again = suggest(di, passage_id, "9 = =")
     expect sides(di, again) == " / " and comments_on(di, again).is_empty()
   })
 }
@@ -113,7 +112,7 @@ test "once its only correction is removed, a passage can be retitled and removed
   play(() => {
     bo = joined("bo")
     passage_id = add_passage(bo)
-    id = suggest(joined("ann"), passage_id, [9, 2, 3])
+    id = suggest(joined("ann"), passage_id, "9 = =")
     cast(bo, id, :oppose)
     take_down(moderator("mo"), id, votes: 1)
     change_details(bo, passage_id, it => it.song = "Ebb")
@@ -139,9 +138,9 @@ test "a correction that has the votes can be removed once it's overtaken" {
   play(() => {
     (mo, ann) = (moderator("mo"), joined("ann"))
     passage_id = add_passage(ann)
-    id = suggest(ann, passage_id, [9, 2, 3])
+    id = suggest(ann, passage_id, "9 = =")
     cast(joined("bo"), id, :support)
-    _ = accept(mo, suggest(ann, passage_id, [8, 2, 3]))
+    _ = accept(mo, suggest(ann, passage_id, "8 = ="))
     take_down(mo, id, votes: 1)
   })
 }
@@ -208,7 +207,7 @@ test "a moderator is told how many votes will go, cancels, and then removes it" 
   play(() => {
     (ann, bo, di) = (joined("ann"), joined("bo"), joined("di"))
     passage_id = add_passage(ann)
-    id = suggest(ann, passage_id, [9, 2, 3], "Cheap strings here")
+    id = suggest(ann, passage_id, "9 = =", "Cheap strings here")
     for voter in [copy bo, joined("cy")] { cast(voter, id, :oppose) }
     bo.send(Server.comments.add(id, "That's an advert."))
     (tab, shelves) = (moderator("mo").open_tab("/corrections/{id}"), di.open_tab("/"))

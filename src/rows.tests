@@ -5,7 +5,7 @@ import ./main { play_after_upgrade }
 import ./passages
 import ./verdicts { Verdict }
 import ./helpers/users { joined, signed_in }
-import ./helpers/votes { accept, put_forward, settle }
+import ./helpers/votes { accept, settle, suggest }
 
 test "votes from before bars could move keep their standing, and then follow their bars"
     with scenarios {
@@ -23,7 +23,7 @@ test "votes from before bars could move keep their standing, and then follow the
       expect page.summary.verdict == Verdict { id, outcome, supporters: 1, opponents: 0 }
     }
 
-    _ = accept(admin, put_forward(ann, "tide", "+5 = = ="))
+    _ = accept(admin, suggest(ann, "tide", "+5 = = ="))
     expect accept(admin, "six") == riff([5, 5, 6, 7])
     expect ann.send(Server.corrections.get("seven")) == pages[0]
   })
@@ -39,7 +39,7 @@ test "a passage's tab at the upgrade is still known after it has been corrected"
 
     // This closes later, and shows a tab from before the upgrade.
     expect settle(admin, "four") == :overtaken
-    expect accept(admin, put_forward(ann, "tide", "+1 = = -")) == riff([1, 5, 6])
+    expect accept(admin, suggest(ann, "tide", "+1 = = -")) == riff([1, 5, 6])
     expect ann.send(first_tab) == riff([5, 5, 7])
   })
 }

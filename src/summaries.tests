@@ -13,7 +13,7 @@ with scenarios, test_tabs
 test "a voter compares the two versions, votes, and changes their mind" {
   play(() => {
     (ann, bo) = (joined("ann"), joined("bo"))
-    tab = bo.open_tab("/corrections/{suggest(ann, add_passage(ann), [1, 9, 3])}")
+    tab = bo.open_tab("/corrections/{suggest(ann, add_passage(ann), "= 9 =")}")
     expect drawn(tab, "Before", bar: 2, string: 1) == "2 - - - - - - -"
     expect tab.texts(css(".before .changed")) == ["2"]
       and tab.texts(css(".after .changed")) == ["9"]
@@ -109,7 +109,7 @@ test "an overtaken correction says so, and its author can withdraw it" {
   play(() => {
     (admin, bo) = (signed_in("admin"), joined("bo"))
     passage_id = add_passage(admin)
-    (winner, loser) = (suggest(admin, passage_id, [7, 2, 3]), suggest(bo, passage_id, [8, 2, 3]))
+    (winner, loser) = (suggest(admin, passage_id, "7 = ="), suggest(bo, passage_id, "8 = ="))
     cast(bo, winner, :support)
     _ = settle(admin, winner)
     tab = bo.open_tab("/corrections/{loser}")
@@ -126,9 +126,9 @@ test "an overtaken correction that has the votes isn't ready, and can be closed 
   play(() => {
     (admin, ann, bo) = (signed_in("admin"), joined("ann"), joined("bo"))
     passage_id = add_passage(ann)
-    id = suggest(bo, passage_id, [8, 2, 3])
+    id = suggest(bo, passage_id, "8 = =")
     cast(joined("cy"), id, :support)
-    _ = accept(admin, suggest(ann, passage_id, [7, 2, 3]))
+    _ = accept(admin, suggest(ann, passage_id, "7 = ="))
     tab = admin.open_tab("/")
     expect tab.texts(css("[role=tab]:nth-child(3)")) == ["Ready 0"]
 
@@ -170,7 +170,7 @@ test "one version plays at a time, with a marker that keeps the tempo" {
   set_time_limit(2m)
   play(() => {
     ann = joined("ann")
-    tab = ann.open_tab("/corrections/{suggest(ann, add_passage(ann), [1, 9, 3])}")
+    tab = ann.open_tab("/corrections/{suggest(ann, add_passage(ann), "= 9 =")}")
 
     // At 120 beats a minute, the second bar begins after two seconds.
     tab.click("Play as it stands")
@@ -214,7 +214,7 @@ test "whatever happens to a version while it plays, nothing starts without a cli
   play(() => {
     (admin, bo) = (signed_in("admin"), joined("bo"))
     passage_id = add_passage(bo)
-    ids = [[7, 2, 3], [8, 2, 3]].map(frets => suggest(bo, passage_id, frets))
+    ids = ["7 = =", "8 = ="].map(plan => suggest(bo, passage_id, plan))
     _ = open_vote(bo, [], [], "Next")
     cast(admin, ids[1], :support)
     tab = bo.open_tab("/corrections/{ids[0]}")

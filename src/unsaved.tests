@@ -9,9 +9,9 @@ import ../share/tab_text { write_note }
 import ./main { play }
 import ./passages
 import ./helpers/library { add_passage }
-import ./helpers/screens { frets_in }
+import ./helpers/screens { frets_in, open_form }
 import ./helpers/users { joined, signed_in }
-import ./helpers/votes { accept, put_forward }
+import ./helpers/votes { accept, suggest }
 
 with scenarios, test_tabs
 
@@ -20,12 +20,6 @@ type Return = reload | new_tab | link_and_back
 
 // Ann's form for a correction to [1 2 3]. The other corrections are Bo's.
 data Desk { admin: TestClient, ann: TestClient, bo: TestClient, passage_id: Text, tab: BrowserTab }
-
-fn open_form(author: TestClient, passage_id: Str) -> BrowserTab {
-  tab = author.open_tab("/passages/{passage_id}/correct")
-  tab.set_allowed(:dialogs, true)
-  tab
-}
 
 fn Desk.new() -> Desk {
   (admin, ann, bo) = (signed_in("admin"), joined("ann"), joined("bo"))
@@ -45,7 +39,7 @@ fn Desk.type_and_undo(self, undoing: Undoing) {
 }
 
 fn Desk.accept_another(self, plan: Str, setup: Setup? = none) {
-  _ = accept(@admin, put_forward(@bo, @passage_id, plan, setup))
+  _ = accept(@admin, suggest(@bo, @passage_id, plan, setup: setup))
   wait(2s)
 }
 

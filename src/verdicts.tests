@@ -1,6 +1,7 @@
 import tasks
 import test_tabs { css }
 import server/scenarios { TestClient, anonymous, kill, start, wait }
+import ../share/revision { edition_of }
 import ../share/tab { Setup, riff }
 import ../share/tab_text
 import ./board
@@ -9,11 +10,11 @@ import ./main { play, set_disabled_earlier }
 import ./passages
 import ./people
 import ./rivals
-import ./helpers/library { add_passage, add_riff }
+import ./helpers/library { add_passage }
 import ./helpers/screens { standing_on }
 import ./helpers/users { id_of, joined, set_enabled, signed_in }
 import ./helpers/votes {
-  accept, cast, open_vote, put_forward, quarrel, settle, sides, suggest, take_down, verdict,
+  accept, cast, open_vote, quarrel, settle, sides, suggest, take_down, verdict,
 }
 
 with scenarios
@@ -53,12 +54,14 @@ test "accepting a correction overtakes those to the same bar, and no others" {
   play(() => {
     (admin, bo) = (signed_in("admin"), joined("bo"))
     passage_id = add_passage(admin)
-    ids = [[7, 2, 3], [8, 2, 3], [1, 2, 9]].map(frets => suggest(admin, passage_id, frets))
+    ids = ["7 = =", "8 = =", "= = 9"].map(plan => suggest(admin, passage_id, plan))
     for id in ids { cast(bo, id, :support) }
     expect ids.map(id => settle(admin, id)) == [:accepted, :overtaken, :accepted]
 
-    expect suggest(bo, passage_id, [5, 2, 3]) fails e and e.message.contains("corrected since")
-    middle = suggest(bo, passage_id, [1, 5, 3])
+    seen = edition_of([1, 2, 3])
+    expect suggest(bo, passage_id, "5 = =", seen: seen) fails e
+      and e.message.contains("corrected since")
+    middle = suggest(bo, passage_id, "= 5 =", seen: seen)
     expect bo.send(Server.corrections.get(middle)).revision.after == riff([7, 5, 9])
   })
 }
@@ -67,7 +70,7 @@ test "an open correction is shown against today's tab, and an overtaken one asks
   play(() => {
     (admin, bo) = (signed_in("admin"), joined("bo"))
     passage_id = add_passage(admin)
-    ids = [[7, 2, 3], [8, 2, 3], [1, 2, 9]].map(frets => suggest(admin, passage_id, frets))
+    ids = ["7 = =", "8 = =", "= = 9"].map(plan => suggest(admin, passage_id, plan))
     cast(bo, ids[0], :support)
     _ = settle(admin, ids[0])
     pages = ids.map(id => bo.send(Server.corrections.get(id)))
@@ -81,8 +84,8 @@ test "a change that wasn't accepted can be proposed again" {
   play(() => {
     admin = signed_in("admin")
     passage_id = add_passage(admin)
-    expect settle(admin, suggest(admin, passage_id, [7, 2, 3])) == :rejected
-    _ = suggest(admin, passage_id, [7, 2, 3])
+    expect settle(admin, suggest(admin, passage_id, "7 = =")) == :rejected
+    _ = suggest(admin, passage_id, "7 = =")
   })
 }
 
@@ -293,8 +296,8 @@ test "a new capo passes by the same votes as new notes, and can't be proposed tw
   play(() => {
     Cast { admin, ann, bo, sam, sue } = site_with_rivals()
     passage_id = add_passage(ann)
-    id = put_forward(ann, passage_id, "= = =", Setup { capo: 2 })
-    expect put_forward(bo, passage_id, "= = =", Setup { capo: 2 }) fails e
+    id = suggest(ann, passage_id, "= = =", setup: Setup { capo: 2 })
+    expect suggest(bo, passage_id, "= = =", setup: Setup { capo: 2 }) fails e
       and e.message == repeat_refusal
     cast(sam, id, :support)
     expect verdict(admin, id).outcome == :rejected
@@ -308,9 +311,8 @@ test "a new capo passes by the same votes as new notes, and can't be proposed tw
 test "an open correction follows its bar, and keeps its votes, across a restart" {
   play(() => {
     (admin, ann, bo) = (signed_in("admin"), joined("ann"), joined("bo"))
-    passage_id = add_riff(ann, [5, 5, 7])
-    (six, inserted) =
-      (put_forward(ann, passage_id, "= 6 ="), put_forward(bo, passage_id, "+5 = = ="))
+    passage_id = add_passage(ann, [5, 5, 7])
+    (six, inserted) = (suggest(ann, passage_id, "= 6 ="), suggest(bo, passage_id, "+5 = = ="))
     cast(joined("cy"), six, :support)
     expect accept(admin, inserted) == riff([5, 5, 5, 7])
     kill()
@@ -324,13 +326,13 @@ test "an open correction follows its bar, and keeps its votes, across a restart"
 test "a correction whose bar is removed doesn't land on another with the same notes" {
   play(() => {
     (admin, ann) = (signed_in("admin"), joined("ann"))
-    passage_id = add_riff(ann, [5, 5, 7])
-    ids = ["6 = =", "= = 8", "- = ="].map(plan => put_forward(ann, passage_id, plan))
-    expect put_forward(joined("di"), passage_id, "= - =") fails e and e.message == repeat_refusal
+    passage_id = add_passage(ann, [5, 5, 7])
+    ids = ["6 = =", "= = 8", "- = ="].map(plan => suggest(ann, passage_id, plan))
+    expect suggest(joined("di"), passage_id, "= - =") fails e and e.message == repeat_refusal
     expect accept(admin, ids[2]) == riff([5, 7])
     expect verdict(ann, ids[0]).outcome == :overtaken
     expect accept(admin, ids[1]) == riff([5, 8])
-    expect accept(admin, put_forward(ann, passage_id, "+5 = =")) == riff([5, 5, 8])
+    expect accept(admin, suggest(ann, passage_id, "+5 = =")) == riff([5, 5, 8])
     expect verdict(ann, ids[0]).outcome == :overtaken
   })
 }
@@ -338,12 +340,12 @@ test "a correction whose bar is removed doesn't land on another with the same no
 test "inserting or removing a bar is overtaken just while the passage has other bars" {
   play(() => {
     (admin, ann) = (signed_in("admin"), joined("ann"))
-    passage_id = add_riff(ann, [1, 2, 3, 4, 5, 6, 7])
+    passage_id = add_passage(ann, [1, 2, 3, 4, 5, 6, 7])
     plans: [Str] = ["= = = = = = = +9", "+0 = = = = = = =", "= = = - = = ="]
-    ids = plans.map(plan => put_forward(ann, passage_id, plan))
+    ids = plans.map(plan => suggest(ann, passage_id, plan))
     _ = accept(admin, ids[0])
     expect ids[1..].all(id => verdict(ann, id).outcome == :overtaken)
-    _ = accept(admin, put_forward(ann, passage_id, "= = = = = = = -"))
+    _ = accept(admin, suggest(ann, passage_id, "= = = = = = = -"))
     expect ids[1..].all(id => verdict(ann, id).outcome == :rejected)
     expect accept(admin, ids[1]) == riff([0, 1, 2, 3, 4, 5, 6, 7])
   })
@@ -352,9 +354,9 @@ test "inserting or removing a bar is overtaken just while the passage has other 
 test "a correction that would give today's tab is refused" {
   play(() => {
     ann = joined("ann")
-    passage_id = add_riff(ann, [1, 2])
+    passage_id = add_passage(ann, [1, 2])
     for plan in ["= - +2", "= ="] {
-      expect put_forward(ann, passage_id, plan) fails e
+      expect suggest(ann, passage_id, plan) fails e
         and e.message == "That changes nothing in the tab."
     }
   })
@@ -364,15 +366,15 @@ test "a new tuning and a new note overtake each other, until the tuning is put b
   play(() => {
     (admin, ann, drop_d) = (signed_in("admin"), joined("ann"), Setup { tuning: :drop_d })
     first = add_passage(ann)
-    late_tuning = put_forward(ann, first, "= = =", drop_d)
-    _ = accept(admin, put_forward(ann, first, "4 = ="))
+    late_tuning = suggest(ann, first, "= = =", setup: drop_d)
+    _ = accept(admin, suggest(ann, first, "4 = ="))
     expect verdict(ann, late_tuning).outcome == :overtaken
 
     second = add_passage(ann)
-    late_note = put_forward(ann, second, "4 = =")
-    _ = accept(admin, put_forward(ann, second, "= = =", drop_d))
+    late_note = suggest(ann, second, "4 = =")
+    _ = accept(admin, suggest(ann, second, "= = =", setup: drop_d))
     expect verdict(ann, late_note).outcome == :overtaken
-    _ = accept(admin, put_forward(ann, second, "= = =", Setup {}))
+    _ = accept(admin, suggest(ann, second, "= = =", setup: Setup {}))
     expect accept(admin, late_note) == riff([4, 2, 3])
   })
 }
@@ -380,9 +382,9 @@ test "a new tuning and a new note overtake each other, until the tuning is put b
 test "a closed vote keeps the versions and the card that it closed with" {
   play(() => {
     (admin, ann) = (signed_in("admin"), joined("ann"))
-    passage_id = add_riff(ann, [5, 5, 7])
+    passage_id = add_passage(ann, [5, 5, 7])
     plans: [Str] = ["+5 = = =", "= 6 =", "= = 8", "= 9 ="]
-    ids = plans.map(plan => put_forward(ann, passage_id, plan))
+    ids = plans.map(plan => suggest(ann, passage_id, plan))
     for id in ids[..2] { cast(admin, id, :support) }
     pages = ids.map(id => {
       shown = ann.send(Server.corrections.get(id)).revision
@@ -399,7 +401,7 @@ test "a closed vote keeps the versions and the card that it closed with" {
     cards = ann.send(Server.board.get(:closed, none)).page.cards
 
     // This puts back the bar that the last of them changed.
-    _ = accept(admin, put_forward(ann, passage_id, "- = 5 ="))
+    _ = accept(admin, suggest(ann, passage_id, "- = 5 ="))
     kill()
     start([])
     expect ids.map(id => ann.send(Server.corrections.get(id))) == pages
@@ -410,8 +412,8 @@ test "a closed vote keeps the versions and the card that it closed with" {
 test "when closings race, each correction that's accepted lands on its own bar" {
   play(() => {
     (admin, ann) = (signed_in("admin"), joined("ann"))
-    passage_id = add_riff(ann, [5, 5, 7])
-    ids = ["= 6 =", "+5 = = =", "- = ="].map(plan => put_forward(ann, passage_id, plan))
+    passage_id = add_passage(ann, [5, 5, 7])
+    ids = ["= 6 =", "+5 = = =", "- = ="].map(plan => suggest(ann, passage_id, plan))
     for id in ids { cast(admin, id, :support) }
     seen = ids.map(id => verdict(admin, id))
     simulate(only: [], () => {

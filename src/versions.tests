@@ -6,17 +6,17 @@ import ../share/tab { Setup, Tab, on_steps, riff }
 import ./corrections
 import ./main { play }
 import ./passages
-import ./helpers/library { add_passage, add_riff, details_of }
+import ./helpers/library { add_passage, details_of }
 import ./helpers/screens { frets_in, other_changes }
 import ./helpers/users { joined, signed_in }
-import ./helpers/votes { accept, put_forward, sides }
+import ./helpers/votes { accept, sides, suggest }
 
 with scenarios, test_tabs
 
 test "a new capo and tuning are put in words, mark no note, and are each version's own" {
   play(() => {
     ann = joined("ann")
-    _ = put_forward(ann, add_passage(ann), "= = =", Setup { tuning: :drop_d, capo: 2 })
+    _ = suggest(ann, add_passage(ann), "= = =", setup: Setup { tuning: :drop_d, capo: 2 })
     tab = ann.open_tab("/")
     words: List<Text> = ["Tuning: Standard becomes Drop D", "Capo: none becomes 2"]
     expect other_changes(tab) == words and tab.count(css(".changed")) == 0
@@ -33,8 +33,8 @@ test "just an inserted or a removed bar is marked, and an open correction is ren
   set_time_limit(2m)
   play(() => {
     (admin, ann) = (signed_in("admin"), joined("ann"))
-    passage_id = add_riff(ann, [5, 5, 7])
-    ids = ["= 6 =", "+5 = = =", "= = -"].map(plan => put_forward(ann, passage_id, plan))
+    passage_id = add_passage(ann, [5, 5, 7])
+    ids = ["= 6 =", "+5 = = =", "= = -"].map(plan => suggest(ann, passage_id, plan))
     tab = ann.open_tab("/corrections/{ids[2]}")
     expect tab.texts(css("[aria-label=Before] .bar-heading :is(span, b)"))
       == ["1", "2", "3", "Removed"]
@@ -70,9 +70,9 @@ test "an overtaken correction says why, on its card and on its page" {
     ]
 
     for (plan, setup, winner, winning_setup, reason) in cases {
-      passage_id = add_riff(ann, [5, 5, 7])
-      id = put_forward(ann, passage_id, plan, setup)
-      _ = accept(admin, put_forward(ann, passage_id, winner, winning_setup))
+      passage_id = add_passage(ann, [5, 5, 7])
+      id = suggest(ann, passage_id, plan, setup: setup)
+      _ = accept(admin, suggest(ann, passage_id, winner, setup: winning_setup))
       tab.visit("/passages/{passage_id}")
       expect tab.is_visible("Overtaken, as {reason}.")
       tab.visit("/corrections/{id}")
@@ -87,16 +87,16 @@ test "taking the capo off, or a new time, is given as the reason for overtaking"
     (admin, ann) = (signed_in("admin"), joined("ann"))
     with_capo = Tab { ..riff([1, 2, 3]), setup: Setup { capo: 2 } }
     first = ann.send(Server.passages.add(with_capo, details_of("Dew")))
-    _ = put_forward(ann, first, "7 = =")
-    _ = accept(admin, put_forward(ann, first, "= = =", Setup {}))
+    _ = suggest(ann, first, "7 = =")
+    _ = accept(admin, suggest(ann, first, "= = =", setup: Setup {}))
     tab = ann.open_tab("/passages/{first}")
     expect tab.texts(css("[aria-label='Closed votes'] .other-changes li"))
       == ["Capo: 2 becomes none"]
     tab.click(css("[aria-label='Open votes'] h3 a"))
     expect tab.has_text(css(".alert"), "overtaken, as the capo was taken off.")
 
-    second = add_riff(ann, [5])
-    id = put_forward(ann, second, "7")
+    second = add_passage(ann, [5])
+    id = suggest(ann, second, "7")
     waltz = Revision.in_place(edition_of([5]), on_steps(:three_four, [0]))
     _ = accept(admin, ann.send(Server.corrections.propose(second, waltz, "A waltz", "")))
     tab.visit("/corrections/{id}")
@@ -111,7 +111,7 @@ test "a phone shows the bar that changes, and the vote buttons, without scrollin
     revision = revision_of(frets, [1, 2, 3, 4, 5, 6, 7, 9])
     id = ann.send(
       Server.corrections.propose(
-        add_riff(ann, frets),
+        add_passage(ann, frets),
         revision,
         "It ends on a 9",
         "Listen at 0:12.",
@@ -146,7 +146,7 @@ test "a bend isn't called the same pitches, in the form, while it's open or once
   set_time_limit(2m)
   play(() => {
     (admin, ann) = (signed_in("admin"), joined("ann"))
-    tab = ann.open_tab("/passages/{add_riff(ann, [7])}/correct")
+    tab = ann.open_tab("/passages/{add_passage(ann, [7])}/correct")
     tab.type("Bar 1, step 1, string 1", "7~")
     expect tab.texts(css("summary")) == ["1 change: the same pitches, played another way"]
     tab.type("Bar 1, step 1, string 1", "7b")

@@ -8,13 +8,9 @@ pub fn details_of(song: Str) -> Details {
   Details { song, artist: "The Capos", section: "Intro", tempo: 120 }
 }
 
-// Adds a passage of three bars, which begin with the frets 1, 2 and 3, and returns its id.
-pub fn add_passage(author: TestClient, song: Str = "Low Tide") -> Text {
-  author.send(Server.passages.add(riff([1, 2, 3]), details_of(song)))
-}
-
-pub fn add_riff(author: TestClient, frets: [Int]) -> Text {
-  author.send(Server.passages.add(riff(frets), details_of("Low Tide")))
+// Adds a passage with a bar for each fret, and returns its id.
+pub fn add_passage(author: TestClient, frets: [Int] = [1, 2, 3], song: Str = "Low Tide") -> Text {
+  author.send(Server.passages.add(riff(frets), details_of(song)))
 }
 
 // Saves a change to the details as they stand.

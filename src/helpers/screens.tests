@@ -1,5 +1,15 @@
 // Filling in the page's forms, and reading back what it shows.
 import test_tabs { BrowserTab, css }
+import server/scenarios { TestClient, wait }
+
+// Opens the form for a correction, in a tab that may leave it unsaved, and lets any draft come
+// back.
+pub fn open_form(author: TestClient, passage_id: Str) -> BrowserTab {
+  tab = author.open_tab("/passages/{passage_id}/correct")
+  tab.set_allowed(:dialogs, true)
+  wait(2s)
+  tab
+}
 
 pub fn fill_in_details(tab: BrowserTab) {
   tab.type("Song", "Low Tide")

@@ -1,7 +1,7 @@
 // People for a scene: joining, signing in, inviting and disabling.
 import test_tabs { BrowserTab }
 import server/scenarios {
-  Checkpoint, Reply, TestClient, anonymous, as_user, becomes_true, checkpoint, last_as_reply,
+  Checkpoint, TestClient, anonymous, as_user, becomes_true, checkpoint, last_as_reply,
 }
 import ../../share/joining { anyone_may_join }
 import ../account
@@ -11,23 +11,13 @@ import ../roles { Role }
 
 // `Server.FILE.NAME(…)` makes the call that the page would. A client's `send` sends it and returns
 // the result, or fails as it would on the page. `post_call` returns the whole reply.
-pub fn joined(name: Str) -> TestClient {
+pub fn joined(name: Str, email: Str? = none) -> TestClient {
   if not anyone_may_join { return invited(name).0 }
+  address: Text = email.map(it => Text(it)) else "{name}@example.com"
   since = checkpoint()
-  _ = post_join(name, none)
-  as_user(name).with_login(post_join(name, mailed_code(name, since)))
-}
-
-pub fn post_join(name: Str, code: Text?) -> Reply {
-  anonymous().post_call(Server.account.join(name, "{name}@example.com", "a-password", code))
-}
-
-// For someone whose address isn't made from their name.
-pub fn joined_as(name: Str, email: Str) -> TestClient {
-  since = checkpoint()
-  anonymous().send(Server.account.join(name, email, "a-password", none))
-  joining = Server.account.join(name, email, "a-password", code_mailed_to(email, since))
-  as_user(email).with_login(anonymous().post_call(joining))
+  anonymous().send(Server.account.join(name, address, "a-password", none))
+  joining = Server.account.join(name, address, "a-password", code_mailed_to(address, since))
+  as_user(email else name).with_login(anonymous().post_call(joining))
 }
 
 // The settings in `play` add an admin, who is `signed_in("admin")`.
@@ -54,13 +44,13 @@ pub fn set_enabled(staff: TestClient, name: Str, is_enabled: Bool) {
 }
 
 pub fn mailed_code(name: Str, since: Checkpoint) -> Text {
-  code_mailed_to("{name.lower_ascii()}@example.com", since)
+  code_mailed_to("{name}@example.com", since)
 }
 
 // Returns the code in the newest mail to them, which starts with that or with a link that ends in
 // it.
 fn code_mailed_to(email: Str, since: Checkpoint) -> Text {
-  to_them: Text = "MAIL {email}"
+  to_them: Text = "MAIL {email.lower_ascii()}"
   expect becomes_true(20s, () => not since.outgoing_calls(to_them).is_empty())
   line = copy last_as_reply(since.outgoing_calls(to_them)).body.lines()[0]
   Text(line.cut('#').1 else line)

@@ -1,7 +1,8 @@
 // Proposing corrections, voting on them and closing them, through the server.
 import calls { Seen }
 import server/scenarios { TestClient }
-import ../../share/revision { planned, revision_of }
+import ../../share/edition { Edition }
+import ../../share/revision { planned }
 import ../../share/tab { Setup, Tab }
 import ../../share/voting { Outcome, Side }
 import ../corrections { Removal }
@@ -9,15 +10,18 @@ import ../passages
 import ../verdicts { Verdict }
 import ./library { add_passage }
 
-// Proposes these frets for a passage from `add_passage`, and returns the correction's id.
-pub fn suggest(author: TestClient, passage_id: Str, frets: [Int], title: Str = "A fix") -> Text {
-  author.send(Server.corrections.propose(passage_id, revision_of([1, 2, 3], frets), title, ""))
-}
-
-// Proposes a change to today's tab, which is written as for `planned`.
-pub fn put_forward(author: TestClient, passage_id: Str, plan: Str, setup: Setup? = none) -> Text {
-  current = author.send(Server.passages.get(passage_id)).edition
-  author.send(Server.corrections.propose(passage_id, planned(current, plan, setup), "A fix", ""))
+// Proposes a change, which is written as for `planned`, and returns the correction's id. It's a
+// change to today's tab, unless its author has only `seen` an older one.
+pub fn suggest(
+  author: TestClient,
+  passage_id: Str,
+  plan: Str,
+  title: Str = "A fix",
+  setup: Setup? = none,
+  seen: Edition? = none,
+) -> Text {
+  before = seen else author.send(Server.passages.get(passage_id)).edition
+  author.send(Server.corrections.propose(passage_id, planned(before, plan, setup), title, ""))
 }
 
 pub fn cast(voter: TestClient, id: Str, side: Side?) {
@@ -61,7 +65,7 @@ pub fn open_vote(
   opponents: [TestClient],
   title: Str = "A fix",
 ) -> Text {
-  id = suggest(author, add_passage(author), [7, 2, 3], title)
+  id = suggest(author, add_passage(author), "7 = =", title)
   for voter in supporters { cast(voter, id, :support) }
   for voter in opponents { cast(voter, id, :oppose) }
   id
