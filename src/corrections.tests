@@ -1,16 +1,15 @@
-import calls { Seen }
 import tasks
 import test_tabs { css, open_blank_tab }
-import server/scenarios { anonymous, wait }
+import server/scenarios { anonymous }
 import ../share/revision { edition_of }
-import ../share/tab { Setup, on_steps }
+import ../share/tab { on_steps }
 import ./board
 import ./main { play }
 import ./passages
 import ./helpers/library { add_passage, details_of }
-import ./helpers/screens { drawn, frets_in, other_changes }
+import ./helpers/screens { drawn }
 import ./helpers/users { joined, signed_in }
-import ./helpers/votes { accept, cast, settle, sides, suggest }
+import ./helpers/votes { cast, sides, suggest }
 
 with scenarios
 
@@ -130,102 +129,6 @@ test "a contributor edits a passage, and puts the change to a vote" with test_ta
   })
 }
 
-test "someone who is editing a bar as it's corrected is told, and can start over" with test_tabs {
-  play(() => {
-    (admin, bo) = (signed_in("admin"), joined("bo"))
-    passage_id = add_passage(admin)
-    tab = bo.open_tab("/passages/{passage_id}/correct")
-    tab.type("Bar 1, step 1, string 1", "8")
-    tab.type("In a few words", "Eight")
-
-    id = suggest(admin, passage_id, "7 = =")
-    cast(bo, id, :support)
-    _ = settle(admin, id)
-    wait(2s)
-    expect tab.has_text(css(".alert"), "has been corrected since you began")
-    expect tab.value("Bar 1, step 1, string 1") == "8"
-    tab.click("Put it to a vote")
-    expect tab.is_visible("A bar that you changed has been corrected since you began.")
-
-    tab.click("Start over")
-    expect tab.value("Bar 1, step 1, string 1") == "7"
-    tab.type("Bar 1, step 1, string 1", "8")
-    tab.click("Put it to a vote")
-    expect tab.texts(css(".changed")) == ["7", "8"]
-  })
-}
-
-test "a draft from before a passage was corrected is shown, and can't undo that" with test_tabs {
-  set_time_limit(2m)
-  play(() => {
-    (admin, bo) = (signed_in("admin"), joined("bo"))
-    passage_id = add_passage(admin)
-    tab = bo.open_tab("/passages/{passage_id}/correct")
-    tab.type("Bar 2, step 1, string 1", "8")
-    tab.type("Make your case", "Listen at 0:12.")
-    wait(2s)
-    tab.close()
-
-    id = suggest(admin, passage_id, "7 = =")
-    cast(bo, id, :support)
-    _ = settle(admin, id)
-    later = bo.open_tab("/passages/{passage_id}/correct")
-    wait(2s)
-    expect later.has_text(css("main"), "Listen at 0:12.")
-    expect later.value("Bar 1, step 1, string 1") == "7" and later.count(css("input.changed")) == 0
-
-    later.click("Continue here")
-    later.type("In a few words", "Eight")
-    later.click("Put it to a vote")
-    expect frets_in(later, "After") == "7 8 3"
-  })
-}
-
-test "a draft can still be read once its passage has been removed" with test_tabs {
-  play(() => {
-    ann = joined("ann")
-    passage_id = add_passage(ann)
-    tab = joined("bo").open_tab("/passages/{passage_id}/correct")
-    tab.type("Make your case", "Listen at 0:12.")
-    wait(2s)
-    ann.send(Server.passages.remove(passage_id, Seen.of(details_of("Low Tide"))))
-    wait(3s)
-    expect tab.has_text(css("body"), "That passage isn't here.")
-    expect tab.has_text(css("body"), "Listen at 0:12.")
-  })
-}
-
-test "one correction changes the setup and the bars, and a reload loses none of it" with test_tabs {
-  set_time_limit(3m)
-  play(() => {
-    ann = joined("ann")
-    tab = ann.open_tab("/passages/{add_passage(ann)}/correct")
-    tab.click("Remove bar 3")
-    tab.press_in("Insert a bar before bar 2", "enter")
-    tab.click("Add a bar at the end")
-    tab.type("Bar 4, step 1, string 1", "9")
-    tab.type("Tuning", "Drop D")
-    tab.type("Capo", "Fret 2")
-    tab.type("Time", "3/4")
-    tab.type("In a few words", "All of it")
-    wait(2s)
-    tab.set_allowed(:dialogs, true)
-    tab.reload()
-    wait(2s)
-    tab.click("Put it to a vote")
-    expect frets_in(tab, "After") == "1 2 9"
-      and drawn(tab, "After", bar: 2, string: 1) == "- - - - - -"
-    expect other_changes(tab) == [
-      "Tuning: Standard becomes Drop D",
-      "Capo: none becomes 2",
-      "Time: 4/4 in eighths becomes 3/4",
-      "Bar 3 is removed",
-      "Bar 2 is inserted",
-      "Bar 4 is inserted",
-    ]
-  })
-}
-
 test "the form offers neither no bars nor nine" with test_tabs {
   set_time_limit(2m)
   play(() => {
@@ -313,94 +216,5 @@ test "choosing a time moves the notes, or is refused and changes nothing" with t
     expect drawn(tab, "Before", bar: 1, string: 1) == "5 5 - - - - - 5"
     expect drawn(tab, "After", bar: 1, string: 1) == "5 5 - - - -"
     expect tab.texts(css(".changed")) == ["5"]
-  })
-}
-
-test "an unsaved correction follows its bar, whether its page is open or not" with test_tabs {
-  set_time_limit(3m)
-  stays_open = each(true, false)
-  play(() => {
-    (admin, ann) = (signed_in("admin"), joined("ann"))
-    passage_id = add_passage(ann, [5, 5, 7])
-    var tab = ann.open_tab("/passages/{passage_id}/correct")
-    tab.type("Bar 2, step 1, string 1", "6")
-    wait(2s)
-    if not stays_open { tab.close() }
-    _ = accept(admin, suggest(joined("bo"), passage_id, "+5 = = ="))
-    if not stays_open { tab = ann.open_tab("/passages/{passage_id}/correct") }
-    wait(2s)
-    if not stays_open { tab.click("Continue here") }
-    expect tab.texts(css(".bar-number")) == ["2", "3", "4"]
-    expect tab.value("Bar 3, step 1, string 1") == "6"
-    tab.type("In a few words", "Six")
-    tab.click("Put it to a vote")
-    expect frets_in(tab, "After") == "5 5 6 7"
-  })
-}
-
-test "an unsaved correction that's overtaken is refused with the reason, and kept" with test_tabs {
-  set_time_limit(3m)
-  (plan, setup, reason, bar) = each(
-    ("= = =", Setup { tuning: :drop_d }, "the tuning is now Drop D", "Bar 3"),
-    ("= = -", Setup {}, "its bar 3 was removed", "Removed bar 3"),
-  )
-  play(() => {
-    (admin, ann) = (signed_in("admin"), joined("ann"))
-    passage_id = add_passage(ann)
-    tab = joined("cy").open_tab("/passages/{passage_id}/correct")
-    tab.type("Bar 3, step 1, string 1", "9")
-    tab.type("In a few words", "Nine")
-    _ = accept(admin, suggest(ann, passage_id, plan, setup: setup))
-    wait(2s)
-    tab.click("Put it to a vote")
-    expect tab.is_visible("Your correction has been overtaken since you began, as {reason}.")
-    expect tab.value("{bar}, step 1, string 1") == "9" and tab.value("In a few words") == "Nine"
-    expect tab.value("Tuning") == "standard"
-  })
-}
-
-test "a draft that's brought back after a new tuning keeps the tuning that it was written in"
-    with test_tabs {
-  set_time_limit(2m)
-  play(() => {
-    (admin, ann) = (signed_in("admin"), joined("ann"))
-    passage_id = add_passage(ann, [1, 2])
-    tab = ann.open_tab("/passages/{passage_id}/correct")
-    tab.type("Bar 1, step 1, string 1", "9")
-    wait(2s)
-    tab.close()
-    _ = accept(admin, suggest(ann, passage_id, "= = +3", setup: Setup { tuning: :drop_d }))
-    later = ann.open_tab("/passages/{passage_id}/correct")
-    wait(2s)
-    later.click("Continue here")
-    expect later.value("Tuning") == "standard" and later.count(css(".bar")) == 2
-    expect later.has_text(css("main"), "overtaken, as the tuning is now Drop D.")
-  })
-}
-
-test "a draft that moves bars and changes the setup is whole after its passage is corrected"
-    with test_tabs {
-  set_time_limit(3m)
-  play(() => {
-    (admin, ann) = (signed_in("admin"), joined("ann"))
-    passage_id = add_passage(ann)
-    tab = ann.open_tab("/passages/{passage_id}/correct")
-    tab.click("Remove bar 3")
-    tab.press_in("Insert a bar before bar 1", "enter")
-    tab.type("Bar 1, step 1, string 1", "9")
-    tab.type("Capo", "Fret 2")
-    tab.type("In a few words", "Nine")
-    wait(2s)
-    tab.close()
-
-    _ = accept(admin, suggest(ann, passage_id, "= 7 ="))
-    later = ann.open_tab("/passages/{passage_id}/correct")
-    wait(2s)
-    later.click("Continue here")
-    expect later.has_text(css("main"), "overtaken, as the passage has other notes.")
-    later.type("Capo", "None")
-    later.click("Put it to a vote")
-    expect frets_in(later, "After") == "9 1 7"
-    expect other_changes(later) == ["Bar 3 is removed", "Bar 1 is inserted"]
   })
 }

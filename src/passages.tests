@@ -5,7 +5,7 @@ import ../share/tab_text { c_then_g, on_g_string, power_chords, row_of }
 import ./corrections
 import ./main { play }
 import ./helpers/library { add_passage, change_details, details_of }
-import ./helpers/screens { drawn, fill_in_details }
+import ./helpers/screens { drawn, fill_in_details, paste }
 import ./helpers/users { joined, signed_in }
 import ./helpers/votes { settle, suggest }
 
@@ -92,79 +92,6 @@ test "in a new passage, Time and Length hide notes, and don't move or clear them
   })
 }
 
-test "a passage that's being typed comes back after a reload" with scenarios, test_tabs {
-  set_time_limit(2m)
-  play(() => {
-    tab = joined("ann").open_tab("/new-passage")
-    tab.set_allowed(:dialogs, true)
-    tab.type("Song", "Low Tide")
-    tab.type("Length", "4 bars")
-    tab.type("Bar 4, step 1, string 1", "7")
-    wait(2s)
-    tab.reload()
-    wait(2s)
-    expect tab.value("Length") == "4" and tab.value("Bar 4, step 1, string 1") == "7"
-    expect tab.value("Song") == "Low Tide"
-  })
-}
-
-// Returns what each of the form's fields holds.
-fn entries(tab: BrowserTab) -> List<Text> {
-  cells = List.filled_by(tab.count(css(".editor input")), i => {
-    tab.value("Bar {i / 48 + 1}, step {i / 6 % 8 + 1}, string {i % 6 + 1}")
-  })
-
-  labels: [Str] = ["Tuning", "Capo", "Song", "Tempo (bpm)", "In a few words", "Make your case"]
-  cells + labels.filter(label => tab.is_visible(label)).map(label => tab.value(label))
-}
-
-type Making = typing | pasting | correcting
-
-test "however a tab is made, it outlasts its page until it's saved" with scenarios, test_tabs {
-  set_time_limit(5m)
-  (making, is_closed) = (each(Making.all), each(false, true))
-  play(() => {
-    ann = joined("ann")
-    address: Text = if making == :correcting {
-      "/passages/{add_passage(ann)}/correct"
-    } else {
-      "/new-passage"
-    }
-
-    var tab = ann.open_tab(address)
-    tab.set_allowed(:dialogs, true)
-    fresh = entries(tab)
-    if making == :pasting { paste(tab, row_of("e B G D A D", "|", power_chords)) }
-    tab.type("Bar 1, step 8, string 2", "9b")
-    if making == :correcting {
-      tab.type("In a few words", "It bends")
-      tab.type("Make your case", "Listen at 0:12.")
-    } else {
-      fill_in_details(tab)
-      tab.type("Capo", "Fret 3")
-      tab.type("Tempo (bpm)", "80")
-    }
-
-    made = entries(tab)
-    wait(2s)
-    if is_closed {
-      tab.close()
-      tab = ann.open_tab(address)
-    } else {
-      tab.reload()
-    }
-
-    wait(2s)
-    expect entries(tab) == made
-    tab.click(if making == :correcting { "Put it to a vote" } else { "Add passage" })
-    staff = if making == :correcting { "After" } else { "The tab" }
-    expect drawn(tab, staff, bar: 1, string: 2) == "- - - - - - - 9b"
-    tab.visit(address)
-    wait(2s)
-    expect entries(tab) == fresh
-  })
-}
-
 test "a contributor pastes a passage, and a lost reply doesn't add it twice"
     with scenarios, test_tabs {
   set_time_limit(2m)
@@ -186,12 +113,6 @@ test "a contributor pastes a passage, and a lost reply doesn't add it twice"
     expect drawn(tab, "The tab", bar: 3, string: 1) == "6 - - - - - - -"
     expect ann.send(Server.passages.list()).size == 1
   })
-}
-
-fn paste(tab: BrowserTab, text: Str) {
-  tab.click("Paste a tab")
-  tab.type("Tab as text", text)
-  tab.click("Use this tab")
 }
 
 // Reads back a step of the editor from the top string down, as in "0 1 0 2 3 -".

@@ -1,19 +1,283 @@
-// An unsaved correction comes back as its author left it.
+// An unsaved passage or correction comes back as its author left it. Those from before bars could
+// move are in earlier_drafts.tests.
+import calls { Seen }
 import random
 import test_tabs { BrowserTab, css }
 import server/scenarios { TestClient, wait }
 import ../share/edition { Edition }
 import ../share/revision { Revision, planned }
 import ../share/tab { Bar, Setup, Tuning }
-import ../share/tab_text { write_note }
+import ../share/tab_text { power_chords, row_of, write_note }
 import ./main { play }
 import ./passages
-import ./helpers/library { add_passage }
-import ./helpers/screens { frets_in, open_form }
+import ./helpers/library { add_passage, details_of }
+import ./helpers/screens { drawn, fill_in_details, frets_in, open_form, other_changes, paste }
 import ./helpers/users { joined, signed_in }
-import ./helpers/votes { accept, suggest }
+import ./helpers/votes { accept, cast, settle, suggest }
 
 with scenarios, test_tabs
+
+// ## Outlasting the page
+
+test "a passage that's being typed comes back after a reload" {
+  set_time_limit(2m)
+  play(() => {
+    tab = joined("ann").open_tab("/new-passage")
+    tab.set_allowed(:dialogs, true)
+    tab.type("Song", "Low Tide")
+    tab.type("Length", "4 bars")
+    tab.type("Bar 4, step 1, string 1", "7")
+    wait(2s)
+    tab.reload()
+    wait(2s)
+    expect tab.value("Length") == "4" and tab.value("Bar 4, step 1, string 1") == "7"
+    expect tab.value("Song") == "Low Tide"
+  })
+}
+
+// Returns what each of the form's fields holds.
+fn entries(tab: BrowserTab) -> List<Text> {
+  cells = List.filled_by(tab.count(css(".editor input")), i => {
+    tab.value("Bar {i / 48 + 1}, step {i / 6 % 8 + 1}, string {i % 6 + 1}")
+  })
+
+  labels: [Str] = ["Tuning", "Capo", "Song", "Tempo (bpm)", "In a few words", "Make your case"]
+  cells + labels.filter(label => tab.is_visible(label)).map(label => tab.value(label))
+}
+
+type Making = typing | pasting | correcting
+
+test "however a tab is made, it outlasts its page until it's saved" {
+  set_time_limit(5m)
+  (making, is_closed) = (each(Making.all), each(false, true))
+  play(() => {
+    ann = joined("ann")
+    address: Text = if making == :correcting {
+      "/passages/{add_passage(ann)}/correct"
+    } else {
+      "/new-passage"
+    }
+
+    var tab = ann.open_tab(address)
+    tab.set_allowed(:dialogs, true)
+    fresh = entries(tab)
+    if making == :pasting { paste(tab, row_of("e B G D A D", "|", power_chords)) }
+    tab.type("Bar 1, step 8, string 2", "9b")
+    if making == :correcting {
+      tab.type("In a few words", "It bends")
+      tab.type("Make your case", "Listen at 0:12.")
+    } else {
+      fill_in_details(tab)
+      tab.type("Capo", "Fret 3")
+      tab.type("Tempo (bpm)", "80")
+    }
+
+    made = entries(tab)
+    wait(2s)
+    if is_closed {
+      tab.close()
+      tab = ann.open_tab(address)
+    } else {
+      tab.reload()
+    }
+
+    wait(2s)
+    expect entries(tab) == made
+    tab.click(if making == :correcting { "Put it to a vote" } else { "Add passage" })
+    staff = if making == :correcting { "After" } else { "The tab" }
+    expect drawn(tab, staff, bar: 1, string: 2) == "- - - - - - - 9b"
+    tab.visit(address)
+    wait(2s)
+    expect entries(tab) == fresh
+  })
+}
+
+test "one correction changes the setup and the bars, and a reload loses none of it" {
+  set_time_limit(3m)
+  play(() => {
+    ann = joined("ann")
+    tab = ann.open_tab("/passages/{add_passage(ann)}/correct")
+    tab.click("Remove bar 3")
+    tab.press_in("Insert a bar before bar 2", "enter")
+    tab.click("Add a bar at the end")
+    tab.type("Bar 4, step 1, string 1", "9")
+    tab.type("Tuning", "Drop D")
+    tab.type("Capo", "Fret 2")
+    tab.type("Time", "3/4")
+    tab.type("In a few words", "All of it")
+    wait(2s)
+    tab.set_allowed(:dialogs, true)
+    tab.reload()
+    wait(2s)
+    tab.click("Put it to a vote")
+    expect frets_in(tab, "After") == "1 2 9"
+      and drawn(tab, "After", bar: 2, string: 1) == "- - - - - -"
+    expect other_changes(tab) == [
+      "Tuning: Standard becomes Drop D",
+      "Capo: none becomes 2",
+      "Time: 4/4 in eighths becomes 3/4",
+      "Bar 3 is removed",
+      "Bar 2 is inserted",
+      "Bar 4 is inserted",
+    ]
+  })
+}
+
+test "a draft can still be read once its passage has been removed" {
+  play(() => {
+    ann = joined("ann")
+    passage_id = add_passage(ann)
+    tab = joined("bo").open_tab("/passages/{passage_id}/correct")
+    tab.type("Make your case", "Listen at 0:12.")
+    wait(2s)
+    ann.send(Server.passages.remove(passage_id, Seen.of(details_of("Low Tide"))))
+    wait(3s)
+    expect tab.has_text(css("body"), "That passage isn't here.")
+    expect tab.has_text(css("body"), "Listen at 0:12.")
+  })
+}
+
+// ## When the passage is corrected meanwhile
+
+test "someone who is editing a bar as it's corrected is told, and can start over" {
+  play(() => {
+    (admin, bo) = (signed_in("admin"), joined("bo"))
+    passage_id = add_passage(admin)
+    tab = bo.open_tab("/passages/{passage_id}/correct")
+    tab.type("Bar 1, step 1, string 1", "8")
+    tab.type("In a few words", "Eight")
+
+    id = suggest(admin, passage_id, "7 = =")
+    cast(bo, id, :support)
+    _ = settle(admin, id)
+    wait(2s)
+    expect tab.has_text(css(".alert"), "has been corrected since you began")
+    expect tab.value("Bar 1, step 1, string 1") == "8"
+    tab.click("Put it to a vote")
+    expect tab.is_visible("A bar that you changed has been corrected since you began.")
+
+    tab.click("Start over")
+    expect tab.value("Bar 1, step 1, string 1") == "7"
+    tab.type("Bar 1, step 1, string 1", "8")
+    tab.click("Put it to a vote")
+    expect tab.texts(css(".changed")) == ["7", "8"]
+  })
+}
+
+test "a draft from before a passage was corrected is shown, and can't undo that" {
+  set_time_limit(2m)
+  play(() => {
+    (admin, bo) = (signed_in("admin"), joined("bo"))
+    passage_id = add_passage(admin)
+    tab = bo.open_tab("/passages/{passage_id}/correct")
+    tab.type("Bar 2, step 1, string 1", "8")
+    tab.type("Make your case", "Listen at 0:12.")
+    wait(2s)
+    tab.close()
+
+    id = suggest(admin, passage_id, "7 = =")
+    cast(bo, id, :support)
+    _ = settle(admin, id)
+    later = bo.open_tab("/passages/{passage_id}/correct")
+    wait(2s)
+    expect later.has_text(css("main"), "Listen at 0:12.")
+    expect later.value("Bar 1, step 1, string 1") == "7" and later.count(css("input.changed")) == 0
+
+    later.click("Continue here")
+    later.type("In a few words", "Eight")
+    later.click("Put it to a vote")
+    expect frets_in(later, "After") == "7 8 3"
+  })
+}
+
+test "an unsaved correction follows its bar, whether its page is open or not" {
+  set_time_limit(3m)
+  stays_open = each(true, false)
+  play(() => {
+    (admin, ann) = (signed_in("admin"), joined("ann"))
+    passage_id = add_passage(ann, [5, 5, 7])
+    var tab = ann.open_tab("/passages/{passage_id}/correct")
+    tab.type("Bar 2, step 1, string 1", "6")
+    wait(2s)
+    if not stays_open { tab.close() }
+    _ = accept(admin, suggest(joined("bo"), passage_id, "+5 = = ="))
+    if not stays_open { tab = ann.open_tab("/passages/{passage_id}/correct") }
+    wait(2s)
+    if not stays_open { tab.click("Continue here") }
+    expect tab.texts(css(".bar-number")) == ["2", "3", "4"]
+    expect tab.value("Bar 3, step 1, string 1") == "6"
+    tab.type("In a few words", "Six")
+    tab.click("Put it to a vote")
+    expect frets_in(tab, "After") == "5 5 6 7"
+  })
+}
+
+test "an unsaved correction that's overtaken is refused with the reason, and kept" {
+  set_time_limit(3m)
+  (plan, setup, reason, bar) = each(
+    ("= = =", Setup { tuning: :drop_d }, "the tuning is now Drop D", "Bar 3"),
+    ("= = -", Setup {}, "its bar 3 was removed", "Removed bar 3"),
+  )
+  play(() => {
+    (admin, ann) = (signed_in("admin"), joined("ann"))
+    passage_id = add_passage(ann)
+    tab = joined("cy").open_tab("/passages/{passage_id}/correct")
+    tab.type("Bar 3, step 1, string 1", "9")
+    tab.type("In a few words", "Nine")
+    _ = accept(admin, suggest(ann, passage_id, plan, setup: setup))
+    wait(2s)
+    tab.click("Put it to a vote")
+    expect tab.is_visible("Your correction has been overtaken since you began, as {reason}.")
+    expect tab.value("{bar}, step 1, string 1") == "9" and tab.value("In a few words") == "Nine"
+    expect tab.value("Tuning") == "standard"
+  })
+}
+
+test "a draft that's brought back after a new tuning keeps the tuning that it was written in" {
+  set_time_limit(2m)
+  play(() => {
+    (admin, ann) = (signed_in("admin"), joined("ann"))
+    passage_id = add_passage(ann, [1, 2])
+    tab = ann.open_tab("/passages/{passage_id}/correct")
+    tab.type("Bar 1, step 1, string 1", "9")
+    wait(2s)
+    tab.close()
+    _ = accept(admin, suggest(ann, passage_id, "= = +3", setup: Setup { tuning: :drop_d }))
+    later = ann.open_tab("/passages/{passage_id}/correct")
+    wait(2s)
+    later.click("Continue here")
+    expect later.value("Tuning") == "standard" and later.count(css(".bar")) == 2
+    expect later.has_text(css("main"), "overtaken, as the tuning is now Drop D.")
+  })
+}
+
+test "a draft that moves bars and changes the setup is whole after its passage is corrected" {
+  set_time_limit(3m)
+  play(() => {
+    (admin, ann) = (signed_in("admin"), joined("ann"))
+    passage_id = add_passage(ann)
+    tab = ann.open_tab("/passages/{passage_id}/correct")
+    tab.click("Remove bar 3")
+    tab.press_in("Insert a bar before bar 1", "enter")
+    tab.type("Bar 1, step 1, string 1", "9")
+    tab.type("Capo", "Fret 2")
+    tab.type("In a few words", "Nine")
+    wait(2s)
+    tab.close()
+
+    _ = accept(admin, suggest(ann, passage_id, "= 7 ="))
+    later = ann.open_tab("/passages/{passage_id}/correct")
+    wait(2s)
+    later.click("Continue here")
+    expect later.has_text(css("main"), "overtaken, as the passage has other notes.")
+    later.type("Capo", "None")
+    later.click("Put it to a vote")
+    expect frets_in(later, "After") == "9 1 7"
+    expect other_changes(later) == ["Bar 3 is removed", "Bar 1 is inserted"]
+  })
+}
+
+// ## Undoing, starting over and discarding
 
 type Undoing = start_over | typing_back
 type Return = reload | new_tab | link_and_back

@@ -1,4 +1,4 @@
-// A site with a history, for scenes and screenshots. The songs and the people are made up.
+// Sites with a history, for scenes and screenshots. The songs and the people are made up.
 import server/scenarios { TestClient, wait }
 import ../../share/revision { Revision }
 import ../../share/tab { Setup }
@@ -7,7 +7,7 @@ import ../corrections
 import ../passages
 import ../rows { Details }
 import ./users { joined, signed_in }
-import ./votes { cast, settle }
+import ./votes { cast, quarrel, settle }
 
 pub data Sample { admin: TestClient, people: List<TestClient>, passage_ids: List<Text> }
 
@@ -93,4 +93,21 @@ fn Sample.hold_vote(self, number: Int, title: Str, votes: Str) -> Text {
   }
 
   id
+}
+
+// ## A small site
+
+pub data SmallSite {
+  admin: TestClient,
+  ann: TestClient,
+  bo: TestClient,
+  sam: TestClient,
+  sue: TestClient,
+}
+
+// Sam and Sue are the only rivals, and have disagreed on all five of the closed votes.
+pub fn site_with_rivals() -> SmallSite {
+  (admin, sam, sue) = (signed_in("admin"), joined("sam"), joined("sue"))
+  quarrel(admin, sam, sue)
+  SmallSite { admin, ann: joined("ann"), bo: joined("bo"), sam, sue }
 }

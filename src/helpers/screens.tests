@@ -17,6 +17,12 @@ pub fn fill_in_details(tab: BrowserTab) {
   tab.type("Section", "Intro")
 }
 
+pub fn paste(tab: BrowserTab, text: Str) {
+  tab.click("Paste a tab")
+  tab.type("Tab as text", text)
+  tab.click("Use this tab")
+}
+
 // Reads back what's drawn on a string of a bar, as in "5 - h7 -". Both count from 1.
 pub fn drawn(tab: BrowserTab, staff: Str, bar: Int, string: Int) -> Text {
   line = "[aria-label='{staff}'] .bar:nth-child({bar}) .string:nth-of-type({string}) .cell"
