@@ -12,7 +12,7 @@ test "a bar that only moved isn't marked" {
     == ([:removed, :unchanged, :corrected], [:unchanged, :inserted, :corrected])
 }
 
-test "nor is a note that Time alone moved, but one that had to go is" {
+test "a note that Time alone moved isn't marked, but one that had to go is" {
   eighths = Edition.first(on_steps(:four_four, [0, 1, 7]))
   expect fates(Revision.in_place(eighths, on_steps(:four_four_fine, [0, 2, 14]))).1 == [:unchanged]
   expect fates(Revision.in_place(eighths, on_steps(:twelve_eight, [0, 1, 7]))).1 == [:unchanged]

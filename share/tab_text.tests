@@ -345,18 +345,18 @@ test "a note that follows a space in an unclosed bar is no remark" {
   expect bars_in(row) == ["2:0:3 6:0:5~"]
 }
 
-test "nor is a note in brackets" {
+test "a note in brackets, after a space in an unclosed bar, is no remark" {
   expect bars_in(row_of("e B G D A E", "|", ["--3-- (5)", "-", "-", "-", "-", "-"]))
     == ["1:0:3 6:0:5"]
 }
 
-test "nor is a bend with its size, or a note that a tab character sets off from a remark" {
+test "a bend after a space is no remark, with its size or with a tab character and a remark" {
   line = each("--3-- 5b½", "--3-- 5b(full)", "--3-- 5b\tlet ring")
   steps = read(row_of("", "|", [line, "-", "-", "-", "-", "-"]), Setup {}).bars[0].steps
   expect steps.filter_map(step => step[0]) == [Note { fret: 3 }, Note { fret: 5, technique: :bend }]
 }
 
-test "nor is it a remark if it has an unknown mark, or words follow it" {
+test "a note after a space is no remark, even with an unknown mark or with words after it" {
   line = each("--3-- <5>", "--3-- 5 (hold)", "-3- ~ 5 let ring")
   steps = read(row_of("", "|", [line, "-", "-", "-", "-", "-"]), Setup {}).bars[0].steps
   expect steps.filter_map(step => step[0]?.fret) == [3, 5]
