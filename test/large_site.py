@@ -1,90 +1,17 @@
 #!/usr/bin/env python3
 """Runs the built server with many voters and the largest tabs, and recounts its rivals."""
-import contextlib
-import http.client
 import itertools
-import json
 import os
 import random
-import re
-import subprocess
 import tempfile
-import time
-import urllib.request
-import uuid
 from concurrent.futures import ThreadPoolExecutor
+
+from helpers import hold_vote, join, largest_tab, serving, timed
 
 VOTERS = int(os.environ.get("VOTERS", 60))
 COMMENTS_EACH = int(os.environ.get("COMMENTS_EACH", 20))
 CLOSED_VOTES = 8
 OPEN_VOTES = 20
-PASSWORD = "a-long-test-password"
-URL = os.environ["URL"]
-
-
-class Client:
-    def __init__(self, address="127.0.0.1"):
-        self.address, self.cookie = address, ""
-
-    def call(self, name, /, **arguments):
-        headers = {
-            "Content-Type": "application/json",
-            "Cookie": self.cookie,
-            "Idempotency-Key": str(uuid.uuid4()),
-            "Origin": URL,
-        }
-        host = URL.removeprefix("http://")
-        connection = http.client.HTTPConnection(host, timeout=60, source_address=(self.address, 0))
-        with contextlib.closing(connection):
-            connection.request("POST", f"/_calls/{name}", json.dumps(arguments).encode(), headers)
-            reply = connection.getresponse()
-            assert reply.status == 200, f"{name}: {reply.status} {reply.read()}"
-            self.cookie = reply.headers.get("Set-Cookie", self.cookie).split(";")[0]
-            return json.load(reply)
-
-
-def wait_for(what, find):
-    for _ in range(600):
-        try:
-            if found := find():
-                return found
-        except OSError:
-            pass
-        time.sleep(0.05)
-    raise AssertionError(f"gave up waiting for {what}")
-
-
-def join(number, log_path):
-    """Only 600 people can join from one address in an hour, so a crowd comes from several."""
-    client, email = Client(f"127.0.0.{1 + number // 500}"), f"voter{number}@example.com"
-    details = {"name": f"Voter {number}", "email": email, "password": PASSWORD}
-    client.call("account/join", **details, code=None)
-    mail = re.compile(re.escape(email) + r".*?\b(\w{4}-\w{4}-\w{4})\b", re.S)
-    code = wait_for("a code", lambda: mail.search(open(log_path).read())).group(1)
-    client.call("account/join", **details, code=code)
-    return client
-
-
-def largest_tab(fret):
-    chord = [{"fret": fret, "technique": "hammer_on"}] * 6
-    setup = {"tuning": "half_step_down", "capo": 12, "meter": "four_four_fine"}
-    return {"setup": setup, "bars": [{"steps": [chord] * 16}] * 8}
-
-
-def hold_vote(admin, voters, sides):
-    details = {"song": "Song", "artist": "Artist", "section": "Solo", "tempo": 240}
-    passage_id = admin.call("passages/add", tab=largest_tab(12), details=details)
-    before = admin.call("passages/get", id=passage_id)["edition"]
-    edited = {"before": before, "after": largest_tab(24), "sources": [None, *range(7)]}
-    words = {"title": "é" * 100, "reason": "é" * 2000}
-    id = admin.call("corrections/propose", passage_id=passage_id, edited=edited, **words)
-
-    def vote(voter, side):
-        voter.call("corrections/vote", id=id, side=side)
-
-    with ThreadPoolExecutor(8) as pool:
-        list(pool.map(vote, voters, sides))
-    return id
 
 
 def check_refusals(admin):
@@ -115,13 +42,6 @@ def open_cards(client, cursor=None):
     """The store ends a page early if its rows are large, as they are with 300 voters."""
     page = client.call("board/get", shelf="open", cursor=cursor)["page"]
     return page["cards"] + (open_cards(client, page["next"]) if "next" in page else [])
-
-
-def timed(client, name, **arguments):
-    started = time.monotonic()
-    result = client.call(name, **arguments)
-    print(f"{name}: {1000 * (time.monotonic() - started):.0f} ms")
-    return result
 
 
 def check_removal(admin, voters):
@@ -182,27 +102,5 @@ def check(log_path, admin):
     timed(admin, "verdicts/close", seen=page["summary"]["verdict"])
 
 
-@contextlib.contextmanager
-def serving(folder):
-    """Runs the server on the data in this folder, and gives its log's path and a signed-in admin."""
-    settings = os.environ | {
-        "DATA": f"{folder}/data",
-        "SMTP": "log",
-        "ADMIN_EMAIL": "admin@example.com",
-        "ADMIN_PASSWORD": PASSWORD,
-    }
-    with open(f"{folder}/log", "w") as log:
-        server = subprocess.Popen([os.environ["PROGRAM"]], env=settings, stdout=log, stderr=log)
-        try:
-            wait_for("the server", lambda: urllib.request.urlopen(f"{URL}/healthz"))
-            admin = Client()
-            admin.call("account/sign_in", email="admin@example.com", password=PASSWORD)
-            yield log.name, admin
-        finally:
-            server.terminate()
-            server.wait()
-
-
-if __name__ == "__main__":
-    with tempfile.TemporaryDirectory() as folder, serving(folder) as (log_path, admin):
-        check(log_path, admin)
+with tempfile.TemporaryDirectory() as folder, serving(folder) as (log_path, admin):
+    check(log_path, admin)

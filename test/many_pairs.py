@@ -10,7 +10,7 @@ import random
 import tempfile
 from concurrent.futures import ThreadPoolExecutor
 
-from large_site import hold_vote, join, serving, timed
+from helpers import hold_vote, join, serving, timed
 
 PEOPLE = int(os.environ.get("PEOPLE", 1500))
 VOTES = int(os.environ.get("VOTES", 60))
