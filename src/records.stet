@@ -45,6 +45,19 @@ pub fn are_enabled(db: State, one_id: Str, other_id: Str) -> Bool {
   not (db.disabled.has(one_id) or db.disabled.has(other_id))
 }
 
+// A rivalry is suspended while either of the two is disabled. The table of pairs has this order.
+pub type Relation = rivals | suspended | not_rivals
+
+pub fn relation(record: Record, are_both_enabled: Bool) -> Relation {
+  if not record.is_rivalry() {
+    :not_rivals
+  } else if are_both_enabled {
+    :rivals
+  } else {
+    :suspended
+  }
+}
+
 // Adds a vote that's closing to the record of each pair who took part in it.
 pub fn count_vote(edit records: Records, votes: Votes) {
   claim every a: Text {

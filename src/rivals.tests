@@ -1,8 +1,10 @@
 import tasks
 import test_tabs { css, wait }
+import text_search
 import server/scenarios
 import ./account
 import ./main { play }
+import ./pair_table { page_of_pairs }
 import ./helpers/sample { sample_site }
 import ./helpers/users { joined, set_enabled, signed_in }
 import ./helpers/votes { open_vote, quarrel, settle }
