@@ -8,6 +8,10 @@ import ./layout { Shell }
 import ./rival_map { RivalMap }
 import ./standing { PairBadge, record_text }
 
+fn query_of(search: Str, filter: Str, sort: Str, page: Int, page_size: Int) -> Query {
+  Query { search, filter, sort, page, page_size }
+}
+
 view RivalsScreen(
   edit search: Text = "",
   edit filter: Text = "",
@@ -16,22 +20,10 @@ view RivalsScreen(
   edit page_size: Int = 25,
 ) at "/rivals" in Shell {
   live overview = await Server.rivals.overview()
-  live found = await Server.rivals.pairs(Query {
-    search: @search,
-    filter: @filter,
-    sort: @sort,
-    page: @page,
-    page_size: @page_size,
-  })
 
-  live query = Query {
-    search: @search,
-    filter: @filter,
-    sort: @sort,
-    page: @page,
-    page_size: @page_size,
-  }
-
+  // An awaited query's arguments can only use the view's parameters, so this can't pass `query`.
+  live found = await Server.rivals.pairs(query_of(@search, @filter, @sort, @page, @page_size))
+  live query = query_of(@search, @filter, @sort, @page, @page_size)
   live columns = [
     data_table.column("names", "Pair"),
     data_table.column("disagreed", "Disagreed", numeric: true),
