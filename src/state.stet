@@ -110,133 +110,16 @@ pub State is saved_state.Stored {
   // This runs after every change, whichever mutation, job or sign-up made it. If a rule is broken,
   // nothing is saved.
   fn rules(before: State, after: State, edit tx: saved_state.Tx) {
-    // A new table won't compile until it's listed here.
-    State { names, passages, corrections, comments, records: _, disabled } = after
-    is_moderator = tx.role >= Role.moderator.rank()
+    // A new table won't compile until it's listed here, as a reminder to give it rules.
+    State { names: _, passages: _, corrections: _, comments: _, records: _, disabled: _ } = after
 
-    only_own_name = names.all_changes(before.names, (member_id, _, _) => member_id == tx.user_id)
-    kept_names =
-      tx.keeps_rule("only a moderator can set someone else's name", only_own_name or is_moderator)
-    proved require kept_names
-
-    as_accounts_say = disabled.all_changes(before.disabled, (id, _, now) => {
-      (now is not none) == (tx.members.get(id)?.disabled == true)
-    })
-
-    kept_disabled =
-      tx.keeps_rule("someone counts as disabled only as their account says", as_accounts_say)
-    proved require kept_disabled
-
-    is_author = passages.all_changes(before.passages, (_, was, now) => {
-      now is none or now?.author_id == (was?.author_id else tx.user_id)
-    })
-
-    kept_authors = tx.keeps_rule("a passage stays in the name of whoever added it", is_author)
-    proved require kept_authors
-
-    only_own_passages = passages.all_changes(before.passages, (_, was, _) => {
-      was is none or was?.author_id == tx.user_id or is_moderator
-    })
-
-    kept_passages =
-      tx.keeps_rule("only its author or a moderator changes a passage", only_own_passages)
-    proved require kept_passages
-
-    titles_stay = passages.all_changes(before.passages, (id, was, now) => {
-      is_moderator
-        or rules.keeps_titles(was, now)
-        or corrections.count_by(it => it.passage, id) == 0
-    })
-
-    kept_titles =
-      tx.keeps_rule("only a moderator retitles a passage that has corrections", titles_stay)
-    proved require kept_titles
-
-    only_own_proposals = corrections.all_changes(before.corrections, (_, was, now) => {
-      rules.keeps_proposal(was, now, tx.user_id)
-    })
-
-    kept_proposals =
-      tx.keeps_rule("a correction is its author's, and is never reworded", only_own_proposals)
-    proved require kept_proposals
-
-    only_withdrawals = corrections.all_changes(before.corrections, (_, was, now) => {
-      is_moderator or rules.removes_only_own_without_votes(was, now, tx.user_id)
-    })
-
-    kept_withdrawals = tx.keeps_rule(
-      "only a moderator removes a correction that has votes, or is someone else's",
-      only_withdrawals,
-    )
-    proved require kept_withdrawals
-
-    passing_ones_stay = corrections.all_changes(before.corrections, (_, was, now) => {
-      rules.keeps_what_passes(before, was, now)
-    })
-
-    kept_passing = tx.keeps_rule("a correction that passes is never removed", passing_ones_stay)
-    proved require kept_passing
-
-    // A moderator can only take away other people's votes along with the whole correction.
-    only_own_votes = corrections.all_changes(before.corrections, (_, was, now) => {
-      (now is none and is_moderator) or rules.keeps_others_votes(was, now, tx.user_id)
-    })
-
-    kept_votes = tx.keeps_rule("only a voter can cast or change their vote", only_own_votes)
-    proved require kept_votes
-
-    only_open_ones = corrections.all_old_rows(before.corrections, was => was.closing is none)
-    kept_closed = tx.keeps_rule("a closed vote never changes", only_open_ones)
-    proved require kept_closed
-
-    by_moderator = corrections.all_new_values(
-      before.corrections,
-      it => it.closing?.moderator_id,
-      id => id is none or (id == tx.user_id and is_moderator),
-    )
-    kept_moderator = tx.keeps_rule("only a moderator closes a vote", by_moderator)
-    proved require kept_moderator
-
-    by_the_votes = corrections.all_changes(before.corrections, (_, was, now) => {
-      rules.closes_by_the_votes(before, was, now)
-    })
-
-    kept_outcome = tx.keeps_rule("the votes decide how a vote closes", by_the_votes)
-    proved require kept_outcome
-
-    as_shown = corrections.all_changes(before.corrections, (_, _, now) => {
-      rules.closes_as_shown(before, now)
-    })
-
-    kept_versions = tx.keeps_rule("a vote closes with the two versions that it showed", as_shown)
-    proved require kept_versions
-
-    is_applied = corrections.all_changes(before.corrections, (_, _, now) => {
-      rules.is_applied_if_accepted(before, after, now)
-    })
-
-    kept_applied = tx.keeps_rule("an accepted correction goes into the tab", is_applied)
-    proved require kept_applied
-
-    only_by_vote = passages.all_changes(before.passages, (id, was, now) => {
-      rules.changes_tab_by_vote(before, after, id, was, now)
-    })
-
-    kept_tabs = tx.keeps_rule("a tab changes only by an accepted correction", only_by_vote)
-    proved require kept_tabs
-
-    only_own_comments = comments.all_changes(before.comments, ((correction_id, _), was, now) => {
-      may_remove_any = is_moderator or not corrections.has(correction_id)
-      rules.keeps_others_comments(was, now, tx.user_id, may_remove_any)
-    })
-
-    kept_comments =
-      tx.keeps_rule("a comment is its author's, and is never reworded", only_own_comments)
-    proved require kept_comments
-
-    within_limits = is_moderator or rules.keeps_daily_limits(before, after, tx.user_id, tx.now)
-    kept_limits = tx.keeps_rule("a contributor keeps to the daily limits", within_limits)
-    proved require kept_limits
+    rules.for_people(before, after, edit tx)
+    rules.for_passages(before, after, edit tx)
+    rules.for_corrections(before, after, edit tx)
+    rules.for_votes(before, after, edit tx)
+    rules.for_tabs(before, after, edit tx)
+    rules.for_comments(before, after, edit tx)
+    rules.for_daily_limits(before, after, edit tx)
 
     // The running totals are what the closed votes add up to. Only a test can skip a proof.
     if not tx.skips_proof {
