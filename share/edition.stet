@@ -28,5 +28,6 @@ pub fn Edition.first(tab: Tab) -> Edition {
   Edition { tab, bar_ids: List.filled_by(tab.bars.size, i => BarId(i)), next_id: tab.bars.size }
 }
 
-// Whether it's as it was added, or as it was when its bars were first given ids.
+// Whether it's as it was added, or as it was when its bars were first given ids. This is only here
+// for the query `passages.first_tab`, and so for site/src/earlier_draft.stet.
 pub fn Edition.is_first(self) -> Bool { self == Edition.first(@tab) }

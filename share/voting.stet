@@ -61,8 +61,10 @@ pub fn Standing.passes(self) -> Bool {
   @has_majority() and (@bridge is not none or not @needs_bridge)
 }
 
-// `rivals` has to be every pair of rivals on the site. If several support the correction, the
-// bridge is the pair whose disagreements most outnumber their agreements.
+// For the bridge and `passes` to be right, `rivals` has to be every pair of rivals on the site. The
+// counts don't depend on it, so a caller who only asks `has_majority` can give none. If several
+// pairs support the correction, the bridge is the one whose disagreements most outnumber their
+// agreements.
 pub fn judge(votes: Votes, rivals: [Pair]) -> Standing {
   spec in_favor = votes.count((_, side) => side == :support)
   spec is_bridged = any pair in rivals {
@@ -104,7 +106,8 @@ pub fn could_bridge(votes: Votes, rivals: [Pair], author_id: Str) -> List<Text> 
   ids.keys().filter(id => id != author_id and votes.get(id) != :support)
 }
 
-// How a vote ends. A correction is overtaken if another has changed the same bar.
+// How a vote ends. A correction is overtaken if another has changed what it depends on: the bars
+// that it changes, the setup, or for some the whole tab. `Revision.obstacle` has the four ways.
 pub type Outcome = accepted | rejected | overtaken
 
 pub fn outcome_of(standing: Standing, fits: Bool) -> Outcome {

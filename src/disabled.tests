@@ -5,7 +5,7 @@ import test_tabs { css }
 import server/scenarios { TestClient, kill, start, wait }
 import ./board
 import ./corrections
-import ./main { play, set_disabled_earlier }
+import ./main { play, set_only_account_disabled }
 import ./people
 import ./rivals
 import ./verdicts { Verdict }
@@ -80,8 +80,8 @@ test "a vote that closed before its voter was disabled stays as it was" {
   })
 }
 
-test "someone who is disabled is nobody's rival, even if an earlier release disabled them" {
-  is_earlier = each(false, true)
+test "someone who is disabled is nobody's rival, even if a release changed only their account" {
+  is_only_on_account = each(false, true)
   play(() => {
     SmallSite { admin, ann, bo, sue, .. } = site_with_rivals()
     id = open_vote(ann, [copy sue, copy bo], [])
@@ -89,8 +89,8 @@ test "someone who is disabled is nobody's rival, even if an earlier release disa
     expect page.summary.verdict.outcome == :rejected
       and page.could_bridge.map(it => it.name) == ["sam"]
 
-    if is_earlier {
-      set_disabled_earlier(id_of(admin, "sam"), true)
+    if is_only_on_account {
+      set_only_account_disabled(id_of(admin, "sam"), true)
     } else {
       set_enabled(admin, "sam", false)
     }

@@ -12,7 +12,8 @@ with scenarios, test_tabs
 
 const path = "/passages/tide/correct"
 
-// These write a draft as that release stored it, but with the label of only one field.
+// These write a draft as the release before bars could move stored it, but with the label of only
+// one field.
 fn part(text: Str = "", parts: [Text] = []) -> Text {
   "[0,{json.encode(text)},{json.encode(text)},null,false,[{parts.join(",")}]]"
 }

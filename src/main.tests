@@ -21,19 +21,20 @@ fn play_with(autostart: Bool, scene: fn()) {
     main,
     autostart: autostart,
     settings: settings,
-    other_programs: run_earlier_release,
+    other_programs: run_old_release,
     scene,
   )
 }
 
-// Restarts the server on data in which an earlier release has disabled or enabled an account.
-pub fn set_disabled_earlier(id: Str, is_disabled: Bool) {
+// Restarts the server, after a release from before votes were set aside has disabled or enabled an
+// account.
+pub fn set_only_account_disabled(id: Str, is_disabled: Bool) {
   kill()
   expect run_command(id, program: if is_disabled { "disable" } else { "enable" }).exit_code == 0
   start([])
 }
 
-// Starts the server on the rows from `save_before_bars_moved`, and runs a scene.
+// Starts the server on rows from before bars could move, and runs a scene.
 pub fn play_after_upgrade(scene: fn()) {
   play_with(false, () => {
     expect run_command("", program: "fixed_bars").exit_code == 0
@@ -42,18 +43,18 @@ pub fn play_after_upgrade(scene: fn()) {
   })
 }
 
-fn run_earlier_release(program: Str) -> u8 {
+// Stands in for the release before bars could move, or for one before votes were set aside.
+fn run_old_release(program: Str) -> u8 {
   if program == "fixed_bars" {
     save_before_bars_moved() catch _ { return 1 }
     return 0
   }
 
-  earlier_release(program) catch _ { return 1 }
+  change_only_account(program) catch _ { return 1 }
   0
 }
 
-// That release changed only the account itself.
-fn earlier_release(program: Str) {
+fn change_only_account(program: Str) {
   id = copy Env.args()[0]
   with saved_state.Store = database.open(state.store_options) {
     database.change(rules.no_caller(), (_, tx) => {

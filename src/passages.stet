@@ -60,6 +60,7 @@ export query get(user: User, db: State, id: Text) -> PassagePage {
 }
 
 // Returns the tab as it was at the upgrade that let bars move, or as it was added if that's later.
+// This is only here for site/src/earlier_draft.stet, which needs the tab that a draft began on.
 export query first_tab(user: User, db: State, id: Text) -> Tab {
   current = access.passage(db, user, id, :read).edition
   if current.is_first() { return current.tab }

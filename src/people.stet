@@ -27,7 +27,8 @@ pub fn add_first_admin() {
   )
 }
 
-// An earlier release may have disabled or enabled accounts without noting it in `State.disabled`.
+// A release from before votes were set aside has no `State.disabled`, and disables or enables just
+// the account. It may have been the last to run.
 pub fn note_who_is_disabled() {
   database.change(rules.no_caller(), (db, tx) => {
     ids = tx.members.list().items.filter(member => member.disabled).map(member => copy member.id)

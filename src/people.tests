@@ -1,6 +1,6 @@
 import test_tabs
 import server/scenarios { anonymous, checkpoint, stored_rows }
-import ./main { play, set_disabled_earlier }
+import ./main { play, set_only_account_disabled }
 import ./people
 import ./reset
 import ./helpers/users { id_of, invited, mailed_code, set_enabled, signed_in }
@@ -45,14 +45,15 @@ test "an admin can disable another, even the first, but not themselves" with sce
   })
 }
 
-test "the tables say who is disabled, even if an earlier release changed that" with scenarios {
+test "the tables say who is disabled, even after a release that changed only the account"
+    with scenarios {
   play(() => {
     (admin, (_, ann_id), (_, bo_id)) = (signed_in("admin"), invited("ann"), invited("bo"))
     set_enabled(admin, "ann", false)
     expect stored_rows("disabled").map(row => row.key.contains(ann_id)) == [true]
 
-    set_disabled_earlier(bo_id, true)
-    set_disabled_earlier(ann_id, false)
+    set_only_account_disabled(bo_id, true)
+    set_only_account_disabled(ann_id, false)
     expect stored_rows("disabled").map(row => row.key.contains(bo_id)) == [true]
     set_enabled(admin, "bo", true)
     expect stored_rows("disabled").is_empty()

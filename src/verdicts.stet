@@ -29,6 +29,7 @@ pub fn counted_in(db: State, saved: Correction) -> Votes {
   voting.counted(saved.votes, set_aside_in(db, saved))
 }
 
+// `rivals` is as for `voting.judge`. A closed vote has its saved standing instead.
 pub fn standing_of(db: State, saved: Correction, rivals: [Pair]) -> Standing {
   claim if saved.closing is none {
     result.supporters

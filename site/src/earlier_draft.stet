@@ -1,6 +1,8 @@
 // Brings back an unsaved correction from before bars could move. The device only returns a draft to
 // a form that has the same name, key, type and presets as the one that it was typed in. So this is
 // that form, without its fields.
+//
+// `passages.first_tab` and `Edition.is_first` serve only this module, and can go when it does.
 import browser
 import drafts
 import editing { Draft }
